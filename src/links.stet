@@ -1,0 +1,141 @@
+// Tests the link between two masts: what obstructs it, and which taller masts would clear it.
+import ./clearance { BandFactor, Ends, Obstacle, RadioPath }
+import ./terrain { Feature, Mast }
+
+const rise_step = 100  // Suggestions come in tenths of a metre.
+
+// `depth` is how far the feature reaches into the band. It may still be under the line of sight.
+pub data Obstruction { feature: Feature, depth: Int, cuts_line: Bool }
+
+pub data Suggestion { ends: Ends, rise: Int }
+
+pub data Link {
+  west: Mast,
+  east: Mast,
+  obstructions: List<Obstruction>,
+  suggestions: List<Suggestion>,
+}
+
+pub fn Link.is_clear(self) -> Bool { @obstructions.is_empty() }
+
+// Whether the band passes over every millimetre of the feature that lies between the masts, once
+// `ends` have been raised by `rise`.
+spec fn passes_over(
+  west: Mast,
+  east: Mast,
+  band: BandFactor,
+  fix: Suggestion,
+  feature: Feature,
+) -> Bool {
+  west.at < east.at and every at in feature.from..=feature.to {
+    if west.at <= at <= east.at {
+      clearance.clears(
+        RadioPath { length: east.at - west.at, west: west.antenna, east: east.antenna, band },
+        fix.ends,
+        fix.rise,
+        at - west.at,
+        feature.top,
+      )
+    }
+  }
+}
+
+const as_built = Suggestion { ends: :both, rise: 0 }
+
+// Returns how far to raise `ends` to clear one feature, or none if no height would do.
+fn rise_over(west: Mast, east: Mast, band: BandFactor, ends: Ends, feature: Feature) -> Int? {
+  require west.at < east.at
+  claim if ends == :both { result is not none }
+  claim if result is some(least) {
+    least >= 0 and every rise: Int {
+      if rise >= least {
+        passes_over(west, east, band, Suggestion { ends, rise }, feature)
+      }
+    }
+  }
+
+  if feature.to < west.at or feature.from > east.at { return 0 }
+  path = RadioPath { length: east.at - west.at, west: west.antenna, east: east.antenna, band }
+  obstacle = Obstacle {
+    from: max(feature.from, west.at) - west.at,
+    to: min(feature.to, east.at) - west.at,
+    top: feature.top,
+  }
+
+  path.rise_to_clear(ends, obstacle)
+}
+
+fn obstruction(west: Mast, east: Mast, band: BandFactor, feature: Feature) -> Obstruction? {
+  require west.at < east.at
+  claim if result is some(found) {
+    found.feature == feature
+  } else {
+    passes_over(west, east, band, as_built, feature)
+  }
+
+  depth = rise_over(west, east, band, :both, feature) else panic("raising both ends always helps")
+  if depth == 0 { return none }
+  Obstruction { feature, depth, cuts_line: rise_over(west, east, 0, :both, feature) != 0 }
+}
+
+fn suggest(
+  west: Mast,
+  east: Mast,
+  band: BandFactor,
+  ends: Ends,
+  features: [Feature],
+) -> Suggestion? {
+  require west.at < east.at
+  claim if ends == :both { result is not none }
+  claim if result is some(fix) {
+    fix.ends == ends and every feature in features { passes_over(west, east, band, fix, feature) }
+  }
+
+  var least = 0
+  for done, feature in features {
+    invariant every earlier in features[..done] {
+      every rise: Int {
+        if rise >= least {
+          passes_over(west, east, band, Suggestion { ends, rise }, earlier)
+        }
+      }
+    }
+
+    least = max(least, try rise_over(west, east, band, ends, feature))
+  }
+
+  Suggestion { ends, rise: least.round_up(rise_step) }
+}
+
+// The masts may come in either order.
+pub fn test_link(features: [Feature], band: BandFactor, first: Mast, second: Mast) -> Link {
+  require first.at != second.at
+  claim (result.west, result.east) == (first, second)
+    or (result.west, result.east) == (second, first)
+
+  // Whatever isn't listed as an obstruction stays out of the band. On a clear link, that's all.
+  claim every feature in features {
+    passes_over(result.west, result.east, band, as_built, feature)
+      or any found in result.obstructions { found.feature == feature }
+  }
+
+  // An obstructed link gets a suggestion, and each suggestion clears everything.
+  claim result.is_clear() == result.suggestions.is_empty()
+  claim every fix in result.suggestions {
+    every feature in features { passes_over(result.west, result.east, band, fix, feature) }
+  }
+
+  (west, east) = if first.at < second.at { (first, second) } else { (second, first) }
+  obstructions = features.filter_map(feature => obstruction(west, east, band, feature))
+  var suggestions = List<Suggestion>()
+  if not obstructions.is_empty() {
+    suggestions = Ends.all.filter_map(ends => suggest(west, east, band, ends, features))
+  }
+
+  Link { west, east, obstructions, suggestions }
+}
+
+pub proof fn either_end_agrees(features: [Feature], band: BandFactor, first: Mast, second: Mast) {
+  require first.at != second.at
+  claim test_link(features, band, first, second) == test_link(features, band, second, first)
+}

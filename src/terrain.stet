@@ -1,0 +1,17 @@
+// A side view in true distances and heights. Distances run east from the drawing's left edge, and
+// columns count from 0, as in the lines of the file.
+import ./units { Elevation, Length }
+
+pub type Kind = ground | tree | roof
+
+// The ground, tree or roof in one column, with the highest top that it could have.
+pub data Feature { column: Size, kind: Kind, from: Length, to: Length, top: Elevation }
+  where from <= to
+
+// `foot` is the lowest that the ground under the mast could be, and `antenna` is at its top.
+pub data Mast { name: Text, column: Size, at: Length, foot: Elevation, antenna: Elevation }
+
+pub fn Mast.height(self) -> Int { @antenna - @foot }
+
+// Both lists run from west to east.
+pub data Terrain { features: List<Feature>, masts: List<Mast> }
