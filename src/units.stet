@@ -8,3 +8,37 @@ pub type Length = Int where 0 <= it <= max_length
 pub type Elevation = Int where -max_length <= it <= max_length
 pub type Kilohertz = Int where 1_000 <= it <= 1_000_000_000
 pub type Percent = Int where 0 <= it <= 100
+
+type Metres = Decimal(2)
+type Kilometres = Decimal(5)
+type Megahertz = Decimal(3)
+type Gigahertz = Decimal(6)
+
+// Reads a text such as "-12.5 m". Lengths are written to the centimetre at most.
+pub fn parse_elevation(text: Str) -> Elevation? {
+  metres = try Metres.read((try text.strip_suffix("m")).trim_end())
+  Elevation.of(try metres.units.checked_mul(10))
+}
+
+// Reads a text such as "300m" or "2.4 km", which has to be more than 0.
+pub fn parse_length(text: Str) -> Length? {
+  millimetres = if text.strip_suffix("km") is some(number) {
+    try (try Kilometres.read(number.trim_end())).units.checked_mul(10)
+  } else {
+    try parse_elevation(text)
+  }
+
+  if millimetres > 0 { Length.of(millimetres) } else { none }
+}
+
+pub fn parse_frequency(text: Str) -> Kilohertz? {
+  if text.strip_suffix("GHz") is some(number) {
+    return Kilohertz.of((try Gigahertz.read(number.trim_end())).units)
+  }
+
+  Kilohertz.of((try Megahertz.read((try text.strip_suffix("MHz")).trim_end())).units)
+}
+
+pub fn parse_percent(text: Str) -> Percent? {
+  Percent.of(try (try text.strip_suffix("%")).trim_end().to_int())
+}

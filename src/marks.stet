@@ -1,0 +1,150 @@
+// Splits the lines of a drawing into marks. What a mark means in its place is worked out later.
+import unicode
+import ./mistakes { Span, cell }
+import ./units { Elevation, Length }
+
+pub type Slope = flat | rising | falling
+
+// One character of the ground line. Each column of a break mark is a flat one.
+pub data Stroke { span: Span, slope: Slope }
+
+pub type Material = mast | tree | roof
+
+// One character of something that stands on the ground.
+pub data Piece { span: Span, material: Material }
+
+pub data Word { span: Span, text: Text }
+pub data HeightLabel { span: Span, height: Elevation }
+
+// A flat stretch that was drawn shorter than it is.
+pub data Break { span: Span, length: Length? }
+
+// The distance between the middles of the columns that its two heads are in.
+pub data Arrow { span: Span, length: Length }
+
+pub data Marks {
+  strokes: List<Stroke> = [],
+  pieces: List<Piece> = [],
+  words: List<Word> = [],
+  heights: List<HeightLabel> = [],
+  breaks: List<Break> = [],
+  arrows: List<Arrow> = [],
+}
+
+const length_rule = "more than 0 and at most 1000 km, in whole centimetres"
+
+pub fn read(first_line: Size, lines: [Text]) -> Marks {
+  var marks = Marks {}
+  for offset, text in lines {
+    row = Row { line: first_line + offset, chars: text.char_list() }
+    var at = 0
+    while at < row.chars.size { at = marks.read_one(row, at).last + 1 }
+  }
+
+  marks
+}
+
+type Row { line: Size, chars: List<Char> }
+
+// Returns the first column, from `start` on, whose character isn't wanted.
+fn Row.skip(self, start: Size, is_wanted: fn(Char) -> Bool) -> Size {
+  var at = start
+  while at < @chars.size and is_wanted(@chars[at]) { at += 1 }
+  at
+}
+
+fn Row.span(self, start: Size, end: Size) -> Span {
+  Span { line: @line, first: start, last: end - 1 }
+}
+
+fn Row.text(self, start: Size, end: Size) -> Text {
+  var text = ""
+  for char in @chars[start..end] { text.push_char(char) }
+  text
+}
+
+// Reads the mark that starts at a column, and returns the columns that it takes.
+fn Marks.read_one(edit self, row: Row, at: Size) -> Span {
+  span = cell(row.line, at)
+  match row.chars[at] {
+    ' ' => {}
+    '_' => @strokes.push(Stroke { span, slope: :flat })
+    '/' => @strokes.push(Stroke { span, slope: :rising })
+    '\\' => @strokes.push(Stroke { span, slope: :falling })
+    '|' => @pieces.push(Piece { span, material: :mast })
+    '*' => @pieces.push(Piece { span, material: :tree })
+    '#' | '^' => @pieces.push(Piece { span, material: :roof })
+    '~' => return @read_break(row, at)
+    '<' => return @read_arrow(row, at)
+    '0'..='9' | '-' => return @read_height(row, at)
+    '\t' => fail span.mistake("a tab has no fixed width, so use spaces")
+    char if is_narrow_letter(char) => return @read_word(row, at)
+    char if unicode.char_width(char) != 1 =>
+      fail span.mistake("this character isn't one column wide")
+    char => fail span.mistake("'{char}' means nothing in a drawing")
+  }
+
+  span
+}
+
+// A letter of any other width would shift the rest of its line out of step with the others.
+fn is_narrow_letter(char: Char) -> Bool {
+  unicode.is_letter(char) and unicode.char_width(char) == 1
+}
+
+fn Marks.read_word(edit self, row: Row, start: Size) -> Span {
+  end = row.skip(start + 1, char => is_narrow_letter(char) or char is '0'..='9' | '-' | '.' | '\'')
+  span = row.span(start, end)
+  @words.push(Word { span, text: row.text(start, end) })
+  span
+}
+
+fn Marks.read_height(edit self, row: Row, start: Size) -> Span {
+  digits_end = row.skip(start + 1, char => char is '0'..='9' | '.')
+  unit_start = if row.chars.get(digits_end) == ' ' { digits_end + 1 } else { digits_end }
+  end = row.skip(unit_start, is_narrow_letter)
+  span = row.span(start, end)
+  height = units.parse_elevation(row.text(start, end)) else fail span.mistake(
+    "expected a height such as 820m, or a distance such as <--2km--> or ~2km~"
+  )
+
+  @heights.push(HeightLabel { span, height })
+  span
+}
+
+fn Marks.read_arrow(edit self, row: Row, start: Size) -> Span {
+  head = row.skip(start, char => char != '>')
+  if head == row.chars.size {
+    fail cell(row.line, start).mistake("this arrow has no '>' to end it")
+  }
+
+  span = row.span(start, head + 1)
+  length = units.parse_length(row.text(start + 1, head).trim_chars(ascii_set("- ")))
+    else fail span.mistake("an arrow holds a distance, as in <--2km-->, of {length_rule}")
+
+  @arrows.push(Arrow { span, length })
+  span
+}
+
+fn Marks.read_break(edit self, row: Row, start: Size) -> Span {
+  tildes_end = row.skip(start, char => char == '~')
+  closing = row.skip(tildes_end, char => char != '~')
+  length = if closing < row.chars.size {
+    units.parse_length(row.text(tildes_end, closing).trim())
+  } else {
+    none
+  }
+
+  end = if length is none { tildes_end } else { row.skip(closing, char => char == '~') }
+  span = row.span(start, end)
+  if length is none and row.chars.get(end) is some(next) and next.is_digit() {
+    fail span.mistake("a break mark holds a distance, as in ~2km~, of {length_rule}")
+  }
+
+  @breaks.push(Break { span, length })
+  for column in start..end {
+    @strokes.push(Stroke { span: cell(row.line, column), slope: :flat })
+  }
+
+  span
+}

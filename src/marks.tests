@@ -1,0 +1,39 @@
+fn refusal(line: Str) -> Text {
+  _ = read(1, [line]) catch mistake { return mistake.describe() }
+  "accepted"
+}
+
+test "reads the ground and what stands on it" {
+  marks = read(1, [`_/\ |*#^`])
+  expect marks.strokes.map(stroke => stroke.slope) == [Slope.flat, :rising, :falling]
+  expect marks.pieces.map(piece => piece.material) == [Material.mast, :tree, :roof, :roof]
+}
+
+test "counts columns in characters, and not in bytes" {
+  marks = read(7, ["Höhe-2 -12.5 m_"])
+  expect marks.words == [Word { span: Span { line: 7, first: 0, last: 5 }, text: "Höhe-2" }]
+  expect marks.heights
+    == [HeightLabel { span: Span { line: 7, first: 7, last: 13 }, height: -12_500 }]
+  expect marks.strokes[0].span == cell(7, 14)
+}
+
+test "reads breaks with and without a length, and arrows" {
+  marks = read(1, ["~~_~ 2 km ~~_~", " <-- 300m ->"])
+  expect marks.breaks.map(each => (each.span.first, each.span.last, each.length else 0))
+    == [(0, 1, 0), (3, 11, 2_000_000), (13, 13, 0)]
+
+  expect marks.strokes.size == 14
+  expect marks.arrows == [Arrow { span: Span { line: 2, first: 1, last: 11 }, length: 300_000 }]
+}
+
+test "refuses what it can't read, and says where" {
+  expect refusal("__@") == "line 1, column 3: '@' means nothing in a drawing"
+  expect refusal("_\t_") == "line 1, column 2: a tab has no fixed width, so use spaces"
+  expect refusal(each("a山", "e\u{301}"))
+    == "line 1, column 2: this character isn't one column wide"
+  expect refusal(" <--2km") == "line 1, column 2: this arrow has no '>' to end it"
+  expect refusal(each("<-->", "<2>", "<0m>")).contains("an arrow holds a distance")
+  expect refusal(each("~2km", "~2~", "~2000km~")).contains("a break mark holds a distance")
+  expect refusal(each("820", "2km", "1,200m", "1 200m", "--", "12mast"))
+    .contains("expected a height")
+}

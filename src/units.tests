@@ -1,0 +1,19 @@
+test "reads lengths in metres and kilometres" {
+  expect parse_length(each("2400m", "2400 m", "2.4km", "2.40000 km")) == 2_400_000
+  expect parse_length("0.01 m") == 10
+  expect parse_length("1000 km") == max_length
+  expect parse_elevation("-12.5m") == -12_500
+}
+
+test "refuses a length that it would have to guess at or round" {
+  expect parse_length(each("", "m", "12", "12 ft", "1,5 km", "5 mm", "1.001m", "0m", "-3m")) is none
+  expect parse_length(each("1000.00001 km", "90000000000000000 m", "90000000000000 km")) is none
+  expect parse_elevation("1km") is none
+}
+
+test "reads frequencies and percentages" {
+  expect parse_frequency(each("5.8 GHz", "5800MHz")) == 5_800_000
+  expect parse_frequency(each("5.8", "0.9 MHz", "1001 GHz", "-5 GHz")) is none
+  expect parse_percent("60%") == 60
+  expect parse_percent(each("60", "101%", "-1%")) is none
+}
