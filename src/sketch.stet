@@ -1,0 +1,101 @@
+// Puts a drawing's marks together as columns: the ground in each, and what stands on it.
+import ./marks { Marks, Material, Piece, Slope, Stroke }
+import ./mistakes { Span }
+import ./units { Elevation, Length }
+
+// A tree, a roof or a mast. `span` is its highest character, and `height` is what's written for it.
+pub data Upright { span: Span, material: Material, height: Length? = none }
+
+pub data Column {
+  ground: Stroke,
+  ground_height: Elevation? = none,
+  cover: Upright? = none,  // a tree or a roof
+  mast: Upright? = none,
+  mast_name: Text? = none,
+}
+
+// The column's number in the file.
+pub fn Column.number(self) -> Size { @ground.span.first }
+
+// How many rows the upright reaches above the one that the ground is drawn in.
+pub fn Column.rows_of(self, upright: Upright) -> Int { @ground.span.line - upright.span.line }
+
+// Levels number the boundaries between rows, going up. This one is the bottom of the ground's row.
+pub fn Column.bottom_level(self) -> Int { -@ground.span.line }
+
+pub fn Column.west_level(self) -> Int {
+  @bottom_level() + if @ground.slope == :falling { 1 } else { 0 }
+}
+
+pub fn Column.east_level(self) -> Int {
+  @bottom_level() + if @ground.slope == :rising { 1 } else { 0 }
+}
+
+// The highest level that the ground's character is drawn at.
+pub fn Column.drawn_level(self) -> Int { max(@west_level(), @east_level()) }
+
+// The columns are next to each other, from west to east.
+pub data Sketch { columns: List<Column> } where columns.size > 0
+
+// Returns the index in `columns` for a column of the file, if there's ground in it.
+pub fn Sketch.index_of(self, number: Size) -> Size? {
+  index = number - @columns[0].number()
+  if 0 <= index < @columns.size { index } else { none }
+}
+
+// `start` is where the drawing begins, for a mistake that has no better place.
+pub fn assemble(drawn: Marks, start: Span) -> Sketch {
+  if drawn.strokes.is_empty() { fail start.mistake("this drawing has no ground line") }
+  strokes = drawn.strokes.group_by(stroke => stroke.span.first)
+  pieces = drawn.pieces.group_by(piece => piece.span.first)
+  numbers = Set.of(strokes.keys() + pieces.keys()).keys().sorted()
+
+  var columns = List<Column>()
+  for number in numbers {
+    column = stack(strokes.get(number) else [], pieces.get(number) else [])
+    if columns.last() is some(previous) {
+      check_joined(previous, column)
+      if not strokes.has(number) { check_supported(column, previous.east_level()) }
+      if not strokes.has(previous.number()) { check_supported(previous, column.west_level()) }
+    }
+
+    columns.push(column)
+  }
+
+  Sketch { columns }
+}
+
+// Makes a column from its characters, which are in order from the top down.
+fn stack(strokes: [Stroke], pieces: [Piece]) -> Column {
+  if strokes is [upper, lower, ..] {
+    fail lower.span.mistake("this column already has ground, in line {upper.span.line}")
+  }
+
+  // A thing may be drawn in the line itself, as in __|__, and then it stands on flat ground.
+  ground = strokes.first() else Stroke { span: pieces[pieces.size - 1].span, slope: :flat }
+  if pieces.first_where(piece => piece.span.line > ground.span.line) is some(buried) {
+    fail buried.span.mistake("this is under the ground")
+  }
+
+  // A '|' that's under a tree or a roof is its trunk or its wall.
+  uprights = pieces.map(piece => Upright { span: piece.span, material: piece.material })
+  Column {
+    ground,
+    cover: uprights.first_where(upright => upright.material != :mast),
+    mast: if uprights.first() is some(top) and top.material == :mast { top } else { none },
+  }
+}
+
+fn check_joined(west: Column, east: Column) {
+  if east.number() != west.number() + 1 or (east.bottom_level() - west.bottom_level()).abs() > 1 {
+    fail east.ground.span.mistake("the ground line is broken just before here")
+  }
+}
+
+// Ground that's only implied may not be above its neighbour's, or a mast that's drawn over a hole
+// in the line would gain a row.
+fn check_supported(column: Column, neighbour_level: Int) {
+  if column.bottom_level() > neighbour_level {
+    fail column.ground.span.mistake("there's no ground under this")
+  }
+}

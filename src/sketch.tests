@@ -1,0 +1,40 @@
+fn sketch_of(lines: [Text]) -> Sketch { assemble(marks.read(1, lines), mistakes.cell(1, 0)) }
+
+fn refusal(lines: [Text]) -> Text {
+  _ = sketch_of(lines) catch mistake { return mistake.describe() }
+  "accepted"
+}
+
+test "follows the ground line over a hill and down a step" {
+  sketch = sketch_of([`    _`, `  _/ \_`, `       _`])
+
+  expect sketch.columns.map(column => column.drawn_level()) == [-2, -1, -1, -1, -2, -3]
+  expect sketch.index_of(2) == 0 and sketch.index_of(7) == 5
+  expect sketch.index_of(each(1, 8)) is none
+}
+
+test "things stand on the line or in it, and a mast may stand on a roof" {
+  columns = sketch_of([`|     |`, `| *** ^`, `|  |  #`, `___|__#_`]).columns
+
+  expect columns.map(column => column.mast.map(mast => column.rows_of(mast)) else -1)
+    == [3, -1, -1, -1, -1, -1, 3, -1]
+
+  expect columns.map(column => column.cover.map(cover => column.rows_of(cover)) else -1)
+    == [-1, -1, 2, 2, 2, -1, 2, -1]
+
+  expect columns[3].cover?.material == :tree and columns[6].cover?.material == :roof
+}
+
+test "refuses a ground line that's missing, doubled or broken" {
+  expect refusal([" |"]) == "line 1, column 1: this drawing has no ground line"
+  expect refusal(["__", " _"]) == "line 2, column 2: this column already has ground, in line 1"
+  expect refusal(["_ _"]) == "line 1, column 3: the ground line is broken just before here"
+  expect refusal(["_", "", " _"]) == "line 3, column 2: the ground line is broken just before here"
+}
+
+test "refuses what's buried, or hangs over a hole" {
+  expect refusal(["___", " *"]) == "line 2, column 2: this is under the ground"
+  expect refusal([" |", "_ _"]) == "line 1, column 2: there's no ground under this"
+  expect refusal(["|", " __"]) == "line 1, column 1: there's no ground under this"
+  expect refusal([" |", `/ \`]) == "accepted"
+}
