@@ -1,0 +1,56 @@
+fn labelled(lines: [Text]) -> List<Column> {
+  drawn = marks.read(1, lines)
+  var drawing = sketch.assemble(drawn, mistakes.cell(1, 0))
+  attach(edit drawing, drawn)
+  drawing.columns
+}
+
+fn refusal(lines: [Text]) -> Text {
+  _ = labelled(lines) catch mistake { return mistake.describe() }
+  "accepted"
+}
+
+fn cover_metres(lines: [Text]) -> List<Int> {
+  labelled(lines).map(column => (column.cover?.height else 0) / 1_000)
+}
+
+test "a mast takes the name that rests on it, and the height after that" {
+  columns = labelled([
+    "Alder 12m   Fir",
+    "  |           |",
+    " ______________",
+    "Alderton 820m",
+  ])
+
+  expect columns[1].mast_name == "Alder" and columns[1].mast?.height == 12_000
+  expect columns[13].mast_name == "Fir" and columns[13].mast?.height is none
+  expect columns.find_where(column => column.ground_height == 820_000) == 8
+}
+
+test "a label reaches the rest of its wood, but not a taller tree or a roof" {
+  expect cover_metres([
+    "  9m   *",
+    "  **   *",
+    "#*********_*",
+  ]) == [0, 9, 9, 9, 9, 9, 9, 0, 0, 0, 0, 0]
+}
+
+test "between two labels, the greater holds" {
+  expect cover_metres(["9m  4m", "*******_"]) == [9, 9, 9, 9, 4, 4, 4, 0]
+}
+
+test "refuses a mast with no name, and a name with no mast of its own" {
+  expect refusal(["_|_"]) == "line 1, column 2: this mast needs a name, written just above it"
+  expect refusal([" T", "___"])
+    == "line 1, column 2: 'T' has to rest on the top of exactly one mast"
+  expect refusal(["Ash", "|_|"]).contains("exactly one mast")
+  expect refusal(["A A", "|_|"]) == "line 1, column 3: this view already has a mast called A"
+}
+
+test "refuses a height whose owner isn't plain" {
+  expect refusal(["820m", "____"]).contains("the ground's height goes under the line")
+  expect refusal(["A 9m", "|_*_"]).contains("could be the height of A, or of what it rests on")
+  expect refusal([" ___", "820m"]).contains("has to start under the ground")
+  expect refusal(["___", "1m", "2m"]) == "line 3, column 1: this column already has a height"
+  expect refusal(["A -9m", "|____"]).contains("only the ground's height can be negative")
+}
