@@ -1,0 +1,71 @@
+fn extents_of(lines: [Text], column_width: Length = 100_000) -> List<Extent> {
+  drawn = marks.read(1, lines)
+  restore(sketch.assemble(drawn, mistakes.cell(1, 0)), drawn, column_width)
+}
+
+// The middle of each column in metres, at 100 m to a column.
+fn middles(lines: [Text]) -> List<Int> { extents_of(lines).map(extent => extent.middle / 1_000) }
+
+fn refusal(lines: [Text]) -> Text {
+  _ = extents_of(lines) catch mistake { return mistake.describe() }
+  "accepted"
+}
+
+test "a break is as long as it says" {
+  expect middles(["_~5km~_"]) == [50, 600, 1600, 2600, 3600, 4600, 5150]
+}
+
+test "an arrow stretches or shrinks the columns between its heads" {
+  expect middles(["_______", " <4km>"]) == [50, 150, 1150, 2150, 3150, 4150, 4250]
+  expect middles(["_______", " <40m>"]) == [50, 150, 160, 170, 180, 190, 290]
+}
+
+test "a break takes whatever its arrow has beyond the scale" {
+  expect middles(["__~__", "<4km>"]) == [50, 150, 2050, 3950, 4050]
+  expect middles(["__~__", "<40m>"]) == [50, 60, 70, 80, 90]
+}
+
+test "an outer arrow shares out what the inner distances leave" {
+  expect middles(["_______", "<-6km->", "<2km>"]) == [50, 550, 1050, 1550, 2050, 4050, 6050]
+  expect middles(["_~1km~_~_", "<--9km-->"]).last() == 9050
+}
+
+type Columns = Int where 0 <= it <= 20
+type Metres = Int where 1 <= it <= 50_000
+
+test "written distances hold exactly at any scale" (
+  scale: Metres,
+  inner: Metres,
+  extra: Metres,
+  indent: Columns,
+  dashes: Columns,
+  has_break: Bool,
+) {
+  arrow = "<{"-".repeat(dashes)}{inner}m>"
+  width = indent + arrow.size + 12
+  ground = "{"_".repeat(width - 3)}{if has_break { "~" } else { "_" }}__"
+  extents = extents_of(
+    [ground, " ".repeat(indent) + arrow, "<{inner + extra}m".pad_end(width - 1, '-') + ">"],
+    scale * 1_000,
+  )
+
+  expect extents[indent + arrow.size - 1].middle - extents[indent].middle == inner * 1_000
+  expect extents[width - 1].middle - extents[0].middle == (inner + extra) * 1_000
+  expect extents.all(extent => extent.from < extent.middle < extent.to)
+}
+
+test "refuses distances that are missing or contradict each other" {
+  expect refusal(["_~~_"]).starts_with("line 1, column 2: this break needs a distance")
+  expect refusal(["_~_~_", "<9km>"]).contains("crosses several breaks")
+  expect refusal(["_______", "<1km>", "  <1km>"]).contains("partly overlaps the one in line 3")
+  expect refusal(["_______", "<-1km->", "<2km>"]).contains("doesn't fit")
+  expect refusal(["_____", "<1km>", each("<2km>", "<50m>")]).contains("doesn't fit")
+  expect refusal(["_____", "<1km>", "<1km>"]) == "accepted"
+  expect refusal(["_~1000km~"]).contains("over 1000 km long")
+}
+
+test "refuses what has no known place" {
+  expect refusal(["  *", "_~1km~_"]).starts_with("line 1, column 3: nothing can stand on a break")
+  expect refusal(["____~_", "<1km>"]).contains("can't end at a break")
+  expect refusal(["____", "<1km>"]).contains("past the end of the ground")
+}
