@@ -1,12 +1,12 @@
-fn extents_of(lines: [Text], column_width: Length = 100_000) -> List<Extent> {
+fn extents_of(lines: [Str], column_width: Length = 100_000) -> List<Extent> {
   drawn = marks.read(1, lines)
   restore(sketch.assemble(drawn, mistakes.cell(1, 0)), drawn, column_width)
 }
 
 // The middle of each column in metres, at 100 m to a column.
-fn middles(lines: [Text]) -> List<Int> { extents_of(lines).map(extent => extent.middle / 1_000) }
+fn middles(lines: [Str]) -> List<Int> { extents_of(lines).map(extent => extent.middle / 1_000) }
 
-fn refusal(lines: [Text]) -> Text {
+fn refusal(lines: [Str]) -> Text {
   _ = extents_of(lines) catch mistake { return mistake.describe() }
   "accepted"
 }

@@ -1,16 +1,16 @@
-fn labelled(lines: [Text]) -> List<Column> {
+fn labelled(lines: [Str]) -> List<Column> {
   drawn = marks.read(1, lines)
   var drawing = sketch.assemble(drawn, mistakes.cell(1, 0))
   attach(edit drawing, drawn)
   drawing.columns
 }
 
-fn refusal(lines: [Text]) -> Text {
+fn refusal(lines: [Str]) -> Text {
   _ = labelled(lines) catch mistake { return mistake.describe() }
   "accepted"
 }
 
-fn cover_metres(lines: [Text]) -> List<Int> {
+fn cover_metres(lines: [Str]) -> List<Int> {
   labelled(lines).map(column => (column.cover?.height else 0) / 1_000)
 }
 

@@ -33,7 +33,7 @@ pub data Marks {
 
 const length_rule = "more than 0 and at most 1000 km, in whole centimetres"
 
-pub fn read(first_line: Size, lines: [Text]) -> Marks {
+pub fn read(first_line: Size, lines: [Str]) -> Marks {
   var marks = Marks {}
   for offset, text in lines {
     row = Row { line: first_line + offset, chars: text.char_list() }

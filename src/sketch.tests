@@ -1,6 +1,6 @@
-fn sketch_of(lines: [Text]) -> Sketch { assemble(marks.read(1, lines), mistakes.cell(1, 0)) }
+fn sketch_of(lines: [Str]) -> Sketch { assemble(marks.read(1, lines), mistakes.cell(1, 0)) }
 
-fn refusal(lines: [Text]) -> Text {
+fn refusal(lines: [Str]) -> Text {
   _ = sketch_of(lines) catch mistake { return mistake.describe() }
   "accepted"
 }

@@ -1,0 +1,129 @@
+// Works out how low and how high the ground in each column could be. A character stands for any
+// ground within its row, until a written height says more.
+import ./sketch { Column }
+import ./units { Length }
+
+pub data Bounds { low: Int, high: Int }
+
+// Returns the bounds of the ground in each column.
+pub fn restore(columns: [Column], row_height: Length) -> List<Bounds> {
+  require columns.size > 0
+
+  ruler = Ruler(columns, row_height)
+  from_west = trails(columns, is_eastward: true)
+  from_east = trails(columns.reversed(), is_eastward: false).reversed()
+  List.filled_by(columns.size, index => {
+    column = columns[index]
+    if column.ground_height is some(written) { return Bounds { low: written, high: written } }
+    bottom = column.bottom_level()
+    row = Bounds { low: ruler.at(bottom).low, high: ruler.at(bottom + 1).high }
+    narrow(row, [from_west[index], from_east[index]].filter_map(trail => trail))
+  })
+}
+
+// What the written heights say about one level.
+data Rung { level: Int, bounds: Bounds }
+
+// Turns levels into heights. The rungs run from the lowest level up.
+type Ruler { rungs: List<Rung>, row_height: Length } where rungs.size > 0
+
+fn Ruler.new(columns: [Column], row_height: Length) -> Ruler {
+  var written = columns.filter_map(column => (column.drawn_level(), Int(try column.ground_height)))
+  if written.is_empty() {
+    lowest = columns.map(column => column.bottom_level()).min() else panic("there's a column")
+    written.push((lowest, 0))
+  }
+
+  // Labels can disagree about a level. It's then as high as any label at or below it, and as low as
+  // any at or above it.
+  rungs = Set.of(written.map(((level, _)) => level)).keys().sorted().map(level => {
+    low = written.filter(label => label.0 >= level).map(label => label.1).min()
+    high = written.filter(label => label.0 <= level).map(label => label.1).max()
+    (some(lowest), some(highest)) = (low, high) else panic("this level has a label")
+    Rung { level, bounds: Bounds { low: lowest, high: highest } }
+  })
+
+  Ruler { rungs, row_height }
+}
+
+fn Ruler.at(self, level: Int) -> Bounds {
+  next = @rungs.partition_point(rung => rung.level <= level)
+  if next == 0 { return @beyond(@rungs[0], level) }
+  if next == @rungs.size { return @beyond(@rungs[next - 1], level) }
+  along(@rungs[next - 1], @rungs[next], level)
+}
+
+// Follows the straight line through two rungs to a level.
+fn along(lower: Rung, upper: Rung, level: Int) -> Bounds {
+  rows = upper.level - lower.level
+  climbed = level - lower.level
+  Bounds {
+    low: lower.bounds.low + ((upper.bounds.low - lower.bounds.low) * climbed).floor_div(rows),
+    high: lower.bounds.high + ((upper.bounds.high - lower.bounds.high) * climbed).ceil_div(rows),
+  }
+}
+
+// Past the last label, rows could be as tall as the scale says, or as tall as the labels made them.
+fn Ruler.beyond(self, last: Rung, level: Int) -> Bounds {
+  climb = (level - last.level) * @row_height
+  scaled = Bounds { low: last.bounds.low + climb, high: last.bounds.high + climb }
+  if @rungs.size == 1 { return scaled }
+  stretched = along(@rungs[0], @rungs[@rungs.size - 1], level)
+  Bounds { low: min(scaled.low, stretched.low), high: max(scaled.high, stretched.high) }
+}
+
+// How the line has run since a written height, and the level that it has come to.
+data Trail { written: Int, level: Int, has_climbed: Bool = false, has_fallen: Bool = false }
+
+fn Trail.go_to(edit self, level: Int) {
+  if level > @level { @has_climbed = true }
+  if level < @level { @has_fallen = true }
+  @level = level
+}
+
+// Walks through the columns, and returns the trail from the latest label to the far side of each.
+fn trails(columns: [Column], is_eastward: Bool) -> List<Trail?> {
+  var found = List<Trail?>(), latest: Trail? = none
+  for column in columns {
+    (west, east) = (column.west_level(), column.east_level())
+    (near, far) = if is_eastward { (west, east) } else { (east, west) }
+    if column.ground_height is some(written) {
+      latest = Trail { written, level: column.drawn_level() }
+    } else if edit latest is some(trail) {
+      trail.go_to(near)
+    }
+
+    if edit latest is some(trail) { trail.go_to(far) }
+    found.push(latest)
+  }
+
+  found
+}
+
+// Applies what the nearest label on each side says about a column.
+fn narrow(row: Bounds, nearest: [Trail]) -> Bounds {
+  // A flat stretch is at its label's height, or between its two labels.
+  level = nearest.filter(trail => not trail.has_climbed and not trail.has_fallen)
+  if (level.first(), level.last()) is (some(west), some(east)) {
+    return between(west.written, east.written)
+  }
+
+  // Ground that only falls from a label is no higher than it, and likewise for ground that climbs.
+  ceiling = nearest.filter(trail => not trail.has_climbed).map(trail => trail.written).min()
+  floor = nearest.filter(trail => not trail.has_fallen).map(trail => trail.written).max()
+  limits = match (floor, ceiling) {
+    (some(low), some(high)) => between(low, high)  // The labels may be against the drawn slope.
+    (some(low), none) => Bounds { low, high: Int.max_value() }
+    (none, some(high)) => Bounds { low: Int.min_value(), high }
+    (none, none) => return row
+  }
+
+  Bounds {
+    low: row.low.clamp(limits.low, limits.high),
+    high: row.high.clamp(limits.low, limits.high),
+  }
+}
+
+fn between(first: Int, second: Int) -> Bounds {
+  Bounds { low: min(first, second), high: max(first, second) }
+}
