@@ -37,6 +37,7 @@ pub fn read(first_line: Size, lines: [Str]) -> Marks {
   var marks = Marks {}
   for offset, text in lines {
     row = Row { line: first_line + offset, chars: text.char_list() }
+    row.check_widths()
     var at = 0
     while at < row.chars.size { at = marks.read_one(row, at).last + 1 }
   }
@@ -45,6 +46,16 @@ pub fn read(first_line: Size, lines: [Str]) -> Marks {
 }
 
 type Row { line: Size, chars: List<Char> }
+
+// A character of any other width would shift the rest of its line out of step with the others.
+fn Row.check_widths(self) {
+  at = @chars.find_where(char => unicode.char_width(char) != 1) else return
+  if @chars[at] == '\t' {
+    fail cell(@line, at).mistake("a tab has no fixed width, so use spaces")
+  }
+
+  fail cell(@line, at).mistake("this character isn't one column wide")
+}
 
 // Returns the first column, from `start` on, whose character isn't wanted.
 fn Row.skip(self, start: Size, is_wanted: fn(Char) -> Bool) -> Size {
@@ -77,23 +88,15 @@ fn Marks.read_one(edit self, row: Row, at: Size) -> Span {
     '~' => return @read_break(row, at)
     '<' => return @read_arrow(row, at)
     '0'..='9' | '-' => return @read_height(row, at)
-    '\t' => fail span.mistake("a tab has no fixed width, so use spaces")
-    char if is_narrow_letter(char) => return @read_word(row, at)
-    char if unicode.char_width(char) != 1 =>
-      fail span.mistake("this character isn't one column wide")
+    char if unicode.is_letter(char) => return @read_word(row, at)
     char => fail span.mistake("'{char}' means nothing in a drawing")
   }
 
   span
 }
 
-// A letter of any other width would shift the rest of its line out of step with the others.
-fn is_narrow_letter(char: Char) -> Bool {
-  unicode.is_letter(char) and unicode.char_width(char) == 1
-}
-
 fn Marks.read_word(edit self, row: Row, start: Size) -> Span {
-  end = row.skip(start + 1, char => is_narrow_letter(char) or char is '0'..='9' | '-' | '.' | '\'')
+  end = row.skip(start + 1, char => unicode.is_letter(char) or char is '0'..='9' | '-' | '.' | '\'')
   span = row.span(start, end)
   @words.push(Word { span, text: row.text(start, end) })
   span
@@ -102,7 +105,7 @@ fn Marks.read_word(edit self, row: Row, start: Size) -> Span {
 fn Marks.read_height(edit self, row: Row, start: Size) -> Span {
   digits_end = row.skip(start + 1, char => char is '0'..='9' | '.')
   unit_start = if row.chars.get(digits_end) == ' ' { digits_end + 1 } else { digits_end }
-  end = row.skip(unit_start, is_narrow_letter)
+  end = row.skip(unit_start, unicode.is_letter)
   span = row.span(start, end)
   height = units.parse_elevation(row.text(start, end)) else fail span.mistake(
     "expected a height such as 820m, or a distance such as <--2km--> or ~2km~"

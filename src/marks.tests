@@ -28,7 +28,8 @@ test "reads breaks with and without a length, and arrows" {
 
 test "refuses what it can't read, and says where" {
   expect refusal("__@") == "line 1, column 3: '@' means nothing in a drawing"
-  expect refusal("_\t_") == "line 1, column 2: a tab has no fixed width, so use spaces"
+  expect refusal(each("_\t_", "~\t2km~"))
+    == "line 1, column 2: a tab has no fixed width, so use spaces"
   expect refusal(each("a山", "e\u{301}"))
     == "line 1, column 2: this character isn't one column wide"
   expect refusal(" <--2km") == "line 1, column 2: this arrow has no '>' to end it"
