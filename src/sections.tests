@@ -1,0 +1,43 @@
+const head = "column: 50 m\nrow: 5m\nfrequency: 2.4 GHz\n"
+
+fn refusal(text: Str) -> Text {
+  _ = split(text) catch mistake { return mistake.describe() }
+  "accepted"
+}
+
+test "settings carry over to later drawings, and a title doesn't" {
+  sections = split("{head}view: North: upper\n\n__  \n\n1m\n\nclearance: 100%\n___\nnote: bye\n")
+  settings = Settings { column_width: 50_000, row_height: 5_000, frequency: 2_400_000, share: 60 }
+  expect sections == [
+    Section { title: "North: upper", settings, first_line: 6, lines: ["__", "", "1m"] },
+    Section {
+      title: none,
+      settings: Settings { ..settings, share: 100 },
+      first_line: 11,
+      lines: ["___"],
+    },
+  ]
+}
+
+test "reads a file from Windows" {
+  expect split("\u{feff}{head}__\n".replace("\n", "\r\n")) == split("{head}__\n")
+}
+
+test "never guesses the scale or the frequency" {
+  expect refusal("__")
+    == "line 1, column 1: above the drawing, there has to be a line such as 'column: 100 m'"
+  expect refusal("column: 1m\n__").contains("'row: 10 m'")
+  expect refusal("column: 1m\nrow: 1m\n__").contains("'frequency: 5.8 GHz'")
+}
+
+test "refuses a setting that's wrong, or would have no effect" {
+  expect refusal("scale: 1m").contains("one of: view, column, row, frequency, clearance, note")
+  expect refusal(each("row: 0m", "column: 5")).contains("expected a length")
+  expect refusal("frequency: 5").contains("expected a frequency")
+  expect refusal("clearance: 0.6").contains("expected a whole percentage")
+  expect refusal("{head}row: 1m\n__")
+    == "line 4, column 1: 'row' was just set in line 2, with no drawing since"
+  expect refusal("{head}__\nrow: 1m")
+    .starts_with("line 5, column 1: a setting is for the drawings below")
+  expect refusal(each("", head)).contains("the input ends with no drawing")
+}
