@@ -1,5 +1,5 @@
-// A side view in true distances and heights. Distances run east from the drawing's left edge, and
-// columns count from 0, as in the lines of the file.
+// What's in a side view, in true distances and heights. Distances run east from the drawing's left
+// edge, and columns count from 0, as in the lines of the file.
 import ./units { Elevation, Length }
 
 pub type Kind = ground | tree | roof
@@ -12,6 +12,3 @@ pub data Feature { column: Size, kind: Kind, from: Length, to: Length, top: Elev
 pub data Mast { name: Text, column: Size, at: Length, foot: Elevation, antenna: Elevation }
 
 pub fn Mast.height(self) -> Int { @antenna - @foot }
-
-// Both lists run from west to east.
-pub data Terrain { features: List<Feature>, masts: List<Mast> }

@@ -1,0 +1,59 @@
+const head = "column: 100 m\nrow: 10 m\nfrequency: 5.8 GHz\n"
+
+fn refusal(text: Str) -> Text {
+  _ = read(text) catch mistake { return mistake.describe() }
+  "accepted"
+}
+
+fn tops(view: View) -> Text {
+  view.features.map(feature => "{feature.kind.name} {feature.top / 1_000}").join(", ")
+}
+
+fn antennas(view: View) -> List<Int> { view.masts.map(mast => mast.antenna / 1_000) }
+
+test "what's only drawn counts at the top of its row, and an antenna at the bottom" {
+  view = read(
+    head + `
+      A   B
+      |*  |
+      |* ^|
+      __*/_
+      `
+  )[0]
+
+  expect tops(view)
+    == "ground 10, ground 10, tree 30, ground 10, tree 10, ground 10, roof 20, ground 10"
+
+  expect antennas(view) == [20, 20]
+  expect view.masts.map(mast => mast.at) == [50_000, 450_000]
+}
+
+test "written heights replace drawn ones, and a mast's counts from the ground" {
+  view = read(
+    head + `
+      A 7m
+      |
+      |8m
+      ##  *
+      ____|*_
+      500m
+      `
+  )[0]
+
+  expect view.features.filter(each => each.kind != :ground).map(each => each.top / 1_000)
+    == [508, 508, 520, 510]
+
+  expect antennas(view) == [507]
+}
+
+test "a mast's height is written once for all views" {
+  views = read("{head}A\n|\n_\nview: second\nA 25m\n|_")
+  expect views.map(antennas) == [[25], [25]]
+  expect refusal("{head}A 9m\n|_\nview: second\nA 25m\n|_")
+    == "line 8, column 1: A has a different height in an earlier view"
+}
+
+test "refuses heights that are out of range" {
+  expect refusal("{head}_/\n1000000m")
+    == "line 4, column 2: this comes out more than 1000 km up or down"
+}
