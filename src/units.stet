@@ -42,3 +42,21 @@ pub fn parse_frequency(text: Str) -> Kilohertz? {
 pub fn parse_percent(text: Str) -> Percent? {
   Percent.of(try (try text.strip_suffix("%")).trim_end().to_int())
 }
+
+// Writes millimetres as metres, with nothing rounded away.
+pub fn metres(millimetres: Int) -> Text { "{thousandths(millimetres)} m" }
+
+// Writes a distance of a kilometre or more to the nearest metre, and a shorter one to a tenth.
+pub fn distance(millimetres: Length) -> Text {
+  if millimetres < 1_000_000 { return metres((millimetres + 50) / 100 * 100) }
+  "{thousandths((millimetres + 500) / 1_000)} km"
+}
+
+pub fn frequency(kilohertz: Kilohertz) -> Text {
+  if kilohertz < 1_000_000 { return "{thousandths(kilohertz)} MHz" }
+  "{Gigahertz.units(kilohertz).text().without_trailing_zeros()} GHz"
+}
+
+type Thousandths = Decimal(3)
+
+fn thousandths(count: Int) -> Text { Thousandths.units(count).text().without_trailing_zeros() }

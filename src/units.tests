@@ -17,3 +17,9 @@ test "reads frequencies and percentages" {
   expect parse_percent("60%") == 60
   expect parse_percent(each("60", "101%", "-1%")) is none
 }
+
+test "writes numbers without spare zeros" {
+  expect [metres(0), metres(-12_500), metres(820_000)] == ["0 m", "-12.5 m", "820 m"]
+  expect [distance(333_350), distance(2_400_499)] == ["333.4 m", "2.4 km"]
+  expect [frequency(868_100), frequency(5_800_000)] == ["868.1 MHz", "5.8 GHz"]
+}

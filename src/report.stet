@@ -1,0 +1,130 @@
+// Tests every link in the views, and words the results.
+import printf
+import unicode
+import ./heights { Bounds }
+import ./links { Link, Obstruction, Suggestion }
+import ./network { Network, Route }
+import ./terrain { Kind, Mast }
+import ./units { distance, metres }
+import ./views { View }
+
+pub fn write(all_views: [View]) -> Text {
+  var whole = Network(all_views.flat_map(view => view.masts.map(mast => mast.name)))
+  var parts = List<Text>()
+  for number, view in all_views {
+    var verdicts = ""
+    for index, west in view.masts {
+      for east in view.masts[index + 1..] {
+        link = links.test_link(view.features, view.band(), west, east)
+        whole.record(link)
+        verdicts.add(describe_link(link))
+      }
+    }
+
+    parts.push(heading(view, number))
+    parts.push(titled("Masts", mast_table(view)))
+    parts.push(titled("Links", verdicts))
+  }
+
+  parts.push(titled("Relay chains", whole.routes().map(describe_route).join("")))
+  parts.join("\n")
+}
+
+fn titled(title: Str, body: Str) -> Text {
+  lines = if body.is_empty() { "none".lines() } else { body.lines() }
+  "{title}\n{lines.map(line => "  {line}\n").join("")}"
+}
+
+fn heading(view: View, index: Size) -> Text {
+  settings = view.section.settings
+  title = printf.replace_control_chars(view.section.title else "View {index + 1}")
+  "{title} ({units.frequency(settings.frequency)}, band {settings.share}% of the Fresnel zone)\n"
+}
+
+fn height_range(bounds: Bounds) -> Text {
+  if bounds.low == bounds.high { return metres(bounds.low) }
+  "{metres(bounds.low.floor_div(100) * 100)} to {metres(bounds.high.round_up(100))}"
+}
+
+// Distances in the table start at the first mast.
+fn mast_table(view: View) -> Text {
+  origin = view.masts.first() else return ""
+  var rows: List<List<Text>> = [["name", "distance", "height", "ground"]]
+  for mast in view.masts {
+    ground = view.stations[mast.column - view.stations[0].column].ground
+    rows.push([
+      mast.name,
+      distance(mast.at - origin.at),
+      metres(mast.height()),
+      height_range(ground),
+    ])
+  }
+
+  unicode.format_table(rows, [:left, :right, :right])
+}
+
+fn describe_link(link: Link) -> Text {
+  verdict = if link.is_clear() {
+    "clear"
+  } else if link.obstructions.any(found => found.cuts_line) {
+    "blocked"
+  } else {
+    "band obstructed"
+  }
+
+  var text =
+    "{link.west.name} - {link.east.name}, {distance(link.east.at - link.west.at)}: {verdict}\n"
+  for run in runs(link.obstructions) { text.add("  {describe_run(link, run)}\n") }
+  for index, fix in link.suggestions {
+    text.add("  {if index == 0 { "to clear it," } else { "or" }} raise {describe_fix(link, fix)}\n")
+  }
+
+  text
+}
+
+// Joins the obstructions of one kind that are in adjoining columns, so that a hill is listed once.
+fn runs(obstructions: [Obstruction]) -> List<List<Obstruction>> {
+  var joined = List<List<Obstruction>>()
+  for kind in Kind.all {
+    var next_column: Int? = none
+    for found in obstructions.filter(each => each.feature.kind == kind) {
+      if found.feature.column != next_column { joined.push([]) }
+      joined[joined.size - 1].push(found)
+      next_column = found.feature.column + 1
+    }
+  }
+
+  joined.sorted_by(run => run[0].feature.column)
+}
+
+fn describe_run(link: Link, run: [Obstruction]) -> Text {
+  (first, last) = (run[0].feature, run[run.size - 1].feature)
+  columns = if run.size == 1 {
+    "column {first.column + 1}"
+  } else {
+    "columns {first.column + 1}-{last.column + 1}"
+  }
+
+  from = distance(max(first.from, link.west.at) - link.west.at)
+  to = distance(min(last.to, link.east.at) - link.west.at)
+  depth = run.map(found => found.depth).max() else panic("a run isn't empty")
+  cut = if run.any(found => found.cuts_line) { ", cuts the line of sight" } else { "" }
+  place = "{columns}, {from} to {to} from {link.west.name}"
+  "{first.kind.name} in {place}: {metres(depth.round_up(100))} into the band{cut}"
+}
+
+fn describe_fix(link: Link, fix: Suggestion) -> Text {
+  match fix.ends {
+    :west => "{raised(link.west, fix.rise)} (+{metres(fix.rise)})"
+    :east => "{raised(link.east, fix.rise)} (+{metres(fix.rise)})"
+    :both =>
+      "{raised(link.west, fix.rise)} and {raised(link.east, fix.rise)} (+{metres(fix.rise)} each)"
+  }
+}
+
+fn raised(mast: Mast, rise: Int) -> Text { "{mast.name} to {metres(mast.height() + rise)}" }
+
+fn describe_route(route: Route) -> Text {
+  chain = route.chain else return "{route.start} to {route.end}: no chain\n"
+  "{route.start} to {route.end}: {chain.join(" > ")} ({(chain.size - 1).with_noun("hop", "hops")})\n"
+}
