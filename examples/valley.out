@@ -1,5 +1,21 @@
 Larch valley (5.8 GHz, band 60% of the Fresnel zone)
 
+                   Crag 8m
+                      |
+Alder 12m            _|_
+  |                 /   \                       Birch 15m
+  |        18m     /     \__            9m         |
+  |        ***   _/         \           ^^         |
+_____      ***  /            \___~3km~__##__________
+     \_________/      868m
+  820m  810m                  820m
+  <------2.4km-------->
+
+  o-------------------o                               Alder - Crag
+  o--------xxx--xXXXXXXXXXXXXx---------------------o  Alder - Birch
+                      o----------------------------o  Crag - Birch
+(o mast, - clear, x in the band, X across the line of sight)
+
 Masts
   name   distance  height  ground
   Alder       0 m    12 m  820 m
@@ -17,6 +33,17 @@ Links
   Crag - Birch, 5.4 km: clear
 
 Down the river (5.8 GHz, band 60% of the Fresnel zone)
+
+Birch                    Dale 10m
+  |                         |
+  |            12m          |
+______         ***       ______
+      \___~~___***______/
+  820m  810m              820m
+  <----------4km------------>
+
+  o-------------------------o    Birch - Dale
+(o mast, - clear, x in the band, X across the line of sight)
 
 Masts
   name   distance  height  ground

@@ -12,16 +12,19 @@ pub fn write(all_views: [View]) -> Text {
   var whole = Network(all_views.flat_map(view => view.masts.map(mast => mast.name)))
   var parts = List<Text>()
   for number, view in all_views {
-    var verdicts = ""
+    var verdicts = "", strips = ""
     for index, west in view.masts {
       for east in view.masts[index + 1..] {
         link = links.test_link(view.features, view.band(), west, east)
         whole.record(link)
         verdicts.add(describe_link(link))
+        strips.add("{strip(link, view.width())}  {link.west.name} - {link.east.name}\n")
       }
     }
 
     parts.push(heading(view, number))
+    parts.push("{view.section.lines.join("\n")}\n")
+    if not strips.is_empty() { parts.push(strips + strip_key) }
     parts.push(titled("Masts", mast_table(view)))
     parts.push(titled("Links", verdicts))
   }
@@ -39,6 +42,22 @@ fn heading(view: View, index: Size) -> Text {
   settings = view.section.settings
   title = printf.replace_control_chars(view.section.title else "View {index + 1}")
   "{title} ({units.frequency(settings.frequency)}, band {settings.share}% of the Fresnel zone)\n"
+}
+
+const strip_key = "(o mast, - clear, x in the band, X across the line of sight)\n"
+
+// Draws a link as one line that goes under the drawing, with a mark in each obstructed column.
+fn strip(link: Link, width: Size) -> Text {
+  var cells = List.filled(width, u8(' '))
+  for column in link.west.column..link.east.column { cells[column] = '-' }
+  cells[link.west.column] = 'o'
+  cells[link.east.column] = 'o'
+  for found in link.obstructions {
+    edit cell = cells[found.feature.column]
+    cell = if found.cuts_line or cell == 'X' { 'X' } else { 'x' }
+  }
+
+  cells.into_text() else panic("the marks are ASCII")
 }
 
 fn height_range(bounds: Bounds) -> Text {

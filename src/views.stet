@@ -25,6 +25,9 @@ pub fn View.band(self) -> BandFactor {
   clearance.band_factor(@section.settings.frequency, @section.settings.share)
 }
 
+// The number of columns up to the east end of the ground.
+pub fn View.width(self) -> Size { @stations[@stations.size - 1].column + 1 }
+
 pub fn read(text: Str) -> List<View> {
   drafts = sections.split(text).map(read_section)
   mast_heights = written_mast_heights(drafts)
