@@ -67,3 +67,33 @@ test "a damaged drawing is reported on or refused, with no panic" (edits: [(Dama
     expect report.write(all_views).contains("Relay chains")
   }
 }
+
+test "asking from either end gives the same link, and the same chain reversed" with scenarios {
+  with_tool(() => {
+    there = run_command("valley.txt --from Alder --to Birch").stdout
+    back = run_command("valley.txt --from Birch --to Alder").stdout
+    expect there.contains("Alder - Birch, 7.8 km: blocked") and not there.contains("- Crag")
+    expect there.ends_with("Relay chains\n  Alder to Birch: Alder > Crag > Birch (2 hops)\n")
+    expect back == there.replace(
+      "Alder to Birch: Alder > Crag > Birch",
+      "Birch to Alder: Birch > Crag > Alder",
+    )
+  })
+}
+
+test "one mast can be asked about, if it exists" with scenarios {
+  with_tool(() => {
+    expect run_command("valley.txt --to Crag").stdout.ends_with("""
+      Relay chains
+        Alder to Crag: Alder > Crag (1 hop)
+        Birch to Crag: Birch > Crag (1 hop)
+        Dale to Crag: Dale > Birch > Crag (2 hops)
+
+      """)
+
+    expect run_command("valley.txt --from Elm")
+      == CommandResult { exit_code: 2, stderr: "radio-paths: no mast is called Elm\n" }
+
+    expect run_command("valley.txt --from Crag --to Crag").exit_code == 2
+  })
+}

@@ -8,28 +8,54 @@ import ./terrain { Kind, Mast }
 import ./units { distance, metres }
 import ./views { View }
 
-pub fn write(all_views: [View]) -> Text {
-  var whole = Network(all_views.flat_map(view => view.masts.map(mast => mast.name)))
-  var parts = List<Text>()
-  for number, view in all_views {
-    var verdicts = "", strips = ""
-    for index, west in view.masts {
-      for east in view.masts[index + 1..] {
-        link = links.test_link(view.features, view.band(), west, east)
-        whole.record(link)
-        verdicts.add(describe_link(link))
-        strips.add("{strip(link, view.width())}  {link.west.name} - {link.east.name}\n")
-      }
-    }
+// What to report on. `from` and `to` keep only the links and chains that end at those masts.
+pub data Request { from: Text? = none, to: Text? = none, shows_ground: Bool = false }
 
-    parts.push(heading(view, number))
-    parts.push("{view.section.lines.join("\n")}\n")
-    if not strips.is_empty() { parts.push(strips + strip_key) }
-    parts.push(titled("Masts", mast_table(view)))
-    parts.push(titled("Links", verdicts))
+pub data UnknownMast { name: Text }
+
+fn Request.names(self) -> List<Text> { [@from, @to].filter_map(name => name) }
+
+fn Request.wants(self, first: Str, second: Str) -> Bool {
+  @names().all(name => name == first or name == second)
+}
+
+pub fn write(all_views: [View], request: Request = Request {}) -> Text {
+  names = all_views.flat_map(view => view.masts.map(mast => mast.name))
+  for name in request.names() {
+    if not names.has(name) { fail UnknownMast { name } }
   }
 
-  parts.push(titled("Relay chains", whole.routes().map(describe_route).join("")))
+  var whole = Network(names), parts = List<Text>()
+  for index, view in all_views {
+    parts.push(survey(view, view.section.title else "View {index + 1}", request, edit whole))
+  }
+
+  routes = whole.routes().filter(route => request.wants(route.start, route.end)).map(route => {
+    if route.end == request.from or route.start == request.to { route.reversed() } else { route }
+  })
+
+  parts.push(titled("Relay chains", routes.map(describe_route).join("")))
+  parts.join("\n")
+}
+
+// Every link is recorded in the network, since a chain may use those that weren't asked for.
+fn survey(view: View, title: Str, request: Request, edit whole: Network) -> Text {
+  var verdicts = "", strips = ""
+  for index, west in view.masts {
+    for east in view.masts[index + 1..] {
+      link = links.test_link(view.features, view.band(), west, east)
+      whole.record(link)
+      if not request.wants(west.name, east.name) { continue }
+      verdicts.add(describe_link(link))
+      strips.add("{strip(link, view.width())}  {west.name} - {east.name}\n")
+    }
+  }
+
+  var parts: List<Text> = [heading(view, title), "{view.section.lines.join("\n")}\n"]
+  if not strips.is_empty() { parts.push(strips + strip_key) }
+  if request.shows_ground { parts.push(titled("Ground", ground_table(view))) }
+  parts.push(titled("Masts", mast_table(view)))
+  parts.push(titled("Links", verdicts))
   parts.join("\n")
 }
 
@@ -38,9 +64,9 @@ fn titled(title: Str, body: Str) -> Text {
   "{title}\n{lines.map(line => "  {line}\n").join("")}"
 }
 
-fn heading(view: View, index: Size) -> Text {
+fn heading(view: View, raw_title: Str) -> Text {
   settings = view.section.settings
-  title = printf.replace_control_chars(view.section.title else "View {index + 1}")
+  title = printf.replace_control_chars(raw_title)
   "{title} ({units.frequency(settings.frequency)}, band {settings.share}% of the Fresnel zone)\n"
 }
 
@@ -63,6 +89,26 @@ fn strip(link: Link, width: Size) -> Text {
 fn height_range(bounds: Bounds) -> Text {
   if bounds.low == bounds.high { return metres(bounds.low) }
   "{metres(bounds.low.floor_div(100) * 100)} to {metres(bounds.high.round_up(100))}"
+}
+
+// Shows how each column was read. Its distance is that of its middle, from the first column's.
+fn ground_table(view: View) -> Text {
+  covers = Map.of(view.features.filter(each => each.kind != :ground), each => (each.column, each))
+  var rows: List<List<Text>> = [["column", "distance", "ground", "top"]]
+  for station in view.stations {
+    rows.push([
+      "{station.column + 1}",
+      distance(station.extent.middle - view.stations[0].extent.middle),
+      height_range(station.ground),
+      if covers.get(station.column) is some(cover) {
+        "{cover.kind.name} {metres(cover.top.round_up(100))}"
+      } else {
+        ""
+      },
+    ])
+  }
+
+  unicode.format_table(rows, [:right, :right])
 }
 
 // Distances in the table start at the first mast.

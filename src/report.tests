@@ -37,3 +37,15 @@ test "a view may have no masts" {
 test "a title can't send control characters to the terminal" {
   expect report_on("view: a\u{1b}[2J\n_").starts_with("a\u{fffd}[2J (")
 }
+
+test "the ground table shows how each column was read" {
+  text = write(views.read(head + "   8m\n_/\\*\n5m"), Request { shows_ground: true })
+  expect text.contains("""
+    Ground
+      column  distance  ground       top
+           1       0 m  5 m
+           2     100 m  5 m to 15 m
+           3     200 m  5 m to 15 m
+           4     300 m  5 m to 15 m  tree 23 m
+    """)
+}
