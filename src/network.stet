@@ -32,8 +32,9 @@ pub fn Route.reversed(self) -> Route {
   Route { start: @end, end: @start, chain: @chain.map(masts => masts.reversed()) }
 }
 
-// Returns one route for each pair of masts.
-pub fn Network.routes(self) -> List<Route> {
+// Returns one route for each pair of masts that's wanted. It always starts from the earlier mast,
+// so that a tie between chains goes the same way whichever end was asked about.
+pub fn Network.routes(self, is_wanted: fn(Str, Str) -> Bool) -> List<Route> {
   var hops = List<Hop>()
   for (low, high), is_usable in @is_usable {
     if is_usable {
@@ -44,8 +45,14 @@ pub fn Network.routes(self) -> List<Route> {
   names = @numbers.keys()
   var routes = List<Route>()
   for start in 0..names.size {
-    chains = relays.chains_from(start, names.size, hops)
+    var ends = List<Size>()
     for end in start + 1..names.size {
+      if is_wanted(names[start], names[end]) { ends.push(end) }
+    }
+
+    if ends.is_empty() { continue }
+    chains = relays.chains_from(start, names.size, hops)
+    for end in ends {
       chain = chains[end].map(masts => masts.map(mast => names[mast]))
       routes.push(Route { start: names[start], end: names[end], chain })
     }

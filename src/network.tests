@@ -11,7 +11,7 @@ fn link_between(west: Name, east: Name, is_clear: Bool) -> Link {
 fn routes_of(tested: [(Name, Name, Bool)]) -> List<Route> {
   var network = Network(Name.all.map(each => copy each.name) + ["a"])
   for (west, east, is_clear) in tested { network.record(link_between(west, east, is_clear)) }
-  network.routes()
+  network.routes((_, _) => true)
 }
 
 test "a link that's blocked in any view isn't used" {

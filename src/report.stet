@@ -30,7 +30,7 @@ pub fn write(all_views: [View], request: Request = Request {}) -> Text {
     parts.push(survey(view, view.section.title else "View {index + 1}", request, edit whole))
   }
 
-  routes = whole.routes().filter(route => request.wants(route.start, route.end)).map(route => {
+  routes = whole.routes((start, end) => request.wants(start, end)).map(route => {
     if route.end == request.from or route.start == request.to { route.reversed() } else { route }
   })
 

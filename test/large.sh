@@ -1,0 +1,27 @@
+#!/bin/sh
+# Runs the built program on far larger networks than anyone would type.
+set -e
+
+settings() { printf 'column: 50 m\nrow: 10 m\nfrequency: 5.8 GHz\n'; }
+
+# One view of 100 masts over 2,000 columns, with a hill after every second mast.
+{
+  settings
+  awk 'BEGIN {
+    for (i = 0; i < 100; i++) printf "%-20s", "M" i " 15m"; print ""
+    for (i = 0; i < 50; i++) printf "%s", "|                   |          /\\       "; print ""
+    for (i = 0; i < 50; i++) printf "%s", "______________________________/  \\______"; print ""
+    for (i = 0; i < 100; i++) printf "%-20s", "500m"; print ""
+  }'
+} > wide
+"$PROGRAM" wide > out
+test "$(grep -c ': clear$' out)" = 50
+test "$(grep -c ': no chain$' out)" = 4900
+
+# 1,000 views in a row, each of which shares a mast with the next.
+{
+  settings
+  awk 'BEGIN { for (i = 0; i < 1000; i++) printf "view: %d\n%-10sM%d 15m\n|_________|\n", i, "M" i " 15m", i + 1 }'
+} > long
+"$PROGRAM" long --from M1000 --to M0 > out
+tail -n 1 out | grep -q '^  M1000 to M0: M1000 > M999 > .* > M1 > M0 (1,000 hops)$'
