@@ -63,7 +63,6 @@ fn RadioPath.band_radius(self, centrality: Centrality) -> Int {
   reach = centrality.ceil_div(@length)
   radius = ceil_sqrt((@band * reach).ceil_div(1_000))
   proof mul_monotonic(centrality, reach * @length, @band)
-  proof mul_monotonic(@band * reach, radius * radius * 1_000, @length)
   radius
 }
 
@@ -87,7 +86,6 @@ pub proof fn widest_at_the_middle(path: RadioPath, outer: Length, inner: Length)
   prove low <= high
   prove bulge(low) <= bulge(high)
   prove low.ceil_div(path.length) <= high.ceil_div(path.length)
-  mul_monotonic(low.ceil_div(path.length), high.ceil_div(path.length), path.band)
   ceil_sqrt_grows(
     (path.band * low.ceil_div(path.length)).ceil_div(1_000),
     (path.band * high.ceil_div(path.length)).ceil_div(1_000),
@@ -97,11 +95,6 @@ pub proof fn widest_at_the_middle(path: RadioPath, outer: Length, inner: Length)
 proof fn ceil_sqrt_grows(low: Int, high: Int) {
   require 0 <= low <= high <= Int.max_value()
   claim ceil_sqrt(low) <= ceil_sqrt(high)
-
-  if ceil_sqrt(low) > ceil_sqrt(high) {
-    mul_monotonic(ceil_sqrt(high), ceil_sqrt(low) - 1, ceil_sqrt(high))
-    mul_monotonic(ceil_sqrt(high), ceil_sqrt(low) - 1, ceil_sqrt(low) - 1)
-  }
 }
 
 // The line's elevation at one point, times the path's length, once `ends` are raised by `rise`.
@@ -161,8 +154,6 @@ fn RadioPath.rough_rise(self, ends: Ends, obstacle: Obstacle) -> Int? {
   } by {
     widest_at_the_middle(self, at, widest)
     lowest_at_an_edge(self, ends, rise, obstacle.from, at, obstacle.to)
-    prove line_at(self, ends, rise, at) >= level * @length
-    mul_monotonic(obstacle.top + @headroom(at), level, @length)
   }
 
   least

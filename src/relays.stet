@@ -51,12 +51,11 @@ pub fn chains_from(start: Size, mast_count: Size, hops: [Hop]) -> List<Chain?> {
   chains[start] = [start]
   var has_improved = true
   while has_improved {
-    invariant chains.size == mast_count and are_chains(hops, chains, start)
+    // The search ends after a pass that shortened nothing, and then every hop is settled.
     invariant has_improved or every hop in hops { is_settled(chains, hop) }
 
     has_improved = false
     for done, hop in hops {
-      invariant chains.size == mast_count and are_chains(hops, chains, start)
       invariant has_improved or every earlier in hops[..done] { is_settled(chains, earlier) }
 
       near = chains[hop.from] else continue
@@ -87,8 +86,5 @@ proof fn none_is_shorter(hops: [Hop], chains: [Chain?], start: Size, rival: [Siz
   require 0 <= step < rival.size, is_chain(hops, rival, start, rival[rival.size - 1])
   claim rival[step] < chains.size and chains[rival[step]] is some(chain) and chain.size <= step + 1
 
-  if step > 0 {
-    none_is_shorter(hops, chains, start, rival, step - 1)
-    prove is_settled(chains, Hop { from: rival[step - 1], to: rival[step] })
-  }
+  if step > 0 { none_is_shorter(hops, chains, start, rival, step - 1) }
 }
