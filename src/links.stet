@@ -19,7 +19,7 @@ pub data Link {
 pub fn Link.is_clear(self) -> Bool { @obstructions.is_empty() }
 
 // Whether the band passes over every millimetre of the feature that lies between the masts, once
-// `ends` have been raised by `rise`.
+// they've been raised as `fix` says.
 spec fn passes_over(
   west: Mast,
   east: Mast,
@@ -113,7 +113,14 @@ pub fn test_link(features: [Feature], band: BandFactor, first: Mast, second: Mas
   claim (result.west, result.east) == (first, second)
     or (result.west, result.east) == (second, first)
 
-  // Whatever isn't listed as an obstruction stays out of the band. On a clear link, that's all.
+  // Nothing reaches into the band of a link that's called clear.
+  claim if result.is_clear() {
+    every feature in features {
+      passes_over(result.west, result.east, band, as_built, feature)
+    }
+  }
+
+  // On any link, whatever isn't listed as an obstruction stays out of the band.
   claim every feature in features {
     passes_over(result.west, result.east, band, as_built, feature)
       or any found in result.obstructions { found.feature == feature }
