@@ -8,13 +8,46 @@
 - **How high could a character's ground be?** Here it's the top of the character's row, over its whole
   width, even for `_`. So a short mast on flat ground with no written height can be blocked by that
   ground.
+- **How much ground does one height label fix?** Here it's the whole flat stretch that it's under,
+  breaks included, since the spec calls those stretches flat.
 
 ## Rules that must always hold
 1. A link is never called clear if the highest ground, tree or roof that a character could stand for
    reaches into its clearance band.
 2. Testing a link from either end gives the same verdict and the same obstructions.
 3. A height or a distance that I wrote is the one that's used, whatever the drawing's scale says.
-4. If I build a mast to a suggested height, the link is clear.
+4. If I build a mast to a suggested height, the link is clear in that view.
 5. A relay chain uses only clear links, no chain has fewer hops, and I'm told that there's none only
    if there's none.
-6. A drawing that can't be read is refused with the place of the mistake. No mark in it is skipped.
+6. A drawing that can't be read is refused with the place of the mistake. No mark in it is skipped,
+   apart from place names.
+
+## Other rules
+- Lengths and heights are written to the centimetre at most, and heights only in metres. None may pass
+  1,000 km, nor may a view's length. Frequencies run from 1 MHz to 1000 GHz.
+- With no height labels, the bottom of the lowest row of ground is 0 m.
+- Rows between two labelled levels are stretched evenly. Beyond the labels, a row could be as tall as
+  `row:` says, or as tall as the labels made the others.
+- Where labels disagree about a row, its unlabelled ground could be as high or as low as any of them.
+- A flat stretch with two labels lies between them. Ground that only falls from a label is no higher
+  than it, and ground that only climbs from one is no lower.
+- Trees, roofs and masts with no written height go by `row:`, even where labels stretch the ground. A
+  mast counts one row for each row that it reaches above its ground's.
+- A tree or a roof fills its column down to the ground, and a `|` under one is its trunk or wall.
+- A tree's or roof's label also covers the adjoining ones that have none and are drawn no taller. If
+  two labels reach one, the greater holds.
+- Masts obstruct nothing. Nothing may stand on a break, and no arrow may end at one.
+- Arrows may nest or share an end, but not partly overlap. An arrow may cross one break that has no
+  length. That break takes what the other columns leave at scale, or if that's less than its own drawn
+  width, they all shrink evenly. With no such break, the columns stretch evenly.
+- A mast's written height holds in every view, and two different ones are refused. Ground heights
+  belong to their own view.
+- Only masts that share a view have a link. A pair that shares several must be clear in all of them to
+  be used in a chain.
+- An obstacle may touch the band. Its depth may be overstated by as much as the line climbs in 1/256
+  of the path, and is never understated.
+- Depths and suggested rises are rounded up to 0.1 m. Raising one mast alone isn't suggested if the
+  other is buried.
+- A link is always reported from its left mast. Each pair gets one chain, and from the other end it's
+  the same chain reversed.
+- Tabs, and characters that aren't one column wide, are refused in a drawing.
