@@ -49,3 +49,234 @@ test "the ground table shows how each column was read" {
            4     300 m  5 m to 15 m  tree 23 m
     """)
 }
+
+// The report on one drawing, from just below where it repeats that drawing.
+fn findings(drawing: Str, shows_ground: Bool = false) -> Text {
+  text = write(views.read(head + drawing), Request { shows_ground })
+  start = "View 1 (5.8 GHz, band 60% of the Fresnel zone)\n\n{drawing}\n\n"
+  text.strip_prefix(start) else panic("a report begins with its drawing")
+}
+
+test "a label that fits the scale doesn't shrink another hill" {
+  drawing = `
+               Ash 25m       Elm 25m
+       /\      |      /\     |
+      /  \     |     /  \    |
+    _/    \_________/    \______
+    100m       100m          100m
+       121m
+    `
+
+  expect findings(drawing) == """
+               o------XX-----o    Ash - Elm
+    (o mast, - clear, x in the band, X across the line of sight)
+
+    Masts
+      name  distance  height  ground
+      Ash        0 m    25 m  100 m
+      Elm     1.4 km    25 m  100 m
+
+    Links
+      Ash - Elm, 1.4 km: blocked
+        ground in columns 19-20, 650 m to 850 m from Ash: 7.6 m into the band, cuts the line of sight
+        to clear it, raise Ash to 44.2 m (+19.2 m)
+        or raise Elm to 41.4 m (+16.4 m)
+        or raise Ash to 32.6 m and Elm to 32.6 m (+7.6 m each)
+
+    Relay chains
+      Ash to Elm: no chain
+
+    """
+}
+
+test "a mast's unlabelled ground is as low as the labels allow" {
+  drawing = `
+    Ash 20m        Elm 20m
+    |              |
+    |      /\      |
+    ______/  \______
+    109m
+           125m
+    `
+
+  expect findings(drawing, shows_ground: true) == """
+    o------xx------o  Ash - Elm
+    (o mast, - clear, x in the band, X across the line of sight)
+
+    Ground
+      column  distance  ground          top
+           1       0 m  109 m
+           2     100 m  109 m
+           3     200 m  109 m
+           4     300 m  109 m
+           5     400 m  109 m
+           6     500 m  109 m
+           7     600 m  109 m to 119 m
+           8     700 m  125 m
+           9     800 m  115 m to 125 m
+          10     900 m  105 m to 119 m
+          11      1 km  105 m to 119 m
+          12    1.1 km  105 m to 119 m
+          13    1.2 km  105 m to 119 m
+          14    1.3 km  105 m to 119 m
+          15    1.4 km  105 m to 119 m
+          16    1.5 km  105 m to 119 m
+
+    Masts
+      name  distance  height  ground
+      Ash        0 m    20 m  109 m
+      Elm     1.5 km    20 m  105 m to 119 m
+
+    Links
+      Ash - Elm, 1.5 km: band obstructed
+        ground in columns 8-9, 650 m to 850 m from Ash: 1 m into the band
+        to clear it, raise Ash to 22.2 m (+2.2 m)
+        or raise Elm to 21.7 m (+1.7 m)
+        or raise Ash to 21 m and Elm to 21 m (+1 m each)
+
+    Relay chains
+      Ash to Elm: no chain
+
+    """
+}
+
+test "an unlabelled tree reaches the highest top of its row" {
+  drawing = `
+    Ash 38m *        Elm 38m
+    |      /\        |
+    |     /  \       |
+    _____/    \_______
+    100m   121m      100m
+    `
+
+  expect findings(drawing) == """
+    o-------X--------o  Ash - Elm
+    (o mast, - clear, x in the band, X across the line of sight)
+
+    Masts
+      name  distance  height  ground
+      Ash        0 m    38 m  100 m
+      Elm     1.7 km    38 m  100 m
+
+    Links
+      Ash - Elm, 1.7 km: blocked
+        tree in column 9, 750 m to 850 m from Ash: 4.9 m into the band, cuts the line of sight
+        to clear it, raise Ash to 47.8 m (+9.8 m)
+        or raise Elm to 49 m (+11 m)
+        or raise Ash to 42.9 m and Elm to 42.9 m (+4.9 m each)
+
+    Relay chains
+      Ash to Elm: no chain
+
+    """
+}
+
+test "labels that squeeze the rows leave other ground its range by the scale" {
+  drawing = `
+    A 12m         B 12m
+    |  /\    /\   |
+    | /  \  /  \  |
+    _/    \/    \__
+    100m          100m
+       103m
+    `
+
+  expect findings(drawing, shows_ground: true) == """
+    o--------XX---o  A - B
+    (o mast, - clear, x in the band, X across the line of sight)
+
+    Ground
+      column  distance  ground          top
+           1       0 m  100 m
+           2     100 m  100 m to 101 m
+           3     200 m  100 m to 103 m
+           4     300 m  103 m
+           5     400 m  102 m to 103 m
+           6     500 m  100 m to 103 m
+           7     600 m  90 m to 101 m
+           8     700 m  90 m to 101 m
+           9     800 m  100 m to 103 m
+          10     900 m  102 m to 113 m
+          11      1 km  102 m to 113 m
+          12    1.1 km  100 m to 103 m
+          13    1.2 km  100 m to 101 m
+          14    1.3 km  100 m
+          15    1.4 km  100 m
+
+    Masts
+      name  distance  height  ground
+      A          0 m    12 m  100 m
+      B       1.4 km    12 m  100 m
+
+    Links
+      A - B, 1.4 km: blocked
+        ground in columns 10-11, 850 m to 1.05 km from A: 3.6 m into the band, cuts the line of sight
+        to clear it, raise A to 25 m (+13 m)
+        or raise B to 17.8 m (+5.8 m)
+        or raise A to 15.6 m and B to 15.6 m (+3.6 m each)
+
+    Relay chains
+      A to B: no chain
+
+    """
+}
+
+test "labels that stretch the rows raise an unlabelled hill" {
+  drawing = `
+               Ash 25m       Elm 25m
+       /\      |      /\     |
+      /  \     |     /  \    |
+    _/    \_________/    \______
+    100m       100m          100m
+       190m
+    `
+
+  expect findings(drawing) == """
+               o----XXXXXX---o    Ash - Elm
+    (o mast, - clear, x in the band, X across the line of sight)
+
+    Masts
+      name  distance  height  ground
+      Ash        0 m    25 m  100 m
+      Elm     1.4 km    25 m  100 m
+
+    Links
+      Ash - Elm, 1.4 km: blocked
+        ground in columns 17-22, 450 m to 1.05 km from Ash: 67.6 m into the band, cuts the line of sight
+        to clear it, raise Ash to 196.9 m (+171.9 m)
+        or raise Elm to 170.6 m (+145.6 m)
+        or raise Ash to 92.6 m and Elm to 92.6 m (+67.6 m each)
+
+    Relay chains
+      Ash to Elm: no chain
+
+    """
+}
+
+test "a label on the hill between the masts can clear the link" {
+  drawing = `
+               Ash 25m       Elm 25m
+       /\      |      /\     |
+      /  \     |     /  \    |
+    _/    \_________/    \______
+    100m       100m          100m
+                      121m
+    `
+
+  expect findings(drawing) == """
+               o-------------o    Ash - Elm
+    (o mast, - clear, x in the band, X across the line of sight)
+
+    Masts
+      name  distance  height  ground
+      Ash        0 m    25 m  100 m
+      Elm     1.4 km    25 m  100 m
+
+    Links
+      Ash - Elm, 1.4 km: clear
+
+    Relay chains
+      Ash to Elm: Ash > Elm (1 hop)
+
+    """
+}
