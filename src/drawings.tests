@@ -15,7 +15,7 @@ type Thing = nothing | tree(Rows) | roof(Rows) | mast(Rows)
 data Step { slope: Slope, thing: Thing, label: Metres? }
 
 // `row` counts up from the first column's ground, and masts are named by `letter`.
-data Cell { row: Int, ground: Char, thing: Thing, letter: Char, label: Metres? }
+data Cell { row: Int, ground: Char, thing: Thing, letter: Char, label: Int? }
 
 fn cells_of(steps: [Step; width], first_mast: Rows, last_mast: Rows) -> List<Cell> {
   var cells = List<Cell>(), level = 0
@@ -163,4 +163,62 @@ test "writing in the suggested heights clears the link" (steps: [Step; width], a
     written = "view: A\nA {units.metres(west)}\n|_\nview: L\nL {units.metres(east)}\n|_"
     expect links_in(text + written)[("A", "L")].is_clear()
   }
+}
+
+type Offset = Int where 0 <= it <= 10  // in metres, from the bottom of a row
+
+// Ground that the cells show to scale: the height of each, in metres above the bottom of row 0.
+fn true_heights(cells: [Cell], offsets: [Offset; width]) -> List<Int> {
+  var truth = List.filled_by(width, index => 10 * cells[index].row + offsets[index])
+
+  // Where a slope reaches the flat stretch in the row above, it's at the top of its own row.
+  for east in 1..width {
+    match (cells[east - 1].ground, cells[east].ground) {
+      ('/', '_') => truth[east - 1] = 10 * cells[east].row
+      ('_', '\\') => truth[east] = 10 * cells[east - 1].row
+      else => {}
+    }
+  }
+
+  // Ground is no higher than the neighbour that it runs level with or climbs to.
+  for east in 1..width {
+    if cells[east].ground != '/' { truth[east] = min(truth[east], truth[east - 1]) }
+  }
+
+  for west in reverse 0..width - 1 {
+    if cells[west].ground != '\\' { truth[west] = min(truth[west], truth[west + 1]) }
+  }
+
+  truth
+}
+
+test "drawn to scale, any true labels leave every true height in range" (
+  steps: [Step; width],
+  offsets: [Offset; width],
+  base: Metres,
+  labelled: u8,
+) {
+  var cells = cells_of(steps, 1, 1)
+  truth = true_heights(cells, offsets).map(height => base + height)
+  for index in 0..width {
+    is_labelled = cells[index].label is not none or index == Int(labelled) % width
+    cells[index].label = if is_labelled { truth[index] } else { none }
+  }
+
+  view = views.read(draw(cells))[0]
+  for index, cell in cells {
+    (ground, height) = (view.stations[index].ground, truth[index] * 1_000)
+    expect ground.low <= height <= ground.high
+    if cell.label is not none { expect ground.low == ground.high }
+
+    // A tree or a roof could reach the very top of its highest row.
+    highest = match cell.thing {
+      :tree(rows) | :roof(rows) => (base + 10 * (cell.row + rows + 1)) * 1_000
+      :nothing | :mast(_) => height
+    }
+
+    expect view.features.any(feature => feature.column == index and feature.top >= highest)
+  }
+
+  for mast in view.masts { expect mast.foot <= truth[mast.column] * 1_000 }
 }

@@ -8,10 +8,35 @@ pub data Bounds { low: Int, high: Int }
 // Returns the bounds of the ground in each column.
 pub fn restore(columns: [Column], row_height: Length) -> List<Bounds> {
   require columns.size > 0
+  claim result.size == columns.size
+
+  // A height that's written is the one that's used.
+  claim every index, column in columns {
+    if column.ground_height is some(written) {
+      result[index].low == written and result[index].high == written
+    }
+  }
+
+  // On ground that's drawn to scale, any true labels leave each true height within its bounds.
+  claim every base: Int {
+    every truth: [Int] {
+      if fits_rows(columns, row_height, base, truth) and fits_line(columns, truth, true) {
+        every index, height in truth { result[index].low <= height <= result[index].high }
+      }
+    }
+  }
 
   ruler = Ruler(columns, row_height)
   from_west = trails(columns, is_eastward: true)
   from_east = trails(columns.reversed(), is_eastward: false).reversed()
+  prove every truth: [Int] {
+    if fits_line(columns, truth, true) {
+      every index, height in truth { allows(from_east[index], height) }
+    }
+  } by {
+    prove fits_line(columns.reversed(), truth.reversed(), false)
+  }
+
   List.filled_by(columns.size, index => {
     column = columns[index]
     if column.ground_height is some(written) { return Bounds { low: written, high: written } }
@@ -19,6 +44,41 @@ pub fn restore(columns: [Column], row_height: Length) -> List<Bounds> {
     row = Bounds { low: ruler.at(bottom).low, high: ruler.at(bottom + 1).high }
     narrow(row, [from_west[index], from_east[index]].filter_map(trail => trail))
   })
+}
+
+// Whether each of the true heights is in its character's row, if level 0 is `base` high and rows
+// are as tall as the scale says. It takes a label to tell what `base` is.
+spec fn fits_rows(columns: [Column], row_height: Int, base: Int, truth: [Int]) -> Bool {
+  truth.size == columns.size
+    and (any column in columns { column.ground_height is not none })
+    and every index, column in columns {
+      0 <= truth[index] - (base + column.bottom_level() * row_height) <= row_height
+    }
+}
+
+// Whether the labels are true, and the true heights climb and fall as the line does. Both lists run
+// in the direction that's given.
+spec fn fits_line(columns: [Column], truth: [Int], is_eastward: Bool) -> Bool {
+  truth.size == columns.size
+    and (every index, column in columns {
+      if column.ground_height is some(written) { truth[index] == written }
+    })
+    and every index in 1..columns.size {
+      if is_eastward {
+        fits_step(columns[index - 1], truth[index - 1], columns[index], truth[index])
+      } else {
+        fits_step(columns[index], truth[index], columns[index - 1], truth[index - 1])
+      }
+    }
+}
+
+// A slope's height is that of its upper end. If a character is highest where it meets its
+// neighbour, and the neighbour isn't drawn lower there, it's no higher than the neighbour.
+spec fn fits_step(west: Column, west_height: Int, east: Column, east_height: Int) -> Bool {
+  (if west.drawn_level() <= west.east_level() <= east.west_level() { west_height <= east_height })
+    and if east.drawn_level() <= east.west_level() <= west.east_level() {
+      east_height <= west_height
+    }
 }
 
 // What the written heights say about one level.
@@ -81,10 +141,38 @@ fn Trail.go_to(edit self, level: Int) {
   @level = level
 }
 
+// Whether a height agrees with the way that the line has run since the latest label.
+spec fn allows(latest: Trail?, height: Int) -> Bool {
+  if latest is some(trail) {
+    (trail.has_climbed or height <= trail.written) and (trail.has_fallen or height >= trail.written)
+  }
+}
+
 // Walks through the columns, and returns the trail from the latest label to the far side of each.
 fn trails(columns: [Column], is_eastward: Bool) -> List<Trail?> {
+  claim result.size == columns.size
+  claim every truth: [Int] {
+    if fits_line(columns, truth, is_eastward) {
+      every index, trail in result { allows(trail, truth[index]) }
+    }
+  }
+
   var found = List<Trail?>(), latest: Trail? = none
-  for column in columns {
+  for done, column in columns {
+    invariant found.size == done
+    invariant latest == if done == 0 { none } else { found[done - 1] }
+    invariant if latest is some(trail) {
+      last = columns[done - 1]
+      trail.level == (if is_eastward { last.east_level() } else { last.west_level() })
+        and (trail.has_fallen or trail.level == last.drawn_level())
+    }
+
+    invariant every truth: [Int] {
+      if fits_line(columns, truth, is_eastward) {
+        every index, trail in found { allows(trail, truth[index]) }
+      }
+    }
+
     (west, east) = (column.west_level(), column.east_level())
     (near, far) = if is_eastward { (west, east) } else { (east, west) }
     if column.ground_height is some(written) {
@@ -102,6 +190,10 @@ fn trails(columns: [Column], is_eastward: Bool) -> List<Trail?> {
 
 // Applies what the nearest label on each side says about a column.
 fn narrow(row: Bounds, nearest: [Trail]) -> Bounds {
+  claim every height in row.low..=row.high {
+    if nearest.all(trail => allows(trail, height)) { result.low <= height <= result.high }
+  }
+
   // A flat stretch is at its label's height, or between its two labels.
   level = nearest.filter(trail => not trail.has_climbed and not trail.has_fallen)
   if (level.first(), level.last()) is (some(west), some(east)) {
