@@ -1,15 +1,9 @@
 # Notes
 
 ## Open questions about the spec
-- **Should the earth's curve count?** The spec doesn't mention it. It does count here, with the usual
-  4/3 radius for refraction, since it raises the middle of a 40 km path by 23 m.
-- **How wide is the clearance band?** The spec only says that it's widest at the middle. Here it's 60%
-  of the first Fresnel zone, unless the file gives another share.
-- **How high could a character's ground be?** Here it's the top of the character's row, over its whole
-  width, even for `_`. So a short mast on flat ground with no written height can be blocked by that
-  ground.
-- **How much ground does one height label fix?** Here it's the whole flat stretch that it's under,
-  breaks included, since the spec calls those stretches flat.
+- **Should a label on a slope fix the flat stretch at its upper end?** It does here, since the label
+  is the height of that end. So if a `/` is labelled 103 m, a plateau that it reaches in the row above
+  is 103 m too. A plateau that's really higher needs a label of its own.
 
 ## Rules that must always hold
 1. A link is never called clear if the highest ground, tree or roof that a character could stand for
@@ -21,18 +15,26 @@
    if there's none.
 6. A drawing that can't be read is refused with the place of the mistake. No mark in it is skipped,
    apart from place names.
+7. If I draw ground to scale and write only true heights, the range read for each column holds its
+   true height, whichever columns I label.
 
 ## Other rules
 - Lengths and heights are written to the centimetre at most, and heights only in metres. None may pass
   1,000 km, nor may a view's length. Frequencies run from 1 MHz to 1000 GHz.
+- The earth's curve counts with the usual 4/3 radius, for refraction.
 - With no height labels, the bottom of the lowest row of ground is 0 m.
 - Rows between two labelled levels are stretched evenly. Beyond the labels, a row could be as tall as
   `row:` says, or as tall as the labels made the others.
 - Where labels disagree about a row, its unlabelled ground could be as high or as low as any of them.
-- A flat stretch with two labels lies between them. Ground that only falls from a label is no higher
-  than it, and ground that only climbs from one is no lower.
+- Counting rows by `row:`, each ground label gives every row a highest possible top and a lowest
+  possible bottom. The range that unlabelled ground gets from the two rules above is widened to reach
+  the least of those tops and the greatest of those bottoms, and is never narrowed to them.
+- After that, a label fixes its whole flat stretch, breaks included, and a stretch with two labels lies
+  between them. Ground that only falls from a label is no higher than it, and ground that only climbs
+  from one is no lower.
 - Trees, roofs and masts with no written height go by `row:`, even where labels stretch the ground. A
-  mast counts one row for each row that it reaches above its ground's.
+  mast counts one row for each row that it reaches above its ground's. A tree or a roof reaches at
+  least the top that the ground labels give its highest row.
 - A tree or a roof fills its column down to the ground, and a `|` under one is its trunk or wall.
 - A tree's or roof's label also covers the adjoining ones that have none and are drawn no taller. If
   two labels reach one, the greater holds.

@@ -76,11 +76,23 @@ can run from one to the next.
 | a word under the line | A place name, which is ignored |
 
 What you write takes priority over `column:` and `row:`. What you don't write is read cautiously: the
-ground, trees and roofs count as reaching the top of their row over the whole column, while a mast
-stands on the lowest ground that its character could mean. So **write the ground's height under each
-mast**, or the mast may lose a row to that doubt.
+ground (even `_`), trees and roofs count as reaching the top of their row over the whole column, while
+a mast stands on the lowest ground that its character could mean. A written height could be anywhere in
+its own row, so it places the other rows only to within a row. So **write the ground's height under
+each mast**, or the mast may lose up to two rows to that doubt.
+
+Where labels contradict `row:`, the drawing can't settle how high the unlabelled ground is. It's read
+by the same rules, but the real ground may be outside the range that's read, and a link over it may be
+wrongly called clear. In such a drawing, label every hill between the masts.
 
 ## What's proved, and what's tested
+
+Given each column's character and label, these are proved:
+- A ground height that you wrote is the one that's read for its column.
+- If the ground is drawn to scale and has one or more labels, all true, the range that's read for each
+  column holds its true height, whichever columns are labelled. To scale means that each height is in
+  its character's row, and that the ground climbs, falls and stays level as the line does. A slope's
+  height is that of its upper end, which it shares with a `_` or another upper end that it meets.
 
 Given the distances and the tops that were read from the drawing, these are proved:
 - On a clear link, the path keeps its headroom over every millimetre of ground, tree and roof between
@@ -92,8 +104,11 @@ Given the distances and the tops that were read from the drawing, these are prov
   and no chain has fewer hops.
 
 The rest is only tested:
-- Reading the drawing: that written heights and distances are kept, that each character gets its
-  highest ground, and that a mirrored drawing gives mirrored results.
+- Reading the drawing: that labels go to the right columns, that other written heights and distances
+  are kept, and that a mirrored drawing gives mirrored results.
+- That the ground's ranges are no wider than the rules say, and what they are with no labels, or with
+  labels that contradict the scale.
+- Working out the tops of the ground, trees and roofs, and the feet of the masts, from those ranges.
 - That the headroom is the Fresnel band plus the earth's curve, and that obstructions and suggestions
   are barely larger than they need to be. A floating-point model checks those.
 - Collecting the clear links of all views for the search, and the wording of the report.

@@ -27,6 +27,7 @@ pub fn restore(columns: [Column], row_height: Length) -> List<Bounds> {
   }
 
   ruler = Ruler(columns, row_height)
+  scale = scale_of(columns, row_height)
   from_west = trails(columns, is_eastward: true)
   from_east = trails(columns.reversed(), is_eastward: false).reversed()
   prove every truth: [Int] {
@@ -40,8 +41,14 @@ pub fn restore(columns: [Column], row_height: Length) -> List<Bounds> {
   List.filled_by(columns.size, index => {
     column = columns[index]
     if column.ground_height is some(written) { return Bounds { low: written, high: written } }
-    bottom = column.bottom_level()
-    row = Bounds { low: ruler.at(bottom).low, high: ruler.at(bottom + 1).high }
+    level = column.bottom_level()
+    var row = Bounds { low: ruler.at(level).low, high: ruler.at(level + 1).high }
+
+    // The ruler takes each label to be exactly at its drawn level, so it can make a row too narrow.
+    if scale is some(rows) {
+      row = Bounds { low: min(row.low, rows.bottom(level)), high: max(row.high, rows.top(level)) }
+    }
+
     narrow(row, [from_west[index], from_east[index]].filter_map(trail => trail))
   })
 }
@@ -80,6 +87,41 @@ spec fn fits_step(west: Column, west_height: Int, east: Column, east_height: Int
       east_height <= west_height
     }
 }
+
+// Where the ground's labels put the rows, counting by `row:`. Each label could be anywhere in its
+// character's row. `floor` and `ceiling` are the lowest bottom and the highest top that all of them
+// allow for the row at level 0. If the labels contradict the scale, those may even cross.
+pub type Scale { row_height: Length, floor: Int, ceiling: Int }
+
+// Returns none if no ground is labelled.
+pub fn scale_of(columns: [Column], row_height: Length) -> Scale? {
+  claim (result is none) == columns.all(column => column.ground_height is none)
+  claim every base: Int {
+    every truth: [Int] {
+      if fits_rows(columns, row_height, base, truth) and fits_line(columns, truth, true) {
+        result is some(scale)
+          and scale.row_height == row_height
+          and scale.floor <= base
+          and scale.ceiling >= base + row_height
+      }
+    }
+  }
+
+  moved = columns.filter_map(column => {
+    (try column.ground_height) - column.bottom_level() * row_height
+  })
+
+  Scale {
+    row_height,
+    floor: (try moved.max()) - row_height,
+    ceiling: (try moved.min()) + row_height,
+  }
+}
+
+// The highest that the top of a row could be. A row goes by the level of its bottom.
+pub fn Scale.top(self, row: Int) -> Int { @ceiling + row * @row_height }
+
+fn Scale.bottom(self, row: Int) -> Int { @floor + row * @row_height }
 
 // What the written heights say about one level.
 data Rung { level: Int, bounds: Bounds }

@@ -23,7 +23,7 @@ test "a label fixes its flat stretch, and no other" {
     __/\__
     80m
     `)
-    == "80-80 80-80 80-90 80-90 80-90 80-90"
+    == "80-80 80-80 80-90 70-90 70-90 70-90"
 }
 
 test "a flat stretch with two labels lies between them" {
@@ -42,7 +42,7 @@ test "labels stretch or shrink the rows between them" {
     `
 
   expect bounds_of("{hill}\n0m 90m") == "0-0 0-30 30-60 90-90 60-90 30-60 0-30 0-30"
-  expect bounds_of("{hill}\n0m 3m") == "0-0 0-1 1-2 3-3 2-3 1-2 0-1 0-1"
+  expect bounds_of("{hill}\n0m 3m") == "0-0 0-1 0-3 3-3 2-3 0-3 -10-1 -10-1"
 }
 
 test "above the labels, a row is as tall as the scale or the labels say" {
@@ -52,7 +52,7 @@ test "above the labels, a row is as tall as the scale or the labels say" {
     __/
     0m 50m
     `)
-    == "0-0 0-0 0-50 50-50 50-100 60-150 60-150"
+    == "0-0 0-0 0-50 50-50 50-100 50-150 50-150"
 }
 
 test "a labelled peak caps its own slopes, and an unlabelled one could be as high as any" {

@@ -42,11 +42,11 @@ test "the ground table shows how each column was read" {
   text = write(views.read(head + "   8m\n_/\\*\n5m"), Request { shows_ground: true })
   expect text.contains("""
     Ground
-      column  distance  ground       top
+      column  distance  ground        top
            1       0 m  5 m
            2     100 m  5 m to 15 m
-           3     200 m  5 m to 15 m
-           4     300 m  5 m to 15 m  tree 23 m
+           3     200 m  -5 m to 15 m
+           4     300 m  -5 m to 15 m  tree 23 m
     """)
 }
 

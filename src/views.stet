@@ -1,7 +1,7 @@
 // Reads a file as side views, in true distances and heights.
 import ./clearance { BandFactor }
 import ./distances { Extent }
-import ./heights { Bounds }
+import ./heights { Bounds, Scale }
 import ./labels
 import ./marks
 import ./mistakes { Span }
@@ -62,6 +62,7 @@ fn written_mast_heights(drafts: [Draft]) -> Map<Text, Length> {
 
 fn measure(draft: Draft, mast_heights: Map<Text, Length>) -> View {
   row_height = draft.section.settings.row_height
+  scale = heights.scale_of(draft.drawing.columns, row_height)
   var view = View { section: draft.section }
   for index, ground in heights.restore(draft.drawing.columns, row_height) {
     column = draft.drawing.columns[index]
@@ -76,7 +77,7 @@ fn measure(draft: Draft, mast_heights: Map<Text, Length>) -> View {
       view.features.push(Feature {
         ..feature,
         kind: if cover.material == :tree { :tree } else { :roof },
-        top: elevation(cover_top(column, cover, ground, row_height), cover.span),
+        top: elevation(cover_top(column, cover, ground, row_height, scale), cover.span),
       })
     }
 
@@ -95,10 +96,19 @@ fn measure(draft: Draft, mast_heights: Map<Text, Length>) -> View {
 }
 
 // A tree or a roof with no written height reaches the top of its highest character. That's measured
-// from the ground's lowest bound too, since a label can leave the ground's own row empty.
-fn cover_top(column: Column, cover: Upright, ground: Bounds, row_height: Length) -> Int {
+// from the ground's lowest bound too, since a label can leave the ground's own row empty. The
+// labels elsewhere in the view may allow that character's row to be higher still.
+fn cover_top(
+  column: Column,
+  cover: Upright,
+  ground: Bounds,
+  row_height: Length,
+  scale: Scale?,
+) -> Int {
   if cover.height is some(written) { return ground.high + written }
-  column.rows_of(cover) * row_height + max(ground.high, ground.low + row_height)
+  top = column.rows_of(cover) * row_height + max(ground.high, ground.low + row_height)
+  rows = scale else return top
+  max(top, rows.top(column.bottom_level() + column.rows_of(cover)))
 }
 
 fn elevation(height: Int, span: Span) -> Elevation {

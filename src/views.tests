@@ -46,6 +46,19 @@ test "written heights replace drawn ones, and a mast's counts from the ground" {
   expect antennas(view) == [507]
 }
 
+test "a roof reaches the least top that the labels give its row, unless its height is written" {
+  hill = `
+       #
+      /\
+    _/  \_
+    100m
+      111m
+    `
+
+  expect tops(read(head + hill)[0]).contains("ground 111, roof 130,")
+  expect tops(read("{head}   2m\n{hill}")[0]).contains("ground 111, roof 113,")
+}
+
 test "a mast's height is written once for all views" {
   views = read("{head}A\n|\n_\nview: second\nA 25m\n|_")
   expect views.map(antennas) == [[25], [25]]
