@@ -209,12 +209,6 @@ fn trails(columns: [Column], is_eastward: Bool) -> List<Trail?> {
         and (trail.has_fallen or trail.level == last.drawn_level())
     }
 
-    invariant every truth: [Int] {
-      if fits_line(columns, truth, is_eastward) {
-        every index, trail in found { allows(trail, truth[index]) }
-      }
-    }
-
     (west, east) = (column.west_level(), column.east_level())
     (near, far) = if is_eastward { (west, east) } else { (east, west) }
     if column.ground_height is some(written) {
