@@ -280,3 +280,246 @@ test "a label on the hill between the masts can clear the link" {
 
     """
 }
+
+test "a label on a hillside doesn't flatten the plateau above it" {
+  drawing = `
+    Ash 12m              Elm 12m
+    |       ______       |
+    _______/      \_______
+    100m   103m          100m
+    `
+
+  expect findings(drawing) == """
+    o-------XXXXXXx------o  Ash - Elm
+    (o mast, - clear, x in the band, X across the line of sight)
+
+    Masts
+      name  distance  height  ground
+      Ash        0 m    12 m  100 m
+      Elm     2.1 km    12 m  100 m
+
+    Links
+      Ash - Elm, 2.1 km: blocked
+        ground in columns 9-15, 750 m to 1.45 km from Ash: 11.2 m into the band, cuts the line of sight
+        to clear it, raise Ash to 43 m (+31 m)
+        or raise Elm to 43 m (+31 m)
+        or raise Ash to 23.2 m and Elm to 23.2 m (+11.2 m each)
+
+    Relay chains
+      Ash to Elm: no chain
+
+    """
+}
+
+test "a label on a falling slope caps neither the plateau nor the ground beyond" {
+  drawing = `
+    Ash 12m     Elm 12m
+    |    ___    |
+    ____/   \____
+    100m    103m
+                100m
+    `
+
+  expect findings(drawing, shows_ground: true) == """
+    o---xXXX----o  Ash - Elm
+    (o mast, - clear, x in the band, X across the line of sight)
+
+    Ground
+      column  distance  ground          top
+           1       0 m  100 m
+           2     100 m  100 m
+           3     200 m  100 m
+           4     300 m  100 m
+           5     400 m  100 m to 110 m
+           6     500 m  103 m to 120 m
+           7     600 m  103 m to 120 m
+           8     700 m  103 m to 120 m
+           9     800 m  103 m
+          10     900 m  100 m
+          11      1 km  100 m
+          12    1.1 km  100 m
+          13    1.2 km  100 m
+
+    Masts
+      name  distance  height  ground
+      Ash        0 m    12 m  100 m
+      Elm     1.2 km    12 m  100 m
+
+    Links
+      Ash - Elm, 1.2 km: blocked
+        ground in columns 5-8, 350 m to 750 m from Ash: 10.4 m into the band, cuts the line of sight
+        to clear it, raise Ash to 39.5 m (+27.5 m)
+        or raise Elm to 39.5 m (+27.5 m)
+        or raise Ash to 22.4 m and Elm to 22.4 m (+10.4 m each)
+
+    Relay chains
+      Ash to Elm: no chain
+
+    """
+}
+
+test "a break between two labelled slopes is no lower than either" {
+  drawing = `
+    Ash 12m              Elm 12m
+    |       ~2km~_       |
+    _______/      \_______
+    100m   103m   106m   100m
+    `
+
+  expect findings(drawing, shows_ground: true) == """
+    o-------XXXXXX-------o  Ash - Elm
+    (o mast, - clear, x in the band, X across the line of sight)
+
+    Ground
+      column  distance  ground          top
+           1       0 m  100 m
+           2     100 m  100 m
+           3     200 m  100 m
+           4     300 m  100 m
+           5     400 m  100 m
+           6     500 m  100 m
+           7     600 m  100 m
+           8     700 m  103 m
+           9     950 m  106 m to 120 m
+          10   1.35 km  106 m to 120 m
+          11   1.75 km  106 m to 120 m
+          12   2.15 km  106 m to 120 m
+          13   2.55 km  106 m to 120 m
+          14    2.8 km  106 m to 120 m
+          15    2.9 km  106 m
+          16      3 km  100 m
+          17    3.1 km  100 m
+          18    3.2 km  100 m
+          19    3.3 km  100 m
+          20    3.4 km  100 m
+          21    3.5 km  100 m
+          22    3.6 km  100 m
+
+    Masts
+      name  distance  height  ground
+      Ash        0 m    12 m  100 m
+      Elm     3.6 km    12 m  100 m
+
+    Links
+      Ash - Elm, 3.6 km: blocked
+        ground in columns 9-14, 750 m to 2.85 km from Ash: 12.3 m into the band, cuts the line of sight
+        to clear it, raise Ash to 67.1 m (+55.1 m)
+        or raise Elm to 67.1 m (+55.1 m)
+        or raise Ash to 24.3 m and Elm to 24.3 m (+12.3 m each)
+
+    Relay chains
+      Ash to Elm: no chain
+
+    """
+}
+
+test "trees in the line above a labelled slope stand on the plateau" {
+  drawing = `
+            5m
+    Ash 15m **           Elm 15m
+    |       **____       |
+    _______/      \_______
+    100m   103m          100m
+    `
+
+  expect findings(drawing) == """
+    o-------XXXXXX-------o  Ash - Elm
+    (o mast, - clear, x in the band, X across the line of sight)
+
+    Masts
+      name  distance  height  ground
+      Ash        0 m    15 m  100 m
+      Elm     2.1 km    15 m  100 m
+
+    Links
+      Ash - Elm, 2.1 km: blocked
+        ground in columns 9-14, 750 m to 1.35 km from Ash: 8.2 m into the band, cuts the line of sight
+        tree in columns 9-10, 750 m to 950 m from Ash: 13.2 m into the band, cuts the line of sight
+        to clear it, raise Ash to 39.1 m (+24.1 m)
+        or raise Elm to 51.6 m (+36.6 m)
+        or raise Ash to 28.2 m and Elm to 28.2 m (+13.2 m each)
+
+    Relay chains
+      Ash to Elm: no chain
+
+    """
+}
+
+test "a plateau's own label fixes it right up to a labelled slope" {
+  drawing = `
+            Ash 6m
+            |            Elm 20m
+           ______        |
+    ______/      \________
+    100m  103m           100m
+               118m
+    `
+
+  expect findings(drawing, shows_ground: true) == """
+            o------------o  Ash - Elm
+    (o mast, - clear, x in the band, X across the line of sight)
+
+    Ground
+      column  distance  ground          top
+           1       0 m  100 m
+           2     100 m  100 m
+           3     200 m  100 m
+           4     300 m  100 m
+           5     400 m  100 m
+           6     500 m  100 m
+           7     600 m  103 m
+           8     700 m  118 m
+           9     800 m  118 m
+          10     900 m  118 m
+          11      1 km  118 m
+          12    1.1 km  118 m
+          13    1.2 km  118 m
+          14    1.3 km  100 m to 118 m
+          15    1.4 km  100 m
+          16    1.5 km  100 m
+          17    1.6 km  100 m
+          18    1.7 km  100 m
+          19    1.8 km  100 m
+          20    1.9 km  100 m
+          21      2 km  100 m
+          22    2.1 km  100 m
+
+    Masts
+      name  distance  height  ground
+      Ash        0 m     6 m  118 m
+      Elm     1.3 km    20 m  100 m
+
+    Links
+      Ash - Elm, 1.3 km: clear
+
+    Relay chains
+      Ash to Elm: Ash > Elm (1 hop)
+
+    """
+}
+
+test "a label on one half of a peak caps the other" {
+  drawing = `
+    Ash 8m               Elm 8m
+    |                    |
+    ________/\____________
+    100m    103m         100m
+    `
+
+  expect findings(drawing) == """
+    o--------------------o  Ash - Elm
+    (o mast, - clear, x in the band, X across the line of sight)
+
+    Masts
+      name  distance  height  ground
+      Ash        0 m     8 m  100 m
+      Elm     2.1 km     8 m  100 m
+
+    Links
+      Ash - Elm, 2.1 km: clear
+
+    Relay chains
+      Ash to Elm: Ash > Elm (1 hop)
+
+    """
+}
