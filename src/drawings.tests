@@ -171,22 +171,19 @@ type Offset = Int where 0 <= it <= 10  // in metres, from the bottom of a row
 fn true_heights(cells: [Cell], offsets: [Offset; width]) -> List<Int> {
   var truth = List.filled_by(width, index => 10 * cells[index].row + offsets[index])
 
-  // Where a slope reaches the flat stretch in the row above, it's at the top of its own row.
+  // Ground is no higher than a neighbour in its own row that it runs level with or climbs to.
+  // Nothing ties it to a neighbour in another row, so a flat stretch may be well above the slope up
+  // to it.
   for east in 1..width {
-    match (cells[east - 1].ground, cells[east].ground) {
-      ('/', '_') => truth[east - 1] = 10 * cells[east].row
-      ('_', '\\') => truth[east] = 10 * cells[east - 1].row
-      else => {}
+    if cells[east].row == cells[east - 1].row and cells[east].ground != '/' {
+      truth[east] = min(truth[east], truth[east - 1])
     }
   }
 
-  // Ground is no higher than the neighbour that it runs level with or climbs to.
-  for east in 1..width {
-    if cells[east].ground != '/' { truth[east] = min(truth[east], truth[east - 1]) }
-  }
-
   for west in reverse 0..width - 1 {
-    if cells[west].ground != '\\' { truth[west] = min(truth[west], truth[west + 1]) }
+    if cells[west].row == cells[west + 1].row and cells[west].ground != '\\' {
+      truth[west] = min(truth[west], truth[west + 1])
+    }
   }
 
   truth

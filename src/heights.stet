@@ -79,13 +79,15 @@ spec fn fits_line(columns: [Column], truth: [Int], is_eastward: Bool) -> Bool {
     }
 }
 
-// A slope's height is that of its upper end. If a character is highest where it meets its
-// neighbour, and the neighbour isn't drawn lower there, it's no higher than the neighbour.
+// A column's height is that of its highest ground. If a character is highest where it meets its
+// neighbour, and the neighbour is neither drawn lower there nor in a lower row, it's no higher than
+// the neighbour.
 spec fn fits_step(west: Column, west_height: Int, east: Column, east_height: Int) -> Bool {
-  (if west.drawn_level() <= west.east_level() <= east.west_level() { west_height <= east_height })
-    and if east.drawn_level() <= east.west_level() <= west.east_level() {
-      east_height <= west_height
-    }
+  rise = east.bottom_level() - west.bottom_level()
+  west_is_capped = rise >= 0 and west.drawn_level() <= west.east_level() <= east.west_level()
+  east_is_capped = rise <= 0 and east.drawn_level() <= east.west_level() <= west.east_level()
+  (if west_is_capped { west_height <= east_height })
+    and if east_is_capped { east_height <= west_height }
 }
 
 // Where the ground's labels put the rows, counting by `row:`. Each label could be anywhere in its
