@@ -1,9 +1,8 @@
 # Notes
 
 ## Open questions about the spec
-- **Should a label on a slope fix the flat stretch at its upper end?** It does here, since the label
-  is the height of that end. So if a `/` is labelled 103 m, a plateau that it reaches in the row above
-  is 103 m too. A plateau that's really higher needs a label of its own.
+- **Should a mast on a labelled slope stand at the label's height?** It does here, though the label is
+  the highest ground in that column. A mast that's really further down the slope is read as too high.
 
 ## Rules that must always hold
 1. A link is never called clear if the highest ground, tree or roof that a character could stand for
@@ -16,7 +15,9 @@
 6. A drawing that can't be read is refused with the place of the mistake. No mark in it is skipped,
    apart from place names.
 7. If I draw ground to scale and write only true heights, the range read for each column holds its
-   true height, whichever columns I label.
+   true height, whichever columns I label, and even where a flat stretch is higher than the slope that
+   climbs to it.
+8. A mirrored drawing gives mirrored ranges.
 
 ## Other rules
 - Lengths and heights are written to the centimetre at most, and heights only in metres. None may pass
@@ -31,7 +32,7 @@
   the least of those tops and the greatest of those bottoms, and is never narrowed to them.
 - After that, a label fixes its whole flat stretch, breaks included, and a stretch with two labels lies
   between them. Ground that only falls from a label is no higher than it, and ground that only climbs
-  from one is no lower.
+  from one is no lower. Going from a slope's upper end to a flat stretch in the row above is a climb.
 - Trees, roofs and masts with no written height go by `row:`, even where labels stretch the ground. A
   mast counts one row for each row that it reaches above its ground's. A tree or a roof reaches at
   least the top that the ground labels give its highest row.

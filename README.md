@@ -69,7 +69,7 @@ can run from one to the next.
 | `\|` | A mast, with its antenna at the top. It may stand on a roof |
 | `Alder` or `Alder 12m`, resting on a mast | Its one-word name, and its antenna's height above the ground |
 | `18m`, resting on trees or a roof | Their height above the ground |
-| `820m`, under the line | The height of the ground over the label's **first character**. For `/` or `\`, that's its upper end |
+| `820m`, under the line | The height of the ground over the label's **first character**. For `/` or `\`, that's the highest ground in that column |
 | `~3km~`, in the line | A break: a flat stretch that was drawn short |
 | `<--2.4km-->` | The distance between the columns of its two heads. Put each under a mast to give a link's length |
 | `~`, in the line | A break whose length comes from an arrow across it |
@@ -80,6 +80,12 @@ ground (even `_`), trees and roofs count as reaching the top of their row over t
 a mast stands on the lowest ground that its character could mean. A written height could be anywhere in
 its own row, so it places the other rows only to within a row. So **write the ground's height under
 each mast**, or the mast may lose up to two rows to that doubt.
+
+**A plateau's height goes under the plateau**, where it fixes the whole flat stretch, right up to a
+labelled slope. A label on a slope only says how low the flat stretch in the row above can be, whether
+that's underscores, a break or things drawn in the line. The stretch can still reach its row's top, and
+the label doesn't cap the ground beyond it either. The two halves of a peak, `/\`, share one summit, so
+a label on either caps the other.
 
 Where labels contradict `row:`, the drawing can't settle how high the unlabelled ground is. It's read
 by the same rules, but the real ground may be outside the range that's read, and a link over it may be
@@ -92,7 +98,8 @@ Given each column's character and label, these are proved:
 - If the ground is drawn to scale and has one or more labels, all true, the range that's read for each
   column holds its true height, whichever columns are labelled. To scale means that each height is in
   its character's row, and that the ground climbs, falls and stays level as the line does. A slope's
-  height is that of its upper end, which it shares with a `_` or another upper end that it meets.
+  height is that of its highest ground, and the two halves of a peak share one. A flat stretch may be
+  higher than the slope that climbs to it.
 
 Given the distances and the tops that were read from the drawing, these are proved:
 - On a clear link, the path keeps its headroom over every millimetre of ground, tree and roof between

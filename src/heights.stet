@@ -217,6 +217,9 @@ fn trails(columns: [Column], is_eastward: Bool) -> List<Trail?> {
       latest = Trail { written, level: column.drawn_level() }
     } else if edit latest is some(trail) {
       trail.go_to(near)
+
+      // A slope's upper end is drawn level with a flat stretch in the row above, but may be lower.
+      if column.bottom_level() > columns[done - 1].bottom_level() { trail.has_climbed = true }
     }
 
     if edit latest is some(trail) { trail.go_to(far) }

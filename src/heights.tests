@@ -63,6 +63,37 @@ test "a labelled peak caps its own slopes, and an unlabelled one could be as hig
     == "20-20 10-20 10-20 10-90 10-90 10-90 90-90 10-90"
 }
 
+test "a labelled slope is a floor for whatever is drawn in the line above it" {
+  for stretch in ["___", "~~~", "***", "#^#", "*_#"] {
+    expect bounds_of(" {stretch}\n/   \\\n13m") == "13-13 13-33 13-33 13-33 3-23"
+    expect bounds_of(" {stretch}\n/   \\\n    13m") == "3-23 13-33 13-33 13-33 13-13"
+  }
+
+  expect bounds_of(" A\n |_\n/\n13m") == "13-13 13-33 13-33"
+}
+
+test "a labelled slope doesn't cap the ground beyond its plateau" {
+  expect bounds_of(`
+     __
+    /  \_
+    13m
+    `)
+    == "13-13 13-33 13-33 3-23 3-23"
+}
+
+test "a stretch between labelled slopes is no lower than either, and can reach its row's top" {
+  expect bounds_of(" ___\n/   \\\n13m 16m") == "13-13 16-33 16-33 16-33 16-16"
+  expect bounds_of(" ___\n/   \\\n16m 13m") == "16-16 16-33 16-33 16-33 13-13"
+}
+
+test "a stretch's own label fixes all of it, even against the slopes' labels" {
+  expect bounds_of(" _______\n/       \\\n13m 9m  16m") == "13-13 {"9-9 ".repeat(7)}16-16"
+}
+
+test "a labelled slope still caps a flat stretch in its own row" {
+  expect bounds_of("/__\n13m") == "13-13 3-13 3-13"
+}
+
 type Metres = Int where -50 <= it <= 50
 type Step = Int where -1 <= it <= 1
 
