@@ -523,3 +523,28 @@ test "a label on one half of a peak caps the other" {
 
     """
 }
+
+// The line that gives the verdict on a drawing of two masts, at 100 m to a column and 10 m to a
+// row.
+fn verdict_on(settings: Str, drawing: Str) -> Text {
+  text = write(views.read("column: 100 m\nrow: 10 m\n{settings}\n{drawing}"))
+  text.lines().first_where(line => line.starts_with("  A - B, "))?.trim() else "no link"
+}
+
+test "the band is as wide as the frequency and the clearance say" {
+  drawing = "A 3m      B 3m\n|_________|\n100m"
+  expect verdict_on("frequency: 5.8 GHz", drawing) == "A - B, 1 km: clear"
+  expect verdict_on("frequency: 900 MHz", drawing) == "A - B, 1 km: band obstructed"
+  expect verdict_on("frequency: 900 MHz\nclearance: 30%", drawing) == "A - B, 1 km: clear"
+  expect verdict_on("frequency: 5.8 GHz\nclearance: 100%", drawing)
+    == "A - B, 1 km: band obstructed"
+}
+
+test "the earth's curve lifts a long break into the band" {
+  expect verdict_on("frequency: 5.8 GHz", "A 10m    B 10m\n|_~2km~__|\n100m")
+    == "A - B, 2.4 km: clear"
+  expect verdict_on("frequency: 5.8 GHz", "A 10m    B 10m\n|_~20km~_|\n100m")
+    == "A - B, 20.3 km: band obstructed"
+  expect verdict_on("frequency: 5.8 GHz", "A 10m    B 10m\n|_~40km~_|\n100m")
+    == "A - B, 40.3 km: blocked"
+}
