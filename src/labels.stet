@@ -9,7 +9,12 @@ pub fn attach(edit drawing: Sketch, drawn: Marks) {
   var used = Set<Span>()
   for word in drawn.words {
     if is_underground(drawing, word.span) { continue }  // It's a place name, for people to read.
-    height = drawn.heights.first_where(label => follows(label, word))
+
+    // The line itself may be what parts a name from the next label, as in Dale/820m.
+    height = drawn.heights.first_where(label => {
+      follows(label, word) and not is_underground(drawing, label.span)
+    })
+
     name_mast(edit drawing, word, height)
     if height is some(label) { used.add(label.span) }
   }

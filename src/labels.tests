@@ -27,6 +27,17 @@ test "a mast takes the name that rests on it, and the height after that" {
   expect columns.find_where(column => column.ground_height == 820_000) == 8
 }
 
+test "a height under the line is the ground's, even right after a mast's name" {
+  columns = labelled([
+    "      _____",
+    " Dale/120m",
+    "____|",
+  ])
+
+  expect columns[4].mast_name == "Dale" and columns[4].mast?.height is none
+  expect columns[6].ground_height == 120_000
+}
+
 test "a label reaches the rest of its wood, but not a taller tree or a roof" {
   expect cover_metres([
     "  9m   *",
