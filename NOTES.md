@@ -50,7 +50,7 @@
 - An obstacle may touch the band. Its depth may be overstated by as much as the line climbs in 1/256
   of the path, and is never understated.
 - Depths and suggested rises are rounded up to 0.1 m. Raising one mast alone isn't suggested if the
-  other is buried.
+  other is buried, or if it would pass 1,000 km.
 - A link is always reported from its left mast. Each pair gets one chain, and from the other end it's
   the same chain reversed.
 - Tabs, and characters that aren't one column wide, are refused in a drawing.

@@ -1,6 +1,7 @@
 // Tests the link between two masts: what obstructs it, and which taller masts would clear it.
 import ./clearance { BandFactor, Ends, Obstacle, RadioPath }
 import ./terrain { Feature, Mast }
+import ./units
 
 const rise_step = 100  // Suggestions come in tenths of a metre.
 
@@ -104,7 +105,15 @@ fn suggest(
     least = max(least, try rise_over(west, east, band, ends, feature))
   }
 
-  Suggestion { ends, rise: least.round_up(rise_step) }
+  rise = least.round_up(rise_step)
+  if ends == :west and not can_raise(west, rise) { return none }
+  if ends == :east and not can_raise(east, rise) { return none }
+  Suggestion { ends, rise }
+}
+
+// Something tall right beside one mast can ask more of the other than a drawing may say.
+fn can_raise(mast: Mast, rise: Int) -> Bool {
+  rise <= units.max_length - max(mast.height(), mast.antenna)
 }
 
 // The masts may come in either order.

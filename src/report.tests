@@ -548,3 +548,9 @@ test "the earth's curve lifts a long break into the band" {
   expect verdict_on("frequency: 5.8 GHz", "A 10m    B 10m\n|_~40km~_|\n100m")
     == "A - B, 40.3 km: blocked"
 }
+
+test "one mast isn't raised to a height that couldn't be written" {
+  text = report_on("A 9m\n|9999m\n|*       B 9m\n|_~20km~_|\n0m")
+  expect text.contains("to clear it, raise A to ") and text.contains("or raise A to ")
+  expect not text.contains("raise B")
+}
