@@ -18,6 +18,15 @@ fn links_in(text: Str) -> Map<(Text, Text), Link> {
   found
 }
 
+test "each column is read as a plain model reads it" (plan: Plan) {
+  valley = Valley(plan)
+  view = views.read(valley.draw())[0]
+  for index, site in physics.sites(valley) {
+    extent = view.stations[index].extent
+    expect extent.from == site.from and extent.middle == site.middle and extent.to == site.to
+  }
+}
+
 test "the obstructed columns are those of a plain model" (plan: Plan) {
   var valley = Valley(plan)
   for edit cell in valley.cells { cell.label = none }
@@ -34,12 +43,11 @@ test "the obstructed columns are those of a plain model" (plan: Plan) {
   }
 }
 
-test "a mirrored drawing has the same obstructions and suggestions" (plan: Plan, metres: u16) {
-  valley = Valley(plan)
+test "a mirrored drawing has the same obstructions and suggestions" (plan: Plan, spare: u8) {
+  valley = Valley(plan, spare)
   width = valley.cells.size
-  arrow = "<{Int(metres) + 1}m".pad_end(width - 1, '-') + ">"
-  mirror = links_in(valley.mirrored().draw() + arrow)
-  for names, link in links_in(valley.draw() + arrow) {
+  mirror = links_in(valley.mirrored().draw())
+  for names, link in links_in(valley.draw()) {
     other = mirror[names]
     expect link.obstructions
         .map(found => (Int(found.feature.column), found.depth, found.cuts_line))
@@ -68,18 +76,19 @@ type Offset = Int where 0 <= it <= 10  // in metres, from the bottom of a row
 
 // Ground that the cells show to scale: the height of each, in metres above the bottom of row 0.
 fn true_heights(cells: [Cell], offsets: [Offset; step_count]) -> List<Int> {
-  var truth = List.filled_by(step_count, index => 10 * cells[index].row + offsets[index])
+  var truth =
+    List.filled_by(cells.size, index => 10 * cells[index].row + offsets[index % step_count])
 
   // Ground is no higher than a neighbour in its own row that it runs level with or climbs to.
   // Nothing ties it to a neighbour in another row, so a flat stretch may be well above the slope up
   // to it.
-  for east in 1..step_count {
+  for east in 1..cells.size {
     if cells[east].row == cells[east - 1].row and cells[east].ground != '/' {
       truth[east] = min(truth[east], truth[east - 1])
     }
   }
 
-  for west in reverse 0..step_count - 1 {
+  for west in reverse 0..cells.size - 1 {
     if cells[west].row == cells[west + 1].row and cells[west].ground != '\\' {
       truth[west] = min(truth[west], truth[west + 1])
     }
@@ -97,8 +106,8 @@ test "drawn to scale, any true labels leave every true height in range" (
   var valley = Valley(Plan { ..plan, setup: none })
   edit cells = valley.cells
   truth = true_heights(cells, offsets).map(height => base + height)
-  for index in 0..step_count {
-    is_labelled = cells[index].label is not none or index == Int(labelled) % step_count
+  for index in 0..cells.size {
+    is_labelled = cells[index].label is not none or index == Int(labelled) % cells.size
     cells[index].label = if is_labelled { truth[index] } else { none }
   }
 

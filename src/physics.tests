@@ -6,15 +6,16 @@ import ./valleys { Valley }
 pub data Site { from: Int, middle: Int, to: Int, top: Int, antenna: Int? }
 
 pub fn sites(valley: Valley) -> List<Site> {
-  (column_width, row_height) = (10 * valley.setup.column, 10 * valley.setup.row)
+  row_height = 10 * valley.setup.row
+  halves = valley.halves.map(half => half else (5 * valley.setup.column))
   lowest = valley.cells.map(cell => cell.row).min() else panic("a valley has ground")
   List.filled_by(valley.cells.size, index => {
     cell = valley.cells[index]
-    (from, low) = (index * column_width, (cell.row - lowest) * row_height)
+    low = (cell.row - lowest) * row_height
     site = Site {
-      from,
-      middle: from + column_width / 2,
-      to: from + column_width,
+      from: halves[..2 * index].sum(),
+      middle: halves[..2 * index + 1].sum(),
+      to: halves[..2 * index + 2].sum(),
       top: low + row_height,
       antenna: none,
     }

@@ -2,8 +2,8 @@
 import ./marks { Slope }
 import ./units { Kilohertz, Percent }
 
-pub const step_count = 12
-const sky_rows = 24  // the rows above the first column's ground
+pub const step_count = 16
+const sky_rows = 24  // the rows above the first column's ground, and as many below it
 
 pub type Rows = Int where 1 <= it <= 6
 pub type Metres = Int where 0 <= it <= 150
@@ -24,11 +24,32 @@ pub const usual = Setup { column: 10_000, row: 1_000, kilohertz: 5_800_000, shar
 
 pub data Step { slope: Slope, thing: Thing, label: Metres? }
 
+const break_columns = 11
+
+type StepIndex = Int where 1 <= it < step_count
+type BreakMetres = Int where 1 <= it <= 5_000
+type Indent = Int where 0 <= it <= 2
+
+// A break that comes before one of the steps, and how wide each of its columns really is.
+pub data Gap { before: StepIndex, column: BreakMetres }
+
+// An arrow, whose heads are some steps inside those of the one around it. `column` is the real
+// width of the columns that it has to itself. It may also be what gives a break its length.
+pub data Ruler { west: Indent, east: Indent, column: ColumnCentimetres, measures_break: Bool }
+
 // The random choices that a valley is made from. With no setup, it has the usual one.
-pub data Plan { setup: Setup?, steps: [Step; step_count], first_mast: Rows, last_mast: Rows }
+pub data Plan {
+  setup: Setup?,
+  steps: [Step; step_count],
+  first_mast: Rows,
+  last_mast: Rows,
+  gaps: [Gap?; 2],
+  outer: Ruler?,
+  inner: Ruler?,
+}
 
 // One column. `row` counts up from the first column's ground, and `label` is in metres.
-pub data Cell { row: Int, ground: Char, thing: Thing, label: Int? }
+pub data Cell { row: Int, ground: Char, thing: Thing = :nothing, label: Int? = none }
 
 // The row of the column's highest character, apart from any writing.
 pub fn Cell.top_row(self) -> Int {
@@ -41,30 +62,100 @@ pub fn Cell.top_row(self) -> Int {
 // Some text in the drawing, which reads the same way in a mirrored one.
 pub data Writing { row: Int, first: Size, text: Text }
 
-pub data Valley { setup: Setup, cells: List<Cell> = [], writings: List<Writing> = [] }
+// The real distances come first, and what's written is worked out from them.
+pub data Valley {
+  setup: Setup,
+  cells: List<Cell> = [],
+  halves: List<Int?> = [],  // each half column's real width in millimetres, unless it's to scale
+  writings: List<Writing> = [],
+}
 
-// The first mast is called A, and the last Z.
-pub fn Valley.new(plan: Plan) -> Valley {
-  var valley = Valley { setup: plan.setup else usual }, level = 0
+// The first mast is called A, and the last Z. `spare` is a number of centimetres that's added to
+// what each distance says, so that it doesn't divide evenly among its columns.
+pub fn Valley.new(plan: Plan, spare: Size = 0) -> Valley {
+  var valley = Valley { setup: plan.setup else usual }, level = 0, columns = List<Size>()
   for index, step in plan.steps {
+    if plan.gaps.filter_map(gap => gap).first_where(gap => gap.before == index) is some(gap) {
+      valley.add_break(level, gap.column, spare)
+    }
+
     if step.slope == :falling { level -= 1 }
-    ground: Char = match step.slope {
-      :flat => '_'
-      :rising => '/'
-      :falling => '\\'
-    }
-
-    cell = Cell { row: level, ground, thing: thing_at(plan, index), label: step.label }
-    if cell.thing is :mast(_) {
-      name = if index == step_count - 1 { Char('Z') } else { Char(u8(65 + index)) }
-      valley.writings.push(Writing { row: cell.top_row() + 1, first: index, text: "{name}" })
-    }
-
-    valley.cells.push(cell)
+    columns.push(valley.cells.size)
+    valley.add_step(level, Step { ..step, thing: thing_at(plan, index) }, index)
     if step.slope == :rising { level += 1 }
   }
 
+  var arrows = List<(Size, Size, Ruler)>(), west = 0, east = step_count - 1
+  for ruler in [plan.outer, plan.inner].filter_map(ruler => ruler) {
+    west += ruler.west
+    east -= ruler.east
+    arrows.push((columns[west], columns[east], ruler))
+  }
+
+  for depth, (first, last, ruler) in arrows.reversed() {
+    valley.add_arrow(depth, first, last, ruler, 3 * (depth + 1) * spare)
+  }
+
   valley
+}
+
+fn Valley.add_step(edit self, row: Int, step: Step, index: Size) {
+  ground: Char = match step.slope {
+    :flat => '_'
+    :rising => '/'
+    :falling => '\\'
+  }
+
+  cell = Cell { row, ground, thing: step.thing, label: step.label }
+  if cell.thing is :mast(_) {
+    name = if index == step_count - 1 { Char('Z') } else { Char(u8(65 + index)) }
+    @writings.push(Writing { row: cell.top_row() + 1, first: @cells.size, text: "{name}" })
+  }
+
+  @cells.push(cell)
+  @halves.grow_by(2, none)
+}
+
+fn Valley.add_break(edit self, row: Int, column_metres: Int, spare: Size) {
+  length = length_text(100 * break_columns * column_metres + spare)
+  text = "~{length}~".pad_end(break_columns, '~')
+  @writings.push(Writing { row, first: @cells.size, text })
+  @cells.grow_by(break_columns, Cell { row, ground: '~' })
+  @halves.grow_by(2 * break_columns, 500 * column_metres)
+}
+
+// Adds an arrow between the middles of two columns, if there's room for its text, and if the arrow
+// inside it doesn't have the same heads.
+fn Valley.add_arrow(edit self, depth: Size, first: Size, last: Size, ruler: Ruler, spare: Size) {
+  (from, to) = (2 * first + 1, 2 * last + 1)
+  if @halves[from..to].all(half => half is not none) { return }
+
+  // A break that's inside the inner arrow has ground beside it that's measured already.
+  var valley = copy self, unmarked: Size? = none
+  if ruler.measures_break
+      and @writings.find_where(each => {
+        each.text.starts_with("~")
+          and first < each.first < last
+          and @halves[2 * each.first - 1] is none
+      }) is some(index) {
+    unmarked = valley.writings.remove(index).first
+  }
+
+  // A stretch that's longer than it's drawn is to scale, apart from a break that has no length.
+  is_to_scale = unmarked is not none and ruler.column >= @setup.column
+  for half in from..to {
+    if unmarked is some(start) and start <= half / 2 < start + break_columns {
+      valley.halves[half] = 5 * ruler.column
+    } else if @halves[half] is none {
+      valley.halves[half] = 5 * if is_to_scale { @setup.column } else { ruler.column }
+    }
+  }
+
+  length = length_text(valley.halves[from..to].sum(half => half else 0) / 10 + spare)
+  if length.size + 2 > last - first + 1 { return }
+  text = "<{length}".pad_end(last - first, '-') + ">"
+  valley.writings.push(Writing { row: depth + 1 - sky_rows, first, text })
+  self = valley
 }
 
 // Two names in neighbouring columns would run together, so only every other column has a mast.
@@ -80,7 +171,7 @@ pub fn Valley.mirrored(self) -> Valley {
     ground: Char = match cell.ground {
       '/' => '\\'
       '\\' => '/'
-      else => '_'
+      else => cell.ground
     }
 
     Cell { ..cell, ground }
@@ -88,7 +179,7 @@ pub fn Valley.mirrored(self) -> Valley {
 
   writings =
     @writings.map(each => Writing { ..each, first: cells.size - each.first - each.text.size })
-  Valley { setup: @setup, cells, writings }
+  Valley { setup: @setup, cells, halves: @halves.reversed(), writings }
 }
 
 pub fn Valley.draw(self) -> Text {
