@@ -22,14 +22,19 @@ test "each column is read as a plain model reads it" (plan: Plan) {
   valley = Valley(plan)
   view = views.read(valley.draw())[0]
   for index, site in physics.sites(valley) {
-    extent = view.stations[index].extent
+    (extent, ground) = (view.stations[index].extent, view.stations[index].ground)
     expect extent.from == site.from and extent.middle == site.middle and extent.to == site.to
+    expect (ground.low, ground.high) == (site.low, site.high)
+    expect view.features.filter(each => each.column == index).map(each => Int(each.top))
+      == [site.high] + [site.cover].filter_map(top => top)
+
+    expect view.masts.first_where(mast => mast.column == index).map(mast => Int(mast.antenna))
+      == site.antenna
   }
 }
 
 test "the obstructed columns are those of a plain model" (plan: Plan) {
-  var valley = Valley(plan)
-  for edit cell in valley.cells { cell.label = none }
+  valley = Valley(plan)
   sites = physics.sites(valley)
   for _, link in links_in(valley.draw()) {
     (west, east) = (link.west.column, link.east.column)

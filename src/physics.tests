@@ -1,31 +1,120 @@
 // A plain model of a valley's links, in floating point. It's written from the rules in NOTES.md,
 // and uses none of the program's code. Lengths are in millimetres.
-import ./valleys { Valley }
+import ./valleys { Cell, Valley }
 
-// How a column is read. `top` is that of its ground, or of its tree or roof if it has one.
-pub data Site { from: Int, middle: Int, to: Int, top: Int, antenna: Int? }
+// How a column is read. `low` and `high` bound its ground, and `cover` is the top of its tree or
+// roof.
+pub data Site { from: Int, middle: Int, to: Int, low: Int, high: Int, cover: Int?, antenna: Int? }
+
+fn Site.top(self) -> Int { max(@high, @cover else @high) }
 
 pub fn sites(valley: Valley) -> List<Site> {
   row_height = 10 * valley.setup.row
   halves = valley.halves.map(half => half else (5 * valley.setup.column))
-  lowest = valley.cells.map(cell => cell.row).min() else panic("a valley has ground")
+  labelled = valley.cells.filter(cell => cell.label is not none)
   List.filled_by(valley.cells.size, index => {
     cell = valley.cells[index]
-    low = (cell.row - lowest) * row_height
-    site = Site {
+    (low, high) = ground_range(valley.cells, index, row_height)
+    var site = Site {
       from: halves[..2 * index].sum(),
       middle: halves[..2 * index + 1].sum(),
       to: halves[..2 * index + 2].sum(),
-      top: low + row_height,
+      low,
+      high,
+      cover: none,
       antenna: none,
     }
 
+    drawn = (cell.top_row() - cell.row) * row_height
     match cell.thing {
-      :nothing => site
-      :tree(rows) | :roof(rows) => Site { ..site, top: site.top + rows * row_height }
-      :mast(rows) => Site { ..site, antenna: low + rows * row_height }
+      :nothing => {}
+      :mast(_) => site.antenna = low + drawn
+      :tree(_) | :roof(_) => {
+        own = drawn + max(high, low + row_height)
+        site.cover = max(own, row_top(labelled, cell.top_row(), row_height) else own)
+      }
     }
+
+    site
   })
+}
+
+fn written(cell: Cell) -> Int { 1_000 * (cell.label else panic("this cell has a label")) }
+
+// The level of the cell's highest ground, where level 0 is the bottom of row 0.
+fn level(cell: Cell) -> Int {
+  cell.row + if cell.ground is '/' | '\\' { 1 } else { 0 }
+}
+
+// The least of the tops that the labels allow a row, counting by `row:`.
+fn row_top(labelled: [Cell], row: Int, row_height: Int) -> Int? {
+  labelled.map(cell => written(cell) + (row - cell.row + 1) * row_height).min()
+}
+
+fn row_bottom(labelled: [Cell], row: Int, row_height: Int) -> Int? {
+  labelled.map(cell => written(cell) + (row - cell.row - 1) * row_height).max()
+}
+
+fn ground_range(cells: [Cell], index: Size, row_height: Int) -> (Int, Int) {
+  cell = cells[index]
+  if cell.label is not none { return (written(cell), written(cell)) }
+  labelled = cells.filter(each => each.label is not none)
+  (some(bottom), some(top)) = (
+    row_bottom(labelled, cell.row, row_height),
+    row_top(labelled, cell.row, row_height),
+  ) else {
+    low = (cell.row - (cells.map(each => each.row).min() else 0)) * row_height
+    return (low, low + row_height)
+  }
+
+  // The lowest that a level could be is the highest that it could be in an upside-down valley.
+  heights = labelled.map(each => (level(each), written(each)))
+  low = min(
+    bottom,
+    -highest_at(heights.map(((at, height)) => (-at, -height)), -cell.row, row_height),
+  )
+  high = max(top, highest_at(heights, cell.row + 1, row_height))
+
+  var floors = List<Int>(), ceilings = List<Int>(), flats = List<Int>()
+  for (way, up, down) in [
+    (copy cells[..=index], '/', '\\'),
+    (cells[index..].reversed(), '\\', '/'),
+  ] {
+    start = way.find_last_where(each => each.label is not none) else continue
+    falls = way[start..].any(each => each.ground == down)
+    climbs = way[start + 1..].any(each => each.ground == up or each.row > way[start].row)
+    if not falls { floors.push(written(way[start])) }
+    if not climbs { ceilings.push(written(way[start])) }
+    if not falls and not climbs { flats.push(written(way[start])) }
+  }
+
+  if (flats.min(), flats.max()) is (some(least), some(most)) { return (least, most) }
+  (floor, ceiling) = (floors.max() else Int.min_value(), ceilings.min() else Int.max_value())
+  (least, most) = (min(floor, ceiling), max(floor, ceiling))
+  (low.clamp(least, most), high.clamp(least, most))
+}
+
+// The highest that a level could be, given some levels' heights.
+fn highest_at(heights: [(Int, Int)], wanted: Int, row_height: Int) -> Int {
+  points = heights
+    .map(((at, _)) => {
+      (at, heights.filter(other => other.0 <= at).map(other => other.1).max() else 0)
+    })
+    .sorted()
+
+  (first, last) = (points[0], points[points.size - 1])
+  if first.0 < wanted < last.0 {
+    above = points.find_where(point => point.0 > wanted) else panic("the last one is")
+    return along(points[above - 1], points[above], wanted)
+  }
+
+  nearest = if wanted <= first.0 { first } else { last }
+  to_scale = nearest.1 + (wanted - nearest.0) * row_height
+  if first == last { to_scale } else { max(to_scale, along(first, last, wanted)) }
+}
+
+fn along(lower: (Int, Int), upper: (Int, Int), wanted: Int) -> Int {
+  (lower.1 * (upper.0 - wanted) + upper.1 * (wanted - lower.0)).ceil_div(upper.0 - lower.0)
 }
 
 // The path between two masts. Its band is like a Fresnel zone of the given wavelength.
@@ -51,17 +140,17 @@ fn antenna(site: Site) -> Int { site.antenna else panic("a link is between masts
 fn Beam.deepest(self, site: Site, rounding: F64) -> F64 {
   var from = F64(max(site.from, @west.middle) - @west.middle)
   var to = F64(min(site.to, @east.middle) - @west.middle)
-  at_edges = max(@depth_at(from, site.top, rounding), @depth_at(to, site.top, rounding))
+  at_edges = max(@depth_at(from, site.top(), rounding), @depth_at(to, site.top(), rounding))
   for _ in 0..30 {
     (left, right) = (from + (to - from) * 0.49, from + (to - from) * 0.51)
-    if @depth_at(left, site.top, rounding) < @depth_at(right, site.top, rounding) {
+    if @depth_at(left, site.top(), rounding) < @depth_at(right, site.top(), rounding) {
       from = left
     } else {
       to = right
     }
   }
 
-  max(at_edges, @depth_at(from, site.top, rounding))
+  max(at_edges, @depth_at(from, site.top(), rounding))
 }
 
 // A `rounding` of 1 adds what the program's whole micrometres and millimetres can add to the band.

@@ -37,12 +37,20 @@ pub data Gap { before: StepIndex, column: BreakMetres }
 // width of the columns that it has to itself. It may also be what gives a break its length.
 pub data Ruler { west: Indent, east: Indent, column: ColumnCentimetres, measures_break: Bool }
 
+// Which of the steps' labels are written.
+pub table Labels | every_nth: Int? {
+  many           | 1
+  few            | 5
+  unlabelled     | none
+}
+
 // The random choices that a valley is made from. With no setup, it has the usual one.
 pub data Plan {
   setup: Setup?,
   steps: [Step; step_count],
   first_mast: Rows,
   last_mast: Rows,
+  labels: Labels,
   gaps: [Gap?; 2],
   outer: Ruler?,
   inner: Ruler?,
@@ -81,7 +89,8 @@ pub fn Valley.new(plan: Plan, spare: Size = 0) -> Valley {
 
     if step.slope == :falling { level -= 1 }
     columns.push(valley.cells.size)
-    valley.add_step(level, Step { ..step, thing: thing_at(plan, index) }, index)
+    label = if plan.labels.every_nth is some(nth) and index % nth == 0 { step.label } else { none }
+    valley.add_step(level, Step { ..step, thing: thing_at(plan, index), label }, index)
     if step.slope == :rising { level += 1 }
   }
 
