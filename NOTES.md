@@ -40,6 +40,8 @@
 - A tree's or roof's label also covers the adjoining ones that have none and are drawn no taller. If
   two labels reach one, the greater holds.
 - Masts obstruct nothing. Nothing may stand on a break, and no arrow may end at one.
+- A length between two `~` in a line, with only spaces around it, is one break. So a height label that
+  stands alone between two breaks gets the drawing refused.
 - Arrows may nest or share an end, but not partly overlap. An arrow may cross one break that has no
   length. That break takes what the other columns leave at scale, or if that's less than its own drawn
   width, they all shrink evenly. With no such break, the columns stretch evenly.

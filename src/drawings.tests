@@ -67,7 +67,10 @@ test "a mirrored drawing has the same obstructions and suggestions" (plan: Plan,
 }
 
 test "writing in the suggested heights clears the link" (plan: Plan) {
-  text = Valley(plan).draw()
+  var heights = plan.heights
+  heights[0] = none
+  heights[step_count - 1] = none
+  text = Valley(Plan { ..plan, heights }).draw()
   link = links_in(text)[("A", "Z")]
   for fix in link.suggestions {
     west = link.west.height() + if fix.ends == :east { 0 } else { fix.rise }
@@ -108,7 +111,7 @@ test "drawn to scale, any true labels leave every true height in range" (
   base: Metres,
   labelled: u8,
 ) {
-  var valley = Valley(Plan { ..plan, setup: none })
+  var valley = Valley(Plan { ..plan, setup: none, heights: [none; step_count] })
   edit cells = valley.cells
   truth = true_heights(cells, offsets).map(height => base + height)
   for index in 0..cells.size {

@@ -1,6 +1,6 @@
 // A plain model of a valley's links, in floating point. It's written from the rules in NOTES.md,
 // and uses none of the program's code. Lengths are in millimetres.
-import ./valleys { Cell, Valley }
+import ./valleys { Cell, Thing, Valley }
 
 // How a column is read. `low` and `high` bound its ground, and `cover` is the top of its tree or
 // roof.
@@ -28,8 +28,10 @@ pub fn sites(valley: Valley) -> List<Site> {
     drawn = (cell.top_row() - cell.row) * row_height
     match cell.thing {
       :nothing => {}
-      :mast(_) => site.antenna = low + drawn
-      :tree(_) | :roof(_) => {
+      :mast(_) => site.antenna = low + (cell.height.map(metres => 1_000 * metres) else drawn)
+      :tree(_) | :roof(_) => if cover_metres(valley.cells, index) is some(metres) {
+        site.cover = high + 1_000 * metres
+      } else {
         own = drawn + max(high, low + row_height)
         site.cover = max(own, row_top(labelled, cell.top_row(), row_height) else own)
       }
@@ -37,6 +39,28 @@ pub fn sites(valley: Valley) -> List<Site> {
 
     site
   })
+}
+
+// The height that's written for a tree or a roof, or else the greatest that reaches it.
+fn cover_metres(cells: [Cell], index: Size) -> Int? {
+  cells[index].height
+    else [copy cells[..=index], cells[index..].reversed()]
+      .filter_map(way => {
+        start = try way.find_last_where(each => each.height is not none)
+        if way[start + 1..].all(each => is_within(each.thing, way[start].thing)) {
+          way[start].height
+        } else {
+          none
+        }
+      })
+      .max()
+}
+
+fn is_within(thing: Thing, labelled: Thing) -> Bool {
+  match (thing, labelled) {
+    (:tree(rows), :tree(most)) | (:roof(rows), :roof(most)) => rows <= most
+    else => false
+  }
 }
 
 fn written(cell: Cell) -> Int { 1_000 * (cell.label else panic("this cell has a label")) }

@@ -32,6 +32,11 @@ test "refuses a ground line that's missing, doubled or broken" {
   expect refusal(["_", "", " _"]) == "line 3, column 2: the ground line is broken just before here"
 }
 
+test "refuses a height that has only spaces between it and two breaks" {
+  expect refusal([`~  9m  ~`, ` \ ** / `, `  \__/  `])
+    == "line 2, column 2: this column already has ground, in line 1"
+}
+
 test "refuses what's buried, or hangs over a hole" {
   expect refusal(["___", " *"]) == "line 2, column 2: this is under the ground"
   expect refusal([" |", "_ _"]) == "line 1, column 2: there's no ground under this"

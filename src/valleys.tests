@@ -51,13 +51,21 @@ pub data Plan {
   first_mast: Rows,
   last_mast: Rows,
   labels: Labels,
+  heights: [Metres?; step_count],  // those to write on the steps' things, where there's room
   gaps: [Gap?; 2],
   outer: Ruler?,
   inner: Ruler?,
 }
 
-// One column. `row` counts up from the first column's ground, and `label` is in metres.
-pub data Cell { row: Int, ground: Char, thing: Thing = :nothing, label: Int? = none }
+// One column. `row` counts up from the first column's ground. `label` is the ground's written
+// height in metres, and `height` is the one that rests on its thing.
+pub data Cell {
+  row: Int,
+  ground: Char,
+  thing: Thing = :nothing,
+  label: Int? = none,
+  height: Int? = none,
+}
 
 // The row of the column's highest character, apart from any writing.
 pub fn Cell.top_row(self) -> Int {
@@ -92,6 +100,10 @@ pub fn Valley.new(plan: Plan, spare: Size = 0) -> Valley {
     label = if plan.labels.every_nth is some(nth) and index % nth == 0 { step.label } else { none }
     valley.add_step(level, Step { ..step, thing: thing_at(plan, index), label }, index)
     if step.slope == :rising { level += 1 }
+  }
+
+  for index, height in plan.heights {
+    if height is some(metres) { valley.add_height(columns[index], metres) }
   }
 
   var arrows = List<(Size, Size, Ruler)>(), west = 0, east = step_count - 1
@@ -131,6 +143,41 @@ fn Valley.add_break(edit self, row: Int, column_metres: Int, spare: Size) {
   @writings.push(Writing { row, first: @cells.size, text })
   @cells.grow_by(break_columns, Cell { row, ground: '~' })
   @halves.grow_by(2 * break_columns, 500 * column_metres)
+}
+
+// Writes a height on the thing in a column, if there's room. One for a tree or a roof may rest on
+// its neighbours too.
+fn Valley.add_height(edit self, column: Size, metres: Int) {
+  cell = copy @cells[column]
+  if cell.thing == :nothing { return }
+  row = cell.top_row() + 1
+  name = @writings.find_where(
+    each => each.row == row and each.first == column and cell.thing is :mast(_)
+  )
+  text = if name is some(index) { "{@writings[index].text} {metres}m" } else { "{metres}m" }
+  first = min(column, @cells.size - text.size)
+  end = first + text.size
+  for index, other in @writings {
+    if index == name or other.row != row { continue }
+
+    // A length that has only spaces between it and two breaks would be read as part of one.
+    if other.text.starts_with("~") { return }
+    if other.first < end + 2 and first < other.first + other.text.size + 2 { return }
+  }
+
+  var owners = List<Size>()
+  for index in first..end {
+    if @cells[index].top_row() >= row { return }
+    if @cells[index].top_row() == row - 1 and @cells[index].thing != :nothing { owners.push(index) }
+  }
+
+  if name is some(index) {
+    if owners.size > 1 { return }
+    @writings.remove(index)
+  }
+
+  @writings.push(Writing { row, first, text })
+  for index in owners { @cells[index].height = metres }
 }
 
 // Adds an arrow between the middles of two columns, if there's room for its text, and if the arrow
