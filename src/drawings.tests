@@ -1,6 +1,7 @@
 // Checks the rules on what the program makes of random valleys, drawn as text.
 import ./links { Link }
-import ./physics
+import ./physics { Beam, Site }
+import ./report
 import ./units
 import ./valleys { Cell, Metres, Plan, Valley, step_count }
 import ./views
@@ -77,6 +78,77 @@ test "writing in the suggested heights clears the link" (plan: Plan) {
     east = link.east.height() + if fix.ends == :west { 0 } else { fix.rise }
     written = "view: A\nA {units.metres(west)}\n|_\nview: Z\nZ {units.metres(east)}\n|_"
     expect links_in(text + written)[("A", "Z")].is_clear()
+  }
+}
+
+// The verdicts that the model allows, which are several only if something all but touches the band.
+fn verdicts_of(beam: Beam, sites: [Site]) -> List<Str> {
+  band = sites.map(site => beam.depth(site))
+  line = sites.map(site => Beam { ..beam, wavelength: 0.0 }.depth(site))
+  var allowed = List<Str>()
+  if band.all(((least, _)) => least <= 0.0) { allowed.push("clear") }
+  if band.any(((_, most)) => most > 0.0) and line.all(((least, _)) => least <= 0.0) {
+    allowed.push("band obstructed")
+  }
+
+  if line.any(((_, most)) => most > 0.0) { allowed.push("blocked") }
+  allowed
+}
+
+// Checks a report's verdicts, and returns the pairs of masts that are clear wherever they're drawn.
+fn checked_links(printed: Str, drawn: [Valley]) -> Set<(Text, Text)> {
+  var clear = Set<(Text, Text)>(), obstructed = Set<(Text, Text)>()
+  sections = printed.split_text("\nLinks\n").list()[1..]
+  for number, valley in drawn {
+    sites = physics.sites(valley)
+    masts = valley.masts()
+    for index, (west_name, west) in masts {
+      for (east_name, east) in masts[index + 1..] {
+        line = sections[number].lines()
+          .first_where(line => line.starts_with("  {west_name} - {east_name}, "))
+        verdict = line?.cut_text(": ").1 else "missing"
+        beam = physics.beam(valley, sites[west], sites[east])
+        expect verdicts_of(beam, sites[west..=east]).has(verdict)
+        edit pairs = if verdict == "clear" { clear } else { obstructed }
+        pairs.extend([(west_name, east_name), (east_name, west_name)])
+      }
+    }
+  }
+
+  clear.difference(obstructed)
+}
+
+test "the report's verdicts are the model's, and its chains are the shortest that they allow" (
+  plans: [Plan; 3],
+) {
+  // A mast can't have two written heights.
+  drawn = plans.map(plan => Valley(Plan { ..plan, heights: [none; step_count] }))
+  printed = report.write(views.read(drawn.map(valley => valley.draw()).join("")))
+  usable = checked_links(printed, drawn)
+
+  names = Set.of(drawn.flat_map(valley => valley.masts().map(mast => mast.0))).keys()
+  routes = (printed.cut_text("\nRelay chains\n").1 else "").lines()
+  expect routes.size == names.size * (names.size - 1) / 2
+  for index, start in names {
+    for end in names[index + 1..] {
+      var reached = Set.of([start]), hops = 0
+      while hops < names.size and not reached.has(end) {
+        reached.extend(usable.filter(pair => reached.has(pair.0)).map(pair => pair.1))
+        hops += 1
+      }
+
+      route = routes.filter_map(line => line.strip_prefix("  {start} to {end}: ")).first() else ""
+      if not reached.has(end) {
+        expect route == "no chain"
+        continue
+      }
+
+      (masts, count) = route.cut_text(" (")
+      chain = masts.split_text(" > ").map(name => copy name)
+      expect count == (if hops == 1 { "1 hop)" } else { "{hops} hops)" })
+      expect chain.size == hops + 1 and chain[0] == start and chain[hops] == end
+      for hop in 0..hops { expect usable.has((chain[hop], chain[hop + 1])) }
+    }
   }
 }
 

@@ -222,6 +222,19 @@ fn thing_at(plan: Plan, index: Size) -> Thing {
   if thing is :mast(_) and (index % 2 == 1 or index == step_count - 2) { :nothing } else { thing }
 }
 
+// Each mast's name and column, from west to east.
+pub fn Valley.masts(self) -> List<(Text, Size)> {
+  @writings
+    .filter_map(each => {
+      if not each.text[0].is_letter() { return none }
+      under = try @cells[each.first..].find_where(
+        cell => cell.thing is :mast(_) and cell.top_row() == each.row - 1
+      )
+      (copy each.text[..1], Size(each.first + under))
+    })
+    .sorted()
+}
+
 pub fn Valley.mirrored(self) -> Valley {
   cells = @cells.reversed().map(cell => {
     ground: Char = match cell.ground {
