@@ -192,3 +192,34 @@ pub fn RadioPath.rise_to_clear(self, ends: Ends, obstacle: Obstacle) -> Int? {
     @rise_to_clear(ends, Obstacle { ..obstacle, from: obstacle.to - half }),
   )
 }
+
+// Whether a line of sight that's `gap` above a point keeps it out of the band, where the point is
+// `near` and `far` from the two ends. This is the textbook rule, and shares nothing with the code:
+// the earth bulges by near * far / (2 * 4/3 * its radius), and the band's radius is `share` percent
+// of sqrt(wavelength * near * far / (near + far)).
+pub spec fn is_out_of_band(frequency: Int, share: Int, near: Int, far: Int, gap: Int) -> Bool {
+  room = gap - (3 * near * far).ceil_div(8 * 6_371_000_000)
+  room >= 0
+    and room * room * 10_000 * frequency * (near + far) >= share * share * 299_792_458 * near * far
+}
+
+// The headroom is at least what the textbook asks for.
+pub proof fn headroom_is_enough(
+  path: RadioPath,
+  frequency: Kilohertz,
+  share: Percent,
+  at: Length,
+  gap: Int,
+) {
+  require at <= path.length, path.band == band_factor(frequency, share), gap >= path.headroom(at)
+  claim is_out_of_band(frequency, share, at, path.length - at, gap)
+
+  centrality = path.centrality(at)
+  radius = path.band_radius(centrality)
+  room = gap - (3 * centrality).ceil_div(8 * 6_371_000_000)
+  prove room >= radius
+  prove room * room >= radius * radius
+  mul_monotonic(radius * radius, room * room, 1_000 * path.length)
+  mul_monotonic(path.band * centrality, room * room * 1_000 * path.length, 10 * frequency)
+  mul_monotonic(share * share * 299_792_458, path.band * 10 * frequency, centrality)
+}
