@@ -20,7 +20,7 @@ pub fn restore(columns: [Column], row_height: Length) -> List<Bounds> {
   // On ground that's drawn to scale, any true labels leave each true height within its bounds.
   claim every base: Int {
     every truth: [Int] {
-      if fits_rows(columns, row_height, base, truth) and fits_line(columns, truth, true) {
+      if is_to_scale(columns, row_height, base, truth) {
         every index, height in truth { result[index].low <= height <= result[index].high }
       }
     }
@@ -51,6 +51,11 @@ pub fn restore(columns: [Column], row_height: Length) -> List<Bounds> {
 
     narrow(row, [from_west[index], from_east[index]].filter_map(trail => trail))
   })
+}
+
+// Whether the drawing shows ground of the true heights to scale, with labels that are all true.
+pub spec fn is_to_scale(columns: [Column], row_height: Int, base: Int, truth: [Int]) -> Bool {
+  fits_rows(columns, row_height, base, truth) and fits_line(columns, truth, true)
 }
 
 // Whether each of the true heights is in its character's row, if level 0 is `base` high and rows
@@ -93,14 +98,14 @@ spec fn fits_step(west: Column, west_height: Int, east: Column, east_height: Int
 // Where the ground's labels put the rows, counting by `row:`. Each label could be anywhere in its
 // character's row. `floor` and `ceiling` are the lowest bottom and the highest top that all of them
 // allow for the row at level 0. If the labels contradict the scale, those may even cross.
-pub type Scale { row_height: Length, floor: Int, ceiling: Int }
+pub type Scale { pub readonly row_height: Length, floor: Int, pub readonly ceiling: Int }
 
 // Returns none if no ground is labelled.
 pub fn scale_of(columns: [Column], row_height: Length) -> Scale? {
   claim (result is none) == columns.all(column => column.ground_height is none)
   claim every base: Int {
     every truth: [Int] {
-      if fits_rows(columns, row_height, base, truth) and fits_line(columns, truth, true) {
+      if is_to_scale(columns, row_height, base, truth) {
         result is some(scale)
           and scale.row_height == row_height
           and scale.floor <= base

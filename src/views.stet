@@ -7,18 +7,101 @@ import ./marks
 import ./mistakes { Span }
 import ./sections { Section }
 import ./sketch { Column, Sketch, Upright }
-import ./terrain { Feature, Mast }
+import ./terrain { Feature, Kind, Mast }
 import ./units { Elevation, Length }
 
 // The ground in one column.
 pub data Station { column: Size, extent: Extent, ground: Bounds }
 
-// The lists run from west to east.
-pub data View {
-  section: Section,
-  stations: List<Station> = [],
-  features: List<Feature> = [],
-  masts: List<Mast> = [],
+// The lists run from west to east. `columns` is what was drawn, for the claims to speak of.
+pub type View {
+  pub readonly section: Section,
+  pub readonly stations: List<Station>,
+  pub readonly features: List<Feature>,
+  pub readonly masts: List<Mast>,
+  pub readonly columns: ProofOnly<List<Column>>,
+}
+  claim @stations.size == @columns.size
+
+  // Every column's ground, tree and roof is a feature, as wide as the column and as high as it
+  // could be.
+  claim every index, column in @columns {
+    has_feature(@features, @stations[index], :ground, @stations[index].ground.high)
+      and if column.cover is some(cover) {
+        has_feature(
+          @features,
+          @stations[index],
+          kind_of(cover),
+          least_top(column, cover, @stations[index].ground, @section.settings.row_height),
+        )
+      }
+  }
+
+  // Every mast stands on the lowest ground of its column.
+  claim every mast in @masts {
+    any index, column in @columns { stands_on(mast, column, @stations[index]) }
+  }
+
+  // A height that's written for the ground is the one that's used.
+  claim every index, column in @columns {
+    if column.ground_height is some(written) {
+      @stations[index].ground == Bounds { low: written, high: written }
+    }
+  }
+
+  // Drawn to scale, the true ground is within the bounds, and a tree or a roof that has no written
+  // height counts up to the very top of its highest row.
+  claim every base: Int {
+    every truth: [Int] {
+      if heights.is_to_scale(@columns, @section.settings.row_height, base, truth) {
+        every index, column in @columns {
+          @stations[index].ground.low <= truth[index] <= @stations[index].ground.high
+            and if column.cover is some(cover) and cover.height is none {
+              has_feature(
+                @features,
+                @stations[index],
+                kind_of(cover),
+                row_top(cover, base, @section.settings.row_height),
+              )
+            }
+        }
+      }
+    }
+  }
+
+// Whether a feature fills the station's column from side to side, at least up to `top`.
+spec fn has_feature(features: [Feature], station: Station, kind: Kind, top: Int) -> Bool {
+  any feature in features {
+    feature.column == station.column
+      and feature.kind == kind
+      and feature.from == station.extent.from
+      and feature.to == station.extent.to
+      and feature.top >= top
+  }
+}
+
+spec fn kind_of(cover: Upright) -> Kind {
+  if cover.material == :tree { :tree } else { :roof }
+}
+
+// How high a tree or a roof could reach from ground that's anywhere within the bounds.
+spec fn least_top(column: Column, cover: Upright, ground: Bounds, row_height: Int) -> Int {
+  if cover.height is some(written) { return ground.high + written }
+  rows = column.ground.span.line - cover.span.line
+  max(ground.high + rows * row_height, ground.low + (rows + 1) * row_height)
+}
+
+// The top of the row that holds the upright's highest character, if level 0 is `base` high.
+spec fn row_top(upright: Upright, base: Int, row_height: Int) -> Int {
+  base + (1 - upright.span.line) * row_height
+}
+
+spec fn stands_on(mast: Mast, column: Column, station: Station) -> Bool {
+  column.mast is not none
+    and column.mast_name == mast.name
+    and mast.column == station.column
+    and mast.at == station.extent.middle
+    and mast.foot == station.ground.low
 }
 
 pub fn View.band(self) -> BandFactor {
@@ -63,18 +146,30 @@ fn written_mast_heights(drafts: [Draft]) -> Map<Text, Length> {
 fn measure(draft: Draft, mast_heights: Map<Text, Length>) -> View {
   row_height = draft.section.settings.row_height
   scale = heights.scale_of(draft.drawing.columns, row_height)
-  var view = View { section: draft.section }
+  var stations = List<Station>(), features = List<Feature>(), masts = List<Mast>()
   for index, ground in heights.restore(draft.drawing.columns, row_height) {
+    invariant stations.size == index
+    invariant every done, column in draft.drawing.columns[..index] {
+      if column.cover is some(cover) and cover.height is none and scale is some(rows) {
+        has_feature(
+          features,
+          stations[done],
+          kind_of(cover),
+          rows.ceiling - cover.span.line * rows.row_height,
+        )
+      }
+    }
+
     column = draft.drawing.columns[index]
     extent = draft.extents[index]
     number = column.number()
-    view.stations.push(Station { column: number, extent, ground })
+    stations.push(Station { column: number, extent, ground })
 
     top = elevation(ground.high, column.ground.span)
     feature = Feature { column: number, kind: :ground, from: extent.from, to: extent.to, top }
-    view.features.push(feature)
+    features.push(feature)
     if column.cover is some(cover) {
-      view.features.push(Feature {
+      features.push(Feature {
         ..feature,
         kind: if cover.material == :tree { :tree } else { :roof },
         top: elevation(cover_top(column, cover, ground, row_height, scale), cover.span),
@@ -83,7 +178,7 @@ fn measure(draft: Draft, mast_heights: Map<Text, Length>) -> View {
 
     (some(mast), some(name)) = (column.mast, column.mast_name) else continue
     height = mast_heights.get(name) else (column.rows_of(mast) * row_height)
-    view.masts.push(Mast {
+    masts.push(Mast {
       name,
       column: number,
       at: extent.middle,
@@ -92,7 +187,13 @@ fn measure(draft: Draft, mast_heights: Map<Text, Length>) -> View {
     })
   }
 
-  view
+  View {
+    section: draft.section,
+    stations,
+    features,
+    masts,
+    columns: proof_only(draft.drawing.columns),
+  }
 }
 
 // A tree or a roof with no written height reaches the top of its highest character. That's measured
@@ -105,6 +206,10 @@ fn cover_top(
   row_height: Length,
   scale: Scale?,
 ) -> Int {
+  claim if cover.height is none and scale is some(rows) {
+    result >= rows.ceiling - cover.span.line * rows.row_height
+  }
+
   if cover.height is some(written) { return ground.high + written }
   top = column.rows_of(cover) * row_height + max(ground.high, ground.low + row_height)
   rows = scale else return top
