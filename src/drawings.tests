@@ -12,7 +12,7 @@ fn links_in(text: Str) -> Map<(Text, Text), Link> {
   var found = Map<(Text, Text), Link>()
   for first in view.masts {
     for second in view.masts.filter(mast => mast.name > first.name) {
-      found[(first.name, second.name)] = links.test_link(view.features, view.band(), first, second)
+      found[(first.name, second.name)] = view.link(first, second)
     }
   }
 

@@ -21,7 +21,7 @@ pub fn Link.is_clear(self) -> Bool { @obstructions.is_empty() }
 
 // Whether the band passes over every millimetre of the feature that lies between the masts, once
 // they've been raised as `fix` says.
-spec fn passes_over(
+pub spec fn passes_over(
   west: Mast,
   east: Mast,
   band: BandFactor,

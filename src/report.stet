@@ -43,7 +43,7 @@ fn survey(view: View, title: Str, request: Request, edit whole: Network) -> Text
   var verdicts = "", strips = ""
   for index, west in view.masts {
     for east in view.masts[index + 1..] {
-      link = links.test_link(view.features, view.band(), west, east)
+      link = view.link(west, east)
       whole.record(link)
       if not request.wants(west.name, east.name) { continue }
       verdicts.add(describe_link(link))

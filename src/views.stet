@@ -1,11 +1,14 @@
 // Reads a file as side views, in true distances and heights.
-import ./clearance { BandFactor }
+part safety
+
+import ./clearance
 import ./distances { Extent }
 import ./heights { Bounds, Scale }
 import ./labels
+import ./links { Link, Suggestion }
 import ./marks
 import ./mistakes { Span }
-import ./sections { Section }
+import ./sections { Section, Settings }
 import ./sketch { Column, Sketch, Upright }
 import ./terrain { Feature, Kind, Mast }
 import ./units { Elevation, Length }
@@ -104,8 +107,13 @@ spec fn stands_on(mast: Mast, column: Column, station: Station) -> Bool {
     and mast.foot == station.ground.low
 }
 
-pub fn View.band(self) -> BandFactor {
-  clearance.band_factor(@section.settings.frequency, @section.settings.share)
+// Tests the link between two of the view's masts, which may come in either order. safety.stet has
+// what a clear one promises.
+pub fn View.link(self, first: Mast, second: Mast) -> Link {
+  require first.at != second.at
+
+  band = clearance.band_factor(@section.settings.frequency, @section.settings.share)
+  links.test_link(@features, band, first, second)
 }
 
 // The number of columns up to the east end of the ground.

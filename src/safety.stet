@@ -1,0 +1,207 @@
+// What a clear link promises, from the columns of a drawing through to the band in the air. This
+// joins the claims on the ground's heights, on a view's features and on the link test.
+part of views
+
+// The straight line between two antennas.
+pub spec data Sightline { west_at: Int, west: Int, east_at: Int, east: Int }
+
+// The link's line once its masts are raised as `fix` says, if they stand on ground of these
+// heights.
+pub spec fn sightline(link: Link, fix: Suggestion, west_foot: Int, east_foot: Int) -> Sightline {
+  Sightline {
+    west_at: link.west.at,
+    west: west_foot + link.west.height() + if fix.ends == :east { 0 } else { fix.rise },
+    east_at: link.east.at,
+    east: east_foot + link.east.height() + if fix.ends == :west { 0 } else { fix.rise },
+  }
+}
+
+// Whether the link is said to work once `fix` is carried out. A clear one needs no rise.
+pub spec fn is_promised(link: Link, fix: Suggestion) -> Bool {
+  link.suggestions.has(fix) or (link.is_clear() and fix == Suggestion { ends: :both, rise: 0 })
+}
+
+// Whether the band that the settings ask for stays above `top`, over every millimetre of
+// `from..=to` that's between the antennas.
+spec fn passes_above(settings: Settings, line: Sightline, from: Int, to: Int, top: Int) -> Bool {
+  line.west_at < line.east_at and every at in from..=to {
+    if line.west_at <= at <= line.east_at { is_above(settings, line, at, top) }
+  }
+}
+
+spec fn is_above(settings: Settings, line: Sightline, at: Int, top: Int) -> Bool {
+  (near, far) = (at - line.west_at, line.east_at - at)
+  height = if near + far > 0 {
+    (line.west * far + line.east * near).floor_div(near + far)
+  } else {
+    line.west
+  }
+
+  clearance.is_out_of_band(settings.frequency, settings.share, near, far, height - top)
+}
+
+// In any drawing, a promised link passes above the highest ground, tree and roof that each column
+// could have, from masts that stand on their lowest ground.
+pub proof fn clears_every_column(view: View, link: Link, fix: Suggestion, index: Size) {
+  require link.west.at < link.east.at,
+    link == view.link(link.west, link.east),
+    is_promised(link, fix)
+  require index < view.columns.size
+
+  spec settings = view.section.settings
+  spec line = sightline(link, fix, link.west.foot, link.east.foot)
+  spec column = view.columns[index]
+  spec station = view.stations[index]
+  claim passes_above(settings, line, station.extent.from, station.extent.to, station.ground.high)
+  claim if column.cover is some(cover) {
+    passes_above(
+      settings,
+      line,
+      station.extent.from,
+      station.extent.to,
+      least_top(column, cover, station.ground, settings.row_height),
+    )
+  }
+
+  clears_station(view, link, fix, line, station, :ground, station.ground.high)
+  if column.cover is some(cover) {
+    clears_station(
+      view,
+      link,
+      fix,
+      line,
+      station,
+      kind_of(cover),
+      least_top(column, cover, station.ground, settings.row_height),
+    )
+  }
+}
+
+// If the drawing is to scale, a promised link works in the real valley: from masts on their true
+// ground, it passes above the true ground, and above any tree or roof that fits what was drawn.
+pub proof fn clears_the_true_valley(
+  view: View,
+  link: Link,
+  fix: Suggestion,
+  base: Int,
+  truth: [Int],
+  west: Size,
+  east: Size,
+  index: Size,
+) {
+  require link.west.at < link.east.at,
+    link == view.link(link.west, link.east),
+    is_promised(link, fix)
+  require heights.is_to_scale(view.columns, view.section.settings.row_height, base, truth)
+  require west < truth.size, stands_on(link.west, view.columns[west], view.stations[west])
+  require east < truth.size, stands_on(link.east, view.columns[east], view.stations[east])
+  require index < truth.size
+
+  spec settings = view.section.settings
+  spec line = sightline(link, fix, truth[west], truth[east])
+  spec extent = view.stations[index].extent
+  claim passes_above(settings, line, extent.from, extent.to, truth[index])
+  claim if view.columns[index].cover is some(cover) {
+    passes_above(
+      settings,
+      line,
+      extent.from,
+      extent.to,
+      true_top(cover, truth[index], base, settings.row_height),
+    )
+  }
+
+  // Each mast's true ground is no lower than the foot that was read for it.
+  prove truth[west] >= link.west.foot and truth[east] >= link.east.foot
+
+  clears_station(view, link, fix, line, view.stations[index], :ground, truth[index])
+  if view.columns[index].cover is some(cover) {
+    clears_station(
+      view,
+      link,
+      fix,
+      line,
+      view.stations[index],
+      kind_of(cover),
+      true_top(cover, truth[index], base, settings.row_height),
+    )
+  }
+}
+
+// The highest that a tree or a roof could really be, on ground of a known height.
+spec fn true_top(cover: Upright, ground: Int, base: Int, row_height: Int) -> Int {
+  if cover.height is some(written) { ground + written } else { row_top(cover, base, row_height) }
+}
+
+// Whether the line is nowhere below the link's own, once `fix` is carried out.
+spec fn is_no_lower(line: Sightline, link: Link, fix: Suggestion) -> Bool {
+  own = sightline(link, fix, link.west.foot, link.east.foot)
+  line.west_at == own.west_at
+    and line.east_at == own.east_at
+    and line.west >= own.west
+    and line.east >= own.east
+}
+
+proof fn clears_station(
+  view: View,
+  link: Link,
+  fix: Suggestion,
+  line: Sightline,
+  station: Station,
+  kind: Kind,
+  top: Int,
+) {
+  require link.west.at < link.east.at,
+    link == view.link(link.west, link.east),
+    is_promised(link, fix)
+  require is_no_lower(line, link, fix), has_feature(view.features, station, kind, top)
+  claim passes_above(view.section.settings, line, station.extent.from, station.extent.to, top)
+
+  prove every feature in view.features {
+    every at in feature.from..=feature.to {
+      if top <= feature.top and line.west_at <= at <= line.east_at {
+        is_above(view.section.settings, line, at, top)
+      }
+    }
+  } by {
+    clears_point(view.section.settings, link, fix, line, feature, at, top)
+  }
+}
+
+proof fn clears_point(
+  settings: Settings,
+  link: Link,
+  fix: Suggestion,
+  line: Sightline,
+  feature: Feature,
+  at: Length,
+  top: Int,
+) {
+  require is_no_lower(line, link, fix), top <= feature.top
+  require feature.from <= at <= feature.to, link.west.at <= at <= link.east.at
+  require links.passes_over(
+    link.west,
+    link.east,
+    clearance.band_factor(settings.frequency, settings.share),
+    fix,
+    feature,
+  )
+  claim is_above(settings, line, at, top)
+
+  (near, far) = (at - link.west.at, link.east.at - at)
+  band = clearance.band_factor(settings.frequency, settings.share)
+  path = clearance.RadioPath {
+    length: near + far,
+    west: link.west.antenna,
+    east: link.east.antenna,
+    band,
+  }
+
+  own = sightline(link, fix, link.west.foot, link.east.foot)
+  prove clearance.clears(path, fix.ends, fix.rise, near, feature.top)
+  mul_monotonic(own.west, line.west, far)
+  mul_monotonic(own.east, line.east, near)
+  height = (line.west * far + line.east * near).floor_div(near + far)
+  prove height >= feature.top + path.headroom(near)
+  clearance.headroom_is_enough(path, settings.frequency, settings.share, near, height - top)
+}
