@@ -6,8 +6,18 @@ import ./sketch { Column, Sketch, Upright }
 import ./units { Length }
 
 pub fn attach(edit drawing: Sketch, drawn: Marks) {
-  var used = Set<Span>()
-  for word in drawn.words {
+  claim only_adds(old drawing.columns, drawing.columns)
+  claim if succeeds { keeps_labels(drawing, drawn) }
+
+  var used = Set<HeightLabel>()
+  for done, word in drawn.words {
+    invariant only_adds(old drawing.columns, drawing.columns)
+    invariant every earlier in drawn.words[..done] {
+      is_under_line(drawing, earlier.span) or is_a_name(drawing, earlier)
+    }
+
+    invariant every label in used { is_kept(drawing, drawn.words, label) }
+
     if is_underground(drawing, word.span) { continue }  // It's a place name, for people to read.
 
     // The line itself may be what parts a name from the next label, as in Dale/820m.
@@ -15,8 +25,10 @@ pub fn attach(edit drawing: Sketch, drawn: Marks) {
       follows(label, word) and not is_underground(drawing, label.span)
     })
 
+    spec before = drawing
     name_mast(edit drawing, word, height)
-    if height is some(label) { used.add(label.span) }
+    proof still_kept(before, drawing, drawn.words)
+    if height is some(label) { used.add(label) }
   }
 
   for column in drawing.columns {
@@ -25,16 +37,124 @@ pub fn attach(edit drawing: Sketch, drawn: Marks) {
     }
   }
 
-  for label in drawn.heights {
-    if used.has(label.span) { continue }
+  for done, label in drawn.heights {
+    invariant only_adds(old drawing.columns, drawing.columns)
+    invariant every word in drawn.words {
+      is_under_line(drawing, word.span) or is_a_name(drawing, word)
+    }
+
+    invariant every each in used { is_kept(drawing, drawn.words, each) }
+    invariant every earlier in drawn.heights[..done] { is_kept(drawing, drawn.words, earlier) }
+
+    if used.has(label) { continue }
+    spec before = drawing
     if is_underground(drawing, label.span) {
       label_ground(edit drawing, label)
     } else {
       label_cover(edit drawing, label)
     }
+
+    proof still_kept(before, drawing, drawn.words)
   }
 
+  spec unshared = drawing
   share_cover_heights(edit drawing.columns)
+  proof still_kept(unshared, drawing, drawn.words)
+}
+
+// Whether every written height is held by what it's about, every word is a mast's name or a place
+// name, and every mast has a name.
+pub spec fn keeps_labels(drawing: Sketch, drawn: Marks) -> Bool {
+  (every label in drawn.heights { is_kept(drawing, drawn.words, label) })
+    and (every column in drawing.columns { column.mast is none or column.mast_name is not none })
+    and every word in drawn.words {
+      is_under_line(drawing, word.span) or is_a_name(drawing, word)
+    }
+}
+
+spec fn is_kept(drawing: Sketch, words: [Word], label: HeightLabel) -> Bool {
+  if is_under_line(drawing, label.span) { return is_on_ground(drawing, label) }
+  is_on_covers(drawing, label) or any word in words { is_on_mast(drawing, word, label) }
+}
+
+spec fn is_on_ground(drawing: Sketch, label: HeightLabel) -> Bool {
+  index = label.span.first - drawing.columns[0].number()
+  0 <= index < drawing.columns.size and drawing.columns[index].ground_height == label.height
+}
+
+// Whether the label rests on some trees or roofs, and all of them have its height.
+spec fn is_on_covers(drawing: Sketch, label: HeightLabel) -> Bool {
+  (any index, column in drawing.columns {
+    crosses(drawing, label.span, index) and column.cover?.span.line == label.span.line + 1
+  })
+    and every index, column in drawing.columns {
+      if crosses(drawing, label.span, index)
+          and column.cover is some(cover)
+          and cover.span.line == label.span.line + 1 {
+        cover.height is some(height) and height == label.height
+      }
+    }
+}
+
+// Whether the label comes right after the word, and the mast of that name has its height.
+spec fn is_on_mast(drawing: Sketch, word: Word, label: HeightLabel) -> Bool {
+  word.span.line == label.span.line
+    and word.span.last + 2 == label.span.first
+    and any column in drawing.columns {
+      column.mast_name == word.text
+        and column.mast is some(mast)
+        and mast.height is some(height)
+        and height == label.height
+    }
+}
+
+spec fn is_a_name(drawing: Sketch, word: Word) -> Bool {
+  any column in drawing.columns {
+    column.mast_name == word.text and column.mast?.span.line == word.span.line + 1
+  }
+}
+
+spec fn is_under_line(drawing: Sketch, span: Span) -> Bool {
+  any index, column in drawing.columns {
+    crosses(drawing, span, index) and span.line > column.ground.span.line
+  }
+}
+
+spec fn crosses(drawing: Sketch, span: Span, index: Int) -> Bool {
+  span.first <= drawing.columns[0].number() + index <= span.last
+}
+
+// Whether all that's changed is that some names and heights have been filled in.
+pub spec fn only_adds(before: [Column], after: [Column]) -> Bool {
+  after.size == before.size and every index in 0..before.size {
+    (was, now) = (before[index], after[index])
+    now.ground == was.ground
+      and (was.ground_height is none or now.ground_height == was.ground_height)
+      and (was.mast_name is none or now.mast_name == was.mast_name)
+      and only_adds_height(was.cover, now.cover)
+      and only_adds_height(was.mast, now.mast)
+  }
+}
+
+spec fn only_adds_height(before: Upright?, after: Upright?) -> Bool {
+  was = before else return after is none
+  after is some(now)
+    and now.span == was.span
+    and now.material == was.material
+    and (was.height is none or now.height == was.height)
+}
+
+// What has been attached stays attached.
+proof fn still_kept(before: Sketch, after: Sketch, words: [Word]) {
+  require only_adds(before.columns, after.columns)
+  claim every span: Span { is_under_line(after, span) == is_under_line(before, span) }
+  claim every word: Word {
+    if is_a_name(before, word) { is_a_name(after, word) }
+  }
+
+  claim every label: HeightLabel {
+    if is_kept(before, words, label) { is_kept(after, words, label) }
+  }
 }
 
 fn follows(label: HeightLabel, word: Word) -> Bool {
@@ -43,6 +163,14 @@ fn follows(label: HeightLabel, word: Word) -> Bool {
 
 // Returns the indexes of the columns that a span passes through.
 fn columns_of(drawing: Sketch, span: Span) -> List<Size> {
+  claim every index in result {
+    index < drawing.columns.size and crosses(drawing, span, index)
+  }
+
+  claim every index in 0..drawing.columns.size {
+    if crosses(drawing, span, index) { result.has(index) }
+  }
+
   var indexes = List<Size>()
   for number in span.first..=span.last {
     if drawing.index_of(number) is some(index) { indexes.push(index) }
@@ -52,6 +180,8 @@ fn columns_of(drawing: Sketch, span: Span) -> List<Size> {
 }
 
 fn is_underground(drawing: Sketch, span: Span) -> Bool {
+  claim result == is_under_line(drawing, span)
+
   columns_of(drawing, span).any(index => span.line > drawing.columns[index].ground.span.line)
 }
 
@@ -63,11 +193,19 @@ fn covers_under(drawing: Sketch, span: Span) -> List<Size> {
   columns_of(drawing, span).filter(index => rests_on(span, drawing.columns[index].cover))
 }
 
-fn upright_height(label: HeightLabel) -> Length {
-  Length.of(label.height) else fail label.span.mistake("only the ground's height can be negative")
+fn set_height(edit upright: Upright, label: HeightLabel) {
+  if upright.height is not none { panic("labels in one line can't overlap") }
+  upright.height =
+    Length.of(label.height) else fail label.span.mistake("only the ground's height can be negative")
 }
 
 fn name_mast(edit drawing: Sketch, word: Word, height: HeightLabel?) {
+  claim only_adds(old drawing.columns, drawing.columns)
+  claim if succeeds { is_a_name(drawing, word) }
+  claim if succeeds and height is some(label) and follows(label, word) {
+    is_on_mast(drawing, word, label)
+  }
+
   caption = Span { ..word.span, last: height?.span.last else word.span.last }
   under =
     columns_of(drawing, caption).filter(index => rests_on(caption, drawing.columns[index].mast))
@@ -78,6 +216,7 @@ fn name_mast(edit drawing: Sketch, word: Word, height: HeightLabel?) {
     fail caption.mistake("this view already has a mast called {word.text}")
   }
 
+  if drawing.columns[index].mast_name is not none { panic("captions in one line can't overlap") }
   drawing.columns[index].mast_name = word.text
   label = height else return
   if not covers_under(drawing, label.span).is_empty() {
@@ -85,10 +224,13 @@ fn name_mast(edit drawing: Sketch, word: Word, height: HeightLabel?) {
   }
 
   edit mast = drawing.columns[index].mast else panic("the caption rests on a mast")
-  mast.height = upright_height(label)
+  set_height(edit mast, label)
 }
 
 fn label_ground(edit drawing: Sketch, label: HeightLabel) {
+  claim only_adds(old drawing.columns, drawing.columns)
+  claim if succeeds { is_on_ground(drawing, label) }
+
   index = drawing.index_of(label.span.first)
     else fail label.span.mistake("a height has to start under the ground that it's for")
 
@@ -101,6 +243,9 @@ fn label_ground(edit drawing: Sketch, label: HeightLabel) {
 }
 
 fn label_cover(edit drawing: Sketch, label: HeightLabel) {
+  claim only_adds(old drawing.columns, drawing.columns)
+  claim if succeeds { is_on_covers(drawing, label) }
+
   under = covers_under(drawing, label.span)
   if under.is_empty() {
     fail label.span.mistake(
@@ -108,22 +253,35 @@ fn label_cover(edit drawing: Sketch, label: HeightLabel) {
     )
   }
 
-  for index in under {
+  for done, index in under {
+    invariant only_adds(old drawing.columns, drawing.columns)
+    invariant every earlier in under[..done] {
+      drawing.columns[earlier].cover?.height is some(height) and height == label.height
+    }
+
     edit cover = drawing.columns[index].cover else panic("the label rests on a tree or a roof")
-    cover.height = upright_height(label)
+    set_height(edit cover, label)
   }
 }
 
 // One label serves a whole wood or building: it reaches the adjoining columns of the same material
 // that have no label and are drawn no taller. Where two labels reach, the greater holds.
 fn share_cover_heights(edit columns: [Column]) {
+  claim only_adds(old columns, columns)
+
   labelled = copy columns
   for source, column in labelled {
+    invariant only_adds(labelled, columns)
+
     cover = column.cover else continue
     height = cover.height else continue
     for step in [-1, 1] {
+      invariant only_adds(labelled, columns)
+
       var index = source + step
       while labelled.get(index) is some(other) and can_share(column, cover, other) {
+        invariant only_adds(labelled, columns)
+
         edit neighbour = columns[index].cover else panic("only a column with cover can share")
         neighbour.height = max(height, neighbour.height else height)
         index += step
