@@ -55,6 +55,10 @@ pub fn restore(columns: [Column], row_height: Length) -> List<Bounds> {
 
 // Whether the drawing shows ground of the true heights to scale, with labels that are all true.
 pub spec fn is_to_scale(columns: [Column], row_height: Int, base: Int, truth: [Int]) -> Bool {
+  opaque
+
+  claim if result { truth.size == columns.size }
+
   fits_rows(columns, row_height, base, truth) and fits_line(columns, truth, true)
 }
 

@@ -46,11 +46,11 @@ pub proof fn clears_every_column(view: View, link: Link, fix: Suggestion, index:
   require link.west.at < link.east.at,
     link == view.link(link.west, link.east),
     is_promised(link, fix)
-  require index < view.columns.size
+  require index < view.columns().size
 
   spec settings = view.section.settings
   spec line = sightline(link, fix, link.west.foot, link.east.foot)
-  spec column = view.columns[index]
+  spec column = view.columns()[index]
   spec station = view.stations[index]
   claim passes_above(settings, line, station.extent.from, station.extent.to, station.ground.high)
   claim if column.cover is some(cover) {
@@ -92,16 +92,16 @@ pub proof fn clears_the_true_valley(
   require link.west.at < link.east.at,
     link == view.link(link.west, link.east),
     is_promised(link, fix)
-  require heights.is_to_scale(view.columns, view.section.settings.row_height, base, truth)
-  require west < truth.size, stands_on(link.west, view.columns[west], view.stations[west])
-  require east < truth.size, stands_on(link.east, view.columns[east], view.stations[east])
+  require heights.is_to_scale(view.columns(), view.section.settings.row_height, base, truth)
+  require west < truth.size, stands_on(link.west, view.columns()[west], view.stations[west])
+  require east < truth.size, stands_on(link.east, view.columns()[east], view.stations[east])
   require index < truth.size
 
   spec settings = view.section.settings
   spec line = sightline(link, fix, truth[west], truth[east])
   spec extent = view.stations[index].extent
   claim passes_above(settings, line, extent.from, extent.to, truth[index])
-  claim if view.columns[index].cover is some(cover) {
+  claim if view.columns()[index].cover is some(cover) {
     passes_above(
       settings,
       line,
@@ -112,10 +112,11 @@ pub proof fn clears_the_true_valley(
   }
 
   // Each mast's true ground is no lower than the foot that was read for it.
-  prove truth[west] >= link.west.foot and truth[east] >= link.east.foot
+  is_within_bounds(view, base, truth, west)
+  is_within_bounds(view, base, truth, east)
 
   clears_station(view, link, fix, line, view.stations[index], :ground, truth[index])
-  if view.columns[index].cover is some(cover) {
+  if view.columns()[index].cover is some(cover) {
     clears_station(
       view,
       link,
@@ -126,6 +127,12 @@ pub proof fn clears_the_true_valley(
       true_top(cover, truth[index], base, settings.row_height),
     )
   }
+}
+
+proof fn is_within_bounds(view: View, base: Int, truth: [Int], index: Size) {
+  require heights.is_to_scale(view.columns(), view.section.settings.row_height, base, truth)
+  require index < truth.size
+  claim view.stations[index].ground.low <= truth[index] <= view.stations[index].ground.high
 }
 
 // The highest that a tree or a roof could really be, on ground of a known height.

@@ -6,7 +6,7 @@ import ./distances { Extent }
 import ./heights { Bounds, Scale }
 import ./labels
 import ./links { Link, Suggestion }
-import ./marks
+import ./marks { Marks }
 import ./mistakes { Span }
 import ./sections { Section, Settings }
 import ./sketch { Column, Sketch, Upright }
@@ -16,19 +16,23 @@ import ./units { Elevation, Length }
 // The ground in one column.
 pub data Station { column: Size, extent: Extent, ground: Bounds }
 
-// The lists run from west to east. `columns` is what was drawn, for the claims to speak of.
+// The lists run from west to east. `draft` is what it was measured from, for the claims to speak
+// of.
 pub type View {
   pub readonly section: Section,
   pub readonly stations: List<Station>,
   pub readonly features: List<Feature>,
   pub readonly masts: List<Mast>,
-  pub readonly columns: ProofOnly<List<Column>>,
+  draft: ProofOnly<Draft>,
 }
-  claim @stations.size == @columns.size
+  claim @section == @draft.section and @stations.size == @columns().size
+  claim every index, station in @stations {
+    station.extent == @draft.extents[index] and station.column == @columns()[index].number()
+  }
 
   // Every column's ground, tree and roof is a feature, as wide as the column and as high as it
   // could be.
-  claim every index, column in @columns {
+  claim every index, column in @columns() {
     has_feature(@features, @stations[index], :ground, @stations[index].ground.high)
       and if column.cover is some(cover) {
         has_feature(
@@ -40,13 +44,22 @@ pub type View {
       }
   }
 
-  // Every mast stands on the lowest ground of its column.
+  // There are no other features, and a written height is neither raised nor lowered.
+  claim every feature in @features {
+    any index, column in @columns() { is_part_of(feature, column, @stations[index]) }
+  }
+
+  // Every mast that's drawn is listed, and stands on the lowest ground of its column.
+  claim every index, column in @columns() {
+    column.mast is none or any mast in @masts { stands_on(mast, column, @stations[index]) }
+  }
+
   claim every mast in @masts {
-    any index, column in @columns { stands_on(mast, column, @stations[index]) }
+    any index, column in @columns() { stands_on(mast, column, @stations[index]) }
   }
 
   // A height that's written for the ground is the one that's used.
-  claim every index, column in @columns {
+  claim every index, column in @columns() {
     if column.ground_height is some(written) {
       @stations[index].ground == Bounds { low: written, high: written }
     }
@@ -56,8 +69,8 @@ pub type View {
   // height counts up to the very top of its highest row.
   claim every base: Int {
     every truth: [Int] {
-      if heights.is_to_scale(@columns, @section.settings.row_height, base, truth) {
-        every index, column in @columns {
+      if heights.is_to_scale(@columns(), @section.settings.row_height, base, truth) {
+        every index, column in @columns() {
           @stations[index].ground.low <= truth[index] <= @stations[index].ground.high
             and if column.cover is some(cover) and cover.height is none {
               has_feature(
@@ -71,6 +84,19 @@ pub type View {
       }
     }
   }
+
+spec fn View.columns(self) -> [Column] { @draft.drawing.columns }
+
+spec fn is_part_of(feature: Feature, column: Column, station: Station) -> Bool {
+  feature.from == station.extent.from
+    and feature.to == station.extent.to
+    and if feature.kind == :ground {
+      feature.top == station.ground.high
+    } else {
+      column.cover is some(cover)
+        and if cover.height is some(written) { feature.top == station.ground.high + written }
+    }
+}
 
 // Whether a feature fills the station's column from side to side, at least up to `top`.
 spec fn has_feature(features: [Feature], station: Station, kind: Kind, top: Int) -> Bool {
@@ -120,23 +146,101 @@ pub fn View.link(self, first: Mast, second: Mast) -> Link {
 pub fn View.width(self) -> Size { @stations[@stations.size - 1].column + 1 }
 
 pub fn read(text: Str) -> List<View> {
+  claim if succeeds { sections.split(text) == result.map(view => view.section) }
+  claim if succeeds {
+    every view in result { view.draft.drawn == marks_of(view.section) }
+  }
+
+  // A mast's written height holds in every view.
+  claim if succeeds {
+    every source in result {
+      every column in source.columns() {
+        every view in result {
+          every mast in view.masts {
+            if written_height(column, mast.name) is some(height) { mast.height() == height }
+          }
+        }
+      }
+    }
+  }
+
+  // Any other mast is as tall as it's drawn.
+  claim if succeeds {
+    every view in result {
+      every mast in view.masts {
+        is_as_drawn(view, mast) or any source in result {
+          any column in source.columns() { written_height(column, mast.name) is not none }
+        }
+      }
+    }
+  }
+
   drafts = sections.split(text).map(read_section)
   mast_heights = written_mast_heights(drafts)
-  drafts.map(draft => measure(draft, mast_heights))
+  all_views = drafts.map(draft => measure(draft, mast_heights))
+
+  // Each view has the columns of its draft, so the written heights are those of the views.
+  prove every index, draft in drafts { all_views[index].draft == draft }
+
+  all_views
 }
 
-data Draft { section: Section, drawing: Sketch, extents: List<Extent> }
+// The height that a column gives the mast of this name.
+spec fn written_height(column: Column, name: Str) -> Length? {
+  if column.mast_name == name { column.mast?.height } else { none }
+}
+
+spec fn is_as_drawn(view: View, mast: Mast) -> Bool {
+  any column in view.columns() {
+    column.number() == mast.column
+      and column.mast is some(upright)
+      and mast.height()
+        == (column.ground.span.line - upright.span.line) * view.section.settings.row_height
+  }
+}
+
+// One drawing, with its labels attached and its distances restored.
+type Draft { section: Section, drawn: ProofOnly<Marks>, drawing: Sketch, extents: List<Extent> }
+  claim @extents.size == @drawing.columns.size and distances.are_end_to_end(@extents)
+  claim labels.keeps_labels(@drawing, @drawn)
+  claim distances.keeps_distances(@drawing, @drawn, @extents)
+
+fn marks_of(section: Section) -> Marks {
+  marks.read(section.first_line, section.lines.map(line => line[..]))
+}
 
 fn read_section(section: Section) -> Draft {
-  drawn = marks.read(section.first_line, section.lines.map(line => line[..]))
+  claim if succeeds {
+    result.section == section and result.drawn == marks_of(section)
+  }
+
+  drawn = marks_of(section)
   var drawing = sketch.assemble(drawn, mistakes.cell(section.first_line, 0))
   labels.attach(edit drawing, drawn)
   extents = distances.restore(drawing, drawn, section.settings.column_width)
-  Draft { section, drawing, extents }
+  Draft { section, drawn: proof_only(drawn), drawing, extents }
 }
 
 // A name means the same mast in every view, so a height that's written once holds in all of them.
 fn written_mast_heights(drafts: [Draft]) -> Map<Text, Length> {
+  claim if succeeds {
+    every draft in drafts {
+      every column in draft.drawing.columns {
+        if column.mast_name is some(name) and column.mast?.height is some(height) {
+          result.get(name) == height
+        }
+      }
+    }
+  }
+
+  claim if succeeds {
+    every name, _ in result {
+      any draft in drafts {
+        any column in draft.drawing.columns { written_height(column, name) is not none }
+      }
+    }
+  }
+
   var written = Map<Text, Length>()
   for draft in drafts {
     for column in draft.drawing.columns {
@@ -152,6 +256,17 @@ fn written_mast_heights(drafts: [Draft]) -> Map<Text, Length> {
 }
 
 fn measure(draft: Draft, mast_heights: Map<Text, Length>) -> View {
+  claim if succeeds { result.draft == draft }
+  claim if succeeds {
+    every mast in result.masts {
+      if mast_heights.get(mast.name) is some(height) {
+        mast.height() == height
+      } else {
+        is_as_drawn(result, mast)
+      }
+    }
+  }
+
   row_height = draft.section.settings.row_height
   scale = heights.scale_of(draft.drawing.columns, row_height)
   var stations = List<Station>(), features = List<Feature>(), masts = List<Mast>()
@@ -195,13 +310,7 @@ fn measure(draft: Draft, mast_heights: Map<Text, Length>) -> View {
     })
   }
 
-  View {
-    section: draft.section,
-    stations,
-    features,
-    masts,
-    columns: proof_only(draft.drawing.columns),
-  }
+  View { section: draft.section, stations, features, masts, draft: proof_only(draft) }
 }
 
 // A tree or a roof with no written height reaches the top of its highest character. That's measured
