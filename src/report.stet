@@ -1,4 +1,6 @@
 // Tests every link in the views, and words the results.
+part chains
+
 import printf
 import unicode
 import ./heights { Bounds }
@@ -20,6 +22,10 @@ fn Request.wants(self, first: Str, second: Str) -> Bool {
 }
 
 pub fn write(all_views: [View], request: Request = Request {}) -> Text {
+  // Each chain uses only links that are clear in every view that has them, no such chain has fewer
+  // hops, and there's said to be none only if there's none.
+  claim before describe_route(route) { is_best_route(all_views, route) }
+
   names = all_views.flat_map(view => view.masts.map(mast => mast.name))
   for name in request.names() {
     if not names.has(name) { fail UnknownMast { name } }
@@ -27,12 +33,24 @@ pub fn write(all_views: [View], request: Request = Request {}) -> Text {
 
   var whole = Network(names), parts = List<Text>()
   for index, view in all_views {
+    invariant sums_up(whole, all_views[..index])
+
     parts.push(survey(view, view.section.title else "View {index + 1}", request, edit whole))
   }
 
-  routes = whole.routes((start, end) => request.wants(start, end)).map(route => {
+  found = whole.routes((start, end) => request.wants(start, end))
+  prove every route in found { whole.is_best(route.reversed()) } by {
+    network.best_both_ways(whole, route)
+  }
+
+  routes = found.map(route => {
     if route.end == request.from or route.start == request.to { route.reversed() } else { route }
   })
+
+  prove every route in routes { whole.is_best(route) }
+  prove every route in routes { is_best_route(all_views, route) } by {
+    best_in_views(whole, all_views, route)
+  }
 
   parts.push(titled("Relay chains", routes.map(describe_route).join("")))
   parts.join("\n")
@@ -40,9 +58,18 @@ pub fn write(all_views: [View], request: Request = Request {}) -> Text {
 
 // Every link is recorded in the network, since a chain may use those that weren't asked for.
 fn survey(view: View, title: Str, request: Request, edit whole: Network) -> Text {
+  claim has_gained(old whole, whole, view, all_of(view))
+
   var verdicts = "", strips = ""
   for index, west in view.masts {
-    for east in view.masts[index + 1..] {
+    invariant has_gained(old whole, whole, view, Progress { west: index, east: 0 })
+
+    for offset, east in view.masts[index + 1..] {
+      invariant has_gained(old whole, whole, view, Progress {
+        west: index,
+        east: index + 1 + offset,
+      })
+
       link = view.link(west, east)
       whole.record(link)
       if not request.wants(west.name, east.name) { continue }
