@@ -59,6 +59,12 @@ pub fn write(all_views: [View], request: Request = Request {}) -> Text {
 // Every link is recorded in the network, since a chain may use those that weren't asked for.
 fn survey(view: View, title: Str, request: Request, edit whole: Network) -> Text {
   claim has_gained(old whole, whole, view, all_of(view))
+  claim before describe_link(link) {
+    view.masts.has(link.west)
+      and view.masts.has(link.east)
+      and link.west.at < link.east.at
+      and link == view.link(link.west, link.east)
+  }
 
   var verdicts = "", strips = ""
   for index, west in view.masts {
@@ -156,6 +162,14 @@ fn mast_table(view: View) -> Text {
 }
 
 fn describe_link(link: Link) -> Text {
+  spec start = "{link.west.name} - {link.east.name}, {distance(link.east.at - link.west.at)}: "
+  spec cuts_line = any found in link.obstructions { found.cuts_line }
+  claim result.starts_with("{start}clear\n") == link.obstructions.is_empty()
+  claim if cuts_line { result.starts_with("{start}blocked\n") }
+  claim if not cuts_line and link.obstructions.size > 0 {
+    result.starts_with("{start}band obstructed\n")
+  }
+
   verdict = if link.is_clear() {
     "clear"
   } else if link.obstructions.any(found => found.cuts_line) {
