@@ -180,6 +180,7 @@ pub fn RadioPath.rise_to_clear(self, ends: Ends, obstacle: Obstacle) -> Int? {
   require obstacle.to <= @length
   claim if ends == :both { result is not none }
   claim if result is some(least) { least >= 0 and suffices(self, ends, least, obstacle) }
+  claim result == rise_by_pieces(self, ends, obstacle)
 
   rough = @rough_rise(ends, obstacle)
   width = obstacle.to - obstacle.from
@@ -191,6 +192,66 @@ pub fn RadioPath.rise_to_clear(self, ends: Ends, obstacle: Obstacle) -> Int? {
     @rise_to_clear(ends, Obstacle { ..obstacle, to: obstacle.from + half }),
     @rise_to_clear(ends, Obstacle { ..obstacle, from: obstacle.to - half }),
   )
+}
+
+// What `rise_to_clear` returns, in a form that lets a proof compare two calls.
+pub spec fn rise_by_pieces(path: RadioPath, ends: Ends, obstacle: Obstacle) -> Int? {
+  decreases obstacle.to - obstacle.from
+
+  if obstacle.to > path.length { return none }
+  rough = path.rough_rise(ends, obstacle)
+  width = obstacle.to - obstacle.from
+  if rough == 0 or width <= 1 or width * pieces_per_path <= path.length { return rough }
+  (west_half, east_half) = halves_of(obstacle)
+  max(try rise_by_pieces(path, ends, west_half), try rise_by_pieces(path, ends, east_half))
+}
+
+spec fn halves_of(obstacle: Obstacle) -> (Obstacle, Obstacle) {
+  half = (obstacle.to - obstacle.from).ceil_div(2)
+  (
+    Obstacle { ..obstacle, to: obstacle.from + half },
+    Obstacle { ..obstacle, from: obstacle.to - half },
+  )
+}
+
+pub spec fn Ends.mirrored(self) -> Ends {
+  match self {
+    :west => :east
+    :east => :west
+    :both => :both
+  }
+}
+
+// Seen from its other side, an obstacle needs the very same rise.
+pub proof fn mirror_needs_the_same(
+  path: RadioPath,
+  mirror: RadioPath,
+  ends: Ends,
+  obstacle: Obstacle,
+  image: Obstacle,
+) {
+  require mirror == RadioPath { ..path, west: path.east, east: path.west },
+    obstacle.to <= path.length
+  require image.from == path.length - obstacle.to,
+    image.to == path.length - obstacle.from,
+    image.top == obstacle.top
+  claim rise_by_pieces(path, ends, obstacle) == rise_by_pieces(mirror, ends.mirrored(), image)
+  decreases obstacle.to - obstacle.from
+
+  widest = (path.length / 2).clamp(obstacle.from, obstacle.to)
+  image_widest = (path.length / 2).clamp(image.from, image.to)
+  prove path.centrality(widest) == mirror.centrality(image_widest)
+  prove path.headroom(widest) == mirror.headroom(image_widest)
+  level = obstacle.top + path.headroom(widest)
+  prove path.rise_to_reach(ends, obstacle.from, level)
+    == mirror.rise_to_reach(ends.mirrored(), image.to, level)
+  prove path.rise_to_reach(ends, obstacle.to, level)
+    == mirror.rise_to_reach(ends.mirrored(), image.from, level)
+  prove path.rough_rise(ends, obstacle) == mirror.rough_rise(ends.mirrored(), image)
+  if obstacle.to - obstacle.from > 1 {
+    mirror_needs_the_same(path, mirror, ends, halves_of(obstacle).0, halves_of(image).1)
+    mirror_needs_the_same(path, mirror, ends, halves_of(obstacle).1, halves_of(image).0)
+  }
 }
 
 // Whether a line of sight that's `gap` above a point keeps it out of the band, where the point is

@@ -1,4 +1,6 @@
 // Tests the link between two masts: what obstructs it, and which taller masts would clear it.
+part mirrors
+
 import ./clearance { BandFactor, Ends, Obstacle, RadioPath }
 import ./terrain { Feature, Mast }
 import ./units
@@ -55,15 +57,62 @@ fn rise_over(west: Mast, east: Mast, band: BandFactor, ends: Ends, feature: Feat
     }
   }
 
+  claim result == rise_needed(west, east, band, ends, feature)
+
   if feature.to < west.at or feature.from > east.at { return 0 }
-  path = RadioPath { length: east.at - west.at, west: west.antenna, east: east.antenna, band }
-  obstacle = Obstacle {
+  path_between(west, east, band).rise_to_clear(ends, part_between(west, east, feature))
+}
+
+// What `rise_over` returns, in a form that lets a proof compare two calls.
+spec fn rise_needed(
+  west: Mast,
+  east: Mast,
+  band: BandFactor,
+  ends: Ends,
+  feature: Feature,
+) -> Int? {
+  if west.at >= east.at or feature.to < west.at or feature.from > east.at { return 0 }
+  clearance.rise_by_pieces(path_between(west, east, band), ends, part_between(west, east, feature))
+}
+
+fn path_between(west: Mast, east: Mast, band: BandFactor) -> RadioPath {
+  RadioPath { length: east.at - west.at, west: west.antenna, east: east.antenna, band }
+}
+
+fn part_between(west: Mast, east: Mast, feature: Feature) -> Obstacle {
+  Obstacle {
     from: max(feature.from, west.at) - west.at,
     to: min(feature.to, east.at) - west.at,
     top: feature.top,
   }
+}
 
-  path.rise_to_clear(ends, obstacle)
+// Returns the greatest rise that any of the features needs, or none if one can't be cleared.
+fn rise_over_all(
+  west: Mast,
+  east: Mast,
+  band: BandFactor,
+  ends: Ends,
+  features: [Feature],
+) -> Int? {
+  require west.at < east.at
+  claim if result is some(least) {
+    least >= 0
+      and (every feature in features {
+        rise_needed(west, east, band, ends, feature) is some(rise) and rise <= least
+      })
+      and (least == 0
+        or any feature in features { rise_needed(west, east, band, ends, feature) == least })
+  } else {
+    any feature in features { rise_needed(west, east, band, ends, feature) is none }
+  }
+
+  var least = 0
+  for feature in features {
+    least = max(least, try rise_over(west, east, band, ends, feature))
+  }
+
+  least
 }
 
 fn obstruction(west: Mast, east: Mast, band: BandFactor, feature: Feature) -> Obstruction? {
@@ -92,19 +141,7 @@ fn suggest(
     fix.ends == ends and every feature in features { passes_over(west, east, band, fix, feature) }
   }
 
-  var least = 0
-  for done, feature in features {
-    invariant every earlier in features[..done] {
-      every rise: Int {
-        if rise >= least {
-          passes_over(west, east, band, Suggestion { ends, rise }, earlier)
-        }
-      }
-    }
-
-    least = max(least, try rise_over(west, east, band, ends, feature))
-  }
-
+  least = try rise_over_all(west, east, band, ends, features)
   rise = least.round_up(rise_step)
   if ends == :west and not can_raise(west, rise) { return none }
   if ends == :east and not can_raise(east, rise) { return none }

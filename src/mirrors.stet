@@ -1,0 +1,139 @@
+// Proves that a link is the same from the other side of the valley. Unlike `either_end_agrees`,
+// this measures everything from the other mast.
+part of links
+
+// What a link is tested on.
+pub data Scene { features: List<Feature>, band: BandFactor, west: Mast, east: Mast }
+
+// Whether each scene is the other one, turned round in a view that's `width` long.
+spec fn are_mirrors(scene: Scene, mirror: Scene, width: Int) -> Bool {
+  scene.west.at < scene.east.at
+    and scene.band == mirror.band
+    and is_mast_image(scene.west, mirror.east, width)
+    and is_mast_image(scene.east, mirror.west, width)
+    and has_images(scene.features, mirror.features, width)
+    and has_images(mirror.features, scene.features, width)
+}
+
+spec fn has_images(features: [Feature], images: [Feature], width: Int) -> Bool {
+  every feature in features {
+    any image in images { is_image(feature, image, width) }
+  }
+}
+
+spec fn is_image(feature: Feature, image: Feature, width: Int) -> Bool {
+  image.from == width - feature.to and image.to == width - feature.from and image.top == feature.top
+}
+
+spec fn is_mast_image(mast: Mast, image: Mast, width: Int) -> Bool {
+  image.at == width - mast.at and image.foot == mast.foot and image.antenna == mast.antenna
+}
+
+// Both have the same verdict, the same obstructions and the same suggestions.
+pub proof fn mirror_agrees(scene: Scene, mirror: Scene, width: Int) {
+  require are_mirrors(scene, mirror, width)
+
+  spec link = test_link(scene.features, scene.band, scene.west, scene.east)
+  spec other = test_link(mirror.features, mirror.band, mirror.west, mirror.east)
+  claim link.is_clear() == other.is_clear()
+  claim has_obstructions(link, other, width) and has_obstructions(other, link, width)
+  claim has_suggestions(link, other) and has_suggestions(other, link)
+
+  obstructions_carry_over(scene, mirror, width)
+  obstructions_carry_over(mirror, scene, width)
+  prove link.is_clear() == other.is_clear()
+  prove every ends: Ends {
+    suggest(mirror.west, mirror.east, mirror.band, ends.mirrored(), mirror.features)
+      == suggest(scene.west, scene.east, scene.band, ends, scene.features).map(fix => turned(fix))
+  } by {
+    needs_no_more(scene, mirror, width, ends)
+    needs_no_more(mirror, scene, width, ends.mirrored())
+  }
+}
+
+spec fn has_obstructions(link: Link, other: Link, width: Int) -> Bool {
+  every found in link.obstructions {
+    any image in other.obstructions {
+      is_image(found.feature, image.feature, width)
+        and image.depth == found.depth
+        and image.cuts_line == found.cuts_line
+    }
+  }
+}
+
+spec fn has_suggestions(link: Link, other: Link) -> Bool {
+  every fix in link.suggestions { other.suggestions.has(turned(fix)) }
+}
+
+spec fn turned(fix: Suggestion) -> Suggestion { Suggestion { ..fix, ends: fix.ends.mirrored() } }
+
+proof fn obstructions_carry_over(scene: Scene, mirror: Scene, width: Int) {
+  require are_mirrors(scene, mirror, width)
+
+  spec link = test_link(scene.features, scene.band, scene.west, scene.east)
+  spec other = test_link(mirror.features, mirror.band, mirror.west, mirror.east)
+  claim has_obstructions(link, other, width)
+
+  prove every found in link.obstructions {
+    any image in other.obstructions {
+      is_image(found.feature, image.feature, width)
+        and image.depth == found.depth
+        and image.cuts_line == found.cuts_line
+    }
+  } by {
+    prove scene.features.has(found.feature)
+      and obstruction(scene.west, scene.east, scene.band, found.feature) == found
+    if mirror.features.first_where(image => is_image(found.feature, image, width)) is some(image) {
+      needs_the_same(scene, mirror, width, scene.band, :both, found.feature, image)
+      needs_the_same(scene, mirror, width, 0, :both, found.feature, image)
+      prove obstruction(mirror.west, mirror.east, mirror.band, image)
+        == Obstruction { ..found, feature: image }
+      prove other.obstructions.has(Obstruction { ..found, feature: image })
+    }
+  }
+}
+
+proof fn needs_no_more(scene: Scene, mirror: Scene, width: Int, ends: Ends) {
+  require are_mirrors(scene, mirror, width)
+
+  spec theirs =
+    rise_over_all(mirror.west, mirror.east, mirror.band, ends.mirrored(), mirror.features)
+  claim if theirs is some(most) {
+    rise_over_all(scene.west, scene.east, scene.band, ends, scene.features) is some(least)
+      and least <= most
+  }
+
+  if theirs is some(most) {
+    prove every feature in scene.features {
+      rise_needed(scene.west, scene.east, scene.band, ends, feature) is some(rise) and rise <= most
+    } by {
+      if mirror.features.first_where(image => is_image(feature, image, width)) is some(image) {
+        needs_the_same(scene, mirror, width, scene.band, ends, feature, image)
+      }
+    }
+  }
+}
+
+proof fn needs_the_same(
+  scene: Scene,
+  mirror: Scene,
+  width: Int,
+  band: BandFactor,
+  ends: Ends,
+  feature: Feature,
+  image: Feature,
+) {
+  require are_mirrors(scene, mirror, width), is_image(feature, image, width)
+  claim rise_needed(scene.west, scene.east, band, ends, feature)
+    == rise_needed(mirror.west, mirror.east, band, ends.mirrored(), image)
+
+  if feature.to >= scene.west.at and feature.from <= scene.east.at {
+    clearance.mirror_needs_the_same(
+      path_between(scene.west, scene.east, band),
+      path_between(mirror.west, mirror.east, band),
+      ends,
+      part_between(scene.west, scene.east, feature),
+      part_between(mirror.west, mirror.east, image),
+    )
+  }
+}
