@@ -1,5 +1,7 @@
 // Works out how low and how high the ground in each column could be. A character stands for any
 // ground within its row, until a written height says more.
+part symmetry
+
 import ./sketch { Column }
 import ./units { Length }
 
@@ -26,6 +28,15 @@ pub fn restore(columns: [Column], row_height: Length) -> List<Bounds> {
     }
   }
 
+  // This lets symmetry.stet compare two calls.
+  claim Ruler(columns, row_height) returns _ and every index, column in columns {
+    from_west = trail_after(columns, true, index + 1)
+    from_east = trail_after(columns.reversed(), false, columns.size - index)
+    (ruler, scale) = (Ruler(columns, row_height), scale_of(columns, row_height))
+    bounds_in(column, ruler, scale, from_west, from_east) returns _
+      and result[index] == bounds_in(column, ruler, scale, from_west, from_east)
+  }
+
   ruler = Ruler(columns, row_height)
   scale = scale_of(columns, row_height)
   from_west = trails(columns, is_eastward: true)
@@ -39,18 +50,31 @@ pub fn restore(columns: [Column], row_height: Length) -> List<Bounds> {
   }
 
   List.filled_by(columns.size, index => {
-    column = columns[index]
-    if column.ground_height is some(written) { return Bounds { low: written, high: written } }
-    level = column.bottom_level()
-    var row = Bounds { low: ruler.at(level).low, high: ruler.at(level + 1).high }
-
-    // The ruler takes each label to be exactly at its drawn level, so it can make a row too narrow.
-    if scale is some(rows) {
-      row = Bounds { low: min(row.low, rows.bottom(level)), high: max(row.high, rows.top(level)) }
-    }
-
-    narrow(row, [from_west[index], from_east[index]].filter_map(trail => trail))
+    bounds_in(columns[index], ruler, scale, from_west[index], from_east[index])
   })
+}
+
+fn bounds_in(
+  column: Column,
+  ruler: Ruler,
+  scale: Scale?,
+  from_west: Trail?,
+  from_east: Trail?,
+) -> Bounds {
+  if column.ground_height is some(written) { return Bounds { low: written, high: written } }
+  narrow(
+    row_bounds(column.bottom_level(), ruler, scale),
+    [from_west, from_east].filter_map(trail => trail),
+  )
+}
+
+// The bounds of the row whose bottom is at a level.
+fn row_bounds(level: Int, ruler: Ruler, scale: Scale?) -> Bounds {
+  row = Bounds { low: ruler.at(level).low, high: ruler.at(level + 1).high }
+
+  // The ruler takes each label to be exactly at its drawn level, so it can make a row too narrow.
+  rows = scale else return row
+  Bounds { low: min(row.low, rows.bottom(level)), high: max(row.high, rows.top(level)) }
 }
 
 // Whether the drawing shows ground of the true heights to scale, with labels that are all true.
@@ -141,12 +165,18 @@ data Rung { level: Int, bounds: Bounds }
 type Ruler { rungs: List<Rung>, row_height: Length } where rungs.size > 0
 
 fn Ruler.new(columns: [Column], row_height: Length) -> Ruler {
-  var written = columns.filter_map(column => (column.drawn_level(), Int(try column.ground_height)))
-  if written.is_empty() {
-    lowest = columns.map(column => column.bottom_level()).min() else panic("there's a column")
-    written.push((lowest, 0))
-  }
+  written = columns.filter_map(level_and_height).sorted()
+  if not written.is_empty() { return Ruler.through(written, row_height) }
+  lowest = columns.map(column => column.bottom_level()).min() else panic("there's a column")
+  Ruler.through([(lowest, 0)], row_height)
+}
 
+fn level_and_height(column: Column) -> (Int, Int)? {
+  (column.drawn_level(), Int(try column.ground_height))
+}
+
+// `written` has each label's level and height, from the lowest level up.
+fn Ruler.through(written: [(Int, Int)], row_height: Length) -> Ruler {
   // Labels can disagree about a level. It's then as high as any label at or below it, and as low as
   // any at or above it.
   rungs = Set.of(written.map(((level, _)) => level)).keys().sorted().map(level => {
@@ -204,6 +234,7 @@ spec fn allows(latest: Trail?, height: Int) -> Bool {
 // Walks through the columns, and returns the trail from the latest label to the far side of each.
 fn trails(columns: [Column], is_eastward: Bool) -> List<Trail?> {
   claim result.size == columns.size
+  claim every index, trail in result { trail == trail_after(columns, is_eastward, index + 1) }
   claim every truth: [Int] {
     if fits_line(columns, truth, is_eastward) {
       every index, trail in result { allows(trail, truth[index]) }
@@ -213,6 +244,7 @@ fn trails(columns: [Column], is_eastward: Bool) -> List<Trail?> {
   var found = List<Trail?>(), latest: Trail? = none
   for done, column in columns {
     invariant found.size == done
+    invariant every index, trail in found { trail == trail_after(columns, is_eastward, index + 1) }
     invariant latest == if done == 0 { none } else { found[done - 1] }
     invariant if latest is some(trail) {
       last = columns[done - 1]
