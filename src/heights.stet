@@ -28,6 +28,16 @@ pub fn restore(columns: [Column], row_height: Length) -> List<Bounds> {
     }
   }
 
+  // With no labels, each range is its character's whole row, and the lowest row starts at 0.
+  claim if is_unlabelled(columns) {
+    any lowest: Int {
+      is_lowest(columns, lowest) and every index, column in columns {
+        result[index].low == (column.bottom_level() - lowest) * row_height
+          and result[index].high == result[index].low + row_height
+      }
+    }
+  }
+
   // This lets symmetry.stet compare two calls.
   claim Ruler(columns, row_height) returns _ and every index, column in columns {
     from_west = trail_after(columns, true, index + 1)
@@ -75,6 +85,15 @@ fn row_bounds(level: Int, ruler: Ruler, scale: Scale?) -> Bounds {
   // The ruler takes each label to be exactly at its drawn level, so it can make a row too narrow.
   rows = scale else return row
   Bounds { low: min(row.low, rows.bottom(level)), high: max(row.high, rows.top(level)) }
+}
+
+spec fn is_unlabelled(columns: [Column]) -> Bool {
+  every column in columns { column.ground_height is none }
+}
+
+spec fn is_lowest(columns: [Column], level: Int) -> Bool {
+  (any column in columns { column.bottom_level() == level })
+    and every column in columns { column.bottom_level() >= level }
 }
 
 // Whether the drawing shows ground of the true heights to scale, with labels that are all true.
@@ -165,10 +184,17 @@ data Rung { level: Int, bounds: Bounds }
 type Ruler { rungs: List<Rung>, row_height: Length } where rungs.size > 0
 
 fn Ruler.new(columns: [Column], row_height: Length) -> Ruler {
+  claim if is_unlabelled(columns) {
+    result.row_height == row_height
+      and result.rungs is [rung]
+      and is_lowest(columns, rung.level)
+      and rung.bounds == Bounds { low: 0, high: 0 }
+  }
+
   written = columns.filter_map(level_and_height).sorted()
   if not written.is_empty() { return Ruler.through(written, row_height) }
   lowest = columns.map(column => column.bottom_level()).min() else panic("there's a column")
-  Ruler.through([(lowest, 0)], row_height)
+  Ruler { rungs: [Rung { level: lowest, bounds: Bounds { low: 0, high: 0 } }], row_height }
 }
 
 fn level_and_height(column: Column) -> (Int, Int)? {
@@ -235,6 +261,10 @@ spec fn allows(latest: Trail?, height: Int) -> Bool {
 fn trails(columns: [Column], is_eastward: Bool) -> List<Trail?> {
   claim result.size == columns.size
   claim every index, trail in result { trail == trail_after(columns, is_eastward, index + 1) }
+  claim if is_unlabelled(columns) {
+    every trail in result { trail is none }
+  }
+
   claim every truth: [Int] {
     if fits_line(columns, truth, is_eastward) {
       every index, trail in result { allows(trail, truth[index]) }
