@@ -34,15 +34,31 @@ pub data Marks {
 const length_rule = "more than 0 and at most 1000 km, in whole centimetres"
 
 pub fn read(first_line: Size, lines: [Str]) -> Marks {
+  claim if succeeds { is_top_down(result.pieces) }
+
   var marks = Marks {}
   for offset, text in lines {
+    invariant is_top_down(marks.pieces)
+      and every piece in marks.pieces { piece.span.line <= first_line + offset }
+
     row = Row { line: first_line + offset, chars: text.char_list() }
     row.check_widths()
     var at = 0
-    while at < row.chars.size { at = marks.read_one(row, at).last + 1 }
+    while at < row.chars.size {
+      invariant is_top_down(marks.pieces)
+        and every piece in marks.pieces { piece.span.line <= row.line }
+
+      at = marks.read_one(row, at).last + 1
+    }
   }
 
   marks
+}
+
+pub spec fn is_top_down(pieces: [Piece]) -> Bool {
+  every later in 0..pieces.size {
+    every earlier in 0..later { pieces[earlier].span.line <= pieces[later].span.line }
+  }
 }
 
 type Row { line: Size, chars: List<Char> }

@@ -45,14 +45,38 @@ pub fn Sketch.index_of(self, number: Size) -> Size? {
 
 // `start` is where the drawing begins, for a mistake that has no better place.
 pub fn assemble(drawn: Marks, start: Span) -> Sketch {
+  claim if succeeds and marks.is_top_down(drawn.pieces) { keeps_marks(result.columns, drawn) }
+
   if drawn.strokes.is_empty() { fail start.mistake("this drawing has no ground line") }
   strokes = drawn.strokes.group_by(stroke => stroke.span.first)
   pieces = drawn.pieces.group_by(piece => piece.span.first)
   numbers = Set.of(strokes.keys() + pieces.keys()).keys().sorted()
 
   var columns = List<Column>()
-  for number in numbers {
+  for done, number in numbers {
+    invariant columns.size == done and are_adjacent(columns)
+    invariant every index, column in columns {
+      (every stroke in drawn.strokes {
+        if stroke.span.first == numbers[index] { column.ground == stroke }
+      })
+        and if marks.is_top_down(drawn.pieces) {
+          every piece in drawn.pieces {
+            if piece.span.first == numbers[index] { reaches(column, piece) }
+          }
+        }
+    }
+
     column = stack(strokes.get(number) else [], pieces.get(number) else [])
+    spec own = pieces.get(number) else []
+    prove own == drawn.pieces.filter(piece => piece.span.first == number)
+    prove column.number() == number
+    prove if marks.is_top_down(drawn.pieces) { marks.is_top_down(own) }
+    prove if marks.is_top_down(drawn.pieces) {
+      every piece in drawn.pieces {
+        if piece.span.first == number { own.has(piece) and reaches(column, piece) }
+      }
+    }
+
     if columns.last() is some(previous) {
       check_joined(previous, column)
       if not strokes.has(number) { check_supported(column, previous.east_level()) }
@@ -62,11 +86,53 @@ pub fn assemble(drawn: Marks, start: Span) -> Sketch {
     columns.push(column)
   }
 
+  prove every stroke in drawn.strokes { numbers.has(stroke.span.first) }
+  prove every piece in drawn.pieces { numbers.has(piece.span.first) }
   Sketch { columns }
+}
+
+// Whether the columns leave none out, and each character that was drawn is accounted for in its
+// own.
+pub spec fn keeps_marks(columns: [Column], drawn: Marks) -> Bool {
+  are_adjacent(columns)
+    and (every stroke in drawn.strokes {
+      any column in columns { column.ground == stroke }
+    })
+    and every piece in drawn.pieces {
+      any column in columns { reaches(column, piece) }
+    }
+}
+
+spec fn are_adjacent(columns: [Column]) -> Bool {
+  every index, column in columns { column.number() == columns[0].number() + index }
+}
+
+// Whether the piece is in this column, and its tree, roof or mast is at least as high. A '|' may be
+// a trunk.
+spec fn reaches(column: Column, piece: Piece) -> Bool {
+  column.number() == piece.span.first
+    and ((column.cover is some(cover) and cover.span.line <= piece.span.line)
+      or (piece.material == :mast
+        and column.mast is some(mast)
+        and mast.span.line <= piece.span.line))
 }
 
 // Makes a column from its characters, which are in order from the top down.
 fn stack(strokes: [Stroke], pieces: [Piece]) -> Column {
+  claim if succeeds {
+    every stroke in strokes { result.ground == stroke }
+  }
+
+  claim if succeeds and marks.is_top_down(pieces) {
+    every piece in pieces {
+      if piece.span.first == result.number() { reaches(result, piece) }
+    }
+  }
+
+  claim if succeeds {
+    strokes.has(result.ground) or any piece in pieces { piece.span == result.ground.span }
+  }
+
   if strokes is [upper, lower, ..] {
     fail lower.span.mistake("this column already has ground, in line {upper.span.line}")
   }

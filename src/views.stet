@@ -202,6 +202,7 @@ spec fn is_as_drawn(view: View, mast: Mast) -> Bool {
 // One drawing, with its labels attached and its distances restored.
 type Draft { section: Section, drawn: ProofOnly<Marks>, drawing: Sketch, extents: List<Extent> }
   claim @extents.size == @drawing.columns.size and distances.are_end_to_end(@extents)
+  claim sketch.keeps_marks(@drawing.columns, @drawn)
   claim labels.keeps_labels(@drawing, @drawn)
   claim distances.keeps_distances(@drawing, @drawn, @extents)
 
