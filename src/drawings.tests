@@ -2,7 +2,6 @@
 import ./links { Link }
 import ./physics { Beam, Site }
 import ./report
-import ./units
 import ./valleys { Cell, Metres, Plan, Valley, step_count }
 import ./views
 
@@ -73,10 +72,14 @@ test "writing in the suggested heights clears the link" (plan: Plan) {
   heights[step_count - 1] = none
   text = Valley(Plan { ..plan, heights }).draw()
   link = links_in(text)[("A", "Z")]
-  for fix in link.suggestions {
-    west = link.west.height() + if fix.ends == :east { 0 } else { fix.rise }
-    east = link.east.height() + if fix.ends == :west { 0 } else { fix.rise }
-    written = "view: A\nA {units.metres(west)}\n|_\nview: Z\nZ {units.metres(east)}\n|_"
+  printed = report.write(views.read(text), report.Request { from: "A", to: "Z" })
+  fixes = printed.lines().filter_map(line => line.cut_text(" raise ").1)
+  expect fixes.size == link.suggestions.size
+
+  // A fix such as "A to 9 m and Z to 8 m (+2 m each)" is written in as a view for each mast.
+  for fix in fixes {
+    raised = fix.cut_text(" (").0.split_text(" and ")
+    written = raised.map(mast => "view: raised\n{mast.replace(" to ", " ")}\n|_\n").join("")
     expect links_in(text + written)[("A", "Z")].is_clear()
   }
 }

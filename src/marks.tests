@@ -38,3 +38,41 @@ test "refuses what it can't read, and says where" {
   expect refusal(each("820", "2km", "1,200m", "1 200m", "--", "12mast"))
     .contains("expected a height")
 }
+
+const fragments = [
+  " ",
+  "_",
+  "/",
+  `\`,
+  "|",
+  "*",
+  "#",
+  "^",
+  "~",
+  "~2km~",
+  "<-9m->",
+  "8m",
+  "-1 m",
+  "Aé",
+  ".",
+]
+
+test "each character of a line that's accepted is in exactly one mark" (picks: [u8; 6]) {
+  line = picks.map(pick => fragments[Int(pick) % fragments.size]).join("")
+  marks = read(1, [line]) catch mistake {
+    expect mistake.span.line == 1 and mistake.span.last < line.char_count()
+    return
+  }
+
+  // A break's characters are strokes too.
+  spans = marks.strokes.map(each => each.span)
+    + marks.pieces.map(each => each.span)
+    + marks.words.map(each => each.span)
+    + marks.heights.map(each => each.span)
+    + marks.arrows.map(each => each.span)
+
+  for column, char in line.char_list() {
+    count = spans.count(span => span.first <= column <= span.last)
+    expect count == 1 or (count == 0 and char == ' ')
+  }
+}
