@@ -77,17 +77,6 @@ spec fn sums_up(whole: Network, all_views: [View]) -> Bool {
 proof fn best_in_views(whole: Network, all_views: [View], route: Route) {
   require sums_up(whole, all_views), whole.is_best(route)
   claim is_best_route(all_views, route)
-
-  prove every first: Text {
-    every second: Text {
-      (whole.status(first, second) == true) == is_usable(all_views, first, second)
-    }
-  }
-
-  prove every masts: [Text] {
-    is_relay(all_views, masts, route.start, route.end)
-      == whole.is_chain(masts, route.start, route.end)
-  }
 }
 
 // Whether the network has gained just those of the view's links that a survey has reached.

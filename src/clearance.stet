@@ -247,7 +247,6 @@ pub proof fn mirror_needs_the_same(
     == mirror.rise_to_reach(ends.mirrored(), image.to, level)
   prove path.rise_to_reach(ends, obstacle.to, level)
     == mirror.rise_to_reach(ends.mirrored(), image.from, level)
-  prove path.rough_rise(ends, obstacle) == mirror.rough_rise(ends.mirrored(), image)
   if obstacle.to - obstacle.from > 1 {
     mirror_needs_the_same(path, mirror, ends, halves_of(obstacle).0, halves_of(image).1)
     mirror_needs_the_same(path, mirror, ends, halves_of(obstacle).1, halves_of(image).0)
@@ -280,7 +279,5 @@ pub proof fn headroom_is_enough(
   room = gap - (3 * centrality).ceil_div(8 * 6_371_000_000)
   prove room >= radius
   prove room * room >= radius * radius
-  mul_monotonic(radius * radius, room * room, 1_000 * path.length)
   mul_monotonic(path.band * centrality, room * room * 1_000 * path.length, 10 * frequency)
-  mul_monotonic(share * share * 299_792_458, path.band * 10 * frequency, centrality)
 }

@@ -27,18 +27,13 @@ pub fn restore(drawing: Sketch, drawn: Marks, column_width: Length) -> List<Exte
   // Inner distances go first, and each outer one shares out what they've left.
   inner_first = written.sorted_by(measure => measure.to - measure.from)
   for done, measure in inner_first {
-    invariant halves.size == 2 * drawing.columns.size
     invariant every earlier in inner_first[..done] { adds_up(halves, earlier) }
 
-    spec before = halves
     if written.first_where(other => crosses(measure, other)) is some(other) {
       fail measure.span.mistake("this distance partly overlaps the one in line {other.span.line}")
     }
 
     apply(edit halves, measure, break_at, half_width)
-    prove every earlier in inner_first[..done] { adds_up(halves, earlier) } by {
-      prove halves[earlier.from..earlier.to] == before[earlier.from..earlier.to]
-    }
   }
 
   prove every measure in written { adds_up(halves, measure) }
@@ -247,8 +242,6 @@ fn share(edit halves: [Length?], _measure: Measure, open: [Size], length: Length
       == total((old halves)[_measure.from.._measure.to])
         + if position == 0 { 0 } else { boundary(length, open.size, position) }
     invariant every each in open[position..] { halves[each] is none }
-    invariant every each in open[..position] { halves[each] is not none }
-    invariant every each in 0..halves.size { open.has(each) or halves[each] == (old halves)[each] }
 
     halves[half] = boundary(length, open.size, position + 1) - boundary(length, open.size, position)
   }

@@ -274,13 +274,7 @@ fn trails(columns: [Column], is_eastward: Bool) -> List<Trail?> {
   var found = List<Trail?>(), latest: Trail? = none
   for done, column in columns {
     invariant found.size == done
-    invariant every index, trail in found { trail == trail_after(columns, is_eastward, index + 1) }
     invariant latest == if done == 0 { none } else { found[done - 1] }
-    invariant if latest is some(trail) {
-      last = columns[done - 1]
-      trail.level == (if is_eastward { last.east_level() } else { last.west_level() })
-        and (trail.has_fallen or trail.level == last.drawn_level())
-    }
 
     (west, east) = (column.west_level(), column.east_level())
     (near, far) = if is_eastward { (west, east) } else { (east, west) }

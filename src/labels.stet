@@ -10,13 +10,8 @@ pub fn attach(edit drawing: Sketch, drawn: Marks) {
   claim if succeeds { keeps_labels(drawing, drawn) }
 
   var used = Set<HeightLabel>()
-  for done, word in drawn.words {
+  for word in drawn.words {
     invariant only_adds(old drawing.columns, drawing.columns)
-    invariant every earlier in drawn.words[..done] {
-      is_under_line(drawing, earlier.span) or is_a_name(drawing, earlier)
-    }
-
-    invariant every label in used { is_kept(drawing, drawn.words, label) }
 
     if is_underground(drawing, word.span) { continue }  // It's a place name, for people to read.
 
@@ -37,14 +32,12 @@ pub fn attach(edit drawing: Sketch, drawn: Marks) {
     }
   }
 
-  for done, label in drawn.heights {
-    invariant only_adds(old drawing.columns, drawing.columns)
+  for label in drawn.heights {
     invariant every word in drawn.words {
       is_under_line(drawing, word.span) or is_a_name(drawing, word)
     }
 
     invariant every each in used { is_kept(drawing, drawn.words, each) }
-    invariant every earlier in drawn.heights[..done] { is_kept(drawing, drawn.words, earlier) }
 
     if used.has(label) { continue }
     spec before = drawing
@@ -254,7 +247,6 @@ fn label_cover(edit drawing: Sketch, label: HeightLabel) {
   }
 
   for done, index in under {
-    invariant only_adds(old drawing.columns, drawing.columns)
     invariant every earlier in under[..done] {
       drawing.columns[earlier].cover?.height is some(height) and height == label.height
     }
@@ -271,17 +263,11 @@ fn share_cover_heights(edit columns: [Column]) {
 
   labelled = copy columns
   for source, column in labelled {
-    invariant only_adds(labelled, columns)
-
     cover = column.cover else continue
     height = cover.height else continue
     for step in [-1, 1] {
-      invariant only_adds(labelled, columns)
-
       var index = source + step
       while labelled.get(index) is some(other) and can_share(column, cover, other) {
-        invariant only_adds(labelled, columns)
-
         edit neighbour = columns[index].cover else panic("only a column with cover can share")
         neighbour.height = max(height, neighbour.height else height)
         index += step

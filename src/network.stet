@@ -25,11 +25,7 @@ pub fn Network.new(names: [Text]) -> Network {
   }
 
   var numbers = Map<Text, Size>()
-  for name in names {
-    invariant every number, known in numbers.keys() { numbers.get(known) == number }
-
-    _ = numbers.get_or_insert(name, numbers.size)
-  }
+  for name in names { _ = numbers.get_or_insert(name, numbers.size) }
 
   Network { numbers, is_usable: Map() }
 }
@@ -115,13 +111,6 @@ pub fn Network.routes(self, is_wanted: fn(Str, Str) -> Bool) -> List<Route> {
   names = @numbers.keys()
   var routes = List<Route>()
   for start in 0..names.size {
-    invariant every route in routes { @is_best(route) }
-    invariant every done in 0..start {
-      every end in done + 1..names.size {
-        if is_wanted(names[done], names[end]) { has_route(routes, names[done], names[end]) }
-      }
-    }
-
     var ends = List<Size>()
     for end in start + 1..names.size {
       invariant every done in start + 1..end {
@@ -133,10 +122,7 @@ pub fn Network.routes(self, is_wanted: fn(Str, Str) -> Bool) -> List<Route> {
 
     if ends.is_empty() { continue }
     chains = relays.chains_from(start, names.size, hops)
-    spec before = routes
     for position, end in ends {
-      invariant every route in routes { @is_best(route) }
-      invariant before.is_prefix_of(routes)
       invariant every done in ends[..position] { has_route(routes, names[start], names[done]) }
 
       chain = chains[end].map(masts => masts.map(mast => names[mast]))

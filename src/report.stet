@@ -47,7 +47,6 @@ pub fn write(all_views: [View], request: Request = Request {}) -> Text {
     if route.end == request.from or route.start == request.to { route.reversed() } else { route }
   })
 
-  prove every route in routes { whole.is_best(route) }
   prove every route in routes { is_best_route(all_views, route) } by {
     best_in_views(whole, all_views, route)
   }

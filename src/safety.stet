@@ -111,8 +111,10 @@ pub proof fn clears_the_true_valley(
     )
   }
 
-  // Each mast's true ground is no lower than the foot that was read for it.
+  // The west mast's true ground is no lower than the foot that was read for it.
   is_within_bounds(view, base, truth, west)
+
+  // Nor is the east mast's.
   is_within_bounds(view, base, truth, east)
 
   clears_station(view, link, fix, line, view.stations[index], :ground, truth[index])
@@ -204,11 +206,6 @@ proof fn clears_point(
     band,
   }
 
-  own = sightline(link, fix, link.west.foot, link.east.foot)
-  prove clearance.clears(path, fix.ends, fix.rise, near, feature.top)
-  mul_monotonic(own.west, line.west, far)
-  mul_monotonic(own.east, line.east, near)
   height = (line.west * far + line.east * near).floor_div(near + far)
-  prove height >= feature.top + path.headroom(near)
   clearance.headroom_is_enough(path, settings.frequency, settings.share, near, height - top)
 }

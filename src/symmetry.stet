@@ -20,8 +20,6 @@ pub proof fn mirror_has_the_same_ranges(columns: [Column], mirror: [Column], row
     if restore(mirror, row_height) returns images { images == ranges.reversed() }
   }
 
-  prove are_images(columns, mirror.reversed())
-
   same_ruler(columns, mirror, row_height)
   same_scale(columns, mirror, row_height)
   if restore(columns, row_height) returns ranges {
@@ -29,9 +27,11 @@ pub proof fn mirror_has_the_same_ranges(columns: [Column], mirror: [Column], row
       prove every index in 0..columns.size {
         images[index] == ranges[columns.size - 1 - index]
       } by {
+        // A walk east through one drawing is a walk west through the other.
         same_trail(columns.reversed(), mirror, false, index + 1)
+
+        // So it is the other way round.
         same_trail(columns, mirror.reversed(), true, columns.size - index)
-        prove is_image(columns.reversed()[index], mirror[index])
         same_bounds(
           columns[columns.size - 1 - index],
           mirror[index],
@@ -62,8 +62,6 @@ proof fn same_bounds(
     prove [west, east].filter_map(trail => trail) == [one, other]
     prove [east, west].filter_map(trail => trail) == [other, one]
     if row_bounds(column.bottom_level(), ruler, scale) returns row { either_order(row, one, other) }
-  } else {
-    prove [west, east].filter_map(trail => trail) == [east, west].filter_map(trail => trail)
   }
 }
 
@@ -84,8 +82,6 @@ proof fn each_has_an_image(columns: [Column], mirror: [Column]) {
   claim every column in columns {
     any image in mirror { is_image(column, image) }
   }
-
-  prove every index, column in columns { is_image(column, mirror[columns.size - 1 - index]) }
 }
 
 proof fn same_labels(columns: [Column], mirror: [Column]) {
@@ -96,12 +92,6 @@ proof fn same_labels(columns: [Column], mirror: [Column]) {
     (rest, last) = (columns[..columns.size - 1], columns[columns.size - 1])
     same_labels(rest, mirror[1..])
     prove columns == rest + [last] and mirror == [mirror[0]] + mirror[1..]
-    prove is_image(last, mirror[0])
-    prove [mirror[0]].filter_map(level_and_height) == [last].filter_map(level_and_height)
-    prove columns.filter_map(level_and_height)
-      == rest.filter_map(level_and_height) + [last].filter_map(level_and_height)
-    prove mirror.filter_map(level_and_height)
-      == [last].filter_map(level_and_height) + mirror[1..].filter_map(level_and_height)
   }
 }
 

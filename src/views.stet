@@ -273,6 +273,19 @@ fn measure(draft: Draft, mast_heights: Map<Text, Length>) -> View {
   var stations = List<Station>(), features = List<Feature>(), masts = List<Mast>()
   for index, ground in heights.restore(draft.drawing.columns, row_height) {
     invariant stations.size == index
+
+    // Each tree and roof so far reaches as high as its own ground allows, and as the labels do.
+    invariant every done, column in draft.drawing.columns[..index] {
+      if column.cover is some(cover) {
+        has_feature(
+          features,
+          stations[done],
+          kind_of(cover),
+          least_top(column, cover, stations[done].ground, row_height),
+        )
+      }
+    }
+
     invariant every done, column in draft.drawing.columns[..index] {
       if column.cover is some(cover) and cover.height is none and scale is some(rows) {
         has_feature(
@@ -281,6 +294,13 @@ fn measure(draft: Draft, mast_heights: Map<Text, Length>) -> View {
           kind_of(cover),
           rows.ceiling - cover.span.line * rows.row_height,
         )
+      }
+    }
+
+    // Every feature so far comes from a column that's done.
+    invariant every feature in features {
+      any done in 0..index {
+        is_part_of(feature, draft.drawing.columns[done], stations[done])
       }
     }
 
@@ -324,6 +344,7 @@ fn cover_top(
   row_height: Length,
   scale: Scale?,
 ) -> Int {
+  claim result >= least_top(column, cover, ground, row_height)
   claim if cover.height is none and scale is some(rows) {
     result >= rows.ceiling - cover.span.line * rows.row_height
   }
