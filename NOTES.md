@@ -50,7 +50,7 @@
 - Only masts that share a view have a link. A pair that shares several must be clear in all of them to
   be used in a chain.
 - An obstacle may touch the band. Its depth may be overstated by as much as the line climbs in 1/256
-  of the path, and is never understated.
+  of the path, and by rounding that's usually a few millimetres. It's never understated.
 - Depths and suggested rises are rounded up to 0.1 m. Raising one mast alone isn't suggested if the
   other is buried, or if it would pass 1,000 km.
 - A link is always reported from its left mast. Each pair gets one chain, and from the other end it's

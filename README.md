@@ -93,29 +93,65 @@ wrongly called clear. In such a drawing, label every hill between the masts.
 
 ## What's proved, and what's tested
 
-Given each column's character and label, these are proved:
-- A ground height that you wrote is the one that's read for its column.
+The proofs start from a view's settings, and from the marks that its lines were split into. They're
+about runs that finish, and say nothing of a drawing that's refused.
+
+**A clear link is clear** (src/safety.stet). Here the band is the textbook one for the view's
+`frequency:` and `clearance:`, with the earth's curve.
+- In any drawing, a clear link's band stays above the highest ground, tree and roof that were read for
+  every column, breaks included, over every millimetre between the masts. Each mast stands on the
+  lowest ground that was read for its column.
+- If the ground is drawn to scale and has one or more labels, all true, the same holds in the real
+  valley, at the distances and mast heights that were read. The masts stand on their true ground. A
+  tree or a roof has its written height, or else reaches the very top of its highest row.
+- An obstructed link gets a suggestion, and both of those hold once any suggestion is carried out.
+- On any link, the path keeps its headroom over all that isn't listed as an obstruction.
+
+**What you draw and write is kept.**
+- Every ground character is its column's ground. A column's tree or roof is at least as high as every
+  `*`, `#` and `^` in it.
+- Every written height is used. One under the line is the ground's over its first character. Any other
+  goes to all the trees and roofs that it rests on, or to the mast whose name it follows. Every word
+  above the line is a mast's name.
+- A mast's written height holds in every view. Any other mast is as tall as the rows that were counted
+  for it.
+- Every arrow's heads are exactly as far apart as it says, every break that has a length is that long,
+  and the columns leave no gap between them.
+
+**The ground's ranges hold its height.**
 - If the ground is drawn to scale and has one or more labels, all true, the range that's read for each
   column holds its true height, whichever columns are labelled. To scale means that each height is in
   its character's row, and that the ground climbs, falls and stays level as the line does. A slope's
   height is that of its highest ground, and the two halves of a peak share one. A flat stretch may be
   higher than the slope that climbs to it.
+- With no labels, each range is its character's whole row.
 
-Given the distances and the tops that were read from the drawing, these are proved:
-- On a clear link, the path keeps its headroom over every millimetre of ground, tree and roof between
-  the masts. On any link, so it does over all that isn't listed as an obstruction.
-- The headroom never shrinks toward the middle of the path.
-- Testing from either end gives the same verdict, obstructions and suggestions.
-- An obstructed link gets a suggestion, and each one gives the path its headroom everywhere in that view.
-- Given the list of clear links, the search finds a chain whenever there is one, uses only those links,
-  and no chain has fewer hops.
+**Either end gives the same answer.**
+- The order in which two masts are given doesn't matter.
+- Mirrored columns give mirrored ranges, whatever their labels (src/symmetry.stet).
+- Mirrored distances and tops give the same verdict, obstructions, depths and suggestions
+  (src/mirrors.stet).
 
-The rest is only tested:
-- Reading the drawing: that labels go to the right columns, that other written heights and distances
-  are kept, and that a mirrored drawing gives mirrored results.
-- That the ground's ranges are no wider than the rules say, and what they are with no labels, or with
-  labels that contradict the scale.
-- Working out the tops of the ground, trees and roofs, and the feet of the masts, from those ranges.
-- That the headroom is the Fresnel band plus the earth's curve, and that obstructions and suggestions
-  are barely larger than they need to be. A floating-point model checks those.
-- Collecting the clear links of all views for the search, and the wording of the report.
+**The report follows the links.**
+- A link's line says `clear` if it has no obstruction, and only then. It says `blocked` if one was
+  found to cut the line of sight, and otherwise `band obstructed`.
+- A chain uses only links that are clear in every view that has both masts. No such chain has fewer
+  hops, and a pair gets none only if there's none (src/chains.stet).
+
+Checked as the program runs: that no two labels above the line overlap on one mast, tree or roof. The
+proof that heights are kept relies on it.
+
+The rest is only tested. Most of it is compared with a plain model (src/physics.tests), on random
+valleys that have labels, breaks and nested arrows, at any scale, frequency and clearance.
+- Reading the settings, splitting lines into marks, and reading their numbers. That a good drawing is
+  accepted, and that a bad one is refused at the right place.
+- That a name goes to the mast under it, that a mast is counted no taller than it's drawn, and which
+  neighbours share a tree's or a roof's label.
+- That a column with no written distance is as wide as `column:`, and how a distance is shared among
+  its columns. So that a mirrored drawing has mirrored distances and tops is only tested too.
+- That the ground's ranges, and the tops of trees and roofs with no written height, are no more
+  cautious than the rules say. What the ranges are where labels contradict the scale.
+- That a link is called obstructed only if something reaches its band, that depths and suggestions are
+  barely larger than they need to be, and which obstructions cut the line of sight.
+- That the report lists every link and pair that was asked for, and all of its other wording,
+  including that of the suggested heights and the chains.
