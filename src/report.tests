@@ -554,3 +554,17 @@ test "one mast isn't raised to a height that couldn't be written" {
   expect text.contains("to clear it, raise A to ") and text.contains("or raise A to ")
   expect not text.contains("raise B")
 }
+
+test "a mast on a roof stands no higher than the roof's written height" {
+  text = report_on(`
+           A
+      6m   |             B 30m
+      ^^^^^^^    25m     |
+      #######    ***     |
+    ______________________
+    100m
+    `)
+
+  expect text.contains("  A          0 m    16 m  100 m\n")
+  expect text.contains("A - B, 1.4 km: blocked\n")
+}
