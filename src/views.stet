@@ -175,6 +175,17 @@ pub fn read(text: Str) -> List<View> {
     }
   }
 
+  // And it never floats above the written height of the roof that it stands on.
+  claim if succeeds {
+    every view in result {
+      every mast in view.masts {
+        is_supported(view, mast) or any source in result {
+          any column in source.columns() { written_height(column, mast.name) is not none }
+        }
+      }
+    }
+  }
+
   drafts = sections.split(text).map(read_section)
   mast_heights = written_mast_heights(drafts)
   all_views = drafts.map(draft => measure(draft, mast_heights))
@@ -196,6 +207,20 @@ spec fn is_as_drawn(view: View, mast: Mast) -> Bool {
       and column.mast is some(upright)
       and mast.height()
         == (column.ground.span.line - upright.span.line) * view.section.settings.row_height
+  }
+}
+
+// Whether the mast rises above any height that's written for what's under it by no more than the
+// rows that are drawn above that.
+spec fn is_supported(view: View, mast: Mast) -> Bool {
+  every column in view.columns() {
+    if column.number() == mast.column
+        and column.mast is some(upright)
+        and column.cover is some(cover)
+        and cover.height is some(written) {
+      mast.height() - written
+        <= (cover.span.line - upright.span.line) * view.section.settings.row_height
+    }
   }
 }
 
@@ -263,7 +288,7 @@ fn measure(draft: Draft, mast_heights: Map<Text, Length>) -> View {
       if mast_heights.get(mast.name) is some(height) {
         mast.height() == height
       } else {
-        is_as_drawn(result, mast)
+        is_as_drawn(result, mast) and is_supported(result, mast)
       }
     }
   }
