@@ -36,6 +36,8 @@
 - Trees, roofs and masts with no written height go by `row:`, even where labels stretch the ground. A
   mast counts one row for each row that it reaches above its ground's. A tree or a roof reaches at
   least the top that the ground labels give its highest row.
+- A mast with no written height, on a roof or a tree that has one, counts as that height plus its own
+  rows, if that's less than its rows from the ground.
 - A tree or a roof fills its column down to the ground, and a `|` under one is its trunk or wall.
 - A tree's or roof's label also covers the adjoining ones that have none and are drawn no taller. If
   two labels reach one, the greater holds.

@@ -114,7 +114,7 @@ about runs that finish, and say nothing of a drawing that's refused.
   goes to all the trees and roofs that it rests on, or to the mast whose name it follows. Every word
   above the line is a mast's name.
 - A mast's written height holds in every view. Any other mast is as tall as the rows that were counted
-  for it.
+  for it, but no taller than a written height of the roof under it, plus its rows above that roof.
 - Every arrow's heads are exactly as far apart as it says, every break that has a length is that long,
   and the columns leave no gap between them.
 

@@ -164,22 +164,11 @@ pub fn read(text: Str) -> List<View> {
     }
   }
 
-  // Any other mast is as tall as it's drawn.
+  // Any other mast is as tall as it's drawn, but never floats above a roof's written height.
   claim if succeeds {
     every view in result {
       every mast in view.masts {
-        is_as_drawn(view, mast) or any source in result {
-          any column in source.columns() { written_height(column, mast.name) is not none }
-        }
-      }
-    }
-  }
-
-  // And it never floats above the written height of the roof that it stands on.
-  claim if succeeds {
-    every view in result {
-      every mast in view.masts {
-        is_supported(view, mast) or any source in result {
+        (is_as_drawn(view, mast) and is_supported(view, mast)) or any source in result {
           any column in source.columns() { written_height(column, mast.name) is not none }
         }
       }
@@ -205,9 +194,19 @@ spec fn is_as_drawn(view: View, mast: Mast) -> Bool {
   any column in view.columns() {
     column.number() == mast.column
       and column.mast is some(upright)
-      and mast.height()
-        == (column.ground.span.line - upright.span.line) * view.section.settings.row_height
+      and fits_rows(mast.height(), column, upright, view.section.settings.row_height)
   }
+}
+
+// Whether a mast's height counts its rows from the ground, or comes to less by counting them from
+// the written height of what's under it.
+spec fn fits_rows(height: Int, column: Column, mast: Upright, row_height: Int) -> Bool {
+  from_ground = (column.ground.span.line - mast.span.line) * row_height
+  height == from_ground
+    or (height < from_ground
+      and column.cover is some(cover)
+      and cover.height is some(written)
+      and height == written + (cover.span.line - mast.span.line) * row_height)
 }
 
 // Whether the mast rises above any height that's written for what's under it by no more than the
@@ -346,7 +345,7 @@ fn measure(draft: Draft, mast_heights: Map<Text, Length>) -> View {
     }
 
     (some(mast), some(name)) = (column.mast, column.mast_name) else continue
-    height = mast_heights.get(name) else (column.rows_of(mast) * row_height)
+    height = mast_heights.get(name) else drawn_height(column, mast, row_height)
     masts.push(Mast {
       name,
       column: number,
@@ -357,6 +356,15 @@ fn measure(draft: Draft, mast_heights: Map<Text, Length>) -> View {
   }
 
   View { section: draft.section, stations, features, masts, draft: proof_only(draft) }
+}
+
+// The height of a mast that has none written. A label on the roof under it can only lower it, since
+// that label may have come from a taller part of the building.
+fn drawn_height(column: Column, mast: Upright, row_height: Length) -> Int {
+  from_ground = column.rows_of(mast) * row_height
+  cover = column.cover else return from_ground
+  written = cover.height else return from_ground
+  min(from_ground, written + (column.rows_of(mast) - column.rows_of(cover)) * row_height)
 }
 
 // A tree or a roof with no written height reaches the top of its highest character. That's measured

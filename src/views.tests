@@ -70,3 +70,17 @@ test "refuses heights that are out of range" {
   expect refusal("{head}_/\n1000000m")
     == "line 4, column 2: this comes out more than 1000 km up or down"
 }
+
+test "a roof's label lowers the mast on it, unless the mast's height is written, and never lifts it" {
+  views = read(
+    head + `
+         A     B      C 25m
+      3m |  40m|   3m |
+      ####  ####   ####
+      _________________
+      0m
+      `
+  )
+
+  expect antennas(views[0]) == [13, 20, 25]
+}
