@@ -76,3 +76,17 @@ test "each character of a line that's accepted is in exactly one mark" (picks: [
     expect count == 1 or (count == 0 and char == ' ')
   }
 }
+
+test "refuses a name that runs into a height or a distance" {
+  expect refusal(each("Crag168m", "Crag168 m", "Crag-20m", "Dale---20km---Crag", "Ash-5.5m"))
+    == "line 1, column 1: this name runs into a height or a distance, so write them apart"
+
+  expect refusal(each("K2 168m", "B12mast", "M1 mill", "Farm-2", "Ham")) == "accepted"
+}
+
+test "refuses a dash between two heights" {
+  expect refusal("820m-830m")
+    == "line 1, column 5: this could be a dash or a minus sign, so put a space before a negative height"
+
+  expect refusal(each("820m -830m", "820m830m", `\-5m`)) == "accepted"
+}
