@@ -90,3 +90,43 @@ test "refuses a dash between two heights" {
 
   expect refusal(each("820m -830m", "820m830m", `\-5m`)) == "accepted"
 }
+
+type Metres = Int where 0 <= it <= 9_000
+type Writing = name | numbered_name | height(Metres) | spaced_height(Metres) | distance(Metres)
+
+table Joint | text: Str {
+  space     | " "
+  nothing   | ""
+  dash      | "-"
+  dashes    | "---"
+  dot       | "."
+  ground    | "_"
+}
+
+test "however writing is joined, each length is read as it was written, or the line is refused" (
+  parts: [(Writing, Joint); 3],
+) {
+  var line = "", heights = List<Int>(), is_plain = true
+  for (writing, joint) in parts {
+    line.add(match writing {
+      :name => "Crag"
+      :numbered_name => "K2"
+      :height(metres) => "{metres}m"
+      :spaced_height(metres) => "{metres} m"
+      :distance(metres) => "{metres}km"
+    })
+
+    line.add(joint.text)
+    if writing is :height(metres) | :spaced_height(metres) { heights.push(1_000 * metres) }
+    if writing is :distance(_) or joint is not (:space | :ground) { is_plain = false }
+  }
+
+  marks = read(1, [line]) catch _ {
+    expect not is_plain
+    return
+  }
+
+  // A distance means nothing outside an arrow or a break.
+  expect not parts.any(part => part.0 is :distance(_))
+  expect marks.heights.map(label => Int(label.height)) == heights
+}
