@@ -22,6 +22,8 @@
 ## Other rules
 - Lengths and heights are written to the centimetre at most, and heights only in metres. None may pass
   1,000 km, nor may a view's length. Frequencies run from 1 MHz to 1000 GHz.
+- A name that holds a length, such as `Crag868m` or `Dale--2km--Crag`, is refused. So is a dash right
+  after a height, as in `820m-830m`.
 - The earth's curve counts with the usual 4/3 radius, for refraction.
 - With no height labels, the bottom of the lowest row of ground is 0 m.
 - Rows between two labelled levels are stretched evenly. Beyond the labels, a row could be as tall as

@@ -90,6 +90,17 @@ fn Row.text(self, start: Size, end: Size) -> Text {
   text
 }
 
+// Where the unit of a number would start, since one space may come between them.
+fn Row.unit_start(self, digits_end: Size) -> Size {
+  if @chars.get(digits_end) == ' ' { digits_end + 1 } else { digits_end }
+}
+
+// Whether the number that ends here is followed by a unit of length, and not by a longer word.
+fn Row.has_unit(self, digits_end: Size) -> Bool {
+  start = @unit_start(digits_end)
+  @text(start, @skip(start, unicode.is_lower)) is "m" | "km"
+}
+
 // Reads the mark that starts at a column, and returns the columns that it takes.
 fn Marks.read_one(edit self, row: Row, at: Size) -> Span {
   span = cell(row.line, at)
@@ -114,14 +125,24 @@ fn Marks.read_one(edit self, row: Row, at: Size) -> Span {
 fn Marks.read_word(edit self, row: Row, start: Size) -> Span {
   end = row.skip(start + 1, char => unicode.is_letter(char) or char is '0'..='9' | '-' | '.' | '\'')
   span = row.span(start, end)
+  for at in start..end {
+    if row.chars[at].is_digit() and row.has_unit(at + 1) {
+      fail span.mistake("this name runs into a height or a distance, so write them apart")
+    }
+  }
+
   @words.push(Word { span, text: row.text(start, end) })
   span
 }
 
 fn Marks.read_height(edit self, row: Row, start: Size) -> Span {
+  if row.chars[start] == '-' and row.chars.get(start - 1) == 'm' {
+    fail cell(row.line, start)
+      .mistake("this could be a dash or a minus sign, so put a space before a negative height")
+  }
+
   digits_end = row.skip(start + 1, char => char is '0'..='9' | '.')
-  unit_start = if row.chars.get(digits_end) == ' ' { digits_end + 1 } else { digits_end }
-  end = row.skip(unit_start, unicode.is_letter)
+  end = row.skip(row.unit_start(digits_end), unicode.is_letter)
   span = row.span(start, end)
   height = units.parse_elevation(row.text(start, end)) else fail span.mistake(
     "expected a height such as 820m, or a distance such as <--2km--> or ~2km~"
