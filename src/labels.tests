@@ -65,3 +65,14 @@ test "refuses a height whose owner isn't plain" {
   expect refusal(["___", "1m", "2m"]) == "line 3, column 1: this column already has a height"
   expect refusal(["A -9m", "|____"]).contains("only the ground's height can be negative")
 }
+
+test "a height isn't a mast's if something stands between it and the name" {
+  thing = each("*", "#", "^")
+  expect refusal(["Ash{thing}45m", "|  {thing}", "________"])
+    .starts_with("line 1, column 5: this rests on no")
+  expect refusal(["Ash_45m", "|__ ___"]).starts_with("line 1, column 5: this rests on no")
+  expect refusal(["   B", "Ash|45m", "|__|___"]).starts_with("line 2, column 5: this rests on no")
+
+  columns = labelled(["Ash*45m", "|__****"])
+  expect columns[0].mast?.height is none and columns[4].cover?.height == 45_000
+}
