@@ -22,7 +22,7 @@ pub fn attach(edit drawing: Sketch, drawn: Marks) {
 
     spec before = drawing
     name_mast(edit drawing, word, height)
-    proof still_kept(before, drawing, drawn.words)
+    proof still_kept(before, drawing, drawn)
     if height is some(label) { used.add(label) }
   }
 
@@ -37,7 +37,7 @@ pub fn attach(edit drawing: Sketch, drawn: Marks) {
       is_under_line(drawing, word.span) or is_a_name(drawing, word)
     }
 
-    invariant every each in used { is_kept(drawing, drawn.words, each) }
+    invariant every each in used { is_kept(drawing, drawn, each) }
 
     if used.has(label) { continue }
     spec before = drawing
@@ -47,27 +47,39 @@ pub fn attach(edit drawing: Sketch, drawn: Marks) {
       label_cover(edit drawing, label)
     }
 
-    proof still_kept(before, drawing, drawn.words)
+    proof still_kept(before, drawing, drawn)
   }
 
   spec unshared = drawing
   share_cover_heights(edit drawing.columns)
-  proof still_kept(unshared, drawing, drawn.words)
+  proof still_kept(unshared, drawing, drawn)
 }
 
 // Whether every written height is held by what it's about, every word is a mast's name or a place
 // name, and every mast has a name.
 pub spec fn keeps_labels(drawing: Sketch, drawn: Marks) -> Bool {
-  (every label in drawn.heights { is_kept(drawing, drawn.words, label) })
+  (every label in drawn.heights { is_kept(drawing, drawn, label) })
     and (every column in drawing.columns { column.mast is none or column.mast_name is not none })
     and every word in drawn.words {
       is_under_line(drawing, word.span) or is_a_name(drawing, word)
     }
 }
 
-spec fn is_kept(drawing: Sketch, words: [Word], label: HeightLabel) -> Bool {
+spec fn is_kept(drawing: Sketch, drawn: Marks, label: HeightLabel) -> Bool {
   if is_under_line(drawing, label.span) { return is_on_ground(drawing, label) }
-  is_on_covers(drawing, label) or any word in words { is_on_mast(drawing, word, label) }
+  is_on_covers(drawing, label) or any word in drawn.words {
+    is_on_mast(drawing, word, label) and is_open_between(drawn, word.span, label.span)
+  }
+}
+
+// Whether no ground, tree, roof or mast is drawn between two marks in one line.
+spec fn is_open_between(drawn: Marks, west: Span, east: Span) -> Bool {
+  (every stroke in drawn.strokes { not is_between(west, stroke.span, east) })
+    and every piece in drawn.pieces { not is_between(west, piece.span, east) }
+}
+
+spec fn is_between(west: Span, middle: Span, east: Span) -> Bool {
+  middle.line == west.line and west.last < middle.first < east.first
 }
 
 spec fn is_on_ground(drawing: Sketch, label: HeightLabel) -> Bool {
@@ -138,7 +150,7 @@ spec fn only_adds_height(before: Upright?, after: Upright?) -> Bool {
 }
 
 // What has been attached stays attached.
-proof fn still_kept(before: Sketch, after: Sketch, words: [Word]) {
+proof fn still_kept(before: Sketch, after: Sketch, drawn: Marks) {
   require only_adds(before.columns, after.columns)
   claim every span: Span { is_under_line(after, span) == is_under_line(before, span) }
   claim every word: Word {
@@ -146,7 +158,7 @@ proof fn still_kept(before: Sketch, after: Sketch, words: [Word]) {
   }
 
   claim every label: HeightLabel {
-    if is_kept(before, words, label) { is_kept(after, words, label) }
+    if is_kept(before, drawn, label) { is_kept(after, drawn, label) }
   }
 }
 
