@@ -67,7 +67,7 @@ can run from one to the next.
 | `*` | A tree, on the line or in it |
 | `#` `^` | A roof or a building |
 | `\|` | A mast, with its antenna at the top. It may stand on a roof |
-| `Alder` or `Alder 12m`, resting on a mast | Its one-word name, and its antenna's height above the ground |
+| `Alder` or `Alder 12m`, resting on a mast | Its one-word name, and after one space, its antenna's height above the ground |
 | `18m`, resting on trees or a roof | Their height above the ground |
 | `820m`, under the line | The height of the ground over the label's **first character**. For `/` or `\`, that's the highest ground in that column |
 | `~3km~`, in the line | A break: a flat stretch that was drawn short |

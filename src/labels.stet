@@ -15,9 +15,11 @@ pub fn attach(edit drawing: Sketch, drawn: Marks) {
 
     if is_underground(drawing, word.span) { continue }  // It's a place name, for people to read.
 
-    // The line itself may be what parts a name from the next label, as in Dale/820m.
+    // What parts a name from the next label may not be a space, as in Dale/820m or Ash*18m.
     height = drawn.heights.first_where(label => {
-      follows(label, word) and not is_underground(drawing, label.span)
+      follows(label, word)
+        and not is_drawn_at(drawn, word.span.line, word.span.last + 1)
+        and not is_underground(drawing, label.span)
     })
 
     spec before = drawing
@@ -164,6 +166,11 @@ proof fn still_kept(before: Sketch, after: Sketch, drawn: Marks) {
 
 fn follows(label: HeightLabel, word: Word) -> Bool {
   label.span.line == word.span.line and label.span.first == word.span.last + 2
+}
+
+fn is_drawn_at(drawn: Marks, line: Size, column: Int) -> Bool {
+  drawn.strokes.any(stroke => stroke.span.line == line and stroke.span.first == column)
+    or drawn.pieces.any(piece => piece.span.line == line and piece.span.first == column)
 }
 
 // Returns the indexes of the columns that a span passes through.
