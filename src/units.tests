@@ -23,3 +23,8 @@ test "writes numbers without spare zeros" {
   expect [distance(333_350), distance(2_400_499)] == ["333.4 m", "2.4 km"]
   expect [frequency(868_100), frequency(5_800_000)] == ["868.1 MHz", "5.8 GHz"]
 }
+
+test "refuses metres with a point between the thousands" {
+  expect parse_length(each("2.500m", "12.000 m")) is none
+  expect parse_elevation(each("1.200m", "1.250 m", "-1.000m")) is none
+}
