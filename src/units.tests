@@ -28,3 +28,23 @@ test "refuses metres with a point between the thousands" {
   expect parse_length(each("2.500m", "12.000 m")) is none
   expect parse_elevation(each("1.200m", "1.250 m", "-1.000m")) is none
 }
+
+type Thousands = Int where 1 <= it <= 999
+type Remainder = Int where 0 <= it <= 999
+
+test "however thousands are set apart, metres keep their value or are refused" (
+  thousands: Thousands,
+  rest: Remainder,
+) {
+  separator = each("", ".", ",", " ", "'", "_")
+  text = "{thousands}{separator}{rest.zero_pad(3)}m"
+  millimetres = (1_000 * thousands + rest) * 1_000
+  expected = if separator.is_empty() { some(millimetres) } else { none }
+  expect parse_length(text).map(length => Int(length)) == expected
+  expect parse_elevation(text).map(height => Int(height)) == expected
+}
+
+test "metres are read exactly, to the centimetre" (centimetres: u16) {
+  text = "{centimetres / 100}.{(centimetres % 100).zero_pad(2)}m"
+  expect parse_elevation(text).map(height => Int(height)) == 10 * Int(centimetres)
+}
