@@ -22,6 +22,7 @@
 ## Other rules
 - Lengths and heights are written to the centimetre at most, and heights only in metres. None may pass
   1,000 km, nor may a view's length. Frequencies run from 1 MHz to 1000 GHz.
+- Metres have at most two places after the point, even zeros, so `2.500m` is refused.
 - A name that holds a length, such as `Crag868m` or `Dale--2km--Crag`, is refused. So is a dash right
   after a height, as in `820m-830m`.
 - The earth's curve counts with the usual 4/3 radius, for refraction.

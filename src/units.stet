@@ -16,7 +16,11 @@ type Gigahertz = Decimal(6)
 
 // Reads a text such as "-12.5 m". Lengths are written to the centimetre at most.
 pub fn parse_elevation(text: Str) -> Elevation? {
-  metres = try Metres.read((try text.strip_suffix("m")).trim_end())
+  number = (try text.strip_suffix("m")).trim_end()
+
+  // Even a third place of 0 is refused, since 2.500m may well mean 2500 m.
+  if number.cut('.').1 is some(places) and places.size > 2 { return none }
+  metres = try Metres.read(number)
   Elevation.of(try metres.units.checked_mul(10))
 }
 
