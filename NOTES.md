@@ -2,7 +2,18 @@
 
 ## Open questions about the spec
 - **Should a mast on a labelled slope stand at the label's height?** It does here, though the label is
-  the highest ground in that column. A mast that's really further down the slope is read as too high.
+  the highest ground in that column. A mast that's really further down the slope is read as up to a row
+  too high, and its link may be wrongly called clear. It could stand a row lower instead, but then its
+  written ground wouldn't be the one that's used.
+- **Should a drawing whose labels contradict `row:` be refused, or get a warning?** It gets neither. With
+  10 m rows, labelling one of two equal hills `103m`, two rows above `100m`, lowers the other from 130 m
+  to 113 m. So rule 1 below holds only for the ranges that were read.
+- **Should one label serve both a roof and a tree?** It does, if it rests on both. So a small house's
+  `6m` that overhangs the next tree by one character makes that whole wood 6 m. It could be refused.
+- **Should a label reach a neighbour that's drawn taller?** It doesn't, so beside a one-row tree that's
+  labelled `40m`, a two-row one is read as 30 m. It could be a floor for that neighbour.
+- **Should a roof's label lift the mast on it?** It only lowers it. So a one-row mast on a one-row tower
+  that's labelled `40m` is read as 20 m, and buried, until its own height is written.
 
 ## Rules that must always hold
 1. A link is never called clear if the highest ground, tree or roof that a character could stand for
@@ -60,4 +71,5 @@
   other is buried, or if it would pass 1,000 km.
 - A link is always reported from its left mast. Each pair gets one chain, and from the other end it's
   the same chain reversed.
+- Any line with a colon ends the drawing above it, even a `note:`.
 - Tabs, and characters that aren't one column wide, are refused in a drawing.

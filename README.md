@@ -8,8 +8,8 @@ obstructions, says how much taller the masts must be, and lists the relay chains
     out/radio-paths examples/valley.txt --from Dale --to Alder   # one pair, or give just one mast
     out/radio-paths --ground < examples/valley.txt               # also show how each column was read
 
-It exits with 0 after a report, whatever the verdicts, with 1 for a mistake in the drawing, and with 2
-for a wrong option or unreadable input.
+It exits with 0 after a report, whatever the verdicts, with 1 for a mistake in the drawing, with 2 for
+a wrong option or unreadable input, and with 3 if the report couldn't be written out.
 
 ## An example
 
@@ -79,7 +79,9 @@ What you write takes priority over `column:` and `row:`. What you don't write is
 ground (even `_`), trees and roofs count as reaching the top of their row over the whole column, while
 a mast stands on the lowest ground that its character could mean. A written height could be anywhere in
 its own row, so it places the other rows only to within a row. So **write the ground's height under
-each mast**, or the mast may lose up to two rows to that doubt.
+each mast**, or the mast may lose up to two rows to that doubt. Draw that ground as `_` if you can. On a
+labelled `/` or `\`, the mast counts as standing on the column's highest ground, so if it's really
+further down, a link may be wrongly called clear.
 
 **A plateau's height goes under the plateau**, where it fixes the whole flat stretch, right up to a
 labelled slope. A label on a slope only says how low the flat stretch in the row above can be, whether
@@ -102,8 +104,9 @@ about runs that finish, and say nothing of a drawing that's refused.
   every column, breaks included, over every millimetre between the masts. Each mast stands on the
   lowest ground that was read for its column.
 - If the ground is drawn to scale and has one or more labels, all true, the same holds in the real
-  valley, at the distances and mast heights that were read. The masts stand on their true ground. A
-  tree or a roof has its written height, or else reaches the very top of its highest row.
+  valley, at the distances and mast heights that were read. Each mast stands on its column's true
+  ground, which on a slope means the highest. A tree or a roof has its label's height, or else reaches
+  the very top of its highest row.
 - An obstructed link gets a suggestion, and both of those hold once any suggestion is carried out.
 - On any link, the path keeps its headroom over all that isn't listed as an obstruction.
 
@@ -145,8 +148,9 @@ The rest is only tested. Most of it is compared with a plain model (src/physics.
 valleys that have labels, breaks and nested arrows, at any scale, frequency and clearance.
 - Reading the settings, splitting lines into marks, and reading their numbers. That a good drawing is
   accepted, and that a bad one is refused at the right place.
-- That a name goes to the mast under it, that a mast is counted no taller than it's drawn, and which
-  neighbours share a tree's or a roof's label.
+- That a name goes to the mast under it, that a mast is counted no taller than it's drawn, which
+  neighbours share a tree's or a roof's label, and that nothing else gets a height that wasn't written
+  for it.
 - That a column with no written distance is as wide as `column:`, and how a distance is shared among
   its columns. So that a mirrored drawing has mirrored distances and tops is only tested too.
 - That the ground's ranges, and the tops of trees and roofs with no written height, are no more
