@@ -15,7 +15,7 @@ pub fn attach(edit drawing: Sketch, drawn: Marks) {
 
     if is_underground(drawing, word.span) { continue }  // It's a place name, for people to read.
 
-    // What parts a name from the next label may not be a space, as in Dale/820m or Ash*18m.
+    // Only a space joins a name to its height. In Dale/820m or Ash*18m, the label stands alone.
     height = drawn.heights.first_where(label => {
       follows(label, word)
         and not is_drawn_at(drawn, word.span.line, word.span.last + 1)
