@@ -76,3 +76,13 @@ test "a height isn't a mast's if something stands between it and the name" {
   columns = labelled(["Ash*45m", "|__****"])
   expect columns[0].mast?.height is none and columns[4].cover?.height == 45_000
 }
+
+test "a house's label can't overhang the wood beside it" {
+  expect refusal([
+    "Ash 15m   6m        Elm 15m",
+    "|         ^****     |",
+    "|         #****     |",
+    "_____________________",
+    "100m",
+  ]) == "line 1, column 11: this rests on a tree and a roof, and could be the height of either"
+}
