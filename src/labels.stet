@@ -67,6 +67,7 @@ pub spec fn keeps_labels(drawing: Sketch, drawn: Marks) -> Bool {
     }
 }
 
+// A height is about one kind of thing: the ground, trees, roofs or a mast.
 spec fn is_kept(drawing: Sketch, drawn: Marks, label: HeightLabel) -> Bool {
   if is_under_line(drawing, label.span) { return is_on_ground(drawing, label) }
   is_on_covers(drawing, label) or any word in drawn.words {
@@ -89,30 +90,36 @@ spec fn is_on_ground(drawing: Sketch, label: HeightLabel) -> Bool {
   0 <= index < drawing.columns.size and drawing.columns[index].ground_height == label.height
 }
 
-// Whether the label rests on some trees or roofs, and all of them have its height.
+// Whether the label rests on some trees or on some roofs, and all of them have its height.
 spec fn is_on_covers(drawing: Sketch, label: HeightLabel) -> Bool {
-  (any index, column in drawing.columns {
-    crosses(drawing, label.span, index) and column.cover?.span.line == label.span.line + 1
-  })
-    and every index, column in drawing.columns {
-      if crosses(drawing, label.span, index)
-          and column.cover is some(cover)
-          and cover.span.line == label.span.line + 1 {
-        cover.height is some(height) and height == label.height
+  any first, owner in drawing.columns {
+    is_resting(drawing, label.span, first) and every index, column in drawing.columns {
+      if is_resting(drawing, label.span, index) and column.cover is some(cover) {
+        cover.material == owner.cover?.material
+          and cover.height is some(height)
+          and height == label.height
       }
     }
+  }
 }
 
-// Whether the label comes right after the word, and the mast of that name has its height.
+// Whether the label comes right after the word and rests on no tree or roof, and the mast of that
+// name has its height.
 spec fn is_on_mast(drawing: Sketch, word: Word, label: HeightLabel) -> Bool {
   word.span.line == label.span.line
     and word.span.last + 2 == label.span.first
+    and (every index in 0..drawing.columns.size { not is_resting(drawing, label.span, index) })
     and any column in drawing.columns {
       column.mast_name == word.text
         and column.mast is some(mast)
         and mast.height is some(height)
         and height == label.height
     }
+}
+
+// Whether the span is right on top of this column's tree or roof.
+spec fn is_resting(drawing: Sketch, span: Span, index: Int) -> Bool {
+  crosses(drawing, span, index) and drawing.columns.get(index)?.cover?.span.line == span.line + 1
 }
 
 spec fn is_a_name(drawing: Sketch, word: Word) -> Bool {

@@ -86,3 +86,19 @@ test "a house's label can't overhang the wood beside it" {
     "100m",
   ]) == "line 1, column 11: this rests on a tree and a roof, and could be the height of either"
 }
+
+type Top = nothing | tree | wall | ridge
+
+test "a label is accepted only if it rests on one kind of thing" (tops: [Top; 6], indent: Bool) {
+  skyline = tops.map(top => ["_", "*", "#", "^"][Int(top)]).join("")
+  first = if indent { 1 } else { 0 }
+  under = tops[first..first + 4]
+  has_roof = under.has(:wall) or under.has(:ridge)
+  verdict = refusal(["{" ".repeat(first)}12 m", "{skyline}_"])
+  if under.has(:tree) != has_roof {
+    expect verdict == "accepted"
+  } else {
+    expect verdict.starts_with("line 1, column {first + 1}: ")
+    expect verdict.ends_with("the height of either") == has_roof
+  }
+}
