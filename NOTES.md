@@ -8,8 +8,6 @@
 - **Should a drawing whose labels contradict `row:` be refused, or get a warning?** It gets neither. With
   10 m rows, labelling one of two equal hills `103m`, two rows above `100m`, lowers the other from 130 m
   to 113 m. So rule 1 below holds only for the ranges that were read.
-- **Should one label serve both a roof and a tree?** It does, if it rests on both. So a small house's
-  `6m` that overhangs the next tree by one character makes that whole wood 6 m. It could be refused.
 - **Should a label reach a neighbour that's drawn taller?** It doesn't, so beside a one-row tree that's
   labelled `40m`, a two-row one is read as 30 m. It could be a floor for that neighbour.
 - **Should a roof's label lift the mast on it?** It only lowers it. So a one-row mast on a one-row tower

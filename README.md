@@ -68,7 +68,7 @@ can run from one to the next.
 | `#` `^` | A roof or a building |
 | `\|` | A mast, with its antenna at the top. It may stand on a roof |
 | `Alder` or `Alder 12m`, resting on a mast | Its one-word name, and after one space, its antenna's height above the ground |
-| `18m`, resting on trees or a roof | Their height above the ground |
+| `18m`, resting on trees or a roof | Their height above the ground. It can't rest on both a tree and a roof |
 | `820m`, under the line | The height of the ground over the label's **first character**. For `/` or `\`, that's the highest ground in that column |
 | `~3km~`, in the line | A break: a flat stretch that was drawn short |
 | `<--2.4km-->` | The distance between the columns of its two heads. Put each under a mast to give a link's length |
@@ -114,8 +114,8 @@ about runs that finish, and say nothing of a drawing that's refused.
 - Every ground character is its column's ground. A column's tree or roof is at least as high as every
   `*`, `#` and `^` in it.
 - Every written height is used. One under the line is the ground's over its first character. Any other
-  goes to all the trees and roofs that it rests on, or to the mast whose name it follows. Every word
-  above the line is a mast's name.
+  goes to all the trees that it rests on, or all the roofs, and never rests on both. Or it rests on
+  neither, and goes to the mast whose name it follows. Every word above the line is a mast's name.
 - A mast's written height holds in every view. Any other mast is as tall as the rows that were counted
   for it, but no taller than a written height of the roof under it, plus its rows above that roof.
 - Every arrow's heads are exactly as far apart as it says, every break that has a length is that long,

@@ -272,6 +272,11 @@ fn label_cover(edit drawing: Sketch, label: HeightLabel) {
     )
   }
 
+  material = drawing.columns[under[0]].cover?.material
+  if under.any(index => drawing.columns[index].cover?.material != material) {
+    fail label.span.mistake("this rests on a tree and a roof, and could be the height of either")
+  }
+
   for done, index in under {
     invariant every earlier in under[..done] {
       drawing.columns[earlier].cover?.height is some(height) and height == label.height

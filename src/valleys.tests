@@ -146,7 +146,7 @@ fn Valley.add_break(edit self, row: Int, column_metres: Int, spare: Size) {
 }
 
 // Writes a height on the thing in a column, if there's room. One for a tree or a roof may rest on
-// its neighbours too.
+// its neighbours too, but not on both a tree and a roof.
 fn Valley.add_height(edit self, column: Size, metres: Int) {
   cell = copy @cells[column]
   if cell.thing == :nothing { return }
@@ -170,6 +170,9 @@ fn Valley.add_height(edit self, column: Size, metres: Int) {
     if @cells[index].top_row() >= row { return }
     if @cells[index].top_row() == row - 1 and @cells[index].thing != :nothing { owners.push(index) }
   }
+
+  trees = owners.count(index => @cells[index].thing is :tree(_))
+  if 0 < trees < owners.size { return }
 
   if name is some(index) {
     if owners.size > 1 { return }
