@@ -2,7 +2,7 @@
 import ./links { Link }
 import ./physics { Beam, Site }
 import ./report
-import ./valleys { Cell, Metres, Plan, Valley, step_count }
+import ./valleys { Cell, Metres, Plan, Rows, Valley, step_count }
 import ./views
 
 // The links of the first view, by the names of their masts in alphabetical order.
@@ -18,8 +18,7 @@ fn links_in(text: Str) -> Map<(Text, Text), Link> {
   found
 }
 
-test "each column is read as a plain model reads it" (plan: Plan) {
-  valley = Valley(plan)
+fn check_columns(valley: Valley) {
   view = views.read(valley.draw())[0]
   for index, site in physics.sites(valley) {
     (extent, ground) = (view.stations[index].extent, view.stations[index].ground)
@@ -31,6 +30,21 @@ test "each column is read as a plain model reads it" (plan: Plan) {
     expect view.masts.first_where(mast => mast.column == index).map(mast => Int(mast.antenna))
       == site.antenna
   }
+}
+
+test "each column is read as a plain model reads it" (plan: Plan) { check_columns(Valley(plan)) }
+
+test "so is a long wood or building, with labels here and there" (
+  plan: Plan,
+  rows: [Rows; step_count],
+  is_wood: Bool,
+) {
+  var steps = plan.steps
+  for index, edit step in steps {
+    step.thing = if is_wood { :tree(rows[index]) } else { :roof(rows[index]) }
+  }
+
+  check_columns(Valley(Plan { ..plan, steps }))
 }
 
 test "the obstructed columns are those of a plain model" (plan: Plan) {

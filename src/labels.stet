@@ -122,6 +122,33 @@ spec fn is_resting(drawing: Sketch, span: Span, index: Int) -> Bool {
   crosses(drawing, span, index) and drawing.columns.get(index)?.cover?.span.line == span.line + 1
 }
 
+// Whether the label, on the column `source`, is the nearest one on that side of an unlabelled tree
+// or roof, in the same wood or building.
+pub spec fn is_nearest_label(
+  drawing: Sketch,
+  drawn: Marks,
+  label: HeightLabel,
+  source: Int,
+  index: Int,
+) -> Bool {
+  labels_cover(drawing, drawn, label, source)
+    and index != source
+    and every other in min(source, index)..=max(source, index) {
+      drawing.columns.get(other)?.cover?.material == drawing.columns[source].cover?.material
+        and (other == source or not is_labelled(drawing, drawn, other))
+    }
+}
+
+spec fn is_labelled(drawing: Sketch, drawn: Marks, index: Int) -> Bool {
+  any label in drawn.heights { labels_cover(drawing, drawn, label, index) }
+}
+
+spec fn labels_cover(drawing: Sketch, drawn: Marks, label: HeightLabel, index: Int) -> Bool {
+  drawn.heights.has(label)
+    and not is_under_line(drawing, label.span)
+    and is_resting(drawing, label.span, index)
+}
+
 spec fn is_a_name(drawing: Sketch, word: Word) -> Bool {
   any column in drawing.columns {
     column.mast_name == word.text and column.mast?.span.line == word.span.line + 1

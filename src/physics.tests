@@ -37,8 +37,25 @@ pub fn sites(valley: Valley) -> List<Site> {
       }
     }
 
+    for metres in nearest_labels(valley.cells, index) {
+      site.cover = site.cover.map(top => max(top, high + 1_000 * metres))
+    }
+
     site
   })
+}
+
+// The nearest label on each side of an unlabelled tree or roof, in the same wood or building.
+fn nearest_labels(cells: [Cell], index: Size) -> List<Int> {
+  if cells[index].height is not none { return [] }
+  [copy cells[index..], cells[..=index].reversed()].filter_map(way => {
+    end = way.find_where(each => not is_alike(each.thing, way[0].thing)) else way.size
+    way[..end].filter_map(each => each.height).first()
+  })
+}
+
+fn is_alike(one: Thing, other: Thing) -> Bool {
+  (one, other) is (:tree(_), :tree(_)) | (:roof(_), :roof(_))
 }
 
 // The height that's written for a tree or a roof, or else the greatest that reaches it.

@@ -77,6 +77,16 @@ pub proof fn clears_every_column(view: View, link: Link, fix: Suggestion, index:
   }
 }
 
+// An unlabelled tree or roof is never read as shorter than the nearest label on either side of it
+// in the same wood or building.
+pub proof fn reaches_the_nearest_label(view: View, label: HeightLabel, source: Size, index: Size) {
+  require labels.is_nearest_label(view.draft.drawing, view.draft.drawn, label, source, index)
+
+  spec station = view.stations[index]
+  claim view.columns()[index].cover is some(cover)
+    and has_feature(view.features, station, kind_of(cover), station.ground.high + label.height)
+}
+
 // If the drawing is to scale, a promised link works in the real valley: from masts on their true
 // ground, it passes above the true ground, and above any tree or roof that fits what was drawn.
 pub proof fn clears_the_true_valley(

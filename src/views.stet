@@ -6,7 +6,7 @@ import ./distances { Extent }
 import ./heights { Bounds, Scale }
 import ./labels
 import ./links { Link, Suggestion }
-import ./marks { Marks }
+import ./marks { HeightLabel, Marks }
 import ./mistakes { Span }
 import ./sections { Section, Settings }
 import ./sketch { Column, Sketch, Upright }
