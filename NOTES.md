@@ -8,8 +8,6 @@
 - **Should a drawing whose labels contradict `row:` be refused, or get a warning?** It gets neither. With
   10 m rows, labelling one of two equal hills `103m`, two rows above `100m`, lowers the other from 130 m
   to 113 m. So rule 1 below holds only for the ranges that were read.
-- **Should a label reach a neighbour that's drawn taller?** It doesn't, so beside a one-row tree that's
-  labelled `40m`, a two-row one is read as 30 m. It could be a floor for that neighbour.
 - **Should a roof's label lift the mast on it?** It only lowers it. So a one-row mast on a one-row tower
   that's labelled `40m` is read as 20 m, and buried, until its own height is written.
 
@@ -27,6 +25,8 @@
    true height, whichever columns I label, and even where a flat stretch is higher than the slope that
    climbs to it.
 8. A mirrored drawing gives mirrored ranges.
+9. An unlabelled tree or roof is never read as shorter than the nearest label on either side of it in
+   the same wood or building.
 
 ## Other rules
 - Lengths and heights are written to the centimetre at most, and heights only in metres. None may pass
@@ -53,6 +53,9 @@
 - A tree or a roof fills its column down to the ground, and a `|` under one is its trunk or wall.
 - A tree's or roof's label also covers the adjoining ones that have none and are drawn no taller. If
   two labels reach one, the greater holds.
+- After that, a label is a floor for the rest of its wood or building, both ways, up to the next column
+  that a label rests on. It counts from each column's own ground, lowers nothing, and changes no mast's
+  height. A column is of the material of its highest `*`, `#` or `^`.
 - Masts obstruct nothing. Nothing may stand on a break, and no arrow may end at one.
 - A length between two `~` in a line, with only spaces around it, is one break. So a height label that
   stands alone between two breaks gets the drawing refused.

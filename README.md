@@ -83,6 +83,9 @@ each mast**, or the mast may lose up to two rows to that doubt. Draw that ground
 labelled `/` or `\`, the mast counts as standing on the column's highest ground, so if it's really
 further down, a link may be wrongly called clear.
 
+A tree's or a roof's label is also a floor for the rest of its wood or building, both ways, up to the
+next label. So to show that one part is lower, give it a label of its own.
+
 **A plateau's height goes under the plateau**, where it fixes the whole flat stretch, right up to a
 labelled slope. A label on a slope only says how low the flat stretch in the row above can be, whether
 that's underscores, a break or things drawn in the line. The stretch can still reach its row's top, and
@@ -116,6 +119,8 @@ about runs that finish, and say nothing of a drawing that's refused.
 - Every written height is used. One under the line is the ground's over its first character. Any other
   goes to all the trees that it rests on, or all the roofs, and never rests on both. Or it rests on
   neither, and goes to the mast whose name it follows. Every word above the line is a mast's name.
+- An unlabelled tree or roof is never shorter than the nearest label on either side of it in the same
+  wood or building. One that has a label of its own is exactly that tall.
 - A mast's written height holds in every view. Any other mast is as tall as the rows that were counted
   for it, but no taller than a written height of the roof under it, plus its rows above that roof.
 - Every arrow's heads are exactly as far apart as it says, every break that has a length is that long,
@@ -149,8 +154,8 @@ valleys that have labels, breaks and nested arrows, at any scale, frequency and 
 - Reading the settings, splitting lines into marks, and reading their numbers. That a good drawing is
   accepted, and that a bad one is refused at the right place.
 - That a name goes to the mast under it, that a mast is counted no taller than it's drawn, which
-  neighbours share a tree's or a roof's label, and that nothing else gets a height that wasn't written
-  for it.
+  neighbours take a tree's or a roof's label as their height, and that nothing else gets a height or a
+  floor that wasn't written for it.
 - That a column with no written distance is as wide as `column:`, and how a distance is shared among
   its columns. So that a mirrored drawing has mirrored distances and tops is only tested too.
 - That the ground's ranges, and the tops of trees and roofs with no written height, are no more

@@ -6,12 +6,14 @@ import ./sketch { Column, Sketch, Upright }
 import ./units { Length }
 
 pub fn attach(edit drawing: Sketch, drawn: Marks) {
+  proved require every column in drawing.columns { sketch.is_bare(column) }
   claim only_adds(old drawing.columns, drawing.columns)
-  claim if succeeds { keeps_labels(drawing, drawn) }
+  claim if succeeds { keeps_labels(drawing, drawn) and has_floors(drawing, drawn) }
 
   var used = Set<HeightLabel>()
   for word in drawn.words {
     invariant only_adds(old drawing.columns, drawing.columns)
+    invariant every column in drawing.columns { sketch.is_bare(column) }
 
     if is_underground(drawing, word.span) { continue }  // It's a place name, for people to read.
 
@@ -40,6 +42,7 @@ pub fn attach(edit drawing: Sketch, drawn: Marks) {
     }
 
     invariant every each in used { is_kept(drawing, drawn, each) }
+    invariant is_unshared(drawing, drawn)
 
     if used.has(label) { continue }
     spec before = drawing
@@ -98,6 +101,7 @@ spec fn is_on_covers(drawing: Sketch, label: HeightLabel) -> Bool {
         cover.material == owner.cover?.material
           and cover.height is some(height)
           and height == label.height
+          and cover.floor == 0
       }
     }
   }
@@ -120,6 +124,28 @@ spec fn is_on_mast(drawing: Sketch, word: Word, label: HeightLabel) -> Bool {
 // Whether the span is right on top of this column's tree or roof.
 spec fn is_resting(drawing: Sketch, span: Span, index: Int) -> Bool {
   crosses(drawing, span, index) and drawing.columns.get(index)?.cover?.span.line == span.line + 1
+}
+
+// Whether each unlabelled tree and roof has a floor as high as the nearest label on either side.
+pub spec fn has_floors(drawing: Sketch, drawn: Marks) -> Bool {
+  every label in drawn.heights {
+    every source in 0..drawing.columns.size {
+      every index, column in drawing.columns {
+        if is_nearest_label(drawing, drawn, label, source, index) {
+          column.cover is some(cover) and cover.floor >= label.height
+        }
+      }
+    }
+  }
+}
+
+// Whether only the trees and roofs that a label rests on have a height, and none has a floor.
+spec fn is_unshared(drawing: Sketch, drawn: Marks) -> Bool {
+  every index, column in drawing.columns {
+    if column.cover is some(cover) {
+      cover.floor == 0 and (cover.height is none or is_labelled(drawing, drawn, index))
+    }
+  }
 }
 
 // Whether the label, on the column `source`, is the nearest one on that side of an unlabelled tree
@@ -182,7 +208,7 @@ spec fn only_adds_height(before: Upright?, after: Upright?) -> Bool {
   after is some(now)
     and now.span == was.span
     and now.material == was.material
-    and (was.height is none or now.height == was.height)
+    and (was.height is none or now == was)
 }
 
 // What has been attached stays attached.
@@ -247,6 +273,10 @@ fn set_height(edit upright: Upright, label: HeightLabel) {
 
 fn name_mast(edit drawing: Sketch, word: Word, height: HeightLabel?) {
   claim only_adds(old drawing.columns, drawing.columns)
+  claim every index, column in drawing.columns {
+    column.cover == (old drawing.columns)[index].cover
+  }
+
   claim if succeeds { is_a_name(drawing, word) }
   claim if succeeds and height is some(label) and follows(label, word) {
     is_on_mast(drawing, word, label)
@@ -289,8 +319,13 @@ fn label_ground(edit drawing: Sketch, label: HeightLabel) {
 }
 
 fn label_cover(edit drawing: Sketch, label: HeightLabel) {
+  proved require every column in drawing.columns { floor_of(column) == 0 }
   claim only_adds(old drawing.columns, drawing.columns)
   claim if succeeds { is_on_covers(drawing, label) }
+  claim every index, column in drawing.columns {
+    floor_of(column) == 0
+      and (is_resting(drawing, label.span, index) or column == (old drawing.columns)[index])
+  }
 
   under = covers_under(drawing, label.span)
   if under.is_empty() {
@@ -314,29 +349,70 @@ fn label_cover(edit drawing: Sketch, label: HeightLabel) {
   }
 }
 
-// One label serves a whole wood or building: it reaches the adjoining columns of the same material
-// that have no label and are drawn no taller. Where two labels reach, the greater holds.
+// One label serves a whole wood or building, up to the next labelled column. It's a floor for all
+// of that, and also the height of the columns before the first that's drawn taller. Where two
+// labels reach, the greater holds.
 fn share_cover_heights(edit columns: [Column]) {
   claim only_adds(old columns, columns)
+  claim every source in 0..columns.size {
+    every index in 0..columns.size { is_floored(old columns, columns, source, index) }
+  }
 
   labelled = copy columns
-  for source, column in labelled {
-    cover = column.cover else continue
-    height = cover.height else continue
-    for step in [-1, 1] {
-      var index = source + step
-      while labelled.get(index) is some(other) and can_share(column, cover, other) {
-        edit neighbour = columns[index].cover else panic("only a column with cover can share")
-        neighbour.height = max(height, neighbour.height else height)
-        index += step
-      }
+  for source in 0..labelled.size {
+    invariant every done in 0..source {
+      every index in 0..columns.size { is_floored(labelled, columns, done, index) }
     }
+
+    share_one_way(edit columns, labelled, source, -1)
+    share_one_way(edit columns, labelled, source, 1)
   }
 }
 
-fn can_share(column: Column, cover: Upright, other: Column) -> Bool {
+// `labelled` has the columns as they were before any height was shared.
+fn share_one_way(edit columns: [Column], labelled: [Column], source: Size, step: Int) {
+  proved require step.abs() == 1 and only_adds(labelled, columns)
+  claim only_adds(labelled, columns)
+  claim every index, column in columns { floor_of(column) >= floor_of((old columns)[index]) }
+  claim every index in 0..columns.size {
+    if (index < source) == (step < 0) { is_floored(labelled, columns, source, index) }
+  }
+
+  column = labelled[source]
+  cover = column.cover else return
+  height = cover.height else return
+  var index = source + step, has_met_taller = false
+  while labelled.get(index) is some(other) and can_share(cover, other) {
+    invariant if step < 0 { index < source } else { index > source }
+    invariant every done in min(source, index) + 1..max(source, index) {
+      0 <= done < columns.size and floor_of(columns[done]) >= height
+    }
+
+    edit neighbour = columns[index].cover else panic("only a column with cover can share")
+    neighbour.floor = max(height, neighbour.floor)
+    if other.rows_of(neighbour) > column.rows_of(cover) { has_met_taller = true }
+    if not has_met_taller { neighbour.height = max(height, neighbour.height else height) }
+    index += step
+  }
+}
+
+spec fn floor_of(column: Column) -> Int { column.cover?.floor else 0 }
+
+// Whether the height on the column `source` is a floor for the column `index`, if only unlabelled
+// columns of its own material lead there.
+spec fn is_floored(labelled: [Column], columns: [Column], source: Int, index: Int) -> Bool {
+  if labelled.get(source)?.cover is some(cover)
+      and cover.height is some(height)
+      and index != source
+      and every other in min(source, index)..=max(source, index) {
+        other == source or (labelled.get(other) is some(column) and can_share(cover, column))
+      } {
+    columns.get(index) is some(reached) and floor_of(reached) >= height
+  }
+}
+
+fn can_share(cover: Upright, other: Column) -> Bool {
   other.cover is some(neighbour)
     and neighbour.material == cover.material
     and neighbour.height is none
-    and other.rows_of(neighbour) <= column.rows_of(cover)
 }

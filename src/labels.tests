@@ -38,7 +38,7 @@ test "a height under the line is the ground's, even right after a mast's name" {
   expect columns[6].ground_height == 120_000
 }
 
-test "a label reaches the rest of its wood, but not a taller tree or a roof" {
+test "a label is the height of the rest of its wood, but not of a taller tree or a roof" {
   expect cover_metres([
     "  9m   *",
     "  **   *",

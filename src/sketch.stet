@@ -4,7 +4,8 @@ import ./mistakes { Span }
 import ./units { Elevation, Length }
 
 // A tree, a roof or a mast. `span` is its highest character, and `height` is what's written for it.
-pub data Upright { span: Span, material: Material, height: Length? = none }
+// `floor` is the least that a tree or a roof counts as, going by the labels on either side of it.
+pub data Upright { span: Span, material: Material, height: Length? = none, floor: Length = 0 }
 
 pub data Column {
   ground: Stroke,
@@ -46,6 +47,9 @@ pub fn Sketch.index_of(self, number: Size) -> Size? {
 // `start` is where the drawing begins, for a mistake that has no better place.
 pub fn assemble(drawn: Marks, start: Span) -> Sketch {
   claim if succeeds and marks.is_top_down(drawn.pieces) { keeps_marks(result.columns, drawn) }
+  claim if succeeds {
+    every column in result.columns { is_bare(column) }
+  }
 
   if drawn.strokes.is_empty() { fail start.mistake("this drawing has no ground line") }
   strokes = drawn.strokes.group_by(stroke => stroke.span.first)
@@ -103,6 +107,11 @@ pub spec fn keeps_marks(columns: [Column], drawn: Marks) -> Bool {
     }
 }
 
+// Whether nothing that's written has been given to the column's tree or roof yet.
+pub spec fn is_bare(column: Column) -> Bool {
+  if column.cover is some(cover) { cover.height is none and cover.floor == 0 }
+}
+
 spec fn are_adjacent(columns: [Column]) -> Bool {
   every index, column in columns { column.number() == columns[0].number() + index }
 }
@@ -119,6 +128,7 @@ spec fn reaches(column: Column, piece: Piece) -> Bool {
 
 // Makes a column from its characters, which are in order from the top down.
 fn stack(strokes: [Stroke], pieces: [Piece]) -> Column {
+  claim if succeeds { is_bare(result) }
   claim if succeeds {
     every stroke in strokes { result.ground == stroke }
   }

@@ -44,7 +44,8 @@ pub type View {
       }
   }
 
-  // There are no other features, and a written height is neither raised nor lowered.
+  // There are no other features. A written height is never lowered, and is raised only by a floor,
+  // which a column that has a label of its own doesn't get.
   claim every feature in @features {
     any index, column in @columns() { is_part_of(feature, column, @stations[index]) }
   }
@@ -94,7 +95,9 @@ spec fn is_part_of(feature: Feature, column: Column, station: Station) -> Bool {
       feature.top == station.ground.high
     } else {
       column.cover is some(cover)
-        and if cover.height is some(written) { feature.top == station.ground.high + written }
+        and if cover.height is some(written) {
+          feature.top == station.ground.high + max(written, cover.floor)
+        }
     }
 }
 
@@ -115,9 +118,9 @@ spec fn kind_of(cover: Upright) -> Kind {
 
 // How high a tree or a roof could reach from ground that's anywhere within the bounds.
 spec fn least_top(column: Column, cover: Upright, ground: Bounds, row_height: Int) -> Int {
-  if cover.height is some(written) { return ground.high + written }
+  if cover.height is some(written) { return ground.high + max(written, cover.floor) }
   rows = column.ground.span.line - cover.span.line
-  max(ground.high + rows * row_height, ground.low + (rows + 1) * row_height)
+  max(ground.high + max(rows * row_height, cover.floor), ground.low + (rows + 1) * row_height)
 }
 
 // The top of the row that holds the upright's highest character, if level 0 is `base` high.
@@ -227,7 +230,7 @@ spec fn is_supported(view: View, mast: Mast) -> Bool {
 type Draft { section: Section, drawn: ProofOnly<Marks>, drawing: Sketch, extents: List<Extent> }
   claim @extents.size == @drawing.columns.size and distances.are_end_to_end(@extents)
   claim sketch.keeps_marks(@drawing.columns, @drawn)
-  claim labels.keeps_labels(@drawing, @drawn)
+  claim labels.keeps_labels(@drawing, @drawn) and labels.has_floors(@drawing, @drawn)
   claim distances.keeps_distances(@drawing, @drawn, @extents)
 
 fn marks_of(section: Section) -> Marks {
@@ -369,7 +372,8 @@ fn drawn_height(column: Column, mast: Upright, row_height: Length) -> Int {
 
 // A tree or a roof with no written height reaches the top of its highest character. That's measured
 // from the ground's lowest bound too, since a label can leave the ground's own row empty. The
-// labels elsewhere in the view may allow that character's row to be higher still.
+// labels elsewhere in the view may allow that character's row to be higher still. None is below its
+// floor.
 fn cover_top(
   column: Column,
   cover: Upright,
@@ -382,8 +386,9 @@ fn cover_top(
     result >= rows.ceiling - cover.span.line * rows.row_height
   }
 
-  if cover.height is some(written) { return ground.high + written }
-  top = column.rows_of(cover) * row_height + max(ground.high, ground.low + row_height)
+  if cover.height is some(written) { return ground.high + max(written, cover.floor) }
+  drawn = column.rows_of(cover) * row_height + max(ground.high, ground.low + row_height)
+  top = max(drawn, ground.high + cover.floor)
   rows = scale else return top
   max(top, rows.top(column.bottom_level() + column.rows_of(cover)))
 }
