@@ -50,11 +50,19 @@ test "the ground table shows how each column was read" {
     """)
 }
 
-// The report on one drawing, from just below where it repeats that drawing.
-fn findings(drawing: Str, shows_ground: Bool = false) -> Text {
+// The report on one drawing, from just below where it repeats that drawing. `misfit` is the labels
+// that it has to warn of.
+fn findings(drawing: Str, shows_ground: Bool = false, misfit: Str? = none) -> Text {
   text = write(views.read(head + drawing), Request { shows_ground })
-  start = "View 1 (5.8 GHz, band 60% of the Fresnel zone)\n\n{drawing}\n\n"
-  text.strip_prefix(start) else panic("a report begins with its drawing")
+  warning = if misfit is some(labels) {
+    "Warning: {labels} don't fit rows of 10 m, so unlabelled ground may be higher than it was read.\n"
+  } else {
+    ""
+  }
+
+  start = "View 1 (5.8 GHz, band 60% of the Fresnel zone)\n{warning}\n{drawing}\n\n"
+  expect text.starts_with(start)
+  text[start.size..]
 }
 
 test "a label that fits the scale doesn't shrink another hill" {
@@ -181,7 +189,8 @@ test "labels that squeeze the rows leave other ground its range by the scale" {
        103m
     `
 
-  expect findings(drawing, shows_ground: true) == """
+  misfit = "100 m in column 1 and 103 m in column 4"
+  expect findings(drawing, shows_ground: true, misfit: misfit) == """
     o--------XX---o  A - B
     (o mast, - clear, x in the band, X across the line of sight)
 
@@ -231,7 +240,8 @@ test "labels that stretch the rows raise an unlabelled hill" {
        190m
     `
 
-  expect findings(drawing) == """
+  misfit = "100 m in column 1 and 190 m in column 4"
+  expect findings(drawing, misfit: misfit) == """
                o----XXXXXX---o    Ash - Elm
     (o mast, - clear, x in the band, X across the line of sight)
 
@@ -663,4 +673,89 @@ test "a label is a floor for its whole wood or building, and lifts no mast" {
       Ash to Elm: no chain
 
     """
+}
+
+test "labels that contradict the scale get a warning, and are read all the same" {
+  drawing = `
+                Ash 20m    Elm 20m
+       /\       |    /\    |
+      /  \      |   /  \   |
+    _/    \________/    \___
+    100m        100m       100m
+       103m
+    `
+
+  misfit = "100 m in column 1 and 103 m in column 4"
+  expect findings(drawing, misfit: misfit) == """
+                o----------o  Ash - Elm
+    (o mast, - clear, x in the band, X across the line of sight)
+
+    Masts
+      name  distance  height  ground
+      Ash        0 m    20 m  100 m
+      Elm     1.1 km    20 m  100 m
+
+    Links
+      Ash - Elm, 1.1 km: clear
+
+    Relay chains
+      Ash to Elm: Ash > Elm (1 hop)
+
+    """
+}
+
+test "labels may miss by exactly one row, and each view gets its own warning" {
+  drawings = `
+    view: Just fits
+    Ash 30m       Elm 30m
+    |     __      |
+    _____/  \______
+    100m  120m
+
+    view: Just misses
+    Elm           Oak 30m
+    |     __      |
+    _____/  \______
+    100m  120.01m 100m
+    `
+
+  expect write(views.read(head + drawings), Request { from: "Ash", to: "Elm" }) == `
+    Just fits (5.8 GHz, band 60% of the Fresnel zone)
+
+    Ash 30m       Elm 30m
+    |     __      |
+    _____/  \______
+    100m  120m
+
+    o-------------o  Ash - Elm
+    (o mast, - clear, x in the band, X across the line of sight)
+
+    Masts
+      name  distance  height  ground
+      Ash        0 m    30 m  100 m
+      Elm     1.4 km    30 m  100 m to 120 m
+
+    Links
+      Ash - Elm, 1.4 km: clear
+
+    Just misses (5.8 GHz, band 60% of the Fresnel zone)
+    Warning: 100 m in column 1 and 120.01 m in column 7 don't fit rows of 10 m, so unlabelled ground may be higher than it was read.
+
+    Elm           Oak 30m
+    |     __      |
+    _____/  \______
+    100m  120.01m 100m
+
+    Masts
+      name  distance  height  ground
+      Elm        0 m    30 m  100 m
+      Oak     1.4 km    30 m  100 m
+
+    Links
+      none
+
+    Relay chains
+      Ash to Elm: Ash > Elm (1 hop)
+
+    `
 }
