@@ -2,6 +2,7 @@
 import ./links { Link }
 import ./physics { Beam, Site }
 import ./report
+import ./units
 import ./valleys { Cell, Metres, Plan, Rows, Valley, step_count }
 import ./views
 
@@ -224,4 +225,53 @@ test "drawn to scale, any true labels leave every true height in range" (
   }
 
   for mast in view.masts { expect mast.foot <= truth[mast.column] * 1_000 }
+}
+
+fn check_warning(valley: Valley, request: report.Request) {
+  lines = report.write(views.read(valley.draw()), request).lines().map(line => copy line)
+  warnings = lines.filter(line => line.starts_with("Warning"))
+  (west, east) = physics.misfit(valley) else {
+    expect warnings.is_empty() and lines[1] == ""
+    return
+  }
+
+  named = [west, east].map(at => "{valley.cells[at].label else 0} m in column {at + 1}")
+  expect warnings == [lines[1]]
+  expect lines[1]
+    == "Warning: {named.join(" and ")} don't fit rows of {units.metres(10 * valley.setup.row)}, "
+      + "so unlabelled ground may be higher than it was read."
+}
+
+test "a view warns of the labels that a plain model finds worst, whatever is asked for" (
+  plan: Plan,
+  shows_ground: Bool,
+  is_one_link: Bool,
+) {
+  check_warning(Valley(plan), report.Request {
+    from: if is_one_link { "Z" } else { none },
+    to: if is_one_link { "A" } else { none },
+    shows_ground,
+  })
+}
+
+// These are at the ends of a row or just outside it, so that ties and near misses are common.
+table Place | metres: Int {
+  bottom    | 0
+  top       | 10
+  below     | -1
+  above     | 11
+}
+
+test "so it does when they only just fit, or only just miss" (
+  plan: Plan,
+  places: [Place; step_count],
+) {
+  var valley = Valley(Plan { ..plan, setup: none })
+  for index, edit cell in valley.cells {
+    if cell.label is not none {
+      cell.label = 10 * cell.row + places[index % step_count].metres
+    }
+  }
+
+  check_warning(valley, report.Request {})
 }

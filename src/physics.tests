@@ -96,6 +96,25 @@ fn row_bottom(labelled: [Cell], row: Int, row_height: Int) -> Int? {
   labelled.map(cell => written(cell) + (row - cell.row - 1) * row_height).max()
 }
 
+// The columns of the two ground labels that miss the scale by the most, if that's over a row.
+pub fn misfit(valley: Valley) -> (Int, Int)? {
+  row_height = 10 * valley.setup.row
+  var worst: (Int, Int)? = none, most = row_height
+  for west, left in valley.cells {
+    for east, right in valley.cells {
+      if east <= west or left.label is none or right.label is none { continue }
+      (upper, lower) = if left.row > right.row { (left, right) } else { (right, left) }
+      miss = (written(upper) - written(lower) - (upper.row - lower.row) * row_height).abs()
+      if miss > most {
+        worst = (west, east)
+        most = miss
+      }
+    }
+  }
+
+  worst
+}
+
 fn ground_range(cells: [Cell], index: Size, row_height: Int) -> (Int, Int) {
   cell = cells[index]
   if cell.label is not none { return (written(cell), written(cell)) }
