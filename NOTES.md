@@ -5,9 +5,6 @@
   the highest ground in that column. A mast that's really further down the slope is read as up to a row
   too high, and its link may be wrongly called clear. It could stand a row lower instead, but then its
   written ground wouldn't be the one that's used.
-- **Should a drawing whose labels contradict `row:` be refused, or get a warning?** It gets neither. With
-  10 m rows, labelling one of two equal hills `103m`, two rows above `100m`, lowers the other from 130 m
-  to 113 m. So rule 1 below holds only for the ranges that were read.
 - **Should a roof's label lift the mast on it?** It only lowers it. So a one-row mast on a one-row tower
   that's labelled `40m` is read as 20 m, and buried, until its own height is written.
 
@@ -27,6 +24,8 @@
 8. A mirrored drawing gives mirrored ranges.
 9. An unlabelled tree or roof is never read as shorter than the nearest label on either side of it in
    the same wood or building.
+10. A view gets a warning if its ground labels can't all lie in their rows at the drawing's scale, and
+    only then. Such a view is still read, and rule 1 holds only for the ranges that were read.
 
 ## Other rules
 - Lengths and heights are written to the centimetre at most, and heights only in metres. None may pass
@@ -39,6 +38,10 @@
 - Rows between two labelled levels are stretched evenly. Beyond the labels, a row could be as tall as
   `row:` says, or as tall as the labels made the others.
 - Where labels disagree about a row, its unlabelled ground could be as high or as low as any of them.
+- Two ground labels don't fit if the upper one's height, less the lower one's, is more than one `row:`
+  from what the rows between their ground characters come to. Labels on the same row are compared too.
+  A view's one warning names the pair that misses by the most, left one first, with the leftmost
+  columns on a tie. Its heights aren't rounded, and no option hides it.
 - Counting rows by `row:`, each ground label gives every row a highest possible top and a lowest
   possible bottom. The range that unlabelled ground gets from the two rules above is widened to reach
   the least of those tops and the greatest of those bottoms, and is never narrowed to them.

@@ -94,7 +94,11 @@ a label on either caps the other.
 
 Where labels contradict `row:`, the drawing can't settle how high the unlabelled ground is. It's read
 by the same rules, but the real ground may be outside the range that's read, and a link over it may be
-wrongly called clear. In such a drawing, label every hill between the masts.
+wrongly called clear. Such a view gets one line under its heading, and the exit code is still 0:
+
+    Warning: 100 m in column 1 and 103 m in column 4 don't fit rows of 10 m, so unlabelled ground may be higher than it was read.
+
+Check those two labels. If they're right, label every hill between the masts.
 
 ## What's proved, and what's tested
 
@@ -133,6 +137,8 @@ about runs that finish, and say nothing of a drawing that's refused.
   height is that of its highest ground, and the two halves of a peak share one. A flat stretch may be
   higher than the slope that climbs to it.
 - With no labels, each range is its character's whole row.
+- A warning is written for a view if its ground labels can't all lie in their rows at the drawing's
+  scale, and only then. Which pair it names, and that it's printed under the heading, are only tested.
 
 **Either end gives the same answer.**
 - The order in which two masts are given doesn't matter.

@@ -3,7 +3,7 @@
 part symmetry
 
 import ./sketch { Column }
-import ./units { Length }
+import ./units { Elevation, Length }
 
 pub data Bounds { low: Int, high: Int }
 
@@ -176,6 +176,51 @@ pub fn scale_of(columns: [Column], row_height: Length) -> Scale? {
 pub fn Scale.top(self, row: Int) -> Int { @ceiling + row * @row_height }
 
 fn Scale.bottom(self, row: Int) -> Int { @floor + row * @row_height }
+
+// A height that's written for the ground in a column of the file. Counting rows by `row:`, `moved`
+// is where it would be in the row at level 0.
+pub data GroundLabel { column: Size, height: Elevation, moved: Int }
+
+// Two labels that can't both lie in their rows.
+pub data Misfit { west: GroundLabel, east: GroundLabel }
+
+// Returns the pair that misses by the most, with the westmost columns on a tie.
+pub fn worst_misfit(columns: [Column], row_height: Length) -> Misfit? {
+  claim (result is none) == can_fit(columns, row_height)
+
+  written = columns.filter_map(column => {
+    height = try column.ground_height
+    GroundLabel {
+      column: column.number(),
+      height,
+      moved: height - column.bottom_level() * row_height,
+    }
+  })
+
+  prove if written.is_empty() { are_in_rows(columns, row_height, 0) }
+  lowest = try written.min_by(label => label.moved)
+  highest = try written.max_by(label => label.moved)
+  if highest.moved - lowest.moved <= row_height {
+    prove are_in_rows(columns, row_height, lowest.moved)
+    return none
+  }
+
+  (west, east) = if lowest.column < highest.column { (lowest, highest) } else { (highest, lowest) }
+  Misfit { west, east }
+}
+
+// Whether the ground's labels can all lie in their rows, for some height of level 0.
+pub spec fn can_fit(columns: [Column], row_height: Int) -> Bool {
+  any base: Int { are_in_rows(columns, row_height, base) }
+}
+
+spec fn are_in_rows(columns: [Column], row_height: Int, base: Int) -> Bool {
+  every column in columns {
+    if column.ground_height is some(written) {
+      0 <= written - (base + column.bottom_level() * row_height) <= row_height
+    }
+  }
+}
 
 // What the written heights say about one level.
 data Rung { level: Int, bounds: Bounds }

@@ -3,7 +3,7 @@ part chains
 
 import printf
 import unicode
-import ./heights { Bounds }
+import ./heights { Bounds, GroundLabel }
 import ./links { Link, Obstruction, Suggestion }
 import ./network { Network, Route }
 import ./terrain { Kind, Mast }
@@ -83,7 +83,10 @@ fn survey(view: View, title: Str, request: Request, edit whole: Network) -> Text
     }
   }
 
-  var parts: List<Text> = [heading(view, title), "{view.section.lines.join("\n")}\n"]
+  var parts: List<Text> = [
+    heading(view, title) + warning(view),
+    "{view.section.lines.join("\n")}\n",
+  ]
   if not strips.is_empty() { parts.push(strips + strip_key) }
   if request.shows_ground { parts.push(titled("Ground", ground_table(view))) }
   parts.push(titled("Masts", mast_table(view)))
@@ -100,6 +103,19 @@ fn heading(view: View, raw_title: Str) -> Text {
   settings = view.section.settings
   title = printf.replace_control_chars(raw_title)
   "{title} ({units.frequency(settings.frequency)}, band {settings.share}% of the Fresnel zone)\n"
+}
+
+fn warning(view: View) -> Text {
+  claim result.is_empty() == view.fits_scale()
+
+  misfit = view.misfit else return ""
+  pair = "{describe_label(misfit.west)} and {describe_label(misfit.east)}"
+  rows = "rows of {metres(view.section.settings.row_height)}"
+  "Warning: {pair} don't fit {rows}, so unlabelled ground may be higher than it was read.\n"
+}
+
+fn describe_label(label: GroundLabel) -> Text {
+  "{metres(label.height)} in column {label.column + 1}"
 }
 
 const strip_key = "(o mast, - clear, x in the band, X across the line of sight)\n"

@@ -3,7 +3,7 @@ part safety
 
 import ./clearance
 import ./distances { Extent }
-import ./heights { Bounds, Scale }
+import ./heights { Bounds, Misfit, Scale }
 import ./labels
 import ./links { Link, Suggestion }
 import ./marks { HeightLabel, Marks }
@@ -23,6 +23,7 @@ pub type View {
   pub readonly stations: List<Station>,
   pub readonly features: List<Feature>,
   pub readonly masts: List<Mast>,
+  pub readonly misfit: Misfit?,
   draft: ProofOnly<Draft>,
 }
   claim @section == @draft.section and @stations.size == @columns().size
@@ -66,6 +67,8 @@ pub type View {
     }
   }
 
+  claim (@misfit is none) == @fits_scale()
+
   // Drawn to scale, the true ground is within the bounds, and a tree or a roof that has no written
   // height counts up to the very top of its highest row.
   claim every base: Int {
@@ -87,6 +90,11 @@ pub type View {
   }
 
 spec fn View.columns(self) -> [Column] { @draft.drawing.columns }
+
+// Whether the ground's labels can all lie in their rows at the drawing's scale.
+pub spec fn View.fits_scale(self) -> Bool {
+  heights.can_fit(@columns(), @section.settings.row_height)
+}
 
 spec fn is_part_of(feature: Feature, column: Column, station: Station) -> Bool {
   feature.from == station.extent.from
@@ -358,7 +366,8 @@ fn measure(draft: Draft, mast_heights: Map<Text, Length>) -> View {
     })
   }
 
-  View { section: draft.section, stations, features, masts, draft: proof_only(draft) }
+  misfit = heights.worst_misfit(draft.drawing.columns, row_height)
+  View { section: draft.section, stations, features, masts, misfit, draft: proof_only(draft) }
 }
 
 // The height of a mast that has none written. A label on the roof under it can only lower it, since
