@@ -759,3 +759,67 @@ test "labels may miss by exactly one row, and each view gets its own warning" {
 
     `
 }
+
+test "a clearance holds for the next view too" {
+  drawings = `
+    clearance: 100%
+    view: West
+    Ash 6m    Elm 4m
+    |         |
+    ___________
+    100m
+    view: East
+    Elm                 Oak 4m
+    |                   |
+    _____________________
+    100m
+    `
+
+  expect report_on(drawings) == `
+    West (5.8 GHz, band 100% of the Fresnel zone)
+
+    Ash 6m    Elm 4m
+    |         |
+    ___________
+    100m
+
+    o---------o  Ash - Elm
+    (o mast, - clear, x in the band, X across the line of sight)
+
+    Masts
+      name  distance  height  ground
+      Ash        0 m     6 m  100 m
+      Elm       1 km     4 m  100 m
+
+    Links
+      Ash - Elm, 1 km: clear
+
+    East (5.8 GHz, band 100% of the Fresnel zone)
+
+    Elm                 Oak 4m
+    |                   |
+    _____________________
+    100m
+
+    o---xxxxxxxxxxxxx---o  Elm - Oak
+    (o mast, - clear, x in the band, X across the line of sight)
+
+    Masts
+      name  distance  height  ground
+      Elm        0 m     4 m  100 m
+      Oak       2 km     4 m  100 m
+
+    Links
+      Elm - Oak, 2 km: band obstructed
+        ground in columns 5-17, 350 m to 1.65 km from Elm: 1.2 m into the band
+        to clear it, raise Elm to 6.7 m (+2.7 m)
+        or raise Oak to 6.7 m (+2.7 m)
+        or raise Elm to 5.2 m and Oak to 5.2 m (+1.2 m each)
+
+    Relay chains
+      Ash to Elm: Ash > Elm (1 hop)
+      Ash to Oak: no chain
+      Elm to Oak: no chain
+
+    `
+}

@@ -41,3 +41,40 @@ test "refuses a setting that's wrong, or would have no effect" {
     .starts_with("line 5, column 1: a setting is for the drawings below")
   expect refusal(each("", head)).contains("the input ends with no drawing")
 }
+
+type Amount = Int where 1 <= it <= 100
+
+// The lines that come before one drawing.
+data Change { column: Amount?, row: Amount?, megahertz: Amount?, share: Amount?, has_title: Bool }
+
+test "each drawing has the latest value of every setting above it" (changes: [Change; 4]) {
+  var text = "{head}_\n", expected = List<Settings>()
+  var latest = Settings { column_width: 50_000, row_height: 5_000, frequency: 2_400_000, share: 60 }
+  for change in changes {
+    text.add(if change.has_title { "view: next\n" } else { "note: next\n" })
+    if change.column is some(metres) {
+      text.add("column: {metres} m\n")
+      latest.column_width = metres * 1_000
+    }
+
+    if change.row is some(metres) {
+      text.add("row: {metres} m\n")
+      latest.row_height = metres * 1_000
+    }
+
+    if change.megahertz is some(megahertz) {
+      text.add("frequency: {megahertz} MHz\n")
+      latest.frequency = megahertz * 1_000
+    }
+
+    if change.share is some(share) {
+      text.add("clearance: {share}%\n")
+      latest.share = share
+    }
+
+    text.add("_\n")
+    expected.push(latest)
+  }
+
+  expect split(text)[1..].map(section => section.settings) == expected
+}
