@@ -122,7 +122,8 @@ about runs that finish, and say nothing of a drawing that's refused.
   `*`, `#` and `^` in it.
 - Every written height is used. One under the line is the ground's over its first character. Any other
   goes to all the trees that it rests on, or all the roofs, and never rests on both. Or it rests on
-  neither, and goes to the mast whose name it follows. Every word above the line is a mast's name.
+  neither, and goes to the mast whose name it follows. Every word above the line is a mast's name,
+  and no two masts in a view have the same one.
 - An unlabelled tree or roof is never shorter than the nearest label on either side of it in the same
   wood or building. One that has a label of its own is exactly that tall.
 - A mast's written height holds in every view. Any other mast is as tall as the rows that were counted

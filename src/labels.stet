@@ -9,11 +9,12 @@ pub fn attach(edit drawing: Sketch, drawn: Marks) {
   proved require every column in drawing.columns { sketch.is_bare(column) }
   claim only_adds(old drawing.columns, drawing.columns)
   claim if succeeds { keeps_labels(drawing, drawn) and has_floors(drawing, drawn) }
+  claim if succeeds { has_distinct_names(drawing.columns) }
 
   var used = Set<HeightLabel>()
   for word in drawn.words {
     invariant only_adds(old drawing.columns, drawing.columns)
-    invariant every column in drawing.columns { sketch.is_bare(column) }
+    invariant is_unshared(drawing, drawn)
 
     if is_underground(drawing, word.span) { continue }  // It's a place name, for people to read.
 
@@ -175,6 +176,14 @@ spec fn labels_cover(drawing: Sketch, drawn: Marks, label: HeightLabel, index: I
     and is_resting(drawing, label.span, index)
 }
 
+pub spec fn has_distinct_names(columns: [Column]) -> Bool {
+  every east in 0..columns.size {
+    every west in 0..east {
+      columns[west].mast_name is none or columns[west].mast_name != columns[east].mast_name
+    }
+  }
+}
+
 spec fn is_a_name(drawing: Sketch, word: Word) -> Bool {
   any column in drawing.columns {
     column.mast_name == word.text and column.mast?.span.line == word.span.line + 1
@@ -277,6 +286,7 @@ fn name_mast(edit drawing: Sketch, word: Word, height: HeightLabel?) {
     column.cover == (old drawing.columns)[index].cover
   }
 
+  claim if has_distinct_names(old drawing.columns) { has_distinct_names(drawing.columns) }
   claim if succeeds { is_a_name(drawing, word) }
   claim if succeeds and height is some(label) and follows(label, word) {
     is_on_mast(drawing, word, label)

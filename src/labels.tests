@@ -102,3 +102,30 @@ test "a label is accepted only if it rests on one kind of thing" (tops: [Top; 6]
     expect verdict.ends_with("the height of either") == has_roof
   }
 }
+
+test "a name can't be used twice, even if the second mast is taller" {
+  expect refusal(["          Ash", "Ash       |", "|         |", "___________", "100m"])
+    == "line 2, column 1: this view already has a mast called Ash"
+}
+
+type Name = ash | elm | fir | oak
+type Rows = Int where 1 <= it <= 3
+
+test "masts of any heights are accepted only if their names differ" (masts: [(Name, Rows); 3]) {
+  var lines = List<Text>()
+  for row in reverse 1..=4 {
+    cells = masts.map(((name, rows)) => {
+      (if row > rows + 1 { "" } else if row > rows { name.name } else { "|" }).pad_end(4)
+    })
+
+    lines.push(cells.join(""))
+  }
+
+  lines.push("_".repeat(12))
+  verdict = refusal(lines.map(line => line[..]))
+  if Set.of(masts.map(mast => mast.0)).size == masts.size {
+    expect verdict == "accepted"
+  } else {
+    expect verdict.contains("this view already has a mast called ")
+  }
+}

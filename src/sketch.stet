@@ -107,9 +107,10 @@ pub spec fn keeps_marks(columns: [Column], drawn: Marks) -> Bool {
     }
 }
 
-// Whether nothing that's written has been given to the column's tree or roof yet.
+// Whether the column's mast has no name yet, and its tree or roof no height.
 pub spec fn is_bare(column: Column) -> Bool {
-  if column.cover is some(cover) { cover.height is none and cover.floor == 0 }
+  column.mast_name is none
+    and if column.cover is some(cover) { cover.height is none and cover.floor == 0 }
 }
 
 spec fn are_adjacent(columns: [Column]) -> Bool {

@@ -239,6 +239,7 @@ type Draft { section: Section, drawn: ProofOnly<Marks>, drawing: Sketch, extents
   claim @extents.size == @drawing.columns.size and distances.are_end_to_end(@extents)
   claim sketch.keeps_marks(@drawing.columns, @drawn)
   claim labels.keeps_labels(@drawing, @drawn) and labels.has_floors(@drawing, @drawn)
+  claim labels.has_distinct_names(@drawing.columns)
   claim distances.keeps_distances(@drawing, @drawn, @extents)
 
 fn marks_of(section: Section) -> Marks {
