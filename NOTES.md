@@ -1,12 +1,7 @@
 # Notes
 
 ## Open questions about the spec
-- **Should a mast on a labelled slope stand at the label's height?** It does here, though the label is
-  the highest ground in that column. A mast that's really further down the slope is read as up to a row
-  too high, and its link may be wrongly called clear. It could stand a row lower instead, but then its
-  written ground wouldn't be the one that's used.
-- **Should a roof's label lift the mast on it?** It only lowers it. So a one-row mast on a one-row tower
-  that's labelled `40m` is read as 20 m, and buried, until its own height is written.
+None.
 
 ## Rules that must always hold
 1. A link is never called clear if the highest ground, tree or roof that a character could stand for
@@ -52,7 +47,7 @@
   mast counts one row for each row that it reaches above its ground's. A tree or a roof reaches at
   least the top that the ground labels give its highest row.
 - A mast with no written height, on a roof or a tree that has one, counts as that height plus its own
-  rows, if that's less than its rows from the ground.
+  rows, if that's less than its rows from the ground. So a roof's label never lifts the mast on it.
 - A tree or a roof fills its column down to the ground, and a `|` under one is its trunk or wall.
 - A tree's or roof's label also covers the adjoining ones that have none and are drawn no taller. If
   two labels reach one, the greater holds.

@@ -83,6 +83,9 @@ each mast**, or the mast may lose up to two rows to that doubt. Draw that ground
 labelled `/` or `\`, the mast counts as standing on the column's highest ground, so if it's really
 further down, a link may be wrongly called clear.
 
+**Write a rooftop mast's height, counted from the ground.** A 5 m pole on a 40 m tower is `Alder 45m`.
+A roof's label never lifts the mast on it, so without its own height the mast may be read as buried.
+
 A tree's or a roof's label is also a floor for the rest of its wood or building, both ways, up to the
 next label. So to show that one part is lower, give it a label of its own.
 
