@@ -25,3 +25,18 @@ test "$(grep -c ': no chain$' out)" = 4900
 } > long
 "$PROGRAM" long --from M1000 --to M0 > out
 tail -n 1 out | grep -q '^  M1000 to M0: M1000 > M999 > .* > M1 > M0 (1,000 hops)$'
+
+# One wood of 100,000 columns with a label at its west end, over 10,000 ground labels. The last of
+# those is a mistake.
+{
+  settings | sed 's/50 m/5 m/'
+  awk 'BEGIN {
+    printf "40m"; for (i = 3; i < 100000; i++) printf "*"; print ""
+    for (i = 0; i < 100000; i++) printf "*"; print ""
+    for (i = 0; i < 100000; i++) printf "_"; print ""
+    for (i = 1; i < 10000; i++) printf "%-10s", "500m"; print "511m"
+  }'
+} > wood
+"$PROGRAM" wood --ground > out
+test "$(grep -c 'tree 540 m$' out)" = 99981
+grep -q '^Warning: 500 m in column 1 and 511 m in column 99991 ' out
