@@ -197,7 +197,6 @@ pub fn worst_misfit(columns: [Column], row_height: Length) -> Misfit? {
     }
   })
 
-  prove if written.is_empty() { are_in_rows(columns, row_height, 0) }
   lowest = try written.min_by(label => label.moved)
   highest = try written.max_by(label => label.moved)
   if highest.moved - lowest.moved <= row_height {

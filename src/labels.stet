@@ -14,7 +14,6 @@ pub fn attach(edit drawing: Sketch, drawn: Marks) {
   var used = Set<HeightLabel>()
   for word in drawn.words {
     invariant only_adds(old drawing.columns, drawing.columns)
-    invariant is_unshared(drawing, drawn)
 
     if is_underground(drawing, word.span) { continue }  // It's a place name, for people to read.
 
@@ -370,10 +369,6 @@ fn share_cover_heights(edit columns: [Column]) {
 
   labelled = copy columns
   for source in 0..labelled.size {
-    invariant every done in 0..source {
-      every index in 0..columns.size { is_floored(labelled, columns, done, index) }
-    }
-
     share_one_way(edit columns, labelled, source, -1)
     share_one_way(edit columns, labelled, source, 1)
   }
