@@ -21,6 +21,9 @@ None.
    the same wood or building.
 10. A view gets a warning if its ground labels can't all lie in their rows at the drawing's scale, and
     only then. Such a view is still read, and rule 1 holds only for the ranges that were read.
+11. If I write a plan's heights into my drawing, every link of its chain is clear in every view that
+    has it, and no mast was raised past its limit.
+12. No plan within the limits has less total rise, and I'm told that there's none only if there's none.
 
 ## Other rules
 - Lengths and heights are written to the centimetre at most, and heights only in metres. None may pass
@@ -70,5 +73,10 @@ None.
   other is buried, or if it would pass 1,000 km.
 - A link is always reported from its left mast. Each pair gets one chain, and from the other end it's
   the same chain reversed.
-- Any line with a colon ends the drawing above it, even a `note:`.
+- Any line with a colon ends the drawing above it, even a `note:` or a `limit:`.
 - Tabs, and characters that aren't one column wide, are refused in a drawing.
+- A limit is written like any other height: with its `m`, and to the centimetre at most.
+- A plan takes no antenna above 1,000 km in any view, since that height couldn't be written in.
+- Mistakes in the drawings and their settings are reported first, then those in `limit:` lines, and
+  then a mast that's read at two heights. `--plan` refuses that mast at its top, even if no plan is
+  needed, or `--from` and `--to` leave it out.
