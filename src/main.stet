@@ -5,6 +5,7 @@
 import cli
 import io
 import system
+import ./limits
 import ./report
 import ./views
 
@@ -30,6 +31,7 @@ fn main() -> u8 {
 
   text = input.utf8() else return report_error(2, "the input isn't UTF-8 text")
   all_views = views.read(text) catch mistake { return report_error(1, mistake.describe()) }
+  _ = limits.read(text, all_views) catch mistake { return report_error(1, mistake.describe()) }
   request = report.Request { from: options.from, to: options.to, shows_ground: options.ground }
   output = report.write(all_views, request) catch unknown {
     return report_error(2, "no mast is called {unknown.name}")

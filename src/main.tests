@@ -97,3 +97,15 @@ test "one mast can be asked about, if it exists" with scenarios {
     expect run_command("valley.txt --from Crag --to Crag").exit_code == 2
   })
 }
+
+test "a limit changes no report, and a wrong one is refused even with no plan" with scenarios {
+  with_tool(() => {
+    expect run_command("", input: "{valley}limit: Crag 2 m\n")
+      == CommandResult { stdout: valley_report }
+
+    expect run_command("", input: "limit: Oak 12 m\n{valley}") == CommandResult {
+      exit_code: 1,
+      stderr: "radio-paths: line 1, column 1: no mast is called Oak\n",
+    }
+  })
+}

@@ -26,7 +26,7 @@ pub fn write(all_views: [View], request: Request = Request {}) -> Text {
   // hops, and there's said to be none only if there's none.
   claim before describe_route(route) { is_best_route(all_views, route) }
 
-  names = all_views.flat_map(view => view.masts.map(mast => mast.name))
+  names = views.mast_names(all_views)
   for name in request.names() {
     if not names.has(name) { fail UnknownMast { name } }
   }

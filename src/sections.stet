@@ -7,7 +7,7 @@ pub data Settings { column_width: Length, row_height: Length, frequency: Kiloher
 // One drawing, without the blank lines above and below it.
 pub data Section { title: Text?, settings: Settings, first_line: Size, lines: List<Text> }
 
-type Key = view | column | row | frequency | clearance | note
+type Key = view | column | row | frequency | clearance | note | limit
 
 // The settings so far. All but the title carry over from one drawing to the next.
 data Draft {
@@ -44,6 +44,17 @@ pub fn split(text: Str) -> List<Section> {
   sections
 }
 
+// The place and the value of each `limit:` line. Those belong to the whole file, not to a drawing.
+pub fn limit_lines(text: Str) -> List<(Span, Text)> {
+  var found = List<(Span, Text)>()
+  for index, line in text.lines() {
+    (name, some(value)) = line.cut(':') else continue
+    if Key.from_name(name.trim()) == :limit { found.push((cell(index + 1, 0), value.trim())) }
+  }
+
+  found
+}
+
 fn is_drawn(line: Str) -> Bool { not line.is_blank() }
 
 fn Draft.set(edit self, span: Span, line: Str) {
@@ -55,7 +66,7 @@ fn Draft.set(edit self, span: Span, line: Str) {
   value = rest.trim()
   bad_length = span.mistake("expected a length such as 50 m, from 0.01 m to 1000 km")
   match key {
-    :note => return
+    :note | :limit => return
     :view => @title = value
     :column => @column_width = units.parse_length(value) else fail bad_length
     :row => @row_height = units.parse_length(value) else fail bad_length

@@ -156,6 +156,11 @@ pub fn View.link(self, first: Mast, second: Mast) -> Link {
 // The number of columns up to the east end of the ground.
 pub fn View.width(self) -> Size { @stations[@stations.size - 1].column + 1 }
 
+// A name is listed once for each view that has it.
+pub fn mast_names(all_views: [View]) -> List<Text> {
+  all_views.flat_map(view => view.masts.map(mast => mast.name))
+}
+
 pub fn read(text: Str) -> List<View> {
   claim if succeeds { sections.split(text) == result.map(view => view.section) }
   claim if succeeds {
