@@ -1,0 +1,103 @@
+// Finds the best masts to raise. Masts are known by their numbers here, and rises are in metres.
+
+// For each rise of one mast, the least rise of another that clears their link, if any does.
+pub type Needs = List<Size?>
+
+// What can be done with one mast. `links` has its needs by the number of the mast at the far end.
+pub data Choices { max_rise: Size, links: Map<Size, Needs> }
+
+// A relay's one rise serves both of its links, so the search visits each mast at each of its rises.
+data State { mast: Size, rise: Size }
+
+// A way from the start to some state. The fields are in the order that ranks plans.
+data Attempt { total: Size, raised_count: Size, hops: Size, rises: List<Size> }
+
+Attempt is Ordered
+
+// Going to a state adds `cost` to the total rise, or less if its mast was raised on the way here.
+data Move { to: State, cost: Size, hops: Size }
+
+// From any state, the search can add a metre to that mast, or cross one of its links.
+fn moves_from(masts: [Choices], state: State) -> List<Move> {
+  var moves = List<Move>()
+  if state.rise < masts[state.mast].max_rise {
+    moves.push(Move { to: State { ..state, rise: state.rise + 1 }, cost: 1, hops: 0 })
+  }
+
+  for mast, needs in masts[state.mast].links {
+    rise = needs[state.rise] else continue
+    moves.push(Move { to: State { mast, rise }, cost: rise, hops: 1 })
+  }
+
+  moves
+}
+
+fn Attempt.after(self, move: Move) -> Attempt {
+  var next = Attempt { ..self, hops: @hops + move.hops }
+  earlier = @rises[move.to.mast]
+  if move.to.rise > earlier {
+    next.rises[move.to.mast] = move.to.rise
+    next.total += move.to.rise - earlier
+    if earlier == 0 { next.raised_count += 1 }
+  }
+
+  next
+}
+
+// A state's place in the queue. Every move that helps adds a metre or a hop, so the states that tie
+// on this can be taken in any order.
+data Turn { rank: (Size, Size, Size), state: State }
+
+fn is_sooner(one: Turn, other: Turn) -> Bool { one.rank < other.rank }
+
+// `totals` has the least total so far for each state, and `waiting` has the best attempt at each
+// one whose moves are still to be tried.
+data Frontier {
+  totals: Map<State, Size> = Map(),
+  waiting: Map<State, Attempt> = Map(),
+  queue: Heap<Turn> = Heap(),
+}
+
+fn Frontier.add(edit self, state: State, take attempt: Attempt) {
+  @queue.push(Turn { rank: (attempt.total, attempt.raised_count, attempt.hops), state }, is_sooner)
+  @totals[state] = attempt.total
+  @waiting[state] = attempt
+}
+
+// Makes the move, if it gives a better way to its state.
+fn Frontier.try_move(edit self, attempt: Attempt, move: Move) {
+  if @totals.get(move.to) is some(least) and least <= attempt.total + move.cost {
+    if least < attempt.total + move.cost { return }
+    rival = @waiting.get(move.to) else return
+    if rival <= attempt.after(move) { return }
+  }
+
+  @add(move.to, attempt.after(move))
+}
+
+fn Frontier.take_next(edit self) -> (State, Attempt) {
+  loop {
+    // A state that was improved has several turns, and is taken at the first.
+    turn = @queue.pop(is_sooner) else panic("every waiting state has a turn")
+    attempt = @waiting.swap_remove(turn.state) else continue
+    return (turn.state, attempt)
+  }
+}
+
+// Returns every mast's rise in the best plan from `start` to each mast, or none for a mast that no
+// plan reaches. This is Dijkstra's algorithm.
+pub fn best_rises(masts: [Choices], start: Size) -> List<List<Size>?> {
+  require start < masts.size
+
+  var best = List<Attempt?>.filled(masts.size, none), frontier = Frontier {}
+  as_built = Attempt { total: 0, raised_count: 0, hops: 0, rises: List.filled(masts.size, 0) }
+  frontier.add(State { mast: start, rise: 0 }, as_built)
+  while not frontier.waiting.is_empty() {
+    (state, attempt) = frontier.take_next()
+    for move in moves_from(masts, state) { frontier.try_move(attempt, move) }
+    if best[state.mast] is some(rival) and rival <= attempt { continue }
+    best[state.mast] = attempt
+  }
+
+  best.map(attempt => attempt?.rises)
+}
