@@ -12,7 +12,7 @@ fn feature_in(column: Size, kind: Kind, top: Metres) -> Feature {
 }
 
 fn mast_in(column: Size, antenna: Int) -> Mast {
-  Mast { name: "mast {column}", column, at: (column * 100 + 50) * metre, foot: 0, antenna }
+  Mast { name: "mast {column}", line: 1, column, at: (column * 100 + 50) * metre, foot: 0, antenna }
 }
 
 test "tells what cuts the line of sight from what only enters the band" {

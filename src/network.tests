@@ -4,7 +4,7 @@ type Name = a | b | c | d | e
 
 fn link_between(west: Name, east: Name, is_clear: Bool) -> Link {
   hill = Feature { column: 1, kind: :ground, from: 1, to: 2, top: if is_clear { -99 } else { 99 } }
-  mast = Mast { name: west.name, column: 0, at: 0, foot: 0, antenna: 0 }
+  mast = Mast { name: west.name, line: 1, column: 0, at: 0, foot: 0, antenna: 0 }
   links.test_link([hill], 0, mast, Mast { ..mast, name: east.name, at: 3 })
 }
 

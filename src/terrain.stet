@@ -8,7 +8,15 @@ pub type Kind = ground | tree | roof
 pub data Feature { column: Size, kind: Kind, from: Length, to: Length, top: Elevation }
   where from <= to
 
-// `foot` is the lowest that the ground under the mast could be, and `antenna` is at its top.
-pub data Mast { name: Text, column: Size, at: Length, foot: Elevation, antenna: Elevation }
+// `foot` is the lowest that the ground under the mast could be, and `antenna` is at its top, which
+// is drawn in the file's line `line`.
+pub data Mast {
+  name: Text,
+  line: Size,
+  column: Size,
+  at: Length,
+  foot: Elevation,
+  antenna: Elevation,
+}
 
 pub fn Mast.height(self) -> Int { @antenna - @foot }

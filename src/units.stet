@@ -1,6 +1,8 @@
 // Lengths and frequencies. Every length is a whole number of millimetres, so no verdict depends on
 // how floating point rounds.
 
+pub const metre = 1_000
+
 // This is 1,000 km, far beyond any line of sight. It keeps a product of two lengths inside an Int.
 pub const max_length = 1_000_000_000
 

@@ -365,6 +365,7 @@ fn measure(draft: Draft, mast_heights: Map<Text, Length>) -> View {
     height = mast_heights.get(name) else drawn_height(column, mast, row_height)
     masts.push(Mast {
       name,
+      line: mast.span.line,
       column: number,
       at: extent.middle,
       foot: elevation(ground.low, mast.span),
