@@ -20,6 +20,11 @@ pub Limit is FromText {
   }
 }
 
+// `general` is for the masts that have no limit of their own.
+pub data Limits { general: Limit, by_mast: Map<Text, Limit> }
+
+pub fn Limits.of(self, name: Str) -> Limit { @by_mast.get(name) else @general }
+
 // Reads the file's `limit:` lines, and returns each limit by the name of its mast.
 pub fn read(text: Str, all_views: [View]) -> Map<Text, Limit> {
   names = Set.of(views.mast_names(all_views))

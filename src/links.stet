@@ -188,6 +188,14 @@ pub fn test_link(features: [Feature], band: BandFactor, first: Mast, second: Mas
   Link { west, east, obstructions, suggestions }
 }
 
+// The verdict of `test_link` alone, which is much quicker to find.
+pub fn is_clear(features: [Feature], band: BandFactor, first: Mast, second: Mast) -> Bool {
+  require first.at != second.at
+
+  (west, east) = if first.at < second.at { (first, second) } else { (second, first) }
+  features.all(feature => rise_over(west, east, band, :both, feature) == 0)
+}
+
 pub proof fn either_end_agrees(features: [Feature], band: BandFactor, first: Mast, second: Mast) {
   require first.at != second.at
   claim test_link(features, band, first, second) == test_link(features, band, second, first)

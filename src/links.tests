@@ -49,3 +49,15 @@ test "each suggestion clears the link, and a tenth of a metre less doesn't" (
     }
   }
 }
+
+test "the quick verdict is the full test's, from either end" (
+  tops: [Metres; 8],
+  west: Metres,
+  east: Metres,
+) {
+  features = List.filled_by(8, column => feature_in(column, :ground, tops[column] / 2))
+  (first, second) = (mast_in(1, west * metre), mast_in(6, east * metre))
+  verdict = test_link(features, wifi_band, first, second).is_clear()
+  expect is_clear(features, wifi_band, first, second) == verdict
+  expect is_clear(features, wifi_band, second, first) == verdict
+}

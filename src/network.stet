@@ -30,6 +30,8 @@ pub fn Network.new(names: [Text]) -> Network {
   Network { numbers, is_usable: Map() }
 }
 
+pub fn Network.names(self) -> List<Text> { @numbers.keys() }
+
 fn Network.number(self, name: Str) -> Size {
   @numbers.get(name) else panic("every mast has a number")
 }
@@ -159,6 +161,13 @@ fn Network.hops(self) -> List<Hop> {
   }
 
   hops
+}
+
+// What `hops` would be if every link were usable, in the same order.
+pub fn Network.possible_hops(self) -> List<Hop> {
+  var cleared = copy self
+  for _, edit is_usable in cleared.is_usable { is_usable = true }
+  cleared.hops()
 }
 
 spec fn lists_hops(network: Network, hops: [Hop]) -> Bool {

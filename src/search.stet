@@ -6,6 +6,13 @@ pub type Needs = List<Size?>
 // What can be done with one mast. `links` has its needs by the number of the mast at the far end.
 pub data Choices { max_rise: Size, links: Map<Size, Needs> }
 
+// Whether the two masts have a link, and it's clear once the rises are built.
+pub fn is_usable(masts: [Choices], rises: [Size], from: Size, to: Size) -> Bool {
+  masts[from].links.get(to) is some(needs)
+    and needs[rises[from]] is some(least)
+    and least <= rises[to]
+}
+
 // A relay's one rise serves both of its links, so the search visits each mast at each of its rises.
 data State { mast: Size, rise: Size }
 

@@ -20,3 +20,7 @@ pub data Mast {
 }
 
 pub fn Mast.height(self) -> Int { @antenna - @foot }
+
+pub fn Mast.raised(self, metres: Size) -> Mast {
+  Mast { ..self, antenna: @antenna + metres * units.metre }
+}

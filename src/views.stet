@@ -149,8 +149,17 @@ spec fn stands_on(mast: Mast, column: Column, station: Station) -> Bool {
 pub fn View.link(self, first: Mast, second: Mast) -> Link {
   require first.at != second.at
 
-  band = clearance.band_factor(@section.settings.frequency, @section.settings.share)
-  links.test_link(@features, band, first, second)
+  links.test_link(@features, @band(), first, second)
+}
+
+pub fn View.is_clear(self, first: Mast, second: Mast) -> Bool {
+  require first.at != second.at
+
+  links.is_clear(@features, @band(), first, second)
+}
+
+fn View.band(self) -> clearance.BandFactor {
+  clearance.band_factor(@section.settings.frequency, @section.settings.share)
 }
 
 // The number of columns up to the east end of the ground.

@@ -1,0 +1,90 @@
+// Plans which masts to raise, so that a chain joins two of them.
+import ./limits { Limits }
+import ./network { Network }
+import ./relays { Hop }
+import ./search { Choices, Needs }
+import ./sites { Site }
+import ./terrain { Mast }
+import ./units
+import ./views { View }
+
+// One mast of a plan's chain, and how many metres it's raised by.
+pub data Stop { name: Text, rise: Size }
+
+// The lists are in the order of the network's masts, and `hops` is in the order of its links.
+pub type Planner { sites: List<Site>, choices: List<Choices>, hops: List<Hop> }
+
+pub fn Planner.new(all_views: [View], whole: Network, allowed: Limits) -> Planner {
+  all_sites = whole.names().map(name => Site(all_views, name, allowed.of(name)))
+  hops = whole.possible_hops()
+  var choices = all_sites.map(site => Choices { max_rise: site.max_rise, links: Map() })
+  for hop in hops {
+    choices[hop.from].links[hop.to] = needs_of(all_views, all_sites[hop.from], all_sites[hop.to])
+  }
+
+  Planner { sites: all_sites, choices, hops }
+}
+
+// Two masts as one view has them.
+data Sighting { view: Size, near: Mast, far: Mast }
+
+fn sightings_of(all_views: [View], near_name: Str, far_name: Str) -> List<Sighting> {
+  var sightings = List<Sighting>()
+  for index, view in all_views {
+    for near in view.masts {
+      if near.name != near_name { continue }
+      for far in view.masts {
+        if far.name == far_name { sightings.push(Sighting { view: index, near, far }) }
+      }
+    }
+  }
+
+  sightings
+}
+
+fn are_clear(all_views: [View], sightings: [Sighting], near_rise: Size, far_rise: Size) -> Bool {
+  sightings.all(seen => {
+    all_views[seen.view].is_clear(seen.near.raised(near_rise), seen.far.raised(far_rise))
+  })
+}
+
+// A taller mast never blocks a link, so what the far one needs only falls as the near one rises.
+fn needs_of(all_views: [View], near: Site, far: Site) -> Needs {
+  sightings = sightings_of(all_views, near.name, far.name)
+  var needs = List<Size?>(), least = far.max_rise + 1
+  for rise in 0..near.max_rise + 1 {
+    while least > 0 and are_clear(all_views, sightings, rise, least - 1) { least -= 1 }
+    needs.push(if least <= far.max_rise { least } else { none })
+  }
+
+  needs
+}
+
+fn Planner.number(self, name: Str) -> Size {
+  @sites.find_where(site => site.name == name) else panic("every mast has a site")
+}
+
+// How tall the stop's mast is once it's raised.
+pub fn Planner.height_of(self, stop: Stop) -> Int {
+  @sites[@number(stop.name)].height + stop.rise * units.metre
+}
+
+// Returns the best plan from `start` to each of the `ends`, or none where the limits allow none.
+pub fn Planner.plans_from(self, start: Str, ends: [Text]) -> List<List<Stop>?> {
+  from = @number(start)
+  best = search.best_rises(@choices, from)
+  ends.map(end => {
+    to = @number(end)
+    best[to].map(rises => @stops(rises, from, to))
+  })
+}
+
+// The chain that the report would list once the rises were built. As there, a tie goes by the order
+// of the hops, and the search starts from the earlier mast.
+fn Planner.stops(self, rises: [Size], start: Size, end: Size) -> List<Stop> {
+  usable = @hops.filter(hop => search.is_usable(@choices, rises, hop.from, hop.to))
+  chains = relays.chains_from(min(start, end), @sites.size, usable)
+  chain = chains[max(start, end)] else panic("the best rises join the two masts")
+  stops = chain.map(mast => Stop { name: @sites[mast].name, rise: rises[mast] })
+  if start <= end { stops } else { stops.reversed() }
+}

@@ -1,0 +1,41 @@
+import ./limits { Limit }
+
+const head = "column: 100 m\nrow: 10 m\nfrequency: 5.8 GHz\n"
+
+// Two masts 2 km apart on level ground, with a wood halfway between them.
+fn view_of(west: Str, wood_metres: Int, east: Str) -> Text {
+  "view: a\n{west.pad_end(10)}{"{wood_metres}m".pad_end(10)}{east}\n"
+    + "|         ***       |\n_____________________\n400m\n"
+}
+
+fn plan(drawings: [Text], limit: Str, start: Str, end: Str) -> Text? {
+  all_views = views.read(head + drawings.join(""))
+  var whole = Network(views.mast_names(all_views))
+  for view in all_views { whole.record(view.link(view.masts[0], view.masts[1])) }
+  allowed = Limits { general: Limit.read(limit) else panic("a good limit"), by_mast: Map() }
+  stops = try Planner(all_views, whole, allowed).plans_from(start, [end])[0]
+  stops.map(stop => "{stop.name}+{stop.rise}").join(" ")
+}
+
+test "the rise is shared between the ends as far as the limit makes it" {
+  wood = [view_of("A 10m", 14, "B 10m")]
+  expect plan(wood, "25m", "A", "B") == "A+0 B+15"
+  expect plan(wood, "20m", "A", "B") == "A+5 B+10"
+  expect plan(wood, "20m", "B", "A") == "B+10 A+5"
+  expect plan(wood, "17m", "A", "B") is none
+}
+
+test "a pair has to be clear in every view that it shares" {
+  (first, second) = each((1, 14), (14, 1))
+  expect plan([view_of("A 10m", first, "B 10m"), view_of("A", second, "B")], "25m", "A", "B")
+    == "A+0 B+15"
+}
+
+test "masts that no views connect have no plan" {
+  expect plan([view_of("A", 1, "B"), view_of("C", 1, "D")], "300m", "A", "D") is none
+}
+
+test "a mast that's above its limit still relays" {
+  expect plan([view_of("A 5m", 14, "B 25m"), view_of("B", 1, "C 10m")], "10m", "A", "C")
+    == "A+5 B+0 C+0"
+}
