@@ -11,6 +11,13 @@ import ./views { View }
 // One mast of a plan's chain, and how many metres it's raised by.
 pub data Stop { name: Text, rise: Size }
 
+// Two masts, and the best way to join the first to the second, if the limits allow any.
+pub data Plan { start: Text, end: Text, stops: List<Stop>? }
+
+fn Plan.reversed(self) -> Plan {
+  Plan { start: @end, end: @start, stops: @stops.map(stops => stops.reversed()) }
+}
+
 // The lists are in the order of the network's masts, and `hops` is in the order of its links.
 pub type Planner { sites: List<Site>, choices: List<Choices>, hops: List<Hop> }
 
@@ -69,14 +76,18 @@ pub fn Planner.height_of(self, stop: Stop) -> Int {
   @sites[@number(stop.name)].height + stop.rise * units.metre
 }
 
-// Returns the best plan from `start` to each of the `ends`, or none where the limits allow none.
-pub fn Planner.plans_from(self, start: Str, ends: [Text]) -> List<List<Stop>?> {
+// Returns the best plan from `start` to each of the `ends`.
+pub fn Planner.plans_from(self, start: Str, ends: [Text]) -> List<Plan> {
   from = @number(start)
   best = search.best_rises(@choices, from)
   ends.map(end => {
     to = @number(end)
-    best[to].map(rises => @stops(rises, from, to))
+    Plan { start, end, stops: best[to].map(rises => @stops(rises, from, to)) }
   })
+}
+
+pub fn Planner.plans_to(self, starts: [Text], end: Str) -> List<Plan> {
+  @plans_from(end, starts).map(plan => plan.reversed())
 }
 
 // The chain that the report would list once the rises were built. As there, a tie goes by the order

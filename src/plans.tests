@@ -13,7 +13,7 @@ fn plan(drawings: [Text], limit: Str, start: Str, end: Str) -> Text? {
   var whole = Network(views.mast_names(all_views))
   for view in all_views { whole.record(view.link(view.masts[0], view.masts[1])) }
   allowed = Limits { general: Limit.read(limit) else panic("a good limit"), by_mast: Map() }
-  stops = try Planner(all_views, whole, allowed).plans_from(start, [end])[0]
+  stops = try Planner(all_views, whole, allowed).plans_from(start, [end])[0].stops
   stops.map(stop => "{stop.name}+{stop.rise}").join(" ")
 }
 

@@ -4,14 +4,23 @@ part chains
 import printf
 import unicode
 import ./heights { Bounds, GroundLabel }
+import ./limits { Limits }
 import ./links { Link, Obstruction, Suggestion }
 import ./network { Network, Route }
+import ./plans { Plan, Planner }
+import ./sites
 import ./terrain { Kind, Mast }
 import ./units { distance, metres }
 import ./views { View }
 
-// What to report on. `from` and `to` keep only the links and chains that end at those masts.
-pub data Request { from: Text? = none, to: Text? = none, shows_ground: Bool = false }
+// What to report on. `from` and `to` keep only the links and chains that end at those masts. With
+// `plan_limits`, each of those pairs that has no chain gets a plan.
+pub data Request {
+  from: Text? = none,
+  to: Text? = none,
+  shows_ground: Bool = false,
+  plan_limits: Limits? = none,
+}
 
 pub data UnknownMast { name: Text }
 
@@ -26,6 +35,7 @@ pub fn write(all_views: [View], request: Request = Request {}) -> Text {
   // hops, and there's said to be none only if there's none.
   claim before describe_route(route) { is_best_route(all_views, route) }
 
+  if request.plan_limits is not none { sites.check_heights(all_views) }
   names = views.mast_names(all_views)
   for name in request.names() {
     if not names.has(name) { fail UnknownMast { name } }
@@ -52,6 +62,17 @@ pub fn write(all_views: [View], request: Request = Request {}) -> Text {
   }
 
   parts.push(titled("Relay chains", routes.map(describe_route).join("")))
+  if request.plan_limits is some(allowed) {
+    unjoined = routes.filter(route => route.chain is none)
+    entries = if unjoined.is_empty() {
+      "none needed"
+    } else {
+      list_plans(Planner(all_views, whole, allowed), request, unjoined)
+    }
+
+    parts.push(titled("Plans (limit {allowed.general})", entries))
+  }
+
   parts.join("\n")
 }
 
@@ -247,5 +268,36 @@ fn raised(mast: Mast, rise: Int) -> Text { "{mast.name} to {metres(mast.height()
 
 fn describe_route(route: Route) -> Text {
   chain = route.chain else return "{route.start} to {route.end}: no chain\n"
-  "{route.start} to {route.end}: {chain.join(" > ")} ({(chain.size - 1).with_noun("hop", "hops")})\n"
+  "{route.start} to {route.end}: {describe_chain(chain)}\n"
+}
+
+fn describe_chain(chain: [Text]) -> Text {
+  "{chain.join(" > ")} ({(chain.size - 1).with_noun("hop", "hops")})"
+}
+
+// One search serves all the pairs that start at a mast, or that end at the one that was asked for.
+fn list_plans(planner: Planner, request: Request, routes: [Route]) -> Text {
+  var text = ""
+  for group in routes.chunks_by(route => request.to else route.start) {
+    found = if request.to is some(end) {
+      planner.plans_to(group.map(route => route.start), end)
+    } else {
+      planner.plans_from(group[0].start, group.map(route => route.end))
+    }
+
+    for plan in found { text.add(describe_plan(planner, plan)) }
+  }
+
+  text
+}
+
+fn describe_plan(planner: Planner, plan: Plan) -> Text {
+  stops = plan.stops else return "{plan.start} to {plan.end}: no plan within the limits\n"
+  chain = describe_chain(stops.map(stop => stop.name))
+  var text = "{plan.start} to {plan.end}: {chain}, +{stops.sum(stop => stop.rise)} m in all\n"
+  for stop in stops.filter(each => each.rise > 0) {
+    text.add("  raise {stop.name} to {metres(planner.height_of(stop))} (+{stop.rise} m)\n")
+  }
+
+  text
 }
