@@ -39,3 +39,17 @@ test "a mast that's above its limit still relays" {
   expect plan([view_of("A 5m", 14, "B 25m"), view_of("B", 1, "C 10m")], "10m", "A", "C")
     == "A+5 B+0 C+0"
 }
+
+test "where two chains tie, either end gets the one that's found from the earlier mast" {
+  ring = [
+    view_of("A 1m", 9, "D 20m"),
+    view_of("A", 9, "B 20m"),
+    view_of("B", 1, "C 20m"),
+    view_of("C", 1, "Z 20m"),
+    view_of("D", 1, "E 20m"),
+    view_of("E", 1, "Z"),
+  ]
+
+  expect plan(ring, "20m", "A", "Z") == "A+4 B+0 C+0 Z+0"
+  expect plan(ring, "20m", "Z", "A") == "Z+0 C+0 B+0 A+4"
+}
