@@ -40,3 +40,22 @@ tail -n 1 out | grep -q '^  M1000 to M0: M1000 > M999 > .* > M1 > M0 (1,000 hops
 "$PROGRAM" wood --ground > out
 test "$(grep -c 'tree 540 m$' out)" = 99981
 grep -q '^Warning: 500 m in column 1 and 511 m in column 99991 ' out
+
+# Plans for 40 masts over 520 columns, with a wood after each. They're all alike, so many plans tie.
+{
+  settings | sed 's/50 m/10 m/'
+  awk 'BEGIN {
+    for (i = 0; i < 40; i++) printf "%-8s25m  ", "M" i " 5m"; print ""
+    for (i = 0; i < 40; i++) printf "|       **   "; print ""
+    for (i = 0; i < 40; i++) printf "_____________"; print "\n400m"
+  }'
+} > woods
+timeout 20 "$PROGRAM" woods --plan 50m > out
+test "$(grep -c ' m in all$' out)" = 780
+"$PROGRAM" woods --plan 300m > out
+test "$(grep -c ' m in all$' out)" = 780
+
+# The 1,000 views again, with every mast too short.
+sed 's/15m/9m /g' long > short
+"$PROGRAM" short --plan 300m --to M1000 > out
+grep -q '^  M0 to M1000: M0 > M1 > .* > M1000 (1,000 hops), +[0-9]* m in all$' out
