@@ -20,6 +20,7 @@ fn Plan.reversed(self) -> Plan {
 
 // The lists are in the order of the network's masts, and `hops` is in the order of its links.
 pub type Planner { sites: List<Site>, choices: List<Choices>, hops: List<Hop> }
+  claim search.are_sound(@choices)
 
 pub fn Planner.new(all_views: [View], whole: Network, allowed: Limits) -> Planner {
   all_sites = whole.names().map(name => Site(all_views, name, allowed.of(name)))
@@ -57,6 +58,10 @@ fn are_clear(all_views: [View], sightings: [Sighting], near_rise: Size, far_rise
 
 // A taller mast never blocks a link, so what the far one needs only falls as the near one rises.
 fn needs_of(all_views: [View], near: Site, far: Site) -> Needs {
+  claim every need in result {
+    if need is some(least) { least <= far.max_rise }
+  }
+
   sightings = sightings_of(all_views, near.name, far.name)
   var needs = List<Size?>(), least = far.max_rise + 1
   for rise in 0..near.max_rise + 1 {

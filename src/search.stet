@@ -1,4 +1,5 @@
 // Finds the best masts to raise. Masts are known by their numbers here, and rises are in metres.
+part optimum
 
 // For each rise of one mast, the least rise of another that clears their link, if any does.
 pub type Needs = List<Size?>
@@ -14,7 +15,7 @@ pub fn is_usable(masts: [Choices], rises: [Size], from: Size, to: Size) -> Bool 
 }
 
 // A relay's one rise serves both of its links, so the search visits each mast at each of its rises.
-data State { mast: Size, rise: Size }
+pub data State { mast: Size, rise: Size }
 
 // A way from the start to some state. The fields are in the order that ranks plans.
 data Attempt { total: Size, raised_count: Size, hops: Size, rises: List<Size> }
@@ -26,6 +27,18 @@ data Move { to: State, cost: Size, hops: Size }
 
 // From any state, the search can add a metre to that mast, or cross one of its links.
 fn moves_from(masts: [Choices], state: State) -> List<Move> {
+  proved require are_sound(masts), is_allowed(masts, state)
+  claim every move in result { is_allowed(masts, move.to) and is_priced(move, state) }
+  claim if state.rise < masts[state.mast].max_rise {
+    result.has(Move { to: State { ..state, rise: state.rise + 1 }, cost: 1, hops: 0 })
+  }
+
+  claim every mast in 0..masts.size {
+    if need_of(masts, state, mast) is some(rise) {
+      result.has(Move { to: State { mast, rise }, cost: rise, hops: 1 })
+    }
+  }
+
   var moves = List<Move>()
   if state.rise < masts[state.mast].max_rise {
     moves.push(Move { to: State { ..state, rise: state.rise + 1 }, cost: 1, hops: 0 })
@@ -73,6 +86,15 @@ fn Frontier.add(edit self, state: State, take attempt: Attempt) {
 
 // Makes the move, if it gives a better way to its state.
 fn Frontier.try_move(edit self, attempt: Attempt, move: Move) {
+  proved require move.to.mast < attempt.rises.size
+  proved require move.to.rise <= attempt.rises[move.to.mast] + move.cost
+  claim @follows(old self) and is_reached(@totals, move.to, attempt.total + move.cost)
+  claim every masts: [Choices] {
+    if (old self).is_sound(masts) and is_allowed(masts, move.to) and adds_up(masts, attempt) {
+      @is_sound(masts)
+    }
+  }
+
   if @totals.get(move.to) is some(least) and least <= attempt.total + move.cost {
     if least < attempt.total + move.cost { return }
     rival = @waiting.get(move.to) else return
@@ -82,7 +104,28 @@ fn Frontier.try_move(edit self, attempt: Attempt, move: Move) {
   @add(move.to, attempt.after(move))
 }
 
+fn Frontier.settle(edit self, masts: [Choices], state: State, attempt: Attempt) {
+  proved require are_sound(masts), @is_sound(masts), is_attempt_at(masts, attempt, state)
+  claim @follows(old self) and @is_sound(masts)
+  claim is_settled(masts, @totals, state, attempt.total)
+
+  moves = moves_from(masts, state)
+  for done, move in moves {
+    invariant @follows(old self) and @is_sound(masts)
+    invariant every made in moves[..done] {
+      is_reached(@totals, made.to, attempt.total + made.cost)
+    }
+
+    @try_move(attempt, move)
+  }
+}
+
 fn Frontier.take_next(edit self) -> (State, Attempt) {
+  claim identical(@totals, old @totals) and (old @waiting).get(result.0) == result.1
+  claim every state: State {
+    @waiting.get(state) == if state == result.0 { none } else { (old @waiting).get(state) }
+  }
+
   loop {
     // A state that was improved has several turns, and is taken at the first.
     turn = @queue.pop(is_sooner) else panic("every waiting state has a turn")
@@ -95,15 +138,46 @@ fn Frontier.take_next(edit self) -> (State, Attempt) {
 // plan reaches. This is Dijkstra's algorithm.
 pub fn best_rises(masts: [Choices], start: Size) -> List<List<Size>?> {
   require start < masts.size
+  proved require are_sound(masts)
+  claim result.size == masts.size
+  claim every found in result {
+    if found is some(rises) { are_allowed(masts, rises) }
+  }
+
+  claim every end, found in result { is_unbeaten(masts, found, start, end) }
 
   var best = List<Attempt?>.filled(masts.size, none), frontier = Frontier {}
   as_built = Attempt { total: 0, raised_count: 0, hops: 0, rises: List.filled(masts.size, 0) }
   frontier.add(State { mast: start, rise: 0 }, as_built)
   while not frontier.waiting.is_empty() {
+    invariant best.size == masts.size and frontier.is_sound(masts)
+    invariant is_reached(frontier.totals, State { mast: start, rise: 0 }, 0)
+    invariant every known in best {
+      if known is some(found) { adds_up(masts, found) }
+    }
+
+    invariant every done: State {
+      if frontier.totals.get(done) is some(total) and not frontier.waiting.has(done) {
+        is_settled(masts, frontier.totals, done, total)
+          and best[done.mast] is some(found)
+          and found.total <= total
+      }
+    }
+
     (state, attempt) = frontier.take_next()
-    for move in moves_from(masts, state) { frontier.try_move(attempt, move) }
+    frontier.settle(masts, state, attempt)
     if best[state.mast] is some(rival) and rival <= attempt { continue }
     best[state.mast] = attempt
+  }
+
+  prove every way: [State] {
+    every end in 0..masts.size {
+      if is_way(masts, way, start, end) {
+        best[end] is some(found) and found.total <= way.sum(state => state.rise)
+      }
+    }
+  } by {
+    none_is_cheaper(masts, frontier.totals, way, start, end, way.size - 1)
   }
 
   best.map(attempt => attempt?.rises)
