@@ -196,6 +196,7 @@ pub fn RadioPath.rise_to_clear(self, ends: Ends, obstacle: Obstacle) -> Int? {
 
 // What `rise_to_clear` returns, in a form that lets a proof compare two calls.
 pub spec fn rise_by_pieces(path: RadioPath, ends: Ends, obstacle: Obstacle) -> Int? {
+  claim if result is some(least) { least >= 0 }
   decreases obstacle.to - obstacle.from
 
   if obstacle.to > path.length { return none }
@@ -212,6 +213,35 @@ spec fn halves_of(obstacle: Obstacle) -> (Obstacle, Obstacle) {
     Obstacle { ..obstacle, to: obstacle.from + half },
     Obstacle { ..obstacle, from: obstacle.to - half },
   )
+}
+
+// An obstacle that's cleared stays cleared when either antenna goes up.
+pub proof fn higher_still_clears(path: RadioPath, higher: RadioPath, obstacle: Obstacle) {
+  require higher.length == path.length, higher.band == path.band
+  require higher.west >= path.west, higher.east >= path.east
+  require rise_by_pieces(path, :both, obstacle) == 0
+  claim rise_by_pieces(higher, :both, obstacle) == 0
+  decreases obstacle.to - obstacle.from
+
+  if path.rough_rise(:both, obstacle) == 0 {
+    widest = (path.length / 2).clamp(obstacle.from, obstacle.to)
+    prove path.headroom(widest) == higher.headroom(widest)
+    level = obstacle.top + path.headroom(widest)
+    higher_still_reaches(path, higher, obstacle.from, level)
+    higher_still_reaches(path, higher, obstacle.to, level)
+  } else {
+    higher_still_clears(path, higher, halves_of(obstacle).0)
+    higher_still_clears(path, higher, halves_of(obstacle).1)
+  }
+}
+
+proof fn higher_still_reaches(path: RadioPath, higher: RadioPath, at: Length, level: Int) {
+  require higher.length == path.length, higher.west >= path.west, higher.east >= path.east
+  require at <= path.length, line_at(path, :both, 0, at) >= level * path.length
+  claim line_at(higher, :both, 0, at) >= level * path.length
+
+  mul_monotonic(path.west, higher.west, path.length - at)
+  mul_monotonic(path.east, higher.east, at)
 }
 
 pub spec fn Ends.mirrored(self) -> Ends {

@@ -117,6 +117,7 @@ fn rise_over_all(
 
 fn obstruction(west: Mast, east: Mast, band: BandFactor, feature: Feature) -> Obstruction? {
   require west.at < east.at
+  claim (result is none) == (rise_needed(west, east, band, :both, feature) == 0)
   claim if result is some(found) {
     found.feature == feature
   } else {
@@ -159,6 +160,8 @@ pub fn test_link(features: [Feature], band: BandFactor, first: Mast, second: Mas
   claim (result.west, result.east) == (first, second)
     or (result.west, result.east) == (second, first)
 
+  claim result.is_clear() == is_clear_between(features, band, first, second)
+
   // Nothing reaches into the band of a link that's called clear.
   claim if result.is_clear() {
     every feature in features {
@@ -191,9 +194,49 @@ pub fn test_link(features: [Feature], band: BandFactor, first: Mast, second: Mas
 // The verdict of `test_link` alone, which is much quicker to find.
 pub fn is_clear(features: [Feature], band: BandFactor, first: Mast, second: Mast) -> Bool {
   require first.at != second.at
+  claim result == is_clear_between(features, band, first, second)
 
   (west, east) = if first.at < second.at { (first, second) } else { (second, first) }
   features.all(feature => rise_over(west, east, band, :both, feature) == 0)
+}
+
+// That verdict, in a form that lets a proof compare two calls.
+pub spec fn is_clear_between(
+  features: [Feature],
+  band: BandFactor,
+  first: Mast,
+  second: Mast,
+) -> Bool {
+  (west, east) = if first.at < second.at { (first, second) } else { (second, first) }
+  west.at < east.at
+    and every feature in features { rise_needed(west, east, band, :both, feature) == 0 }
+}
+
+// Raising masts never blocks a link.
+pub proof fn taller_is_clear(
+  features: [Feature],
+  band: BandFactor,
+  masts: (Mast, Mast),
+  taller: (Mast, Mast),
+) {
+  require taller.0.at == masts.0.at, taller.0.antenna >= masts.0.antenna
+  require taller.1.at == masts.1.at, taller.1.antenna >= masts.1.antenna
+  require is_clear_between(features, band, masts.0, masts.1)
+  claim is_clear_between(features, band, taller.0, taller.1)
+
+  (west, east) = if masts.0.at < masts.1.at { masts } else { (masts.1, masts.0) }
+  (tall_west, tall_east) = if masts.0.at < masts.1.at { taller } else { (taller.1, taller.0) }
+  prove every feature in features {
+    rise_needed(tall_west, tall_east, band, :both, feature) == 0
+  } by {
+    if feature.to >= west.at and feature.from <= east.at {
+      clearance.higher_still_clears(
+        path_between(west, east, band),
+        path_between(tall_west, tall_east, band),
+        part_between(west, east, feature),
+      )
+    }
+  }
 }
 
 pub proof fn either_end_agrees(features: [Feature], band: BandFactor, first: Mast, second: Mast) {

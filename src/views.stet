@@ -148,17 +148,24 @@ spec fn stands_on(mast: Mast, column: Column, station: Station) -> Bool {
 // what a clear one promises.
 pub fn View.link(self, first: Mast, second: Mast) -> Link {
   require first.at != second.at
+  claim result.is_clear() == @joins(first, second)
 
   links.test_link(@features, @band(), first, second)
 }
 
 pub fn View.is_clear(self, first: Mast, second: Mast) -> Bool {
   require first.at != second.at
+  claim result == @joins(first, second)
 
   links.is_clear(@features, @band(), first, second)
 }
 
-fn View.band(self) -> clearance.BandFactor {
+// Whether the link between the two masts is called clear.
+pub spec fn View.joins(self, first: Mast, second: Mast) -> Bool {
+  links.is_clear_between(@features, @band(), first, second)
+}
+
+pub fn View.band(self) -> clearance.BandFactor {
   clearance.band_factor(@section.settings.frequency, @section.settings.share)
 }
 
