@@ -89,3 +89,12 @@ spec fn has_gained(before: Network, after: Network, view: View, reached: Progres
     }
   }
 }
+
+proof fn has_all_links(whole: Network, all_views: [View]) {
+  require sums_up(whole, all_views)
+  require every view in all_views {
+    every mast in view.masts { whole.knows(mast.name) }
+  }
+
+  claim plans.has_links_of(whole, all_views)
+}

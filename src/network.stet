@@ -30,7 +30,14 @@ pub fn Network.new(names: [Text]) -> Network {
   Network { numbers, is_usable: Map() }
 }
 
-pub fn Network.names(self) -> List<Text> { @numbers.keys() }
+pub fn Network.names(self) -> List<Text> {
+  claim every name: Text { result.has(name) == @knows(name) }
+  claim every j in 0..result.size {
+    every i in 0..j { result[i] != result[j] }
+  }
+
+  @numbers.keys()
+}
 
 fn Network.number(self, name: Str) -> Size {
   @numbers.get(name) else panic("every mast has a number")
@@ -165,6 +172,19 @@ fn Network.hops(self) -> List<Hop> {
 
 // What `hops` would be if every link were usable, in the same order.
 pub fn Network.possible_hops(self) -> List<Hop> {
+  spec names = @numbers.keys()
+  claim every hop in result {
+    hop.from < names.size
+      and hop.to < names.size
+      and @status(names[hop.from], names[hop.to]) is not none
+  }
+
+  claim every from, near in names {
+    every to, far in names {
+      if @status(near, far) is not none { result.has(Hop { from, to }) }
+    }
+  }
+
   var cleared = copy self
   for _, edit is_usable in cleared.is_usable { is_usable = true }
   cleared.hops()

@@ -1,5 +1,8 @@
 // Plans which masts to raise, so that a chain joins two of them.
+part tables
+
 import ./limits { Limits }
+import ./links
 import ./network { Network }
 import ./relays { Hop }
 import ./search { Choices, Needs }
@@ -19,24 +22,47 @@ fn Plan.reversed(self) -> Plan {
 }
 
 // The lists are in the order of the network's masts, and `hops` is in the order of its links.
-pub type Planner { sites: List<Site>, choices: List<Choices>, hops: List<Hop> }
+// `all_views` and `allowed` are what it was made from, for the claims to speak of.
+pub type Planner {
+  sites: List<Site>,
+  choices: List<Choices>,
+  hops: List<Hop>,
+  pub readonly all_views: ProofOnly<List<View>>,
+  pub readonly allowed: ProofOnly<Limits>,
+}
+  claim are_sites_of(@sites, @all_views, @allowed)
+  claim are_choices_of(@choices, @all_views, @sites)
   claim search.are_sound(@choices)
 
 pub fn Planner.new(all_views: [View], whole: Network, allowed: Limits) -> Planner {
+  proved require sites.have_one_height(all_views), has_links_of(whole, all_views)
+  claim identical(result.all_views, all_views) and identical(result.allowed, allowed)
+
   all_sites = whole.names().map(name => Site(all_views, name, allowed.of(name)))
   hops = whole.possible_hops()
   var choices = all_sites.map(site => Choices { max_rise: site.max_rise, links: Map() })
-  for hop in hops {
+  for done, hop in hops {
+    invariant are_true_choices(choices, all_views, all_sites) and search.are_sound(choices)
+    invariant every earlier in hops[..done] { choices[earlier.from].links.has(earlier.to) }
+
     choices[hop.from].links[hop.to] = needs_of(all_views, all_sites[hop.from], all_sites[hop.to])
   }
 
-  Planner { sites: all_sites, choices, hops }
+  Planner {
+    sites: all_sites,
+    choices,
+    hops,
+    all_views: proof_only(all_views),
+    allowed: proof_only(allowed),
+  }
 }
 
 // Two masts as one view has them.
 data Sighting { view: Size, near: Mast, far: Mast }
 
 fn sightings_of(all_views: [View], near_name: Str, far_name: Str) -> List<Sighting> {
+  claim are_sightings_of(result, all_views, near_name, far_name)
+
   var sightings = List<Sighting>()
   for index, view in all_views {
     for near in view.masts {
@@ -51,6 +77,11 @@ fn sightings_of(all_views: [View], near_name: Str, far_name: Str) -> List<Sighti
 }
 
 fn are_clear(all_views: [View], sightings: [Sighting], near_rise: Size, far_rise: Size) -> Bool {
+  proved require every seen in sightings { seen.view < all_views.size }
+  claim result == every seen in sightings {
+    is_clear_in(all_views[seen.view], seen.near, near_rise, seen.far, far_rise)
+  }
+
   sightings.all(seen => {
     all_views[seen.view].is_clear(seen.near.raised(near_rise), seen.far.raised(far_rise))
   })
@@ -58,6 +89,9 @@ fn are_clear(all_views: [View], sightings: [Sighting], near_rise: Size, far_rise
 
 // A taller mast never blocks a link, so what the far one needs only falls as the near one rises.
 fn needs_of(all_views: [View], near: Site, far: Site) -> Needs {
+  proved require sites.has_room(all_views, near.name, near.max_rise)
+  proved require sites.has_room(all_views, far.name, far.max_rise)
+  claim result.size == near.max_rise + 1 and are_needs_of(result, all_views, near, far)
   claim every need in result {
     if need is some(least) { least <= far.max_rise }
   }
@@ -65,7 +99,26 @@ fn needs_of(all_views: [View], near: Site, far: Site) -> Needs {
   sightings = sightings_of(all_views, near.name, far.name)
   var needs = List<Size?>(), least = far.max_rise + 1
   for rise in 0..near.max_rise + 1 {
-    while least > 0 and are_clear(all_views, sightings, rise, least - 1) { least -= 1 }
+    invariant needs.size == rise and are_needs_of(needs, all_views, near, far)
+    invariant 0 <= least <= far.max_rise + 1
+    invariant least > far.max_rise
+      or is_clear_everywhere(all_views, near.name, rise - 1, far.name, least)
+
+    prove if least <= far.max_rise {
+      is_clear_everywhere(all_views, near.name, rise, far.name, least)
+    } by {
+      stays_clear(all_views, near.name, far.name, (rise - 1, least), (rise, least))
+    }
+
+    while least > 0 and are_clear(all_views, sightings, rise, least - 1) {
+      invariant 0 <= least <= far.max_rise + 1
+      invariant least > far.max_rise
+        or is_clear_everywhere(all_views, near.name, rise, far.name, least)
+
+      least -= 1
+    }
+
+    proof is_threshold(all_views, near, far, rise, least)
     needs.push(if least <= far.max_rise { least } else { none })
   }
 

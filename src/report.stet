@@ -44,6 +44,7 @@ pub fn write(all_views: [View], request: Request = Request {}) -> Text {
   var whole = Network(names), parts = List<Text>()
   for index, view in all_views {
     invariant sums_up(whole, all_views[..index])
+    invariant every name in names { whole.knows(name) }
 
     parts.push(survey(view, view.section.title else "View {index + 1}", request, edit whole))
   }
@@ -63,6 +64,7 @@ pub fn write(all_views: [View], request: Request = Request {}) -> Text {
 
   parts.push(titled("Relay chains", routes.map(describe_route).join("")))
   if request.plan_limits is some(allowed) {
+    proof has_all_links(whole, all_views)
     unjoined = routes.filter(route => route.chain is none)
     entries = if unjoined.is_empty() {
       "none needed"
@@ -79,6 +81,7 @@ pub fn write(all_views: [View], request: Request = Request {}) -> Text {
 // Every link is recorded in the network, since a chain may use those that weren't asked for.
 fn survey(view: View, title: Str, request: Request, edit whole: Network) -> Text {
   claim has_gained(old whole, whole, view, all_of(view))
+  claim every name: Text { whole.knows(name) == (old whole).knows(name) }
   claim before describe_link(link) {
     view.masts.has(link.west)
       and view.masts.has(link.east)
