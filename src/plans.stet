@@ -1,11 +1,11 @@
 // Plans which masts to raise, so that a chain joins two of them.
-part tables
+part promises, tables
 
 import ./limits { Limits }
 import ./links
 import ./network { Network }
 import ./relays { Hop }
-import ./search { Choices, Needs }
+import ./search { Choices, Needs, State }
 import ./sites { Site }
 import ./terrain { Mast }
 import ./units
@@ -125,35 +125,91 @@ fn needs_of(all_views: [View], near: Site, far: Site) -> Needs {
   needs
 }
 
+pub fn Planner.knows(self, name: Str) -> Bool { @sites.any(site => site.name == name) }
+
 fn Planner.number(self, name: Str) -> Size {
   @sites.find_where(site => site.name == name) else panic("every mast has a site")
 }
 
 // How tall the stop's mast is once it's raised.
 pub fn Planner.height_of(self, stop: Stop) -> Int {
+  claim sites.has_height(@all_views, stop.name, result - 1_000 * stop.rise)
+
   @sites[@number(stop.name)].height + stop.rise * units.metre
 }
 
 // Returns the best plan from `start` to each of the `ends`.
 pub fn Planner.plans_from(self, start: Str, ends: [Text]) -> List<Plan> {
+  require @knows(start), ends.all(end => @knows(end))
+  claim every plan in result { is_best(@all_views, @allowed, plan) }
+
   from = @number(start)
   best = search.best_rises(@choices, from)
   ends.map(end => {
     to = @number(end)
-    Plan { start, end, stops: best[to].map(rises => @stops(rises, from, to)) }
+    @plan(best[to], from, to)
   })
 }
 
 pub fn Planner.plans_to(self, starts: [Text], end: Str) -> List<Plan> {
-  @plans_from(end, starts).map(plan => plan.reversed())
+  claim every plan in result { is_best(@all_views, @allowed, plan) }
+
+  found = @plans_from(end, starts)
+  prove every plan in found { is_best(@all_views, @allowed, plan.reversed()) } by {
+    best_both_ways(@all_views, @allowed, plan)
+  }
+
+  found.map(plan => plan.reversed())
 }
 
-// The chain that the report would list once the rises were built. As there, a tie goes by the order
-// of the hops, and the search starts from the earlier mast.
-fn Planner.stops(self, rises: [Size], start: Size, end: Size) -> List<Stop> {
+// As in the report, the chain is sought from the earlier mast, so a tie goes one way for both ends.
+fn Planner.plan(self, found: List<Size>?, from: Size, to: Size) -> Plan {
+  proved require search.is_unbeaten(@choices, found, from, to)
+  proved require if found is some(rises) { search.are_allowed(@choices, rises) }
+  claim is_best(@all_views, @allowed, result)
+
+  (start, end) = (@sites[from].name, @sites[to].name)
+  prove every rival: [Stop] {
+    if is_plan(@all_views, @allowed, rival, start, end) {
+      found is some(least) and least.sum() <= total_rise(rival)
+    }
+  } by {
+    is_weighed(self, found, rival, from, to)
+  }
+
+  rises = found else return Plan { start, end, stops: none }
+  if from <= to { return Plan { start, end, stops: @stops(rises, from, to) } }
+  stops = @stops(rises, to, from)
+  proof plan_both_ways(@all_views, @allowed, stops, end, start)
+  Plan { start, end, stops: stops.reversed() }
+}
+
+// The chain that the report would find once the rises were built, from the same hops in the same
+// order.
+fn Planner.stops(self, rises: [Size], from: Size, to: Size) -> List<Stop> {
+  require from < @sites.size, to < @sites.size
+  proved require search.are_allowed(@choices, rises)
+  claim is_plan(@all_views, @allowed, result, @sites[from].name, @sites[to].name)
+  claim has_no_repeats(result) and total_rise(result) <= rises.sum()
+
   usable = @hops.filter(hop => search.is_usable(@choices, rises, hop.from, hop.to))
-  chains = relays.chains_from(min(start, end), @sites.size, usable)
-  chain = chains[max(start, end)] else panic("the best rises join the two masts")
+  chains = relays.chains_from(from, @sites.size, usable)
+  chain = chains[to] else panic("the best rises join the two masts")
   stops = chain.map(mast => Stop { name: @sites[mast].name, rise: rises[mast] })
-  if start <= end { stops } else { stops.reversed() }
+  proof relays.shortest_has_no_repeats(usable, chain, from, to)
+  proof pays_once(rises, chain, stops)
+  prove every i, stop in stops { is_within(@all_views, @allowed, stop) } by {
+    limits_agree(self, State { mast: chain[i], rise: stop.rise })
+  }
+
+  prove every i in 1..stops.size { is_usable(@all_views, stops[i - 1], stops[i]) } by {
+    (near, far) = (chain[i - 1], chain[i])
+    tables_agree(
+      self,
+      State { mast: near, rise: rises[near] },
+      State { mast: far, rise: rises[far] },
+    )
+  }
+
+  stops
 }

@@ -88,3 +88,25 @@ proof fn none_is_shorter(hops: [Hop], chains: [Chain?], start: Size, rival: [Siz
 
   if step > 0 { none_is_shorter(hops, chains, start, rival, step - 1) }
 }
+
+pub spec fn has_no_repeats(chain: [Size]) -> Bool {
+  every j in 0..chain.size {
+    every i in 0..j { chain[i] != chain[j] }
+  }
+}
+
+// A chain that came back to a mast would be shorter without that loop.
+pub proof fn shortest_has_no_repeats(hops: [Hop], chain: [Size], start: Size, end: Size) {
+  require is_chain(hops, chain, start, end)
+  require every rival: [Size] {
+    if is_chain(hops, rival, start, end) { chain.size <= rival.size }
+  }
+
+  claim has_no_repeats(chain)
+
+  prove every j in 0..chain.size {
+    every i in 0..j { chain[i] != chain[j] }
+  } by {
+    if chain[i] == chain[j] { prove is_chain(hops, chain[..i] + chain[j..], start, end) }
+  }
+}

@@ -35,6 +35,14 @@ pub fn write(all_views: [View], request: Request = Request {}) -> Text {
   // hops, and there's said to be none only if there's none.
   claim before describe_route(route) { is_best_route(all_views, route) }
 
+  // Each plan is within the limits and clears its chain in every view, no such plan has less total
+  // rise, and there's said to be none only if there's none.
+  claim before describe_plan(planner, plan) {
+    identical(planner.all_views, all_views)
+      and request.plan_limits is some(allowed)
+      and plans.is_best(all_views, allowed, plan)
+  }
+
   if request.plan_limits is not none { sites.check_heights(all_views) }
   names = views.mast_names(all_views)
   for name in request.names() {
@@ -280,6 +288,10 @@ fn describe_chain(chain: [Text]) -> Text {
 
 // One search serves all the pairs that start at a mast, or that end at the one that was asked for.
 fn list_plans(planner: Planner, request: Request, routes: [Route]) -> Text {
+  claim before describe_plan(used, plan) {
+    identical(used, planner) and plans.is_best(planner.all_views, planner.allowed, plan)
+  }
+
   var text = ""
   for group in routes.chunks_by(route => request.to else route.start) {
     found = if request.to is some(end) {

@@ -9,6 +9,13 @@ pub data Choices { max_rise: Size, links: Map<Size, Needs> }
 
 // Whether the two masts have a link, and it's clear once the rises are built.
 pub fn is_usable(masts: [Choices], rises: [Size], from: Size, to: Size) -> Bool {
+  require from < rises.size, to < rises.size
+  claim result == is_linked(
+    masts,
+    State { mast: from, rise: rises[from] },
+    State { mast: to, rise: rises[to] },
+  )
+
   masts[from].links.get(to) is some(needs)
     and needs[rises[from]] is some(least)
     and least <= rises[to]
