@@ -87,7 +87,8 @@ further down, a link may be wrongly called clear.
 A roof's label never lifts the mast on it, so without its own height the mast may be read as buried.
 
 A tree's or a roof's label is also a floor for the rest of its wood or building, both ways, up to the
-next label. So to show that one part is lower, give it a label of its own.
+next label. So to show that one part is lower, give it a label of its own. A label that rests on two
+separate buildings, or two woods, is the height of both. So don't let it overhang a taller neighbour.
 
 **A plateau's height goes under the plateau**, where it fixes the whole flat stretch, right up to a
 labelled slope. A label on a slope only says how low the flat stretch in the row above can be, whether

@@ -84,3 +84,9 @@ test "a roof's label lowers the mast on it, unless the mast's height is written,
 
   expect antennas(views[0]) == [13, 20, 25]
 }
+
+test "a label that rests on two separate buildings, or two woods, is the height of both" {
+  view = read(head + "6.5m\n#  #\n#  #\n____\n0m".replace("#", each("#", "*")))[0]
+  expect view.features.filter(found => found.kind != :ground).map(found => Int(found.top))
+    == [6_500, 6_500]
+}
