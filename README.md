@@ -2,12 +2,13 @@
 
 Reads side views of a valley, typed as text, and works out which radio links are clear. It marks the
 obstructions, says how much taller the masts must be, and lists the relay chains with the fewest hops.
+Where there's no chain, it can plan which masts to raise.
 
     stet release -o out/radio-paths
     out/radio-paths examples/valley.txt
     out/radio-paths examples/valley.txt --from Dale --to Alder   # one pair, or give just one mast
     out/radio-paths --ground < examples/valley.txt               # also show how each column was read
-
+    out/radio-paths examples/mill.txt --plan 30m                 # also plan which masts to raise
 It exits with 0 after a report, whatever the verdicts, with 1 for a mistake in the drawing, with 2 for
 a wrong option or unreadable input, and with 3 if the report couldn't be written out.
 
@@ -53,6 +54,44 @@ part of it. `x` is in the clearance band, and `X` also cuts the line of sight.
 A link is `clear`, `band obstructed` (the masts see each other, but something is in the band) or
 `blocked`. Chains use only clear links. The band is a share of the first Fresnel zone, and the earth's
 curve counts too.
+
+## Planning which masts to raise
+
+In examples/mill.txt, no two masts have a chain.
+
+                        Knoll 6m
+               26m      |
+               ***     _____   21m
+    Alder 8m   ***    /     \  ***            Birch 9m
+    |          ***   /       \_***__          |
+    _________________               \____________
+    820m                850m   830m           820m
+
+With `--plan 30m`, the report ends with a plan for each pair that's listed with `no chain`, in which no
+mast is raised above 30 m from its ground. A limit can be from 0 to 300 m.
+
+    Plans (limit 30 m)
+      Alder to Knoll: Alder > Knoll (1 hop), +13 m in all
+        raise Knoll to 19 m (+13 m)
+      Alder to Birch: Alder > Knoll > Birch (2 hops), +18 m in all
+        raise Knoll to 24 m (+18 m)
+      Knoll to Birch: Knoll > Birch (1 hop), +18 m in all
+        raise Knoll to 24 m (+18 m)
+
+Each plan starts from today's heights. **To combine several plans, give each mast its greatest height.**
+Here Knoll at 24 m serves all three. A pair may get `no plan within the limits`, and the exit code is
+still 0.
+
+- A line such as `limit: Knoll 9.5 m`, anywhere in the file, gives one mast its own limit in every
+  view, higher or lower. A bad height, a second line for a mast or an unknown name is refused, even
+  without `--plan`.
+- Each rise is a whole number of metres. A mast may reach its limit exactly. One that's already above
+  it stays as it is, and can still relay.
+- The best plan has the least total rise, then the fewest raised masts, then the fewest hops. After
+  that it raises the file's first mast least, then its second, and so on, view by view from the left.
+  Its chain is the one that the report would list once it was built.
+- A mast needs one height to start from. If it has none written, and two views read it differently,
+  `--plan` refuses the drawing.
 
 ## Drawing a view
 
@@ -157,8 +196,16 @@ about runs that finish, and say nothing of a drawing that's refused.
 - A chain uses only links that are clear in every view that has both masts. No such chain has fewer
   hops, and a pair gets none only if there's none (src/chains.stet).
 
+**A plan works, and none is cheaper** (src/promises.stet).
+- With its masts at the plan's heights, every link of its chain is clear in every view that has it. No
+  mast is listed twice, or raised past the limit that was read for it.
+- No chain within the limits has less total rise, and a pair gets no plan only if there's none.
+- Raising masts never blocks a link, so combining plans keeps each of their chains clear.
+- The check that each mast has one height fails if two views read a mast differently, and only then.
+
 Checked as the program runs: that no two labels above the line overlap on one mast, tree or roof. The
-proof that heights are kept relies on it.
+proof that heights are kept relies on it. And that the rises which the search picks do give a chain.
+If they didn't, the program would stop, and print no plan.
 
 The rest is only tested. Most of it is compared with a plain model (src/physics.tests), on random
 valleys that have labels, breaks and nested arrows, at any scale, frequency and clearance.
@@ -175,3 +222,7 @@ valleys that have labels, breaks and nested arrows, at any scale, frequency and 
   barely larger than they need to be, and which obstructions cut the line of sight.
 - That the report lists every link and pair that was asked for, and all of its other wording,
   including that of the suggested heights and the chains.
+- How ties between plans are broken, that either end gets the same plan, that its chain is the one
+  listed once its heights are written in, which pairs get one, and its wording. These are compared with
+  a model that tries every set of rises (src/villages.tests). Reading `--plan` and `limit:` is tested
+  on examples.
