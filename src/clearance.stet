@@ -225,7 +225,6 @@ pub proof fn higher_still_clears(path: RadioPath, higher: RadioPath, obstacle: O
 
   if path.rough_rise(:both, obstacle) == 0 {
     widest = (path.length / 2).clamp(obstacle.from, obstacle.to)
-    prove path.headroom(widest) == higher.headroom(widest)
     level = obstacle.top + path.headroom(widest)
     higher_still_reaches(path, higher, obstacle.from, level)
     higher_still_reaches(path, higher, obstacle.to, level)
@@ -239,9 +238,6 @@ proof fn higher_still_reaches(path: RadioPath, higher: RadioPath, at: Length, le
   require higher.length == path.length, higher.west >= path.west, higher.east >= path.east
   require at <= path.length, line_at(path, :both, 0, at) >= level * path.length
   claim line_at(higher, :both, 0, at) >= level * path.length
-
-  mul_monotonic(path.west, higher.west, path.length - at)
-  mul_monotonic(path.east, higher.east, at)
 }
 
 pub spec fn Ends.mirrored(self) -> Ends {

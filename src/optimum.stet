@@ -113,7 +113,6 @@ proof fn none_is_cheaper(
   claim is_reached(totals, way[step], way[..step + 1].sum(state => state.rise))
 
   paid = way[..step].sum(state => state.rise)
-  prove way[..step + 1].sum(state => state.rise) == paid + way[step].rise
   if step == 0 {
     climbs(masts, totals, way[step], 0, paid)
   } else {

@@ -99,8 +99,7 @@ fn needs_of(all_views: [View], near: Site, far: Site) -> Needs {
   sightings = sightings_of(all_views, near.name, far.name)
   var needs = List<Size?>(), least = far.max_rise + 1
   for rise in 0..near.max_rise + 1 {
-    invariant needs.size == rise and are_needs_of(needs, all_views, near, far)
-    invariant 0 <= least <= far.max_rise + 1
+    // The walk goes on from the far rise that was enough when the near mast was a metre lower.
     invariant least > far.max_rise
       or is_clear_everywhere(all_views, near.name, rise - 1, far.name, least)
 

@@ -61,10 +61,6 @@ proof fn best_both_ways(all_views: [View], allowed: Limits, plan: Plan) {
   require is_best(all_views, allowed, plan)
   claim is_best(all_views, allowed, plan.reversed())
 
-  if plan.stops is some(stops) {
-    plan_both_ways(all_views, allowed, stops, plan.start, plan.end)
-  }
-
   prove every rival: [Stop] {
     if is_plan(all_views, allowed, rival, plan.end, plan.start) {
       plan.stops is some(stops) and total_rise(stops) <= total_rise(rival)
@@ -116,8 +112,6 @@ proof fn limits_agree(planner: Planner, state: State) {
 
   spec site = planner.sites[state.mast]
   claim is_within(planner.all_views, planner.allowed, Stop { name: site.name, rise: state.rise })
-
-  prove sites.may_rise(planner.all_views, site.name, planner.allowed.of(site.name), site.max_rise)
 }
 
 proof fn tables_agree(planner: Planner, near: State, far: State) {

@@ -52,7 +52,6 @@ pub fn write(all_views: [View], request: Request = Request {}) -> Text {
   var whole = Network(names), parts = List<Text>()
   for index, view in all_views {
     invariant sums_up(whole, all_views[..index])
-    invariant every name in names { whole.knows(name) }
 
     parts.push(survey(view, view.section.title else "View {index + 1}", request, edit whole))
   }

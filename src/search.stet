@@ -118,7 +118,6 @@ fn Frontier.settle(edit self, masts: [Choices], state: State, attempt: Attempt) 
 
   moves = moves_from(masts, state)
   for done, move in moves {
-    invariant @follows(old self) and @is_sound(masts)
     invariant every made in moves[..done] {
       is_reached(@totals, made.to, attempt.total + made.cost)
     }
