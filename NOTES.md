@@ -1,7 +1,9 @@
 # Notes
 
 ## Open questions about the spec
-None.
+- The ticket says that `trees:` makes *every* tree that tall, but rules 3 and 9 say that a label holds.
+  They outrank it: a tree keeps a label that rests on it, and the rest of its wood is no shorter than
+  the label. Should the setting override labels instead? Then those two rules have to change.
 
 ## Rules that must always hold
 1. A link is never called clear if the highest ground, tree or roof that a character could stand for
@@ -24,6 +26,8 @@ None.
 11. If I write a plan's heights into my drawing, every link of its chain is clear in every view that
     has it, and no mast was raised past its limit.
 12. No plan within the limits has less total rise, and I'm told that there's none only if there's none.
+13. A file with no `trees:` line is read as if there were no such setting.
+14. `trees:` lowers no ground and no roof, even a roof that's drawn under a tree.
 
 ## Other rules
 - Lengths and heights are written to the centimetre at most, and heights only in metres. None may pass
@@ -46,9 +50,9 @@ None.
 - After that, a label fixes its whole flat stretch, breaks included, and a stretch with two labels lies
   between them. Ground that only falls from a label is no higher than it, and ground that only climbs
   from one is no lower. Going from a slope's upper end to a flat stretch in the row above is a climb.
-- Trees, roofs and masts with no written height go by `row:`, even where labels stretch the ground. A
-  mast counts one row for each row that it reaches above its ground's. A tree or a roof reaches at
-  least the top that the ground labels give its highest row.
+- Trees, roofs and masts with no height from a label or from `trees:` go by `row:`, even where labels
+  stretch the ground. A mast counts one row for each row that it reaches above its ground's. A tree or
+  a roof reaches at least the top that the ground labels give its highest row.
 - A mast with no written height, on a roof or a tree that has one, counts as that height plus its own
   rows, if that's less than its rows from the ground. So a roof's label never lifts the mast on it.
 - A tree or a roof fills its column down to the ground, and a `|` under one is its trunk or wall.
@@ -57,6 +61,12 @@ None.
 - After that, a label is a floor for the rest of its wood or building, both ways, up to the next column
   that a label rests on. It counts from each column's own ground, lowers nothing, and changes no mast's
   height. A column is of the material of its highest `*`, `#` or `^`.
+- `trees:` is like one more label that reaches every tree with none of its own, so the greater holds.
+  For a mast on such a tree, it counts as a written height.
+- Under `trees:`, a column that has both a tree and a roof counts whichever is drawn lower too, if that
+  comes out higher, and the report names it. Its floor is the nearest label of its own material on each
+  side, along the columns that have that material at any height. But a roof isn't counted under a tree
+  whose height comes from a label, since the setting can't lower that tree.
 - Masts obstruct nothing. Nothing may stand on a break, and no arrow may end at one.
 - A length between two `~` in a line, with only spaces around it, is one break. So a height label that
   stands alone between two breaks gets the drawing refused.
