@@ -2,12 +2,20 @@
 import ./mistakes { Span, cell }
 import ./units { Kilohertz, Length, Percent }
 
-pub data Settings { column_width: Length, row_height: Length, frequency: Kilohertz, share: Percent }
+pub type TreeHeight = Int where 0 < it <= 100 * units.metre
+
+pub data Settings {
+  column_width: Length,
+  row_height: Length,
+  frequency: Kilohertz,
+  share: Percent,
+  tree_height: TreeHeight? = none,  // With none, trees are read as they're drawn.
+}
 
 // One drawing, without the blank lines above and below it.
 pub data Section { title: Text?, settings: Settings, first_line: Size, lines: List<Text> }
 
-type Key = view | column | row | frequency | clearance | note | limit
+type Key = view | column | row | frequency | clearance | note | limit | trees
 
 // The settings so far. All but the title carry over from one drawing to the next.
 data Draft {
@@ -16,6 +24,7 @@ data Draft {
   row_height: Length? = none,
   frequency: Kilohertz? = none,
   share: Percent = 60,
+  tree_height: TreeHeight? = none,
   unused: Map<Key, Span> = Map(),  // those that no drawing has followed yet
 }
 
@@ -74,6 +83,9 @@ fn Draft.set(edit self, span: Span, line: Str) {
       else fail span.mistake("expected a frequency such as 5.8 GHz, from 1 MHz to 1000 GHz")
     :clearance => @share = units.parse_percent(value)
       else fail span.mistake("expected a whole percentage, from 0% to 100%")
+    :trees if value == "drawn" => @tree_height = none
+    :trees => @tree_height = parse_tree_height(value)
+      else fail span.mistake("expected 'drawn', or a height such as 25 m, from 0.01 m to 100 m")
   }
 
   if @unused.get(key) is some(earlier) {
@@ -83,6 +95,8 @@ fn Draft.set(edit self, span: Span, line: Str) {
   @unused[key] = span
 }
 
+fn parse_tree_height(text: Str) -> TreeHeight? { TreeHeight.of(try units.parse_elevation(text)) }
+
 fn Draft.apply_to(edit self, first_line: Size, lines: [Str]) -> Section {
   start = cell(first_line, 0)
   settings = Settings {
@@ -90,6 +104,7 @@ fn Draft.apply_to(edit self, first_line: Size, lines: [Str]) -> Section {
     row_height: @row_height else fail missing(start, "row: 10 m"),
     frequency: @frequency else fail missing(start, "frequency: 5.8 GHz"),
     share: @share,
+    tree_height: @tree_height,
   }
 
   @unused.clear()

@@ -42,10 +42,38 @@ test "refuses a setting that's wrong, or would have no effect" {
   expect refusal(each("", head)).contains("the input ends with no drawing")
 }
 
+test "the trees' height is in metres, to the centimetre, above 0 and up to 100" {
+  (value, height) = each(("0.01 m", 10), ("12.5m", 12_500), ("100 m", 100_000))
+  expect split("{head}trees: {value}\n__")[0].settings.tree_height == height
+}
+
+test "refuses any other height for the trees" {
+  value = each("", "25", "0 m", "-5 m", "100.01 m", "2.500 m", "0.025 km", "Drawn", "drawn 25 m")
+  expect refusal("{head}trees: {value}\n__")
+    == "line 4, column 1: expected 'drawn', or a height such as 25 m, from 0.01 m to 100 m"
+}
+
+test "refuses a trees: line that would have no effect" {
+  line = "trees: {each("drawn", "25 m")}\n"
+  expect refusal("{head}{line}trees: {each("drawn", "25 m")}\n__")
+    == "line 5, column 1: 'trees' was just set in line 4, with no drawing since"
+  expect refusal("{head}__\n{line}")
+    .starts_with("line 5, column 1: a setting is for the drawings below")
+}
+
 type Amount = Int where 1 <= it <= 100
 
+type Trees = drawn | metres(Amount)
+
 // The lines that come before one drawing.
-data Change { column: Amount?, row: Amount?, megahertz: Amount?, share: Amount?, has_title: Bool }
+data Change {
+  column: Amount?,
+  row: Amount?,
+  megahertz: Amount?,
+  share: Amount?,
+  trees: Trees?,
+  has_title: Bool,
+}
 
 test "each drawing has the latest value of every setting above it" (changes: [Change; 4]) {
   var text = "{head}_\n", expected = List<Settings>()
@@ -70,6 +98,18 @@ test "each drawing has the latest value of every setting above it" (changes: [Ch
     if change.share is some(share) {
       text.add("clearance: {share}%\n")
       latest.share = share
+    }
+
+    match change.trees {
+      none => {}
+      some(:drawn) => {
+        text.add("trees: drawn\n")
+        latest.tree_height = none
+      }
+      some(:metres(metres)) => {
+        text.add("trees: {metres} m\n")
+        latest.tree_height = metres * 1_000
+      }
     }
 
     text.add("_\n")
