@@ -3,9 +3,10 @@
 import ./marks { HeightLabel, Marks, Word }
 import ./mistakes { Span }
 import ./sketch { Column, Sketch, Upright }
+import ./trees
 import ./units { Length }
 
-pub fn attach(edit drawing: Sketch, drawn: Marks) {
+pub fn attach(edit drawing: Sketch, drawn: Marks, tree_height: Length? = none) {
   proved require every column in drawing.columns { sketch.is_bare(column) }
   claim only_adds(old drawing.columns, drawing.columns)
   claim if succeeds { keeps_labels(drawing, drawn) and has_floors(drawing, drawn) }
@@ -55,8 +56,12 @@ pub fn attach(edit drawing: Sketch, drawn: Marks) {
     proof still_kept(before, drawing, drawn)
   }
 
-  spec unshared = drawing
-  share_cover_heights(edit drawing.columns)
+  unshared = copy drawing
+  share_cover_heights(edit drawing.columns, unshared.columns)
+  if tree_height is some(height) {
+    trees.set_heights(edit drawing.columns, unshared.columns, height)
+  }
+
   proof still_kept(unshared, drawing, drawn)
 }
 
@@ -360,14 +365,14 @@ fn label_cover(edit drawing: Sketch, label: HeightLabel) {
 
 // One label serves a whole wood or building, up to the next labelled column. It's a floor for all
 // of that, and also the height of the columns before the first that's drawn taller. Where two
-// labels reach, the greater holds.
-fn share_cover_heights(edit columns: [Column]) {
+// labels reach, the greater holds. `labelled` is a copy of the columns.
+fn share_cover_heights(edit columns: [Column], labelled: [Column]) {
+  proved require labelled == columns
   claim only_adds(old columns, columns)
   claim every source in 0..columns.size {
     every index in 0..columns.size { is_floored(old columns, columns, source, index) }
   }
 
-  labelled = copy columns
   for source in 0..labelled.size {
     share_one_way(edit columns, labelled, source, -1)
     share_one_way(edit columns, labelled, source, 1)

@@ -3,8 +3,9 @@ import ./marks { Marks, Material, Piece, Slope, Stroke }
 import ./mistakes { Span }
 import ./units { Elevation, Length }
 
-// A tree, a roof or a mast. `span` is its highest character, and `height` is what's written for it.
-// `floor` is the least that a tree or a roof counts as, going by the labels on either side of it.
+// A tree, a roof or a mast. `span` is its highest character, and `height` is what's written for it,
+// in a label or a `trees:` line. `floor` is the least that a tree or a roof counts as, going by the
+// labels on either side of it.
 pub data Upright { span: Span, material: Material, height: Length? = none, floor: Length = 0 }
 
 pub data Column {

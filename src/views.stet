@@ -274,7 +274,7 @@ fn read_section(section: Section) -> Draft {
 
   drawn = marks_of(section)
   var drawing = sketch.assemble(drawn, mistakes.cell(section.first_line, 0))
-  labels.attach(edit drawing, drawn)
+  labels.attach(edit drawing, drawn, section.settings.tree_height)
   extents = distances.restore(drawing, drawn, section.settings.column_width)
   Draft { section, drawn: proof_only(drawn), drawing, extents }
 }
