@@ -281,3 +281,384 @@ test "a limit that isn't a height from 0 to 300 m is a wrong option" with scenar
     }
   })
 }
+
+fn check_report(options: Str, input: Str, expected: Str) {
+  with_tool(() => {
+    expect run_command(options, input: head + input) == CommandResult { stdout: expected }
+  })
+}
+
+test "a wood that's drawn as one row is as tall as the setting" with scenarios {
+  input = `
+    trees: 25 m
+
+    Alder 24m        Birch 24m
+    |                |
+    |       ***      |
+    __________________
+    820m
+    `
+
+  check_report("", input, `
+    View 1 (5.8 GHz, band 60% of the Fresnel zone)
+
+    Alder 24m        Birch 24m
+    |                |
+    |       ***      |
+    __________________
+    820m
+
+    o-------XXX------o  Alder - Birch
+    (o mast, - clear, x in the band, X across the line of sight)
+
+    Masts
+      name   distance  height  ground
+      Alder       0 m    24 m  820 m
+      Birch    1.7 km    24 m  820 m
+
+    Links
+      Alder - Birch, 1.7 km: blocked
+        tree in columns 9-11, 750 m to 1.05 km from Alder: 3.9 m into the band, cuts the line of sight
+        to clear it, raise Alder to 33.9 m (+9.9 m)
+        or raise Birch to 32.8 m (+8.8 m)
+        or raise Alder to 27.9 m and Birch to 27.9 m (+3.9 m each)
+
+    Relay chains
+      Alder to Birch: no chain
+
+    `)
+}
+
+test "the setting may shorten trees, and leaves a roof alone" with scenarios {
+  input = `
+    trees: 12.5m
+
+    Alder 20m              Birch 20m
+    |          **          |
+    |          **          |
+    |          **     ##   |
+    ________________________
+    820m
+    `
+
+  check_report("", input, `
+    View 1 (5.8 GHz, band 60% of the Fresnel zone)
+
+    Alder 20m              Birch 20m
+    |          **          |
+    |          **          |
+    |          **     ##   |
+    ________________________
+    820m
+
+    o-----------------XX---o  Alder - Birch
+    (o mast, - clear, x in the band, X across the line of sight)
+
+    Masts
+      name   distance  height  ground
+      Alder       0 m    20 m  820 m
+      Birch    2.3 km    20 m  820 m
+
+    Links
+      Alder - Birch, 2.3 km: blocked
+        roof in columns 19-20, 1.75 km to 1.95 km from Alder: 2.9 m into the band, cuts the line of sight
+        to clear it, raise Alder to 35.9 m (+15.9 m)
+        or raise Birch to 23.8 m (+3.8 m)
+        or raise Alder to 22.9 m and Birch to 22.9 m (+2.9 m each)
+
+    Relay chains
+      Alder to Birch: no chain
+
+    `)
+}
+
+test "the setting carries on from view to view, until it's set back" with scenarios {
+  input = `
+    trees: 25 m
+    view: West
+    Ash 24m     Beck 24m
+    |           |
+    |    **     |
+    _____________
+    500m
+    view: Middle
+    Beck        Cove 24m
+    |           |
+    |     **    |
+    _____________
+    500m
+    trees: drawn
+    view: East
+    Cove        Dale 24m
+    |           |
+    |      **   |
+    _____________
+    500m
+    `
+
+  check_report("", input, `
+    West (5.8 GHz, band 60% of the Fresnel zone)
+
+    Ash 24m     Beck 24m
+    |           |
+    |    **     |
+    _____________
+    500m
+
+    o----XX-----o  Ash - Beck
+    (o mast, - clear, x in the band, X across the line of sight)
+
+    Masts
+      name  distance  height  ground
+      Ash        0 m    24 m  500 m
+      Beck    1.2 km    24 m  500 m
+
+    Links
+      Ash - Beck, 1.2 km: blocked
+        tree in columns 6-7, 450 m to 650 m from Ash: 3.4 m into the band, cuts the line of sight
+        to clear it, raise Ash to 31.4 m (+7.4 m)
+        or raise Beck to 32.9 m (+8.9 m)
+        or raise Ash to 27.4 m and Beck to 27.4 m (+3.4 m each)
+
+    Middle (5.8 GHz, band 60% of the Fresnel zone)
+
+    Beck        Cove 24m
+    |           |
+    |     **    |
+    _____________
+    500m
+
+    o-----XX----o  Beck - Cove
+    (o mast, - clear, x in the band, X across the line of sight)
+
+    Masts
+      name  distance  height  ground
+      Beck       0 m    24 m  500 m
+      Cove    1.2 km    24 m  500 m
+
+    Links
+      Beck - Cove, 1.2 km: blocked
+        tree in columns 7-8, 550 m to 750 m from Beck: 3.4 m into the band, cuts the line of sight
+        to clear it, raise Beck to 32.9 m (+8.9 m)
+        or raise Cove to 31.4 m (+7.4 m)
+        or raise Beck to 27.4 m and Cove to 27.4 m (+3.4 m each)
+
+    East (5.8 GHz, band 60% of the Fresnel zone)
+
+    Cove        Dale 24m
+    |           |
+    |      **   |
+    _____________
+    500m
+
+    o-----------o  Cove - Dale
+    (o mast, - clear, x in the band, X across the line of sight)
+
+    Masts
+      name  distance  height  ground
+      Cove       0 m    24 m  500 m
+      Dale    1.2 km    24 m  500 m
+
+    Links
+      Cove - Dale, 1.2 km: clear
+
+    Relay chains
+      Ash to Beck: no chain
+      Ash to Cove: no chain
+      Ash to Dale: no chain
+      Beck to Cove: no chain
+      Beck to Dale: no chain
+      Cove to Dale: Cove > Dale (1 hop)
+
+    `)
+}
+
+test "a plan clears trees of the setting's height" with scenarios {
+  input = `
+    trees: 18 m
+
+    Alder 8m            Knoll 6m           Birch 9m
+    |                   |                  |
+    |       ***        ___    **           |
+    __________________/   \_________________
+    820m               830m   820m
+    `
+
+  check_report("--plan 30m", input, `
+    View 1 (5.8 GHz, band 60% of the Fresnel zone)
+
+    Alder 8m            Knoll 6m           Birch 9m
+    |                   |                  |
+    |       ***        ___    **           |
+    __________________/   \_________________
+    820m               830m   820m
+
+    o-------XXX---------o                     Alder - Knoll
+    o-------XXX-------XXXXX---XX-----------o  Alder - Birch
+                        o-----XX-----------o  Knoll - Birch
+    (o mast, - clear, x in the band, X across the line of sight)
+
+    Masts
+      name   distance  height  ground
+      Alder       0 m     8 m  820 m
+      Knoll      2 km     6 m  830 m
+      Birch    3.9 km     9 m  820 m
+
+    Links
+      Alder - Knoll, 2 km: blocked
+        tree in columns 9-11, 750 m to 1.05 km from Alder: 10.1 m into the band, cuts the line of sight
+        to clear it, raise Alder to 26.8 m (+18.8 m)
+        or raise Knoll to 32.8 m (+26.8 m)
+        or raise Alder to 18.1 m and Knoll to 16.1 m (+10.1 m each)
+      Alder - Birch, 3.9 km: blocked
+        tree in columns 9-11, 750 m to 1.05 km from Alder: 13.7 m into the band, cuts the line of sight
+        ground in columns 19-23, 1.75 km to 2.25 km from Alder: 6.1 m into the band, cuts the line of sight
+        tree in columns 27-28, 2.55 km to 2.75 km from Alder: 13.7 m into the band, cuts the line of sight
+        to clear it, raise Alder to 53.4 m (+45.4 m)
+        or raise Birch to 78.4 m (+69.4 m)
+        or raise Alder to 21.7 m and Birch to 22.7 m (+13.7 m each)
+      Knoll - Birch, 1.9 km: blocked
+        tree in columns 27-28, 550 m to 750 m from Knoll: 7.8 m into the band, cuts the line of sight
+        to clear it, raise Knoll to 18.8 m (+12.8 m)
+        or raise Birch to 32.5 m (+23.5 m)
+        or raise Knoll to 13.8 m and Birch to 16.8 m (+7.8 m each)
+
+    Relay chains
+      Alder to Knoll: no chain
+      Alder to Birch: no chain
+      Knoll to Birch: no chain
+
+    Plans (limit 30 m)
+      Alder to Knoll: Alder > Knoll (1 hop), +19 m in all
+        raise Alder to 27 m (+19 m)
+      Alder to Birch: Alder > Knoll > Birch (2 hops), +22 m in all
+        raise Alder to 16 m (+8 m)
+        raise Knoll to 20 m (+14 m)
+      Knoll to Birch: Knoll > Birch (1 hop), +13 m in all
+        raise Knoll to 19 m (+13 m)
+
+    `)
+}
+
+test "a mast in a tree counts from the setting" with scenarios {
+  input = `
+    trees: 12 m
+
+    Oak
+    |
+    *                Birch 30m
+    *                |
+    *        *       |
+    __________________
+    820m
+    `
+
+  check_report("", input, `
+    View 1 (5.8 GHz, band 60% of the Fresnel zone)
+
+    Oak
+    |
+    *                Birch 30m
+    *                |
+    *        *       |
+    __________________
+    820m
+
+    o----------------o  Oak - Birch
+    (o mast, - clear, x in the band, X across the line of sight)
+
+    Masts
+      name   distance  height  ground
+      Oak         0 m    22 m  820 m
+      Birch    1.7 km    30 m  820 m
+
+    Links
+      Oak - Birch, 1.7 km: clear
+
+    Relay chains
+      Oak to Birch: Oak > Birch (1 hop)
+
+    `)
+}
+
+test "the ground table shows a tree's top above its column's highest ground" with scenarios {
+  input = `
+    trees: 100 m
+
+    Alder 30m           Birch 30m
+    |        **         |
+    |       ____        |
+    _______/    \________
+    820m
+    `
+
+  check_report("--ground", input, `
+    View 1 (5.8 GHz, band 60% of the Fresnel zone)
+
+    Alder 30m           Birch 30m
+    |        **         |
+    |       ____        |
+    _______/    \________
+    820m
+
+    o--------XX---------o  Alder - Birch
+    (o mast, - clear, x in the band, X across the line of sight)
+
+    Ground
+      column  distance  ground          top
+           1       0 m  820 m
+           2     100 m  820 m
+           3     200 m  820 m
+           4     300 m  820 m
+           5     400 m  820 m
+           6     500 m  820 m
+           7     600 m  820 m
+           8     700 m  820 m to 830 m
+           9     800 m  820 m to 840 m
+          10     900 m  820 m to 840 m  tree 940 m
+          11      1 km  820 m to 840 m  tree 940 m
+          12    1.1 km  820 m to 840 m
+          13    1.2 km  810 m to 830 m
+          14    1.3 km  810 m to 830 m
+          15    1.4 km  810 m to 830 m
+          16    1.5 km  810 m to 830 m
+          17    1.6 km  810 m to 830 m
+          18    1.7 km  810 m to 830 m
+          19    1.8 km  810 m to 830 m
+          20    1.9 km  810 m to 830 m
+          21      2 km  810 m to 830 m
+
+    Masts
+      name   distance  height  ground
+      Alder       0 m    30 m  820 m
+      Birch      2 km    30 m  810 m to 830 m
+
+    Links
+      Alder - Birch, 2 km: blocked
+        tree in columns 10-11, 850 m to 1.05 km from Alder: 98.4 m into the band, cuts the line of sight
+        to clear it, raise Alder to 237.1 m (+207.1 m)
+        or raise Birch to 259.1 m (+229.1 m)
+        or raise Alder to 128.4 m and Birch to 128.4 m (+98.4 m each)
+
+    Relay chains
+      Alder to Birch: no chain
+
+    `)
+}
+
+test "a trees: line is refused if it's too high, or has no drawing below it" with scenarios {
+  drawing = `
+    Alder 24m        Birch 24m
+    |                |
+    |       ***      |
+    __________________
+    820m
+    `
+
+  (input, line) = each(("trees: 100.01 m\n\n{drawing}", 4), ("\n{drawing}\ntrees: 25 m\n", 10))
+  with_tool(() => {
+    outcome = run_command("", input: head + input)
+    expect outcome.exit_code == 1 and outcome.stdout == ""
+    expect outcome.stderr.starts_with("radio-paths: line {line}, ")
+  })
+}
