@@ -170,7 +170,8 @@ fn height_range(bounds: Bounds) -> Text {
   "{metres(bounds.low.floor_div(100) * 100)} to {metres(bounds.high.round_up(100))}"
 }
 
-// Shows how each column was read. Its distance is that of its middle, from the first column's.
+// Shows how each column was read. Its distance is that of its middle, from the first column's. If
+// a column has both a tree and a roof, the later feature is the higher.
 fn ground_table(view: View) -> Text {
   covers = Map.of(view.features.filter(each => each.kind != :ground), each => (each.column, each))
   var rows: List<List<Text>> = [["column", "distance", "ground", "top"]]

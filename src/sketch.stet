@@ -8,16 +8,25 @@ import ./units { Elevation, Length }
 // labels on either side of it.
 pub data Upright { span: Span, material: Material, height: Length? = none, floor: Length = 0 }
 
+// `hidden` is a roof that's drawn under the column's tree, or a tree under its roof. The cover
+// stands for both, unless a `trees:` line could leave the hidden one higher, and then that's
+// exposed.
 pub data Column {
   ground: Stroke,
   ground_height: Elevation? = none,
   cover: Upright? = none,  // a tree or a roof
+  hidden: Upright? = none,
+  is_exposed: Bool = false,
   mast: Upright? = none,
   mast_name: Text? = none,
 }
 
 // The column's number in the file.
 pub fn Column.number(self) -> Size { @ground.span.first }
+
+pub fn Column.exposed(self) -> Upright? {
+  if @is_exposed { @hidden } else { none }
+}
 
 // How many rows the upright reaches above the one that the ground is drawn in.
 pub fn Column.rows_of(self, upright: Upright) -> Int { @ground.span.line - upright.span.line }
@@ -157,9 +166,13 @@ fn stack(strokes: [Stroke], pieces: [Piece]) -> Column {
 
   // A '|' that's under a tree or a roof is its trunk or its wall.
   uprights = pieces.map(piece => Upright { span: piece.span, material: piece.material })
+  cover = uprights.first_where(upright => upright.material != :mast)
   Column {
     ground,
-    cover: uprights.first_where(upright => upright.material != :mast),
+    cover,
+    hidden: uprights.first_where(
+      upright => upright.material != :mast and upright.material != cover?.material
+    ),
     mast: if uprights.first() is some(top) and top.material == :mast { top } else { none },
   }
 }

@@ -1,3 +1,4 @@
+import ./report
 import ./views { View }
 
 fn view_of(setting: Str, drawing: Str) -> View {
@@ -17,7 +18,7 @@ test "a tree is as tall as the setting, however it's drawn, and a roof isn't" {
       |
      *| #
     *____
-    `.trim_end()
+    `
 
   expect tops("drawn", drawing) == "tree 10, tree 20, tree 40, roof 20"
   expect tops("25 m", drawing) == "tree 25, tree 25, tree 25, roof 20"
@@ -29,7 +30,7 @@ test "a tree keeps its own label, and the rest of its wood takes the greater hei
     9m *
     **** *
     ______
-    `.trim_end()
+    `
 
   expect tops("25 m", drawing) == "tree 9, tree 9, tree 25, tree 25, tree 25"
   expect tops("3 m", drawing) == "tree 9, tree 9, tree 9, tree 9, tree 3"
@@ -43,8 +44,43 @@ test "the setting may lower a mast that's in a tree, but never lifts it above it
     *  *  9m  |
     *  *  *****
     ___________
-    `.trim_end()
+    `
 
   (setting, heights) = each(("drawn", [30, 35, 19]), ("3 m", [13, 35, 19]), ("50 m", [30, 35, 20]))
   expect view_of(setting, drawing).masts.map(mast => mast.height() / 1_000) == heights
+}
+
+test "a roof that's drawn under a tree isn't lowered with the tree" {
+  drawing = `
+    A 15m *     B 15m
+    |     *     |
+    |     #     |
+    _____________
+    `
+
+  expect tops("drawn", drawing) == "tree 40"
+  expect tops("25 m", drawing) == "tree 25"
+  expect tops("20 m", drawing) == "tree 20"
+  printed = report.write([view_of("3 m", drawing)], report.Request { shows_ground: true })
+  expect printed.contains("0 m     roof 20 m\n")
+  expect printed.contains("A - B, 1.2 km: blocked\n    roof in column 7, ")
+  expect not printed.contains("tree")
+}
+
+test "a tree that's drawn under a roof is as tall as the setting" {
+  drawing = "8m\n^^\n#*\n__"
+  expect tops("drawn", drawing) == "roof 8, roof 8"
+  expect tops("3 m", drawing) == "roof 8, roof 8"
+  expect tops("25 m", drawing) == "roof 8, roof 8, tree 25"
+}
+
+test "a tree that has a label's height still stands for the roof under it" {
+  expect tops("3 m", "9m\n***\n###\n___") == "tree 9, tree 9, tree 9"
+}
+
+test "what's drawn under another thing is no shorter than its own nearest label" {
+  expect tops("3 m", "40m* *\n#### #\n______")
+    == "roof 40, roof 40, roof 40, tree 3, roof 40, tree 3, roof 20"
+  expect tops("3 m", "^ ^40m\n* ****\n______")
+    == "roof 30, roof 30, tree 40, tree 40, tree 40, tree 40"
 }

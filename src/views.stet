@@ -370,11 +370,12 @@ fn measure(draft: Draft, mast_heights: Map<Text, Length>) -> View {
     feature = Feature { column: number, kind: :ground, from: extent.from, to: extent.to, top }
     features.push(feature)
     if column.cover is some(cover) {
-      features.push(Feature {
-        ..feature,
-        kind: if cover.material == :tree { :tree } else { :roof },
-        top: elevation(cover_top(column, cover, ground, row_height, scale), cover.span),
-      })
+      upper = standing_on(feature, cover, cover_top(column, cover, ground, row_height, scale))
+      features.push(upper)
+      if column.exposed() is some(hidden) {
+        lower = standing_on(feature, hidden, cover_top(column, hidden, ground, row_height, scale))
+        if lower.top > upper.top { features.push(lower) }
+      }
     }
 
     (some(mast), some(name)) = (column.mast, column.mast_name) else continue
@@ -391,6 +392,15 @@ fn measure(draft: Draft, mast_heights: Map<Text, Length>) -> View {
 
   misfit = heights.worst_misfit(draft.drawing.columns, row_height)
   View { section: draft.section, stations, features, masts, misfit, draft: proof_only(draft) }
+}
+
+// The feature for a tree or a roof, in the same column as the feature for its ground.
+fn standing_on(ground: Feature, cover: Upright, top: Int) -> Feature {
+  Feature {
+    ..ground,
+    kind: if cover.material == :tree { :tree } else { :roof },
+    top: elevation(top, cover.span),
+  }
 }
 
 // The height of a mast that has none written. A label on the roof under it can only lower it, since
