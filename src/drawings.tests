@@ -3,7 +3,7 @@ import ./links { Link }
 import ./physics { Beam, Site }
 import ./report
 import ./units
-import ./valleys { Cell, Metres, Plan, Rows, Valley, step_count }
+import ./valleys { Cell, Metres, Plan, Rows, TreeCentimetres, Valley, step_count }
 import ./views
 
 // The links of the first view, by the names of their masts in alphabetical order.
@@ -26,7 +26,7 @@ fn check_columns(valley: Valley) {
     expect extent.from == site.from and extent.middle == site.middle and extent.to == site.to
     expect (ground.low, ground.high) == (site.low, site.high)
     expect view.features.filter(each => each.column == index).map(each => Int(each.top))
-      == [site.high] + [site.cover].filter_map(top => top)
+      == [site.high] + [site.cover, site.lower].filter_map(top => top)
 
     expect view.masts.first_where(mast => mast.column == index).map(mast => Int(mast.antenna))
       == site.antenna
@@ -46,6 +46,46 @@ test "so is a long wood or building, with labels here and there" (
   }
 
   check_columns(Valley(Plan { ..plan, steps }))
+}
+
+test "so are woods and buildings that are drawn over each other, under a trees: line" (
+  plan: Plan,
+  things: [(Bool, Rows); step_count],
+  trees: TreeCentimetres,
+) {
+  var steps = plan.steps
+  for index, (is_tree, rows) in things {
+    steps[index].thing = if is_tree { :tree(rows) } else { :roof(rows) }
+  }
+
+  check_columns(Valley(Plan { ..plan, steps, trees }))
+}
+
+fn highest_top(view: views.View, column: Size) -> Int {
+  view.features.filter(each => each.column == column).map(each => each.top).max()
+    else panic("there's ground")
+}
+
+test "a trees: line lowers no ground and no roof" (plan: Plan, trees: TreeCentimetres) {
+  valley = Valley(Plan { ..plan, trees: none })
+  before = views.read(valley.draw())[0]
+  after = views.read(Valley { ..valley, trees }.draw())[0]
+  expect after.stations == before.stations
+  expect before.features.all(feature => feature.kind == :tree or after.features.has(feature))
+
+  // A roof that's under a tree could reach the top of its row, unless a label said less.
+  for index, cell in valley.cells {
+    if cell.thing is not :tree(_) or cell.lower_rows == 0 { continue }
+    roof = before.stations[index].ground.low + (cell.lower_rows + 1) * 10 * valley.setup.row
+    expect highest_top(after, index) >= min(roof, highest_top(before, index))
+  }
+}
+
+test "trees: drawn gives the same report as no trees: line" (plan: Plan) {
+  text = Valley(Plan { ..plan, trees: none }).draw()
+  request = report.Request { shows_ground: true }
+  expect report.write(views.read("trees: drawn\n{text}"), request)
+    == report.write(views.read(text), request)
 }
 
 test "the obstructed columns are those of a plain model" (plan: Plan) {
@@ -141,7 +181,9 @@ test "the report's verdicts are the model's, and its chains are the shortest tha
 ) {
   // A mast can't have two written heights.
   drawn = plans.map(plan => Valley(Plan { ..plan, heights: [none; step_count] }))
-  printed = report.write(views.read(drawn.map(valley => valley.draw()).join("")))
+  texts =
+    drawn.map(valley => "{if valley.trees is none { "trees: drawn\n" } else { "" }}{valley.draw()}")
+  printed = report.write(views.read(texts.join("")))
   usable = checked_links(printed, drawn)
 
   names = Set.of(drawn.flat_map(valley => valley.masts().map(mast => mast.0))).keys()
@@ -215,8 +257,9 @@ test "drawn to scale, any true labels leave every true height in range" (
     expect ground.low <= height <= ground.high
     if cell.label is not none { expect ground.low == ground.high }
 
-    // A tree or a roof could reach the very top of its highest row.
+    // A tree or a roof could reach the very top of its highest row, unless its height is given.
     highest = match cell.thing {
+      :tree(_) if valley.trees is some(centimetres) => height + 10 * centimetres
       :tree(rows) | :roof(rows) => (base + 10 * (cell.row + rows + 1)) * 1_000
       :nothing | :mast(_) => height
     }

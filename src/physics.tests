@@ -3,10 +3,19 @@
 import ./valleys { Cell, Thing, Valley }
 
 // How a column is read. `low` and `high` bound its ground, and `cover` is the top of its tree or
-// roof.
-pub data Site { from: Int, middle: Int, to: Int, low: Int, high: Int, cover: Int?, antenna: Int? }
+// roof. `lower` is the top of the one that's drawn under that, if it comes out higher.
+pub data Site {
+  from: Int,
+  middle: Int,
+  to: Int,
+  low: Int,
+  high: Int,
+  cover: Int?,
+  lower: Int?,
+  antenna: Int?,
+}
 
-fn Site.top(self) -> Int { max(@high, @cover else @high) }
+fn Site.top(self) -> Int { max(@high, @lower else @cover else @high) }
 
 pub fn sites(valley: Valley) -> List<Site> {
   row_height = 10 * valley.setup.row
@@ -22,6 +31,7 @@ pub fn sites(valley: Valley) -> List<Site> {
       low,
       high,
       cover: none,
+      lower: none,
       antenna: none,
     }
 
@@ -32,17 +42,55 @@ pub fn sites(valley: Valley) -> List<Site> {
       :tree(_) | :roof(_) => if cover_metres(valley.cells, index) is some(metres) {
         site.cover = high + 1_000 * metres
       } else {
-        own = drawn + max(high, low + row_height)
-        site.cover = max(own, row_top(labelled, cell.top_row(), row_height) else own)
+        site.cover = drawn_top(labelled, site, cell, cell.top_row(), row_height)
       }
+    }
+
+    if valley.trees is some(centimetres) and cell.thing is :tree(_) and cell.height is none {
+      site.cover = high + 10 * centimetres
     }
 
     for metres in nearest_labels(valley.cells, index) {
       site.cover = site.cover.map(top => max(top, high + 1_000 * metres))
     }
 
+    if valley.trees is some(centimetres) and cell.lower_rows > 0 {
+      own = if cell.thing is :roof(_) {
+        high + 10 * centimetres
+      } else if cover_metres(valley.cells, index) is none {
+        drawn_top(labelled, site, cell, cell.row + cell.lower_rows, row_height)
+      } else {
+        return site
+      }
+
+      top = max(own, high + 1_000 * lower_label(valley.cells, index))
+      if top > site.top() { site.lower = top }
+    }
+
     site
   })
+}
+
+// The top of a tree or a roof that has no height, and is drawn up to this row.
+fn drawn_top(labelled: [Cell], site: Site, cell: Cell, row: Int, row_height: Int) -> Int {
+  own = (row - cell.row) * row_height + max(site.high, site.low + row_height)
+  max(own, row_top(labelled, row, row_height) else own)
+}
+
+// The greater of the nearest labels for what's drawn under a tree or a roof, or else 0.
+fn lower_label(cells: [Cell], index: Size) -> Int {
+  lower: Thing = if cells[index].thing is :tree(_) { :roof(1) } else { :tree(1) }
+  [copy cells[index..], cells[..=index].reversed()]
+      .filter_map(way => {
+        end = way.find_where(each => not is_alike(each.thing, lower) and each.lower_rows == 0)
+          else way.size
+        way[..end]
+          .filter(each => is_alike(each.thing, lower))
+          .filter_map(each => each.height)
+          .first()
+      })
+      .max()
+    else 0
 }
 
 // The nearest label on each side of an unlabelled tree or roof, in the same wood or building.

@@ -11,6 +11,7 @@ pub type Thing = nothing | tree(Rows) | roof(Rows) | mast(Rows)
 
 type ColumnCentimetres = Int where 1 <= it <= 600_000
 type RowCentimetres = Int where 1 <= it <= 5_000
+pub type TreeCentimetres = Int where 1 <= it <= 10_000
 
 pub data Setup {
   column: ColumnCentimetres,
@@ -55,16 +56,20 @@ pub data Plan {
   gaps: [Gap?; 2],
   outer: Ruler?,
   inner: Ruler?,
+  trees: TreeCentimetres?,
+  lower_rows: [Rows?; step_count],  // those to draw as a roof under a tree, or a tree under a roof
 }
 
 // One column. `row` counts up from the first column's ground. `label` is the ground's written
-// height in metres, and `height` is the one that rests on its thing.
+// height in metres, and `height` is the one that rests on its thing. The `lower_rows` of a tree are
+// drawn as a roof, and those of a roof as a tree.
 pub data Cell {
   row: Int,
   ground: Char,
   thing: Thing = :nothing,
   label: Int? = none,
   height: Int? = none,
+  lower_rows: Int = 0,
 }
 
 // The row of the column's highest character, apart from any writing.
@@ -81,6 +86,7 @@ pub data Writing { row: Int, first: Size, text: Text }
 // The real distances come first, and what's written is worked out from them.
 pub data Valley {
   setup: Setup,
+  trees: TreeCentimetres?,
   cells: List<Cell> = [],
   halves: List<Int?> = [],  // each half column's real width in millimetres, unless it's to scale
   writings: List<Writing> = [],
@@ -89,7 +95,8 @@ pub data Valley {
 // The first mast is called A, and the last Z. `spare` is a number of centimetres that's added to
 // what each distance says, so that it doesn't divide evenly among its columns.
 pub fn Valley.new(plan: Plan, spare: Size = 0) -> Valley {
-  var valley = Valley { setup: plan.setup else usual }, level = 0, columns = List<Size>()
+  var valley = Valley { setup: plan.setup else usual, trees: plan.trees }
+  var level = 0, columns = List<Size>()
   for index, step in plan.steps {
     if plan.gaps.filter_map(gap => gap).first_where(gap => gap.before == index) is some(gap) {
       valley.add_break(level, gap.column, spare)
@@ -104,6 +111,13 @@ pub fn Valley.new(plan: Plan, spare: Size = 0) -> Valley {
 
   for index, height in plan.heights {
     if height is some(metres) { valley.add_height(columns[index], metres) }
+  }
+
+  for index, column in columns {
+    edit cell = valley.cells[column]
+    if cell.thing is :tree(rows) | :roof(rows) {
+      cell.lower_rows = min(plan.lower_rows[index] else 0, rows - 1)
+    }
   }
 
   var arrows = List<(Size, Size, Ruler)>(), west = 0, east = step_count - 1
@@ -251,7 +265,7 @@ pub fn Valley.mirrored(self) -> Valley {
 
   writings =
     @writings.map(each => Writing { ..each, first: cells.size - each.first - each.text.size })
-  Valley { setup: @setup, cells, halves: @halves.reversed(), writings }
+  Valley { ..self, cells, halves: @halves.reversed(), writings }
 }
 
 pub fn Valley.draw(self) -> Text {
@@ -259,9 +273,10 @@ pub fn Valley.draw(self) -> Text {
   for column, cell in @cells {
     grid[sky_rows - cell.row][column] = u8(Int(cell.ground))
     for row in cell.row + 1..=cell.top_row() {
+      is_lower = row <= cell.row + cell.lower_rows
       grid[sky_rows - row][column] = match cell.thing {
-        :tree(_) => '*'
-        :roof(_) => '#'
+        :tree(_) => if is_lower { '#' } else { '*' }
+        :roof(_) => if is_lower { '*' } else { '#' }
         :mast(_) | :nothing => '|'
       }
     }
@@ -275,7 +290,8 @@ pub fn Valley.draw(self) -> Text {
     }
   }
 
-  "{@setup.text()}{grid.map(row => row.utf8_lossy()).join("\n")}\n{labels}"
+  trees = @trees.map(height => "trees: {length_text(height)}\n") else ""
+  "{@setup.text()}{trees}{grid.map(row => row.utf8_lossy()).join("\n")}\n{labels}"
 }
 
 fn Setup.text(self) -> Text {
