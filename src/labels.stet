@@ -11,10 +11,12 @@ pub fn attach(edit drawing: Sketch, drawn: Marks, tree_height: Length? = none) {
   claim only_adds(old drawing.columns, drawing.columns)
   claim if succeeds { keeps_labels(drawing, drawn) and has_floors(drawing, drawn) }
   claim if succeeds { has_distinct_names(drawing.columns) }
+  claim if succeeds { keeps_tree_height(drawing, drawn, tree_height) }
 
   var used = Set<HeightLabel>()
   for word in drawn.words {
     invariant only_adds(old drawing.columns, drawing.columns)
+    invariant hides_the_same(old drawing.columns, drawing.columns)
 
     if is_underground(drawing, word.span) { continue }  // It's a place name, for people to read.
 
@@ -44,6 +46,7 @@ pub fn attach(edit drawing: Sketch, drawn: Marks, tree_height: Length? = none) {
 
     invariant every each in used { is_kept(drawing, drawn, each) }
     invariant is_unshared(drawing, drawn)
+    invariant hides_the_same(old drawing.columns, drawing.columns)
 
     if used.has(label) { continue }
     spec before = drawing
@@ -56,13 +59,10 @@ pub fn attach(edit drawing: Sketch, drawn: Marks, tree_height: Length? = none) {
     proof still_kept(before, drawing, drawn)
   }
 
-  unshared = copy drawing
-  share_cover_heights(edit drawing.columns, unshared.columns)
-  if tree_height is some(height) {
-    trees.set_heights(edit drawing.columns, unshared.columns, height)
-  }
-
+  spec unshared = drawing
+  fill_in_heights(edit drawing.columns, tree_height)
   proof still_kept(unshared, drawing, drawn)
+  prove has_floors(drawing, drawn) by { floors_are_nearest(unshared, drawing, drawn) }
 }
 
 // Whether every written height is held by what it's about, every word is a mast's name or a place
@@ -144,6 +144,13 @@ pub spec fn has_floors(drawing: Sketch, drawn: Marks) -> Bool {
   }
 }
 
+// Whether the `trees:` setting holds for every tree that no label rests on.
+pub spec fn keeps_tree_height(drawing: Sketch, drawn: Marks, tree_height: Length?) -> Bool {
+  every index, column in drawing.columns {
+    trees.follows(column, is_labelled(drawing, drawn, index), tree_height)
+  }
+}
+
 // Whether only the trees and roofs that a label rests on have a height, and none has a floor.
 spec fn is_unshared(drawing: Sketch, drawn: Marks) -> Bool {
   every index, column in drawing.columns {
@@ -170,7 +177,7 @@ pub spec fn is_nearest_label(
     }
 }
 
-spec fn is_labelled(drawing: Sketch, drawn: Marks, index: Int) -> Bool {
+pub spec fn is_labelled(drawing: Sketch, drawn: Marks, index: Int) -> Bool {
   any label in drawn.heights { labels_cover(drawing, drawn, label, index) }
 }
 
@@ -213,6 +220,13 @@ pub spec fn only_adds(before: [Column], after: [Column]) -> Bool {
       and (was.mast_name is none or now.mast_name == was.mast_name)
       and only_adds_height(was.cover, now.cover)
       and only_adds_height(was.mast, now.mast)
+      and only_adds_height(was.hidden, now.hidden)
+  }
+}
+
+spec fn hides_the_same(before: [Column], after: [Column]) -> Bool {
+  after.size == before.size and every index, column in after {
+    column.hidden == before[index].hidden and column.is_exposed == before[index].is_exposed
   }
 }
 
@@ -234,6 +248,33 @@ proof fn still_kept(before: Sketch, after: Sketch, drawn: Marks) {
 
   claim every label: HeightLabel {
     if is_kept(before, drawn, label) { is_kept(after, drawn, label) }
+  }
+}
+
+// Each label was on its own trees or roofs before it was shared, so it's the floor for the others.
+proof fn floors_are_nearest(before: Sketch, after: Sketch, drawn: Marks) {
+  require only_adds(before.columns, after.columns), is_unshared(before, drawn)
+  require every label in drawn.heights { is_kept(before, drawn, label) }
+  require every source in 0..after.columns.size {
+    every index in 0..after.columns.size {
+      is_floored(before.columns, after.columns, source, index)
+    }
+  }
+
+  claim has_floors(after, drawn)
+
+  prove every label in drawn.heights {
+    every index in 0..after.columns.size {
+      labels_cover(after, drawn, label, index) == labels_cover(before, drawn, label, index)
+    }
+  }
+
+  prove every label in drawn.heights {
+    every index, column in before.columns {
+      if labels_cover(before, drawn, label, index) {
+        column.cover?.height is some(height) and height == label.height
+      }
+    }
   }
 }
 
@@ -286,6 +327,7 @@ fn set_height(edit upright: Upright, label: HeightLabel) {
 
 fn name_mast(edit drawing: Sketch, word: Word, height: HeightLabel?) {
   claim only_adds(old drawing.columns, drawing.columns)
+  claim hides_the_same(old drawing.columns, drawing.columns)
   claim every index, column in drawing.columns {
     column.cover == (old drawing.columns)[index].cover
   }
@@ -319,6 +361,7 @@ fn name_mast(edit drawing: Sketch, word: Word, height: HeightLabel?) {
 
 fn label_ground(edit drawing: Sketch, label: HeightLabel) {
   claim only_adds(old drawing.columns, drawing.columns)
+  claim hides_the_same(old drawing.columns, drawing.columns)
   claim if succeeds { is_on_ground(drawing, label) }
 
   index = drawing.index_of(label.span.first)
@@ -335,6 +378,7 @@ fn label_ground(edit drawing: Sketch, label: HeightLabel) {
 fn label_cover(edit drawing: Sketch, label: HeightLabel) {
   proved require every column in drawing.columns { floor_of(column) == 0 }
   claim only_adds(old drawing.columns, drawing.columns)
+  claim hides_the_same(old drawing.columns, drawing.columns)
   claim if succeeds { is_on_covers(drawing, label) }
   claim every index, column in drawing.columns {
     floor_of(column) == 0
@@ -363,12 +407,30 @@ fn label_cover(edit drawing: Sketch, label: HeightLabel) {
   }
 }
 
+// Gives the trees and roofs that have no label their heights, from other labels and from `trees:`.
+fn fill_in_heights(edit columns: [Column], tree_height: Length?) {
+  proved require every column in columns { sketch.is_covered(column) }
+  claim only_adds(old columns, columns)
+  claim every source in 0..columns.size {
+    every index in 0..columns.size { is_floored(old columns, columns, source, index) }
+  }
+
+  claim every index, column in columns {
+    trees.follows(column, (old columns)[index].cover?.height is not none, tree_height)
+  }
+
+  labelled = copy columns
+  share_cover_heights(edit columns, labelled)
+  if tree_height is some(height) { trees.set_heights(edit columns, labelled, height) }
+}
+
 // One label serves a whole wood or building, up to the next labelled column. It's a floor for all
 // of that, and also the height of the columns before the first that's drawn taller. Where two
 // labels reach, the greater holds. `labelled` is a copy of the columns.
 fn share_cover_heights(edit columns: [Column], labelled: [Column]) {
   proved require labelled == columns
-  claim only_adds(old columns, columns)
+  claim only_adds(old columns, columns) and hides_the_same(old columns, columns)
+  claim are_shares_floors(labelled, columns)
   claim every source in 0..columns.size {
     every index in 0..columns.size { is_floored(old columns, columns, source, index) }
   }
@@ -382,7 +444,9 @@ fn share_cover_heights(edit columns: [Column], labelled: [Column]) {
 // `labelled` has the columns as they were before any height was shared.
 fn share_one_way(edit columns: [Column], labelled: [Column], source: Size, step: Int) {
   proved require step.abs() == 1 and only_adds(labelled, columns)
-  claim only_adds(labelled, columns)
+  proved require are_shares_floors(labelled, columns)
+  claim only_adds(labelled, columns) and hides_the_same(old columns, columns)
+  claim are_shares_floors(labelled, columns)
   claim every index, column in columns { floor_of(column) >= floor_of((old columns)[index]) }
   claim every index in 0..columns.size {
     if (index < source) == (step < 0) { is_floored(labelled, columns, source, index) }
@@ -403,6 +467,15 @@ fn share_one_way(edit columns: [Column], labelled: [Column], source: Size, step:
     if other.rows_of(neighbour) > column.rows_of(cover) { has_met_taller = true }
     if not has_met_taller { neighbour.height = max(height, neighbour.height else height) }
     index += step
+  }
+}
+
+// Whether each height that came from a neighbour is no more than its column's floor.
+spec fn are_shares_floors(labelled: [Column], columns: [Column]) -> Bool {
+  labelled.size == columns.size and every index, column in columns {
+    if labelled[index].cover?.height is none and column.cover?.height is some(shared) {
+      shared <= floor_of(column)
+    }
   }
 }
 

@@ -63,6 +63,27 @@ pub proof fn clears_every_column(view: View, link: Link, fix: Suggestion, index:
     )
   }
 
+  claim if column.exposed() is some(hidden) {
+    passes_above(
+      settings,
+      line,
+      station.extent.from,
+      station.extent.to,
+      least_top(column, hidden, station.ground, settings.row_height),
+    )
+  }
+
+  if column.exposed() is some(hidden) {
+    clears_top(
+      view,
+      link,
+      fix,
+      line,
+      station,
+      least_top(column, hidden, station.ground, settings.row_height),
+    )
+  }
+
   clears_station(view, link, fix, line, station, :ground, station.ground.high)
   if column.cover is some(cover) {
     clears_station(
@@ -74,6 +95,20 @@ pub proof fn clears_every_column(view: View, link: Link, fix: Suggestion, index:
       kind_of(cover),
       least_top(column, cover, station.ground, settings.row_height),
     )
+  }
+}
+
+// A tree that no label rests on is at least as tall as the `trees:` line says, even under a roof.
+pub proof fn reaches_the_setting(view: View, index: Size, height: Length) {
+  require view.section.settings.tree_height is some(given) and given == height
+  require index < view.columns().size
+
+  spec column = view.columns()[index]
+  spec station = view.stations[index]
+  claim if column.hidden?.material == :tree
+      or (column.cover?.material == :tree
+        and not labels.is_labelled(view.draft.drawing, view.draft.drawn, index)) {
+    has_top(view.features, station, station.ground.high + height)
   }
 }
 
@@ -121,11 +156,32 @@ pub proof fn clears_the_true_valley(
     )
   }
 
+  claim if view.columns()[index].exposed() is some(hidden) {
+    passes_above(
+      settings,
+      line,
+      extent.from,
+      extent.to,
+      true_top(hidden, truth[index], base, settings.row_height),
+    )
+  }
+
   // The west mast's true ground is no lower than the foot that was read for it.
   is_within_bounds(view, base, truth, west)
 
   // Nor is the east mast's.
   is_within_bounds(view, base, truth, east)
+
+  if view.columns()[index].exposed() is some(hidden) {
+    clears_top(
+      view,
+      link,
+      fix,
+      line,
+      view.stations[index],
+      true_top(hidden, truth[index], base, settings.row_height),
+    )
+  }
 
   clears_station(view, link, fix, line, view.stations[index], :ground, truth[index])
   if view.columns()[index].cover is some(cover) {
@@ -159,6 +215,24 @@ spec fn is_no_lower(line: Sightline, link: Link, fix: Suggestion) -> Bool {
     and line.east_at == own.east_at
     and line.west >= own.west
     and line.east >= own.east
+}
+
+proof fn clears_top(
+  view: View,
+  link: Link,
+  fix: Suggestion,
+  line: Sightline,
+  station: Station,
+  top: Int,
+) {
+  require link.west.at < link.east.at,
+    link == view.link(link.west, link.east),
+    is_promised(link, fix)
+  require is_no_lower(line, link, fix), has_top(view.features, station, top)
+  claim passes_above(view.section.settings, line, station.extent.from, station.extent.to, top)
+
+  kind: Kind = if has_feature(view.features, station, :tree, top) { :tree } else { :roof }
+  clears_station(view, link, fix, line, station, kind, top)
 }
 
 proof fn clears_station(

@@ -25,7 +25,7 @@ pub data Column {
 pub fn Column.number(self) -> Size { @ground.span.first }
 
 pub fn Column.exposed(self) -> Upright? {
-  if @is_exposed { @hidden } else { none }
+  if @is_exposed and @cover is not none { @hidden } else { none }
 }
 
 // How many rows the upright reaches above the one that the ground is drawn in.
@@ -121,6 +121,19 @@ pub spec fn keeps_marks(columns: [Column], drawn: Marks) -> Bool {
 pub spec fn is_bare(column: Column) -> Bool {
   column.mast_name is none
     and if column.cover is some(cover) { cover.height is none and cover.floor == 0 }
+    and is_covered(column)
+}
+
+// Whether anything that's hidden has no height yet, and is still left to the cover above it.
+pub spec fn is_covered(column: Column) -> Bool {
+  not column.is_exposed
+    and if column.hidden is some(hidden) {
+      hidden.height is none
+        and hidden.material != :mast
+        and column.cover is some(cover)
+        and cover.material != :mast
+        and cover.material != hidden.material
+    }
 }
 
 spec fn are_adjacent(columns: [Column]) -> Bool {
@@ -135,6 +148,12 @@ spec fn reaches(column: Column, piece: Piece) -> Bool {
       or (piece.material == :mast
         and column.mast is some(mast)
         and mast.span.line <= piece.span.line))
+    and (piece.material == :mast or is_part(piece, column.cover) or is_part(piece, column.hidden))
+}
+
+// Whether the upright is of the piece's own material, and at least as high.
+spec fn is_part(piece: Piece, upright: Upright?) -> Bool {
+  upright is some(whole) and whole.material == piece.material and whole.span.line <= piece.span.line
 }
 
 // Makes a column from its characters, which are in order from the top down.

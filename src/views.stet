@@ -45,6 +45,11 @@ pub type View {
       }
   }
 
+  // What a `trees:` line exposes is a feature too, unless the one above it is as high.
+  claim every index, column in @columns() {
+    counts_exposed(@features, column, @stations[index], @section.settings.row_height)
+  }
+
   // There are no other features. A written height is never lowered, and is raised only by a floor,
   // which a column that has a label of its own doesn't get.
   claim every feature in @features {
@@ -89,6 +94,23 @@ pub type View {
     }
   }
 
+  // So does a roof that's exposed.
+  claim every base: Int {
+    every truth: [Int] {
+      if heights.is_to_scale(@columns(), @section.settings.row_height, base, truth) {
+        every index, column in @columns() {
+          if column.exposed() is some(hidden) and hidden.height is none {
+            has_top(
+              @features,
+              @stations[index],
+              row_top(hidden, base, @section.settings.row_height),
+            )
+          }
+        }
+      }
+    }
+  }
+
 spec fn View.columns(self) -> [Column] { @draft.drawing.columns }
 
 // Whether the ground's labels can all lie in their rows at the drawing's scale.
@@ -102,11 +124,32 @@ spec fn is_part_of(feature: Feature, column: Column, station: Station) -> Bool {
     and if feature.kind == :ground {
       feature.top == station.ground.high
     } else {
-      column.cover is some(cover)
-        and if cover.height is some(written) {
-          feature.top == station.ground.high + max(written, cover.floor)
-        }
+      is_top_of(feature, column.cover, station) or is_top_of(feature, column.exposed(), station)
     }
+}
+
+spec fn is_top_of(feature: Feature, upright: Upright?, station: Station) -> Bool {
+  upright is some(cover)
+    and feature.column == station.column
+    and feature.kind == kind_of(cover)
+    and if cover.height is some(written) {
+      feature.top == station.ground.high + max(written, cover.floor)
+    }
+}
+
+spec fn counts_exposed(
+  features: [Feature],
+  column: Column,
+  station: Station,
+  row_height: Int,
+) -> Bool {
+  if column.exposed() is some(hidden) {
+    has_top(features, station, least_top(column, hidden, station.ground, row_height))
+  }
+}
+
+spec fn has_top(features: [Feature], station: Station, top: Int) -> Bool {
+  has_feature(features, station, :tree, top) or has_feature(features, station, :roof, top)
 }
 
 // Whether a feature fills the station's column from side to side, at least up to `top`.
@@ -260,6 +303,7 @@ type Draft { section: Section, drawn: ProofOnly<Marks>, drawing: Sketch, extents
   claim @extents.size == @drawing.columns.size and distances.are_end_to_end(@extents)
   claim sketch.keeps_marks(@drawing.columns, @drawn)
   claim labels.keeps_labels(@drawing, @drawn) and labels.has_floors(@drawing, @drawn)
+  claim labels.keeps_tree_height(@drawing, @drawn, @section.settings.tree_height)
   claim labels.has_distinct_names(@drawing.columns)
   claim distances.keeps_distances(@drawing, @drawn, @extents)
 
@@ -351,6 +395,16 @@ fn measure(draft: Draft, mast_heights: Map<Text, Length>) -> View {
           kind_of(cover),
           rows.ceiling - cover.span.line * rows.row_height,
         )
+      }
+    }
+
+    invariant every done, column in draft.drawing.columns[..index] {
+      counts_exposed(features, column, stations[done], row_height)
+    }
+
+    invariant every done, column in draft.drawing.columns[..index] {
+      if column.exposed() is some(hidden) and hidden.height is none and scale is some(rows) {
+        has_top(features, stations[done], rows.ceiling - hidden.span.line * rows.row_height)
       }
     }
 
