@@ -59,3 +59,16 @@ test "$(grep -c ' m in all$' out)" = 780
 sed 's/15m/9m /g' long > short
 "$PROGRAM" short --plan 300m --to M1000 > out
 grep -q '^  M0 to M1000: M0 > M1 > .* > M1000 (1,000 hops), +[0-9]* m in all$' out
+
+# One building of 100,000 columns with a label at its west end, under a wood that's set lower.
+{
+  settings | sed 's/50 m/5 m/'
+  echo 'trees: 5 m'
+  awk 'BEGIN {
+    printf "40m"; for (i = 3; i < 100000; i++) printf "*"; print ""
+    for (i = 0; i < 100000; i++) printf "#"; print ""
+    for (i = 0; i < 100000; i++) printf "_"; print "\n500m"
+  }'
+} > overgrown
+timeout 20 "$PROGRAM" overgrown --ground > out
+test "$(grep -c 'roof 540 m$' out)" = 100000
