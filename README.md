@@ -100,6 +100,17 @@ required. `clearance: 60%` is the band's share of the Fresnel zone, and `note:` 
 starts another drawing and gives its title. A mast's name means the same mast in every view, so chains
 can run from one to the next.
 
+`trees: 25 m` makes the trees that tall, however many rows they're drawn with, counted from the highest
+ground that was read for each column. The height is in metres, to the centimetre, above 0 and up to 100.
+It carries on until the next `trees:` line, and `trees: drawn` goes back to reading the rows, which is
+how a file starts.
+- **A label still holds.** A tree that one rests on has the label's height. The rest of its wood has
+  the setting's or the label's, whichever is more.
+- No ground or roof is lowered. A roof that's drawn under a tree still counts, and so does a tree
+  that's drawn under a roof.
+- A mast with no written height, on such a tree, counts as the tree's height plus its own rows, if
+  that's less than its rows from the ground.
+
 | Mark | Meaning |
 |-|-|
 | `_` `/` `\` | The ground: one character in each column, touching the next |
@@ -155,8 +166,8 @@ about runs that finish, and say nothing of a drawing that's refused.
   lowest ground that was read for its column.
 - If the ground is drawn to scale and has one or more labels, all true, the same holds in the real
   valley, at the distances and mast heights that were read. Each mast stands on its column's true
-  ground, which on a slope means the highest. A tree or a roof has its label's height, or else reaches
-  the very top of its highest row.
+  ground, which on a slope means the highest. A tree or a roof has its height from a label or from
+  `trees:`, or else reaches the very top of its highest row.
 - An obstructed link gets a suggestion, and both of those hold once any suggestion is carried out.
 - On any link, the path keeps its headroom over all that isn't listed as an obstruction.
 
@@ -168,9 +179,15 @@ about runs that finish, and say nothing of a drawing that's refused.
   neither, and goes to the mast whose name it follows. Every word above the line is a mast's name,
   and no two masts in a view have the same one.
 - An unlabelled tree or roof is never shorter than the nearest label on either side of it in the same
-  wood or building. One that has a label of its own is exactly that tall.
+  wood or building. One that has a label of its own is exactly that tall. For one that's drawn under
+  another thing, this is only tested.
+- Under `trees:`, every tree that has no label of its own is as tall as the setting, or as its floor if
+  that's more, even under a roof (src/trees.stet).
+- Applying `trees:` leaves every ground character, ground label and roof as it was. A roof that's under
+  a tree is then counted by its own rows, unless that tree has a label's height and gets no lower.
 - A mast's written height holds in every view. Any other mast is as tall as the rows that were counted
-  for it, but no taller than a written height of the roof under it, plus its rows above that roof.
+  for it, but no taller than the height that a label or `trees:` gives the roof or tree under it, plus
+  its rows above that.
 - Every arrow's heads are exactly as far apart as it says, every break that has a length is that long,
   and the columns leave no gap between them.
 
@@ -214,6 +231,7 @@ valleys that have labels, breaks and nested arrows, at any scale, frequency and 
 - That a name goes to the mast under it, that a mast is counted no taller than it's drawn, which
   neighbours take a tree's or a roof's label as their height, and that nothing else gets a height or a
   floor that wasn't written for it.
+- That `trees:` changes no ground's range, and that `trees: drawn` gives the same report as no line.
 - That a column with no written distance is as wide as `column:`, and how a distance is shared among
   its columns. So that a mirrored drawing has mirrored distances and tops is only tested too.
 - That the ground's ranges, and the tops of trees and roofs with no written height, are no more
