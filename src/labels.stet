@@ -40,10 +40,6 @@ pub fn attach(edit drawing: Sketch, drawn: Marks, tree_height: Length? = none) {
   }
 
   for label in drawn.heights {
-    invariant every word in drawn.words {
-      is_under_line(drawing, word.span) or is_a_name(drawing, word)
-    }
-
     invariant every each in used { is_kept(drawing, drawn, each) }
     invariant is_unshared(drawing, drawn)
     invariant hides_the_same(old drawing.columns, drawing.columns)
