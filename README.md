@@ -159,6 +159,10 @@ Check those two labels. If they're right, label every hill between the masts.
 The proofs start from a view's settings, and from the marks that its lines were split into. They're
 about runs that finish, and say nothing of a drawing that's refused.
 
+**Where a column has both a tree and a roof,** the rules below count only the one that's drawn higher,
+unless they say otherwise. A `trees:` line makes the lower one count too, except for a roof under a tree
+that gets its height from a label.
+
 **A clear link is clear** (src/safety.stet). Here the band is the textbook one for the view's
 `frequency:` and `clearance:`, with the earth's curve.
 - In any drawing, a clear link's band stays above the highest ground, tree and roof that were read for
@@ -172,22 +176,24 @@ about runs that finish, and say nothing of a drawing that's refused.
 - On any link, the path keeps its headroom over all that isn't listed as an obstruction.
 
 **What you draw and write is kept.**
-- Every ground character is its column's ground. A column's tree or roof is at least as high as every
-  `*`, `#` and `^` in it.
+- Every ground character is its column's ground. A column's tree or roof reaches its highest `*`, `#` or
+  `^`, unless a label or `trees:` gives its height, which may be lower.
 - Every written height is used. One under the line is the ground's over its first character. Any other
   goes to all the trees that it rests on, or all the roofs, and never rests on both. Or it rests on
   neither, and goes to the mast whose name it follows. Every word above the line is a mast's name,
   and no two masts in a view have the same one.
-- An unlabelled tree or roof is never shorter than the nearest label on either side of it in the same
-  wood or building. One that has a label of its own is exactly that tall. For one that's drawn under
-  another thing, this is only tested.
+- A tree or a roof that has a label of its own is exactly that tall. Any other is never shorter than
+  its floor: the nearest label on either side of it in the same wood or building. **A floor stops at a
+  tree that's drawn over the building, a roof over the wood, or a mast that's drawn through either.**
+  Label both sides of those, or a link may be wrongly called clear.
 - Under `trees:`, every tree that has no label of its own is as tall as the setting, or as its floor if
-  that's more, even under a roof (src/trees.stet).
-- Applying `trees:` leaves every ground character, ground label and roof as it was. A roof that's under
-  a tree is then counted by its own rows, unless that tree has a label's height and gets no lower.
-- A mast's written height holds in every view. Any other mast is as tall as the rows that were counted
-  for it, but no taller than the height that a label or `trees:` gives the roof or tree under it, plus
-  its rows above that.
+  that's more, even under a roof (src/trees.stet). Finding the floor of a tree or a roof that's under
+  the other is only tested.
+- `trees:` lowers no ground and no roof, even a roof under a tree. That's proved of the step that
+  applies the setting. That the report's ground and roofs come out no lower is only tested.
+- A mast's written height holds in every view. Any other mast is as tall as its rows from the ground.
+  If a label or `trees:` gives a height to what it stands on, it counts as that height plus its own
+  rows, if that's less. A floor doesn't lift it, so it may be read as buried in its own tree.
 - Every arrow's heads are exactly as far apart as it says, every break that has a length is that long,
   and the columns leave no gap between them.
 
@@ -202,7 +208,7 @@ about runs that finish, and say nothing of a drawing that's refused.
   scale, and only then. Which pair it names, and that it's printed under the heading, are only tested.
 
 **Either end gives the same answer.**
-- The order in which two masts are given doesn't matter.
+- A link is the same whichever of its two masts is given first.
 - Mirrored columns give mirrored ranges, whatever their labels (src/symmetry.stet).
 - Mirrored distances and tops give the same verdict, obstructions, depths and suggestions
   (src/mirrors.stet).
@@ -216,7 +222,8 @@ about runs that finish, and say nothing of a drawing that's refused.
 **A plan works, and none is cheaper** (src/promises.stet).
 - With its masts at the plan's heights, every link of its chain is clear in every view that has it. No
   mast is listed twice, or raised past the limit that was read for it.
-- No chain within the limits has less total rise, and a pair gets no plan only if there's none.
+- With rises in whole metres, no plan within the limits has less total rise, and a pair gets no plan
+  only if there's none.
 - Raising masts never blocks a link, so combining plans keeps each of their chains clear.
 - The check that each mast has one height fails if two views read a mast differently, and only then.
 
@@ -231,7 +238,7 @@ valleys that have labels, breaks and nested arrows, at any scale, frequency and 
 - That a name goes to the mast under it, that a mast is counted no taller than it's drawn, which
   neighbours take a tree's or a roof's label as their height, and that nothing else gets a height or a
   floor that wasn't written for it.
-- That `trees:` changes no ground's range, and that `trees: drawn` gives the same report as no line.
+- That `trees: drawn` gives the same report as no `trees:` line.
 - That a column with no written distance is as wide as `column:`, and how a distance is shared among
   its columns. So that a mirrored drawing has mirrored distances and tops is only tested too.
 - That the ground's ranges, and the tops of trees and roofs with no written height, are no more
