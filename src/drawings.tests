@@ -48,7 +48,7 @@ test "so is a long wood or building, with labels here and there" (
   check_columns(Valley(Plan { ..plan, steps }))
 }
 
-test "so are woods and buildings that are drawn over each other, under a trees: line" (
+test "so are woods and buildings that are drawn over each other" (
   plan: Plan,
   things: [(Bool, Rows); step_count],
   trees: TreeCentimetres,
@@ -59,6 +59,7 @@ test "so are woods and buildings that are drawn over each other, under a trees: 
   }
 
   check_columns(Valley(Plan { ..plan, steps, trees }))
+  check_columns(Valley(Plan { ..plan, steps, trees: none }))
 }
 
 fn highest_top(view: views.View, column: Size) -> Int {
@@ -73,11 +74,11 @@ test "a trees: line lowers no ground and no roof" (plan: Plan, trees: TreeCentim
   expect after.stations == before.stations
   expect before.features.all(feature => feature.kind == :tree or after.features.has(feature))
 
-  // A roof that's under a tree could reach the top of its row, unless a label said less.
+  // A roof that's under a tree could reach the top of its row, whatever the tree's height.
   for index, cell in valley.cells {
     if cell.thing is not :tree(_) or cell.lower_rows == 0 { continue }
     roof = before.stations[index].ground.low + (cell.lower_rows + 1) * 10 * valley.setup.row
-    expect highest_top(after, index) >= min(roof, highest_top(before, index))
+    expect highest_top(after, index) >= roof and highest_top(before, index) >= roof
   }
 }
 

@@ -54,13 +54,11 @@ pub fn sites(valley: Valley) -> List<Site> {
       site.cover = site.cover.map(top => max(top, high + 1_000 * metres))
     }
 
-    if valley.trees is some(centimetres) and cell.lower_rows > 0 {
-      own = if cell.thing is :roof(_) {
+    if cell.lower_rows > 0 {
+      own = if cell.thing is :roof(_) and valley.trees is some(centimetres) {
         high + 10 * centimetres
-      } else if cover_metres(valley.cells, index) is none {
-        drawn_top(labelled, site, cell, cell.row + cell.lower_rows, row_height)
       } else {
-        return site
+        drawn_top(labelled, site, cell, cell.row + cell.lower_rows, row_height)
       }
 
       top = max(own, high + 1_000 * lower_label(valley.cells, index))

@@ -63,7 +63,7 @@ pub proof fn clears_every_column(view: View, link: Link, fix: Suggestion, index:
     )
   }
 
-  claim if column.exposed() is some(hidden) {
+  claim if column.hidden is some(hidden) {
     passes_above(
       settings,
       line,
@@ -73,7 +73,7 @@ pub proof fn clears_every_column(view: View, link: Link, fix: Suggestion, index:
     )
   }
 
-  if column.exposed() is some(hidden) {
+  if column.hidden is some(hidden) {
     clears_top(
       view,
       link,
@@ -156,7 +156,7 @@ pub proof fn clears_the_true_valley(
     )
   }
 
-  claim if view.columns()[index].exposed() is some(hidden) {
+  claim if view.columns()[index].hidden is some(hidden) {
     passes_above(
       settings,
       line,
@@ -172,7 +172,7 @@ pub proof fn clears_the_true_valley(
   // Nor is the east mast's.
   is_within_bounds(view, base, truth, east)
 
-  if view.columns()[index].exposed() is some(hidden) {
+  if view.columns()[index].hidden is some(hidden) {
     clears_top(
       view,
       link,

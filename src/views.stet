@@ -45,9 +45,9 @@ pub type View {
       }
   }
 
-  // What a `trees:` line exposes is a feature too, unless the one above it is as high.
+  // A roof under a tree, or a tree under a roof, is a feature too, unless the one above is as high.
   claim every index, column in @columns() {
-    counts_exposed(@features, column, @stations[index], @section.settings.row_height)
+    counts_hidden(@features, column, @stations[index], @section.settings.row_height)
   }
 
   // There are no other features. A written height is never lowered, and is raised only by a floor,
@@ -94,12 +94,12 @@ pub type View {
     }
   }
 
-  // So does a roof that's exposed.
+  // So does one that's drawn under the other.
   claim every base: Int {
     every truth: [Int] {
       if heights.is_to_scale(@columns(), @section.settings.row_height, base, truth) {
         every index, column in @columns() {
-          if column.exposed() is some(hidden) and hidden.height is none {
+          if column.hidden is some(hidden) and hidden.height is none {
             has_top(
               @features,
               @stations[index],
@@ -124,7 +124,7 @@ spec fn is_part_of(feature: Feature, column: Column, station: Station) -> Bool {
     and if feature.kind == :ground {
       feature.top == station.ground.high
     } else {
-      is_top_of(feature, column.cover, station) or is_top_of(feature, column.exposed(), station)
+      is_top_of(feature, column.cover, station) or is_top_of(feature, column.hidden, station)
     }
 }
 
@@ -137,13 +137,13 @@ spec fn is_top_of(feature: Feature, upright: Upright?, station: Station) -> Bool
     }
 }
 
-spec fn counts_exposed(
+spec fn counts_hidden(
   features: [Feature],
   column: Column,
   station: Station,
   row_height: Int,
 ) -> Bool {
-  if column.exposed() is some(hidden) {
+  if column.hidden is some(hidden) {
     has_top(features, station, least_top(column, hidden, station.ground, row_height))
   }
 }
@@ -399,11 +399,11 @@ fn measure(draft: Draft, mast_heights: Map<Text, Length>) -> View {
     }
 
     invariant every done, column in draft.drawing.columns[..index] {
-      counts_exposed(features, column, stations[done], row_height)
+      counts_hidden(features, column, stations[done], row_height)
     }
 
     invariant every done, column in draft.drawing.columns[..index] {
-      if column.exposed() is some(hidden) and hidden.height is none and scale is some(rows) {
+      if column.hidden is some(hidden) and hidden.height is none and scale is some(rows) {
         has_top(features, stations[done], rows.ceiling - hidden.span.line * rows.row_height)
       }
     }
