@@ -1,13 +1,11 @@
 # Notes
 
 ## Open questions about the spec
-- The ticket says that `trees:` makes *every* tree that tall, but rules 3 and 9 say that a label holds.
-  They outrank it: a tree keeps a label that rests on it, and the rest of its wood is no shorter than
-  the label. Should the setting override labels instead? Then those two rules have to change.
+None.
 
 ## Rules that must always hold
 1. A link is never called clear if the highest ground, tree or roof that a character could stand for
-   reaches into its clearance band.
+   reaches into its clearance band, even a tree or a roof that's under the other.
 2. Testing a link from either end gives the same verdict and the same obstructions.
 3. A height or a distance that I wrote is the one that's used, whatever the drawing's scale says.
 4. If I build a mast to a suggested height, the link is clear in that view.
@@ -63,10 +61,9 @@
   height. A column is of the material of its highest `*`, `#` or `^`.
 - `trees:` is like one more label that reaches every tree with none of its own, so the greater holds.
   For a mast on such a tree, it counts as a written height.
-- Under `trees:`, a column that has both a tree and a roof counts whichever is drawn lower too, if that
-  comes out higher, and the report names it. Its floor is the nearest label of its own material on each
-  side, along the columns that have that material at any height. But a roof isn't counted under a tree
-  whose height comes from a label, since the setting can't lower that tree.
+- Where a column has both a tree and a roof, both count. The one that's drawn lower takes no label as
+  its height, and the report names it if it comes out higher. Its floor is the nearest label of its own
+  material on each side, along the columns that have that material at any height.
 - Masts obstruct nothing. Nothing may stand on a break, and no arrow may end at one.
 - A length between two `~` in a line, with only spaces around it, is one break. So a height label that
   stands alone between two breaks gets the drawing refused.

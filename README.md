@@ -106,8 +106,7 @@ It carries on until the next `trees:` line, and `trees: drawn` goes back to read
 how a file starts.
 - **A label still holds.** A tree that one rests on has the label's height. The rest of its wood has
   the setting's or the label's, whichever is more.
-- No ground or roof is lowered. A roof that's drawn under a tree still counts, and so does a tree
-  that's drawn under a roof.
+- No ground or roof is lowered. A tree that's drawn under a roof has the setting's height too.
 - A mast with no written height, on such a tree, counts as the tree's height plus its own rows, if
   that's less than its rows from the ground.
 
@@ -136,6 +135,9 @@ further down, a link may be wrongly called clear.
 **Write a rooftop mast's height, counted from the ground.** A 5 m pole on a 40 m tower is `Alder 45m`.
 A roof's label never lifts the mast on it, so without its own height the mast may be read as buried.
 
+**Where a column has both a tree and a roof, both count.** A label that rests on the upper one isn't
+the height of the lower one, which the report names if it comes out higher.
+
 A tree's or a roof's label is also a floor for the rest of its wood or building, both ways, up to the
 next label. So to show that one part is lower, give it a label of its own. A label that rests on two
 separate buildings, or two woods, is the height of both. So don't let it overhang a taller neighbour.
@@ -159,15 +161,11 @@ Check those two labels. If they're right, label every hill between the masts.
 The proofs start from a view's settings, and from the marks that its lines were split into. They're
 about runs that finish, and say nothing of a drawing that's refused.
 
-**Where a column has both a tree and a roof,** the rules below count only the one that's drawn higher,
-unless they say otherwise. A `trees:` line makes the lower one count too, except for a roof under a tree
-that gets its height from a label.
-
 **A clear link is clear** (src/safety.stet). Here the band is the textbook one for the view's
 `frequency:` and `clearance:`, with the earth's curve.
 - In any drawing, a clear link's band stays above the highest ground, tree and roof that were read for
-  every column, breaks included, over every millimetre between the masts. Each mast stands on the
-  lowest ground that was read for its column.
+  every column, breaks included, over every millimetre between the masts. That includes a tree or a
+  roof that's under the other. Each mast stands on the lowest ground that was read for its column.
 - If the ground is drawn to scale and has one or more labels, all true, the same holds in the real
   valley, at the distances and mast heights that were read. Each mast stands on its column's true
   ground, which on a slope means the highest. A tree or a roof has its height from a label or from

@@ -72,7 +72,16 @@ test "a trees: line lowers no ground and no roof" (plan: Plan, trees: TreeCentim
   before = views.read(valley.draw())[0]
   after = views.read(Valley { ..valley, trees }.draw())[0]
   expect after.stations == before.stations
-  expect before.features.all(feature => feature.kind == :tree or after.features.has(feature))
+  for feature in before.features {
+    // A roof that's under a tree is only listed while it's the higher of the two.
+    is_overgrown = feature.kind == :roof
+      and valley.cells[feature.column].thing is :tree(_)
+      and after.features.any(tree => {
+        tree.kind == :tree and tree.column == feature.column and tree.top >= feature.top
+      })
+
+    expect feature.kind == :tree or after.features.has(feature) != is_overgrown
+  }
 
   // A roof that's under a tree could reach the top of its row, whatever the tree's height.
   for index, cell in valley.cells {

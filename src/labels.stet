@@ -1,5 +1,6 @@
 // Gives each written name and height to the thing that it's about. Above the line, a label belongs
 // to what it rests on. Below the line, a height belongs to the ground over its first character.
+import ./floors
 import ./marks { HeightLabel, Marks, Word }
 import ./mistakes { Span }
 import ./sketch { Column, Sketch, Upright }
@@ -221,9 +222,8 @@ pub spec fn only_adds(before: [Column], after: [Column]) -> Bool {
 }
 
 spec fn hides_the_same(before: [Column], after: [Column]) -> Bool {
-  after.size == before.size and every index, column in after {
-    column.hidden == before[index].hidden and column.is_exposed == before[index].is_exposed
-  }
+  after.size == before.size
+    and every index, column in after { column.hidden == before[index].hidden }
 }
 
 spec fn only_adds_height(before: Upright?, after: Upright?) -> Bool {
@@ -415,6 +415,7 @@ fn fill_in_heights(edit columns: [Column], tree_height: Length?) {
     trees.follows(column, (old columns)[index].cover?.height is not none, tree_height)
   }
 
+  floors.spread(edit columns)
   labelled = copy columns
   share_cover_heights(edit columns, labelled)
   if tree_height is some(height) { trees.set_heights(edit columns, labelled, height) }

@@ -8,25 +8,19 @@ import ./units { Elevation, Length }
 // labels on either side of it.
 pub data Upright { span: Span, material: Material, height: Length? = none, floor: Length = 0 }
 
-// `hidden` is a roof that's drawn under the column's tree, or a tree under its roof. The cover
-// stands for both, unless a `trees:` line could leave the hidden one higher, and then that's
-// exposed.
+// `hidden` is a roof that's drawn under the column's tree, or a tree under its roof. Both count,
+// but a label or a mast rests only on the cover.
 pub data Column {
   ground: Stroke,
   ground_height: Elevation? = none,
   cover: Upright? = none,  // a tree or a roof
   hidden: Upright? = none,
-  is_exposed: Bool = false,
   mast: Upright? = none,
   mast_name: Text? = none,
 }
 
 // The column's number in the file.
 pub fn Column.number(self) -> Size { @ground.span.first }
-
-pub fn Column.exposed(self) -> Upright? {
-  if @is_exposed and @cover is not none { @hidden } else { none }
-}
 
 // How many rows the upright reaches above the one that the ground is drawn in.
 pub fn Column.rows_of(self, upright: Upright) -> Int { @ground.span.line - upright.span.line }
@@ -124,16 +118,15 @@ pub spec fn is_bare(column: Column) -> Bool {
     and is_covered(column)
 }
 
-// Whether anything that's hidden has no height yet, and is still left to the cover above it.
+// Whether anything that's hidden has no height yet, and is under a cover of the other material.
 pub spec fn is_covered(column: Column) -> Bool {
-  not column.is_exposed
-    and if column.hidden is some(hidden) {
-      hidden.height is none
-        and hidden.material != :mast
-        and column.cover is some(cover)
-        and cover.material != :mast
-        and cover.material != hidden.material
-    }
+  if column.hidden is some(hidden) {
+    hidden.height is none
+      and hidden.material != :mast
+      and column.cover is some(cover)
+      and cover.material != :mast
+      and cover.material != hidden.material
+  }
 }
 
 spec fn are_adjacent(columns: [Column]) -> Bool {

@@ -69,13 +69,14 @@ test "a roof that's drawn under a tree isn't lowered with the tree" {
 
 test "a tree that's drawn under a roof is as tall as the setting" {
   drawing = "8m\n^^\n#*\n__"
-  expect tops("drawn", drawing) == "roof 8, roof 8"
+  expect tops("drawn", drawing) == "roof 8, roof 8, tree 20"
   expect tops("3 m", drawing) == "roof 8, roof 8"
   expect tops("25 m", drawing) == "roof 8, roof 8, tree 25"
 }
 
-test "a tree that has a label's height still stands for the roof under it" {
-  expect tops("3 m", "9m\n***\n###\n___") == "tree 9, tree 9, tree 9"
+test "a tree that has a label's height doesn't hide the roof under it" {
+  expect tops(each("drawn", "3 m"), "9m\n***\n###\n___")
+    == "tree 9, roof 20, tree 9, roof 20, tree 9, roof 20"
 }
 
 test "what's drawn under another thing is no shorter than its own nearest label" {

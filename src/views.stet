@@ -302,6 +302,7 @@ spec fn is_supported(view: View, mast: Mast) -> Bool {
 type Draft { section: Section, drawn: ProofOnly<Marks>, drawing: Sketch, extents: List<Extent> }
   claim @extents.size == @drawing.columns.size and distances.are_end_to_end(@extents)
   claim sketch.keeps_marks(@drawing.columns, @drawn)
+  claim every column in @drawing.columns { column.hidden is none or column.cover is not none }
   claim labels.keeps_labels(@drawing, @drawn) and labels.has_floors(@drawing, @drawn)
   claim labels.keeps_tree_height(@drawing, @drawn, @section.settings.tree_height)
   claim labels.has_distinct_names(@drawing.columns)
@@ -426,7 +427,7 @@ fn measure(draft: Draft, mast_heights: Map<Text, Length>) -> View {
     if column.cover is some(cover) {
       upper = standing_on(feature, cover, cover_top(column, cover, ground, row_height, scale))
       features.push(upper)
-      if column.exposed() is some(hidden) {
+      if column.hidden is some(hidden) {
         lower = standing_on(feature, hidden, cover_top(column, hidden, ground, row_height, scale))
         if lower.top > upper.top { features.push(lower) }
       }
