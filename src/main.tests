@@ -781,3 +781,106 @@ test "a labelled tree hides no roof, and a labelled roof no tree" with scenarios
 
     `)
 }
+
+test "a building's label reaches past a tree that's drawn over it" with scenarios {
+  input = `
+          Ash 45m      Elm 20m
+     40m* |            |
+     #########         |
+    ____________________
+    820m
+    `
+
+  check_report("--ground", input, `
+    View 1 (5.8 GHz, band 60% of the Fresnel zone)
+
+          Ash 45m      Elm 20m
+     40m* |            |
+     #########         |
+    ____________________
+    820m
+
+          o-xX---------o  Ash - Elm
+    (o mast, - clear, x in the band, X across the line of sight)
+
+    Ground
+      column  distance  ground  top
+           1       0 m  820 m
+           2     100 m  820 m   roof 860 m
+           3     200 m  820 m   roof 860 m
+           4     300 m  820 m   roof 860 m
+           5     400 m  820 m   roof 860 m
+           6     500 m  820 m   roof 860 m
+           7     600 m  820 m   roof 860 m
+           8     700 m  820 m   roof 860 m
+           9     800 m  820 m   roof 860 m
+          10     900 m  820 m   roof 860 m
+          11      1 km  820 m
+          12    1.1 km  820 m
+          13    1.2 km  820 m
+          14    1.3 km  820 m
+          15    1.4 km  820 m
+          16    1.5 km  820 m
+          17    1.6 km  820 m
+          18    1.7 km  820 m
+          19    1.8 km  820 m
+          20    1.9 km  820 m
+
+    Masts
+      name  distance  height  ground
+      Ash        0 m    45 m  820 m
+      Elm     1.3 km    20 m  820 m
+
+    Links
+      Ash - Elm, 1.3 km: blocked
+        roof in columns 9-10, 150 m to 350 m from Ash: 4 m into the band, cuts the line of sight
+        to clear it, raise Ash to 50.4 m (+5.4 m)
+        or raise Elm to 34.7 m (+14.7 m)
+        or raise Ash to 49 m and Elm to 24 m (+4 m each)
+
+    Relay chains
+      Ash to Elm: no chain
+
+    `)
+}
+
+test "a wood's label reaches past a mast that's drawn through it" with scenarios {
+  input = `
+                Mid 43m
+                |       Elm 20m
+           40m  |       |
+           *****|***    |
+    _____________________
+    820m
+    `
+
+  check_report("", input, `
+    View 1 (5.8 GHz, band 60% of the Fresnel zone)
+
+                Mid 43m
+                |       Elm 20m
+           40m  |       |
+           *****|***    |
+    _____________________
+    820m
+
+                oXXX----o  Mid - Elm
+    (o mast, - clear, x in the band, X across the line of sight)
+
+    Masts
+      name  distance  height  ground
+      Mid        0 m    43 m  820 m
+      Elm      800 m    20 m  820 m
+
+    Links
+      Mid - Elm, 800 m: blocked
+        tree in columns 14-16, 50 m to 350 m from Mid: 9 m into the band, cuts the line of sight
+        to clear it, raise Mid to 59 m (+16 m)
+        or raise Elm to 40.6 m (+20.6 m)
+        or raise Mid to 52 m and Elm to 29 m (+9 m each)
+
+    Relay chains
+      Mid to Elm: no chain
+
+    `)
+}
