@@ -62,6 +62,20 @@ test "so are woods and buildings that are drawn over each other" (
   check_columns(Valley(Plan { ..plan, steps, trees: none }))
 }
 
+test "so are those that have masts drawn through them" (
+  plan: Plan,
+  rows: [Rows; step_count],
+  is_wood: Bool,
+) {
+  var steps = plan.steps
+  for index, edit step in steps {
+    step.thing = if is_wood { :tree(rows[index]) } else { :roof(rows[index]) }
+    if index % 4 == 0 { step.thing = :mast(rows[index]) }
+  }
+
+  check_columns(Valley(Plan { ..plan, steps }))
+}
+
 fn highest_top(view: views.View, column: Size) -> Int {
   view.features.filter(each => each.column == column).map(each => each.top).max()
     else panic("there's ground")

@@ -133,8 +133,10 @@ pub spec fn has_floors(drawing: Sketch, drawn: Marks) -> Bool {
   every label in drawn.heights {
     every source in 0..drawing.columns.size {
       every index, column in drawing.columns {
-        if is_nearest_label(drawing, drawn, label, source, index) {
-          column.cover is some(cover) and cover.floor >= label.height
+        if is_nearest_label(drawing, drawn, label, source, index)
+            and drawing.columns[source].cover is some(owner)
+            and column.made_of(owner.material) is some(upright) {
+          upright.floor >= label.height
         }
       }
     }
@@ -158,7 +160,8 @@ spec fn is_unshared(drawing: Sketch, drawn: Marks) -> Bool {
 }
 
 // Whether the label, on the column `source`, is the nearest one on that side of an unlabelled tree
-// or roof, in the same wood or building.
+// or roof, in the same wood or building. That runs on through every column that has its material at
+// any height, and through any that has a mast.
 pub spec fn is_nearest_label(
   drawing: Sketch,
   drawn: Marks,
@@ -168,9 +171,13 @@ pub spec fn is_nearest_label(
 ) -> Bool {
   labels_cover(drawing, drawn, label, source)
     and index != source
+    and drawing.columns[source].cover is some(owner)
     and every other in min(source, index)..=max(source, index) {
-      drawing.columns.get(other)?.cover?.material == drawing.columns[source].cover?.material
-        and (other == source or not is_labelled(drawing, drawn, other))
+      drawing.columns.get(other) is some(column)
+        and (column.made_of(owner.material) is not none or column.mast is not none)
+        and (other == source
+          or column.cover?.material != owner.material
+          or not is_labelled(drawing, drawn, other))
     }
 }
 

@@ -50,9 +50,8 @@ pub fn sites(valley: Valley) -> List<Site> {
       site.cover = high + 10 * centimetres
     }
 
-    for metres in nearest_labels(valley.cells, index) {
-      site.cover = site.cover.map(top => max(top, high + 1_000 * metres))
-    }
+    floor = high + 1_000 * nearest_label(valley.cells, index, cell.thing)
+    if cell.height is none { site.cover = site.cover.map(top => max(top, floor)) }
 
     if cell.lower_rows > 0 {
       own = if cell.thing is :roof(_) and valley.trees is some(centimetres) {
@@ -61,7 +60,8 @@ pub fn sites(valley: Valley) -> List<Site> {
         drawn_top(labelled, site, cell, cell.row + cell.lower_rows, row_height)
       }
 
-      top = max(own, high + 1_000 * lower_label(valley.cells, index))
+      lower: Thing = if cell.thing is :tree(_) { :roof(1) } else { :tree(1) }
+      top = max(own, high + 1_000 * nearest_label(valley.cells, index, lower))
       if top > site.top() { site.lower = top }
     }
 
@@ -75,15 +75,15 @@ fn drawn_top(labelled: [Cell], site: Site, cell: Cell, row: Int, row_height: Int
   max(own, row_top(labelled, row, row_height) else own)
 }
 
-// The greater of the nearest labels for what's drawn under a tree or a roof, or else 0.
-fn lower_label(cells: [Cell], index: Size) -> Int {
-  lower: Thing = if cells[index].thing is :tree(_) { :roof(1) } else { :tree(1) }
+// The greater of the nearest labels on each side, in the wood or building that's like `thing`, or
+// else 0. That runs through whatever has its material at any height, and through any mast.
+fn nearest_label(cells: [Cell], index: Size, thing: Thing) -> Int {
   [copy cells[index..], cells[..=index].reversed()]
       .filter_map(way => {
-        end = way.find_where(each => not is_alike(each.thing, lower) and each.lower_rows == 0)
+        end = way.find_where(each => not has(each, thing) and each.thing is not :mast(_))
           else way.size
         way[..end]
-          .filter(each => is_alike(each.thing, lower))
+          .filter(each => is_alike(each.thing, thing))
           .filter_map(each => each.height)
           .first()
       })
@@ -91,14 +91,7 @@ fn lower_label(cells: [Cell], index: Size) -> Int {
     else 0
 }
 
-// The nearest label on each side of an unlabelled tree or roof, in the same wood or building.
-fn nearest_labels(cells: [Cell], index: Size) -> List<Int> {
-  if cells[index].height is not none { return [] }
-  [copy cells[index..], cells[..=index].reversed()].filter_map(way => {
-    end = way.find_where(each => not is_alike(each.thing, way[0].thing)) else way.size
-    way[..end].filter_map(each => each.height).first()
-  })
-}
+fn has(cell: Cell, thing: Thing) -> Bool { is_alike(cell.thing, thing) or cell.lower_rows > 0 }
 
 fn is_alike(one: Thing, other: Thing) -> Bool {
   (one, other) is (:tree(_), :tree(_)) | (:roof(_), :roof(_))

@@ -113,13 +113,20 @@ pub proof fn reaches_the_setting(view: View, index: Size, height: Length) {
 }
 
 // An unlabelled tree or roof is never read as shorter than the nearest label on either side of it
-// in the same wood or building.
+// in the same wood or building, whatever's drawn over it or through it.
 pub proof fn reaches_the_nearest_label(view: View, label: HeightLabel, source: Size, index: Size) {
   require labels.is_nearest_label(view.draft.drawing, view.draft.drawn, label, source, index)
 
   spec station = view.stations[index]
-  claim view.columns()[index].cover is some(cover)
-    and has_feature(view.features, station, kind_of(cover), station.ground.high + label.height)
+  spec column = view.columns()[index]
+  spec material = view.columns()[source].cover?.material
+  claim if column.cover is some(cover) and cover.material == material {
+    has_feature(view.features, station, kind_of(cover), station.ground.high + label.height)
+  }
+
+  claim if column.hidden?.material == material {
+    has_top(view.features, station, station.ground.high + label.height)
+  }
 }
 
 // If the drawing is to scale, a promised link works in the real valley: from masts on their true

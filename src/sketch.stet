@@ -22,6 +22,12 @@ pub data Column {
 // The column's number in the file.
 pub fn Column.number(self) -> Size { @ground.span.first }
 
+// The column's tree or its roof, whether that's its cover or is hidden.
+pub fn Column.made_of(self, material: Material) -> edit Upright? {
+  if @cover?.material == material { return @cover }
+  if @hidden?.material == material { @hidden } else { none }
+}
+
 // How many rows the upright reaches above the one that the ground is drawn in.
 pub fn Column.rows_of(self, upright: Upright) -> Int { @ground.span.line - upright.span.line }
 
