@@ -18,7 +18,7 @@ None.
    climbs to it.
 8. A mirrored drawing gives mirrored ranges.
 9. An unlabelled tree or roof is never read as shorter than the nearest label on either side of it in
-   the same wood or building.
+   the same wood or building, whatever's drawn over it or through it.
 10. A view gets a warning if its ground labels can't all lie in their rows at the drawing's scale, and
     only then. Such a view is still read, and rule 1 holds only for the ranges that were read.
 11. If I write a plan's heights into my drawing, every link of its chain is clear in every view that
@@ -54,16 +54,14 @@ None.
 - A mast with no written height, on a roof or a tree that has one, counts as that height plus its own
   rows, if that's less than its rows from the ground. So a roof's label never lifts the mast on it.
 - A tree or a roof fills its column down to the ground, and a `|` under one is its trunk or wall.
-- A tree's or roof's label also covers the adjoining ones that have none and are drawn no taller. If
-  two labels reach one, the greater holds.
-- After that, a label is a floor for the rest of its wood or building, both ways, up to the next column
-  that a label rests on. It counts from each column's own ground, lowers nothing, and changes no mast's
-  height. A column is of the material of its highest `*`, `#` or `^`.
+- A tree's or roof's label also covers the adjoining ones that have none and are drawn no taller, going
+  by each column's highest `*`, `#` or `^`. If two labels reach one, the greater holds.
+- A label's floor counts from each column's own ground, and lowers nothing. It passes any column that
+  has a mast, even one that stands on the other material.
 - `trees:` is like one more label that reaches every tree with none of its own, so the greater holds.
   For a mast on such a tree, it counts as a written height.
-- Where a column has both a tree and a roof, both count. The one that's drawn lower takes no label as
-  its height, and the report names it if it comes out higher. Its floor is the nearest label of its own
-  material on each side, along the columns that have that material at any height.
+- Where a column has both a tree and a roof, the one that's drawn lower takes no label as its height,
+  and has the floor of its own material.
 - Masts obstruct nothing. Nothing may stand on a break, and no arrow may end at one.
 - A length between two `~` in a line, with only spaces around it, is one break. So a height label that
   stands alone between two breaks gets the drawing refused.

@@ -107,8 +107,9 @@ how a file starts.
 - **A label still holds.** A tree that one rests on has the label's height. The rest of its wood has
   the setting's or the label's, whichever is more.
 - No ground or roof is lowered. A tree that's drawn under a roof has the setting's height too.
-- A mast with no written height, on such a tree, counts as the tree's height plus its own rows, if
-  that's less than its rows from the ground.
+- A mast with no written height, on such a tree, counts as the setting plus its own rows, if that's
+  less than its rows from the ground. It counts from a label instead if that rests on the tree, or is
+  more than the setting and is the tree's exact height. It never counts from a floor.
 
 | Mark | Meaning |
 |-|-|
@@ -138,9 +139,12 @@ A roof's label never lifts the mast on it, so without its own height the mast ma
 **Where a column has both a tree and a roof, both count.** A label that rests on the upper one isn't
 the height of the lower one, which the report names if it comes out higher.
 
-A tree's or a roof's label is also a floor for the rest of its wood or building, both ways, up to the
-next label. So to show that one part is lower, give it a label of its own. A label that rests on two
-separate buildings, or two woods, is the height of both. So don't let it overhang a taller neighbour.
+A tree's or a roof's label is the exact height of the adjoining ones that are drawn no taller. It's also
+a floor for the rest of its wood or building, both ways, up to the next label on that material. So to
+show that one part is lower, give it a label of its own. A floor runs on through every column that has
+its material at any height, and through any column that has a mast. It adds no tree or roof to a mast's
+column, and changes no mast's height. A label that rests on two separate buildings, or two woods, is the
+height of both. So don't let it overhang a taller neighbour.
 
 **A plateau's height goes under the plateau**, where it fixes the whole flat stretch, right up to a
 labelled slope. A label on a slope only says how low the flat stretch in the row above can be, whether
@@ -181,12 +185,10 @@ about runs that finish, and say nothing of a drawing that's refused.
   neither, and goes to the mast whose name it follows. Every word above the line is a mast's name,
   and no two masts in a view have the same one.
 - A tree or a roof that has a label of its own is exactly that tall. Any other is never shorter than
-  its floor: the nearest label on either side of it in the same wood or building. **A floor stops at a
-  tree that's drawn over the building, a roof over the wood, or a mast that's drawn through either.**
-  Label both sides of those, or a link may be wrongly called clear.
-- Under `trees:`, every tree that has no label of its own is as tall as the setting, or as its floor if
-  that's more, even under a roof (src/trees.stet). Finding the floor of a tree or a roof that's under
-  the other is only tested.
+  its floor: the nearest label on either side of it in the same wood or building. That holds whatever's
+  drawn over it or through it (src/floors.stet).
+- Under `trees:`, every tree that's drawn with no label of its own is as tall as the setting, or as its
+  floor if that's more, even under a roof (src/trees.stet).
 - `trees:` lowers no ground and no roof, even a roof under a tree. That's proved of the step that
   applies the setting. That the report's ground and roofs come out no lower is only tested.
 - A mast's written height holds in every view. Any other mast is as tall as its rows from the ground.

@@ -6,39 +6,128 @@ import ./units { Length }
 // Only the trees and roofs that a label rests on may have a height yet.
 pub fn spread(edit columns: [Column]) {
   claim only_raises_floors(old columns, columns)
+  claim are_floored(old columns, columns)
 
-  for material in [Material.tree, :roof] {
-    spread_one_way(edit columns, material, 1)
-    spread_one_way(edit columns, material, -1)
-  }
+  spread_both_ways(edit columns, :tree)
+  spread_both_ways(edit columns, :roof)
 }
 
-// Goes along the columns one way, and carries each label to the hidden parts of its wood or
-// building.
+fn spread_both_ways(edit columns: [Column], material: Material) {
+  claim only_raises_floors(old columns, columns)
+  claim every source in 0..columns.size {
+    every index in 0..columns.size { is_floored(old columns, columns, material, source, index) }
+  }
+
+  spread_one_way(edit columns, material, 1)
+  spread_one_way(edit columns, material, -1)
+}
+
 fn spread_one_way(edit columns: [Column], material: Material, step: Int) {
   claim only_raises_floors(old columns, columns)
+  claim every source in 0..columns.size {
+    every index in 0..columns.size {
+      if (source < index) == (step > 0) {
+        is_floored(old columns, columns, material, source, index)
+      }
+    }
+  }
 
   var floor: Length = 0
   for done in 0..columns.size {
-    index = if step > 0 { done } else { columns.size - 1 - done }
-    if columns[index].cover is some(cover) and cover.material == material {
-      floor = cover.height else floor
-    } else if edit columns[index].hidden is some(hidden) {
-      hidden.floor = max(floor, hidden.floor)
+    invariant only_raises_floors(old columns, columns)
+
+    // `floor` is the label that reaches the last column that's done, if any does.
+    invariant every source in 0..columns.size {
+      if nth(columns, step, source) < done
+          and label_at(old columns, material, source) is some(height)
+          and reaches(old columns, material, source, nth(columns, step, done - 1)) {
+        floor == height
+      }
+    }
+
+    invariant every source in 0..columns.size {
+      every reached in 0..columns.size {
+        if (source < reached) == (step > 0) and nth(columns, step, reached) < done {
+          is_floored(old columns, columns, material, source, reached)
+        }
+      }
+    }
+
+    index = nth(columns, step, done)
+    edit column = columns[index]
+    if not carries(column, material) { floor = 0 }
+    edit upright = column.made_of(material) else continue
+    if upright.height is some(label) {
+      floor = label
     } else {
-      floor = 0
+      upright.floor = max(floor, upright.floor)
     }
   }
 }
 
-pub spec fn only_raises_floors(before: [Column], after: [Column]) -> Bool {
-  after.size == before.size
-    and every index, column in after { only_raises_floor(before[index], column) }
+// The index of the column that's `count` steps from the end where a walk starts.
+fn nth(columns: [Column], step: Int, count: Int) -> Int {
+  if step > 0 { count } else { columns.size - 1 - count }
 }
 
-spec fn only_raises_floor(was: Column, now: Column) -> Bool {
-  hidden = was.hidden else return now == was
-  now.hidden is some(after)
-    and after.floor >= hidden.floor
-    and now == Column { ..was, hidden: Upright { ..hidden, floor: after.floor } }
+// Whether a floor of this material runs on through the column.
+fn carries(column: Column, material: Material) -> Bool {
+  column.made_of(material) is not none or column.mast is not none
+}
+
+// Whether each height in `labelled` is a floor for the trees or roofs that it reaches.
+pub spec fn are_floored(labelled: [Column], columns: [Column]) -> Bool {
+  every source in 0..columns.size {
+    every index in 0..columns.size {
+      is_floored(labelled, columns, :tree, source, index)
+        and is_floored(labelled, columns, :roof, source, index)
+    }
+  }
+}
+
+spec fn is_floored(
+  labelled: [Column],
+  columns: [Column],
+  material: Material,
+  source: Int,
+  index: Int,
+) -> Bool {
+  if label_at(labelled, material, source) is some(height)
+      and index != source
+      and reaches(labelled, material, source, index)
+      and columns.get(index) is some(column)
+      and column.made_of(material) is some(upright) {
+    upright.floor >= height
+  }
+}
+
+// Whether only columns that carry a floor, and have no label for it, lead from `source` to `index`.
+spec fn reaches(labelled: [Column], material: Material, source: Int, index: Int) -> Bool {
+  every other in min(source, index)..=max(source, index) {
+    other == source
+      or (labelled.get(other) is some(column)
+        and carries(column, material)
+        and label_at(labelled, material, other) is none)
+  }
+}
+
+spec fn label_at(labelled: [Column], material: Material, index: Int) -> Length? {
+  (try labelled.get(index)).made_of(material)?.height
+}
+
+pub spec fn only_raises_floors(before: [Column], after: [Column]) -> Bool {
+  after.size == before.size and every index, now in after {
+    was = before[index]
+    now == Column { ..was, cover: now.cover, hidden: now.hidden }
+      and only_raises_floor(was.cover, now.cover)
+      and only_raises_floor(was.hidden, now.hidden)
+  }
+}
+
+// What has a label of its own gets no floor.
+spec fn only_raises_floor(before: Upright?, after: Upright?) -> Bool {
+  was = before else return after is none
+  after is some(now)
+    and now == Upright { ..was, floor: now.floor }
+    and if was.height is none { now.floor >= was.floor } else { now.floor == was.floor }
 }

@@ -258,12 +258,8 @@ proof fn still_kept(before: Sketch, after: Sketch, drawn: Marks) {
 proof fn floors_are_nearest(before: Sketch, after: Sketch, drawn: Marks) {
   require only_adds(before.columns, after.columns), is_unshared(before, drawn)
   require every label in drawn.heights { is_kept(before, drawn, label) }
-  require every source in 0..after.columns.size {
-    every index in 0..after.columns.size {
-      is_floored(before.columns, after.columns, source, index)
-    }
-  }
-
+  require floors.are_floored(before.columns, after.columns)
+  require every column in before.columns { sketch.is_covered(column) }
   claim has_floors(after, drawn)
 
   prove every label in drawn.heights {
@@ -414,10 +410,7 @@ fn label_cover(edit drawing: Sketch, label: HeightLabel) {
 fn fill_in_heights(edit columns: [Column], tree_height: Length?) {
   proved require every column in columns { sketch.is_covered(column) }
   claim only_adds(old columns, columns)
-  claim every source in 0..columns.size {
-    every index in 0..columns.size { is_floored(old columns, columns, source, index) }
-  }
-
+  claim floors.are_floored(old columns, columns)
   claim every index, column in columns {
     trees.follows(column, (old columns)[index].cover?.height is not none, tree_height)
   }
@@ -428,16 +421,13 @@ fn fill_in_heights(edit columns: [Column], tree_height: Length?) {
   if tree_height is some(height) { trees.set_heights(edit columns, labelled, height) }
 }
 
-// One label serves a whole wood or building, up to the next labelled column. It's a floor for all
-// of that, and also the height of the columns before the first that's drawn taller. Where two
-// labels reach, the greater holds. `labelled` is a copy of the columns.
+// A label is also the height of the covers of its material that adjoin it, up to the first that's
+// labelled or drawn taller. Where two labels reach, the greater holds. `labelled` is a copy of the
+// columns.
 fn share_cover_heights(edit columns: [Column], labelled: [Column]) {
-  proved require labelled == columns
-  claim only_adds(old columns, columns) and hides_the_same(old columns, columns)
-  claim are_shares_floors(labelled, columns)
-  claim every source in 0..columns.size {
-    every index in 0..columns.size { is_floored(old columns, columns, source, index) }
-  }
+  proved require labelled == columns and floors.are_floored(labelled, labelled)
+  proved require every column in labelled { sketch.is_covered(column) }
+  claim only_shares(labelled, columns)
 
   for source in 0..labelled.size {
     share_one_way(edit columns, labelled, source, -1)
@@ -447,59 +437,45 @@ fn share_cover_heights(edit columns: [Column], labelled: [Column]) {
 
 // `labelled` has the columns as they were before any height was shared.
 fn share_one_way(edit columns: [Column], labelled: [Column], source: Size, step: Int) {
-  proved require step.abs() == 1 and only_adds(labelled, columns)
-  proved require are_shares_floors(labelled, columns)
-  claim only_adds(labelled, columns) and hides_the_same(old columns, columns)
-  claim are_shares_floors(labelled, columns)
-  claim every index, column in columns { floor_of(column) >= floor_of((old columns)[index]) }
-  claim every index in 0..columns.size {
-    if (index < source) == (step < 0) { is_floored(labelled, columns, source, index) }
-  }
+  proved require step.abs() == 1 and floors.are_floored(labelled, labelled)
+  proved require every column in labelled { sketch.is_covered(column) }
+  proved require only_shares(labelled, columns)
+  claim only_shares(labelled, columns)
 
   column = labelled[source]
   cover = column.cover else return
   height = cover.height else return
-  var index = source + step, has_met_taller = false
-  while labelled.get(index) is some(other) and can_share(cover, other) {
+  var index = source + step
+  while labelled.get(index) is some(other) and can_share(column, cover, other) {
     invariant if step < 0 { index < source } else { index > source }
     invariant every done in min(source, index) + 1..max(source, index) {
-      0 <= done < columns.size and floor_of(columns[done]) >= height
+      0 <= done < labelled.size and can_share(column, cover, labelled[done])
     }
 
     edit neighbour = columns[index].cover else panic("only a column with cover can share")
-    neighbour.floor = max(height, neighbour.floor)
-    if other.rows_of(neighbour) > column.rows_of(cover) { has_met_taller = true }
-    if not has_met_taller { neighbour.height = max(height, neighbour.height else height) }
+    neighbour.height = max(height, neighbour.height else height)
     index += step
   }
 }
 
-// Whether each height that came from a neighbour is no more than its column's floor.
-spec fn are_shares_floors(labelled: [Column], columns: [Column]) -> Bool {
-  labelled.size == columns.size and every index, column in columns {
-    if labelled[index].cover?.height is none and column.cover?.height is some(shared) {
-      shared <= floor_of(column)
-    }
+// Whether all that's changed is that some covers have a height, which is no more than their floor.
+spec fn only_shares(labelled: [Column], columns: [Column]) -> Bool {
+  labelled.size == columns.size and every index, now in columns {
+    was = labelled[index]
+    now == was
+      or (was.cover is some(cover)
+        and cover.height is none
+        and now.cover?.height is some(shared)
+        and shared <= cover.floor
+        and now == Column { ..was, cover: Upright { ..cover, height: shared } })
   }
 }
 
 spec fn floor_of(column: Column) -> Int { column.cover?.floor else 0 }
 
-// Whether the height on the column `source` is a floor for the column `index`, if only unlabelled
-// columns of its own material lead there.
-spec fn is_floored(labelled: [Column], columns: [Column], source: Int, index: Int) -> Bool {
-  if labelled.get(source)?.cover is some(cover)
-      and cover.height is some(height)
-      and index != source
-      and every other in min(source, index)..=max(source, index) {
-        other == source or (labelled.get(other) is some(column) and can_share(cover, column))
-      } {
-    columns.get(index) is some(reached) and floor_of(reached) >= height
-  }
-}
-
-fn can_share(cover: Upright, other: Column) -> Bool {
+fn can_share(column: Column, cover: Upright, other: Column) -> Bool {
   other.cover is some(neighbour)
     and neighbour.material == cover.material
     and neighbour.height is none
+    and other.rows_of(neighbour) <= column.rows_of(cover)
 }

@@ -124,15 +124,16 @@ pub spec fn is_bare(column: Column) -> Bool {
     and is_covered(column)
 }
 
-// Whether anything that's hidden has no height yet, and is under a cover of the other material.
+// Whether any cover is a tree or a roof, and anything that's hidden is the other, with no height
+// yet.
 pub spec fn is_covered(column: Column) -> Bool {
-  if column.hidden is some(hidden) {
-    hidden.height is none
-      and hidden.material != :mast
-      and column.cover is some(cover)
-      and cover.material != :mast
-      and cover.material != hidden.material
-  }
+  column.cover?.material != :mast
+    and if column.hidden is some(hidden) {
+      hidden.height is none
+        and hidden.material != :mast
+        and column.cover is some(cover)
+        and cover.material != hidden.material
+    }
 }
 
 spec fn are_adjacent(columns: [Column]) -> Bool {

@@ -85,3 +85,17 @@ test "what's drawn under another thing is no shorter than its own nearest label"
   expect tops("3 m", "^ ^40m\n* ****\n______")
     == "roof 30, roof 30, tree 40, tree 40, tree 40, tree 40"
 }
+
+test "a floor changes no mast's height" {
+  drawing = `
+        A
+        |
+    30m *
+    *****
+    *****
+    _____
+    `
+
+  expect tops("12 m", drawing) == "tree 30, tree 30, tree 30, tree 30, tree 30"
+  expect view_of("12 m", drawing).masts[0].height() == 22_000
+}

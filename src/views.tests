@@ -90,3 +90,39 @@ test "a label that rests on two separate buildings, or two woods, is the height 
   expect view.features.filter(found => found.kind != :ground).map(found => Int(found.top))
     == [6_500, 6_500]
 }
+
+fn cover_tops(drawing: Str) -> Text {
+  view = read("{head}{drawing}\n0m")[0]
+  view.features
+    .filter(feature => feature.kind != :ground)
+    .map(feature => "{feature.kind.name} {feature.top / 1_000}")
+    .join(", ")
+}
+
+test "a floor passes a mast, even one on a roof, and adds nothing to its column" {
+  drawing = `
+         A
+         | B
+    40m  | |
+    *****#*|* *
+    ___________
+    `
+
+  expect cover_tops(drawing) == "{"tree 40, ".repeat(5)}roof 20, tree 40, tree 40, tree 20"
+}
+
+test "a label isn't the exact height of what's beyond a mast" {
+  expect cover_tops("   A\n9m |\n***|*\n_____") == "tree 9, tree 9, tree 9, tree 20"
+}
+
+test "a floor ends at a label on its own material, and not at one on the other" {
+  drawing = `
+        5m
+    40m **   9m
+    ############
+    ____________
+    `
+
+  expect cover_tops(drawing)
+    == "{"roof 40, ".repeat(4)}{"tree 5, roof 40, ".repeat(2)}{"roof 40, ".repeat(3)}roof 9, roof 9, roof 9"
+}
