@@ -884,3 +884,71 @@ test "a wood's label reaches past a mast that's drawn through it" with scenarios
 
     `)
 }
+
+test "a break is wooded if there's a tree next to it on both sides" with scenarios {
+  input = `
+    trees: 25 m
+    view: One long wood
+    Ash 28m     Elm 28m
+    |           |
+    | **     ** |
+    ____~3km~____
+    820m
+    view: Two copses
+    Elm         Oak 28m
+    |           |
+    | *      ** |
+    ____~3km~____
+    820m
+    `
+
+  check_report("", input, `
+    One long wood (5.8 GHz, band 60% of the Fresnel zone)
+
+    Ash 28m     Elm 28m
+    |           |
+    | **     ** |
+    ____~3km~____
+    820m
+
+    o---xxxxx---o  Ash - Elm
+    (o mast, - clear, x in the band, X across the line of sight)
+
+    Masts
+      name  distance  height  ground
+      Ash        0 m    28 m  820 m
+      Elm     3.7 km    28 m  820 m
+
+    Links
+      Ash - Elm, 3.7 km: band obstructed
+        tree in columns 5-9, 350 m to 3.35 km from Ash: 1.4 m into the band
+        to clear it, raise Ash to 31.3 m (+3.3 m)
+        or raise Elm to 31.3 m (+3.3 m)
+        or raise Ash to 29.4 m and Elm to 29.4 m (+1.4 m each)
+
+    Two copses (5.8 GHz, band 60% of the Fresnel zone)
+
+    Elm         Oak 28m
+    |           |
+    | *      ** |
+    ____~3km~____
+    820m
+
+    o-----------o  Elm - Oak
+    (o mast, - clear, x in the band, X across the line of sight)
+
+    Masts
+      name  distance  height  ground
+      Elm        0 m    28 m  820 m
+      Oak     3.7 km    28 m  820 m
+
+    Links
+      Elm - Oak, 3.7 km: clear
+
+    Relay chains
+      Ash to Elm: no chain
+      Ash to Oak: no chain
+      Elm to Oak: Elm > Oak (1 hop)
+
+    `)
+}
