@@ -3,7 +3,8 @@
 import ./valleys { Cell, Thing, Valley }
 
 // How a column is read. `low` and `high` bound its ground, and `cover` is the top of its tree or
-// roof. `lower` is the top of the one that's drawn under that, if it comes out higher.
+// roof. `lower` is the top of the one that's drawn under that, if it comes out higher. `tree` is
+// the top of its tree, whichever of those that is, and even if it's the lower.
 pub data Site {
   from: Int,
   middle: Int,
@@ -12,15 +13,42 @@ pub data Site {
   high: Int,
   cover: Int?,
   lower: Int?,
+  tree: Int?,
   antenna: Int?,
 }
 
 fn Site.top(self) -> Int { max(@high, @lower else @cover else @high) }
 
 pub fn sites(valley: Valley) -> List<Site> {
+  var all = drawn_sites(valley)
+  for index in 0..all.size {
+    (west, east) = sides_of_wood(valley.cells, index) else continue
+    tallest = [west, east].filter_map(side => (try all[side].tree) - all[side].high).max()
+    all[index].cover = tallest.map(height => all[index].high + height)
+  }
+
+  all
+}
+
+// If the column is in a break that has a tree next to it on both sides, the columns of those two.
+fn sides_of_wood(cells: [Cell], index: Size) -> (Int, Int)? {
+  if cells[index].ground != '~' { return none }
+  west = try cells[..index].find_last_where(cell => cell.ground != '~')
+  east = index + try cells[index..].find_where(cell => cell.ground != '~')
+  if has(cells[west], :tree(1)) and has(cells[east], :tree(1)) { (west, east) } else { none }
+}
+
+fn drawn_sites(valley: Valley) -> List<Site> {
   row_height = 10 * valley.setup.row
   halves = valley.halves.map(half => half else (5 * valley.setup.column))
   labelled = valley.cells.filter(cell => cell.label is not none)
+
+  // A floor crosses a wooded break as if its trees were drawn.
+  planted = List.filled_by(valley.cells.size, index => {
+    cell = valley.cells[index]
+    if sides_of_wood(valley.cells, index) is none { cell } else { Cell { ..cell, thing: :tree(1) } }
+  })
+
   List.filled_by(valley.cells.size, index => {
     cell = valley.cells[index]
     (low, high) = ground_range(valley.cells, index, row_height)
@@ -32,6 +60,7 @@ pub fn sites(valley: Valley) -> List<Site> {
       high,
       cover: none,
       lower: none,
+      tree: none,
       antenna: none,
     }
 
@@ -50,8 +79,9 @@ pub fn sites(valley: Valley) -> List<Site> {
       site.cover = high + 10 * centimetres
     }
 
-    floor = high + 1_000 * nearest_label(valley.cells, index, cell.thing)
+    floor = high + 1_000 * nearest_label(planted, index, cell.thing)
     if cell.height is none { site.cover = site.cover.map(top => max(top, floor)) }
+    if cell.thing is :tree(_) { site.tree = site.cover }
 
     if cell.lower_rows > 0 {
       own = if cell.thing is :roof(_) and valley.trees is some(centimetres) {
@@ -61,8 +91,9 @@ pub fn sites(valley: Valley) -> List<Site> {
       }
 
       lower: Thing = if cell.thing is :tree(_) { :roof(1) } else { :tree(1) }
-      top = max(own, high + 1_000 * nearest_label(valley.cells, index, lower))
+      top = max(own, high + 1_000 * nearest_label(planted, index, lower))
       if top > site.top() { site.lower = top }
+      if lower is :tree(_) { site.tree = top }
     }
 
     site
