@@ -1,11 +1,12 @@
 # Notes
 
 ## Open questions about the spec
-None.
+- Should two breaks that touch, in different rows, count as one? Each has the other next to it, and no
+  tree is drawn there, so both stay bare, even in a wood.
 
 ## Rules that must always hold
 1. A link is never called clear if the highest ground, tree or roof that a character could stand for
-   reaches into its clearance band, even a tree or a roof that's under the other.
+   reaches into its clearance band, even a tree or a roof that's under the other or in a wooded break.
 2. Testing a link from either end gives the same verdict and the same obstructions.
 3. A height or a distance that I wrote is the one that's used, whatever the drawing's scale says.
 4. If I build a mast to a suggested height, the link is clear in that view.
@@ -62,7 +63,9 @@ None.
   For a mast on such a tree, it counts as a written height.
 - Where a column has both a tree and a roof, the one that's drawn lower takes no label as its height,
   and has the floor of its own material.
-- Masts obstruct nothing. Nothing may stand on a break, and no arrow may end at one.
+- The two trees beside a wooded break are compared by how far each was read to reach above its own
+  highest ground, floors included. The break's trees have just that height, even if `trees:` says more.
+- Masts obstruct nothing. Nothing may be drawn on a break, and no arrow may end at one.
 - A length between two `~` in a line, with only spaces around it, is one break. So a height label that
   stands alone between two breaks gets the drawing refused.
 - Arrows may nest or share an end, but not partly overlap. An arrow may cross one break that has no

@@ -146,6 +146,12 @@ its material at any height, and through any column that has a mast. It adds no t
 column, and changes no mast's height. A label that rests on two separate buildings, or two woods, is the
 height of both. So don't let it overhang a taller neighbour.
 
+**A break is wooded if the columns next to it on both sides have a tree,** even one under a roof. Each of
+its columns then has a tree, as tall above its own highest ground as the taller of those two. It's
+reported like any other tree, and the wood's floor crosses it. Any other break stays bare, even between
+roofs. **A bare column beside the break keeps it bare,** so draw a long wood right up to both ends of
+its break. Nothing may be drawn on the break itself.
+
 **A plateau's height goes under the plateau**, where it fixes the whole flat stretch, right up to a
 labelled slope. A label on a slope only says how low the flat stretch in the row above can be, whether
 that's underscores, a break or things drawn in the line. The stretch can still reach its row's top, and
@@ -169,7 +175,8 @@ about runs that finish, and say nothing of a drawing that's refused.
 `frequency:` and `clearance:`, with the earth's curve.
 - In any drawing, a clear link's band stays above the highest ground, tree and roof that were read for
   every column, breaks included, over every millimetre between the masts. That includes a tree or a
-  roof that's under the other. Each mast stands on the lowest ground that was read for its column.
+  roof that's under the other, and the trees of a wooded break. Each mast stands on the lowest ground
+  that was read for its column.
 - If the ground is drawn to scale and has one or more labels, all true, the same holds in the real
   valley, at the distances and mast heights that were read. Each mast stands on its column's true
   ground, which on a slope means the highest. A tree or a roof has its height from a label or from
@@ -187,6 +194,10 @@ about runs that finish, and say nothing of a drawing that's refused.
 - A tree or a roof that has a label of its own is exactly that tall. Any other is never shorter than
   its floor: the nearest label on either side of it in the same wood or building. That holds whatever's
   drawn over it or through it (src/floors.stet).
+- Only a break that has a tree next to it on both sides is wooded, and every such break is
+  (src/woods.stet). Each of its columns has a tree that's no shorter than the label, floor, setting or
+  rows of either of those two, and a floor crosses it. That it's exactly as tall as the taller one was
+  read, and so no shorter than the nearest label, is only tested.
 - Under `trees:`, every tree that's drawn with no label of its own is as tall as the setting, or as its
   floor if that's more, even under a roof (src/trees.stet).
 - `trees:` lowers no ground and no roof, even a roof under a tree. That's proved of the step that

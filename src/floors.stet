@@ -72,7 +72,9 @@ fn nth(columns: [Column], step: Int, count: Int) -> Int {
 
 // Whether a floor of this material runs on through the column.
 fn carries(column: Column, material: Material) -> Bool {
-  column.made_of(material) is not none or column.mast is not none
+  column.made_of(material) is not none
+    or column.mast is not none
+    or (material == :tree and column.wood is not none)
 }
 
 // Whether each height in `labelled` is a floor for the trees or roofs that it reaches.

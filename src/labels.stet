@@ -161,7 +161,7 @@ spec fn is_unshared(drawing: Sketch, drawn: Marks) -> Bool {
 
 // Whether the label, on the column `source`, is the nearest one on that side of an unlabelled tree
 // or roof, in the same wood or building. That runs on through every column that has its material at
-// any height, and through any that has a mast.
+// any height, and through any that has a mast. A wood also runs through a wooded break.
 pub spec fn is_nearest_label(
   drawing: Sketch,
   drawn: Marks,
@@ -174,7 +174,9 @@ pub spec fn is_nearest_label(
     and drawing.columns[source].cover is some(owner)
     and every other in min(source, index)..=max(source, index) {
       drawing.columns.get(other) is some(column)
-        and (column.made_of(owner.material) is not none or column.mast is not none)
+        and (column.made_of(owner.material) is not none
+          or column.mast is not none
+          or (owner.material == :tree and column.wood is not none))
         and (other == source
           or column.cover?.material != owner.material
           or not is_labelled(drawing, drawn, other))
@@ -220,6 +222,7 @@ pub spec fn only_adds(before: [Column], after: [Column]) -> Bool {
   after.size == before.size and every index in 0..before.size {
     (was, now) = (before[index], after[index])
     now.ground == was.ground
+      and now.wood == was.wood
       and (was.ground_height is none or now.ground_height == was.ground_height)
       and (was.mast_name is none or now.mast_name == was.mast_name)
       and only_adds_height(was.cover, now.cover)

@@ -922,8 +922,8 @@ test "a break is wooded if there's a tree next to it on both sides" with scenari
     Links
       Ash - Elm, 3.7 km: band obstructed
         tree in columns 5-9, 350 m to 3.35 km from Ash: 1.4 m into the band
-        to clear it, raise Ash to 31.3 m (+3.3 m)
-        or raise Elm to 31.3 m (+3.3 m)
+        to clear it, raise Ash to 31.4 m (+3.4 m)
+        or raise Elm to 31.4 m (+3.4 m)
         or raise Ash to 29.4 m and Elm to 29.4 m (+1.4 m each)
 
     Two copses (5.8 GHz, band 60% of the Fresnel zone)

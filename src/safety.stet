@@ -98,6 +98,30 @@ pub proof fn clears_every_column(view: View, link: Link, fix: Suggestion, index:
   }
 }
 
+// It also passes above the trees of a wooded break, which are no shorter than those on either side.
+pub proof fn clears_a_wooded_break(
+  view: View,
+  link: Link,
+  fix: Suggestion,
+  index: Size,
+  side: Size,
+) {
+  require link.west.at < link.east.at,
+    link == view.link(link.west, link.east),
+    is_promised(link, fix)
+  require index < view.columns().size
+  require view.columns()[index].wood is some(sides) and (side == sides.west or side == sides.east)
+
+  spec settings = view.section.settings
+  spec line = sightline(link, fix, link.west.foot, link.east.foot)
+  spec station = view.stations[index]
+  spec top =
+    station.ground.high + least_tree(view.columns(), view.stations, side, settings.row_height)
+  claim passes_above(settings, line, station.extent.from, station.extent.to, top)
+
+  clears_station(view, link, fix, line, station, :tree, top)
+}
+
 // A tree that no label rests on is at least as tall as the `trees:` line says, even under a roof.
 pub proof fn reaches_the_setting(view: View, index: Size, height: Length) {
   require view.section.settings.tree_height is some(given) and given == height

@@ -8,6 +8,9 @@ import ./units { Elevation, Length }
 // labels on either side of it.
 pub data Upright { span: Span, material: Material, height: Length? = none, floor: Length = 0 }
 
+// The indexes of the two columns that are next to a break.
+pub data Sides { west: Size, east: Size }
+
 // `hidden` is a roof that's drawn under the column's tree, or a tree under its roof. Both count,
 // but a label or a mast rests only on the cover.
 pub data Column {
@@ -17,6 +20,7 @@ pub data Column {
   hidden: Upright? = none,
   mast: Upright? = none,
   mast_name: Text? = none,
+  wood: Sides? = none,  // for a column of a wooded break
 }
 
 // The column's number in the file.
@@ -49,7 +53,7 @@ pub fn Column.drawn_level(self) -> Int { max(@west_level(), @east_level()) }
 pub data Sketch { columns: List<Column> } where columns.size > 0
 
 // Returns the index in `columns` for a column of the file, if there's ground in it.
-pub fn Sketch.index_of(self, number: Size) -> Size? {
+pub fn Sketch.index_of(self, number: Int) -> Size? {
   index = number - @columns[0].number()
   if 0 <= index < @columns.size { index } else { none }
 }
@@ -58,7 +62,7 @@ pub fn Sketch.index_of(self, number: Size) -> Size? {
 pub fn assemble(drawn: Marks, start: Span) -> Sketch {
   claim if succeeds and marks.is_top_down(drawn.pieces) { keeps_marks(result.columns, drawn) }
   claim if succeeds {
-    every column in result.columns { is_bare(column) }
+    every column in result.columns { is_bare(column) and column.wood is none }
   }
 
   if drawn.strokes.is_empty() { fail start.mistake("this drawing has no ground line") }
@@ -158,7 +162,7 @@ spec fn is_part(piece: Piece, upright: Upright?) -> Bool {
 
 // Makes a column from its characters, which are in order from the top down.
 fn stack(strokes: [Stroke], pieces: [Piece]) -> Column {
-  claim if succeeds { is_bare(result) }
+  claim if succeeds { is_bare(result) and result.wood is none }
   claim if succeeds {
     every stroke in strokes { result.ground == stroke }
   }

@@ -9,9 +9,10 @@ import ./links { Link, Suggestion }
 import ./marks { HeightLabel, Marks }
 import ./mistakes { Span }
 import ./sections { Section, Settings }
-import ./sketch { Column, Sketch, Upright }
+import ./sketch { Column, Sides, Sketch, Upright }
 import ./terrain { Feature, Kind, Mast }
 import ./units { Elevation, Length }
+import ./woods
 
 // The ground in one column.
 pub data Station { column: Size, extent: Extent, ground: Bounds }
@@ -48,6 +49,20 @@ pub type View {
   // A roof under a tree, or a tree under a roof, is a feature too, unless the one above is as high.
   claim every index, column in @columns() {
     counts_hidden(@features, column, @stations[index], @section.settings.row_height)
+  }
+
+  // Each column of a wooded break has a tree, which is no shorter than the one on either side.
+  claim every index, column in @columns() {
+    if column.wood is some(sides) {
+      has_wood(
+        @features,
+        @stations[index],
+        @columns(),
+        @stations,
+        sides,
+        @section.settings.row_height,
+      )
+    }
   }
 
   // There are no other features. A written height is never lowered, and is raised only by a floor,
@@ -124,7 +139,9 @@ spec fn is_part_of(feature: Feature, column: Column, station: Station) -> Bool {
     and if feature.kind == :ground {
       feature.top == station.ground.high
     } else {
-      is_top_of(feature, column.cover, station) or is_top_of(feature, column.hidden, station)
+      is_top_of(feature, column.cover, station)
+        or is_top_of(feature, column.hidden, station)
+        or (column.wood is not none and feature.column == station.column and feature.kind == :tree)
     }
 }
 
@@ -146,6 +163,28 @@ spec fn counts_hidden(
   if column.hidden is some(hidden) {
     has_top(features, station, least_top(column, hidden, station.ground, row_height))
   }
+}
+
+spec fn has_wood(
+  features: [Feature],
+  station: Station,
+  columns: [Column],
+  stations: [Station],
+  sides: Sides,
+  row_height: Int,
+) -> Bool {
+  height = max(
+    least_tree(columns, stations, sides.west, row_height),
+    least_tree(columns, stations, sides.east, row_height),
+  )
+  has_feature(features, station, :tree, station.ground.high + height)
+}
+
+// How far a column's tree could reach above its highest ground, or 0 if it has none.
+spec fn least_tree(columns: [Column], stations: [Station], index: Int, row_height: Int) -> Int {
+  (some(column), some(station)) = (columns.get(index), stations.get(index)) else return 0
+  tree = column.made_of(:tree) else return 0
+  least_top(column, tree, station.ground, row_height) - station.ground.high
 }
 
 spec fn has_top(features: [Feature], station: Station, top: Int) -> Bool {
@@ -303,6 +342,7 @@ type Draft { section: Section, drawn: ProofOnly<Marks>, drawing: Sketch, extents
   claim @extents.size == @drawing.columns.size and distances.are_end_to_end(@extents)
   claim sketch.keeps_marks(@drawing.columns, @drawn)
   claim every column in @drawing.columns { column.hidden is none or column.cover is not none }
+  claim woods.are_marked(@drawing.columns, @drawn.breaks)
   claim labels.keeps_labels(@drawing, @drawn) and labels.has_floors(@drawing, @drawn)
   claim labels.keeps_tree_height(@drawing, @drawn, @section.settings.tree_height)
   claim labels.has_distinct_names(@drawing.columns)
@@ -319,6 +359,7 @@ fn read_section(section: Section) -> Draft {
 
   drawn = marks_of(section)
   var drawing = sketch.assemble(drawn, mistakes.cell(section.first_line, 0))
+  woods.mark(edit drawing, drawn.breaks)
   labels.attach(edit drawing, drawn, section.settings.tree_height)
   extents = distances.restore(drawing, drawn, section.settings.column_width)
   Draft { section, drawn: proof_only(drawn), drawing, extents }
@@ -372,10 +413,15 @@ fn measure(draft: Draft, mast_heights: Map<Text, Length>) -> View {
 
   row_height = draft.section.settings.row_height
   scale = heights.scale_of(draft.drawing.columns, row_height)
-  var stations = List<Station>(), features = List<Feature>(), masts = List<Mast>()
-  for index, ground in heights.restore(draft.drawing.columns, row_height) {
-    invariant stations.size == index
+  grounds = heights.restore(draft.drawing.columns, row_height)
+  stations = List.filled_by(grounds.size, index => Station {
+    column: draft.drawing.columns[index].number(),
+    extent: draft.extents[index],
+    ground: grounds[index],
+  })
 
+  var features = List<Feature>(), masts = List<Mast>()
+  for index, station in stations {
     // Each tree and roof so far reaches as high as its own ground allows, and as the labels do.
     invariant every done, column in draft.drawing.columns[..index] {
       if column.cover is some(cover) {
@@ -409,6 +455,22 @@ fn measure(draft: Draft, mast_heights: Map<Text, Length>) -> View {
       }
     }
 
+    invariant every done, column in draft.drawing.columns[..index] {
+      if column.wood is some(sides) {
+        has_wood(features, stations[done], draft.drawing.columns, stations, sides, row_height)
+      }
+    }
+
+    invariant every mast in masts {
+      any done in 0..index {
+        column = draft.drawing.columns[done]
+        stands_on(mast, column, stations[done])
+          and column.mast is some(upright)
+          and mast.height()
+            == (mast_heights.get(mast.name) else drawn_height(column, upright, row_height))
+      }
+    }
+
     // Every feature so far comes from a column that's done.
     invariant every feature in features {
       any done in 0..index {
@@ -417,9 +479,7 @@ fn measure(draft: Draft, mast_heights: Map<Text, Length>) -> View {
     }
 
     column = draft.drawing.columns[index]
-    extent = draft.extents[index]
-    number = column.number()
-    stations.push(Station { column: number, extent, ground })
+    Station { column: number, extent, ground } = station
 
     top = elevation(ground.high, column.ground.span)
     feature = Feature { column: number, kind: :ground, from: extent.from, to: extent.to, top }
@@ -431,6 +491,12 @@ fn measure(draft: Draft, mast_heights: Map<Text, Length>) -> View {
         lower = standing_on(feature, hidden, cover_top(column, hidden, ground, row_height, scale))
         if lower.top > upper.top { features.push(lower) }
       }
+    }
+
+    if column.wood is some(sides) {
+      tallest = wood_height(draft.drawing.columns, stations, sides, row_height, scale)
+      treetop = elevation(ground.high + tallest, column.ground.span)
+      features.push(Feature { ..feature, kind: :tree, top: treetop })
     }
 
     (some(mast), some(name)) = (column.mast, column.mast_name) else continue
@@ -488,6 +554,29 @@ fn cover_top(
   top = max(drawn, ground.high + cover.floor)
   rows = scale else return top
   max(top, rows.top(column.bottom_level() + column.rows_of(cover)))
+}
+
+// The trees of a wooded break are as tall as the taller of the two that are next to it.
+fn wood_height(
+  columns: [Column],
+  stations: [Station],
+  sides: Sides,
+  row_height: Length,
+  scale: Scale?,
+) -> Int {
+  claim result >= least_tree(columns, stations, sides.west, row_height)
+  claim result >= least_tree(columns, stations, sides.east, row_height)
+
+  max(
+    tree_height(columns[sides.west], stations[sides.west].ground, row_height, scale),
+    tree_height(columns[sides.east], stations[sides.east].ground, row_height, scale),
+  )
+}
+
+// How far the column's tree reaches above its highest ground, even if it's under a roof.
+fn tree_height(column: Column, ground: Bounds, row_height: Length, scale: Scale?) -> Int {
+  tree = column.made_of(:tree) else panic("a wooded break has a tree on each side")
+  cover_top(column, tree, ground, row_height, scale) - ground.high
 }
 
 fn elevation(height: Int, span: Span) -> Elevation {

@@ -126,3 +126,45 @@ test "a floor ends at a label on its own material, and not at one on the other" 
   expect cover_tops(drawing)
     == "{"roof 40, ".repeat(4)}{"tree 5, roof 40, ".repeat(2)}{"roof 40, ".repeat(3)}roof 9, roof 9, roof 9"
 }
+
+test "a wooded break is as tall as the taller side, above its own ground" {
+  drawing = `
+             9m
+    4m       **
+    **       __
+    __~~3km~~
+             12m
+    `
+
+  expect cover_tops(drawing) == "tree 4, tree 4{", tree 9".repeat(7)}, tree 21, tree 21"
+}
+
+test "a break is bare beside a bare column, a mast, a roof, another break or the drawing's edge" {
+  expect cover_tops("*       *\n__~3km~__") == "tree 20, tree 20"
+  expect cover_tops("A\n|     *\n_~3km~_") == "tree 20"
+  expect cover_tops("#     *\n_~3km~_") == "roof 20, tree 20"
+  expect cover_tops("#     #\n_~3km~_") == "roof 20, roof 20"
+  expect cover_tops("*\n_~3km~     *\n      ~3km~_") == "tree 20, tree 10"
+  expect cover_tops("     *\n~3km~_~3km~") == "tree 20"
+}
+
+test "a tree under a roof makes a break wooded, and only the tree's floor crosses it" {
+  drawing = `
+    90m     #
+    ###     #
+    ***     *
+    ___~3km~_
+    `
+
+  expect cover_tops(drawing) == "{"roof 90, ".repeat(3)}{"tree 20, ".repeat(5)}roof 40"
+  expect cover_tops("40m\n***     *\n___~3km~_") == "{"tree 40, ".repeat(8)}tree 40"
+}
+
+test "a label isn't the exact height of what's beyond a wooded break" {
+  expect cover_tops("9m\n**     *\n__~3km~_") == "tree 9, tree 9{", tree 20".repeat(6)}"
+}
+
+test "nothing may be drawn on a wooded break" {
+  expect refusal("{head}*  *  *\n_~3km~_")
+    .starts_with("line 4, column 4: nothing can stand on a break")
+}
