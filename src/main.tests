@@ -952,3 +952,26 @@ test "a break is wooded if there's a tree next to it on both sides" with scenari
 
     `)
 }
+
+test "a chain can't use one mast at two heights" with scenarios {
+  input = `
+    view: one
+    Ash 20m   Hub
+    |         |
+    ___________
+    820m
+    row: 50 m
+    view: two
+    Hub   20m   Elm 20m
+    |     *     |
+    _____________
+    820m
+    `
+
+  with_tool(() => {
+    expect run_command("", input: head + input) == CommandResult {
+      exit_code: 1,
+      stderr: "radio-paths: line 12, column 1: Hub is read as 50 m here and 10 m in an earlier view, so write its height after its name\n",
+    }
+  })
+}
