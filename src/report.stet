@@ -6,6 +6,7 @@ import unicode
 import ./heights { Bounds, GroundLabel }
 import ./limits { Limits }
 import ./links { Link, Obstruction, Suggestion }
+import ./mistakes { Mistake }
 import ./network { Network, Route }
 import ./plans { Plan, Planner }
 import ./sites
@@ -31,6 +32,10 @@ fn Request.wants(self, first: Str, second: Str) -> Bool {
 }
 
 pub fn write(all_views: [View], request: Request = Request {}) -> Text {
+  // Whatever is asked for, nothing is reported unless each mast has one height in all its views,
+  // and only a file that fails that is refused here as a mistake.
+  claim (fails Mistake) != sites.have_one_height(all_views)
+
   // Each chain uses only links that are clear in every view that has them, no such chain has fewer
   // hops, and there's said to be none only if there's none.
   claim before describe_route(route) { is_best_route(all_views, route) }
