@@ -11,7 +11,7 @@
 3. A height or a distance that I wrote is the one that's used, whatever the drawing's scale says.
 4. If I build a mast to a suggested height, the link is clear in that view.
 5. A relay chain uses only clear links, no chain has fewer hops, and I'm told that there's none only
-   if there's none.
+   if there's none. Each of its masts has one height in every view.
 6. A drawing that can't be read is refused with the place of the mistake. No mark in it is skipped,
    apart from place names.
 7. If I draw ground to scale and write only true heights, the range read for each column holds its
@@ -86,5 +86,5 @@
 - A limit is written like any other height: with its `m`, and to the centimetre at most.
 - A plan takes no antenna above 1,000 km in any view, since that height couldn't be written in.
 - Mistakes in the drawings and their settings are reported first, then those in `limit:` lines, and
-  then a mast that's read at two heights. `--plan` refuses that mast at its top, even if no plan is
-  needed, or `--from` and `--to` leave it out.
+  then a mast that's read at two heights. That mast is refused at its top, with or without `--plan`,
+  even if `--from` and `--to` leave it out.

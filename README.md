@@ -90,15 +90,14 @@ still 0.
 - The best plan has the least total rise, then the fewest raised masts, then the fewest hops. After
   that it raises the file's first mast least, then its second, and so on, view by view from the left.
   Its chain is the one that the report would list once it was built.
-- A mast needs one height to start from. If it has none written, and two views read it differently,
-  `--plan` refuses the drawing.
 
 ## Drawing a view
 
 A line with a colon is a setting for the drawings below it. `column:`, `row:` and `frequency:` are
 required. `clearance: 60%` is the band's share of the Fresnel zone, and `note:` is ignored. `view:`
 starts another drawing and gives its title. A mast's name means the same mast in every view, so chains
-can run from one to the next.
+can run from one to the next. So it needs one height: if it has none written, and two views read it
+differently, the file is refused.
 
 `trees: 25 m` makes the trees that tall, however many rows they're drawn with, counted from the highest
 ground that was read for each column. The height is in metres, to the centimetre, above 0 and up to 100.
@@ -227,6 +226,8 @@ about runs that finish, and say nothing of a drawing that's refused.
 **The report follows the links.**
 - A link's line says `clear` if it has no obstruction, and only then. It says `blocked` if one was
   found to cut the line of sight, and otherwise `band obstructed`.
+- No report is written if two views read a mast at different heights, whatever the options, and that
+  check refuses no other file.
 - A chain uses only links that are clear in every view that has both masts. No such chain has fewer
   hops, and a pair gets none only if there's none (src/chains.stet).
 
@@ -236,7 +237,6 @@ about runs that finish, and say nothing of a drawing that's refused.
 - With rises in whole metres, no plan within the limits has less total rise, and a pair gets no plan
   only if there's none.
 - Raising masts never blocks a link, so combining plans keeps each of their chains clear.
-- The check that each mast has one height fails if two views read a mast differently, and only then.
 
 Checked as the program runs: that no two labels above the line overlap on one mast, tree or roof. The
 proof that heights are kept relies on it. And that the rises which the search picks do give a chain.

@@ -1,5 +1,6 @@
 // Checks the rules on what the program makes of random valleys, drawn as text.
 import ./links { Link }
+import ./mistakes { Mistake }
 import ./physics { Beam, Site }
 import ./report
 import ./units
@@ -200,14 +201,52 @@ fn checked_links(printed: Str, drawn: [Valley]) -> Set<(Text, Text)> {
   clear.difference(obstructed)
 }
 
+// A mast can't have two written heights, so these have none.
+fn valleys_of(plans: [Plan]) -> List<Valley> {
+  plans.map(plan => Valley(Plan { ..plan, heights: [none; step_count] }))
+}
+
+fn file_of(drawn: [Valley]) -> Text {
+  drawn
+    .map(valley => "{if valley.trees is none { "trees: drawn\n" } else { "" }}{valley.draw()}")
+    .join("")
+}
+
+test "a file is refused only if the model reads a mast at two heights, and always then" (
+  plans: [Plan; 2],
+) {
+  drawn = valleys_of(plans)
+  readings = Set.of(drawn.flat_map(valley => {
+    sites = physics.sites(valley)
+    valley.masts()
+      .map(((name, at)) => (copy name, sites[at].antenna.map(top => top - sites[at].low)))
+  }))
+
+  has_one_height = readings.size == Set.of(readings.map(reading => reading.0)).size
+  all_views = views.read(file_of(drawn))
+  _ = report.write(all_views) catch Mistake(mistake) {
+    expect not has_one_height and mistake.describe().contains(" is read as ")
+    return
+  }
+
+  expect has_one_height
+}
+
 test "the report's verdicts are the model's, and its chains are the shortest that they allow" (
   plans: [Plan; 3],
+  heights: [Metres; 26],
 ) {
-  // A mast can't have two written heights.
-  drawn = plans.map(plan => Valley(Plan { ..plan, heights: [none; step_count] }))
-  texts =
-    drawn.map(valley => "{if valley.trees is none { "trees: drawn\n" } else { "" }}{valley.draw()}")
-  printed = report.write(views.read(texts.join("")))
+  // Each mast has to have one height, which is written in a view of its own.
+  var drawn = valleys_of(plans), written = ""
+  for edit valley in drawn {
+    for (name, column) in valley.masts() {
+      height = heights[name[0] - 'A']
+      valley.cells[column].height = height
+      written.add("view: height\n{name} {height}m\n|_\n")
+    }
+  }
+
+  printed = report.write(views.read(file_of(drawn) + written))
   usable = checked_links(printed, drawn)
 
   names = Set.of(drawn.flat_map(valley => valley.masts().map(mast => mast.0))).keys()

@@ -59,12 +59,12 @@ test "a damaged drawing is reported on or refused, with no panic" (edits: [(Dama
     }
 
     text = chars.map(char => "{char}").join("")
-    all_views = views.read(text) catch mistake {
+    printed = report.write(views.read(text)) catch Mistake(mistake) {
       expect mistake.span.line <= text.lines().size
       continue
     }
 
-    expect report.write(all_views).contains("Relay chains")
+    expect printed.contains("Relay chains")
   }
 }
 
@@ -251,7 +251,7 @@ test "a plan may go by masts that weren't asked about, or not be needed" with sc
   check_plans("0m", "--from Ash --to Farm", head + drawings, "Plans (limit 0 m)\n  none needed\n")
 }
 
-test "a mast with two heights is refused only when plans are asked for" with scenarios {
+test "a mast with two heights is refused, whatever is asked for" with scenarios {
   drawings = `
     view: One
     Ash 10m   Elm
@@ -265,8 +265,8 @@ test "a mast with two heights is refused only when plans are asked for" with sce
     `
 
   with_tool(() => {
-    expect run_command("", input: head + drawings).exit_code == 0
-    expect run_command("--plan 30m", input: head + drawings) == CommandResult {
+    options = each("", "--plan 30m", "--ground", "--from Ash --to Oak")
+    expect run_command(options, input: head + drawings) == CommandResult {
       exit_code: 1,
       stderr: "radio-paths: line 10, column 1: Elm is read as 20 m here and 10 m in an earlier view, so write its height after its name\n",
     }

@@ -48,7 +48,7 @@ pub fn write(all_views: [View], request: Request = Request {}) -> Text {
       and plans.is_best(all_views, allowed, plan)
   }
 
-  if request.plan_limits is not none { sites.check_heights(all_views) }
+  sites.check_heights(all_views)
   names = views.mast_names(all_views)
   for name in request.names() {
     if not names.has(name) { fail UnknownMast { name } }

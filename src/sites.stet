@@ -8,7 +8,8 @@ import ./views { View }
 // `max_rise` is in whole metres.
 pub data Site { name: Text, height: Int, max_rise: Size }
 
-// A plan needs one height to start from, but a mast with none written is read afresh in each view.
+// A chain or a plan needs each mast to have one height, but a mast with none written is read afresh
+// in each view.
 pub fn check_heights(all_views: [View]) {
   claim succeeds == have_one_height(all_views)
 
