@@ -975,3 +975,91 @@ test "a chain can't use one mast at two heights" with scenarios {
     }
   })
 }
+
+test "a tree beside one mast asks no more of the other than it needs" with scenarios {
+  input = `
+    Ash 21.7m     Elm 40m
+    |             |
+    |*            |
+    _____~25km~____
+    820m
+    limit: Ash 21.7 m
+    `
+
+  check_report("--plan 100m", input, `
+    View 1 (5.8 GHz, band 60% of the Fresnel zone)
+
+    Ash 21.7m     Elm 40m
+    |             |
+    |*            |
+    _____~25km~____
+    820m
+
+    ox------------o  Ash - Elm
+    (o mast, - clear, x in the band, X across the line of sight)
+
+    Masts
+      name  distance  height  ground
+      Ash        0 m  21.7 m  820 m
+      Elm    25.8 km    40 m  820 m
+
+    Links
+      Ash - Elm, 25.8 km: band obstructed
+        tree in column 2, 50 m to 150 m from Ash: 0.1 m into the band
+        to clear it, raise Ash to 21.8 m (+0.1 m)
+        or raise Elm to 55 m (+15 m)
+        or raise Ash to 21.8 m and Elm to 40.1 m (+0.1 m each)
+
+    Relay chains
+      Ash to Elm: no chain
+
+    Plans (limit 100 m)
+      Ash to Elm: Ash > Elm (1 hop), +15 m in all
+        raise Elm to 55 m (+15 m)
+
+    `)
+}
+
+test "a link that climbs isn't obstructed by level ground that it clears" with scenarios {
+  input = `
+    column: 250 m
+    row: 500 m
+    frequency: 868 MHz
+                  Top 20m
+                  |
+    Dale 3m       /
+    |            /
+    ___~31km~___/
+    800m          2300m
+    `
+
+  expected = `
+    View 1 (868 MHz, band 60% of the Fresnel zone)
+
+                  Top 20m
+                  |
+    Dale 3m       /
+    |            /
+    ___~31km~___/
+    800m          2300m
+
+    o-------------o  Dale - Top
+    (o mast, - clear, x in the band, X across the line of sight)
+
+    Masts
+      name  distance  height  ground
+      Dale       0 m     3 m  800 m
+      Top      33 km    20 m  2300 m
+
+    Links
+      Dale - Top, 33 km: clear
+
+    Relay chains
+      Dale to Top: Dale > Top (1 hop)
+
+    `
+
+  with_tool(() => {
+    expect run_command("", input: input) == CommandResult { stdout: expected }
+  })
+}
