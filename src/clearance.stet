@@ -109,6 +109,13 @@ pub spec fn clears(path: RadioPath, ends: Ends, rise: Int, at: Length, top: Int)
   at <= path.length and line_at(path, ends, rise, at) >= (top + path.headroom(at)) * path.length
 }
 
+pub spec fn clears_all(path: RadioPath, ends: Ends, rise: Int, obstacle: Obstacle) -> Bool {
+  every at in obstacle.from..=obstacle.to { clears(path, ends, rise, at, obstacle.top) }
+}
+
+// Whether a rise is as much as is needed. Nothing meets a need of none.
+pub spec fn meets(rise: Int, need: Int?) -> Bool { need is some(least) and rise >= least }
+
 // Returns how far to raise `ends` for the line to be at least `level` high at one point. That's
 // none if the point is right at the end that stays where it is.
 fn RadioPath.rise_to_reach(self, ends: Ends, at: Length, level: Int) -> Int? {
@@ -181,6 +188,13 @@ pub fn RadioPath.rise_to_clear(self, ends: Ends, obstacle: Obstacle) -> Int? {
   claim if ends == :both { result is not none }
   claim if result is some(least) { least >= 0 and suffices(self, ends, least, obstacle) }
   claim result == rise_by_pieces(self, ends, obstacle)
+
+  // A rise clears every millimetre of the obstacle if it's at least the result, and only then.
+  claim every rise: Int {
+    if rise >= 0 {
+      clears_all(self, ends, rise, obstacle) == meets(rise, result)
+    }
+  }
 
   rough = @rough_rise(ends, obstacle)
   width = obstacle.to - obstacle.from

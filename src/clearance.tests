@@ -74,7 +74,56 @@ test "the rise is close to that of a floating-point model" (
   obstacle = Obstacle { from: min(a, b) * hundredth, to: max(a, b) * hundredth, top: top * metre }
   rise = path.rise_to_clear(:both, obstacle) else panic("raising both ends always helps")
 
-  // The line climbs by at most this much along one piece, which is all that pieces can overstate.
-  slack = F64((east - west).abs()) / 256.0 + 0.005
-  expect model - 0.000_001 <= F64(rise) / 1_000.0 <= model + slack
+  // The band, the earth's curve and the rise are each rounded up to a millimetre.
+  expect model - 0.000_001 <= F64(rise) / 1_000.0 <= model + 0.005
+}
+
+// Tests every millimetre of the obstacle.
+fn slow_rise(path: RadioPath, ends: Ends, obstacle: Obstacle) -> Int? {
+  var least = 0
+  for at in obstacle.from..=obstacle.to {
+    far = path.length - at
+    missing = (obstacle.top + path.headroom(at)) * path.length - path.west * far - path.east * at
+    lift = (if ends == :east { 0 } else { far }) + (if ends == :west { 0 } else { at })
+    if missing <= 0 { continue }
+    if lift == 0 { return none }
+    least = max(least, missing.ceil_div(lift))
+  }
+
+  least
+}
+
+fn check_every_millimetre(path: RadioPath, obstacle: Obstacle) {
+  for ends in Ends.all {
+    expect path.rise_to_clear(ends, obstacle) == slow_rise(path, ends, obstacle)
+  }
+}
+
+type Width = Int where 0 <= it <= 2_000
+
+test "the rise is what testing every millimetre gives" (
+  path: RadioPath,
+  start: Length,
+  width: Width,
+  top: Elevation,
+) {
+  from = start % (path.length + 1)
+  check_every_millimetre(path, Obstacle { from, to: min(from + width, path.length), top })
+}
+
+type ShortLength = Int where 1 <= it <= km
+
+test "so it is where the band's edge runs along the obstacle, and only rounding decides" (
+  length: ShortLength,
+  band: BandFactor,
+  start: Length,
+  width: Width,
+  depth: i8,
+) {
+  level = level_path(length, 0, band)
+  from = start % length
+  to = min(from + width + 1, length)
+  climb = (level.headroom(to) - level.headroom(from)) * length / (to - from)
+  top = climb * from / length - level.headroom(from) + depth
+  check_every_millimetre(RadioPath { ..level, east: climb }, Obstacle { from, to, top })
 }

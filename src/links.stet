@@ -43,7 +43,30 @@ pub spec fn passes_over(
   }
 }
 
+spec fn passes_over_all(
+  west: Mast,
+  east: Mast,
+  band: BandFactor,
+  fix: Suggestion,
+  features: [Feature],
+) -> Bool {
+  every feature in features { passes_over(west, east, band, fix, feature) }
+}
+
 const as_built = Suggestion { ends: :both, rise: 0 }
+
+// Whether the depth is the least rise of both masts that clears the feature, and it's said to cut
+// the line of sight only if it does.
+spec fn is_true_of(west: Mast, east: Mast, band: BandFactor, found: Obstruction) -> Bool {
+  found.depth > 0
+    and found.cuts_line != passes_over(west, east, 0, as_built, found.feature)
+    and every rise: Int {
+      if rise >= 0 {
+        passes_over(west, east, band, Suggestion { ends: :both, rise }, found.feature)
+          == (rise >= found.depth)
+      }
+    }
+}
 
 // Returns how far to raise `ends` to clear one feature, or none if no height would do.
 fn rise_over(west: Mast, east: Mast, band: BandFactor, ends: Ends, feature: Feature) -> Int? {
@@ -179,6 +202,22 @@ pub fn test_link(features: [Feature], band: BandFactor, first: Mast, second: Mas
   claim result.is_clear() == result.suggestions.is_empty()
   claim every fix in result.suggestions {
     every feature in features { passes_over(result.west, result.east, band, fix, feature) }
+  }
+
+  // Whatever is listed reaches into the band by just its depth, and no suggestion would do if it
+  // were a step lower.
+  claim every found in result.obstructions {
+    features.has(found.feature) and is_true_of(result.west, result.east, band, found)
+  }
+
+  claim every fix in result.suggestions {
+    not passes_over_all(
+      result.west,
+      result.east,
+      band,
+      Suggestion { ..fix, rise: fix.rise - 100 },
+      features,
+    )
   }
 
   (west, east) = if first.at < second.at { (first, second) } else { (second, first) }

@@ -257,11 +257,8 @@ pub fn beam(valley: Valley, west: Site, east: Site) -> Beam {
 
 // Returns how far a site reaches into the band, and the most that the program may make of that.
 pub fn Beam.depth(self, site: Site) -> (F64, F64) {
-  climb = F64((antenna(@east) - antenna(@west)).abs())
-  piece = max(1.0 / 256.0, 1.0 / F64(@east.middle - @west.middle))
-
   // The program rounds the earth's curve, the band and the depth up to a millimetre each.
-  (@deepest(site, 0.0), @deepest(site, 1.0) + climb * piece + 4.0)
+  (@deepest(site, 0.0), @deepest(site, 1.0) + 4.0)
 }
 
 fn antenna(site: Site) -> Int { site.antenna else panic("a link is between masts") }
