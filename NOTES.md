@@ -27,6 +27,8 @@
 12. No plan within the limits has less total rise, and I'm told that there's none only if there's none.
 13. A file with no `trees:` line is read as if there were no such setting.
 14. `trees:` lowers no ground and no roof, even a roof that's drawn under a tree.
+15. A link is called obstructed only if something reaches its band, with the band and the earth's curve
+    rounded up to the millimetre, and no suggestion would still clear it at 0.1 m less.
 
 ## Other rules
 - Lengths and heights are written to the centimetre at most, and heights only in metres. None may pass
@@ -75,10 +77,8 @@
   belong to their own view.
 - Only masts that share a view have a link. A pair that shares several must be clear in all of them to
   be used in a chain.
-- An obstacle may touch the band. Its depth may be overstated by as much as the line climbs in 1/256
-  of the path, and by rounding that's usually a few millimetres. It's never understated.
-- Depths and suggested rises are rounded up to 0.1 m. Raising one mast alone isn't suggested if the
-  other is buried, or if it would pass 1,000 km.
+- An obstacle may touch the band.
+- Raising one mast alone isn't suggested if the other is buried, or if it would pass 1,000 km.
 - A link is always reported from its left mast. Each pair gets one chain, and from the other end it's
   the same chain reversed.
 - Any line with a colon ends the drawing above it, even a `note:` or a `limit:`.

@@ -40,11 +40,11 @@ part of it. `x` is in the clearance band, and `X` also cuts the line of sight.
     Links
       Alder - Crag, 2.4 km: clear
       Alder - Birch, 7.8 km: blocked
-        tree in columns 12-14, 1.02 km to 1.38 km from Alder: 0.7 m into the band
-        ground in columns 17-30, 1.62 km to 3.15 km from Alder: 41.6 m into the band, cuts the line of sight
+        tree in columns 12-14, 1.02 km to 1.38 km from Alder: 0.6 m into the band
+        ground in columns 17-30, 1.62 km to 3.15 km from Alder: 41.5 m into the band, cuts the line of sight
         to clear it, raise Alder to 74.9 m (+62.9 m)
-        or raise Birch to 168.3 m (+153.3 m)
-        or raise Alder to 53.6 m and Birch to 56.6 m (+41.6 m each)
+        or raise Birch to 168.2 m (+153.2 m)
+        or raise Alder to 53.5 m and Birch to 56.5 m (+41.5 m each)
       Crag - Birch, 5.4 km: clear
 
     Relay chains
@@ -53,7 +53,9 @@ part of it. `x` is in the clearance band, and `X` also cuts the line of sight.
 
 A link is `clear`, `band obstructed` (the masts see each other, but something is in the band) or
 `blocked`. Chains use only clear links. The band is a share of the first Fresnel zone, and the earth's
-curve counts too.
+curve counts too. Verdicts, depths, suggestions and plans are what testing every millimetre of the path
+would give, with the band and the curve rounded up to the millimetre. Depths and suggested rises are
+then rounded up to 0.1 m.
 
 ## Planning which masts to raise
 
@@ -183,6 +185,12 @@ about runs that finish, and say nothing of a drawing that's refused.
 - An obstructed link gets a suggestion, and both of those hold once any suggestion is carried out.
 - On any link, the path keeps its headroom over all that isn't listed as an obstruction.
 
+**An obstructed link is obstructed** (src/links.stet). Here the band and the curve are the program's
+own, rounded up to the millimetre, and the ground, trees and roofs are as they were read.
+- Each obstruction reaches into the band at some millimetre. Its depth is the least rise of both masts
+  that clears it, and it's said to cut the line of sight if it does, and only then.
+- No suggestion would still clear the link at 0.1 m less.
+
 **What you draw and write is kept.**
 - Every ground character is its column's ground. A column's tree or roof reaches its highest `*`, `#` or
   `^`, unless a label or `trees:` gives its height, which may be lower.
@@ -254,8 +262,8 @@ valleys that have labels, breaks and nested arrows, at any scale, frequency and 
   its columns. So that a mirrored drawing has mirrored distances and tops is only tested too.
 - That the ground's ranges, and the tops of trees and roofs with no written height, are no more
   cautious than the rules say. What the ranges are where labels contradict the scale.
-- That a link is called obstructed only if something reaches its band, that depths and suggestions are
-  barely larger than they need to be, and which obstructions cut the line of sight.
+- That rounding makes the band only a few millimetres wider than the textbook's, and that raising one
+  mast alone is suggested whenever a height that could be written would do.
 - That the report lists every link and pair that was asked for, and all of its other wording,
   including that of the suggested heights and the chains.
 - How ties between plans are broken, that either end gets the same plan, that its chain is the one

@@ -30,7 +30,7 @@ Links
     ground in columns 18-33, 1.65 km to 3.25 km from Alder: 26.3 m into the band, cuts the line of sight
     tree in columns 28-30, 2.65 km to 2.95 km from Alder: 26.9 m into the band, cuts the line of sight
     to clear it, raise Alder to 97.3 m (+89.3 m)
-    or raise Birch to 96.2 m (+87.2 m)
+    or raise Birch to 96.1 m (+87.1 m)
     or raise Alder to 34.9 m and Birch to 35.9 m (+26.9 m each)
   Knoll - Birch, 2.2 km: blocked
     ground in columns 24-25, 250 m to 450 m from Knoll: 2.2 m into the band

@@ -25,11 +25,11 @@ Masts
 Links
   Alder - Crag, 2.4 km: clear
   Alder - Birch, 7.8 km: blocked
-    tree in columns 12-14, 1.02 km to 1.38 km from Alder: 0.7 m into the band
-    ground in columns 17-30, 1.62 km to 3.15 km from Alder: 41.6 m into the band, cuts the line of sight
+    tree in columns 12-14, 1.02 km to 1.38 km from Alder: 0.6 m into the band
+    ground in columns 17-30, 1.62 km to 3.15 km from Alder: 41.5 m into the band, cuts the line of sight
     to clear it, raise Alder to 74.9 m (+62.9 m)
-    or raise Birch to 168.3 m (+153.3 m)
-    or raise Alder to 53.6 m and Birch to 56.6 m (+41.6 m each)
+    or raise Birch to 168.2 m (+153.2 m)
+    or raise Alder to 53.5 m and Birch to 56.5 m (+41.5 m each)
   Crag - Birch, 5.4 km: clear
 
 Down the river (5.8 GHz, band 60% of the Fresnel zone)

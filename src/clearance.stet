@@ -7,9 +7,6 @@ const light_speed = 299_792_458  // in metres a second
 // Twice the earth's radius, times the usual 4/3 for the way that air bends radio waves.
 const effective_diameter = 16_989_333_333
 
-// A long obstacle is tested in pieces that are no longer than the path divided by this.
-const pieces_per_path = 256
-
 // Sets the width of the clearance band. At d1 and d2 from the two ends, the band's radius is
 // sqrt(factor * d1 * d2 / (d1 + d2)), as for a Fresnel zone whose wavelength is the factor. It's in
 // micrometres, and 0 leaves the bare line of sight.
@@ -120,9 +117,10 @@ pub spec fn meets(rise: Int, need: Int?) -> Bool { need is some(least) and rise 
 // none if the point is right at the end that stays where it is.
 fn RadioPath.rise_to_reach(self, ends: Ends, at: Length, level: Int) -> Int? {
   require at <= @length
-  claim if result is some(least) {
-    every rise: Int {
-      if rise >= least { line_at(self, ends, rise, at) >= level * @length }
+  claim if ends == :both { result is not none }
+  claim every rise: Int {
+    if rise >= 0 {
+      (line_at(self, ends, rise, at) >= level * @length) == meets(rise, result)
     }
   }
 
@@ -138,13 +136,15 @@ fn RadioPath.rise_to_reach(self, ends: Ends, at: Length, level: Int) -> Int? {
 }
 
 // The rise that meets two needs, if both can be met.
-pub fn greater_rise(first: Int?, second: Int?) -> Int? { max(try first, try second) }
+fn greater_rise(first: Int?, second: Int?) -> Int? { max(try first, try second) }
 
-// Takes the obstacle to need, all along, the headroom of its point nearest the path's middle.
+// A rise that's enough, and may be more than that. It takes the obstacle to need, all along, the
+// headroom of its point nearest the path's middle.
 fn RadioPath.rough_rise(self, ends: Ends, obstacle: Obstacle) -> Int? {
   require obstacle.to <= @length
-  claim if ends == :both { result is not none }
-  claim if result is some(least) { least >= 0 and suffices(self, ends, least, obstacle) }
+  claim every rise: Int {
+    if rise >= 0 and meets(rise, result) { clears_all(self, ends, rise, obstacle) }
+  }
 
   widest = (@length / 2).clamp(obstacle.from, obstacle.to)
   level = obstacle.top + @headroom(widest)
@@ -153,17 +153,16 @@ fn RadioPath.rough_rise(self, ends: Ends, obstacle: Obstacle) -> Int? {
     @rise_to_reach(ends, obstacle.to, level),
   )
 
-  least = try needed
   prove every rise: Int {
     every at in obstacle.from..=obstacle.to {
-      if rise >= least { clears(self, ends, rise, at, obstacle.top) }
+      if rise >= 0 and meets(rise, needed) { clears(self, ends, rise, at, obstacle.top) }
     }
   } by {
     widest_at_the_middle(self, at, widest)
     lowest_at_an_edge(self, ends, rise, obstacle.from, at, obstacle.to)
   }
 
-  least
+  needed
 }
 
 proof fn lowest_at_an_edge(path: RadioPath, ends: Ends, rise: Int, from: Int, at: Int, to: Int) {
@@ -172,86 +171,73 @@ proof fn lowest_at_an_edge(path: RadioPath, ends: Ends, rise: Int, from: Int, at
     >= min(line_at(path, ends, rise, from), line_at(path, ends, rise, to))
 }
 
-// Whether any rise of at least `least` clears every point of the obstacle.
-pub spec fn suffices(path: RadioPath, ends: Ends, least: Int, obstacle: Obstacle) -> Bool {
-  every rise: Int {
-    every at in obstacle.from..=obstacle.to {
-      if rise >= least { clears(path, ends, rise, at, obstacle.top) }
-    }
-  }
-}
-
-// Returns how far to raise `ends` to clear the obstacle, which is 0 if it's cleared already. That's
-// none if it crowds the other antenna, so that only raising that one can help.
-pub fn RadioPath.rise_to_clear(self, ends: Ends, obstacle: Obstacle) -> Int? {
+// The rise that clears the obstacle's first and last millimetre, which may be too little for those
+// between them.
+fn RadioPath.edge_rise(self, ends: Ends, obstacle: Obstacle) -> Int? {
   require obstacle.to <= @length
   claim if ends == :both { result is not none }
-  claim if result is some(least) { least >= 0 and suffices(self, ends, least, obstacle) }
-  claim result == rise_by_pieces(self, ends, obstacle)
+  claim every rise: Int {
+    if rise >= 0 {
+      meets(rise, result)
+        == (clears(self, ends, rise, obstacle.from, obstacle.top)
+          and clears(self, ends, rise, obstacle.to, obstacle.top))
+    }
+  }
+
+  greater_rise(
+    @rise_to_reach(ends, obstacle.from, obstacle.top + @headroom(obstacle.from)),
+    @rise_to_reach(ends, obstacle.to, obstacle.top + @headroom(obstacle.to)),
+  )
+}
+
+// Cuts the obstacle in two, unless there's nothing between its edges.
+fn Obstacle.halves(self) -> (Obstacle, Obstacle)? {
+  if @to - @from <= 1 { return none }
+  middle = (@from + @to) / 2
+  (Obstacle { ..self, to: middle }, Obstacle { ..self, from: middle })
+}
+
+// Returns how far to raise `ends` to clear the obstacle, or `at_least` if that's enough. That's
+// none if it crowds the other antenna, so that only raising that one can help. It's what testing
+// every millimetre would give, but a piece is only cut up if it might need more than has been
+// found.
+pub fn RadioPath.rise_to_clear(self, ends: Ends, obstacle: Obstacle, at_least: Int = 0) -> Int? {
+  require obstacle.to <= @length, at_least >= 0
+  claim if ends == :both { result is not none }
+  claim if result is some(least) { least >= at_least }
 
   // A rise clears every millimetre of the obstacle if it's at least the result, and only then.
   claim every rise: Int {
-    if rise >= 0 {
+    if rise >= at_least {
       clears_all(self, ends, rise, obstacle) == meets(rise, result)
     }
   }
 
   rough = @rough_rise(ends, obstacle)
-  width = obstacle.to - obstacle.from
-  if rough == 0 or width <= 1 or width * pieces_per_path <= @length { return rough }
-
-  // The halves of an odd width overlap, so that a mirrored obstacle is cut at the mirrored places.
-  half = width.ceil_div(2)
-  greater_rise(
-    @rise_to_clear(ends, Obstacle { ..obstacle, to: obstacle.from + half }),
-    @rise_to_clear(ends, Obstacle { ..obstacle, from: obstacle.to - half }),
-  )
+  if rough is some(most) and most <= at_least { return at_least }
+  least = max(at_least, try @edge_rise(ends, obstacle))
+  if rough == least { return least }
+  (west_half, east_half) = obstacle.halves() else return least
+  @rise_to_clear(ends, east_half, try @rise_to_clear(ends, west_half, least))
 }
 
-// What `rise_to_clear` returns, in a form that lets a proof compare two calls.
-pub spec fn rise_by_pieces(path: RadioPath, ends: Ends, obstacle: Obstacle) -> Int? {
-  claim if result is some(least) { least >= 0 }
-  decreases obstacle.to - obstacle.from
+// Whether the obstacle needs no rise. This stops at the first point that's in the band.
+pub fn RadioPath.is_clear_of(self, obstacle: Obstacle) -> Bool {
+  require obstacle.to <= @length
+  claim result == clears_all(self, :both, 0, obstacle)
 
-  if obstacle.to > path.length { return none }
-  rough = path.rough_rise(ends, obstacle)
-  width = obstacle.to - obstacle.from
-  if rough == 0 or width <= 1 or width * pieces_per_path <= path.length { return rough }
-  (west_half, east_half) = halves_of(obstacle)
-  max(try rise_by_pieces(path, ends, west_half), try rise_by_pieces(path, ends, east_half))
+  if @rough_rise(:both, obstacle) == 0 { return true }
+  if @edge_rise(:both, obstacle) != 0 { return false }
+  (west_half, east_half) = obstacle.halves() else return true
+  @is_clear_of(west_half) and @is_clear_of(east_half)
 }
 
-spec fn halves_of(obstacle: Obstacle) -> (Obstacle, Obstacle) {
-  half = (obstacle.to - obstacle.from).ceil_div(2)
-  (
-    Obstacle { ..obstacle, to: obstacle.from + half },
-    Obstacle { ..obstacle, from: obstacle.to - half },
-  )
-}
-
-// An obstacle that's cleared stays cleared when either antenna goes up.
-pub proof fn higher_still_clears(path: RadioPath, higher: RadioPath, obstacle: Obstacle) {
+// A point that's cleared stays cleared when either antenna goes up.
+pub proof fn higher_still_clears(path: RadioPath, higher: RadioPath, at: Length, top: Int) {
   require higher.length == path.length, higher.band == path.band
   require higher.west >= path.west, higher.east >= path.east
-  require rise_by_pieces(path, :both, obstacle) == 0
-  claim rise_by_pieces(higher, :both, obstacle) == 0
-  decreases obstacle.to - obstacle.from
-
-  if path.rough_rise(:both, obstacle) == 0 {
-    widest = (path.length / 2).clamp(obstacle.from, obstacle.to)
-    level = obstacle.top + path.headroom(widest)
-    higher_still_reaches(path, higher, obstacle.from, level)
-    higher_still_reaches(path, higher, obstacle.to, level)
-  } else {
-    higher_still_clears(path, higher, halves_of(obstacle).0)
-    higher_still_clears(path, higher, halves_of(obstacle).1)
-  }
-}
-
-proof fn higher_still_reaches(path: RadioPath, higher: RadioPath, at: Length, level: Int) {
-  require higher.length == path.length, higher.west >= path.west, higher.east >= path.east
-  require at <= path.length, line_at(path, :both, 0, at) >= level * path.length
-  claim line_at(higher, :both, 0, at) >= level * path.length
+  require clears(path, :both, 0, at, top)
+  claim clears(higher, :both, 0, at, top)
 }
 
 pub spec fn Ends.mirrored(self) -> Ends {
@@ -262,35 +248,21 @@ pub spec fn Ends.mirrored(self) -> Ends {
   }
 }
 
-// Seen from its other side, an obstacle needs the very same rise.
-pub proof fn mirror_needs_the_same(
+// Seen from its other side, a point is cleared by the very same rises.
+pub proof fn mirror_clears_the_same(
   path: RadioPath,
   mirror: RadioPath,
   ends: Ends,
-  obstacle: Obstacle,
-  image: Obstacle,
+  rise: Int,
+  at: Length,
+  top: Int,
 ) {
-  require mirror == RadioPath { ..path, west: path.east, east: path.west },
-    obstacle.to <= path.length
-  require image.from == path.length - obstacle.to,
-    image.to == path.length - obstacle.from,
-    image.top == obstacle.top
-  claim rise_by_pieces(path, ends, obstacle) == rise_by_pieces(mirror, ends.mirrored(), image)
-  decreases obstacle.to - obstacle.from
+  require mirror == RadioPath { ..path, west: path.east, east: path.west }, at <= path.length
+  claim clears(path, ends, rise, at, top)
+    == clears(mirror, ends.mirrored(), rise, path.length - at, top)
 
-  widest = (path.length / 2).clamp(obstacle.from, obstacle.to)
-  image_widest = (path.length / 2).clamp(image.from, image.to)
-  prove path.centrality(widest) == mirror.centrality(image_widest)
-  prove path.headroom(widest) == mirror.headroom(image_widest)
-  level = obstacle.top + path.headroom(widest)
-  prove path.rise_to_reach(ends, obstacle.from, level)
-    == mirror.rise_to_reach(ends.mirrored(), image.to, level)
-  prove path.rise_to_reach(ends, obstacle.to, level)
-    == mirror.rise_to_reach(ends.mirrored(), image.from, level)
-  if obstacle.to - obstacle.from > 1 {
-    mirror_needs_the_same(path, mirror, ends, halves_of(obstacle).0, halves_of(image).1)
-    mirror_needs_the_same(path, mirror, ends, halves_of(obstacle).1, halves_of(image).0)
-  }
+  prove path.centrality(at) == mirror.centrality(path.length - at)
+  prove path.headroom(at) == mirror.headroom(path.length - at)
 }
 
 // Whether a line of sight that's `gap` above a point keeps it out of the band, where the point is

@@ -97,6 +97,8 @@ fn check_every_millimetre(path: RadioPath, obstacle: Obstacle) {
   for ends in Ends.all {
     expect path.rise_to_clear(ends, obstacle) == slow_rise(path, ends, obstacle)
   }
+
+  expect path.is_clear_of(obstacle) == (slow_rise(path, :both, obstacle) == 0)
 }
 
 type Width = Int where 0 <= it <= 2_000

@@ -68,34 +68,36 @@ spec fn is_true_of(west: Mast, east: Mast, band: BandFactor, found: Obstruction)
     }
 }
 
-// Returns how far to raise `ends` to clear one feature, or none if no height would do.
-fn rise_over(west: Mast, east: Mast, band: BandFactor, ends: Ends, feature: Feature) -> Int? {
-  require west.at < east.at
-  claim if ends == :both { result is not none }
-  claim if result is some(least) {
-    least >= 0 and every rise: Int {
-      if rise >= least {
-        passes_over(west, east, band, Suggestion { ends, rise }, feature)
-      }
-    }
-  }
-
-  claim result == rise_needed(west, east, band, ends, feature)
-
-  if feature.to < west.at or feature.from > east.at { return 0 }
-  path_between(west, east, band).rise_to_clear(ends, part_between(west, east, feature))
-}
-
-// What `rise_over` returns, in a form that lets a proof compare two calls.
-spec fn rise_needed(
+// Returns how far to raise `ends` to clear one feature, or `at_least` if that's enough. That's none
+// if no height would do.
+fn rise_over(
   west: Mast,
   east: Mast,
   band: BandFactor,
   ends: Ends,
   feature: Feature,
+  at_least: Int = 0,
 ) -> Int? {
-  if west.at >= east.at or feature.to < west.at or feature.from > east.at { return 0 }
-  clearance.rise_by_pieces(path_between(west, east, band), ends, part_between(west, east, feature))
+  require west.at < east.at, at_least >= 0
+  claim if ends == :both { result is not none }
+  claim if result is some(least) { least >= at_least }
+  claim every rise: Int {
+    if rise >= at_least {
+      passes_over(west, east, band, Suggestion { ends, rise }, feature)
+        == clearance.meets(rise, result)
+    }
+  }
+
+  if feature.to < west.at or feature.from > east.at { return at_least }
+  path_between(west, east, band).rise_to_clear(ends, part_between(west, east, feature), at_least)
+}
+
+fn is_clear_of(west: Mast, east: Mast, band: BandFactor, feature: Feature) -> Bool {
+  require west.at < east.at
+  claim result == passes_over(west, east, band, as_built, feature)
+
+  if feature.to < west.at or feature.from > east.at { return true }
+  path_between(west, east, band).is_clear_of(part_between(west, east, feature))
 }
 
 fn path_between(west: Mast, east: Mast, band: BandFactor) -> RadioPath {
@@ -119,20 +121,25 @@ fn rise_over_all(
   features: [Feature],
 ) -> Int? {
   require west.at < east.at
-  claim if result is some(least) {
-    least >= 0
-      and (every feature in features {
-        rise_needed(west, east, band, ends, feature) is some(rise) and rise <= least
-      })
-      and (least == 0
-        or any feature in features { rise_needed(west, east, band, ends, feature) == least })
-  } else {
-    any feature in features { rise_needed(west, east, band, ends, feature) is none }
+  claim if ends == :both { result is not none }
+  claim if result is some(least) { least >= 0 }
+  claim every rise: Int {
+    if rise >= 0 {
+      passes_over_all(west, east, band, Suggestion { ends, rise }, features)
+        == clearance.meets(rise, result)
+    }
   }
 
   var least = 0
-  for feature in features {
-    least = max(least, try rise_over(west, east, band, ends, feature))
+  for done, feature in features {
+    invariant least >= 0 and every rise: Int {
+      if rise >= 0 {
+        passes_over_all(west, east, band, Suggestion { ends, rise }, features[..done])
+          == (rise >= least)
+      }
+    }
+
+    least = try rise_over(west, east, band, ends, feature, least)
   }
 
   least
@@ -140,16 +147,26 @@ fn rise_over_all(
 
 fn obstruction(west: Mast, east: Mast, band: BandFactor, feature: Feature) -> Obstruction? {
   require west.at < east.at
-  claim (result is none) == (rise_needed(west, east, band, :both, feature) == 0)
+  claim (result is none) == passes_over(west, east, band, as_built, feature)
   claim if result is some(found) {
-    found.feature == feature
-  } else {
-    passes_over(west, east, band, as_built, feature)
+    found.feature == feature and is_true_of(west, east, band, found)
   }
 
   depth = rise_over(west, east, band, :both, feature) else panic("raising both ends always helps")
   if depth == 0 { return none }
-  Obstruction { feature, depth, cuts_line: rise_over(west, east, 0, :both, feature) != 0 }
+  Obstruction { feature, depth, cuts_line: not is_clear_of(west, east, 0, feature) }
+}
+
+// Whether the suggestion wouldn't do if it were a tenth of a metre lower.
+spec fn is_least(
+  west: Mast,
+  east: Mast,
+  band: BandFactor,
+  fix: Suggestion,
+  features: [Feature],
+) -> Bool {
+  fix.rise >= 100
+    and not passes_over_all(west, east, band, Suggestion { ..fix, rise: fix.rise - 100 }, features)
 }
 
 fn suggest(
@@ -162,8 +179,10 @@ fn suggest(
   require west.at < east.at
   claim if ends == :both { result is not none }
   claim if result is some(fix) {
-    fix.ends == ends and every feature in features { passes_over(west, east, band, fix, feature) }
+    fix.ends == ends and passes_over_all(west, east, band, fix, features)
   }
+
+  claim if result is some(fix) and fix.rise != 0 { is_least(west, east, band, fix, features) }
 
   least = try rise_over_all(west, east, band, ends, features)
   rise = least.round_up(rise_step)
@@ -210,24 +229,31 @@ pub fn test_link(features: [Feature], band: BandFactor, first: Mast, second: Mas
     features.has(found.feature) and is_true_of(result.west, result.east, band, found)
   }
 
-  claim every fix in result.suggestions {
-    not passes_over_all(
-      result.west,
-      result.east,
-      band,
-      Suggestion { ..fix, rise: fix.rise - 100 },
-      features,
-    )
-  }
+  claim every fix in result.suggestions { is_least(result.west, result.east, band, fix, features) }
 
   (west, east) = if first.at < second.at { (first, second) } else { (second, first) }
   obstructions = features.filter_map(feature => obstruction(west, east, band, feature))
   var suggestions = List<Suggestion>()
   if not obstructions.is_empty() {
     suggestions = Ends.all.filter_map(ends => suggest(west, east, band, ends, features))
+    prove every fix in suggestions { fix.rise != 0 } by {
+      no_rise_is_as_built(west, east, band, fix.ends, obstructions[0].feature)
+    }
   }
 
   Link { west, east, obstructions, suggestions }
+}
+
+proof fn no_rise_is_as_built(
+  west: Mast,
+  east: Mast,
+  band: BandFactor,
+  ends: Ends,
+  feature: Feature,
+) {
+  claim if passes_over(west, east, band, Suggestion { ends, rise: 0 }, feature) {
+    passes_over(west, east, band, as_built, feature)
+  }
 }
 
 // The verdict of `test_link` alone, which is much quicker to find.
@@ -236,10 +262,10 @@ pub fn is_clear(features: [Feature], band: BandFactor, first: Mast, second: Mast
   claim result == is_clear_between(features, band, first, second)
 
   (west, east) = if first.at < second.at { (first, second) } else { (second, first) }
-  features.all(feature => rise_over(west, east, band, :both, feature) == 0)
+  features.all(feature => is_clear_of(west, east, band, feature))
 }
 
-// That verdict, in a form that lets a proof compare two calls.
+// Whether nothing reaches into the band between two masts, which may come in either order.
 pub spec fn is_clear_between(
   features: [Feature],
   band: BandFactor,
@@ -247,8 +273,7 @@ pub spec fn is_clear_between(
   second: Mast,
 ) -> Bool {
   (west, east) = if first.at < second.at { (first, second) } else { (second, first) }
-  west.at < east.at
-    and every feature in features { rise_needed(west, east, band, :both, feature) == 0 }
+  west.at < east.at and passes_over_all(west, east, band, as_built, features)
 }
 
 // Raising masts never blocks a link.
@@ -265,16 +290,15 @@ pub proof fn taller_is_clear(
 
   (west, east) = if masts.0.at < masts.1.at { masts } else { (masts.1, masts.0) }
   (tall_west, tall_east) = if masts.0.at < masts.1.at { taller } else { (taller.1, taller.0) }
+  (path, higher) = (path_between(west, east, band), path_between(tall_west, tall_east, band))
   prove every feature in features {
-    rise_needed(tall_west, tall_east, band, :both, feature) == 0
-  } by {
-    if feature.to >= west.at and feature.from <= east.at {
-      clearance.higher_still_clears(
-        path_between(west, east, band),
-        path_between(tall_west, tall_east, band),
-        part_between(west, east, feature),
-      )
+    every at in feature.from..=feature.to {
+      if west.at <= at <= east.at {
+        clearance.clears(higher, :both, 0, at - west.at, feature.top)
+      }
     }
+  } by {
+    clearance.higher_still_clears(path, higher, at - west.at, feature.top)
   }
 }
 

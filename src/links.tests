@@ -50,6 +50,21 @@ test "each suggestion clears the link, and a tenth of a metre less doesn't" (
   }
 }
 
+test "raising one mast alone is suggested if any height that could be written would do" (
+  tops: [Metres; 8],
+  west: Metres,
+  east: Metres,
+) {
+  features = List.filled_by(8, column => feature_in(column, :ground, tops[column]))
+  (first, second) = (mast_in(0, west * metre), mast_in(7, east * metre))
+  link = test_link(features, wifi_band, first, second)
+  if link.is_clear() { return }
+  expect link.suggestions.any(fix => fix.ends == :west)
+    == is_clear(features, wifi_band, mast_in(0, units.max_length), second)
+  expect link.suggestions.any(fix => fix.ends == :east)
+    == is_clear(features, wifi_band, first, mast_in(7, units.max_length))
+}
+
 test "the quick verdict is the full test's, from either end" (
   tops: [Metres; 8],
   west: Metres,

@@ -320,7 +320,7 @@ test "a wood that's drawn as one row is as tall as the setting" with scenarios {
       Alder - Birch, 1.7 km: blocked
         tree in columns 9-11, 750 m to 1.05 km from Alder: 3.9 m into the band, cuts the line of sight
         to clear it, raise Alder to 33.9 m (+9.9 m)
-        or raise Birch to 32.8 m (+8.8 m)
+        or raise Birch to 32.7 m (+8.7 m)
         or raise Alder to 27.9 m and Birch to 27.9 m (+3.9 m each)
 
     Relay chains
@@ -362,7 +362,7 @@ test "the setting may shorten trees, and leaves a roof alone" with scenarios {
     Links
       Alder - Birch, 2.3 km: blocked
         roof in columns 19-20, 1.75 km to 1.95 km from Alder: 2.9 m into the band, cuts the line of sight
-        to clear it, raise Alder to 35.9 m (+15.9 m)
+        to clear it, raise Alder to 35.8 m (+15.8 m)
         or raise Birch to 23.8 m (+3.8 m)
         or raise Alder to 22.9 m and Birch to 22.9 m (+2.9 m each)
 
@@ -508,19 +508,19 @@ test "a plan clears trees of the setting's height" with scenarios {
       Alder - Knoll, 2 km: blocked
         tree in columns 9-11, 750 m to 1.05 km from Alder: 10.1 m into the band, cuts the line of sight
         to clear it, raise Alder to 26.8 m (+18.8 m)
-        or raise Knoll to 32.8 m (+26.8 m)
+        or raise Knoll to 32.7 m (+26.7 m)
         or raise Alder to 18.1 m and Knoll to 16.1 m (+10.1 m each)
       Alder - Birch, 3.9 km: blocked
         tree in columns 9-11, 750 m to 1.05 km from Alder: 13.7 m into the band, cuts the line of sight
         ground in columns 19-23, 1.75 km to 2.25 km from Alder: 6.1 m into the band, cuts the line of sight
         tree in columns 27-28, 2.55 km to 2.75 km from Alder: 13.7 m into the band, cuts the line of sight
         to clear it, raise Alder to 53.4 m (+45.4 m)
-        or raise Birch to 78.4 m (+69.4 m)
+        or raise Birch to 78.2 m (+69.2 m)
         or raise Alder to 21.7 m and Birch to 22.7 m (+13.7 m each)
       Knoll - Birch, 1.9 km: blocked
         tree in columns 27-28, 550 m to 750 m from Knoll: 7.8 m into the band, cuts the line of sight
         to clear it, raise Knoll to 18.8 m (+12.8 m)
-        or raise Birch to 32.5 m (+23.5 m)
+        or raise Birch to 32.4 m (+23.4 m)
         or raise Knoll to 13.8 m and Birch to 16.8 m (+7.8 m each)
 
     Relay chains
@@ -637,7 +637,7 @@ test "the ground table shows a tree's top above its column's highest ground" wit
       Alder - Birch, 2 km: blocked
         tree in columns 10-11, 850 m to 1.05 km from Alder: 98.4 m into the band, cuts the line of sight
         to clear it, raise Alder to 237.1 m (+207.1 m)
-        or raise Birch to 259.1 m (+229.1 m)
+        or raise Birch to 259 m (+229 m)
         or raise Alder to 128.4 m and Birch to 128.4 m (+98.4 m each)
 
     Relay chains
@@ -922,8 +922,8 @@ test "a break is wooded if there's a tree next to it on both sides" with scenari
     Links
       Ash - Elm, 3.7 km: band obstructed
         tree in columns 5-9, 350 m to 3.35 km from Ash: 1.4 m into the band
-        to clear it, raise Ash to 31.4 m (+3.4 m)
-        or raise Elm to 31.4 m (+3.4 m)
+        to clear it, raise Ash to 31.3 m (+3.3 m)
+        or raise Elm to 31.3 m (+3.3 m)
         or raise Ash to 29.4 m and Elm to 29.4 m (+1.4 m each)
 
     Two copses (5.8 GHz, band 60% of the Fresnel zone)

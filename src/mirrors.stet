@@ -42,13 +42,8 @@ pub proof fn mirror_agrees(scene: Scene, mirror: Scene, width: Int) {
   obstructions_carry_over(scene, mirror, width)
   obstructions_carry_over(mirror, scene, width)
   prove link.is_clear() == other.is_clear()
-  prove every ends: Ends {
-    suggest(mirror.west, mirror.east, mirror.band, ends.mirrored(), mirror.features)
-      == suggest(scene.west, scene.east, scene.band, ends, scene.features).map(fix => turned(fix))
-  } by {
-    needs_no_more(scene, mirror, width, ends)
-    needs_no_more(mirror, scene, width, ends.mirrored())
-  }
+  suggestions_carry_over(scene, mirror, width)
+  suggestions_carry_over(mirror, scene, width)
 }
 
 spec fn has_obstructions(link: Link, other: Link, width: Int) -> Bool {
@@ -84,12 +79,56 @@ proof fn obstructions_carry_over(scene: Scene, mirror: Scene, width: Int) {
     prove scene.features.has(found.feature)
       and obstruction(scene.west, scene.east, scene.band, found.feature) == found
     if mirror.features.first_where(image => is_image(found.feature, image, width)) is some(image) {
-      needs_the_same(scene, mirror, width, scene.band, :both, found.feature, image)
-      needs_the_same(scene, mirror, width, 0, :both, found.feature, image)
+      prove every rise: Int {
+        passes_over(
+          scene.west,
+          scene.east,
+          scene.band,
+          Suggestion { ends: :both, rise },
+          found.feature,
+        )
+          == passes_over(
+            mirror.west,
+            mirror.east,
+            scene.band,
+            Suggestion { ends: :both, rise },
+            image,
+          )
+      } by {
+        passes_the_same(
+          scene,
+          mirror,
+          width,
+          scene.band,
+          Suggestion { ends: :both, rise },
+          found.feature,
+          image,
+        )
+      }
+
+      passes_the_same(scene, mirror, width, 0, as_built, found.feature, image)
       prove obstruction(mirror.west, mirror.east, mirror.band, image)
         == Obstruction { ..found, feature: image }
       prove other.obstructions.has(Obstruction { ..found, feature: image })
     }
+  }
+}
+
+proof fn suggestions_carry_over(scene: Scene, mirror: Scene, width: Int) {
+  require are_mirrors(scene, mirror, width)
+
+  spec link = test_link(scene.features, scene.band, scene.west, scene.east)
+  spec other = test_link(mirror.features, mirror.band, mirror.west, mirror.east)
+  claim if not other.is_clear() { has_suggestions(link, other) }
+
+  prove every fix in link.suggestions {
+    if not other.is_clear() { other.suggestions.has(turned(fix)) }
+  } by {
+    prove suggest(scene.west, scene.east, scene.band, fix.ends, scene.features) == fix
+    needs_no_more(scene, mirror, width, fix.ends)
+    needs_no_more(mirror, scene, width, fix.ends.mirrored())
+    prove suggest(mirror.west, mirror.east, mirror.band, fix.ends.mirrored(), mirror.features)
+      == turned(fix)
   }
 }
 
@@ -104,36 +143,70 @@ proof fn needs_no_more(scene: Scene, mirror: Scene, width: Int, ends: Ends) {
   }
 
   if theirs is some(most) {
+    fix = Suggestion { ends, rise: most }
+    prove passes_over_all(mirror.west, mirror.east, mirror.band, turned(fix), mirror.features)
     prove every feature in scene.features {
-      rise_needed(scene.west, scene.east, scene.band, ends, feature) is some(rise) and rise <= most
+      passes_over(scene.west, scene.east, scene.band, fix, feature)
     } by {
       if mirror.features.first_where(image => is_image(feature, image, width)) is some(image) {
-        needs_the_same(scene, mirror, width, scene.band, ends, feature, image)
+        passes_the_same(scene, mirror, width, scene.band, fix, feature, image)
       }
     }
+
+    prove passes_over_all(scene.west, scene.east, scene.band, fix, scene.features)
   }
 }
 
-proof fn needs_the_same(
+proof fn passes_the_same(
   scene: Scene,
   mirror: Scene,
   width: Int,
   band: BandFactor,
-  ends: Ends,
+  fix: Suggestion,
   feature: Feature,
   image: Feature,
 ) {
   require are_mirrors(scene, mirror, width), is_image(feature, image, width)
-  claim rise_needed(scene.west, scene.east, band, ends, feature)
-    == rise_needed(mirror.west, mirror.east, band, ends.mirrored(), image)
+  claim passes_over(scene.west, scene.east, band, fix, feature)
+    == passes_over(mirror.west, mirror.east, band, turned(fix), image)
 
-  if feature.to >= scene.west.at and feature.from <= scene.east.at {
-    clearance.mirror_needs_the_same(
-      path_between(scene.west, scene.east, band),
-      path_between(mirror.west, mirror.east, band),
-      ends,
-      part_between(scene.west, scene.east, feature),
-      part_between(mirror.west, mirror.east, image),
+  if passes_over(scene.west, scene.east, band, fix, feature) {
+    image_is_passed(scene, mirror, width, band, fix, feature, image)
+  }
+
+  if passes_over(mirror.west, mirror.east, band, turned(fix), image) {
+    image_is_passed(mirror, scene, width, band, turned(fix), image, feature)
+  }
+}
+
+proof fn image_is_passed(
+  scene: Scene,
+  mirror: Scene,
+  width: Int,
+  band: BandFactor,
+  fix: Suggestion,
+  feature: Feature,
+  image: Feature,
+) {
+  require are_mirrors(scene, mirror, width), is_image(feature, image, width)
+  require passes_over(scene.west, scene.east, band, fix, feature)
+  claim passes_over(mirror.west, mirror.east, band, turned(fix), image)
+
+  path = path_between(scene.west, scene.east, band)
+  other = path_between(mirror.west, mirror.east, band)
+  prove every at in image.from..=image.to {
+    if mirror.west.at <= at <= mirror.east.at {
+      clearance.clears(other, fix.ends.mirrored(), fix.rise, at - mirror.west.at, image.top)
+    }
+  } by {
+    prove clearance.clears(path, fix.ends, fix.rise, (width - at) - scene.west.at, feature.top)
+    clearance.mirror_clears_the_same(
+      path,
+      other,
+      fix.ends,
+      fix.rise,
+      (width - at) - scene.west.at,
+      feature.top,
     )
   }
 }

@@ -277,7 +277,13 @@ fn Beam.deepest(self, site: Site, rounding: F64) -> F64 {
     }
   }
 
-  max(at_edges, @depth_at(from, site.top(), rounding))
+  // The rule is about whole millimetres, and the deepest of those is next to the peak.
+  var deepest = at_edges
+  for near in [from.floor(), from.ceil(), to.ceil()] {
+    deepest = max(deepest, @depth_at(near, site.top(), rounding))
+  }
+
+  deepest
 }
 
 // A `rounding` of 1 adds what the program's whole micrometres and millimetres can add to the band.

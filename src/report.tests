@@ -413,8 +413,8 @@ test "a break between two labelled slopes is no lower than either" {
     Links
       Ash - Elm, 3.6 km: blocked
         ground in columns 9-14, 750 m to 2.85 km from Ash: 12.3 m into the band, cuts the line of sight
-        to clear it, raise Ash to 67.1 m (+55.1 m)
-        or raise Elm to 67.1 m (+55.1 m)
+        to clear it, raise Ash to 67 m (+55 m)
+        or raise Elm to 67 m (+55 m)
         or raise Ash to 24.3 m and Elm to 24.3 m (+12.3 m each)
 
     Relay chains
@@ -601,7 +601,7 @@ test "a tree that's drawn taller than a labelled neighbour isn't read as lower" 
     Links
       Ash - Elm, 2 km: blocked
         tree in columns 11-16, 950 m to 1.55 km from Ash: 9.8 m into the band, cuts the line of sight
-        to clear it, raise Ash to 103.3 m (+43.3 m)
+        to clear it, raise Ash to 103.2 m (+43.2 m)
         or raise Elm to 37.6 m (+12.6 m)
         or raise Ash to 69.8 m and Elm to 34.8 m (+9.8 m each)
 
@@ -665,9 +665,9 @@ test "a label is a floor for its whole wood or building, and lifts no mast" {
 
     Links
       Ash - Elm, 2.5 km: blocked
-        roof in columns 21-26, 1.95 km to 2.5 km from Ash: 30.4 m into the band, cuts the line of sight
-        to clear it, raise Elm to 45.4 m (+30.4 m)
-        or raise Ash to 120.4 m and Elm to 45.4 m (+30.4 m each)
+        roof in columns 21-26, 1.95 km to 2.5 km from Ash: 30.2 m into the band, cuts the line of sight
+        to clear it, raise Elm to 45.3 m (+30.3 m)
+        or raise Ash to 120.2 m and Elm to 45.2 m (+30.2 m each)
 
     Relay chains
       Ash to Elm: no chain
