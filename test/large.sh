@@ -72,3 +72,28 @@ grep -q '^  M0 to M1000: M0 > M1 > .* > M1000 (1,000 hops), +[0-9]* m in all$' o
 } > overgrown
 timeout 20 "$PROGRAM" overgrown --ground > out
 test "$(grep -c 'roof 540 m$' out)" = 100000
+
+# A wood of 100,000 columns with a label at its west end, and a wooded break in every ten.
+{
+  settings | sed 's/50 m/5 m/'
+  awk 'BEGIN {
+    print "40m"
+    for (i = 0; i < 10000; i++) printf "***     **"; print ""
+    for (i = 0; i < 10000; i++) printf "___~50m~__"; print "\n500m"
+  }'
+} > broken
+timeout 20 "$PROGRAM" broken --ground > out
+test "$(grep -c 'tree 540 m$' out)" = 100000
+
+# 100 masts of very different heights over 1,000 km, in the widest band. The lines climb as steeply
+# as the band's edge, so the deepest millimetre takes the longest to find.
+{
+  printf 'column: 500 m\nrow: 10 m\nfrequency: 1 MHz\nclearance: 100%%\n'
+  awk 'BEGIN {
+    for (i = 0; i < 100; i++) printf "%-20s", "M" i " " (5 + i * 7919 % 30000) "m"; print ""
+    for (i = 0; i < 100; i++) printf "|              **   "; print ""
+    for (i = 0; i < 2000; i++) printf "_"; print "\n500m"
+  }'
+} > steep
+timeout 60 "$PROGRAM" steep > out
+test "$(grep -c '^  M[0-9]* - M[0-9]*, ' out)" = 4950
