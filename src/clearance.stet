@@ -260,9 +260,6 @@ pub proof fn mirror_clears_the_same(
   require mirror == RadioPath { ..path, west: path.east, east: path.west }, at <= path.length
   claim clears(path, ends, rise, at, top)
     == clears(mirror, ends.mirrored(), rise, path.length - at, top)
-
-  prove path.centrality(at) == mirror.centrality(path.length - at)
-  prove path.headroom(at) == mirror.headroom(path.length - at)
 }
 
 // Whether a line of sight that's `gap` above a point keeps it out of the band, where the point is

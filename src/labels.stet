@@ -450,7 +450,6 @@ fn share_one_way(edit columns: [Column], labelled: [Column], source: Size, step:
   height = cover.height else return
   var index = source + step
   while labelled.get(index) is some(other) and can_share(column, cover, other) {
-    invariant if step < 0 { index < source } else { index > source }
     invariant every done in min(source, index) + 1..max(source, index) {
       0 <= done < labelled.size and can_share(column, cover, labelled[done])
     }

@@ -39,10 +39,16 @@ pub proof fn mirror_agrees(scene: Scene, mirror: Scene, width: Int) {
   claim has_obstructions(link, other, width) and has_obstructions(other, link, width)
   claim has_suggestions(link, other) and has_suggestions(other, link)
 
+  // Each obstruction of the link has its image in the other.
   obstructions_carry_over(scene, mirror, width)
+
+  // So it is the other way round, and that makes the verdicts the same.
   obstructions_carry_over(mirror, scene, width)
-  prove link.is_clear() == other.is_clear()
+
+  // Each suggestion for the link is made for the other too, with its ends swapped.
   suggestions_carry_over(scene, mirror, width)
+
+  // So it is the other way round.
   suggestions_carry_over(mirror, scene, width)
 }
 
@@ -109,7 +115,6 @@ proof fn obstructions_carry_over(scene: Scene, mirror: Scene, width: Int) {
       passes_the_same(scene, mirror, width, 0, as_built, found.feature, image)
       prove obstruction(mirror.west, mirror.east, mirror.band, image)
         == Obstruction { ..found, feature: image }
-      prove other.obstructions.has(Obstruction { ..found, feature: image })
     }
   }
 }
@@ -144,7 +149,6 @@ proof fn needs_no_more(scene: Scene, mirror: Scene, width: Int, ends: Ends) {
 
   if theirs is some(most) {
     fix = Suggestion { ends, rise: most }
-    prove passes_over_all(mirror.west, mirror.east, mirror.band, turned(fix), mirror.features)
     prove every feature in scene.features {
       passes_over(scene.west, scene.east, scene.band, fix, feature)
     } by {
@@ -152,8 +156,6 @@ proof fn needs_no_more(scene: Scene, mirror: Scene, width: Int, ends: Ends) {
         passes_the_same(scene, mirror, width, scene.band, fix, feature, image)
       }
     }
-
-    prove passes_over_all(scene.west, scene.east, scene.band, fix, scene.features)
   }
 }
 
@@ -199,7 +201,6 @@ proof fn image_is_passed(
       clearance.clears(other, fix.ends.mirrored(), fix.rise, at - mirror.west.at, image.top)
     }
   } by {
-    prove clearance.clears(path, fix.ends, fix.rise, (width - at) - scene.west.at, feature.top)
     clearance.mirror_clears_the_same(
       path,
       other,

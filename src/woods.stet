@@ -8,7 +8,6 @@ pub fn mark(edit drawing: Sketch, breaks: [Break]) {
   claim are_marked(drawing.columns, breaks)
 
   for done, gap in breaks {
-    invariant only_marks(old drawing.columns, drawing.columns)
     invariant are_marked(drawing.columns, breaks[..done])
 
     west = tree_at(drawing, gap.span.first - 1) else continue
@@ -16,10 +15,6 @@ pub fn mark(edit drawing: Sketch, breaks: [Break]) {
     spec before = drawing.columns
     for index in west + 1..east {
       invariant only_marks(before, drawing.columns)
-      invariant every other, column in drawing.columns {
-        column.wood
-          == if west < other < index { some(Sides { west, east }) } else { before[other].wood }
-      }
 
       drawing.columns[index].wood = Sides { west, east }
     }
