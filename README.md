@@ -181,7 +181,7 @@ about runs that finish, and say nothing of a drawing that's refused.
 - If the ground is drawn to scale and has one or more labels, all true, the same holds in the real
   valley, at the distances and mast heights that were read. Each mast stands on its column's true
   ground, which on a slope means the highest. A tree or a roof has its height from a label or from
-  `trees:`, or else reaches the very top of its highest row.
+  `trees:`, or else reaches the very top of its highest row. This leaves out a wooded break's trees.
 - An obstructed link gets a suggestion, and both of those hold once any suggestion is carried out.
 - On any link, the path keeps its headroom over all that isn't listed as an obstruction.
 

@@ -174,7 +174,8 @@ pub spec fn is_nearest_label(
     and drawing.columns[source].cover is some(owner)
     and every other in min(source, index)..=max(source, index) {
       drawing.columns.get(other) is some(column)
-        and (column.made_of(owner.material) is not none
+        and (column.cover?.material == owner.material
+          or column.hidden?.material == owner.material
           or column.mast is not none
           or (owner.material == :tree and column.wood is not none))
         and (other == source

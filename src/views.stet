@@ -183,7 +183,8 @@ spec fn has_wood(
 // How far a column's tree could reach above its highest ground, or 0 if it has none.
 spec fn least_tree(columns: [Column], stations: [Station], index: Int, row_height: Int) -> Int {
   (some(column), some(station)) = (columns.get(index), stations.get(index)) else return 0
-  tree = column.made_of(:tree) else return 0
+  tree = (if column.cover?.material == :tree { column.cover } else { column.hidden }) else return 0
+  if tree.material != :tree { return 0 }
   least_top(column, tree, station.ground, row_height) - station.ground.high
 }
 
