@@ -1,15 +1,14 @@
 # Notes
 
-## Open questions about the spec
-- Should two breaks that touch, in different rows, count as one? Each has the other next to it, and no
-  tree is drawn there, so both stay bare, even in a wood.
-
 ## Rules that must always hold
 1. A link is never called clear if the highest ground, tree or roof that a character could stand for
    reaches into its clearance band, even a tree or a roof that's under the other or in a wooded break.
-2. Testing a link from either end gives the same verdict and the same obstructions.
+   It's called obstructed only if something does, with the band and the earth's curve rounded up to the
+   millimetre.
+2. Either end gives the same answer. A link has the same verdict and the same obstructions from both of
+   its masts, and a mirrored drawing gives mirrored ranges.
 3. A height or a distance that I wrote is the one that's used, whatever the drawing's scale says.
-4. If I build a mast to a suggested height, the link is clear in that view.
+4. If I build a mast to a suggested height, the link is clear in that view, and at 0.1 m less it isn't.
 5. A relay chain uses only clear links, no chain has fewer hops, and I'm told that there's none only
    if there's none. Each of its masts has one height in every view.
 6. A drawing that can't be read is refused with the place of the mistake. No mark in it is skipped,
@@ -17,18 +16,14 @@
 7. If I draw ground to scale and write only true heights, the range read for each column holds its
    true height, whichever columns I label, and even where a flat stretch is higher than the slope that
    climbs to it.
-8. A mirrored drawing gives mirrored ranges.
+8. A view gets a warning if its ground labels can't all lie in their rows at the drawing's scale, and
+   only then. Such a view is still read, and rule 1 holds only for the ranges that were read.
 9. An unlabelled tree or roof is never read as shorter than the nearest label on either side of it in
    the same wood or building, whatever's drawn over it or through it.
-10. A view gets a warning if its ground labels can't all lie in their rows at the drawing's scale, and
-    only then. Such a view is still read, and rule 1 holds only for the ranges that were read.
+10. `trees:` lowers no ground and no roof, even a roof that's drawn under a tree.
 11. If I write a plan's heights into my drawing, every link of its chain is clear in every view that
-    has it, and no mast was raised past its limit.
-12. No plan within the limits has less total rise, and I'm told that there's none only if there's none.
-13. A file with no `trees:` line is read as if there were no such setting.
-14. `trees:` lowers no ground and no roof, even a roof that's drawn under a tree.
-15. A link is called obstructed only if something reaches its band, with the band and the earth's curve
-    rounded up to the millimetre, and no suggestion would still clear it at 0.1 m less.
+    has it, and no mast was raised past its limit. No plan within the limits has less total rise, and
+    I'm told that there's none only if there's none.
 
 ## Other rules
 - Lengths and heights are written to the centimetre at most, and heights only in metres. None may pass

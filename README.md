@@ -151,7 +151,9 @@ height of both. So don't let it overhang a taller neighbour.
 its columns then has a tree, as tall above its own highest ground as the taller of those two. It's
 reported like any other tree, and the wood's floor crosses it. Any other break stays bare, even between
 roofs. **A bare column beside the break keeps it bare,** so draw a long wood right up to both ends of
-its break. Nothing may be drawn on the break itself.
+its break. Nothing may be drawn on the break itself. **Two breaks that touch, in different rows, both
+stay bare,** since each has the other next to it and not a tree. A wood that's drawn that way may be
+wrongly called clear, so put a column with a tree between them.
 
 **A plateau's height goes under the plateau**, where it fixes the whole flat stretch, right up to a
 labelled slope. A label on a slope only says how low the flat stretch in the row above can be, whether
