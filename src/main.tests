@@ -1063,3 +1063,346 @@ test "a link that climbs isn't obstructed by level ground that it clears" with s
     expect run_command("", input: input) == CommandResult { stdout: expected }
   })
 }
+
+test "an arrow inside another gives its own link's length" with scenarios {
+  input = `
+    view: Arrows
+               Crag 9m
+               |
+    Ash 14m   ___            Elm 16m
+    |        /   \           |
+    ________/     \____~______
+    600m      625m           600m
+    <---1.5km-->
+    <----------6km----------->
+    `
+
+  expected = `
+    Arrows (5.8 GHz, band 60% of the Fresnel zone)
+
+               Crag 9m
+               |
+    Ash 14m   ___            Elm 16m
+    |        /   \           |
+    ________/     \____~______
+    600m      625m           600m
+    <---1.5km-->
+    <----------6km----------->
+
+    o----------o                Ash - Crag
+               o-------------o  Crag - Elm
+    (o mast, - clear, x in the band, X across the line of sight)
+
+    Masts
+      name  distance  height  ground
+      Ash        0 m    14 m  600 m
+      Crag    1.5 km     9 m  625 m
+      Elm       6 km    16 m  600 m
+
+    Links
+      Ash - Crag, 1.5 km: clear
+      Crag - Elm, 4.5 km: clear
+
+    Relay chains
+      Ash to Crag: Ash > Crag (1 hop)
+      Elm to Crag: Elm > Crag (1 hop)
+
+    `
+
+  with_tool(() => {
+    scenarios.write_file("ridge.txt", head + input)
+    expect run_command("ridge.txt --to Crag") == CommandResult { stdout: expected }
+  })
+}
+
+test "with no ground labels, a short mast may be buried in its own ground" with scenarios {
+  input = `
+    Ash 5m      Elm
+    |           |
+    |           |
+    |    /\     |
+    ____/  \_____
+    `
+
+  check_report("--ground", input, `
+    View 1 (5.8 GHz, band 60% of the Fresnel zone)
+
+    Ash 5m      Elm
+    |           |
+    |           |
+    |    /\     |
+    ____/  \_____
+
+    XXXx-XX-----o  Ash - Elm
+    (o mast, - clear, x in the band, X across the line of sight)
+
+    Ground
+      column  distance  ground        top
+           1       0 m  0 m to 10 m
+           2     100 m  0 m to 10 m
+           3     200 m  0 m to 10 m
+           4     300 m  0 m to 10 m
+           5     400 m  0 m to 10 m
+           6     500 m  10 m to 20 m
+           7     600 m  10 m to 20 m
+           8     700 m  0 m to 10 m
+           9     800 m  0 m to 10 m
+          10     900 m  0 m to 10 m
+          11      1 km  0 m to 10 m
+          12    1.1 km  0 m to 10 m
+          13    1.2 km  0 m to 10 m
+
+    Masts
+      name  distance  height  ground
+      Ash        0 m     5 m  0 m to 10 m
+      Elm     1.2 km    30 m  0 m to 10 m
+
+    Links
+      Ash - Elm, 1.2 km: blocked
+        ground in columns 1-4, 0 m to 350 m from Ash: 5.3 m into the band, cuts the line of sight
+        ground in columns 6-7, 450 m to 650 m from Ash: 8 m into the band, cuts the line of sight
+        to clear it, raise Ash to 17.7 m (+12.7 m)
+        or raise Ash to 13 m and Elm to 38 m (+8 m each)
+
+    Relay chains
+      Ash to Elm: no chain
+
+    `)
+}
+
+test "two breaks that touch, in different rows, both stay bare" with scenarios {
+  input = `
+    trees: 25 m
+    Ash 45m          Elm 45m
+    |                |
+    |**              |
+    ___~2km~     ****|
+            ~2km~_____
+    830m           820m
+    `
+
+  check_report("--ground", input, `
+    View 1 (5.8 GHz, band 60% of the Fresnel zone)
+
+    Ash 45m          Elm 45m
+    |                |
+    |**              |
+    ___~2km~     ****|
+            ~2km~_____
+    830m           820m
+
+    o----------------o  Ash - Elm
+    (o mast, - clear, x in the band, X across the line of sight)
+
+    Ground
+      column  distance  ground  top
+           1       0 m  830 m
+           2     100 m  830 m   tree 855 m
+           3     200 m  830 m   tree 855 m
+           4     450 m  830 m
+           5     850 m  830 m
+           6   1.25 km  830 m
+           7   1.65 km  830 m
+           8   2.05 km  830 m
+           9   2.45 km  820 m
+          10   2.85 km  820 m
+          11   3.25 km  820 m
+          12   3.65 km  820 m
+          13   4.05 km  820 m
+          14    4.3 km  820 m   tree 845 m
+          15    4.4 km  820 m   tree 845 m
+          16    4.5 km  820 m   tree 845 m
+          17    4.6 km  820 m   tree 845 m
+          18    4.7 km  820 m
+
+    Masts
+      name  distance  height  ground
+      Ash        0 m    45 m  830 m
+      Elm     4.7 km    45 m  820 m
+
+    Links
+      Ash - Elm, 4.7 km: clear
+
+    Relay chains
+      Ash to Elm: Ash > Elm (1 hop)
+
+    `)
+}
+
+test "a wooded break takes its height from the labels beside it, or from a tree under a roof"
+    with scenarios {
+  input = `
+    trees: 25 m
+    view: Labels on both sides
+    Ash 20m           Elm 20m
+    |   9m     12m    |
+    |   **     ***    |
+    ______~2km~________
+    820m
+    view: A tree under a roof
+    Elm               Oak 20m
+    |   6m            |
+    |   ^^            |
+    |   **     *      |
+    ______~2km~________
+    820m
+    `
+
+  check_report("", input, `
+    Labels on both sides (5.8 GHz, band 60% of the Fresnel zone)
+
+    Ash 20m           Elm 20m
+    |   9m     12m    |
+    |   **     ***    |
+    ______~2km~________
+    820m
+
+    o-----------------o  Ash - Elm
+    (o mast, - clear, x in the band, X across the line of sight)
+
+    Masts
+      name  distance  height  ground
+      Ash        0 m    20 m  820 m
+      Elm     3.3 km    20 m  820 m
+
+    Links
+      Ash - Elm, 3.3 km: clear
+
+    A tree under a roof (5.8 GHz, band 60% of the Fresnel zone)
+
+    Elm               Oak 20m
+    |   6m            |
+    |   ^^            |
+    |   **     *      |
+    ______~2km~________
+    820m
+
+    o---XXXXXXXX------o  Elm - Oak
+    (o mast, - clear, x in the band, X across the line of sight)
+
+    Masts
+      name  distance  height  ground
+      Elm        0 m    20 m  820 m
+      Oak     3.3 km    20 m  820 m
+
+    Links
+      Elm - Oak, 3.3 km: blocked
+        tree in columns 5-12, 350 m to 2.65 km from Elm: 9.1 m into the band, cuts the line of sight
+        to clear it, raise Elm to 61.8 m (+41.8 m)
+        or raise Oak to 90.5 m (+70.5 m)
+        or raise Elm to 29.1 m and Oak to 29.1 m (+9.1 m each)
+
+    Relay chains
+      Ash to Elm: Ash > Elm (1 hop)
+      Ash to Oak: no chain
+      Elm to Oak: no chain
+
+    `)
+}
+
+test "with no clearance, a link below sea level needs only its line of sight" with scenarios {
+  input = `
+    column: 50 m
+    row: 2 m
+    frequency: 868 MHz
+    clearance: 0%
+    note: only the line of sight
+    Pump 3m            Dyke 2.5m
+    |        __        |
+    ________/  \________
+    -4.5m    -1.6m     -4m
+    Polder
+    `
+
+  expected = `
+    View 1 (868 MHz, band 0% of the Fresnel zone)
+
+    Pump 3m            Dyke 2.5m
+    |        __        |
+    ________/  \________
+    -4.5m    -1.6m     -4m
+    Polder
+
+    o------------------o  Pump - Dyke
+    (o mast, - clear, x in the band, X across the line of sight)
+
+    Masts
+      name  distance  height  ground
+      Pump       0 m     3 m  -4.5 m
+      Dyke     950 m   2.5 m  -4 m
+
+    Links
+      Pump - Dyke, 950 m: clear
+
+    Relay chains
+      Pump to Dyke: Pump > Dyke (1 hop)
+
+    `
+
+  with_tool(() => {
+    expect run_command("", input: input) == CommandResult { stdout: expected }
+  })
+}
+
+test "--to has to name a mast" with scenarios {
+  input = `
+    Ash 9m    Elm 9m
+    |         |
+    ___________
+    820m
+    `
+
+  with_tool(() => {
+    expect run_command("--to Oak", input: head + input)
+      == CommandResult { exit_code: 2, stderr: "radio-paths: no mast is called Oak\n" }
+  })
+}
+
+test "a break with no distance is refused, and nothing is reported" with scenarios {
+  input = `
+    Ash 9m    Elm 9m
+    |         |
+    ____~~_____
+    820m
+    `
+
+  with_tool(() => {
+    expect run_command("", input: head + input) == CommandResult {
+      exit_code: 1,
+      stderr: "radio-paths: line 6, column 5: this break needs a distance, as in ~2km~, or an arrow across it\n",
+    }
+  })
+}
+
+test "arrows that partly overlap are refused, and nothing is reported" with scenarios {
+  input = `
+    Ash 9m    Elm 9m    Oak 9m
+    |         |         |
+    _____________________
+    820m
+    <---2km--->
+         <-----3km------>
+    `
+
+  with_tool(() => {
+    expect run_command("", input: head + input) == CommandResult {
+      exit_code: 1,
+      stderr: "radio-paths: line 8, column 1: this distance partly overlaps the one in line 9\n",
+    }
+  })
+}
+
+test "of several mistakes, a drawing's comes first, then a limit's, then a mast's two heights"
+    with scenarios {
+  two_heights = "Ash\n|\n_\nview: next\nAsh\n|\n|\n_\n"
+  (input, message) = each(
+    ("limit: Oak 9m\n{two_heights}view: last\n_ _", "the ground line is broken"),
+    ("{two_heights}limit: Oak 9m", "no mast is called Oak"),
+    (copy two_heights, "Ash is read as 20 m here"),
+  )
+
+  with_tool(() => {
+    outcome = run_command("--to Elm", input: head + input)
+    expect outcome.exit_code == 1 and outcome.stdout == "" and outcome.stderr.contains(message)
+  })
+}

@@ -71,6 +71,13 @@ test "refuses heights that are out of range" {
     == "line 4, column 2: this comes out more than 1000 km up or down"
 }
 
+test "of several things that are out of range, the westmost is refused, whatever it is" {
+  expect refusal("{head}A\n|*\n__/\n1000000m").starts_with("line 5, column 1: this comes out")
+  expect refusal("{head} A\n*|\n__/\n1000000m").starts_with("line 5, column 1: this comes out")
+  expect refusal("{head}#\n*\n_\n1000000m").starts_with("line 4, column 1: this comes out")
+  expect refusal("{head}*\n#\n_\n1000000m").starts_with("line 4, column 1: this comes out")
+}
+
 test "a roof's label lowers the mast on it, unless the mast's height is written, and never lifts it" {
   views = read(
     head + `
