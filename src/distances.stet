@@ -122,8 +122,8 @@ fn breaks_by_column(drawing: Sketch, breaks: [Break]) -> List<Span?> {
     for number in gap.span.first..=gap.span.last {
       index = drawing.index_of(number) else panic("a break is part of the ground line")
       column = drawing.columns[index]
-      if (column.mast else column.cover) is some(upright) {
-        fail upright.span.mistake("nothing can stand on a break, since its place would be unknown")
+      if (column.mast?.span else column.upper()?.span) is some(top) {
+        fail top.mistake("nothing can stand on a break, since its place would be unknown")
       }
 
       break_at[index] = gap.span

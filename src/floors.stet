@@ -1,6 +1,5 @@
 // Carries each label on a tree or a roof along its wood or building, as a floor.
-import ./marks { Material }
-import ./sketch { Column, Upright }
+import ./sketch { Column, Cover, CoverKind }
 import ./units { Length }
 
 // Only the trees and roofs that a label rests on may have a height yet.
@@ -12,23 +11,21 @@ pub fn spread(edit columns: [Column]) {
   spread_both_ways(edit columns, :roof)
 }
 
-fn spread_both_ways(edit columns: [Column], material: Material) {
+fn spread_both_ways(edit columns: [Column], kind: CoverKind) {
   claim only_raises_floors(old columns, columns)
   claim every source in 0..columns.size {
-    every index in 0..columns.size { is_floored(old columns, columns, material, source, index) }
+    every index in 0..columns.size { is_floored(old columns, columns, kind, source, index) }
   }
 
-  spread_one_way(edit columns, material, 1)
-  spread_one_way(edit columns, material, -1)
+  spread_one_way(edit columns, kind, 1)
+  spread_one_way(edit columns, kind, -1)
 }
 
-fn spread_one_way(edit columns: [Column], material: Material, step: Int) {
+fn spread_one_way(edit columns: [Column], kind: CoverKind, step: Int) {
   claim only_raises_floors(old columns, columns)
   claim every source in 0..columns.size {
     every index in 0..columns.size {
-      if (source < index) == (step > 0) {
-        is_floored(old columns, columns, material, source, index)
-      }
+      if (source < index) == (step > 0) { is_floored(old columns, columns, kind, source, index) }
     }
   }
 
@@ -39,8 +36,8 @@ fn spread_one_way(edit columns: [Column], material: Material, step: Int) {
     // `floor` is the label that reaches the last column that's done, if any does.
     invariant every source in 0..columns.size {
       if nth(columns, step, source) < done
-          and label_at(old columns, material, source) is some(height)
-          and reaches(old columns, material, source, nth(columns, step, done - 1)) {
+          and label_at(old columns, kind, source) is some(height)
+          and reaches(old columns, kind, source, nth(columns, step, done - 1)) {
         floor == height
       }
     }
@@ -48,20 +45,16 @@ fn spread_one_way(edit columns: [Column], material: Material, step: Int) {
     invariant every source in 0..columns.size {
       every reached in 0..columns.size {
         if (source < reached) == (step > 0) and nth(columns, step, reached) < done {
-          is_floored(old columns, columns, material, source, reached)
+          is_floored(old columns, columns, kind, source, reached)
         }
       }
     }
 
     index = nth(columns, step, done)
     edit column = columns[index]
-    if not carries(column, material) { floor = 0 }
-    edit upright = column.made_of(material) else continue
-    if upright.height is some(label) {
-      floor = label
-    } else {
-      upright.floor = max(floor, upright.floor)
-    }
+    if not carries(column, kind) { floor = 0 }
+    edit cover = column.cover(kind) else continue
+    if cover.height is some(label) { floor = label } else { cover.floor = max(floor, cover.floor) }
   }
 }
 
@@ -70,11 +63,11 @@ fn nth(columns: [Column], step: Int, count: Int) -> Int {
   if step > 0 { count } else { columns.size - 1 - count }
 }
 
-// Whether a floor of this material runs on through the column.
-fn carries(column: Column, material: Material) -> Bool {
-  column.made_of(material) is not none
+// Whether a floor of this kind runs on through the column.
+fn carries(column: Column, kind: CoverKind) -> Bool {
+  column.cover(kind) is not none
     or column.mast is not none
-    or (material == :tree and column.wood is not none)
+    or (kind == :tree and column.wood is not none)
 }
 
 // Whether each height in `labelled` is a floor for the trees or roofs that it reaches.
@@ -90,46 +83,45 @@ pub spec fn are_floored(labelled: [Column], columns: [Column]) -> Bool {
 spec fn is_floored(
   labelled: [Column],
   columns: [Column],
-  material: Material,
+  kind: CoverKind,
   source: Int,
   index: Int,
 ) -> Bool {
-  if label_at(labelled, material, source) is some(height)
+  if label_at(labelled, kind, source) is some(height)
       and index != source
-      and reaches(labelled, material, source, index)
+      and reaches(labelled, kind, source, index)
       and columns.get(index) is some(column)
-      and column.made_of(material) is some(upright) {
-    upright.floor >= height
+      and column.cover(kind) is some(cover) {
+    cover.floor >= height
   }
 }
 
 // Whether only columns that carry a floor, and have no label for it, lead from `source` to `index`.
-spec fn reaches(labelled: [Column], material: Material, source: Int, index: Int) -> Bool {
+spec fn reaches(labelled: [Column], kind: CoverKind, source: Int, index: Int) -> Bool {
   every other in min(source, index)..=max(source, index) {
     other == source
       or (labelled.get(other) is some(column)
-        and carries(column, material)
-        and label_at(labelled, material, other) is none)
+        and carries(column, kind)
+        and label_at(labelled, kind, other) is none)
   }
 }
 
-spec fn label_at(labelled: [Column], material: Material, index: Int) -> Length? {
-  (try labelled.get(index)).made_of(material)?.height
+spec fn label_at(labelled: [Column], kind: CoverKind, index: Int) -> Length? {
+  (try labelled.get(index)).cover(kind)?.height
 }
 
 pub spec fn only_raises_floors(before: [Column], after: [Column]) -> Bool {
   after.size == before.size and every index, now in after {
     was = before[index]
-    now == Column { ..was, cover: now.cover, hidden: now.hidden }
-      and only_raises_floor(was.cover, now.cover)
-      and only_raises_floor(was.hidden, now.hidden)
+    now == Column { ..was, tree: now.tree, roof: now.roof }
+      and every kind: CoverKind { only_raises_floor(was.cover(kind), now.cover(kind)) }
   }
 }
 
 // What has a label of its own gets no floor.
-spec fn only_raises_floor(before: Upright?, after: Upright?) -> Bool {
+spec fn only_raises_floor(before: Cover?, after: Cover?) -> Bool {
   was = before else return after is none
   after is some(now)
-    and now == Upright { ..was, floor: now.floor }
+    and now == Cover { ..was, floor: now.floor }
     and if was.height is none { now.floor >= was.floor } else { now.floor == was.floor }
 }

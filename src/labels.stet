@@ -3,7 +3,7 @@
 import ./floors
 import ./marks { HeightLabel, Marks, Word }
 import ./mistakes { Span }
-import ./sketch { Column, Sketch, Upright }
+import ./sketch { Column, Cover, CoverKind, DrawnMast, Sketch }
 import ./trees
 import ./units { Length }
 
@@ -17,7 +17,6 @@ pub fn attach(edit drawing: Sketch, drawn: Marks, tree_height: Length? = none) {
   var used = Set<HeightLabel>()
   for word in drawn.words {
     invariant only_adds(old drawing.columns, drawing.columns)
-    invariant hides_the_same(old drawing.columns, drawing.columns)
 
     if is_underground(drawing, word.span) { continue }  // It's a place name, for people to read.
 
@@ -43,7 +42,6 @@ pub fn attach(edit drawing: Sketch, drawn: Marks, tree_height: Length? = none) {
   for label in drawn.heights {
     invariant every each in used { is_kept(drawing, drawn, each) }
     invariant is_unshared(drawing, drawn)
-    invariant hides_the_same(old drawing.columns, drawing.columns)
 
     if used.has(label) { continue }
     spec before = drawing
@@ -99,8 +97,8 @@ spec fn is_on_ground(drawing: Sketch, label: HeightLabel) -> Bool {
 spec fn is_on_covers(drawing: Sketch, label: HeightLabel) -> Bool {
   any first, owner in drawing.columns {
     is_resting(drawing, label.span, first) and every index, column in drawing.columns {
-      if is_resting(drawing, label.span, index) and column.cover is some(cover) {
-        cover.material == owner.cover?.material
+      if is_resting(drawing, label.span, index) and column.upper() is some(cover) {
+        column.upper_kind() == owner.upper_kind()
           and cover.height is some(height)
           and height == label.height
           and cover.floor == 0
@@ -125,18 +123,19 @@ spec fn is_on_mast(drawing: Sketch, word: Word, label: HeightLabel) -> Bool {
 
 // Whether the span is right on top of this column's tree or roof.
 spec fn is_resting(drawing: Sketch, span: Span, index: Int) -> Bool {
-  crosses(drawing, span, index) and drawing.columns.get(index)?.cover?.span.line == span.line + 1
+  crosses(drawing, span, index) and drawing.columns.get(index)?.upper()?.span.line == span.line + 1
 }
 
 // Whether each unlabelled tree and roof has a floor as high as the nearest label on either side.
 pub spec fn has_floors(drawing: Sketch, drawn: Marks) -> Bool {
   every label in drawn.heights {
-    every source in 0..drawing.columns.size {
-      every index, column in drawing.columns {
-        if is_nearest_label(drawing, drawn, label, source, index)
-            and drawing.columns[source].cover is some(owner)
-            and column.made_of(owner.material) is some(upright) {
-          upright.floor >= label.height
+    every kind: CoverKind {
+      every source in 0..drawing.columns.size {
+        every index, column in drawing.columns {
+          if is_nearest_label(drawing, drawn, label, kind, source, index)
+              and column.cover(kind) is some(cover) {
+            cover.floor >= label.height
+          }
         }
       }
     }
@@ -146,52 +145,59 @@ pub spec fn has_floors(drawing: Sketch, drawn: Marks) -> Bool {
 // Whether the `trees:` setting holds for every tree that no label rests on.
 pub spec fn keeps_tree_height(drawing: Sketch, drawn: Marks, tree_height: Length?) -> Bool {
   every index, column in drawing.columns {
-    trees.follows(column, is_labelled(drawing, drawn, index), tree_height)
+    trees.follows(column, is_labelled(drawing, drawn, :tree, index), tree_height)
   }
 }
 
 // Whether only the trees and roofs that a label rests on have a height, and none has a floor.
 spec fn is_unshared(drawing: Sketch, drawn: Marks) -> Bool {
   every index, column in drawing.columns {
-    if column.cover is some(cover) {
-      cover.floor == 0 and (cover.height is none or is_labelled(drawing, drawn, index))
+    every kind: CoverKind {
+      if column.cover(kind) is some(cover) {
+        cover.floor == 0 and (cover.height is none or is_labelled(drawing, drawn, kind, index))
+      }
     }
   }
 }
 
 // Whether the label, on the column `source`, is the nearest one on that side of an unlabelled tree
-// or roof, in the same wood or building. That runs on through every column that has its material at
-// any height, and through any that has a mast. A wood also runs through a wooded break.
+// or roof, in the same wood or building. That runs on through every column that has its kind at any
+// height, and through any that has a mast. A wood also runs through a wooded break.
 pub spec fn is_nearest_label(
   drawing: Sketch,
   drawn: Marks,
   label: HeightLabel,
+  kind: CoverKind,
   source: Int,
   index: Int,
 ) -> Bool {
-  labels_cover(drawing, drawn, label, source)
+  labels_cover(drawing, drawn, label, kind, source)
     and index != source
-    and drawing.columns[source].cover is some(owner)
     and every other in min(source, index)..=max(source, index) {
       drawing.columns.get(other) is some(column)
-        and (column.cover?.material == owner.material
-          or column.hidden?.material == owner.material
+        and (column.cover(kind) is not none
           or column.mast is not none
-          or (owner.material == :tree and column.wood is not none))
-        and (other == source
-          or column.cover?.material != owner.material
-          or not is_labelled(drawing, drawn, other))
+          or (kind == :tree and column.wood is not none))
+        and (other == source or not is_labelled(drawing, drawn, kind, other))
     }
 }
 
-pub spec fn is_labelled(drawing: Sketch, drawn: Marks, index: Int) -> Bool {
-  any label in drawn.heights { labels_cover(drawing, drawn, label, index) }
+// Whether a label rests on the column's tree, or on its roof.
+pub spec fn is_labelled(drawing: Sketch, drawn: Marks, kind: CoverKind, index: Int) -> Bool {
+  any label in drawn.heights { labels_cover(drawing, drawn, label, kind, index) }
 }
 
-spec fn labels_cover(drawing: Sketch, drawn: Marks, label: HeightLabel, index: Int) -> Bool {
+spec fn labels_cover(
+  drawing: Sketch,
+  drawn: Marks,
+  label: HeightLabel,
+  kind: CoverKind,
+  index: Int,
+) -> Bool {
   drawn.heights.has(label)
     and not is_under_line(drawing, label.span)
     and is_resting(drawing, label.span, index)
+    and drawing.columns.get(index)?.upper_kind() == kind
 }
 
 pub spec fn has_distinct_names(columns: [Column]) -> Bool {
@@ -226,23 +232,14 @@ pub spec fn only_adds(before: [Column], after: [Column]) -> Bool {
       and now.wood == was.wood
       and (was.ground_height is none or now.ground_height == was.ground_height)
       and (was.mast_name is none or now.mast_name == was.mast_name)
-      and only_adds_height(was.cover, now.cover)
-      and only_adds_height(was.mast, now.mast)
-      and only_adds_height(was.hidden, now.hidden)
+      and now.mast?.span == was.mast?.span
+      and (was.mast?.height is none or now.mast == was.mast)
+      and every kind: CoverKind { only_adds_height(was.cover(kind), now.cover(kind)) }
   }
 }
 
-spec fn hides_the_same(before: [Column], after: [Column]) -> Bool {
-  after.size == before.size
-    and every index, column in after { column.hidden == before[index].hidden }
-}
-
-spec fn only_adds_height(before: Upright?, after: Upright?) -> Bool {
-  was = before else return after is none
-  after is some(now)
-    and now.span == was.span
-    and now.material == was.material
-    and (was.height is none or now == was)
+spec fn only_adds_height(was: Cover?, now: Cover?) -> Bool {
+  now?.span == was?.span and (was?.height is none or now == was)
 }
 
 // What has been attached stays attached.
@@ -263,19 +260,23 @@ proof fn floors_are_nearest(before: Sketch, after: Sketch, drawn: Marks) {
   require only_adds(before.columns, after.columns), is_unshared(before, drawn)
   require every label in drawn.heights { is_kept(before, drawn, label) }
   require floors.are_floored(before.columns, after.columns)
-  require every column in before.columns { sketch.is_covered(column) }
   claim has_floors(after, drawn)
 
   prove every label in drawn.heights {
-    every index in 0..after.columns.size {
-      labels_cover(after, drawn, label, index) == labels_cover(before, drawn, label, index)
+    every kind: CoverKind {
+      every index in 0..after.columns.size {
+        labels_cover(after, drawn, label, kind, index)
+          == labels_cover(before, drawn, label, kind, index)
+      }
     }
   }
 
   prove every label in drawn.heights {
-    every index, column in before.columns {
-      if labels_cover(before, drawn, label, index) {
-        column.cover?.height is some(height) and height == label.height
+    every kind: CoverKind {
+      every index, column in before.columns {
+        if labels_cover(before, drawn, label, kind, index) {
+          column.cover(kind)?.height is some(height) and height == label.height
+        }
       }
     }
   }
@@ -314,25 +315,24 @@ fn is_underground(drawing: Sketch, span: Span) -> Bool {
   columns_of(drawing, span).any(index => span.line > drawing.columns[index].ground.span.line)
 }
 
-fn rests_on(span: Span, upright: Upright?) -> Bool {
-  upright is some(thing) and thing.span.line == span.line + 1
-}
+fn rests_on(span: Span, top: Span?) -> Bool { top?.line == span.line + 1 }
 
 fn covers_under(drawing: Sketch, span: Span) -> List<Size> {
-  columns_of(drawing, span).filter(index => rests_on(span, drawing.columns[index].cover))
+  columns_of(drawing, span).filter(index => rests_on(span, drawing.columns[index].upper()?.span))
 }
 
-fn set_height(edit upright: Upright, label: HeightLabel) {
-  if upright.height is not none { panic("labels in one line can't overlap") }
-  upright.height =
+fn set_height(edit height: Length?, label: HeightLabel) {
+  if height is not none { panic("labels in one line can't overlap") }
+  height =
     Length.of(label.height) else fail label.span.mistake("only the ground's height can be negative")
 }
 
 fn name_mast(edit drawing: Sketch, word: Word, height: HeightLabel?) {
   claim only_adds(old drawing.columns, drawing.columns)
-  claim hides_the_same(old drawing.columns, drawing.columns)
   claim every index, column in drawing.columns {
-    column.cover == (old drawing.columns)[index].cover
+    every kind: CoverKind {
+      column.cover(kind) == (old drawing.columns)[index].cover(kind)
+    }
   }
 
   claim if has_distinct_names(old drawing.columns) { has_distinct_names(drawing.columns) }
@@ -342,8 +342,8 @@ fn name_mast(edit drawing: Sketch, word: Word, height: HeightLabel?) {
   }
 
   caption = Span { ..word.span, last: height?.span.last else word.span.last }
-  under =
-    columns_of(drawing, caption).filter(index => rests_on(caption, drawing.columns[index].mast))
+  under = columns_of(drawing, caption)
+    .filter(index => rests_on(caption, drawing.columns[index].mast?.span))
   [index] =
     under else fail caption.mistake("'{word.text}' has to rest on the top of exactly one mast")
 
@@ -359,12 +359,11 @@ fn name_mast(edit drawing: Sketch, word: Word, height: HeightLabel?) {
   }
 
   edit mast = drawing.columns[index].mast else panic("the caption rests on a mast")
-  set_height(edit mast, label)
+  set_height(edit mast.height, label)
 }
 
 fn label_ground(edit drawing: Sketch, label: HeightLabel) {
   claim only_adds(old drawing.columns, drawing.columns)
-  claim hides_the_same(old drawing.columns, drawing.columns)
   claim if succeeds { is_on_ground(drawing, label) }
 
   index = drawing.index_of(label.span.first)
@@ -379,13 +378,16 @@ fn label_ground(edit drawing: Sketch, label: HeightLabel) {
 }
 
 fn label_cover(edit drawing: Sketch, label: HeightLabel) {
-  proved require every column in drawing.columns { floor_of(column) == 0 }
+  proved require every column in drawing.columns { has_no_floor(column) }
   claim only_adds(old drawing.columns, drawing.columns)
-  claim hides_the_same(old drawing.columns, drawing.columns)
   claim if succeeds { is_on_covers(drawing, label) }
   claim every index, column in drawing.columns {
-    floor_of(column) == 0
-      and (is_resting(drawing, label.span, index) or column == (old drawing.columns)[index])
+    was = (old drawing.columns)[index]
+    has_no_floor(column)
+      and (is_resting(drawing, label.span, index) or column == was)
+      and every kind: CoverKind {
+        column.upper_kind() == kind or column.cover(kind) == was.cover(kind)
+      }
   }
 
   under = covers_under(drawing, label.span)
@@ -395,28 +397,28 @@ fn label_cover(edit drawing: Sketch, label: HeightLabel) {
     )
   }
 
-  material = drawing.columns[under[0]].cover?.material
-  if under.any(index => drawing.columns[index].cover?.material != material) {
+  kind = drawing.columns[under[0]].upper_kind()
+  if under.any(index => drawing.columns[index].upper_kind() != kind) {
     fail label.span.mistake("this rests on a tree and a roof, and could be the height of either")
   }
 
   for done, index in under {
     invariant every earlier in under[..done] {
-      drawing.columns[earlier].cover?.height is some(height) and height == label.height
+      drawing.columns[earlier].upper()?.height is some(height) and height == label.height
     }
 
-    edit cover = drawing.columns[index].cover else panic("the label rests on a tree or a roof")
-    set_height(edit cover, label)
+    edit cover = drawing.columns[index].upper() else panic("the label rests on a tree or a roof")
+    set_height(edit cover.height, label)
   }
 }
 
 // Gives the trees and roofs that have no label their heights, from other labels and from `trees:`.
 fn fill_in_heights(edit columns: [Column], tree_height: Length?) {
-  proved require every column in columns { sketch.is_covered(column) }
+  proved require every column in columns { trees.follows(column, true, none) }
   claim only_adds(old columns, columns)
   claim floors.are_floored(old columns, columns)
   claim every index, column in columns {
-    trees.follows(column, (old columns)[index].cover?.height is not none, tree_height)
+    trees.follows(column, (old columns)[index].tree?.height is not none, tree_height)
   }
 
   floors.spread(edit columns)
@@ -425,12 +427,11 @@ fn fill_in_heights(edit columns: [Column], tree_height: Length?) {
   if tree_height is some(height) { trees.set_heights(edit columns, labelled, height) }
 }
 
-// A label is also the height of the covers of its material that adjoin it, up to the first that's
+// A label is also the height of the covers of its kind that adjoin it, up to the first that's
 // labelled or drawn taller. Where two labels reach, the greater holds. `labelled` is a copy of the
 // columns.
 fn share_cover_heights(edit columns: [Column], labelled: [Column]) {
   proved require labelled == columns and floors.are_floored(labelled, labelled)
-  proved require every column in labelled { sketch.is_covered(column) }
   claim only_shares(labelled, columns)
 
   for source in 0..labelled.size {
@@ -442,12 +443,11 @@ fn share_cover_heights(edit columns: [Column], labelled: [Column]) {
 // `labelled` has the columns as they were before any height was shared.
 fn share_one_way(edit columns: [Column], labelled: [Column], source: Size, step: Int) {
   proved require step.abs() == 1 and floors.are_floored(labelled, labelled)
-  proved require every column in labelled { sketch.is_covered(column) }
   proved require only_shares(labelled, columns)
   claim only_shares(labelled, columns)
 
   column = labelled[source]
-  cover = column.cover else return
+  cover = column.upper() else return
   height = cover.height else return
   var index = source + step
   while labelled.get(index) is some(other) and can_share(column, cover, other) {
@@ -455,7 +455,7 @@ fn share_one_way(edit columns: [Column], labelled: [Column], source: Size, step:
       0 <= done < labelled.size and can_share(column, cover, labelled[done])
     }
 
-    edit neighbour = columns[index].cover else panic("only a column with cover can share")
+    edit neighbour = columns[index].upper() else panic("only a column with cover can share")
     neighbour.height = max(height, neighbour.height else height)
     index += step
   }
@@ -465,20 +465,25 @@ fn share_one_way(edit columns: [Column], labelled: [Column], source: Size, step:
 spec fn only_shares(labelled: [Column], columns: [Column]) -> Bool {
   labelled.size == columns.size and every index, now in columns {
     was = labelled[index]
-    now == was
-      or (was.cover is some(cover)
-        and cover.height is none
-        and now.cover?.height is some(shared)
-        and shared <= cover.floor
-        and now == Column { ..was, cover: Upright { ..cover, height: shared } })
+    now == Column { ..was, tree: now.tree, roof: now.roof } and every kind: CoverKind {
+      now.cover(kind) == was.cover(kind)
+        or (was.upper_kind() == kind
+          and was.cover(kind) is some(cover)
+          and cover.height is none
+          and now.cover(kind)?.height is some(shared)
+          and shared <= cover.floor
+          and now.cover(kind) == Cover { ..cover, height: shared })
+    }
   }
 }
 
-spec fn floor_of(column: Column) -> Int { column.cover?.floor else 0 }
+spec fn has_no_floor(column: Column) -> Bool {
+  every kind: CoverKind { (column.cover(kind)?.floor else 0) == 0 }
+}
 
-fn can_share(column: Column, cover: Upright, other: Column) -> Bool {
-  other.cover is some(neighbour)
-    and neighbour.material == cover.material
+fn can_share(column: Column, cover: Cover, other: Column) -> Bool {
+  other.upper() is some(neighbour)
+    and other.upper_kind() == column.upper_kind()
     and neighbour.height is none
-    and other.rows_of(neighbour) <= column.rows_of(cover)
+    and other.rows_to(neighbour.span) <= column.rows_to(cover.span)
 }

@@ -53,49 +53,19 @@ pub proof fn clears_every_column(view: View, link: Link, fix: Suggestion, index:
   spec column = view.columns()[index]
   spec station = view.stations[index]
   claim passes_above(settings, line, station.extent.from, station.extent.to, station.ground.high)
-  claim if column.cover is some(cover) {
-    passes_above(
-      settings,
-      line,
-      station.extent.from,
-      station.extent.to,
-      least_top(column, cover, station.ground, settings.row_height),
-    )
+  claim every kind: CoverKind {
+    if column.cover(kind) is some(cover) {
+      top = least_top(column, cover, station.ground, settings.row_height)
+      passes_above(settings, line, station.extent.from, station.extent.to, top)
+    }
+  } by {
+    if column.cover(kind) is some(cover) {
+      top = least_top(column, cover, station.ground, settings.row_height)
+      clears_station(view, link, fix, line, station, top)
+    }
   }
 
-  claim if column.hidden is some(hidden) {
-    passes_above(
-      settings,
-      line,
-      station.extent.from,
-      station.extent.to,
-      least_top(column, hidden, station.ground, settings.row_height),
-    )
-  }
-
-  if column.hidden is some(hidden) {
-    clears_top(
-      view,
-      link,
-      fix,
-      line,
-      station,
-      least_top(column, hidden, station.ground, settings.row_height),
-    )
-  }
-
-  clears_station(view, link, fix, line, station, :ground, station.ground.high)
-  if column.cover is some(cover) {
-    clears_station(
-      view,
-      link,
-      fix,
-      line,
-      station,
-      kind_of(cover),
-      least_top(column, cover, station.ground, settings.row_height),
-    )
-  }
+  clears_station(view, link, fix, line, station, station.ground.high)
 }
 
 // It also passes above the trees of a wooded break, which are no shorter than those on either side.
@@ -119,7 +89,7 @@ pub proof fn clears_a_wooded_break(
     station.ground.high + least_tree(view.columns(), view.stations, side, settings.row_height)
   claim passes_above(settings, line, station.extent.from, station.extent.to, top)
 
-  clears_station(view, link, fix, line, station, :tree, top)
+  clears_station(view, link, fix, line, station, top)
 }
 
 // A tree that no label rests on is at least as tall as the `trees:` line says, even under a roof.
@@ -129,27 +99,27 @@ pub proof fn reaches_the_setting(view: View, index: Size, height: Length) {
 
   spec column = view.columns()[index]
   spec station = view.stations[index]
-  claim if column.hidden?.material == :tree
-      or (column.cover?.material == :tree
-        and not labels.is_labelled(view.draft.drawing, view.draft.drawn, index)) {
-    has_top(view.features, station, station.ground.high + height)
+  claim if column.tree is not none
+      and not labels.is_labelled(view.draft.drawing, view.draft.drawn, :tree, index) {
+    is_counted(view.features, column, station, :tree, station.ground.high + height)
   }
 }
 
 // An unlabelled tree or roof is never read as shorter than the nearest label on either side of it
 // in the same wood or building, whatever's drawn over it or through it.
-pub proof fn reaches_the_nearest_label(view: View, label: HeightLabel, source: Size, index: Size) {
-  require labels.is_nearest_label(view.draft.drawing, view.draft.drawn, label, source, index)
+pub proof fn reaches_the_nearest_label(
+  view: View,
+  label: HeightLabel,
+  kind: CoverKind,
+  source: Size,
+  index: Size,
+) {
+  require labels.is_nearest_label(view.draft.drawing, view.draft.drawn, label, kind, source, index)
 
   spec station = view.stations[index]
   spec column = view.columns()[index]
-  spec material = view.columns()[source].cover?.material
-  claim if column.cover is some(cover) and cover.material == material {
-    has_feature(view.features, station, kind_of(cover), station.ground.high + label.height)
-  }
-
-  claim if column.hidden?.material == material {
-    has_top(view.features, station, station.ground.high + label.height)
+  claim if column.cover(kind) is not none {
+    is_counted(view.features, column, station, kind, station.ground.high + label.height)
   }
 }
 
@@ -177,24 +147,16 @@ pub proof fn clears_the_true_valley(
   spec line = sightline(link, fix, truth[west], truth[east])
   spec extent = view.stations[index].extent
   claim passes_above(settings, line, extent.from, extent.to, truth[index])
-  claim if view.columns()[index].cover is some(cover) {
-    passes_above(
-      settings,
-      line,
-      extent.from,
-      extent.to,
-      true_top(cover, truth[index], base, settings.row_height),
-    )
-  }
-
-  claim if view.columns()[index].hidden is some(hidden) {
-    passes_above(
-      settings,
-      line,
-      extent.from,
-      extent.to,
-      true_top(hidden, truth[index], base, settings.row_height),
-    )
+  claim every kind: CoverKind {
+    if view.columns()[index].cover(kind) is some(cover) {
+      top = true_top(cover, truth[index], base, settings.row_height)
+      passes_above(settings, line, extent.from, extent.to, top)
+    }
+  } by {
+    if view.columns()[index].cover(kind) is some(cover) {
+      top = true_top(cover, truth[index], base, settings.row_height)
+      clears_station(view, link, fix, line, view.stations[index], top)
+    }
   }
 
   // The west mast's true ground is no lower than the foot that was read for it.
@@ -203,29 +165,7 @@ pub proof fn clears_the_true_valley(
   // Nor is the east mast's.
   is_within_bounds(view, base, truth, east)
 
-  if view.columns()[index].hidden is some(hidden) {
-    clears_top(
-      view,
-      link,
-      fix,
-      line,
-      view.stations[index],
-      true_top(hidden, truth[index], base, settings.row_height),
-    )
-  }
-
-  clears_station(view, link, fix, line, view.stations[index], :ground, truth[index])
-  if view.columns()[index].cover is some(cover) {
-    clears_station(
-      view,
-      link,
-      fix,
-      line,
-      view.stations[index],
-      kind_of(cover),
-      true_top(cover, truth[index], base, settings.row_height),
-    )
-  }
+  clears_station(view, link, fix, line, view.stations[index], truth[index])
 }
 
 proof fn is_within_bounds(view: View, base: Int, truth: [Int], index: Size) {
@@ -235,7 +175,7 @@ proof fn is_within_bounds(view: View, base: Int, truth: [Int], index: Size) {
 }
 
 // The highest that a tree or a roof could really be, on ground of a known height.
-spec fn true_top(cover: Upright, ground: Int, base: Int, row_height: Int) -> Int {
+spec fn true_top(cover: Cover, ground: Int, base: Int, row_height: Int) -> Int {
   if cover.height is some(written) { ground + written } else { row_top(cover, base, row_height) }
 }
 
@@ -248,37 +188,19 @@ spec fn is_no_lower(line: Sightline, link: Link, fix: Suggestion) -> Bool {
     and line.east >= own.east
 }
 
-proof fn clears_top(
-  view: View,
-  link: Link,
-  fix: Suggestion,
-  line: Sightline,
-  station: Station,
-  top: Int,
-) {
-  require link.west.at < link.east.at,
-    link == view.link(link.west, link.east),
-    is_promised(link, fix)
-  require is_no_lower(line, link, fix), has_top(view.features, station, top)
-  claim passes_above(view.section.settings, line, station.extent.from, station.extent.to, top)
-
-  kind: Kind = if has_feature(view.features, station, :tree, top) { :tree } else { :roof }
-  clears_station(view, link, fix, line, station, kind, top)
-}
-
 proof fn clears_station(
   view: View,
   link: Link,
   fix: Suggestion,
   line: Sightline,
   station: Station,
-  kind: Kind,
   top: Int,
 ) {
   require link.west.at < link.east.at,
     link == view.link(link.west, link.east),
     is_promised(link, fix)
-  require is_no_lower(line, link, fix), has_feature(view.features, station, kind, top)
+  require is_no_lower(line, link, fix),
+    any feature in view.features { fills(feature, station, top) }
   claim passes_above(view.section.settings, line, station.extent.from, station.extent.to, top)
 
   prove every feature in view.features {

@@ -3,22 +3,30 @@ import ./marks { Marks, Material, Piece, Slope, Stroke }
 import ./mistakes { Span }
 import ./units { Elevation, Length }
 
-// A tree, a roof or a mast. `span` is its highest character, and `height` is what's written for it,
-// in a label or a `trees:` line. `floor` is the least that a tree or a roof counts as, going by the
-// labels on either side of it.
-pub data Upright { span: Span, material: Material, height: Length? = none, floor: Length = 0 }
+pub type CoverKind = tree | roof
+
+pub fn CoverKind.other(self) -> CoverKind {
+  if self == :tree { :roof } else { :tree }
+}
+
+// A tree or a roof. `span` is its highest character, and `height` is what's written for it, in a
+// label or a `trees:` line. `floor` is the least that it counts as, going by the labels on either
+// side of it.
+pub data Cover { span: Span, height: Length? = none, floor: Length = 0 }
+
+// `span` is the mast's highest character, and `height` is the one that's written after its name.
+pub data DrawnMast { span: Span, height: Length? = none }
 
 // The indexes of the two columns that are next to a break.
 pub data Sides { west: Size, east: Size }
 
-// `hidden` is a roof that's drawn under the column's tree, or a tree under its roof. Both count,
-// but a label or a mast rests only on the cover.
+// A column may have both a tree and a roof, one drawn over the other, and then both count.
 pub data Column {
   ground: Stroke,
   ground_height: Elevation? = none,
-  cover: Upright? = none,  // a tree or a roof
-  hidden: Upright? = none,
-  mast: Upright? = none,
+  tree: Cover? = none,
+  roof: Cover? = none,
+  mast: DrawnMast? = none,
   mast_name: Text? = none,
   wood: Sides? = none,  // for a column of a wooded break
 }
@@ -26,14 +34,42 @@ pub data Column {
 // The column's number in the file.
 pub fn Column.number(self) -> Size { @ground.span.first }
 
-// The column's tree or its roof, whether that's its cover or is hidden.
-pub fn Column.made_of(self, material: Material) -> edit Upright? {
-  if @cover?.material == material { return @cover }
-  if @hidden?.material == material { @hidden } else { none }
+pub fn Column.cover(self, kind: CoverKind) -> edit Cover? {
+  if kind == :tree { @tree } else { @roof }
 }
 
-// How many rows the upright reaches above the one that the ground is drawn in.
-pub fn Column.rows_of(self, upright: Upright) -> Int { @ground.span.line - upright.span.line }
+// Which of the column's tree and roof is drawn higher. A label or a mast rests only on that one.
+pub fn Column.upper_kind(self) -> CoverKind? {
+  claim (result is none) == (@tree is none and @roof is none)
+  claim if result == :tree {
+    @tree is some(tree) and if @roof is some(roof) { tree.span.line <= roof.span.line }
+  }
+
+  claim if result == :roof {
+    @roof is some(roof) and if @tree is some(tree) { roof.span.line < tree.span.line }
+  }
+
+  match (@tree?.span.line, @roof?.span.line) {
+    (some(tree), some(roof)) => if tree <= roof { :tree } else { :roof }
+    (some(_), none) => :tree
+    (none, some(_)) => :roof
+    (none, none) => none
+  }
+}
+
+pub fn Column.upper(self) -> edit Cover? {
+  if @upper_kind() == :tree { @tree } else { @roof }
+}
+
+// Other modules' claims call `cover` and `upper`, as their code does, so a slip in either would go
+// unseen without this.
+pub proof fn picks_the_right_cover(column: Column) {
+  claim column.cover(:tree) == column.tree and column.cover(:roof) == column.roof
+  claim column.upper() == if column.upper_kind() is some(kind) { column.cover(kind) } else { none }
+}
+
+// How many rows a character is above the one that the ground is drawn in.
+pub fn Column.rows_to(self, span: Span) -> Int { @ground.span.line - span.line }
 
 // Levels number the boundaries between rows, going up. This one is the bottom of the ground's row.
 pub fn Column.bottom_level(self) -> Int { -@ground.span.line }
@@ -121,23 +157,11 @@ pub spec fn keeps_marks(columns: [Column], drawn: Marks) -> Bool {
     }
 }
 
-// Whether the column's mast has no name yet, and its tree or roof no height.
+// Whether the column's mast has no name yet, and its tree and roof no height.
 pub spec fn is_bare(column: Column) -> Bool {
-  column.mast_name is none
-    and if column.cover is some(cover) { cover.height is none and cover.floor == 0 }
-    and is_covered(column)
-}
-
-// Whether any cover is a tree or a roof, and anything that's hidden is the other, with no height
-// yet.
-pub spec fn is_covered(column: Column) -> Bool {
-  column.cover?.material != :mast
-    and if column.hidden is some(hidden) {
-      hidden.height is none
-        and hidden.material != :mast
-        and column.cover is some(cover)
-        and cover.material != hidden.material
-    }
+  column.mast_name is none and every kind: CoverKind {
+    if column.cover(kind) is some(cover) { cover == Cover { span: cover.span } }
+  }
 }
 
 spec fn are_adjacent(columns: [Column]) -> Bool {
@@ -145,19 +169,17 @@ spec fn are_adjacent(columns: [Column]) -> Bool {
 }
 
 // Whether the piece is in this column, and its tree, roof or mast is at least as high. A '|' may be
-// a trunk.
+// a trunk or a wall.
 spec fn reaches(column: Column, piece: Piece) -> Bool {
-  column.number() == piece.span.first
-    and ((column.cover is some(cover) and cover.span.line <= piece.span.line)
-      or (piece.material == :mast
-        and column.mast is some(mast)
-        and mast.span.line <= piece.span.line))
-    and (piece.material == :mast or is_part(piece, column.cover) or is_part(piece, column.hidden))
+  column.number() == piece.span.first and match piece.material {
+    :tree => is_up_to(column.tree?.span, piece)
+    :roof => is_up_to(column.roof?.span, piece)
+    :mast => is_up_to(column.mast?.span, piece) or is_up_to(column.upper()?.span, piece)
+  }
 }
 
-// Whether the upright is of the piece's own material, and at least as high.
-spec fn is_part(piece: Piece, upright: Upright?) -> Bool {
-  upright is some(whole) and whole.material == piece.material and whole.span.line <= piece.span.line
+spec fn is_up_to(top: Span?, piece: Piece) -> Bool {
+  top is some(span) and span.line <= piece.span.line
 }
 
 // Makes a column from its characters, which are in order from the top down.
@@ -188,16 +210,21 @@ fn stack(strokes: [Stroke], pieces: [Piece]) -> Column {
   }
 
   // A '|' that's under a tree or a roof is its trunk or its wall.
-  uprights = pieces.map(piece => Upright { span: piece.span, material: piece.material })
-  cover = uprights.first_where(upright => upright.material != :mast)
+  top = pieces.first()
   Column {
     ground,
-    cover,
-    hidden: uprights.first_where(
-      upright => upright.material != :mast and upright.material != cover?.material
-    ),
-    mast: if uprights.first() is some(top) and top.material == :mast { top } else { none },
+    tree: highest_of(pieces, :tree),
+    roof: highest_of(pieces, :roof),
+    mast: if top is some(piece) and piece.material == :mast {
+      DrawnMast { span: piece.span }
+    } else {
+      none
+    },
   }
+}
+
+fn highest_of(pieces: [Piece], material: Material) -> Cover? {
+  Cover { span: (try pieces.first_where(piece => piece.material == material)).span }
 }
 
 fn check_joined(west: Column, east: Column) {

@@ -16,13 +16,20 @@ test "follows the ground line over a hill and down a step" {
 test "things stand on the line or in it, and a mast may stand on a roof" {
   columns = sketch_of([`|     |`, `| *** ^`, `|  |  #`, `___|__#_`]).columns
 
-  expect columns.map(column => column.mast.map(mast => column.rows_of(mast)) else -1)
+  expect columns.map(column => column.mast.map(mast => column.rows_to(mast.span)) else -1)
     == [3, -1, -1, -1, -1, -1, 3, -1]
 
-  expect columns.map(column => column.cover.map(cover => column.rows_of(cover)) else -1)
+  expect columns.map(column => column.upper().map(cover => column.rows_to(cover.span)) else -1)
     == [-1, -1, 2, 2, 2, -1, 2, -1]
 
-  expect columns[3].cover?.material == :tree and columns[6].cover?.material == :roof
+  expect columns[3].upper_kind() == :tree and columns[6].upper_kind() == :roof
+}
+
+test "a column keeps both its tree and its roof, each up to its highest character" {
+  columns = sketch_of([`*#`, `#*`, `*#`, `__`]).columns
+  expect columns.map(column => column.upper_kind()) == [CoverKind.tree, :roof]
+  expect columns.map(column => column.tree?.span.line else 0) == [1, 2]
+  expect columns.map(column => column.roof?.span.line else 0) == [2, 1]
 }
 
 test "refuses a ground line that's missing, doubled or broken" {

@@ -9,7 +9,7 @@ import ./links { Link, Suggestion }
 import ./marks { HeightLabel, Marks }
 import ./mistakes { Span }
 import ./sections { Section, Settings }
-import ./sketch { Column, Sides, Sketch, Upright }
+import ./sketch { Column, Cover, CoverKind, DrawnMast, Sides, Sketch }
 import ./terrain { Feature, Kind, Mast }
 import ./units { Elevation, Length }
 import ./woods
@@ -36,19 +36,12 @@ pub type View {
   // could be.
   claim every index, column in @columns() {
     has_feature(@features, @stations[index], :ground, @stations[index].ground.high)
-      and if column.cover is some(cover) {
-        has_feature(
-          @features,
-          @stations[index],
-          kind_of(cover),
-          least_top(column, cover, @stations[index].ground, @section.settings.row_height),
-        )
+      and every kind: CoverKind {
+        if column.cover(kind) is some(cover) {
+          top = least_top(column, cover, @stations[index].ground, @section.settings.row_height)
+          is_counted(@features, column, @stations[index], kind, top)
+        }
       }
-  }
-
-  // A roof under a tree, or a tree under a roof, is a feature too, unless the one above is as high.
-  claim every index, column in @columns() {
-    counts_hidden(@features, column, @stations[index], @section.settings.row_height)
   }
 
   // Each column of a wooded break has a tree, which is no shorter than the one on either side.
@@ -96,31 +89,12 @@ pub type View {
       if heights.is_to_scale(@columns(), @section.settings.row_height, base, truth) {
         every index, column in @columns() {
           @stations[index].ground.low <= truth[index] <= @stations[index].ground.high
-            and if column.cover is some(cover) and cover.height is none {
-              has_feature(
-                @features,
-                @stations[index],
-                kind_of(cover),
-                row_top(cover, base, @section.settings.row_height),
-              )
+            and every kind: CoverKind {
+              if column.cover(kind) is some(cover) and cover.height is none {
+                top = row_top(cover, base, @section.settings.row_height)
+                is_counted(@features, column, @stations[index], kind, top)
+              }
             }
-        }
-      }
-    }
-  }
-
-  // So does one that's drawn under the other.
-  claim every base: Int {
-    every truth: [Int] {
-      if heights.is_to_scale(@columns(), @section.settings.row_height, base, truth) {
-        every index, column in @columns() {
-          if column.hidden is some(hidden) and hidden.height is none {
-            has_top(
-              @features,
-              @stations[index],
-              row_top(hidden, base, @section.settings.row_height),
-            )
-          }
         }
       }
     }
@@ -139,30 +113,31 @@ spec fn is_part_of(feature: Feature, column: Column, station: Station) -> Bool {
     and if feature.kind == :ground {
       feature.top == station.ground.high
     } else {
-      is_top_of(feature, column.cover, station)
-        or is_top_of(feature, column.hidden, station)
+      (any kind: CoverKind { is_top_of(feature, column, kind, station) })
         or (column.wood is not none and feature.column == station.column and feature.kind == :tree)
     }
 }
 
-spec fn is_top_of(feature: Feature, upright: Upright?, station: Station) -> Bool {
-  upright is some(cover)
+spec fn is_top_of(feature: Feature, column: Column, kind: CoverKind, station: Station) -> Bool {
+  column.cover(kind) is some(cover)
     and feature.column == station.column
-    and feature.kind == kind_of(cover)
+    and feature.kind == kind_of(kind)
     and if cover.height is some(written) {
       feature.top == station.ground.high + max(written, cover.floor)
     }
 }
 
-spec fn counts_hidden(
+// Whether the column's tree or roof counts at least up to `top`. It has a feature of its own,
+// unless it's drawn under the other and that one's is as high.
+spec fn is_counted(
   features: [Feature],
   column: Column,
   station: Station,
-  row_height: Int,
+  kind: CoverKind,
+  top: Int,
 ) -> Bool {
-  if column.hidden is some(hidden) {
-    has_top(features, station, least_top(column, hidden, station.ground, row_height))
-  }
+  has_feature(features, station, kind_of(kind), top)
+    or (column.upper_kind() is some(upper) and has_feature(features, station, kind_of(upper), top))
 }
 
 spec fn has_wood(
@@ -183,40 +158,36 @@ spec fn has_wood(
 // How far a column's tree could reach above its highest ground, or 0 if it has none.
 spec fn least_tree(columns: [Column], stations: [Station], index: Int, row_height: Int) -> Int {
   (some(column), some(station)) = (columns.get(index), stations.get(index)) else return 0
-  tree = (if column.cover?.material == :tree { column.cover } else { column.hidden }) else return 0
-  if tree.material != :tree { return 0 }
+  tree = column.tree else return 0
   least_top(column, tree, station.ground, row_height) - station.ground.high
 }
 
-spec fn has_top(features: [Feature], station: Station, top: Int) -> Bool {
-  has_feature(features, station, :tree, top) or has_feature(features, station, :roof, top)
-}
-
-// Whether a feature fills the station's column from side to side, at least up to `top`.
 spec fn has_feature(features: [Feature], station: Station, kind: Kind, top: Int) -> Bool {
-  any feature in features {
-    feature.column == station.column
-      and feature.kind == kind
-      and feature.from == station.extent.from
-      and feature.to == station.extent.to
-      and feature.top >= top
-  }
+  any feature in features { feature.kind == kind and fills(feature, station, top) }
 }
 
-spec fn kind_of(cover: Upright) -> Kind {
-  if cover.material == :tree { :tree } else { :roof }
+// Whether the feature fills the station's column from side to side, at least up to `top`.
+spec fn fills(feature: Feature, station: Station, top: Int) -> Bool {
+  feature.column == station.column
+    and feature.from == station.extent.from
+    and feature.to == station.extent.to
+    and feature.top >= top
+}
+
+spec fn kind_of(kind: CoverKind) -> Kind {
+  if kind == :tree { :tree } else { :roof }
 }
 
 // How high a tree or a roof could reach from ground that's anywhere within the bounds.
-spec fn least_top(column: Column, cover: Upright, ground: Bounds, row_height: Int) -> Int {
+spec fn least_top(column: Column, cover: Cover, ground: Bounds, row_height: Int) -> Int {
   if cover.height is some(written) { return ground.high + max(written, cover.floor) }
   rows = column.ground.span.line - cover.span.line
   max(ground.high + max(rows * row_height, cover.floor), ground.low + (rows + 1) * row_height)
 }
 
-// The top of the row that holds the upright's highest character, if level 0 is `base` high.
-spec fn row_top(upright: Upright, base: Int, row_height: Int) -> Int {
-  base + (1 - upright.span.line) * row_height
+// The top of the row that holds the cover's highest character, if level 0 is `base` high.
+spec fn row_top(cover: Cover, base: Int, row_height: Int) -> Int {
+  base + (1 - cover.span.line) * row_height
 }
 
 spec fn stands_on(mast: Mast, column: Column, station: Station) -> Bool {
@@ -315,11 +286,11 @@ spec fn is_as_drawn(view: View, mast: Mast) -> Bool {
 
 // Whether a mast's height counts its rows from the ground, or comes to less by counting them from
 // the written height of what's under it.
-spec fn fits_rows(height: Int, column: Column, mast: Upright, row_height: Int) -> Bool {
+spec fn fits_rows(height: Int, column: Column, mast: DrawnMast, row_height: Int) -> Bool {
   from_ground = (column.ground.span.line - mast.span.line) * row_height
   height == from_ground
     or (height < from_ground
-      and column.cover is some(cover)
+      and column.upper() is some(cover)
       and cover.height is some(written)
       and height == written + (cover.span.line - mast.span.line) * row_height)
 }
@@ -330,7 +301,7 @@ spec fn is_supported(view: View, mast: Mast) -> Bool {
   every column in view.columns() {
     if column.number() == mast.column
         and column.mast is some(upright)
-        and column.cover is some(cover)
+        and column.upper() is some(cover)
         and cover.height is some(written) {
       mast.height() - written
         <= (cover.span.line - upright.span.line) * view.section.settings.row_height
@@ -342,7 +313,6 @@ spec fn is_supported(view: View, mast: Mast) -> Bool {
 type Draft { section: Section, drawn: ProofOnly<Marks>, drawing: Sketch, extents: List<Extent> }
   claim @extents.size == @drawing.columns.size and distances.are_end_to_end(@extents)
   claim sketch.keeps_marks(@drawing.columns, @drawn)
-  claim every column in @drawing.columns { column.hidden is none or column.cover is not none }
   claim woods.are_marked(@drawing.columns, @drawn.breaks)
   claim labels.keeps_labels(@drawing, @drawn) and labels.has_floors(@drawing, @drawn)
   claim labels.keeps_tree_height(@drawing, @drawn, @section.settings.tree_height)
@@ -425,34 +395,15 @@ fn measure(draft: Draft, mast_heights: Map<Text, Length>) -> View {
   for index, station in stations {
     // Each tree and roof so far reaches as high as its own ground allows, and as the labels do.
     invariant every done, column in draft.drawing.columns[..index] {
-      if column.cover is some(cover) {
-        has_feature(
-          features,
-          stations[done],
-          kind_of(cover),
-          least_top(column, cover, stations[done].ground, row_height),
-        )
-      }
-    }
-
-    invariant every done, column in draft.drawing.columns[..index] {
-      if column.cover is some(cover) and cover.height is none and scale is some(rows) {
-        has_feature(
-          features,
-          stations[done],
-          kind_of(cover),
-          rows.ceiling - cover.span.line * rows.row_height,
-        )
-      }
-    }
-
-    invariant every done, column in draft.drawing.columns[..index] {
-      counts_hidden(features, column, stations[done], row_height)
-    }
-
-    invariant every done, column in draft.drawing.columns[..index] {
-      if column.hidden is some(hidden) and hidden.height is none and scale is some(rows) {
-        has_top(features, stations[done], rows.ceiling - hidden.span.line * rows.row_height)
+      every kind: CoverKind {
+        if column.cover(kind) is some(cover) {
+          top = least_top(column, cover, stations[done].ground, row_height)
+          is_counted(features, column, stations[done], kind, top)
+            and if cover.height is none and scale is some(rows) {
+              row = rows.ceiling - cover.span.line * rows.row_height
+              is_counted(features, column, stations[done], kind, row)
+            }
+        }
       }
     }
 
@@ -485,12 +436,12 @@ fn measure(draft: Draft, mast_heights: Map<Text, Length>) -> View {
     top = elevation(ground.high, column.ground.span)
     feature = Feature { column: number, kind: :ground, from: extent.from, to: extent.to, top }
     features.push(feature)
-    if column.cover is some(cover) {
-      upper = standing_on(feature, cover, cover_top(column, cover, ground, row_height, scale))
-      features.push(upper)
-      if column.hidden is some(hidden) {
-        lower = standing_on(feature, hidden, cover_top(column, hidden, ground, row_height, scale))
-        if lower.top > upper.top { features.push(lower) }
+    if column.upper_kind() is some(upper) {
+      for kind in [upper, upper.other()] {
+        cover = column.cover(kind) else continue
+        covered =
+          standing_on(feature, kind, cover, cover_top(column, cover, ground, row_height, scale))
+        if kind == upper or covered.top > features[features.size - 1].top { features.push(covered) }
       }
     }
 
@@ -517,21 +468,21 @@ fn measure(draft: Draft, mast_heights: Map<Text, Length>) -> View {
 }
 
 // The feature for a tree or a roof, in the same column as the feature for its ground.
-fn standing_on(ground: Feature, cover: Upright, top: Int) -> Feature {
+fn standing_on(ground: Feature, kind: CoverKind, cover: Cover, top: Int) -> Feature {
   Feature {
     ..ground,
-    kind: if cover.material == :tree { :tree } else { :roof },
+    kind: if kind == :tree { :tree } else { :roof },
     top: elevation(top, cover.span),
   }
 }
 
 // The height of a mast that has none written. A label on the roof under it can only lower it, since
 // that label may have come from a taller part of the building.
-fn drawn_height(column: Column, mast: Upright, row_height: Length) -> Int {
-  from_ground = column.rows_of(mast) * row_height
-  cover = column.cover else return from_ground
+fn drawn_height(column: Column, mast: DrawnMast, row_height: Length) -> Int {
+  from_ground = column.rows_to(mast.span) * row_height
+  cover = column.upper() else return from_ground
   written = cover.height else return from_ground
-  min(from_ground, written + (column.rows_of(mast) - column.rows_of(cover)) * row_height)
+  min(from_ground, written + (column.rows_to(mast.span) - column.rows_to(cover.span)) * row_height)
 }
 
 // A tree or a roof with no written height reaches the top of its highest character. That's measured
@@ -540,7 +491,7 @@ fn drawn_height(column: Column, mast: Upright, row_height: Length) -> Int {
 // floor.
 fn cover_top(
   column: Column,
-  cover: Upright,
+  cover: Cover,
   ground: Bounds,
   row_height: Length,
   scale: Scale?,
@@ -551,10 +502,10 @@ fn cover_top(
   }
 
   if cover.height is some(written) { return ground.high + max(written, cover.floor) }
-  drawn = column.rows_of(cover) * row_height + max(ground.high, ground.low + row_height)
+  drawn = column.rows_to(cover.span) * row_height + max(ground.high, ground.low + row_height)
   top = max(drawn, ground.high + cover.floor)
   rows = scale else return top
-  max(top, rows.top(column.bottom_level() + column.rows_of(cover)))
+  max(top, rows.top(column.bottom_level() + column.rows_to(cover.span)))
 }
 
 // The trees of a wooded break are as tall as the taller of the two that are next to it.
@@ -576,7 +527,7 @@ fn wood_height(
 
 // How far the column's tree reaches above its highest ground, even if it's under a roof.
 fn tree_height(column: Column, ground: Bounds, row_height: Length, scale: Scale?) -> Int {
-  tree = column.made_of(:tree) else panic("a wooded break has a tree on each side")
+  tree = column.tree else panic("a wooded break has a tree on each side")
   cover_top(column, tree, ground, row_height, scale) - ground.high
 }
 

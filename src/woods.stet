@@ -24,7 +24,7 @@ pub fn mark(edit drawing: Sketch, breaks: [Break]) {
 // Returns the index for a column of the file, if it has a tree, even under a roof.
 fn tree_at(drawing: Sketch, number: Int) -> Size? {
   index = try drawing.index_of(number)
-  if drawing.columns[index].made_of(:tree) is none { none } else { index }
+  if drawing.columns[index].tree is none { none } else { index }
 }
 
 // Whether just the columns of the wooded breaks are marked, each with its own break's sides.
@@ -56,10 +56,7 @@ spec fn east_of(columns: [Column], gap: Break) -> Int {
   gap.span.last + 1 - (columns.first()?.number() else 0)
 }
 
-spec fn has_tree(columns: [Column], index: Int) -> Bool {
-  columns.get(index) is some(column)
-    and (column.cover?.material == :tree or column.hidden?.material == :tree)
-}
+spec fn has_tree(columns: [Column], index: Int) -> Bool { columns.get(index)?.tree is not none }
 
 spec fn only_marks(before: [Column], after: [Column]) -> Bool {
   after.size == before.size
