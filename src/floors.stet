@@ -2,10 +2,9 @@
 import ./sketch { Column, Cover, CoverKind }
 import ./units { Length }
 
-// Only the trees and roofs that a label rests on may have a height yet.
 pub fn spread(edit columns: [Column]) {
   claim only_raises_floors(old columns, columns)
-  claim are_floored(old columns, columns)
+  claim are_floored(columns)
 
   spread_both_ways(edit columns, :tree)
   spread_both_ways(edit columns, :roof)
@@ -14,7 +13,7 @@ pub fn spread(edit columns: [Column]) {
 fn spread_both_ways(edit columns: [Column], kind: CoverKind) {
   claim only_raises_floors(old columns, columns)
   claim every source in 0..columns.size {
-    every index in 0..columns.size { is_floored(old columns, columns, kind, source, index) }
+    every index in 0..columns.size { is_floored(columns, kind, source, index) }
   }
 
   spread_one_way(edit columns, kind, 1)
@@ -25,7 +24,7 @@ fn spread_one_way(edit columns: [Column], kind: CoverKind, step: Int) {
   claim only_raises_floors(old columns, columns)
   claim every source in 0..columns.size {
     every index in 0..columns.size {
-      if (source < index) == (step > 0) { is_floored(old columns, columns, kind, source, index) }
+      if (source < index) == (step > 0) { is_floored(columns, kind, source, index) }
     }
   }
 
@@ -36,8 +35,8 @@ fn spread_one_way(edit columns: [Column], kind: CoverKind, step: Int) {
     // `floor` is the label that reaches the last column that's done, if any does.
     invariant every source in 0..columns.size {
       if nth(columns, step, source) < done
-          and label_at(old columns, kind, source) is some(height)
-          and reaches(old columns, kind, source, nth(columns, step, done - 1)) {
+          and label_at(columns, kind, source) is some(height)
+          and reaches(columns, kind, source, nth(columns, step, done - 1)) {
         floor == height
       }
     }
@@ -45,7 +44,7 @@ fn spread_one_way(edit columns: [Column], kind: CoverKind, step: Int) {
     invariant every source in 0..columns.size {
       every reached in 0..columns.size {
         if (source < reached) == (step > 0) and nth(columns, step, reached) < done {
-          is_floored(old columns, columns, kind, source, reached)
+          is_floored(columns, kind, source, reached)
         }
       }
     }
@@ -54,7 +53,7 @@ fn spread_one_way(edit columns: [Column], kind: CoverKind, step: Int) {
     edit column = columns[index]
     if not carries(column, kind) { floor = 0 }
     edit cover = column.cover(kind) else continue
-    if cover.height is some(label) { floor = label } else { cover.floor = max(floor, cover.floor) }
+    if cover.label is some(label) { floor = label } else { cover.floor = max(floor, cover.floor) }
   }
 }
 
@@ -70,26 +69,19 @@ fn carries(column: Column, kind: CoverKind) -> Bool {
     or (kind == :tree and column.wood is not none)
 }
 
-// Whether each height in `labelled` is a floor for the trees or roofs that it reaches.
-pub spec fn are_floored(labelled: [Column], columns: [Column]) -> Bool {
+// Whether each label is a floor for the trees or roofs that it reaches.
+pub spec fn are_floored(columns: [Column]) -> Bool {
   every source in 0..columns.size {
     every index in 0..columns.size {
-      is_floored(labelled, columns, :tree, source, index)
-        and is_floored(labelled, columns, :roof, source, index)
+      is_floored(columns, :tree, source, index) and is_floored(columns, :roof, source, index)
     }
   }
 }
 
-spec fn is_floored(
-  labelled: [Column],
-  columns: [Column],
-  kind: CoverKind,
-  source: Int,
-  index: Int,
-) -> Bool {
-  if label_at(labelled, kind, source) is some(height)
+spec fn is_floored(columns: [Column], kind: CoverKind, source: Int, index: Int) -> Bool {
+  if label_at(columns, kind, source) is some(height)
       and index != source
-      and reaches(labelled, kind, source, index)
+      and reaches(columns, kind, source, index)
       and columns.get(index) is some(column)
       and column.cover(kind) is some(cover) {
     cover.floor >= height
@@ -97,17 +89,17 @@ spec fn is_floored(
 }
 
 // Whether only columns that carry a floor, and have no label for it, lead from `source` to `index`.
-spec fn reaches(labelled: [Column], kind: CoverKind, source: Int, index: Int) -> Bool {
+spec fn reaches(columns: [Column], kind: CoverKind, source: Int, index: Int) -> Bool {
   every other in min(source, index)..=max(source, index) {
     other == source
-      or (labelled.get(other) is some(column)
+      or (columns.get(other) is some(column)
         and carries(column, kind)
-        and label_at(labelled, kind, other) is none)
+        and label_at(columns, kind, other) is none)
   }
 }
 
-spec fn label_at(labelled: [Column], kind: CoverKind, index: Int) -> Length? {
-  (try labelled.get(index)).cover(kind)?.height
+spec fn label_at(columns: [Column], kind: CoverKind, index: Int) -> Length? {
+  (try columns.get(index)).cover(kind)?.label
 }
 
 pub spec fn only_raises_floors(before: [Column], after: [Column]) -> Bool {
@@ -123,5 +115,5 @@ spec fn only_raises_floor(before: Cover?, after: Cover?) -> Bool {
   was = before else return after is none
   after is some(now)
     and now == Cover { ..was, floor: now.floor }
-    and if was.height is none { now.floor >= was.floor } else { now.floor == was.floor }
+    and if was.label is none { now.floor >= was.floor } else { now.floor == was.floor }
 }

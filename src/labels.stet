@@ -10,9 +10,14 @@ import ./units { Length }
 pub fn attach(edit drawing: Sketch, drawn: Marks, tree_height: Length? = none) {
   proved require every column in drawing.columns { sketch.is_bare(column) }
   claim only_adds(old drawing.columns, drawing.columns)
-  claim if succeeds { keeps_labels(drawing, drawn) and has_floors(drawing, drawn) }
+  claim if succeeds {
+    keeps_labels(drawing, drawn) and floors.are_floored(drawing.columns)
+  }
+
   claim if succeeds { has_distinct_names(drawing.columns) }
-  claim if succeeds { keeps_tree_height(drawing, drawn, tree_height) }
+  claim if succeeds {
+    every column in drawing.columns { trees.follows(column, tree_height) }
+  }
 
   var used = Set<HeightLabel>()
   for word in drawn.words {
@@ -41,7 +46,7 @@ pub fn attach(edit drawing: Sketch, drawn: Marks, tree_height: Length? = none) {
 
   for label in drawn.heights {
     invariant every each in used { is_kept(drawing, drawn, each) }
-    invariant is_unshared(drawing, drawn)
+    invariant has_no_stray_labels(drawing, drawn)
 
     if used.has(label) { continue }
     spec before = drawing
@@ -57,13 +62,13 @@ pub fn attach(edit drawing: Sketch, drawn: Marks, tree_height: Length? = none) {
   spec unshared = drawing
   fill_in_heights(edit drawing.columns, tree_height)
   proof still_kept(unshared, drawing, drawn)
-  prove has_floors(drawing, drawn) by { floors_are_nearest(unshared, drawing, drawn) }
 }
 
 // Whether every written height is held by what it's about, every word is a mast's name or a place
-// name, and every mast has a name.
+// name, every mast has a name, and no tree or roof has a label that wasn't written on it.
 pub spec fn keeps_labels(drawing: Sketch, drawn: Marks) -> Bool {
   (every label in drawn.heights { is_kept(drawing, drawn, label) })
+    and has_no_stray_labels(drawing, drawn)
     and (every column in drawing.columns { column.mast is none or column.mast_name is not none })
     and every word in drawn.words {
       is_under_line(drawing, word.span) or is_a_name(drawing, word)
@@ -99,9 +104,8 @@ spec fn is_on_covers(drawing: Sketch, label: HeightLabel) -> Bool {
     is_resting(drawing, label.span, first) and every index, column in drawing.columns {
       if is_resting(drawing, label.span, index) and column.upper() is some(cover) {
         column.upper_kind() == owner.upper_kind()
-          and cover.height is some(height)
+          and cover.label is some(height)
           and height == label.height
-          and cover.floor == 0
       }
     }
   }
@@ -126,36 +130,10 @@ spec fn is_resting(drawing: Sketch, span: Span, index: Int) -> Bool {
   crosses(drawing, span, index) and drawing.columns.get(index)?.upper()?.span.line == span.line + 1
 }
 
-// Whether each unlabelled tree and roof has a floor as high as the nearest label on either side.
-pub spec fn has_floors(drawing: Sketch, drawn: Marks) -> Bool {
-  every label in drawn.heights {
-    every kind: CoverKind {
-      every source in 0..drawing.columns.size {
-        every index, column in drawing.columns {
-          if is_nearest_label(drawing, drawn, label, kind, source, index)
-              and column.cover(kind) is some(cover) {
-            cover.floor >= label.height
-          }
-        }
-      }
-    }
-  }
-}
-
-// Whether the `trees:` setting holds for every tree that no label rests on.
-pub spec fn keeps_tree_height(drawing: Sketch, drawn: Marks, tree_height: Length?) -> Bool {
-  every index, column in drawing.columns {
-    trees.follows(column, is_labelled(drawing, drawn, :tree, index), tree_height)
-  }
-}
-
-// Whether only the trees and roofs that a label rests on have a height, and none has a floor.
-spec fn is_unshared(drawing: Sketch, drawn: Marks) -> Bool {
+spec fn has_no_stray_labels(drawing: Sketch, drawn: Marks) -> Bool {
   every index, column in drawing.columns {
     every kind: CoverKind {
-      if column.cover(kind) is some(cover) {
-        cover.floor == 0 and (cover.height is none or is_labelled(drawing, drawn, kind, index))
-      }
+      column.cover(kind)?.label is none or is_labelled(drawing, drawn, kind, index)
     }
   }
 }
@@ -239,7 +217,7 @@ pub spec fn only_adds(before: [Column], after: [Column]) -> Bool {
 }
 
 spec fn only_adds_height(was: Cover?, now: Cover?) -> Bool {
-  now?.span == was?.span and (was?.height is none or now == was)
+  now?.span == was?.span and (was?.label is none or now == was)
 }
 
 // What has been attached stays attached.
@@ -252,33 +230,6 @@ proof fn still_kept(before: Sketch, after: Sketch, drawn: Marks) {
 
   claim every label: HeightLabel {
     if is_kept(before, drawn, label) { is_kept(after, drawn, label) }
-  }
-}
-
-// Each label was on its own trees or roofs before it was shared, so it's the floor for the others.
-proof fn floors_are_nearest(before: Sketch, after: Sketch, drawn: Marks) {
-  require only_adds(before.columns, after.columns), is_unshared(before, drawn)
-  require every label in drawn.heights { is_kept(before, drawn, label) }
-  require floors.are_floored(before.columns, after.columns)
-  claim has_floors(after, drawn)
-
-  prove every label in drawn.heights {
-    every kind: CoverKind {
-      every index in 0..after.columns.size {
-        labels_cover(after, drawn, label, kind, index)
-          == labels_cover(before, drawn, label, kind, index)
-      }
-    }
-  }
-
-  prove every label in drawn.heights {
-    every kind: CoverKind {
-      every index, column in before.columns {
-        if labels_cover(before, drawn, label, kind, index) {
-          column.cover(kind)?.height is some(height) and height == label.height
-        }
-      }
-    }
   }
 }
 
@@ -378,16 +329,13 @@ fn label_ground(edit drawing: Sketch, label: HeightLabel) {
 }
 
 fn label_cover(edit drawing: Sketch, label: HeightLabel) {
-  proved require every column in drawing.columns { has_no_floor(column) }
   claim only_adds(old drawing.columns, drawing.columns)
   claim if succeeds { is_on_covers(drawing, label) }
   claim every index, column in drawing.columns {
-    was = (old drawing.columns)[index]
-    has_no_floor(column)
-      and (is_resting(drawing, label.span, index) or column == was)
-      and every kind: CoverKind {
-        column.upper_kind() == kind or column.cover(kind) == was.cover(kind)
-      }
+    every kind: CoverKind {
+      column.cover(kind) == (old drawing.columns)[index].cover(kind)
+        or (is_resting(drawing, label.span, index) and column.upper_kind() == kind)
+    }
   }
 
   under = covers_under(drawing, label.span)
@@ -404,86 +352,85 @@ fn label_cover(edit drawing: Sketch, label: HeightLabel) {
 
   for done, index in under {
     invariant every earlier in under[..done] {
-      drawing.columns[earlier].upper()?.height is some(height) and height == label.height
+      drawing.columns[earlier].upper()?.label is some(height) and height == label.height
     }
 
     edit cover = drawing.columns[index].upper() else panic("the label rests on a tree or a roof")
-    set_height(edit cover.height, label)
+    set_height(edit cover.label, label)
   }
 }
 
 // Gives the trees and roofs that have no label their heights, from other labels and from `trees:`.
 fn fill_in_heights(edit columns: [Column], tree_height: Length?) {
-  proved require every column in columns { trees.follows(column, true, none) }
+  proved require every column in columns { inherits_nothing(column) }
   claim only_adds(old columns, columns)
-  claim floors.are_floored(old columns, columns)
-  claim every index, column in columns {
-    trees.follows(column, (old columns)[index].tree?.height is not none, tree_height)
-  }
+  claim floors.are_floored(columns)
+  claim every column in columns { trees.follows(column, tree_height) }
 
   floors.spread(edit columns)
-  labelled = copy columns
-  share_cover_heights(edit columns, labelled)
-  if tree_height is some(height) { trees.set_heights(edit columns, labelled, height) }
+  share_labels(edit columns)
+  if tree_height is some(height) { trees.set_heights(edit columns, height) }
+}
+
+spec fn inherits_nothing(column: Column) -> Bool {
+  every kind: CoverKind { column.cover(kind)?.inherited is none }
 }
 
 // A label is also the height of the covers of its kind that adjoin it, up to the first that's
-// labelled or drawn taller. Where two labels reach, the greater holds. `labelled` is a copy of the
-// columns.
-fn share_cover_heights(edit columns: [Column], labelled: [Column]) {
-  proved require labelled == columns and floors.are_floored(labelled, labelled)
-  claim only_shares(labelled, columns)
+// labelled, drawn taller or drawn under the other kind. Where two labels reach, the greater holds.
+fn share_labels(edit columns: [Column]) {
+  proved require floors.are_floored(columns)
+  claim only_shares(old columns, columns)
 
-  for source in 0..labelled.size {
-    share_one_way(edit columns, labelled, source, -1)
-    share_one_way(edit columns, labelled, source, 1)
+  for source in 0..columns.size {
+    invariant only_shares(old columns, columns) and floors.are_floored(columns)
+
+    share_one_way(edit columns, source, -1)
+    share_one_way(edit columns, source, 1)
   }
 }
 
-// `labelled` has the columns as they were before any height was shared.
-fn share_one_way(edit columns: [Column], labelled: [Column], source: Size, step: Int) {
-  proved require step.abs() == 1 and floors.are_floored(labelled, labelled)
-  proved require only_shares(labelled, columns)
-  claim only_shares(labelled, columns)
+fn share_one_way(edit columns: [Column], source: Size, step: Int) {
+  proved require step.abs() == 1 and floors.are_floored(columns)
+  claim only_shares(old columns, columns) and floors.are_floored(columns)
 
-  column = labelled[source]
-  cover = column.upper() else return
-  height = cover.height else return
+  (some(kind), some(cover)) = (columns[source].upper_kind(), columns[source].upper()) else return
+  height = cover.label else return
+  rows = columns[source].rows_to(cover.span)
   var index = source + step
-  while labelled.get(index) is some(other) and can_share(column, cover, other) {
+  while columns.get(index) is some(other) and can_inherit(other, kind, rows) {
+    invariant only_shares(old columns, columns)
     invariant every done in min(source, index) + 1..max(source, index) {
-      0 <= done < labelled.size and can_share(column, cover, labelled[done])
+      0 <= done < columns.size and can_inherit((old columns)[done], kind, rows)
     }
 
-    edit neighbour = columns[index].upper() else panic("only a column with cover can share")
-    neighbour.height = max(height, neighbour.height else height)
+    edit neighbour = columns[index].cover(kind) else panic("only a tree or a roof can inherit")
+    neighbour.inherited = max(height, neighbour.inherited else height)
     index += step
   }
 }
 
-// Whether all that's changed is that some covers have a height, which is no more than their floor.
-spec fn only_shares(labelled: [Column], columns: [Column]) -> Bool {
-  labelled.size == columns.size and every index, now in columns {
-    was = labelled[index]
+// Whether the column takes the label of a tree or a roof beside it, which is drawn `rows` tall.
+fn can_inherit(column: Column, kind: CoverKind, rows: Int) -> Bool {
+  column.upper_kind() == kind
+    and column.cover(kind) is some(cover)
+    and cover.label is none
+    and column.rows_to(cover.span) <= rows
+}
+
+// Whether all that's changed is that some unlabelled upper covers have inherited a height, which is
+// no more than their floor.
+spec fn only_shares(before: [Column], after: [Column]) -> Bool {
+  after.size == before.size and every index, now in after {
+    was = before[index]
     now == Column { ..was, tree: now.tree, roof: now.roof } and every kind: CoverKind {
       now.cover(kind) == was.cover(kind)
         or (was.upper_kind() == kind
           and was.cover(kind) is some(cover)
-          and cover.height is none
-          and now.cover(kind)?.height is some(shared)
+          and cover.label is none
+          and now.cover(kind)?.inherited is some(shared)
           and shared <= cover.floor
-          and now.cover(kind) == Cover { ..cover, height: shared })
+          and now.cover(kind) == Cover { ..cover, inherited: shared })
     }
   }
-}
-
-spec fn has_no_floor(column: Column) -> Bool {
-  every kind: CoverKind { (column.cover(kind)?.floor else 0) == 0 }
-}
-
-fn can_share(column: Column, cover: Cover, other: Column) -> Bool {
-  other.upper() is some(neighbour)
-    and other.upper_kind() == column.upper_kind()
-    and neighbour.height is none
-    and other.rows_to(neighbour.span) <= column.rows_to(cover.span)
 }

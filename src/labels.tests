@@ -11,7 +11,7 @@ fn refusal(lines: [Str]) -> Text {
 }
 
 fn cover_metres(lines: [Str]) -> List<Int> {
-  labelled(lines).map(column => (column.upper()?.height else 0) / 1_000)
+  labelled(lines).map(column => (column.upper()?.given_height() else 0) / 1_000)
 }
 
 test "a mast takes the name that rests on it, and the height after that" {
@@ -74,7 +74,7 @@ test "a height isn't a mast's if something stands between it and the name" {
   expect refusal(["   B", "Ash|45m", "|__|___"]).starts_with("line 2, column 5: this rests on no")
 
   columns = labelled(["Ash*45m", "|__****"])
-  expect columns[0].mast?.height is none and columns[4].tree?.height == 45_000
+  expect columns[0].mast?.height is none and columns[4].tree?.label == 45_000
 }
 
 test "a house's label can't overhang the wood beside it" {

@@ -118,8 +118,9 @@ pub proof fn reaches_the_nearest_label(
 
   spec station = view.stations[index]
   spec column = view.columns()[index]
-  claim if column.cover(kind) is not none {
-    is_counted(view.features, column, station, kind, station.ground.high + label.height)
+  claim if column.cover(kind) is some(cover) {
+    cover.floor >= label.height
+      and is_counted(view.features, column, station, kind, station.ground.high + label.height)
   }
 }
 
@@ -176,7 +177,11 @@ proof fn is_within_bounds(view: View, base: Int, truth: [Int], index: Size) {
 
 // The highest that a tree or a roof could really be, on ground of a known height.
 spec fn true_top(cover: Cover, ground: Int, base: Int, row_height: Int) -> Int {
-  if cover.height is some(written) { ground + written } else { row_top(cover, base, row_height) }
+  if cover.given_height() is some(written) {
+    ground + written
+  } else {
+    row_top(cover, base, row_height)
+  }
 }
 
 // Whether the line is nowhere below the link's own, once `fix` is carried out.

@@ -9,10 +9,20 @@ pub fn CoverKind.other(self) -> CoverKind {
   if self == :tree { :roof } else { :tree }
 }
 
-// A tree or a roof. `span` is its highest character, and `height` is what's written for it, in a
-// label or a `trees:` line. `floor` is the least that it counts as, going by the labels on either
-// side of it.
-pub data Cover { span: Span, height: Length? = none, floor: Length = 0 }
+// A tree or a roof. `span` is its highest character. Only one with no label gets the last two.
+pub data Cover {
+  span: Span,
+  label: Length? = none,  // the height that rests on it
+  inherited: Length? = none,  // from a neighbour's label or `trees:`, in place of its rows
+  floor: Length = 0,  // the least that it counts as, going by the nearest label on each side
+}
+
+// The height that it has in place of its rows, if any.
+pub fn Cover.given_height(self) -> Length? {
+  claim if @label is none { result == @inherited } else { result == @label }
+
+  @label else @inherited
+}
 
 // `span` is the mast's highest character, and `height` is the one that's written after its name.
 pub data DrawnMast { span: Span, height: Length? = none }

@@ -3,6 +3,7 @@ part safety
 
 import ./clearance
 import ./distances { Extent }
+import ./floors
 import ./heights { Bounds, Misfit, Scale }
 import ./labels
 import ./links { Link, Suggestion }
@@ -11,6 +12,7 @@ import ./mistakes { Span }
 import ./sections { Section, Settings }
 import ./sketch { Column, Cover, CoverKind, DrawnMast, Sides, Sketch }
 import ./terrain { Feature, Kind, Mast }
+import ./trees
 import ./units { Elevation, Length }
 import ./woods
 
@@ -58,8 +60,8 @@ pub type View {
     }
   }
 
-  // There are no other features. A written height is never lowered, and is raised only by a floor,
-  // which a column that has a label of its own doesn't get.
+  // There are no other features. A label is the exact height of what it rests on, and an inherited
+  // height is raised only by a floor.
   claim every feature in @features {
     any index, column in @columns() { is_part_of(feature, column, @stations[index]) }
   }
@@ -90,7 +92,7 @@ pub type View {
         every index, column in @columns() {
           @stations[index].ground.low <= truth[index] <= @stations[index].ground.high
             and every kind: CoverKind {
-              if column.cover(kind) is some(cover) and cover.height is none {
+              if column.cover(kind) is some(cover) and cover.given_height() is none {
                 top = row_top(cover, base, @section.settings.row_height)
                 is_counted(@features, column, @stations[index], kind, top)
               }
@@ -122,8 +124,12 @@ spec fn is_top_of(feature: Feature, column: Column, kind: CoverKind, station: St
   column.cover(kind) is some(cover)
     and feature.column == station.column
     and feature.kind == kind_of(kind)
-    and if cover.height is some(written) {
-      feature.top == station.ground.high + max(written, cover.floor)
+    and if cover.label is some(written) {
+      feature.top == station.ground.high + written
+    } else if cover.inherited is some(height) {
+      feature.top == station.ground.high + max(height, cover.floor)
+    } else {
+      true
     }
 }
 
@@ -180,7 +186,8 @@ spec fn kind_of(kind: CoverKind) -> Kind {
 
 // How high a tree or a roof could reach from ground that's anywhere within the bounds.
 spec fn least_top(column: Column, cover: Cover, ground: Bounds, row_height: Int) -> Int {
-  if cover.height is some(written) { return ground.high + max(written, cover.floor) }
+  if cover.label is some(written) { return ground.high + written }
+  if cover.inherited is some(height) { return ground.high + max(height, cover.floor) }
   rows = column.ground.span.line - cover.span.line
   max(ground.high + max(rows * row_height, cover.floor), ground.low + (rows + 1) * row_height)
 }
@@ -291,7 +298,7 @@ spec fn fits_rows(height: Int, column: Column, mast: DrawnMast, row_height: Int)
   height == from_ground
     or (height < from_ground
       and column.upper() is some(cover)
-      and cover.height is some(written)
+      and cover.given_height() is some(written)
       and height == written + (cover.span.line - mast.span.line) * row_height)
 }
 
@@ -302,7 +309,7 @@ spec fn is_supported(view: View, mast: Mast) -> Bool {
     if column.number() == mast.column
         and column.mast is some(upright)
         and column.upper() is some(cover)
-        and cover.height is some(written) {
+        and cover.given_height() is some(written) {
       mast.height() - written
         <= (cover.span.line - upright.span.line) * view.section.settings.row_height
     }
@@ -314,8 +321,8 @@ type Draft { section: Section, drawn: ProofOnly<Marks>, drawing: Sketch, extents
   claim @extents.size == @drawing.columns.size and distances.are_end_to_end(@extents)
   claim sketch.keeps_marks(@drawing.columns, @drawn)
   claim woods.are_marked(@drawing.columns, @drawn.breaks)
-  claim labels.keeps_labels(@drawing, @drawn) and labels.has_floors(@drawing, @drawn)
-  claim labels.keeps_tree_height(@drawing, @drawn, @section.settings.tree_height)
+  claim labels.keeps_labels(@drawing, @drawn) and floors.are_floored(@drawing.columns)
+  claim every column in @drawing.columns { trees.follows(column, @section.settings.tree_height) }
   claim labels.has_distinct_names(@drawing.columns)
   claim distances.keeps_distances(@drawing, @drawn, @extents)
 
@@ -399,7 +406,7 @@ fn measure(draft: Draft, mast_heights: Map<Text, Length>) -> View {
         if column.cover(kind) is some(cover) {
           top = least_top(column, cover, stations[done].ground, row_height)
           is_counted(features, column, stations[done], kind, top)
-            and if cover.height is none and scale is some(rows) {
+            and if cover.given_height() is none and scale is some(rows) {
               row = rows.ceiling - cover.span.line * rows.row_height
               is_counted(features, column, stations[done], kind, row)
             }
@@ -481,14 +488,11 @@ fn standing_on(ground: Feature, kind: CoverKind, cover: Cover, top: Int) -> Feat
 fn drawn_height(column: Column, mast: DrawnMast, row_height: Length) -> Int {
   from_ground = column.rows_to(mast.span) * row_height
   cover = column.upper() else return from_ground
-  written = cover.height else return from_ground
+  written = cover.given_height() else return from_ground
   min(from_ground, written + (column.rows_to(mast.span) - column.rows_to(cover.span)) * row_height)
 }
 
-// A tree or a roof with no written height reaches the top of its highest character. That's measured
-// from the ground's lowest bound too, since a label can leave the ground's own row empty. The
-// labels elsewhere in the view may allow that character's row to be higher still. None is below its
-// floor.
+// How high a tree or a roof counts as reaching.
 fn cover_top(
   column: Column,
   cover: Cover,
@@ -497,15 +501,28 @@ fn cover_top(
   scale: Scale?,
 ) -> Int {
   claim result >= least_top(column, cover, ground, row_height)
-  claim if cover.height is none and scale is some(rows) {
+  claim if cover.given_height() is none and scale is some(rows) {
     result >= rows.ceiling - cover.span.line * rows.row_height
   }
 
-  if cover.height is some(written) { return ground.high + max(written, cover.floor) }
+  if cover.label is some(written) { return ground.high + written }
+  height = cover.inherited else (drawn_top(column, cover, ground, row_height, scale) - ground.high)
+  ground.high + max(height, cover.floor)
+}
+
+// The top of the cover's highest character. That's measured from the ground's lowest bound too,
+// since a label can leave the ground's own row empty. The labels elsewhere in the view may allow
+// that character's row to be higher still.
+fn drawn_top(
+  column: Column,
+  cover: Cover,
+  ground: Bounds,
+  row_height: Length,
+  scale: Scale?,
+) -> Int {
   drawn = column.rows_to(cover.span) * row_height + max(ground.high, ground.low + row_height)
-  top = max(drawn, ground.high + cover.floor)
-  rows = scale else return top
-  max(top, rows.top(column.bottom_level() + column.rows_to(cover.span)))
+  rows = scale else return drawn
+  max(drawn, rows.top(column.bottom_level() + column.rows_to(cover.span)))
 }
 
 // The trees of a wooded break are as tall as the taller of the two that are next to it.
