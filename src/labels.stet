@@ -1,22 +1,15 @@
 // Gives each written name and height to the thing that it's about. Above the line, a label belongs
 // to what it rests on. Below the line, a height belongs to the ground over its first character.
-import ./floors
 import ./marks { HeightLabel, Marks, Word }
 import ./mistakes { Span }
-import ./sketch { Column, Cover, CoverKind, DrawnMast, Sketch }
-import ./trees
+import ./sketch { Column, Cover, CoverKind, Sketch }
 import ./units { Length }
 
-pub fn attach(edit drawing: Sketch, drawn: Marks, tree_height: Length? = none) {
+pub fn attach(edit drawing: Sketch, drawn: Marks) {
   proved require every column in drawing.columns { sketch.is_bare(column) }
   claim only_adds(old drawing.columns, drawing.columns)
   claim if succeeds {
-    keeps_labels(drawing, drawn) and floors.are_floored(drawing.columns)
-  }
-
-  claim if succeeds { has_distinct_names(drawing.columns) }
-  claim if succeeds {
-    every column in drawing.columns { trees.follows(column, tree_height) }
+    keeps_labels(drawing, drawn) and has_distinct_names(drawing.columns)
   }
 
   var used = Set<HeightLabel>()
@@ -58,10 +51,6 @@ pub fn attach(edit drawing: Sketch, drawn: Marks, tree_height: Length? = none) {
 
     proof still_kept(before, drawing, drawn)
   }
-
-  spec unshared = drawing
-  fill_in_heights(edit drawing.columns, tree_height)
-  proof still_kept(unshared, drawing, drawn)
 }
 
 // Whether every written height is held by what it's about, every word is a mast's name or a place
@@ -212,12 +201,15 @@ pub spec fn only_adds(before: [Column], after: [Column]) -> Bool {
       and (was.mast_name is none or now.mast_name == was.mast_name)
       and now.mast?.span == was.mast?.span
       and (was.mast?.height is none or now.mast == was.mast)
-      and every kind: CoverKind { only_adds_height(was.cover(kind), now.cover(kind)) }
+      and every kind: CoverKind { only_adds_label(was.cover(kind), now.cover(kind)) }
   }
 }
 
-spec fn only_adds_height(was: Cover?, now: Cover?) -> Bool {
-  now?.span == was?.span and (was?.label is none or now == was)
+spec fn only_adds_label(before: Cover?, after: Cover?) -> Bool {
+  was = before else return after is none
+  after is some(now)
+    and now == Cover { ..was, label: now.label }
+    and (was.label is none or now.label == was.label)
 }
 
 // What has been attached stays attached.
@@ -357,80 +349,5 @@ fn label_cover(edit drawing: Sketch, label: HeightLabel) {
 
     edit cover = drawing.columns[index].upper() else panic("the label rests on a tree or a roof")
     set_height(edit cover.label, label)
-  }
-}
-
-// Gives the trees and roofs that have no label their heights, from other labels and from `trees:`.
-fn fill_in_heights(edit columns: [Column], tree_height: Length?) {
-  proved require every column in columns { inherits_nothing(column) }
-  claim only_adds(old columns, columns)
-  claim floors.are_floored(columns)
-  claim every column in columns { trees.follows(column, tree_height) }
-
-  floors.spread(edit columns)
-  share_labels(edit columns)
-  if tree_height is some(height) { trees.set_heights(edit columns, height) }
-}
-
-spec fn inherits_nothing(column: Column) -> Bool {
-  every kind: CoverKind { column.cover(kind)?.inherited is none }
-}
-
-// A label is also the height of the covers of its kind that adjoin it, up to the first that's
-// labelled, drawn taller or drawn under the other kind. Where two labels reach, the greater holds.
-fn share_labels(edit columns: [Column]) {
-  proved require floors.are_floored(columns)
-  claim only_shares(old columns, columns)
-
-  for source in 0..columns.size {
-    invariant only_shares(old columns, columns) and floors.are_floored(columns)
-
-    share_one_way(edit columns, source, -1)
-    share_one_way(edit columns, source, 1)
-  }
-}
-
-fn share_one_way(edit columns: [Column], source: Size, step: Int) {
-  proved require step.abs() == 1 and floors.are_floored(columns)
-  claim only_shares(old columns, columns) and floors.are_floored(columns)
-
-  (some(kind), some(cover)) = (columns[source].upper_kind(), columns[source].upper()) else return
-  height = cover.label else return
-  rows = columns[source].rows_to(cover.span)
-  var index = source + step
-  while columns.get(index) is some(other) and can_inherit(other, kind, rows) {
-    invariant only_shares(old columns, columns)
-    invariant every done in min(source, index) + 1..max(source, index) {
-      0 <= done < columns.size and can_inherit((old columns)[done], kind, rows)
-    }
-
-    edit neighbour = columns[index].cover(kind) else panic("only a tree or a roof can inherit")
-    neighbour.inherited = max(height, neighbour.inherited else height)
-    index += step
-  }
-}
-
-// Whether the column takes the label of a tree or a roof beside it, which is drawn `rows` tall.
-fn can_inherit(column: Column, kind: CoverKind, rows: Int) -> Bool {
-  column.upper_kind() == kind
-    and column.cover(kind) is some(cover)
-    and cover.label is none
-    and column.rows_to(cover.span) <= rows
-}
-
-// Whether all that's changed is that some unlabelled upper covers have inherited a height, which is
-// no more than their floor.
-spec fn only_shares(before: [Column], after: [Column]) -> Bool {
-  after.size == before.size and every index, now in after {
-    was = before[index]
-    now == Column { ..was, tree: now.tree, roof: now.roof } and every kind: CoverKind {
-      now.cover(kind) == was.cover(kind)
-        or (was.upper_kind() == kind
-          and was.cover(kind) is some(cover)
-          and cover.label is none
-          and now.cover(kind)?.inherited is some(shared)
-          and shared <= cover.floor
-          and now.cover(kind) == Cover { ..cover, inherited: shared })
-    }
   }
 }

@@ -10,10 +10,6 @@ fn refusal(lines: [Str]) -> Text {
   "accepted"
 }
 
-fn cover_metres(lines: [Str]) -> List<Int> {
-  labelled(lines).map(column => (column.upper()?.given_height() else 0) / 1_000)
-}
-
 test "a mast takes the name that rests on it, and the height after that" {
   columns = labelled([
     "Alder 12m   Fir",
@@ -36,18 +32,6 @@ test "a height under the line is the ground's, even right after a mast's name" {
 
   expect columns[4].mast_name == "Dale" and columns[4].mast?.height is none
   expect columns[6].ground_height == 120_000
-}
-
-test "a label is the height of the rest of its wood, but not of a taller tree or a roof" {
-  expect cover_metres([
-    "  9m   *",
-    "  **   *",
-    "#*********_*",
-  ]) == [0, 9, 9, 9, 9, 9, 9, 0, 0, 0, 0, 0]
-}
-
-test "between two labels, the greater holds" {
-  expect cover_metres(["9m  4m", "*******_"]) == [9, 9, 9, 9, 4, 4, 4, 0]
 }
 
 test "refuses a mast with no name, and a name with no mast of its own" {

@@ -55,12 +55,12 @@ pub proof fn clears_every_column(view: View, link: Link, fix: Suggestion, index:
   claim passes_above(settings, line, station.extent.from, station.extent.to, station.ground.high)
   claim every kind: CoverKind {
     if column.cover(kind) is some(cover) {
-      top = least_top(column, cover, station.ground, settings.row_height)
+      top = covers.least_top(column, cover, station.ground, settings.row_height)
       passes_above(settings, line, station.extent.from, station.extent.to, top)
     }
   } by {
     if column.cover(kind) is some(cover) {
-      top = least_top(column, cover, station.ground, settings.row_height)
+      top = covers.least_top(column, cover, station.ground, settings.row_height)
       clears_station(view, link, fix, line, station, top)
     }
   }

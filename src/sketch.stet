@@ -9,7 +9,7 @@ pub fn CoverKind.other(self) -> CoverKind {
   if self == :tree { :roof } else { :tree }
 }
 
-// A tree or a roof. `span` is its highest character. Only one with no label gets the last two.
+// A tree or a roof. `span` is its highest character. covers.stet works out its height.
 pub data Cover {
   span: Span,
   label: Length? = none,  // the height that rests on it

@@ -2,6 +2,7 @@
 part safety
 
 import ./clearance
+import ./covers
 import ./distances { Extent }
 import ./floors
 import ./heights { Bounds, Misfit, Scale }
@@ -40,7 +41,12 @@ pub type View {
     has_feature(@features, @stations[index], :ground, @stations[index].ground.high)
       and every kind: CoverKind {
         if column.cover(kind) is some(cover) {
-          top = least_top(column, cover, @stations[index].ground, @section.settings.row_height)
+          top = covers.least_top(
+            column,
+            cover,
+            @stations[index].ground,
+            @section.settings.row_height,
+          )
           is_counted(@features, column, @stations[index], kind, top)
         }
       }
@@ -165,7 +171,7 @@ spec fn has_wood(
 spec fn least_tree(columns: [Column], stations: [Station], index: Int, row_height: Int) -> Int {
   (some(column), some(station)) = (columns.get(index), stations.get(index)) else return 0
   tree = column.tree else return 0
-  least_top(column, tree, station.ground, row_height) - station.ground.high
+  covers.least_top(column, tree, station.ground, row_height) - station.ground.high
 }
 
 spec fn has_feature(features: [Feature], station: Station, kind: Kind, top: Int) -> Bool {
@@ -182,14 +188,6 @@ spec fn fills(feature: Feature, station: Station, top: Int) -> Bool {
 
 spec fn kind_of(kind: CoverKind) -> Kind {
   if kind == :tree { :tree } else { :roof }
-}
-
-// How high a tree or a roof could reach from ground that's anywhere within the bounds.
-spec fn least_top(column: Column, cover: Cover, ground: Bounds, row_height: Int) -> Int {
-  if cover.label is some(written) { return ground.high + written }
-  if cover.inherited is some(height) { return ground.high + max(height, cover.floor) }
-  rows = column.ground.span.line - cover.span.line
-  max(ground.high + max(rows * row_height, cover.floor), ground.low + (rows + 1) * row_height)
 }
 
 // The top of the row that holds the cover's highest character, if level 0 is `base` high.
@@ -338,7 +336,10 @@ fn read_section(section: Section) -> Draft {
   drawn = marks_of(section)
   var drawing = sketch.assemble(drawn, mistakes.cell(section.first_line, 0))
   woods.mark(edit drawing, drawn.breaks)
-  labels.attach(edit drawing, drawn, section.settings.tree_height)
+  labels.attach(edit drawing, drawn)
+  spec attached = drawing
+  covers.fill_in_heights(edit drawing.columns, section.settings.tree_height)
+  proof covers.labels_stay(attached, drawing, drawn)
   extents = distances.restore(drawing, drawn, section.settings.column_width)
   Draft { section, drawn: proof_only(drawn), drawing, extents }
 }
@@ -404,7 +405,7 @@ fn measure(draft: Draft, mast_heights: Map<Text, Length>) -> View {
     invariant every done, column in draft.drawing.columns[..index] {
       every kind: CoverKind {
         if column.cover(kind) is some(cover) {
-          top = least_top(column, cover, stations[done].ground, row_height)
+          top = covers.least_top(column, cover, stations[done].ground, row_height)
           is_counted(features, column, stations[done], kind, top)
             and if cover.given_height() is none and scale is some(rows) {
               row = rows.ceiling - cover.span.line * rows.row_height
@@ -447,7 +448,7 @@ fn measure(draft: Draft, mast_heights: Map<Text, Length>) -> View {
       for kind in [upper, upper.other()] {
         cover = column.cover(kind) else continue
         covered =
-          standing_on(feature, kind, cover, cover_top(column, cover, ground, row_height, scale))
+          standing_on(feature, kind, cover, covers.top(column, cover, ground, row_height, scale))
         if kind == upper or covered.top > features[features.size - 1].top { features.push(covered) }
       }
     }
@@ -492,39 +493,6 @@ fn drawn_height(column: Column, mast: DrawnMast, row_height: Length) -> Int {
   min(from_ground, written + (column.rows_to(mast.span) - column.rows_to(cover.span)) * row_height)
 }
 
-// How high a tree or a roof counts as reaching.
-fn cover_top(
-  column: Column,
-  cover: Cover,
-  ground: Bounds,
-  row_height: Length,
-  scale: Scale?,
-) -> Int {
-  claim result >= least_top(column, cover, ground, row_height)
-  claim if cover.given_height() is none and scale is some(rows) {
-    result >= rows.ceiling - cover.span.line * rows.row_height
-  }
-
-  if cover.label is some(written) { return ground.high + written }
-  height = cover.inherited else (drawn_top(column, cover, ground, row_height, scale) - ground.high)
-  ground.high + max(height, cover.floor)
-}
-
-// The top of the cover's highest character. That's measured from the ground's lowest bound too,
-// since a label can leave the ground's own row empty. The labels elsewhere in the view may allow
-// that character's row to be higher still.
-fn drawn_top(
-  column: Column,
-  cover: Cover,
-  ground: Bounds,
-  row_height: Length,
-  scale: Scale?,
-) -> Int {
-  drawn = column.rows_to(cover.span) * row_height + max(ground.high, ground.low + row_height)
-  rows = scale else return drawn
-  max(drawn, rows.top(column.bottom_level() + column.rows_to(cover.span)))
-}
-
 // The trees of a wooded break are as tall as the taller of the two that are next to it.
 fn wood_height(
   columns: [Column],
@@ -545,7 +513,7 @@ fn wood_height(
 // How far the column's tree reaches above its highest ground, even if it's under a roof.
 fn tree_height(column: Column, ground: Bounds, row_height: Length, scale: Scale?) -> Int {
   tree = column.tree else panic("a wooded break has a tree on each side")
-  cover_top(column, tree, ground, row_height, scale) - ground.high
+  covers.top(column, tree, ground, row_height, scale) - ground.high
 }
 
 fn elevation(height: Int, span: Span) -> Elevation {
