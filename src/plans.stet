@@ -3,6 +3,7 @@ part promises, tables
 
 import ./limits { Limits }
 import ./links
+import ./mast_heights
 import ./network { Network }
 import ./relays { Hop }
 import ./search { Choices, Needs, State }
@@ -35,7 +36,7 @@ pub type Planner {
   claim search.are_sound(@choices)
 
 pub fn Planner.new(all_views: [View], whole: Network, allowed: Limits) -> Planner {
-  proved require sites.have_one_height(all_views), has_links_of(whole, all_views)
+  proved require mast_heights.have_one_height(all_views), has_links_of(whole, all_views)
   claim identical(result.all_views, all_views) and identical(result.allowed, allowed)
 
   all_sites = whole.names().map(name => Site(all_views, name, allowed.of(name)))
@@ -132,7 +133,7 @@ fn Planner.number(self, name: Str) -> Size {
 
 // How tall the stop's mast is once it's raised.
 pub fn Planner.height_of(self, stop: Stop) -> Int {
-  claim sites.has_height(@all_views, stop.name, result - 1_000 * stop.rise)
+  claim mast_heights.has_height(@all_views, stop.name, result - 1_000 * stop.rise)
 
   @sites[@number(stop.name)].height + stop.rise * units.metre
 }

@@ -6,10 +6,10 @@ import unicode
 import ./heights { Bounds, GroundLabel }
 import ./limits { Limits }
 import ./links { Link, Obstruction, Suggestion }
+import ./mast_heights
 import ./mistakes { Mistake }
 import ./network { Network, Route }
 import ./plans { Plan, Planner }
-import ./sites
 import ./terrain { Kind, Mast }
 import ./units { distance, metres }
 import ./views { View }
@@ -34,7 +34,7 @@ fn Request.wants(self, first: Str, second: Str) -> Bool {
 pub fn write(all_views: [View], request: Request = Request {}) -> Text {
   // Whatever is asked for, nothing is reported unless each mast has one height in all its views,
   // and only a file that fails that is refused here as a mistake.
-  claim (fails Mistake) != sites.have_one_height(all_views)
+  claim (fails Mistake) != mast_heights.have_one_height(all_views)
 
   // Each chain uses only links that are clear in every view that has them, no such chain has fewer
   // hops, and there's said to be none only if there's none.
@@ -48,7 +48,7 @@ pub fn write(all_views: [View], request: Request = Request {}) -> Text {
       and plans.is_best(all_views, allowed, plan)
   }
 
-  sites.check_heights(all_views)
+  mast_heights.check_views_agree(all_views)
   names = views.mast_names(all_views)
   for name in request.names() {
     if not names.has(name) { fail UnknownMast { name } }

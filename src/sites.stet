@@ -1,52 +1,16 @@
 // Each mast as a plan sees it: how tall it is today, and how far it may be raised.
 import ./limits { Limit }
-import ./mistakes
-import ./terrain { Mast }
-import ./units { metres }
+import ./mast_heights
+import ./units
 import ./views { View }
 
 // `max_rise` is in whole metres.
 pub data Site { name: Text, height: Int, max_rise: Size }
 
-// A chain or a plan needs each mast to have one height, but a mast with none written is read afresh
-// in each view.
-pub fn check_heights(all_views: [View]) {
-  claim succeeds == have_one_height(all_views)
-
-  var heights = Map<Text, Int>()
-  for index, view in all_views {
-    invariant every name, height in heights { is_read_as(all_views, name, height) }
-    invariant every done in all_views[..index] { are_listed(heights, done.masts) }
-
-    for position, mast in view.masts {
-      invariant every name, height in heights { is_read_as(all_views, name, height) }
-      invariant every done in all_views[..index] { are_listed(heights, done.masts) }
-      invariant are_listed(heights, view.masts[..position])
-
-      earlier = heights.get_or_insert(mast.name, mast.height())
-      if earlier != mast.height() {
-        readings = "{metres(mast.height())} here and {metres(earlier)} in an earlier view"
-        fail mistakes.cell(mast.line, mast.column)
-          .mistake("{mast.name} is read as {readings}, so write its height after its name")
-      }
-    }
-  }
-}
-
-spec fn is_read_as(all_views: [View], name: Str, height: Int) -> Bool {
-  any view in all_views {
-    any mast in view.masts { mast.name == name and mast.height() == height }
-  }
-}
-
-spec fn are_listed(heights: Map<Text, Int>, masts: [Mast]) -> Bool {
-  every mast in masts { heights.get(mast.name) == mast.height() }
-}
-
 pub fn Site.new(all_views: [View], name: Str, limit: Limit) -> Site {
   require all_views.any(view => view.masts.any(mast => mast.name == name))
   claim result.name == name
-  claim if have_one_height(all_views) { result.fits(all_views, limit) }
+  claim if mast_heights.have_one_height(all_views) { result.fits(all_views, limit) }
 
   drawn = all_views.flat_map(view => view.masts.filter(mast => mast.name == name))
   highest = drawn.max_by(mast => mast.antenna) else panic("it's drawn in some view")
@@ -54,20 +18,6 @@ pub fn Site.new(all_views: [View], name: Str, limit: Limit) -> Site {
   // A drawing is refused if an antenna comes out more than 1,000 km up.
   room = min(limit.height - highest.height(), units.max_length - highest.antenna)
   Site { name, height: highest.height(), max_rise: max(room, 0) / units.metre }
-}
-
-pub spec fn have_one_height(all_views: [View]) -> Bool {
-  every view in all_views {
-    every mast in view.masts { has_height(all_views, mast.name, mast.height()) }
-  }
-}
-
-pub spec fn has_height(all_views: [View], name: Str, height: Int) -> Bool {
-  every view in all_views {
-    every mast in view.masts {
-      if mast.name == name { mast.height() == height }
-    }
-  }
 }
 
 // Whether the mast could be that many metres taller, and still be in range in every view.
@@ -89,7 +39,7 @@ pub spec fn may_rise(all_views: [View], name: Str, limit: Limit, rise: Int) -> B
 
 // Whether the site has its mast's height, and the greatest rise that the limit allows.
 pub spec fn Site.fits(self, all_views: [View], limit: Limit) -> Bool {
-  has_height(all_views, @name, @height)
+  mast_heights.has_height(all_views, @name, @height)
     and may_rise(all_views, @name, limit, @max_rise)
     and not may_rise(all_views, @name, limit, @max_rise + 1)
 }

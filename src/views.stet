@@ -4,18 +4,17 @@ part safety
 import ./clearance
 import ./covers
 import ./distances { Extent }
-import ./floors
+import ./drafts { Draft }
 import ./heights { Bounds, Misfit, Scale }
 import ./labels
 import ./links { Link, Suggestion }
-import ./marks { HeightLabel, Marks }
+import ./marks { HeightLabel }
+import ./mast_heights
 import ./mistakes { Span }
 import ./sections { Section, Settings }
-import ./sketch { Column, Cover, CoverKind, DrawnMast, Sides, Sketch }
+import ./sketch { Column, Cover, CoverKind, DrawnMast, Sides }
 import ./terrain { Feature, Kind, Mast }
-import ./trees
 import ./units { Elevation, Length }
-import ./woods
 
 // The ground in one column.
 pub data Station { column: Size, extent: Extent, ground: Bounds }
@@ -239,7 +238,7 @@ pub fn mast_names(all_views: [View]) -> List<Text> {
 pub fn read(text: Str) -> List<View> {
   claim if succeeds { sections.split(text) == result.map(view => view.section) }
   claim if succeeds {
-    every view in result { view.draft.drawn == marks_of(view.section) }
+    every view in result { view.draft.drawn == drafts.marks_of(view.section) }
   }
 
   // A mast's written height holds in every view.
@@ -248,7 +247,9 @@ pub fn read(text: Str) -> List<View> {
       every column in source.columns() {
         every view in result {
           every mast in view.masts {
-            if written_height(column, mast.name) is some(height) { mast.height() == height }
+            if mast_heights.written_height(column, mast.name) is some(height) {
+              mast.height() == height
+            }
           }
         }
       }
@@ -260,25 +261,22 @@ pub fn read(text: Str) -> List<View> {
     every view in result {
       every mast in view.masts {
         (is_as_drawn(view, mast) and is_supported(view, mast)) or any source in result {
-          any column in source.columns() { written_height(column, mast.name) is not none }
+          any column in source.columns() {
+            mast_heights.written_height(column, mast.name) is not none
+          }
         }
       }
     }
   }
 
-  drafts = sections.split(text).map(read_section)
-  mast_heights = written_mast_heights(drafts)
-  all_views = drafts.map(draft => measure(draft, mast_heights))
+  all_drafts = sections.split(text).map(drafts.read)
+  written = mast_heights.written_in(all_drafts)
+  all_views = all_drafts.map(draft => measure(draft, written))
 
   // Each view has the columns of its draft, so the written heights are those of the views.
-  prove every index, draft in drafts { all_views[index].draft == draft }
+  prove every index, draft in all_drafts { all_views[index].draft == draft }
 
   all_views
-}
-
-// The height that a column gives the mast of this name.
-spec fn written_height(column: Column, name: Str) -> Length? {
-  if column.mast_name == name { column.mast?.height } else { none }
 }
 
 spec fn is_as_drawn(view: View, mast: Mast) -> Bool {
@@ -314,75 +312,11 @@ spec fn is_supported(view: View, mast: Mast) -> Bool {
   }
 }
 
-// One drawing, with its labels attached and its distances restored.
-type Draft { section: Section, drawn: ProofOnly<Marks>, drawing: Sketch, extents: List<Extent> }
-  claim @extents.size == @drawing.columns.size and distances.are_end_to_end(@extents)
-  claim sketch.keeps_marks(@drawing.columns, @drawn)
-  claim woods.are_marked(@drawing.columns, @drawn.breaks)
-  claim labels.keeps_labels(@drawing, @drawn) and floors.are_floored(@drawing.columns)
-  claim every column in @drawing.columns { trees.follows(column, @section.settings.tree_height) }
-  claim labels.has_distinct_names(@drawing.columns)
-  claim distances.keeps_distances(@drawing, @drawn, @extents)
-
-fn marks_of(section: Section) -> Marks {
-  marks.read(section.first_line, section.lines.map(line => line[..]))
-}
-
-fn read_section(section: Section) -> Draft {
-  claim if succeeds {
-    result.section == section and result.drawn == marks_of(section)
-  }
-
-  drawn = marks_of(section)
-  var drawing = sketch.assemble(drawn, mistakes.cell(section.first_line, 0))
-  woods.mark(edit drawing, drawn.breaks)
-  labels.attach(edit drawing, drawn)
-  spec attached = drawing
-  covers.fill_in_heights(edit drawing.columns, section.settings.tree_height)
-  proof covers.labels_stay(attached, drawing, drawn)
-  extents = distances.restore(drawing, drawn, section.settings.column_width)
-  Draft { section, drawn: proof_only(drawn), drawing, extents }
-}
-
-// A name means the same mast in every view, so a height that's written once holds in all of them.
-fn written_mast_heights(drafts: [Draft]) -> Map<Text, Length> {
-  claim if succeeds {
-    every draft in drafts {
-      every column in draft.drawing.columns {
-        if column.mast_name is some(name) and column.mast?.height is some(height) {
-          result.get(name) == height
-        }
-      }
-    }
-  }
-
-  claim if succeeds {
-    every name, _ in result {
-      any draft in drafts {
-        any column in draft.drawing.columns { written_height(column, name) is not none }
-      }
-    }
-  }
-
-  var written = Map<Text, Length>()
-  for draft in drafts {
-    for column in draft.drawing.columns {
-      (some(mast), some(name)) = (column.mast, column.mast_name) else continue
-      height = mast.height else continue
-      if written.get_or_insert(name, height) != height {
-        fail mast.span.mistake("{name} has a different height in an earlier view")
-      }
-    }
-  }
-
-  written
-}
-
-fn measure(draft: Draft, mast_heights: Map<Text, Length>) -> View {
+fn measure(draft: Draft, written_heights: Map<Text, Length>) -> View {
   claim if succeeds { result.draft == draft }
   claim if succeeds {
     every mast in result.masts {
-      if mast_heights.get(mast.name) is some(height) {
+      if written_heights.get(mast.name) is some(height) {
         mast.height() == height
       } else {
         is_as_drawn(result, mast) and is_supported(result, mast)
@@ -427,7 +361,8 @@ fn measure(draft: Draft, mast_heights: Map<Text, Length>) -> View {
         stands_on(mast, column, stations[done])
           and column.mast is some(upright)
           and mast.height()
-            == (mast_heights.get(mast.name) else drawn_height(column, upright, row_height))
+            == (written_heights.get(mast.name)
+              else mast_heights.as_drawn(column, upright, row_height))
       }
     }
 
@@ -460,7 +395,7 @@ fn measure(draft: Draft, mast_heights: Map<Text, Length>) -> View {
     }
 
     (some(mast), some(name)) = (column.mast, column.mast_name) else continue
-    height = mast_heights.get(name) else drawn_height(column, mast, row_height)
+    height = written_heights.get(name) else mast_heights.as_drawn(column, mast, row_height)
     masts.push(Mast {
       name,
       line: mast.span.line,
@@ -482,15 +417,6 @@ fn standing_on(ground: Feature, kind: CoverKind, cover: Cover, top: Int) -> Feat
     kind: if kind == :tree { :tree } else { :roof },
     top: elevation(top, cover.span),
   }
-}
-
-// The height of a mast that has none written. A label on the roof under it can only lower it, since
-// that label may have come from a taller part of the building.
-fn drawn_height(column: Column, mast: DrawnMast, row_height: Length) -> Int {
-  from_ground = column.rows_to(mast.span) * row_height
-  cover = column.upper() else return from_ground
-  written = cover.given_height() else return from_ground
-  min(from_ground, written + (column.rows_to(mast.span) - column.rows_to(cover.span)) * row_height)
 }
 
 // The trees of a wooded break are as tall as the taller of the two that are next to it.
