@@ -86,7 +86,7 @@ pub proof fn clears_a_wooded_break(
   spec line = sightline(link, fix, link.west.foot, link.east.foot)
   spec station = view.stations[index]
   spec top =
-    station.ground.high + least_tree(view.columns(), view.stations, side, settings.row_height)
+    station.ground.high + woods.least_tree(view.columns(), view.stations, side, settings.row_height)
   claim passes_above(settings, line, station.extent.from, station.extent.to, top)
 
   clears_station(view, link, fix, line, station, top)

@@ -1,6 +1,12 @@
 // What's in a side view, in true distances and heights. Distances run east from the drawing's left
 // edge, and columns count from 0, as in the lines of the file.
+import ./distances { Extent }
+import ./heights { Bounds }
+import ./mistakes { Span }
 import ./units { Elevation, Length }
+
+// The ground in one column.
+pub data Station { column: Size, extent: Extent, ground: Bounds }
 
 pub type Kind = ground | tree | roof
 
@@ -23,4 +29,9 @@ pub fn Mast.height(self) -> Int { @antenna - @foot }
 
 pub fn Mast.raised(self, metres: Size) -> Mast {
   Mast { ..self, antenna: @antenna + metres * units.metre }
+}
+
+// `span` is what's refused if the height is out of range.
+pub fn elevation(height: Int, span: Span) -> Elevation {
+  Elevation.of(height) else fail span.mistake("this comes out more than 1000 km up or down")
 }

@@ -3,21 +3,18 @@ part safety
 
 import ./clearance
 import ./covers
-import ./distances { Extent }
 import ./drafts { Draft }
-import ./heights { Bounds, Misfit, Scale }
+import ./heights { Bounds, Misfit }
 import ./labels
 import ./links { Link, Suggestion }
 import ./marks { HeightLabel }
 import ./mast_heights
-import ./mistakes { Span }
+import ./profile { fills, has_feature, has_wood, is_counted, is_part_of }
 import ./sections { Section, Settings }
-import ./sketch { Column, Cover, CoverKind, DrawnMast, Sides }
-import ./terrain { Feature, Kind, Mast }
-import ./units { Elevation, Length }
-
-// The ground in one column.
-pub data Station { column: Size, extent: Extent, ground: Bounds }
+import ./sketch { Column, Cover, CoverKind, DrawnMast }
+import ./terrain { Feature, Mast, Station }
+import ./units { Length }
+import ./woods
 
 // The lists run from west to east. `draft` is what it was measured from, for the claims to speak
 // of.
@@ -114,81 +111,6 @@ pub spec fn View.fits_scale(self) -> Bool {
   heights.can_fit(@columns(), @section.settings.row_height)
 }
 
-spec fn is_part_of(feature: Feature, column: Column, station: Station) -> Bool {
-  feature.from == station.extent.from
-    and feature.to == station.extent.to
-    and if feature.kind == :ground {
-      feature.top == station.ground.high
-    } else {
-      (any kind: CoverKind { is_top_of(feature, column, kind, station) })
-        or (column.wood is not none and feature.column == station.column and feature.kind == :tree)
-    }
-}
-
-spec fn is_top_of(feature: Feature, column: Column, kind: CoverKind, station: Station) -> Bool {
-  column.cover(kind) is some(cover)
-    and feature.column == station.column
-    and feature.kind == kind_of(kind)
-    and if cover.label is some(written) {
-      feature.top == station.ground.high + written
-    } else if cover.inherited is some(height) {
-      feature.top == station.ground.high + max(height, cover.floor)
-    } else {
-      true
-    }
-}
-
-// Whether the column's tree or roof counts at least up to `top`. It has a feature of its own,
-// unless it's drawn under the other and that one's is as high.
-spec fn is_counted(
-  features: [Feature],
-  column: Column,
-  station: Station,
-  kind: CoverKind,
-  top: Int,
-) -> Bool {
-  has_feature(features, station, kind_of(kind), top)
-    or (column.upper_kind() is some(upper) and has_feature(features, station, kind_of(upper), top))
-}
-
-spec fn has_wood(
-  features: [Feature],
-  station: Station,
-  columns: [Column],
-  stations: [Station],
-  sides: Sides,
-  row_height: Int,
-) -> Bool {
-  height = max(
-    least_tree(columns, stations, sides.west, row_height),
-    least_tree(columns, stations, sides.east, row_height),
-  )
-  has_feature(features, station, :tree, station.ground.high + height)
-}
-
-// How far a column's tree could reach above its highest ground, or 0 if it has none.
-spec fn least_tree(columns: [Column], stations: [Station], index: Int, row_height: Int) -> Int {
-  (some(column), some(station)) = (columns.get(index), stations.get(index)) else return 0
-  tree = column.tree else return 0
-  covers.least_top(column, tree, station.ground, row_height) - station.ground.high
-}
-
-spec fn has_feature(features: [Feature], station: Station, kind: Kind, top: Int) -> Bool {
-  any feature in features { feature.kind == kind and fills(feature, station, top) }
-}
-
-// Whether the feature fills the station's column from side to side, at least up to `top`.
-spec fn fills(feature: Feature, station: Station, top: Int) -> Bool {
-  feature.column == station.column
-    and feature.from == station.extent.from
-    and feature.to == station.extent.to
-    and feature.top >= top
-}
-
-spec fn kind_of(kind: CoverKind) -> Kind {
-  if kind == :tree { :tree } else { :roof }
-}
-
 // The top of the row that holds the cover's highest character, if level 0 is `base` high.
 spec fn row_top(cover: Cover, base: Int, row_height: Int) -> Int {
   base + (1 - cover.span.line) * row_height
@@ -282,8 +204,8 @@ pub fn read(text: Str) -> List<View> {
 spec fn is_as_drawn(view: View, mast: Mast) -> Bool {
   any column in view.columns() {
     column.number() == mast.column
-      and column.mast is some(upright)
-      and fits_rows(mast.height(), column, upright, view.section.settings.row_height)
+      and column.mast is some(drawn)
+      and fits_rows(mast.height(), column, drawn, view.section.settings.row_height)
   }
 }
 
@@ -303,11 +225,11 @@ spec fn fits_rows(height: Int, column: Column, mast: DrawnMast, row_height: Int)
 spec fn is_supported(view: View, mast: Mast) -> Bool {
   every column in view.columns() {
     if column.number() == mast.column
-        and column.mast is some(upright)
+        and column.mast is some(drawn)
         and column.upper() is some(cover)
         and cover.given_height() is some(written) {
       mast.height() - written
-        <= (cover.span.line - upright.span.line) * view.section.settings.row_height
+        <= (cover.span.line - drawn.span.line) * view.section.settings.row_height
     }
   }
 }
@@ -324,124 +246,73 @@ fn measure(draft: Draft, written_heights: Map<Text, Length>) -> View {
     }
   }
 
+  columns = draft.drawing.columns
   row_height = draft.section.settings.row_height
-  scale = heights.scale_of(draft.drawing.columns, row_height)
-  grounds = heights.restore(draft.drawing.columns, row_height)
+  scale = heights.scale_of(columns, row_height)
+  grounds = heights.restore(columns, row_height)
   stations = List.filled_by(grounds.size, index => Station {
-    column: draft.drawing.columns[index].number(),
+    column: columns[index].number(),
     extent: draft.extents[index],
     ground: grounds[index],
   })
 
+  // These share a loop so that of several things that are out of range, the westmost is refused.
   var features = List<Feature>(), masts = List<Mast>()
-  for index, station in stations {
-    // Each tree and roof so far reaches as high as its own ground allows, and as the labels do.
-    invariant every done, column in draft.drawing.columns[..index] {
-      every kind: CoverKind {
-        if column.cover(kind) is some(cover) {
-          top = covers.least_top(column, cover, stations[done].ground, row_height)
-          is_counted(features, column, stations[done], kind, top)
-            and if cover.given_height() is none and scale is some(rows) {
-              row = rows.ceiling - cover.span.line * rows.row_height
-              is_counted(features, column, stations[done], kind, row)
-            }
-        }
-      }
+  for index, column in columns {
+    invariant every done in 0..index {
+      profile.has_column(features, columns, stations, done, row_height, scale)
     }
 
-    invariant every done, column in draft.drawing.columns[..index] {
-      if column.wood is some(sides) {
-        has_wood(features, stations[done], draft.drawing.columns, stations, sides, row_height)
-      }
+    invariant every feature in features {
+      any done in 0..index { is_part_of(feature, columns[done], stations[done]) }
     }
 
     invariant every mast in masts {
       any done in 0..index {
-        column = draft.drawing.columns[done]
-        stands_on(mast, column, stations[done])
-          and column.mast is some(upright)
-          and mast.height()
-            == (written_heights.get(mast.name)
-              else mast_heights.as_drawn(column, upright, row_height))
+        is_mast_in(mast, columns[done], stations[done], written_heights, row_height)
       }
     }
 
-    // Every feature so far comes from a column that's done.
-    invariant every feature in features {
-      any done in 0..index {
-        is_part_of(feature, draft.drawing.columns[done], stations[done])
-      }
+    profile.add_column(edit features, columns, stations, index, row_height, scale)
+    if mast_in(column, stations[index], written_heights, row_height) is some(mast) {
+      masts.push(mast)
     }
-
-    column = draft.drawing.columns[index]
-    Station { column: number, extent, ground } = station
-
-    top = elevation(ground.high, column.ground.span)
-    feature = Feature { column: number, kind: :ground, from: extent.from, to: extent.to, top }
-    features.push(feature)
-    if column.upper_kind() is some(upper) {
-      for kind in [upper, upper.other()] {
-        cover = column.cover(kind) else continue
-        covered =
-          standing_on(feature, kind, cover, covers.top(column, cover, ground, row_height, scale))
-        if kind == upper or covered.top > features[features.size - 1].top { features.push(covered) }
-      }
-    }
-
-    if column.wood is some(sides) {
-      tallest = wood_height(draft.drawing.columns, stations, sides, row_height, scale)
-      treetop = elevation(ground.high + tallest, column.ground.span)
-      features.push(Feature { ..feature, kind: :tree, top: treetop })
-    }
-
-    (some(mast), some(name)) = (column.mast, column.mast_name) else continue
-    height = written_heights.get(name) else mast_heights.as_drawn(column, mast, row_height)
-    masts.push(Mast {
-      name,
-      line: mast.span.line,
-      column: number,
-      at: extent.middle,
-      foot: elevation(ground.low, mast.span),
-      antenna: elevation(ground.low + height, mast.span),
-    })
   }
 
-  misfit = heights.worst_misfit(draft.drawing.columns, row_height)
+  misfit = heights.worst_misfit(columns, row_height)
   View { section: draft.section, stations, features, masts, misfit, draft: proof_only(draft) }
 }
 
-// The feature for a tree or a roof, in the same column as the feature for its ground.
-fn standing_on(ground: Feature, kind: CoverKind, cover: Cover, top: Int) -> Feature {
-  Feature {
-    ..ground,
-    kind: if kind == :tree { :tree } else { :roof },
-    top: elevation(top, cover.span),
+fn mast_in(
+  column: Column,
+  station: Station,
+  written_heights: Map<Text, Length>,
+  row_height: Length,
+) -> Mast? {
+  (drawn, name) = (try column.mast, try column.mast_name)
+  height = written_heights.get(name) else mast_heights.as_drawn(column, drawn, row_height)
+  Mast {
+    name,
+    line: drawn.span.line,
+    column: station.column,
+    at: station.extent.middle,
+    foot: terrain.elevation(station.ground.low, drawn.span),
+    antenna: terrain.elevation(station.ground.low + height, drawn.span),
   }
 }
 
-// The trees of a wooded break are as tall as the taller of the two that are next to it.
-fn wood_height(
-  columns: [Column],
-  stations: [Station],
-  sides: Sides,
+spec fn is_mast_in(
+  mast: Mast,
+  column: Column,
+  station: Station,
+  written_heights: Map<Text, Length>,
   row_height: Length,
-  scale: Scale?,
-) -> Int {
-  claim result >= least_tree(columns, stations, sides.west, row_height)
-  claim result >= least_tree(columns, stations, sides.east, row_height)
-
-  max(
-    tree_height(columns[sides.west], stations[sides.west].ground, row_height, scale),
-    tree_height(columns[sides.east], stations[sides.east].ground, row_height, scale),
-  )
-}
-
-// How far the column's tree reaches above its highest ground, even if it's under a roof.
-fn tree_height(column: Column, ground: Bounds, row_height: Length, scale: Scale?) -> Int {
-  tree = column.tree else panic("a wooded break has a tree on each side")
-  covers.top(column, tree, ground, row_height, scale) - ground.high
-}
-
-fn elevation(height: Int, span: Span) -> Elevation {
-  Elevation.of(height) else fail span.mistake("this comes out more than 1000 km up or down")
+) -> Bool {
+  stands_on(mast, column, station)
+    and column.mast is some(drawn)
+    and if written_heights.get(mast.name) is some(height) {
+      mast.height() == height
+    } else {
+      mast.height() == mast_heights.as_drawn(column, drawn, row_height)
+    }
 }

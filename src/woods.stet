@@ -1,6 +1,10 @@
-// Finds the breaks that stand for a stretch of wood.
+// Finds the breaks that stand for a stretch of wood, and how tall their trees are.
+import ./covers
+import ./heights { Bounds, Scale }
 import ./marks { Break }
 import ./sketch { Column, Sides, Sketch }
+import ./terrain { Station }
+import ./units { Length }
 
 pub fn mark(edit drawing: Sketch, breaks: [Break]) {
   proved require every column in drawing.columns { column.wood is none }
@@ -25,6 +29,36 @@ pub fn mark(edit drawing: Sketch, breaks: [Break]) {
 fn tree_at(drawing: Sketch, number: Int) -> Size? {
   index = try drawing.index_of(number)
   if drawing.columns[index].tree is none { none } else { index }
+}
+
+// The trees of a wooded break are as tall as the taller of the two that are next to it.
+pub fn height(
+  columns: [Column],
+  stations: [Station],
+  sides: Sides,
+  row_height: Length,
+  scale: Scale?,
+) -> Int {
+  claim result >= least_tree(columns, stations, sides.west, row_height)
+  claim result >= least_tree(columns, stations, sides.east, row_height)
+
+  max(
+    side_height(columns[sides.west], stations[sides.west].ground, row_height, scale),
+    side_height(columns[sides.east], stations[sides.east].ground, row_height, scale),
+  )
+}
+
+// How far the column's tree reaches above its highest ground, even if it's under a roof.
+fn side_height(column: Column, ground: Bounds, row_height: Length, scale: Scale?) -> Int {
+  tree = column.tree else panic("a wooded break has a tree on each side")
+  covers.top(column, tree, ground, row_height, scale) - ground.high
+}
+
+// How far a column's tree could reach above its highest ground, or 0 if it has none.
+pub spec fn least_tree(columns: [Column], stations: [Station], index: Int, row_height: Int) -> Int {
+  (some(column), some(station)) = (columns.get(index), stations.get(index)) else return 0
+  tree = column.tree else return 0
+  covers.least_top(column, tree, station.ground, row_height) - station.ground.high
 }
 
 // Whether just the columns of the wooded breaks are marked, each with its own break's sides.
