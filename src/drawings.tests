@@ -1,4 +1,5 @@
 // Checks the rules on what the program makes of random valleys, drawn as text.
+import ./helpers { views_in }
 import ./links { Link }
 import ./mistakes { Mistake }
 import ./physics { Beam, Site }
@@ -9,7 +10,7 @@ import ./views
 
 // The links of the first view, by the names of their masts in alphabetical order.
 fn links_in(text: Str) -> Map<(Text, Text), Link> {
-  view = views.read(text)[0]
+  view = views_in(text)[0]
   var found = Map<(Text, Text), Link>()
   for first in view.masts {
     for second in view.masts.filter(mast => mast.name > first.name) {
@@ -21,7 +22,7 @@ fn links_in(text: Str) -> Map<(Text, Text), Link> {
 }
 
 fn check_columns(valley: Valley) {
-  view = views.read(valley.draw())[0]
+  view = views_in(valley.draw())[0]
   for index, site in physics.sites(valley) {
     (extent, ground) = (view.stations[index].extent, view.stations[index].ground)
     expect extent.from == site.from and extent.middle == site.middle and extent.to == site.to
@@ -84,8 +85,8 @@ fn highest_top(view: views.View, column: Size) -> Int {
 
 test "a trees: line lowers no ground and no roof" (plan: Plan, trees: TreeCentimetres) {
   valley = Valley(Plan { ..plan, trees: none })
-  before = views.read(valley.draw())[0]
-  after = views.read(Valley { ..valley, trees }.draw())[0]
+  before = views_in(valley.draw())[0]
+  after = views_in(Valley { ..valley, trees }.draw())[0]
   expect after.stations == before.stations
   for feature in before.features {
     // A roof that's under a tree is only listed while it's the higher of the two.
@@ -109,8 +110,8 @@ test "a trees: line lowers no ground and no roof" (plan: Plan, trees: TreeCentim
 test "trees: drawn gives the same report as no trees: line" (plan: Plan) {
   text = Valley(Plan { ..plan, trees: none }).draw()
   request = report.Request { shows_ground: true }
-  expect report.write(views.read("trees: drawn\n{text}"), request)
-    == report.write(views.read(text), request)
+  expect report.write(views_in("trees: drawn\n{text}"), request)
+    == report.write(views_in(text), request)
 }
 
 test "the obstructed columns are those of a plain model" (plan: Plan) {
@@ -152,7 +153,7 @@ test "writing in the suggested heights clears the link" (plan: Plan) {
   heights[step_count - 1] = none
   text = Valley(Plan { ..plan, heights }).draw()
   link = links_in(text)[("A", "Z")]
-  printed = report.write(views.read(text), report.Request { from: "A", to: "Z" })
+  printed = report.write(views_in(text), report.Request { from: "A", to: "Z" })
   fixes = printed.lines().filter_map(line => line.cut_text(" raise ").1)
   expect fixes.size == link.suggestions.size
 
@@ -223,7 +224,7 @@ test "a file is refused only if the model reads a mast at two heights, and alway
   }))
 
   has_one_height = readings.size == Set.of(readings.map(reading => reading.0)).size
-  all_views = views.read(file_of(drawn))
+  all_views = views_in(file_of(drawn))
   _ = report.write(all_views) catch Mistake(mistake) {
     expect not has_one_height and mistake.describe().contains(" is read as ")
     return
@@ -246,7 +247,7 @@ test "the report's verdicts are the model's, and its chains are the shortest tha
     }
   }
 
-  printed = report.write(views.read(file_of(drawn) + written))
+  printed = report.write(views_in(file_of(drawn) + written))
   usable = checked_links(printed, drawn)
 
   names = Set.of(drawn.flat_map(valley => valley.masts().map(mast => mast.0))).keys()
@@ -314,7 +315,7 @@ test "drawn to scale, any true labels leave every true height in range" (
     cells[index].label = if is_labelled { truth[index] } else { none }
   }
 
-  view = views.read(valley.draw())[0]
+  view = views_in(valley.draw())[0]
   for index, cell in valley.cells {
     (ground, height) = (view.stations[index].ground, truth[index] * 1_000)
     expect ground.low <= height <= ground.high
@@ -334,7 +335,7 @@ test "drawn to scale, any true labels leave every true height in range" (
 }
 
 fn check_warning(valley: Valley, request: report.Request) {
-  lines = report.write(views.read(valley.draw()), request).lines().map(line => copy line)
+  lines = report.write(views_in(valley.draw()), request).lines().map(line => copy line)
   warnings = lines.filter(line => line.starts_with("Warning"))
   (west, east) = physics.misfit(valley) else {
     expect warnings.is_empty() and lines[1] == ""

@@ -1,5 +1,5 @@
 // How tall a plan may make each mast.
-import ./sections
+import ./sections { LimitLine }
 import ./units
 import ./views { View }
 
@@ -26,10 +26,11 @@ pub data Limits { general: Limit, by_mast: Map<Text, Limit> }
 pub fn Limits.of(self, name: Str) -> Limit { @by_mast.get(name) else @general }
 
 // Reads the file's `limit:` lines, and returns each limit by the name of its mast.
-pub fn read(text: Str, all_views: [View]) -> Map<Text, Limit> {
+pub fn read(lines: [LimitLine], all_views: [View]) -> Map<Text, Limit> {
   names = Set.of(views.mast_names(all_views))
   var by_mast = Map<Text, Limit>()
-  for (span, value) in sections.limit_lines(text) {
+  for line in lines {
+    LimitLine { span, value } = line
     name = value.words().first() else ""
     limit = Limit.read(value.trim_prefix(name).trim())
       else fail span.mistake("expected a mast and a height such as Knoll 9.5 m, from 0 m to 300 m")

@@ -1,8 +1,10 @@
+import ./inputs
+
 const head = "column: 100 m\nrow: 10 m\nfrequency: 5.8 GHz\n"
 const drawing = "Ash  Elm\n|____|\n"
 
 fn heights_in(text: Str) -> List<(Text, Int)> {
-  read(text, views.read(text)).map((name, limit) => (copy name, Int(limit.height)))
+  inputs.read(text).limits_by_mast.map((name, limit) => (copy name, Int(limit.height)))
 }
 
 fn refusal(text: Str) -> Text {
@@ -21,8 +23,8 @@ test "a limit may stand anywhere, and changes no view" {
   text = "limit: Elm 9.5 m\n{head}view: One\nnote: x\n{drawing} limit :Ash \t 40m \n"
   expect heights_in(text) == [("Elm", 9_500), ("Ash", 40_000)]
   expect heights_in("\u{feff}{text}".replace("\n", "\r\n")) == heights_in(text)
-  expect sections.split("{head}view: One\nlimit: Ash 0m\n{drawing}")
-    == sections.split("{head}view: One\nnote: x\n{drawing}")
+  expect sections.split("{head}view: One\nlimit: Ash 0m\n{drawing}").sections
+    == sections.split("{head}view: One\nnote: x\n{drawing}").sections
 
   expect heights_in("{head}view: limit: Ash 1m\nnote: limit: Ash 1m\n{drawing}").is_empty()
 }

@@ -5,10 +5,10 @@
 import cli
 import io
 import system
+import ./inputs
 import ./limits { Limit, Limits }
 import ./mistakes { Mistake }
 import ./report
-import ./views
 
 // Reads side views of a valley from FILE or standard input, and says which radio links are clear.
 data Options {
@@ -29,24 +29,20 @@ fn report_error(exit_code: u8, message: Str) -> u8 {
 
 fn main() -> u8 {
   options = cli.read<Options>("radio-paths") catch e { return cli.report(e) }
-  input = io.reader_or_stdin(options.file?.path()).read_all() catch e {
+  bytes = io.reader_or_stdin(options.file?.path()).read_all() catch e {
     return report_error(2, "{e}")
   }
 
-  text = input.utf8() else return report_error(2, "the input isn't UTF-8 text")
-  all_views = views.read(text) catch mistake { return report_error(1, mistake.describe()) }
-  by_mast = limits.read(text, all_views) catch mistake {
-    return report_error(1, mistake.describe())
-  }
-
+  text = bytes.utf8() else return report_error(2, "the input isn't UTF-8 text")
+  input = inputs.read(text) catch mistake { return report_error(1, mistake.describe()) }
   request = report.Request {
     from: options.from,
     to: options.to,
     shows_ground: options.ground,
-    plan_limits: options.plan.map(general => Limits { general, by_mast }),
+    plan_limits: options.plan.map(general => Limits { general, by_mast: input.limits_by_mast }),
   }
 
-  output = report.write(all_views, request) catch e {
+  output = report.write(input.all_views, request) catch e {
     return match e {
       Mistake(mistake) => report_error(1, mistake.describe())
       report.UnknownMast(unknown) => report_error(2, "no mast is called {unknown.name}")

@@ -1,6 +1,7 @@
 // These tests run the real main on a simulated machine.
 import tasks
 import server/scenarios { CommandResult, run_command, start_command }
+import ./helpers { views_in }
 
 const valley: Str = embed "../examples/valley.txt"
 const valley_report: Str = embed "../examples/valley.out"
@@ -59,7 +60,7 @@ test "a damaged drawing is reported on or refused, with no panic" (edits: [(Dama
     }
 
     text = chars.map(char => "{char}").join("")
-    printed = report.write(views.read(text)) catch Mistake(mistake) {
+    printed = report.write(views_in(text)) catch Mistake(mistake) {
       expect mistake.span.line <= text.lines().size
       continue
     }

@@ -1,7 +1,9 @@
+import ./helpers { views_in }
+
 const head = "column: 100 m\nrow: 10 m\nfrequency: 5.8 GHz\n"
 
 fn refusal(drawing: Str) -> Text {
-  check_views_agree(views.read(head + drawing)) catch mistake { return mistake.describe() }
+  check_views_agree(views_in(head + drawing)) catch mistake { return mistake.describe() }
   "accepted"
 }
 

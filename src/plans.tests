@@ -1,3 +1,4 @@
+import ./helpers { views_in }
 import ./limits { Limit }
 
 const head = "column: 100 m\nrow: 10 m\nfrequency: 5.8 GHz\n"
@@ -9,7 +10,7 @@ fn view_of(west: Str, wood_metres: Int, east: Str) -> Text {
 }
 
 fn plan(drawings: [Text], limit: Str, start: Str, end: Str) -> Text? {
-  all_views = views.read(head + drawings.join(""))
+  all_views = views_in(head + drawings.join(""))
   var whole = Network(views.mast_names(all_views))
   for view in all_views { whole.record(view.link(view.masts[0], view.masts[1])) }
   allowed = Limits { general: Limit.read(limit) else panic("a good limit"), by_mast: Map() }

@@ -1,6 +1,8 @@
+import ./helpers { views_in }
+
 const head = "column: 100 m\nrow: 10 m\nfrequency: 5.8 GHz\n"
 
-fn report_on(drawing: Str) -> Text { write(views.read(head + drawing)) }
+fn report_on(drawing: Str) -> Text { write(views_in(head + drawing)) }
 
 test "marks each obstructed column, and lists adjoining ones together" {
   expect report_on(`
@@ -39,7 +41,7 @@ test "a title can't send control characters to the terminal" {
 }
 
 test "the ground table shows how each column was read" {
-  text = write(views.read(head + "   8m\n_/\\*\n5m"), Request { shows_ground: true })
+  text = write(views_in(head + "   8m\n_/\\*\n5m"), Request { shows_ground: true })
   expect text.contains("""
     Ground
       column  distance  ground        top
@@ -53,7 +55,7 @@ test "the ground table shows how each column was read" {
 // The report on one drawing, from just below where it repeats that drawing. `misfit` is the labels
 // that it has to warn of.
 fn findings(drawing: Str, shows_ground: Bool = false, misfit: Str? = none) -> Text {
-  text = write(views.read(head + drawing), Request { shows_ground })
+  text = write(views_in(head + drawing), Request { shows_ground })
   warning = if misfit is some(labels) {
     "Warning: {labels} don't fit rows of 10 m, so unlabelled ground may be higher than it was read.\n"
   } else {
@@ -537,7 +539,7 @@ test "a label on one half of a peak caps the other" {
 // The line that gives the verdict on a drawing of two masts, at 100 m to a column and 10 m to a
 // row.
 fn verdict_on(settings: Str, drawing: Str) -> Text {
-  text = write(views.read("column: 100 m\nrow: 10 m\n{settings}\n{drawing}"))
+  text = write(views_in("column: 100 m\nrow: 10 m\n{settings}\n{drawing}"))
   text.lines().first_where(line => line.starts_with("  A - B, "))?.trim() else "no link"
 }
 
@@ -719,7 +721,7 @@ test "labels may miss by exactly one row, and each view gets its own warning" {
     100m  120.01m 100m
     `
 
-  expect write(views.read(head + drawings), Request { from: "Ash", to: "Elm" }) == `
+  expect write(views_in(head + drawings), Request { from: "Ash", to: "Elm" }) == `
     Just fits (5.8 GHz, band 60% of the Fresnel zone)
 
     Ash 30m       Elm 30m

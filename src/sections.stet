@@ -1,4 +1,4 @@
-// Splits a file into drawings, each with the settings that stand above it.
+// Splits a file into drawings, each with the settings that stand above it, and `limit:` lines.
 import ./mistakes { Span, cell }
 import ./units { Kilohertz, Length, Percent }
 
@@ -15,10 +15,16 @@ pub data Settings {
 // One drawing, without the blank lines above and below it.
 pub data Section { title: Text?, settings: Settings, first_line: Size, lines: List<Text> }
 
+// What follows the colon of a `limit:` line. It belongs to the whole file, and not to a drawing.
+pub data LimitLine { span: Span, value: Text }
+
+pub data Outline { sections: List<Section>, limit_lines: List<LimitLine> }
+
 type Key = view | column | row | frequency | clearance | note | limit | trees
 
-// The settings so far. All but the title carry over from one drawing to the next.
-data Draft {
+// What the lines with a colon have said so far. The settings carry over from one drawing to the
+// next, but the title doesn't.
+data Preamble {
   title: Text? = none,
   column_width: Length? = none,
   row_height: Length? = none,
@@ -26,17 +32,18 @@ data Draft {
   share: Percent = 60,
   tree_height: TreeHeight? = none,
   unused: Map<Key, Span> = Map(),  // those that no drawing has followed yet
+  limit_lines: List<LimitLine> = [],
 }
 
 // A line with a colon is a setting, and each run of other lines is a drawing.
-pub fn split(text: Str) -> List<Section> {
-  var sections = List<Section>(), draft = Draft {}, next_line = 1
+pub fn split(text: Str) -> Outline {
+  var sections = List<Section>(), preamble = Preamble {}, next_line = 1
   for run in text.lines().chunks_by(line => line.has(':')) {
     if run[0].has(':') {
-      for offset, line in run { draft.set(cell(next_line + offset, 0), line) }
+      for offset, line in run { preamble.set(cell(next_line + offset, 0), line) }
     } else if run.find_where(is_drawn) is some(first) {
       last = run.find_last_where(is_drawn) else panic("there's a first")
-      sections.push(draft.apply_to(next_line + first, run[first..last + 1]))
+      sections.push(preamble.apply_to(next_line + first, run[first..last + 1]))
     }
 
     next_line += run.size
@@ -46,27 +53,16 @@ pub fn split(text: Str) -> List<Section> {
     fail cell(next_line, 0).mistake("the input ends with no drawing")
   }
 
-  if draft.unused.values().first() is some(span) {
+  if preamble.unused.values().first() is some(span) {
     fail span.mistake("a setting is for the drawings below it, and there are none")
   }
 
-  sections
-}
-
-// The place and the value of each `limit:` line. Those belong to the whole file, not to a drawing.
-pub fn limit_lines(text: Str) -> List<(Span, Text)> {
-  var found = List<(Span, Text)>()
-  for index, line in text.lines() {
-    (name, some(value)) = line.cut(':') else continue
-    if Key.from_name(name.trim()) == :limit { found.push((cell(index + 1, 0), value.trim())) }
-  }
-
-  found
+  Outline { sections, limit_lines: preamble.limit_lines }
 }
 
 fn is_drawn(line: Str) -> Bool { not line.is_blank() }
 
-fn Draft.set(edit self, span: Span, line: Str) {
+fn Preamble.set(edit self, span: Span, line: Str) {
   (name, some(rest)) = line.cut(':') else panic("a setting has a colon")
   key = Key.from_name(name.trim()) else fail span.mistake(
     "a line with a colon starts with one of: {Key.all.map(each => each.name).join(", ")}"
@@ -75,7 +71,11 @@ fn Draft.set(edit self, span: Span, line: Str) {
   value = rest.trim()
   bad_length = span.mistake("expected a length such as 50 m, from 0.01 m to 1000 km")
   match key {
-    :note | :limit => return
+    :note => return
+    :limit => {
+      @limit_lines.push(LimitLine { span, value })
+      return
+    }
     :view => @title = value
     :column => @column_width = units.parse_length(value) else fail bad_length
     :row => @row_height = units.parse_length(value) else fail bad_length
@@ -97,7 +97,7 @@ fn Draft.set(edit self, span: Span, line: Str) {
 
 fn parse_tree_height(text: Str) -> TreeHeight? { TreeHeight.of(try units.parse_elevation(text)) }
 
-fn Draft.apply_to(edit self, first_line: Size, lines: [Str]) -> Section {
+fn Preamble.apply_to(edit self, first_line: Size, lines: [Str]) -> Section {
   start = cell(first_line, 0)
   settings = Settings {
     column_width: @column_width else fail missing(start, "column: 100 m"),

@@ -6,7 +6,8 @@ fn refusal(text: Str) -> Text {
 }
 
 test "settings carry over to later drawings, and a title doesn't" {
-  sections = split("{head}view: North: upper\n\n__  \n\n1m\n\nclearance: 100%\n___\nnote: bye\n")
+  sections =
+    split("{head}view: North: upper\n\n__  \n\n1m\n\nclearance: 100%\n___\nnote: bye\n").sections
   settings = Settings { column_width: 50_000, row_height: 5_000, frequency: 2_400_000, share: 60 }
   expect sections == [
     Section { title: "North: upper", settings, first_line: 6, lines: ["__", "", "1m"] },
@@ -44,7 +45,7 @@ test "refuses a setting that's wrong, or would have no effect" {
 
 test "the trees' height is in metres, to the centimetre, above 0 and up to 100" {
   (value, height) = each(("0.01 m", 10), ("12.5m", 12_500), ("100 m", 100_000))
-  expect split("{head}trees: {value}\n__")[0].settings.tree_height == height
+  expect split("{head}trees: {value}\n__").sections[0].settings.tree_height == height
 }
 
 test "refuses any other height for the trees" {
@@ -116,5 +117,5 @@ test "each drawing has the latest value of every setting above it" (changes: [Ch
     expected.push(latest)
   }
 
-  expect split(text)[1..].map(section => section.settings) == expected
+  expect split(text).sections[1..].map(section => section.settings) == expected
 }

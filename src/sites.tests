@@ -1,7 +1,9 @@
+import ./helpers { views_in }
+
 const head = "column: 100 m\nrow: 10 m\nfrequency: 5.8 GHz\n"
 
 fn max_rise(drawing: Str, limit: Str) -> Size {
-  Site(views.read(head + drawing), "Ash", Limit.read(limit) else panic("a good limit")).max_rise
+  Site(views_in(head + drawing), "Ash", Limit.read(limit) else panic("a good limit")).max_rise
 }
 
 test "a mast rises by whole metres, up to its limit exactly" {

@@ -1,8 +1,9 @@
+import ./helpers { views_in }
 import ./report
 import ./views { View }
 
 fn view_of(setting: Str, drawing: Str) -> View {
-  views.read("column: 100 m\nrow: 10 m\nfrequency: 5.8 GHz\ntrees: {setting}\n{drawing}\n0m")[0]
+  views_in("column: 100 m\nrow: 10 m\nfrequency: 5.8 GHz\ntrees: {setting}\n{drawing}\n0m")[0]
 }
 
 fn tops(setting: Str, drawing: Str) -> Text {

@@ -1,4 +1,4 @@
-// Reads a file as side views, in true distances and heights.
+// Measures a file's drawings as side views, in true distances and heights.
 part safety
 
 import ./clearance
@@ -157,8 +157,8 @@ pub fn mast_names(all_views: [View]) -> List<Text> {
   all_views.flat_map(view => view.masts.map(mast => mast.name))
 }
 
-pub fn read(text: Str) -> List<View> {
-  claim if succeeds { sections.split(text) == result.map(view => view.section) }
+pub fn read(all_sections: [Section]) -> List<View> {
+  claim if succeeds { all_sections == result.map(view => view.section) }
   claim if succeeds {
     every view in result { view.draft.drawn == drafts.marks_of(view.section) }
   }
@@ -191,7 +191,7 @@ pub fn read(text: Str) -> List<View> {
     }
   }
 
-  all_drafts = sections.split(text).map(drafts.read)
+  all_drafts = all_sections.map(drafts.read)
   written = mast_heights.written_in(all_drafts)
   all_views = all_drafts.map(draft => measure(draft, written))
 

@@ -1,7 +1,9 @@
+import ./helpers { views_in }
+
 const head = "column: 100 m\nrow: 10 m\nfrequency: 5.8 GHz\n"
 
 fn refusal(text: Str) -> Text {
-  _ = read(text) catch mistake { return mistake.describe() }
+  _ = views_in(text) catch mistake { return mistake.describe() }
   "accepted"
 }
 
@@ -12,7 +14,7 @@ fn tops(view: View) -> Text {
 fn antennas(view: View) -> List<Int> { view.masts.map(mast => mast.antenna / 1_000) }
 
 test "what's only drawn counts at the top of its row, and an antenna at the bottom" {
-  view = read(
+  view = views_in(
     head + `
       A   B
       |*  |
@@ -29,7 +31,7 @@ test "what's only drawn counts at the top of its row, and an antenna at the bott
 }
 
 test "written heights replace drawn ones, and a mast's counts from the ground" {
-  view = read(
+  view = views_in(
     head + `
       A 7m
       |
@@ -55,12 +57,12 @@ test "a roof reaches the least top that the labels give its row, unless its heig
       111m
     `
 
-  expect tops(read(head + hill)[0]).contains("ground 111, roof 130,")
-  expect tops(read("{head}   2m\n{hill}")[0]).contains("ground 111, roof 113,")
+  expect tops(views_in(head + hill)[0]).contains("ground 111, roof 130,")
+  expect tops(views_in("{head}   2m\n{hill}")[0]).contains("ground 111, roof 113,")
 }
 
 test "a mast's height is written once for all views" {
-  views = read("{head}A\n|\n_\nview: second\nA 25m\n|_")
+  views = views_in("{head}A\n|\n_\nview: second\nA 25m\n|_")
   expect views.map(antennas) == [[25], [25]]
   expect refusal("{head}A 9m\n|_\nview: second\nA 25m\n|_")
     == "line 8, column 1: A has a different height in an earlier view"
@@ -79,7 +81,7 @@ test "of several things that are out of range, the westmost is refused, whatever
 }
 
 test "a roof's label lowers the mast on it, unless the mast's height is written, and never lifts it" {
-  views = read(
+  views = views_in(
     head + `
          A     B      C 25m
       3m |  40m|   3m |
@@ -93,13 +95,13 @@ test "a roof's label lowers the mast on it, unless the mast's height is written,
 }
 
 test "a label that rests on two separate buildings, or two woods, is the height of both" {
-  view = read(head + "6.5m\n#  #\n#  #\n____\n0m".replace("#", each("#", "*")))[0]
+  view = views_in(head + "6.5m\n#  #\n#  #\n____\n0m".replace("#", each("#", "*")))[0]
   expect view.features.filter(found => found.kind != :ground).map(found => Int(found.top))
     == [6_500, 6_500]
 }
 
 fn cover_tops(drawing: Str) -> Text {
-  view = read("{head}{drawing}\n0m")[0]
+  view = views_in("{head}{drawing}\n0m")[0]
   view.features
     .filter(feature => feature.kind != :ground)
     .map(feature => "{feature.kind.name} {feature.top / 1_000}")

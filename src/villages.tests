@@ -1,4 +1,6 @@
 // Checks the plans for random networks against a plain model, which tries every set of rises.
+import ./helpers { views_in }
+import ./inputs { Input }
 import ./limits { Limit, Limits }
 import ./report { Request }
 import ./terrain { Mast }
@@ -121,7 +123,7 @@ fn District.entry(self, verdicts: Verdicts, pair: Str) -> Text {
   (total, _, _, best) = ranked.min() else return "{pair}: no plan within the limits\n"
   rises = Map.of_pairs(List.filled_by(masts.size, number => (masts[number], best[number])))
   request = Request { from: masts[ends[0]].name, to: masts[ends[1]].name }
-  rebuilt = report.write(views.read(@draw(rises)), request)
+  rebuilt = report.write(views_in(@draw(rises)), request)
   route = chains_in(rebuilt)[0]
   var text = "{route}, +{total} m in all\n"
   for name in route.trim_prefix(pair).words().filter_map(word => Name.from_name(word)) {
@@ -137,13 +139,9 @@ fn District.entry(self, verdicts: Verdicts, pair: Str) -> Text {
 test "each plan is the best of all, and its chain is the one that's listed once it's built" (
   district: District,
 ) {
-  text = district.draw()
-  all_views = views.read(text)
+  Input { all_views, limits_by_mast } = inputs.read(district.draw())
   verdicts = verdicts_of(all_views, district.masts())
-  allowed = Limits {
-    general: Limit { height: 500 * district.general },
-    by_mast: limits.read(text, all_views),
-  }
+  allowed = Limits { general: Limit { height: 500 * district.general }, by_mast: limits_by_mast }
 
   asked = district.drawings[1][0].name.name
   for request in [Request {}, Request { from: asked }, Request { to: asked }] {
