@@ -33,7 +33,7 @@ pub fn fill_in_heights(edit columns: [Column], tree_height: Length?) {
 pub fn top(column: Column, cover: Cover, ground: Bounds, row_height: Length, scale: Scale?) -> Int {
   claim result >= least_top(column, cover, ground, row_height)
   claim if cover.given_height() is none and scale is some(rows) {
-    result >= rows.ceiling - cover.span.line * rows.row_height
+    result >= rows.top_at_zero - cover.span.line * rows.row_height
   }
 
   if cover.label is some(written) { return ground.high + written }

@@ -195,7 +195,7 @@ fn apply(edit halves: [Length?], measure: Measure, break_at: [Span?], half_width
   var open = List<Size>(), left: Int = measure.length
   for half in measure.from..measure.to {
     invariant left == measure.length - total(halves[measure.from..half])
-    invariant are_open(halves, measure, open) and every each in open { each < half }
+    invariant are_open(halves, open) and every each in open { measure.from <= each < half }
     invariant every each in measure.from..half { halves[each] is not none or open.has(each) }
 
     if halves[half] is some(length) { left -= length } else { open.push(half) }
@@ -213,34 +213,48 @@ fn apply(edit halves: [Length?], measure: Measure, break_at: [Span?], half_width
   in_break = open.filter(half => break_at[half / 2] is not none)
   if not in_break.is_empty() and left >= open.size * half_width {
     to_scale = open.filter(half => break_at[half / 2] is none)
-    share(edit halves, measure, to_scale, to_scale.size * half_width)
-    share(edit halves, measure, in_break, left - to_scale.size * half_width)
+    share(edit halves, to_scale, to_scale.size * half_width)
+    share(edit halves, in_break, left - to_scale.size * half_width)
   } else {
-    share(edit halves, measure, open, left)
+    share(edit halves, open, left)
   }
 }
 
-// Whether `open` lists halves under the measure that have no length yet, from west to east.
-spec fn are_open(halves: [Length?], measure: Measure, open: [Size]) -> Bool {
-  measure.from <= measure.to <= halves.size
-    and (every half in open { measure.from <= half < measure.to and halves[half] is none })
+// Whether `open` lists halves that have no length yet, from west to east.
+spec fn are_open(halves: [Length?], open: [Size]) -> Bool {
+  (every half in open { half < halves.size and halves[half] is none })
     and every later in 0..open.size {
       every earlier in 0..later { open[earlier] < open[later] }
     }
 }
 
+spec fn are_under(halves: [Length?], measure: Measure, open: [Size]) -> Bool {
+  measure.from <= measure.to <= halves.size
+    and every half in open { measure.from <= half < measure.to }
+}
+
 // Divides a length evenly among the open halves.
-fn share(edit halves: [Length?], _measure: Measure, open: [Size], length: Length) {
-  proved require are_open(halves, _measure, open) and (open.size > 0 or length == 0)
-  claim total(halves[_measure.from.._measure.to])
-    == total((old halves)[_measure.from.._measure.to]) + length
+fn share(edit halves: [Length?], open: [Size], length: Length) {
+  proved require are_open(halves, open) and (open.size > 0 or length == 0)
+  claim every measure: Measure {
+    if are_under(halves, measure, open) {
+      total(halves[measure.from..measure.to])
+        == total((old halves)[measure.from..measure.to]) + length
+    }
+  }
+
   claim every half in open { halves[half] is not none }
   claim every half in 0..halves.size { open.has(half) or halves[half] == (old halves)[half] }
 
   for position, half in open {
-    invariant total(halves[_measure.from.._measure.to])
-      == total((old halves)[_measure.from.._measure.to])
-        + if position == 0 { 0 } else { boundary(length, open.size, position) }
+    invariant every measure: Measure {
+      if are_under(halves, measure, open) {
+        total(halves[measure.from..measure.to])
+          == total((old halves)[measure.from..measure.to])
+            + if position == 0 { 0 } else { boundary(length, open.size, position) }
+      }
+    }
+
     invariant every each in open[position..] { halves[each] is none }
 
     halves[half] = boundary(length, open.size, position + 1) - boundary(length, open.size, position)

@@ -143,9 +143,19 @@ spec fn fits_step(west: Column, west_height: Int, east: Column, east_height: Int
 }
 
 // Where the ground's labels put the rows, counting by `row:`. Each label could be anywhere in its
-// character's row. `floor` and `ceiling` are the lowest bottom and the highest top that all of them
-// allow for the row at level 0. If the labels contradict the scale, those may even cross.
-pub type Scale { pub readonly row_height: Length, floor: Int, pub readonly ceiling: Int }
+// character's row. `bottom_at_zero` and `top_at_zero` are the lowest bottom and the highest top
+// that all of them allow for the row at level 0. If the labels contradict the scale, those may even
+// cross.
+pub type Scale {
+  pub readonly row_height: Length,
+  bottom_at_zero: Int,
+  pub readonly top_at_zero: Int,
+}
+
+// Counting rows by `row:`, where the column's ground label would be in the row at level 0.
+fn label_at_zero(column: Column, row_height: Length) -> Int? {
+  (try column.ground_height) - column.bottom_level() * row_height
+}
 
 // Returns none if no ground is labelled.
 pub fn scale_of(columns: [Column], row_height: Length) -> Scale? {
@@ -155,31 +165,28 @@ pub fn scale_of(columns: [Column], row_height: Length) -> Scale? {
       if is_to_scale(columns, row_height, base, truth) {
         result is some(scale)
           and scale.row_height == row_height
-          and scale.floor <= base
-          and scale.ceiling >= base + row_height
+          and scale.bottom_at_zero <= base
+          and scale.top_at_zero >= base + row_height
       }
     }
   }
 
-  moved = columns.filter_map(column => {
-    (try column.ground_height) - column.bottom_level() * row_height
-  })
-
+  at_zero = columns.filter_map(column => label_at_zero(column, row_height))
   Scale {
     row_height,
-    floor: (try moved.max()) - row_height,
-    ceiling: (try moved.min()) + row_height,
+    bottom_at_zero: (try at_zero.max()) - row_height,
+    top_at_zero: (try at_zero.min()) + row_height,
   }
 }
 
 // The highest that the top of a row could be. A row goes by the level of its bottom.
-pub fn Scale.top(self, row: Int) -> Int { @ceiling + row * @row_height }
+pub fn Scale.top(self, row: Int) -> Int { @top_at_zero + row * @row_height }
 
-fn Scale.bottom(self, row: Int) -> Int { @floor + row * @row_height }
+fn Scale.bottom(self, row: Int) -> Int { @bottom_at_zero + row * @row_height }
 
-// A height that's written for the ground in a column of the file. Counting rows by `row:`, `moved`
-// is where it would be in the row at level 0.
-pub data GroundLabel { column: Size, height: Elevation, moved: Int }
+// A height that's written for the ground in a column of the file. `at_zero` is from
+// `label_at_zero`.
+pub data GroundLabel { column: Size, height: Elevation, at_zero: Int }
 
 // Two labels that can't both lie in their rows.
 pub data Misfit { west: GroundLabel, east: GroundLabel }
@@ -188,19 +195,16 @@ pub data Misfit { west: GroundLabel, east: GroundLabel }
 pub fn worst_misfit(columns: [Column], row_height: Length) -> Misfit? {
   claim (result is none) == can_fit(columns, row_height)
 
-  written = columns.filter_map(column => {
-    height = try column.ground_height
-    GroundLabel {
-      column: column.number(),
-      height,
-      moved: height - column.bottom_level() * row_height,
-    }
+  written = columns.filter_map(column => GroundLabel {
+    column: column.number(),
+    height: try column.ground_height,
+    at_zero: try label_at_zero(column, row_height),
   })
 
-  lowest = try written.min_by(label => label.moved)
-  highest = try written.max_by(label => label.moved)
-  if highest.moved - lowest.moved <= row_height {
-    prove are_in_rows(columns, row_height, lowest.moved)
+  lowest = try written.min_by(label => label.at_zero)
+  highest = try written.max_by(label => label.at_zero)
+  if highest.at_zero - lowest.at_zero <= row_height {
+    prove are_in_rows(columns, row_height, lowest.at_zero)
     return none
   }
 
@@ -351,9 +355,9 @@ fn narrow(row: Bounds, nearest: [Trail]) -> Bounds {
   }
 
   // Ground that only falls from a label is no higher than it, and likewise for ground that climbs.
-  ceiling = nearest.filter(trail => not trail.has_climbed).map(trail => trail.written).min()
-  floor = nearest.filter(trail => not trail.has_fallen).map(trail => trail.written).max()
-  limits = match (floor, ceiling) {
+  at_most = nearest.filter(trail => not trail.has_climbed).map(trail => trail.written).min()
+  at_least = nearest.filter(trail => not trail.has_fallen).map(trail => trail.written).max()
+  limits = match (at_least, at_most) {
     (some(low), some(high)) => between(low, high)  // The labels may be against the drawn slope.
     (some(low), none) => Bounds { low, high: Int.max_value() }
     (none, some(high)) => Bounds { low: Int.min_value(), high }

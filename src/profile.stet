@@ -89,7 +89,7 @@ pub spec fn has_column(
         top = covers.least_top(column, cover, station.ground, row_height)
         is_counted(features, column, station, kind, top)
           and if cover.given_height() is none and scale is some(rows) {
-            row_top = rows.ceiling - cover.span.line * rows.row_height
+            row_top = rows.top_at_zero - cover.span.line * rows.row_height
             is_counted(features, column, station, kind, row_top)
           }
       }
