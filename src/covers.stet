@@ -7,10 +7,8 @@
 //   (floors.stet)
 import ./floors
 import ./heights { Bounds, Scale }
-import ./labels
-import ./marks { Marks }
 import ./neighbours
-import ./sketch { Column, Cover, CoverKind, Sketch }
+import ./sketch { Column, Cover, CoverKind }
 import ./trees
 import ./units { Length }
 
@@ -18,7 +16,7 @@ import ./units { Length }
 // to be attached first, and the wooded breaks marked, since a floor crosses those.
 pub fn fill_in_heights(edit columns: [Column], tree_height: Length?) {
   proved require every column in columns { inherits_nothing(column) }
-  claim only_fills_in(old columns, columns)
+  claim sketch.only_fills_in(old columns, columns)
   claim floors.are_floored(columns)
   claim every column in columns { trees.follows(column, tree_height) }
 
@@ -66,20 +64,4 @@ pub spec fn least_top(column: Column, cover: Cover, ground: Bounds, row_height: 
 
 spec fn inherits_nothing(column: Column) -> Bool {
   every kind: CoverKind { column.cover(kind)?.inherited is none }
-}
-
-// Whether all that's changed is some floors and inherited heights.
-pub spec fn only_fills_in(before: [Column], after: [Column]) -> Bool {
-  after.size == before.size and every index, now in after {
-    was = before[index]
-    now == Column { ..was, tree: now.tree, roof: now.roof } and every kind: CoverKind {
-      now.cover(kind)?.span == was.cover(kind)?.span
-        and now.cover(kind)?.label == was.cover(kind)?.label
-    }
-  }
-}
-
-pub proof fn labels_stay(before: Sketch, after: Sketch, drawn: Marks) {
-  require labels.keeps_labels(before, drawn), only_fills_in(before.columns, after.columns)
-  claim labels.keeps_labels(after, drawn)
 }

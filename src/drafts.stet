@@ -34,10 +34,12 @@ pub fn read(section: Section) -> Draft {
   drawn = marks_of(section)
   var drawing = sketch.assemble(drawn, mistakes.cell(section.first_line, 0))
   woods.mark(edit drawing, drawn.breaks)
+  spec marked = drawing.columns
   labels.attach(edit drawing, drawn)
   spec attached = drawing
   covers.fill_in_heights(edit drawing.columns, section.settings.tree_height)
-  proof covers.labels_stay(attached, drawing, drawn)
+  proof labels.labels_stay(attached, drawing, drawn)
+  proof woods.marks_stay(marked, drawing.columns, drawn.breaks)
   extents = distances.restore(drawing, drawn, section.settings.column_width)
   Draft { section, drawn: proof_only(drawn), drawing, extents }
 }

@@ -225,6 +225,30 @@ proof fn still_kept(before: Sketch, after: Sketch, drawn: Marks) {
   }
 }
 
+// The labels stay with their owners when the other trees and roofs get their heights.
+pub proof fn labels_stay(before: Sketch, after: Sketch, drawn: Marks) {
+  require keeps_labels(before, drawn), sketch.only_fills_in(before.columns, after.columns)
+  claim keeps_labels(after, drawn)
+
+  prove every index, column in after.columns {
+    was = before.columns[index]
+    column.upper_kind() == was.upper_kind()
+      and column.upper()?.span == was.upper()?.span
+      and column.upper()?.label == was.upper()?.label
+  }
+
+  prove every span: Span { is_under_line(after, span) == is_under_line(before, span) }
+  prove every label in drawn.heights {
+    if is_on_covers(before, label) { is_on_covers(after, label) }
+  }
+
+  prove every label in drawn.heights {
+    every word in drawn.words {
+      if is_on_mast(before, word, label) { is_on_mast(after, word, label) }
+    }
+  }
+}
+
 fn follows(label: HeightLabel, word: Word) -> Bool {
   label.span.line == word.span.line and label.span.first == word.span.last + 2
 }

@@ -174,6 +174,17 @@ pub spec fn is_bare(column: Column) -> Bool {
   }
 }
 
+// Whether all that's changed is some floors and inherited heights.
+pub spec fn only_fills_in(before: [Column], after: [Column]) -> Bool {
+  after.size == before.size and every index, now in after {
+    was = before[index]
+    now == Column { ..was, tree: now.tree, roof: now.roof } and every kind: CoverKind {
+      now.cover(kind)?.span == was.cover(kind)?.span
+        and now.cover(kind)?.label == was.cover(kind)?.label
+    }
+  }
+}
+
 spec fn are_adjacent(columns: [Column]) -> Bool {
   every index, column in columns { column.number() == columns[0].number() + index }
 }

@@ -96,3 +96,14 @@ spec fn only_marks(before: [Column], after: [Column]) -> Bool {
   after.size == before.size
     and every index, now in after { now == Column { ..before[index], wood: now.wood } }
 }
+
+// The marks stay right while the columns keep their places and their trees.
+pub proof fn marks_stay(before: [Column], after: [Column], breaks: [Break]) {
+  require are_marked(before, breaks), after.size == before.size
+  require every index, now in after {
+    was = before[index]
+    now.ground == was.ground and now.wood == was.wood and now.tree?.span == was.tree?.span
+  }
+
+  claim are_marked(after, breaks)
+}
