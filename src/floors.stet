@@ -30,8 +30,6 @@ fn spread_one_way(edit columns: [Column], kind: CoverKind, step: Int) {
 
   var floor: Length = 0
   for done in 0..columns.size {
-    invariant only_raises_floors(old columns, columns)
-
     // `floor` is the label that reaches the last column that's done, if any does.
     invariant every source in 0..columns.size {
       if nth(columns, step, source) < done

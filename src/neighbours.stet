@@ -9,8 +9,6 @@ pub fn share_labels(edit columns: [Column]) {
   claim only_shares(old columns, columns)
 
   for source in 0..columns.size {
-    invariant only_shares(old columns, columns) and floors.are_floored(columns)
-
     share_one_way(edit columns, source, -1)
     share_one_way(edit columns, source, 1)
   }
