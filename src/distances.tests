@@ -1,3 +1,5 @@
+import ./helpers { refusal }
+
 fn extents_of(lines: [Str], column_width: Length = 100_000) -> List<Extent> {
   drawn = marks.read(1, lines)
   restore(sketch.assemble(drawn, mistakes.cell(1, 0)), drawn, column_width)
@@ -5,11 +7,6 @@ fn extents_of(lines: [Str], column_width: Length = 100_000) -> List<Extent> {
 
 // The middle of each column in metres, at 100 m to a column.
 fn middles(lines: [Str]) -> List<Int> { extents_of(lines).map(extent => extent.middle / 1_000) }
-
-fn refusal(lines: [Str]) -> Text {
-  _ = extents_of(lines) catch mistake { return mistake.describe() }
-  "accepted"
-}
 
 test "a break is as long as it says" {
   expect middles(["_~5km~_"]) == [50, 600, 1600, 2600, 3600, 4600, 5150]
@@ -55,17 +52,21 @@ test "written distances hold exactly at any scale" (
 }
 
 test "refuses distances that are missing or contradict each other" {
-  expect refusal(["_~~_"]).starts_with("line 1, column 2: this break needs a distance")
-  expect refusal(["_~_~_", "<9km>"]).contains("crosses several breaks")
-  expect refusal(["_______", "<1km>", "  <1km>"]).contains("partly overlaps the one in line 3")
-  expect refusal(["_______", "<-1km->", "<2km>"]).contains("doesn't fit")
-  expect refusal(["_____", "<1km>", each("<2km>", "<50m>")]).contains("doesn't fit")
-  expect refusal(["_____", "<1km>", "<1km>"]) == "accepted"
-  expect refusal(["_~1000km~"]).contains("over 1000 km long")
+  expect refusal(() => extents_of(["_~~_"]))
+    .starts_with("line 1, column 2: this break needs a distance")
+  expect refusal(() => extents_of(["_~_~_", "<9km>"])).contains("crosses several breaks")
+  expect refusal(() => extents_of(["_______", "<1km>", "  <1km>"]))
+    .contains("partly overlaps the one in line 3")
+  expect refusal(() => extents_of(["_______", "<-1km->", "<2km>"])).contains("doesn't fit")
+  expect refusal(() => extents_of(["_____", "<1km>", each("<2km>", "<50m>")]))
+    .contains("doesn't fit")
+  expect refusal(() => extents_of(["_____", "<1km>", "<1km>"])) == "accepted"
+  expect refusal(() => extents_of(["_~1000km~"])).contains("over 1000 km long")
 }
 
 test "refuses what has no known place" {
-  expect refusal(["  *", "_~1km~_"]).starts_with("line 1, column 3: nothing can stand on a break")
-  expect refusal(["____~_", "<1km>"]).contains("can't end at a break")
-  expect refusal(["____", "<1km>"]).contains("past the end of the ground")
+  expect refusal(() => extents_of(["  *", "_~1km~_"]))
+    .starts_with("line 1, column 3: nothing can stand on a break")
+  expect refusal(() => extents_of(["____~_", "<1km>"])).contains("can't end at a break")
+  expect refusal(() => extents_of(["____", "<1km>"])).contains("past the end of the ground")
 }

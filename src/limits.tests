@@ -1,15 +1,10 @@
+import ./helpers { head, refusal }
 import ./inputs
 
-const head = "column: 100 m\nrow: 10 m\nfrequency: 5.8 GHz\n"
 const drawing = "Ash  Elm\n|____|\n"
 
 fn heights_in(text: Str) -> List<(Text, Int)> {
   inputs.read(text).limits_by_mast.map((name, limit) => (copy name, Int(limit.height)))
-}
-
-fn refusal(text: Str) -> Text {
-  _ = heights_in(text) catch mistake { return mistake.describe() }
-  "accepted"
 }
 
 test "a limit is a height in metres, from 0 to 300 m" {
@@ -31,17 +26,17 @@ test "a limit may stand anywhere, and changes no view" {
 
 test "refuses a bad limit at its line" {
   value = each("", "Ash", "9m", "Ash 9", "Ash9m", "Ash -1m", "Ash 300.01 m", "Ash Elm 9m")
-  expect refusal("{head}{drawing}limit: {value}")
+  expect refusal(() => heights_in("{head}{drawing}limit: {value}"))
     == "line 6, column 1: expected a mast and a height such as Knoll 9.5 m, from 0 m to 300 m"
 }
 
 test "refuses a second limit for a mast, even the same one" {
-  expect refusal("limit: Ash 9m\n{head}{drawing}limit: Ash 9m")
+  expect refusal(() => heights_in("limit: Ash 9m\n{head}{drawing}limit: Ash 9m"))
     == "line 7, column 1: Ash already has a limit"
 }
 
 test "refuses a limit for a name that no mast has" {
   name = each("Oak", "ash", "Village")
-  expect refusal("{head}limit: {name} 9m\n{drawing}Village\n")
+  expect refusal(() => heights_in("{head}limit: {name} 9m\n{drawing}Village\n"))
     == "line 4, column 1: no mast is called {name}"
 }

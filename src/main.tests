@@ -1,7 +1,7 @@
 // These tests run the real main on a simulated machine.
 import tasks
 import server/scenarios { CommandResult, run_command, start_command }
-import ./helpers { views_in }
+import ./helpers { head, views_in }
 
 const valley: Str = embed "../examples/valley.txt"
 const valley_report: Str = embed "../examples/valley.out"
@@ -111,7 +111,6 @@ test "a limit changes no report, and a wrong one is refused even with no plan" w
   })
 }
 
-const head = "column: 100 m\nrow: 10 m\nfrequency: 5.8 GHz\n"
 const mill: Str = embed "../examples/mill.txt"
 const mill_report: Str = embed "../examples/mill.out"
 

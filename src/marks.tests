@@ -1,7 +1,6 @@
-fn refusal(line: Str) -> Text {
-  _ = read(1, [line]) catch mistake { return mistake.describe() }
-  "accepted"
-}
+import ./helpers { refusal }
+
+fn marks_in(line: Str) -> Marks { read(1, [line]) }
 
 test "reads the ground and what stands on it" {
   marks = read(1, [`_/\ |*#^`])
@@ -27,15 +26,16 @@ test "reads breaks with and without a length, and arrows" {
 }
 
 test "refuses what it can't read, and says where" {
-  expect refusal("__@") == "line 1, column 3: '@' means nothing in a drawing"
-  expect refusal(each("_\t_", "~\t2km~"))
+  expect refusal(() => marks_in("__@")) == "line 1, column 3: '@' means nothing in a drawing"
+  expect refusal(() => marks_in(each("_\t_", "~\t2km~")))
     == "line 1, column 2: a tab has no fixed width, so use spaces"
-  expect refusal(each("a山", "e\u{301}"))
+  expect refusal(() => marks_in(each("a山", "e\u{301}")))
     == "line 1, column 2: this character isn't one column wide"
-  expect refusal(" <--2km") == "line 1, column 2: this arrow has no '>' to end it"
-  expect refusal(each("<-->", "<2>", "<0m>")).contains("an arrow holds a distance")
-  expect refusal(each("~2km", "~2~", "~2000km~")).contains("a break mark holds a distance")
-  expect refusal(each("820", "2km", "1,200m", "1 200m", "--", "12mast"))
+  expect refusal(() => marks_in(" <--2km")) == "line 1, column 2: this arrow has no '>' to end it"
+  expect refusal(() => marks_in(each("<-->", "<2>", "<0m>"))).contains("an arrow holds a distance")
+  expect refusal(() => marks_in(each("~2km", "~2~", "~2000km~")))
+    .contains("a break mark holds a distance")
+  expect refusal(() => marks_in(each("820", "2km", "1,200m", "1 200m", "--", "12mast")))
     .contains("expected a height")
 }
 
@@ -78,17 +78,19 @@ test "each character of a line that's accepted is in exactly one mark" (picks: [
 }
 
 test "refuses a name that runs into a height or a distance" {
-  expect refusal(each("Crag168m", "Crag168 m", "Crag-20m", "Dale---20km---Crag", "Ash-5.5m"))
-    == "line 1, column 1: this name runs into a height or a distance, so write them apart"
+  expect refusal(
+    () => marks_in(each("Crag168m", "Crag168 m", "Crag-20m", "Dale---20km---Crag", "Ash-5.5m"))
+  ) == "line 1, column 1: this name runs into a height or a distance, so write them apart"
 
-  expect refusal(each("K2 168m", "B12mast", "M1 mill", "Farm-2", "Ham")) == "accepted"
+  expect refusal(() => marks_in(each("K2 168m", "B12mast", "M1 mill", "Farm-2", "Ham")))
+    == "accepted"
 }
 
 test "refuses a dash between two heights" {
-  expect refusal("820m-830m")
+  expect refusal(() => marks_in("820m-830m"))
     == "line 1, column 5: this could be a dash or a minus sign, so put a space before a negative height"
 
-  expect refusal(each("820m -830m", "820m830m", `\-5m`)) == "accepted"
+  expect refusal(() => marks_in(each("820m -830m", "820m830m", `\-5m`))) == "accepted"
 }
 
 type Metres = Int where 0 <= it <= 9_000

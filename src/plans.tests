@@ -1,10 +1,8 @@
-import ./helpers { views_in }
+import ./helpers { head, views_in }
 import ./limits { Limit }
 
-const head = "column: 100 m\nrow: 10 m\nfrequency: 5.8 GHz\n"
-
 // Two masts 2 km apart on level ground, with a wood halfway between them.
-fn view_of(west: Str, wood_metres: Int, east: Str) -> Text {
+fn wood_between(west: Str, wood_metres: Int, east: Str) -> Text {
   "view: a\n{west.pad_end(10)}{"{wood_metres}m".pad_end(10)}{east}\n"
     + "|         ***       |\n_____________________\n400m\n"
 }
@@ -19,7 +17,7 @@ fn plan(drawings: [Text], limit: Str, start: Str, end: Str) -> Text? {
 }
 
 test "the rise is shared between the ends as far as the limit makes it" {
-  wood = [view_of("A 10m", 14, "B 10m")]
+  wood = [wood_between("A 10m", 14, "B 10m")]
   expect plan(wood, "25m", "A", "B") == "A+0 B+15"
   expect plan(wood, "20m", "A", "B") == "A+5 B+10"
   expect plan(wood, "20m", "B", "A") == "B+10 A+5"
@@ -28,27 +26,31 @@ test "the rise is shared between the ends as far as the limit makes it" {
 
 test "a pair has to be clear in every view that it shares" {
   (first, second) = each((1, 14), (14, 1))
-  expect plan([view_of("A 10m", first, "B 10m"), view_of("A", second, "B")], "25m", "A", "B")
-    == "A+0 B+15"
+  expect plan(
+    [wood_between("A 10m", first, "B 10m"), wood_between("A", second, "B")],
+    "25m",
+    "A",
+    "B",
+  ) == "A+0 B+15"
 }
 
 test "masts that no views connect have no plan" {
-  expect plan([view_of("A", 1, "B"), view_of("C", 1, "D")], "300m", "A", "D") is none
+  expect plan([wood_between("A", 1, "B"), wood_between("C", 1, "D")], "300m", "A", "D") is none
 }
 
 test "a mast that's above its limit still relays" {
-  expect plan([view_of("A 5m", 14, "B 25m"), view_of("B", 1, "C 10m")], "10m", "A", "C")
+  expect plan([wood_between("A 5m", 14, "B 25m"), wood_between("B", 1, "C 10m")], "10m", "A", "C")
     == "A+5 B+0 C+0"
 }
 
 test "where two chains tie, either end gets the one that's found from the earlier mast" {
   ring = [
-    view_of("A 1m", 9, "D 20m"),
-    view_of("A", 9, "B 20m"),
-    view_of("B", 1, "C 20m"),
-    view_of("C", 1, "Z 20m"),
-    view_of("D", 1, "E 20m"),
-    view_of("E", 1, "Z"),
+    wood_between("A 1m", 9, "D 20m"),
+    wood_between("A", 9, "B 20m"),
+    wood_between("B", 1, "C 20m"),
+    wood_between("C", 1, "Z 20m"),
+    wood_between("D", 1, "E 20m"),
+    wood_between("E", 1, "Z"),
   ]
 
   expect plan(ring, "20m", "A", "Z") == "A+4 B+0 C+0 Z+0"

@@ -1,13 +1,12 @@
-const head = "column: 50 m\nrow: 5m\nfrequency: 2.4 GHz\n"
+import ./helpers { refusal }
 
-fn refusal(text: Str) -> Text {
-  _ = split(text) catch mistake { return mistake.describe() }
-  "accepted"
-}
+// The three lines that every drawing needs above it.
+const required = "column: 50 m\nrow: 5m\nfrequency: 2.4 GHz\n"
 
 test "settings carry over to later drawings, and a title doesn't" {
-  sections =
-    split("{head}view: North: upper\n\n__  \n\n1m\n\nclearance: 100%\n___\nnote: bye\n").sections
+  sections = split(
+    "{required}view: North: upper\n\n__  \n\n1m\n\nclearance: 100%\n___\nnote: bye\n"
+  ).sections
   settings = Settings { column_width: 50_000, row_height: 5_000, frequency: 2_400_000, share: 60 }
   expect sections == [
     Section { title: "North: upper", settings, first_line: 6, lines: ["__", "", "1m"] },
@@ -21,44 +20,45 @@ test "settings carry over to later drawings, and a title doesn't" {
 }
 
 test "reads a file from Windows" {
-  expect split("\u{feff}{head}__\n".replace("\n", "\r\n")) == split("{head}__\n")
+  expect split("\u{feff}{required}__\n".replace("\n", "\r\n")) == split("{required}__\n")
 }
 
 test "never guesses the scale or the frequency" {
-  expect refusal("__")
+  expect refusal(() => split("__"))
     == "line 1, column 1: above the drawing, there has to be a line such as 'column: 100 m'"
-  expect refusal("column: 1m\n__").contains("'row: 10 m'")
-  expect refusal("column: 1m\nrow: 1m\n__").contains("'frequency: 5.8 GHz'")
+  expect refusal(() => split("column: 1m\n__")).contains("'row: 10 m'")
+  expect refusal(() => split("column: 1m\nrow: 1m\n__")).contains("'frequency: 5.8 GHz'")
 }
 
 test "refuses a setting that's wrong, or would have no effect" {
-  expect refusal("scale: 1m").contains("one of: view, column, row, frequency, clearance, note")
-  expect refusal(each("row: 0m", "column: 5")).contains("expected a length")
-  expect refusal("frequency: 5").contains("expected a frequency")
-  expect refusal("clearance: 0.6").contains("expected a whole percentage")
-  expect refusal("{head}row: 1m\n__")
+  expect refusal(() => split("scale: 1m"))
+    .contains("one of: view, column, row, frequency, clearance, note")
+  expect refusal(() => split(each("row: 0m", "column: 5"))).contains("expected a length")
+  expect refusal(() => split("frequency: 5")).contains("expected a frequency")
+  expect refusal(() => split("clearance: 0.6")).contains("expected a whole percentage")
+  expect refusal(() => split("{required}row: 1m\n__"))
     == "line 4, column 1: 'row' was just set in line 2, with no drawing since"
-  expect refusal("{head}__\nrow: 1m")
+  expect refusal(() => split("{required}__\nrow: 1m"))
     .starts_with("line 5, column 1: a setting is for the drawings below")
-  expect refusal(each("", head)).contains("the input ends with no drawing")
+  expect refusal(() => split(each("", required))).contains("the input ends with no drawing")
 }
 
 test "the trees' height is in metres, to the centimetre, above 0 and up to 100" {
   (value, height) = each(("0.01 m", 10), ("12.5m", 12_500), ("100 m", 100_000))
-  expect split("{head}trees: {value}\n__").sections[0].settings.tree_height == height
+  expect split("{required}trees: {value}\n__").sections[0].settings.tree_height == height
 }
 
 test "refuses any other height for the trees" {
   value = each("", "25", "0 m", "-5 m", "100.01 m", "2.500 m", "0.025 km", "Drawn", "drawn 25 m")
-  expect refusal("{head}trees: {value}\n__")
+  expect refusal(() => split("{required}trees: {value}\n__"))
     == "line 4, column 1: expected 'drawn', or a height such as 25 m, from 0.01 m to 100 m"
 }
 
 test "refuses a trees: line that would have no effect" {
   line = "trees: {each("drawn", "25 m")}\n"
-  expect refusal("{head}{line}trees: {each("drawn", "25 m")}\n__")
+  expect refusal(() => split("{required}{line}trees: {each("drawn", "25 m")}\n__"))
     == "line 5, column 1: 'trees' was just set in line 4, with no drawing since"
-  expect refusal("{head}__\n{line}")
+  expect refusal(() => split("{required}__\n{line}"))
     .starts_with("line 5, column 1: a setting is for the drawings below")
 }
 
@@ -77,7 +77,7 @@ data Change {
 }
 
 test "each drawing has the latest value of every setting above it" (changes: [Change; 4]) {
-  var text = "{head}_\n", expected = List<Settings>()
+  var text = "{required}_\n", expected = List<Settings>()
   var latest = Settings { column_width: 50_000, row_height: 5_000, frequency: 2_400_000, share: 60 }
   for change in changes {
     text.add(if change.has_title { "view: next\n" } else { "note: next\n" })

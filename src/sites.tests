@@ -1,6 +1,4 @@
-import ./helpers { views_in }
-
-const head = "column: 100 m\nrow: 10 m\nfrequency: 5.8 GHz\n"
+import ./helpers { head, views_in }
 
 fn max_rise(drawing: Str, limit: Str) -> Size {
   Site(views_in(head + drawing), "Ash", Limit.read(limit) else panic("a good limit")).max_rise

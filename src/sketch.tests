@@ -1,9 +1,6 @@
-fn sketch_of(lines: [Str]) -> Sketch { assemble(marks.read(1, lines), mistakes.cell(1, 0)) }
+import ./helpers { refusal }
 
-fn refusal(lines: [Str]) -> Text {
-  _ = sketch_of(lines) catch mistake { return mistake.describe() }
-  "accepted"
-}
+fn sketch_of(lines: [Str]) -> Sketch { assemble(marks.read(1, lines), mistakes.cell(1, 0)) }
 
 test "follows the ground line over a hill and down a step" {
   sketch = sketch_of([`    _`, `  _/ \_`, `       _`])
@@ -33,20 +30,23 @@ test "a column keeps both its tree and its roof, each up to its highest characte
 }
 
 test "refuses a ground line that's missing, doubled or broken" {
-  expect refusal([" |"]) == "line 1, column 1: this drawing has no ground line"
-  expect refusal(["__", " _"]) == "line 2, column 2: this column already has ground, in line 1"
-  expect refusal(["_ _"]) == "line 1, column 3: the ground line is broken just before here"
-  expect refusal(["_", "", " _"]) == "line 3, column 2: the ground line is broken just before here"
+  expect refusal(() => sketch_of([" |"])) == "line 1, column 1: this drawing has no ground line"
+  expect refusal(() => sketch_of(["__", " _"]))
+    == "line 2, column 2: this column already has ground, in line 1"
+  expect refusal(() => sketch_of(["_ _"]))
+    == "line 1, column 3: the ground line is broken just before here"
+  expect refusal(() => sketch_of(["_", "", " _"]))
+    == "line 3, column 2: the ground line is broken just before here"
 }
 
 test "refuses a height that has only spaces between it and two breaks" {
-  expect refusal([`~  9m  ~`, ` \ ** / `, `  \__/  `])
+  expect refusal(() => sketch_of([`~  9m  ~`, ` \ ** / `, `  \__/  `]))
     == "line 2, column 2: this column already has ground, in line 1"
 }
 
 test "refuses what's buried, or hangs over a hole" {
-  expect refusal(["___", " *"]) == "line 2, column 2: this is under the ground"
-  expect refusal([" |", "_ _"]) == "line 1, column 2: there's no ground under this"
-  expect refusal(["|", " __"]) == "line 1, column 1: there's no ground under this"
-  expect refusal([" |", `/ \`]) == "accepted"
+  expect refusal(() => sketch_of(["___", " *"])) == "line 2, column 2: this is under the ground"
+  expect refusal(() => sketch_of([" |", "_ _"])) == "line 1, column 2: there's no ground under this"
+  expect refusal(() => sketch_of(["|", " __"])) == "line 1, column 1: there's no ground under this"
+  expect refusal(() => sketch_of([" |", `/ \`])) == "accepted"
 }

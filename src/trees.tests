@@ -1,17 +1,5 @@
-import ./helpers { views_in }
+import ./helpers { cover_tops, view_of }
 import ./report
-import ./views { View }
-
-fn view_of(setting: Str, drawing: Str) -> View {
-  views_in("column: 100 m\nrow: 10 m\nfrequency: 5.8 GHz\ntrees: {setting}\n{drawing}\n0m")[0]
-}
-
-fn tops(setting: Str, drawing: Str) -> Text {
-  view_of(setting, drawing).features
-    .filter(feature => feature.kind != :ground)
-    .map(feature => "{feature.kind.name} {feature.top / 1_000}")
-    .join(", ")
-}
 
 test "a tree is as tall as the setting, however it's drawn, and a roof isn't" {
   drawing = `
@@ -21,9 +9,9 @@ test "a tree is as tall as the setting, however it's drawn, and a roof isn't" {
     *____
     `
 
-  expect tops("drawn", drawing) == "tree 10, tree 20, tree 40, roof 20"
-  expect tops("25 m", drawing) == "tree 25, tree 25, tree 25, roof 20"
-  expect tops("3 m", drawing) == "tree 3, tree 3, tree 3, roof 20"
+  expect cover_tops(drawing, trees: "drawn") == "tree 10, tree 20, tree 40, roof 20"
+  expect cover_tops(drawing, trees: "25 m") == "tree 25, tree 25, tree 25, roof 20"
+  expect cover_tops(drawing, trees: "3 m") == "tree 3, tree 3, tree 3, roof 20"
 }
 
 test "a tree keeps its own label, and the rest of its wood takes the greater height" {
@@ -33,9 +21,10 @@ test "a tree keeps its own label, and the rest of its wood takes the greater hei
     ______
     `
 
-  expect tops("25 m", drawing) == "tree 9, tree 9, tree 25, tree 25, tree 25"
-  expect tops("3 m", drawing) == "tree 9, tree 9, tree 9, tree 9, tree 3"
-  expect tops("3 m", drawing.replace("9m", "0m")) == "tree 0, tree 0, tree 3, tree 3, tree 3"
+  expect cover_tops(drawing, trees: "25 m") == "tree 9, tree 9, tree 25, tree 25, tree 25"
+  expect cover_tops(drawing, trees: "3 m") == "tree 9, tree 9, tree 9, tree 9, tree 3"
+  expect cover_tops(drawing.replace("9m", "0m"), trees: "3 m")
+    == "tree 0, tree 0, tree 3, tree 3, tree 3"
 }
 
 test "the setting may lower a mast that's in a tree, but never lifts it above its rows" {
@@ -48,7 +37,7 @@ test "the setting may lower a mast that's in a tree, but never lifts it above it
     `
 
   (setting, heights) = each(("drawn", [30, 35, 19]), ("3 m", [13, 35, 19]), ("50 m", [30, 35, 20]))
-  expect view_of(setting, drawing).masts.map(mast => mast.height() / 1_000) == heights
+  expect view_of(drawing, trees: setting).masts.map(mast => mast.height() / 1_000) == heights
 }
 
 test "a roof that's drawn under a tree isn't lowered with the tree" {
@@ -59,10 +48,10 @@ test "a roof that's drawn under a tree isn't lowered with the tree" {
     _____________
     `
 
-  expect tops("drawn", drawing) == "tree 40"
-  expect tops("25 m", drawing) == "tree 25"
-  expect tops("20 m", drawing) == "tree 20"
-  printed = report.write([view_of("3 m", drawing)], report.Request { shows_ground: true })
+  expect cover_tops(drawing, trees: "drawn") == "tree 40"
+  expect cover_tops(drawing, trees: "25 m") == "tree 25"
+  expect cover_tops(drawing, trees: "20 m") == "tree 20"
+  printed = report.write([view_of(drawing, trees: "3 m")], report.Request { shows_ground: true })
   expect printed.contains("0 m     roof 20 m\n")
   expect printed.contains("A - B, 1.2 km: blocked\n    roof in column 7, ")
   expect not printed.contains("tree")
@@ -70,20 +59,20 @@ test "a roof that's drawn under a tree isn't lowered with the tree" {
 
 test "a tree that's drawn under a roof is as tall as the setting" {
   drawing = "8m\n^^\n#*\n__"
-  expect tops("drawn", drawing) == "roof 8, roof 8, tree 20"
-  expect tops("3 m", drawing) == "roof 8, roof 8"
-  expect tops("25 m", drawing) == "roof 8, roof 8, tree 25"
+  expect cover_tops(drawing, trees: "drawn") == "roof 8, roof 8, tree 20"
+  expect cover_tops(drawing, trees: "3 m") == "roof 8, roof 8"
+  expect cover_tops(drawing, trees: "25 m") == "roof 8, roof 8, tree 25"
 }
 
 test "a tree that has a label's height doesn't hide the roof under it" {
-  expect tops(each("drawn", "3 m"), "9m\n***\n###\n___")
+  expect cover_tops("9m\n***\n###\n___", trees: each("drawn", "3 m"))
     == "tree 9, roof 20, tree 9, roof 20, tree 9, roof 20"
 }
 
 test "what's drawn under another thing is no shorter than its own nearest label" {
-  expect tops("3 m", "40m* *\n#### #\n______")
+  expect cover_tops("40m* *\n#### #\n______", trees: "3 m")
     == "roof 40, roof 40, roof 40, tree 3, roof 40, tree 3, roof 20"
-  expect tops("3 m", "^ ^40m\n* ****\n______")
+  expect cover_tops("^ ^40m\n* ****\n______", trees: "3 m")
     == "roof 30, roof 30, tree 40, tree 40, tree 40, tree 40"
 }
 
@@ -97,6 +86,6 @@ test "a floor changes no mast's height" {
     _____
     `
 
-  expect tops("12 m", drawing) == "tree 30, tree 30, tree 30, tree 30, tree 30"
-  expect view_of("12 m", drawing).masts[0].height() == 22_000
+  expect cover_tops(drawing, trees: "12 m") == "tree 30, tree 30, tree 30, tree 30, tree 30"
+  expect view_of(drawing, trees: "12 m").masts[0].height() == 22_000
 }

@@ -1,13 +1,6 @@
-import ./helpers { views_in }
+import ./helpers { cover_tops, head, refusal, views_in }
 
-const head = "column: 100 m\nrow: 10 m\nfrequency: 5.8 GHz\n"
-
-fn refusal(text: Str) -> Text {
-  _ = views_in(text) catch mistake { return mistake.describe() }
-  "accepted"
-}
-
-fn tops(view: View) -> Text {
+fn all_tops(view: View) -> Text {
   view.features.map(feature => "{feature.kind.name} {feature.top / 1_000}").join(", ")
 }
 
@@ -23,7 +16,7 @@ test "what's only drawn counts at the top of its row, and an antenna at the bott
       `
   )[0]
 
-  expect tops(view)
+  expect all_tops(view)
     == "ground 10, ground 10, tree 30, ground 10, tree 10, ground 10, roof 20, ground 10"
 
   expect antennas(view) == [20, 20]
@@ -57,27 +50,31 @@ test "a roof reaches the least top that the labels give its row, unless its heig
       111m
     `
 
-  expect tops(views_in(head + hill)[0]).contains("ground 111, roof 130,")
-  expect tops(views_in("{head}   2m\n{hill}")[0]).contains("ground 111, roof 113,")
+  expect all_tops(views_in(head + hill)[0]).contains("ground 111, roof 130,")
+  expect all_tops(views_in("{head}   2m\n{hill}")[0]).contains("ground 111, roof 113,")
 }
 
 test "a mast's height is written once for all views" {
   views = views_in("{head}A\n|\n_\nview: second\nA 25m\n|_")
   expect views.map(antennas) == [[25], [25]]
-  expect refusal("{head}A 9m\n|_\nview: second\nA 25m\n|_")
+  expect refusal(() => views_in("{head}A 9m\n|_\nview: second\nA 25m\n|_"))
     == "line 8, column 1: A has a different height in an earlier view"
 }
 
 test "refuses heights that are out of range" {
-  expect refusal("{head}_/\n1000000m")
+  expect refusal(() => views_in("{head}_/\n1000000m"))
     == "line 4, column 2: this comes out more than 1000 km up or down"
 }
 
 test "of several things that are out of range, the westmost is refused, whatever it is" {
-  expect refusal("{head}A\n|*\n__/\n1000000m").starts_with("line 5, column 1: this comes out")
-  expect refusal("{head} A\n*|\n__/\n1000000m").starts_with("line 5, column 1: this comes out")
-  expect refusal("{head}#\n*\n_\n1000000m").starts_with("line 4, column 1: this comes out")
-  expect refusal("{head}*\n#\n_\n1000000m").starts_with("line 4, column 1: this comes out")
+  expect refusal(() => views_in("{head}A\n|*\n__/\n1000000m"))
+    .starts_with("line 5, column 1: this comes out")
+  expect refusal(() => views_in("{head} A\n*|\n__/\n1000000m"))
+    .starts_with("line 5, column 1: this comes out")
+  expect refusal(() => views_in("{head}#\n*\n_\n1000000m"))
+    .starts_with("line 4, column 1: this comes out")
+  expect refusal(() => views_in("{head}*\n#\n_\n1000000m"))
+    .starts_with("line 4, column 1: this comes out")
 }
 
 test "a roof's label lowers the mast on it, unless the mast's height is written, and never lifts it" {
@@ -98,14 +95,6 @@ test "a label that rests on two separate buildings, or two woods, is the height 
   view = views_in(head + "6.5m\n#  #\n#  #\n____\n0m".replace("#", each("#", "*")))[0]
   expect view.features.filter(found => found.kind != :ground).map(found => Int(found.top))
     == [6_500, 6_500]
-}
-
-fn cover_tops(drawing: Str) -> Text {
-  view = views_in("{head}{drawing}\n0m")[0]
-  view.features
-    .filter(feature => feature.kind != :ground)
-    .map(feature => "{feature.kind.name} {feature.top / 1_000}")
-    .join(", ")
 }
 
 test "a floor passes a mast, even one on a roof, and adds nothing to its column" {
@@ -174,6 +163,6 @@ test "a label isn't the exact height of what's beyond a wooded break" {
 }
 
 test "nothing may be drawn on a wooded break" {
-  expect refusal("{head}*  *  *\n_~3km~_")
+  expect refusal(() => views_in("{head}*  *  *\n_~3km~_"))
     .starts_with("line 4, column 4: nothing can stand on a break")
 }
