@@ -1,5 +1,7 @@
 // What the tests of several modules share.
+import server/scenarios { CommandResult }
 import ./inputs
+import ./main
 import ./mistakes { Mistake }
 import ./views { View }
 
@@ -26,4 +28,21 @@ pub fn cover_tops(drawing: Str, trees: Str? = none) -> Text {
     .filter(feature => feature.kind != :ground)
     .map(feature => "{feature.kind.name} {feature.top / 1_000}")
     .join(", ")
+}
+
+// Runs the real command on a simulated machine, so the test has to be `with scenarios`.
+pub fn run_tool(input: Str, options: Str = "") -> CommandResult {
+  var outcome: CommandResult? = none
+  scenarios.run(main.main, autostart: false, () => {
+    outcome = scenarios.run_command(options, input: input)
+  })
+
+  outcome else panic("the command was run")
+}
+
+// What the command prints for a file that it has to accept.
+pub fn report_on(input: Str, options: Str = "") -> Text {
+  outcome = run_tool(input, options)
+  expect outcome.exit_code == 0 and outcome.stderr == ""
+  outcome.stdout
 }

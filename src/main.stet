@@ -27,7 +27,8 @@ fn report_error(exit_code: u8, message: Str) -> u8 {
   io.report(exit_code, "radio-paths: {system.unquoted_line(message)}")
 }
 
-fn main() -> u8 {
+// This is pub so that any module's tests can run the command.
+pub fn main() -> u8 {
   options = cli.read<Options>("radio-paths") catch e { return cli.report(e) }
   bytes = io.reader_or_stdin(options.file?.path()).read_all() catch e {
     return report_error(2, "{e}")

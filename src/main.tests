@@ -1,7 +1,7 @@
 // These tests run the real main on a simulated machine.
 import tasks
 import server/scenarios { CommandResult, run_command, start_command }
-import ./helpers { head, views_in }
+import ./helpers { head, report_on, run_tool, views_in }
 
 const valley: Str = embed "../examples/valley.txt"
 const valley_report: Str = embed "../examples/valley.out"
@@ -116,17 +116,11 @@ const mill_report: Str = embed "../examples/mill.out"
 
 // Checks that `--plan` adds just a blank line and this section to the report.
 fn check_plans(limit: Str, options: Str, input: Str, section: Str) {
-  with_tool(() => {
-    plain = run_command(options, input: input).stdout
-    expect run_command("--plan {limit} {options}", input: input)
-      == CommandResult { stdout: "{plain}\n{section}" }
-  })
+  expect report_on(input, "--plan {limit} {options}") == "{report_on(input, options)}\n{section}"
 }
 
 test "each pair with no chain gets a plan, from today's heights" with scenarios {
-  with_tool(() => {
-    expect run_command("--plan 30m", input: mill) == CommandResult { stdout: mill_report }
-  })
+  expect report_on(mill, "--plan 30m") == mill_report
 }
 
 test "a site's own limit holds, whether it's higher or lower" with scenarios {
@@ -264,13 +258,11 @@ test "a mast with two heights is refused, whatever is asked for" with scenarios 
     ___________
     `
 
-  with_tool(() => {
-    options = each("", "--plan 30m", "--ground", "--from Ash --to Oak")
-    expect run_command(options, input: head + drawings) == CommandResult {
-      exit_code: 1,
-      stderr: "radio-paths: line 10, column 1: Elm is read as 20 m here and 10 m in an earlier view, so write its height after its name\n",
-    }
-  })
+  options = each("", "--plan 30m", "--ground", "--from Ash --to Oak")
+  expect run_tool(head + drawings, options) == CommandResult {
+    exit_code: 1,
+    stderr: "radio-paths: line 10, column 1: Elm is read as 20 m here and 10 m in an earlier view, so write its height after its name\n",
+  }
 }
 
 test "a limit that isn't a height from 0 to 300 m is a wrong option" with scenarios {
@@ -279,12 +271,6 @@ test "a limit that isn't a height from 0 to 300 m is a wrong option" with scenar
       outcome = run_command("valley.txt --plan {value}")
       expect outcome.exit_code == 2 and outcome.stdout == "" and outcome.stderr.contains("--plan")
     }
-  })
-}
-
-fn check_report(options: Str, input: Str, expected: Str) {
-  with_tool(() => {
-    expect run_command(options, input: head + input) == CommandResult { stdout: expected }
   })
 }
 
@@ -299,7 +285,7 @@ test "a wood that's drawn as one row is as tall as the setting" with scenarios {
     820m
     `
 
-  check_report("", input, `
+  expect report_on(head + input) == `
     View 1 (5.8 GHz, band 60% of the Fresnel zone)
 
     Alder 24m        Birch 24m
@@ -326,7 +312,7 @@ test "a wood that's drawn as one row is as tall as the setting" with scenarios {
     Relay chains
       Alder to Birch: no chain
 
-    `)
+    `
 }
 
 test "the setting may shorten trees, and leaves a roof alone" with scenarios {
@@ -341,7 +327,7 @@ test "the setting may shorten trees, and leaves a roof alone" with scenarios {
     820m
     `
 
-  check_report("", input, `
+  expect report_on(head + input) == `
     View 1 (5.8 GHz, band 60% of the Fresnel zone)
 
     Alder 20m              Birch 20m
@@ -369,7 +355,7 @@ test "the setting may shorten trees, and leaves a roof alone" with scenarios {
     Relay chains
       Alder to Birch: no chain
 
-    `)
+    `
 }
 
 test "the setting carries on from view to view, until it's set back" with scenarios {
@@ -396,7 +382,7 @@ test "the setting carries on from view to view, until it's set back" with scenar
     500m
     `
 
-  check_report("", input, `
+  expect report_on(head + input) == `
     West (5.8 GHz, band 60% of the Fresnel zone)
 
     Ash 24m     Beck 24m
@@ -470,7 +456,7 @@ test "the setting carries on from view to view, until it's set back" with scenar
       Beck to Dale: no chain
       Cove to Dale: Cove > Dale (1 hop)
 
-    `)
+    `
 }
 
 test "a plan clears trees of the setting's height" with scenarios {
@@ -484,7 +470,7 @@ test "a plan clears trees of the setting's height" with scenarios {
     820m               830m   820m
     `
 
-  check_report("--plan 30m", input, `
+  expect report_on(head + input, "--plan 30m") == `
     View 1 (5.8 GHz, band 60% of the Fresnel zone)
 
     Alder 8m            Knoll 6m           Birch 9m
@@ -537,7 +523,7 @@ test "a plan clears trees of the setting's height" with scenarios {
       Knoll to Birch: Knoll > Birch (1 hop), +13 m in all
         raise Knoll to 19 m (+13 m)
 
-    `)
+    `
 }
 
 test "a mast in a tree counts from the setting" with scenarios {
@@ -553,7 +539,7 @@ test "a mast in a tree counts from the setting" with scenarios {
     820m
     `
 
-  check_report("", input, `
+  expect report_on(head + input) == `
     View 1 (5.8 GHz, band 60% of the Fresnel zone)
 
     Oak
@@ -578,7 +564,7 @@ test "a mast in a tree counts from the setting" with scenarios {
     Relay chains
       Oak to Birch: Oak > Birch (1 hop)
 
-    `)
+    `
 }
 
 test "the ground table shows a tree's top above its column's highest ground" with scenarios {
@@ -592,7 +578,7 @@ test "the ground table shows a tree's top above its column's highest ground" wit
     820m
     `
 
-  check_report("--ground", input, `
+  expect report_on(head + input, "--ground") == `
     View 1 (5.8 GHz, band 60% of the Fresnel zone)
 
     Alder 30m           Birch 30m
@@ -643,7 +629,7 @@ test "the ground table shows a tree's top above its column's highest ground" wit
     Relay chains
       Alder to Birch: no chain
 
-    `)
+    `
 }
 
 test "a trees: line is refused if it's too high, or has no drawing below it" with scenarios {
@@ -656,11 +642,9 @@ test "a trees: line is refused if it's too high, or has no drawing below it" wit
     `
 
   (input, line) = each(("trees: 100.01 m\n\n{drawing}", 4), ("\n{drawing}\ntrees: 25 m\n", 10))
-  with_tool(() => {
-    outcome = run_command("", input: head + input)
-    expect outcome.exit_code == 1 and outcome.stdout == ""
-    expect outcome.stderr.starts_with("radio-paths: line {line}, ")
-  })
+  outcome = run_tool(head + input)
+  expect outcome.exit_code == 1 and outcome.stdout == ""
+  expect outcome.stderr.starts_with("radio-paths: line {line}, ")
 }
 
 test "a roof counts under a tree that has a label" with scenarios {
@@ -674,7 +658,7 @@ test "a roof counts under a tree that has a label" with scenarios {
     820m
     `
 
-  check_report("", input, `
+  expect report_on(head + input) == `
     View 1 (5.8 GHz, band 60% of the Fresnel zone)
 
              12m
@@ -703,7 +687,7 @@ test "a roof counts under a tree that has a label" with scenarios {
     Relay chains
       Ash to Elm: no chain
 
-    `)
+    `
 }
 
 test "a labelled tree hides no roof, and a labelled roof no tree" with scenarios {
@@ -725,7 +709,7 @@ test "a labelled tree hides no roof, and a labelled roof no tree" with scenarios
     820m
     `
 
-  check_report("--from Elm", input, `
+  expect report_on(head + input, "--from Elm") == `
     Tree over a roof (5.8 GHz, band 60% of the Fresnel zone)
 
               9m
@@ -779,7 +763,7 @@ test "a labelled tree hides no roof, and a labelled roof no tree" with scenarios
       Elm to Ash: no chain
       Elm to Oak: no chain
 
-    `)
+    `
 }
 
 test "a building's label reaches past a tree that's drawn over it" with scenarios {
@@ -791,7 +775,7 @@ test "a building's label reaches past a tree that's drawn over it" with scenario
     820m
     `
 
-  check_report("--ground", input, `
+  expect report_on(head + input, "--ground") == `
     View 1 (5.8 GHz, band 60% of the Fresnel zone)
 
           Ash 45m      Elm 20m
@@ -841,7 +825,7 @@ test "a building's label reaches past a tree that's drawn over it" with scenario
     Relay chains
       Ash to Elm: no chain
 
-    `)
+    `
 }
 
 test "a wood's label reaches past a mast that's drawn through it" with scenarios {
@@ -854,7 +838,7 @@ test "a wood's label reaches past a mast that's drawn through it" with scenarios
     820m
     `
 
-  check_report("", input, `
+  expect report_on(head + input) == `
     View 1 (5.8 GHz, band 60% of the Fresnel zone)
 
                 Mid 43m
@@ -882,7 +866,7 @@ test "a wood's label reaches past a mast that's drawn through it" with scenarios
     Relay chains
       Mid to Elm: no chain
 
-    `)
+    `
 }
 
 test "a break is wooded if there's a tree next to it on both sides" with scenarios {
@@ -902,7 +886,7 @@ test "a break is wooded if there's a tree next to it on both sides" with scenari
     820m
     `
 
-  check_report("", input, `
+  expect report_on(head + input) == `
     One long wood (5.8 GHz, band 60% of the Fresnel zone)
 
     Ash 28m     Elm 28m
@@ -950,7 +934,7 @@ test "a break is wooded if there's a tree next to it on both sides" with scenari
       Ash to Oak: no chain
       Elm to Oak: Elm > Oak (1 hop)
 
-    `)
+    `
 }
 
 test "a chain can't use one mast at two heights" with scenarios {
@@ -968,12 +952,10 @@ test "a chain can't use one mast at two heights" with scenarios {
     820m
     `
 
-  with_tool(() => {
-    expect run_command("", input: head + input) == CommandResult {
-      exit_code: 1,
-      stderr: "radio-paths: line 12, column 1: Hub is read as 50 m here and 10 m in an earlier view, so write its height after its name\n",
-    }
-  })
+  expect run_tool(head + input) == CommandResult {
+    exit_code: 1,
+    stderr: "radio-paths: line 12, column 1: Hub is read as 50 m here and 10 m in an earlier view, so write its height after its name\n",
+  }
 }
 
 test "a tree beside one mast asks no more of the other than it needs" with scenarios {
@@ -986,7 +968,7 @@ test "a tree beside one mast asks no more of the other than it needs" with scena
     limit: Ash 21.7 m
     `
 
-  check_report("--plan 100m", input, `
+  expect report_on(head + input, "--plan 100m") == `
     View 1 (5.8 GHz, band 60% of the Fresnel zone)
 
     Ash 21.7m     Elm 40m
@@ -1017,7 +999,7 @@ test "a tree beside one mast asks no more of the other than it needs" with scena
       Ash to Elm: Ash > Elm (1 hop), +15 m in all
         raise Elm to 55 m (+15 m)
 
-    `)
+    `
 }
 
 test "a link that climbs isn't obstructed by level ground that it clears" with scenarios {
@@ -1033,7 +1015,7 @@ test "a link that climbs isn't obstructed by level ground that it clears" with s
     800m          2300m
     `
 
-  expected = `
+  expect report_on(input) == `
     View 1 (868 MHz, band 60% of the Fresnel zone)
 
                   Top 20m
@@ -1058,10 +1040,6 @@ test "a link that climbs isn't obstructed by level ground that it clears" with s
       Dale to Top: Dale > Top (1 hop)
 
     `
-
-  with_tool(() => {
-    expect run_command("", input: input) == CommandResult { stdout: expected }
-  })
 }
 
 test "an arrow inside another gives its own link's length" with scenarios {
@@ -1124,7 +1102,7 @@ test "with no ground labels, a short mast may be buried in its own ground" with 
     ____/  \_____
     `
 
-  check_report("--ground", input, `
+  expect report_on(head + input, "--ground") == `
     View 1 (5.8 GHz, band 60% of the Fresnel zone)
 
     Ash 5m      Elm
@@ -1167,7 +1145,7 @@ test "with no ground labels, a short mast may be buried in its own ground" with 
     Relay chains
       Ash to Elm: no chain
 
-    `)
+    `
 }
 
 test "two breaks that touch, in different rows, both stay bare" with scenarios {
@@ -1181,7 +1159,7 @@ test "two breaks that touch, in different rows, both stay bare" with scenarios {
     830m           820m
     `
 
-  check_report("--ground", input, `
+  expect report_on(head + input, "--ground") == `
     View 1 (5.8 GHz, band 60% of the Fresnel zone)
 
     Ash 45m          Elm 45m
@@ -1226,7 +1204,7 @@ test "two breaks that touch, in different rows, both stay bare" with scenarios {
     Relay chains
       Ash to Elm: Ash > Elm (1 hop)
 
-    `)
+    `
 }
 
 test "a wooded break takes its height from the labels beside it, or from a tree under a roof"
@@ -1248,7 +1226,7 @@ test "a wooded break takes its height from the labels beside it, or from a tree 
     820m
     `
 
-  check_report("", input, `
+  expect report_on(head + input) == `
     Labels on both sides (5.8 GHz, band 60% of the Fresnel zone)
 
     Ash 20m           Elm 20m
@@ -1297,7 +1275,7 @@ test "a wooded break takes its height from the labels beside it, or from a tree 
       Ash to Oak: no chain
       Elm to Oak: no chain
 
-    `)
+    `
 }
 
 test "with no clearance, a link below sea level needs only its line of sight" with scenarios {
@@ -1314,7 +1292,7 @@ test "with no clearance, a link below sea level needs only its line of sight" wi
     Polder
     `
 
-  expected = `
+  expect report_on(input) == `
     View 1 (868 MHz, band 0% of the Fresnel zone)
 
     Pump 3m            Dyke 2.5m
@@ -1338,10 +1316,6 @@ test "with no clearance, a link below sea level needs only its line of sight" wi
       Pump to Dyke: Pump > Dyke (1 hop)
 
     `
-
-  with_tool(() => {
-    expect run_command("", input: input) == CommandResult { stdout: expected }
-  })
 }
 
 test "--to has to name a mast" with scenarios {
@@ -1352,10 +1326,8 @@ test "--to has to name a mast" with scenarios {
     820m
     `
 
-  with_tool(() => {
-    expect run_command("--to Oak", input: head + input)
-      == CommandResult { exit_code: 2, stderr: "radio-paths: no mast is called Oak\n" }
-  })
+  expect run_tool(head + input, "--to Oak")
+    == CommandResult { exit_code: 2, stderr: "radio-paths: no mast is called Oak\n" }
 }
 
 test "a break with no distance is refused, and nothing is reported" with scenarios {
@@ -1366,12 +1338,10 @@ test "a break with no distance is refused, and nothing is reported" with scenari
     820m
     `
 
-  with_tool(() => {
-    expect run_command("", input: head + input) == CommandResult {
-      exit_code: 1,
-      stderr: "radio-paths: line 6, column 5: this break needs a distance, as in ~2km~, or an arrow across it\n",
-    }
-  })
+  expect run_tool(head + input) == CommandResult {
+    exit_code: 1,
+    stderr: "radio-paths: line 6, column 5: this break needs a distance, as in ~2km~, or an arrow across it\n",
+  }
 }
 
 test "arrows that partly overlap are refused, and nothing is reported" with scenarios {
@@ -1384,12 +1354,10 @@ test "arrows that partly overlap are refused, and nothing is reported" with scen
          <-----3km------>
     `
 
-  with_tool(() => {
-    expect run_command("", input: head + input) == CommandResult {
-      exit_code: 1,
-      stderr: "radio-paths: line 8, column 1: this distance partly overlaps the one in line 9\n",
-    }
-  })
+  expect run_tool(head + input) == CommandResult {
+    exit_code: 1,
+    stderr: "radio-paths: line 8, column 1: this distance partly overlaps the one in line 9\n",
+  }
 }
 
 test "of several mistakes, a drawing's comes first, then a limit's, then a mast's two heights"
@@ -1401,8 +1369,6 @@ test "of several mistakes, a drawing's comes first, then a limit's, then a mast'
     (copy two_heights, "Ash is read as 20 m here"),
   )
 
-  with_tool(() => {
-    outcome = run_command("--to Elm", input: head + input)
-    expect outcome.exit_code == 1 and outcome.stdout == "" and outcome.stderr.contains(message)
-  })
+  outcome = run_tool(head + input, "--to Elm")
+  expect outcome.exit_code == 1 and outcome.stdout == "" and outcome.stderr.contains(message)
 }

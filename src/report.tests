@@ -1,45 +1,47 @@
-import ./helpers { head, views_in }
+import server/scenarios
+import ./helpers { head, report_on }
 
-fn report_on(drawing: Str) -> Text { write(views_in(head + drawing)) }
-
-test "marks each obstructed column, and lists adjoining ones together" {
-  expect report_on(`
-    A 20m           B 20m
-    |   19m     25m |
-    |   **   *  ^   |
-    _________*_______
-    0m
-    `)
+test "marks each obstructed column, and lists adjoining ones together" with scenarios {
+  expect report_on(
+    head + `
+      A 20m           B 20m
+      |   19m     25m |
+      |   **   *  ^   |
+      _________*_______
+      0m
+      `
+  )
     .contains(`
       o---xx---X--X---o  A - B
       (o mast, - clear, x in the band, X across the line of sight)
       `)
 }
 
-test "a link can be obstructed while its masts see each other" {
-  text = report_on("A 1m   B 1m\n|______|\n0m")
+test "a link can be obstructed while its masts see each other" with scenarios {
+  text = report_on(head + "A 1m   B 1m\n|______|\n0m")
   expect text.contains("A - B, 700 m: band obstructed\n")
   expect text.contains("ground in columns 2-7, 50 m to 650 m from A: 0.9 m into the band\n")
   expect text.contains("A to B: no chain\n")
 }
 
-test "a mast on ground of unknown height may be below that ground" {
-  text = report_on("A 5m   B 25m\n|______|")
+test "a mast on ground of unknown height may be below that ground" with scenarios {
+  text = report_on(head + "A 5m   B 25m\n|______|")
   expect text.contains("5 m  0 m to 10 m\n")
   expect text.contains("\nXXX----o  A - B\n")
   expect not text.contains("raise B")
 }
 
-test "a view may have no masts" {
-  expect report_on("__").ends_with("__\n\nMasts\n  none\n\nLinks\n  none\n\nRelay chains\n  none\n")
+test "a view may have no masts" with scenarios {
+  expect report_on(head + "__")
+    .ends_with("__\n\nMasts\n  none\n\nLinks\n  none\n\nRelay chains\n  none\n")
 }
 
-test "a title can't send control characters to the terminal" {
-  expect report_on("view: a\u{1b}[2J\n_").starts_with("a\u{fffd}[2J (")
+test "a title can't send control characters to the terminal" with scenarios {
+  expect report_on(head + "view: a\u{1b}[2J\n_").starts_with("a\u{fffd}[2J (")
 }
 
-test "the ground table shows how each column was read" {
-  text = write(views_in(head + "   8m\n_/\\*\n5m"), Request { shows_ground: true })
+test "the ground table shows how each column was read" with scenarios {
+  text = report_on(head + "   8m\n_/\\*\n5m", "--ground")
   expect text.contains("""
     Ground
       column  distance  ground        top
@@ -50,22 +52,7 @@ test "the ground table shows how each column was read" {
     """)
 }
 
-// The report on one drawing, from just below where it repeats that drawing. `misfit` is the labels
-// that it has to warn of.
-fn findings(drawing: Str, shows_ground: Bool = false, misfit: Str? = none) -> Text {
-  text = write(views_in(head + drawing), Request { shows_ground })
-  warning = if misfit is some(labels) {
-    "Warning: {labels} don't fit rows of 10 m, so unlabelled ground may be higher than it was read.\n"
-  } else {
-    ""
-  }
-
-  start = "View 1 (5.8 GHz, band 60% of the Fresnel zone)\n{warning}\n{drawing}\n\n"
-  expect text.starts_with(start)
-  text[start.size..]
-}
-
-test "a label that fits the scale doesn't shrink another hill" {
+test "a label that fits the scale doesn't shrink another hill" with scenarios {
   drawing = `
                Ash 25m       Elm 25m
        /\      |      /\     |
@@ -75,7 +62,11 @@ test "a label that fits the scale doesn't shrink another hill" {
        121m
     `
 
-  expect findings(drawing) == """
+  expect report_on(head + drawing) == """
+    View 1 (5.8 GHz, band 60% of the Fresnel zone)
+
+    {drawing}
+
                o------XX-----o    Ash - Elm
     (o mast, - clear, x in the band, X across the line of sight)
 
@@ -97,7 +88,7 @@ test "a label that fits the scale doesn't shrink another hill" {
     """
 }
 
-test "a mast's unlabelled ground is as low as the labels allow" {
+test "a mast's unlabelled ground is as low as the labels allow" with scenarios {
   drawing = `
     Ash 20m        Elm 20m
     |              |
@@ -107,7 +98,11 @@ test "a mast's unlabelled ground is as low as the labels allow" {
            125m
     `
 
-  expect findings(drawing, shows_ground: true) == """
+  expect report_on(head + drawing, "--ground") == """
+    View 1 (5.8 GHz, band 60% of the Fresnel zone)
+
+    {drawing}
+
     o------xx------o  Ash - Elm
     (o mast, - clear, x in the band, X across the line of sight)
 
@@ -148,7 +143,7 @@ test "a mast's unlabelled ground is as low as the labels allow" {
     """
 }
 
-test "an unlabelled tree reaches the highest top of its row" {
+test "an unlabelled tree reaches the highest top of its row" with scenarios {
   drawing = `
     Ash 38m *        Elm 38m
     |      /\        |
@@ -157,7 +152,11 @@ test "an unlabelled tree reaches the highest top of its row" {
     100m   121m      100m
     `
 
-  expect findings(drawing) == """
+  expect report_on(head + drawing) == """
+    View 1 (5.8 GHz, band 60% of the Fresnel zone)
+
+    {drawing}
+
     o-------X--------o  Ash - Elm
     (o mast, - clear, x in the band, X across the line of sight)
 
@@ -179,7 +178,7 @@ test "an unlabelled tree reaches the highest top of its row" {
     """
 }
 
-test "labels that squeeze the rows leave other ground its range by the scale" {
+test "labels that squeeze the rows leave other ground its range by the scale" with scenarios {
   drawing = `
     A 12m         B 12m
     |  /\    /\   |
@@ -189,8 +188,12 @@ test "labels that squeeze the rows leave other ground its range by the scale" {
        103m
     `
 
-  misfit = "100 m in column 1 and 103 m in column 4"
-  expect findings(drawing, shows_ground: true, misfit: misfit) == """
+  expect report_on(head + drawing, "--ground") == """
+    View 1 (5.8 GHz, band 60% of the Fresnel zone)
+    Warning: 100 m in column 1 and 103 m in column 4 don't fit rows of 10 m, so unlabelled ground may be higher than it was read.
+
+    {drawing}
+
     o--------XX---o  A - B
     (o mast, - clear, x in the band, X across the line of sight)
 
@@ -230,7 +233,7 @@ test "labels that squeeze the rows leave other ground its range by the scale" {
     """
 }
 
-test "labels that stretch the rows raise an unlabelled hill" {
+test "labels that stretch the rows raise an unlabelled hill" with scenarios {
   drawing = `
                Ash 25m       Elm 25m
        /\      |      /\     |
@@ -240,8 +243,12 @@ test "labels that stretch the rows raise an unlabelled hill" {
        190m
     `
 
-  misfit = "100 m in column 1 and 190 m in column 4"
-  expect findings(drawing, misfit: misfit) == """
+  expect report_on(head + drawing) == """
+    View 1 (5.8 GHz, band 60% of the Fresnel zone)
+    Warning: 100 m in column 1 and 190 m in column 4 don't fit rows of 10 m, so unlabelled ground may be higher than it was read.
+
+    {drawing}
+
                o----XXXXXX---o    Ash - Elm
     (o mast, - clear, x in the band, X across the line of sight)
 
@@ -263,7 +270,7 @@ test "labels that stretch the rows raise an unlabelled hill" {
     """
 }
 
-test "a label on the hill between the masts can clear the link" {
+test "a label on the hill between the masts can clear the link" with scenarios {
   drawing = `
                Ash 25m       Elm 25m
        /\      |      /\     |
@@ -273,7 +280,11 @@ test "a label on the hill between the masts can clear the link" {
                       121m
     `
 
-  expect findings(drawing) == """
+  expect report_on(head + drawing) == """
+    View 1 (5.8 GHz, band 60% of the Fresnel zone)
+
+    {drawing}
+
                o-------------o    Ash - Elm
     (o mast, - clear, x in the band, X across the line of sight)
 
@@ -291,7 +302,7 @@ test "a label on the hill between the masts can clear the link" {
     """
 }
 
-test "a label on a hillside doesn't flatten the plateau above it" {
+test "a label on a hillside doesn't flatten the plateau above it" with scenarios {
   drawing = `
     Ash 12m              Elm 12m
     |       ______       |
@@ -299,7 +310,11 @@ test "a label on a hillside doesn't flatten the plateau above it" {
     100m   103m          100m
     `
 
-  expect findings(drawing) == """
+  expect report_on(head + drawing) == """
+    View 1 (5.8 GHz, band 60% of the Fresnel zone)
+
+    {drawing}
+
     o-------XXXXXXx------o  Ash - Elm
     (o mast, - clear, x in the band, X across the line of sight)
 
@@ -321,7 +336,7 @@ test "a label on a hillside doesn't flatten the plateau above it" {
     """
 }
 
-test "a label on a falling slope caps neither the plateau nor the ground beyond" {
+test "a label on a falling slope caps neither the plateau nor the ground beyond" with scenarios {
   drawing = `
     Ash 12m     Elm 12m
     |    ___    |
@@ -330,7 +345,11 @@ test "a label on a falling slope caps neither the plateau nor the ground beyond"
                 100m
     `
 
-  expect findings(drawing, shows_ground: true) == """
+  expect report_on(head + drawing, "--ground") == """
+    View 1 (5.8 GHz, band 60% of the Fresnel zone)
+
+    {drawing}
+
     o---xXXX----o  Ash - Elm
     (o mast, - clear, x in the band, X across the line of sight)
 
@@ -368,7 +387,7 @@ test "a label on a falling slope caps neither the plateau nor the ground beyond"
     """
 }
 
-test "a break between two labelled slopes is no lower than either" {
+test "a break between two labelled slopes is no lower than either" with scenarios {
   drawing = `
     Ash 12m              Elm 12m
     |       ~2km~_       |
@@ -376,7 +395,11 @@ test "a break between two labelled slopes is no lower than either" {
     100m   103m   106m   100m
     `
 
-  expect findings(drawing, shows_ground: true) == """
+  expect report_on(head + drawing, "--ground") == """
+    View 1 (5.8 GHz, band 60% of the Fresnel zone)
+
+    {drawing}
+
     o-------XXXXXX-------o  Ash - Elm
     (o mast, - clear, x in the band, X across the line of sight)
 
@@ -423,7 +446,7 @@ test "a break between two labelled slopes is no lower than either" {
     """
 }
 
-test "trees in the line above a labelled slope stand on the plateau" {
+test "trees in the line above a labelled slope stand on the plateau" with scenarios {
   drawing = `
             5m
     Ash 15m **           Elm 15m
@@ -432,7 +455,11 @@ test "trees in the line above a labelled slope stand on the plateau" {
     100m   103m          100m
     `
 
-  expect findings(drawing) == """
+  expect report_on(head + drawing) == """
+    View 1 (5.8 GHz, band 60% of the Fresnel zone)
+
+    {drawing}
+
     o-------XXXXXX-------o  Ash - Elm
     (o mast, - clear, x in the band, X across the line of sight)
 
@@ -455,7 +482,7 @@ test "trees in the line above a labelled slope stand on the plateau" {
     """
 }
 
-test "a plateau's own label fixes it right up to a labelled slope" {
+test "a plateau's own label fixes it right up to a labelled slope" with scenarios {
   drawing = `
             Ash 6m
             |            Elm 20m
@@ -465,7 +492,11 @@ test "a plateau's own label fixes it right up to a labelled slope" {
                118m
     `
 
-  expect findings(drawing, shows_ground: true) == """
+  expect report_on(head + drawing, "--ground") == """
+    View 1 (5.8 GHz, band 60% of the Fresnel zone)
+
+    {drawing}
+
             o------------o  Ash - Elm
     (o mast, - clear, x in the band, X across the line of sight)
 
@@ -508,7 +539,7 @@ test "a plateau's own label fixes it right up to a labelled slope" {
     """
 }
 
-test "a label on one half of a peak caps the other" {
+test "a label on one half of a peak caps the other" with scenarios {
   drawing = `
     Ash 8m               Elm 8m
     |                    |
@@ -516,7 +547,11 @@ test "a label on one half of a peak caps the other" {
     100m    103m         100m
     `
 
-  expect findings(drawing) == """
+  expect report_on(head + drawing) == """
+    View 1 (5.8 GHz, band 60% of the Fresnel zone)
+
+    {drawing}
+
     o--------------------o  Ash - Elm
     (o mast, - clear, x in the band, X across the line of sight)
 
@@ -537,11 +572,11 @@ test "a label on one half of a peak caps the other" {
 // The line that gives the verdict on a drawing of two masts, at 100 m to a column and 10 m to a
 // row.
 fn verdict_on(settings: Str, drawing: Str) -> Text {
-  text = write(views_in("column: 100 m\nrow: 10 m\n{settings}\n{drawing}"))
+  text = report_on("column: 100 m\nrow: 10 m\n{settings}\n{drawing}")
   text.lines().first_where(line => line.starts_with("  A - B, "))?.trim() else "no link"
 }
 
-test "the band is as wide as the frequency and the clearance say" {
+test "the band is as wide as the frequency and the clearance say" with scenarios {
   drawing = "A 3m      B 3m\n|_________|\n100m"
   expect verdict_on("frequency: 5.8 GHz", drawing) == "A - B, 1 km: clear"
   expect verdict_on("frequency: 900 MHz", drawing) == "A - B, 1 km: band obstructed"
@@ -550,7 +585,7 @@ test "the band is as wide as the frequency and the clearance say" {
     == "A - B, 1 km: band obstructed"
 }
 
-test "the earth's curve lifts a long break into the band" {
+test "the earth's curve lifts a long break into the band" with scenarios {
   expect verdict_on("frequency: 5.8 GHz", "A 10m    B 10m\n|_~2km~__|\n100m")
     == "A - B, 2.4 km: clear"
   expect verdict_on("frequency: 5.8 GHz", "A 10m    B 10m\n|_~20km~_|\n100m")
@@ -559,27 +594,29 @@ test "the earth's curve lifts a long break into the band" {
     == "A - B, 40.3 km: blocked"
 }
 
-test "one mast isn't raised to a height that couldn't be written" {
-  text = report_on("A 9m\n|9999m\n|*       B 9m\n|_~20km~_|\n0m")
+test "one mast isn't raised to a height that couldn't be written" with scenarios {
+  text = report_on(head + "A 9m\n|9999m\n|*       B 9m\n|_~20km~_|\n0m")
   expect text.contains("to clear it, raise A to ") and text.contains("or raise A to ")
   expect not text.contains("raise B")
 }
 
-test "a mast on a roof stands no higher than the roof's written height" {
-  text = report_on(`
-           A
-      6m   |             B 30m
-      ^^^^^^^    25m     |
-      #######    ***     |
-    ______________________
-    100m
-    `)
+test "a mast on a roof stands no higher than the roof's written height" with scenarios {
+  text = report_on(
+    head + `
+             A
+        6m   |             B 30m
+        ^^^^^^^    25m     |
+        #######    ***     |
+      ______________________
+      100m
+      `
+  )
 
   expect text.contains("  A          0 m    16 m  100 m\n")
   expect text.contains("A - B, 1.4 km: blocked\n")
 }
 
-test "a tree that's drawn taller than a labelled neighbour isn't read as lower" {
+test "a tree that's drawn taller than a labelled neighbour isn't read as lower" with scenarios {
   drawing = `
     Ash 60m             Elm 25m
     |                   |
@@ -589,7 +626,11 @@ test "a tree that's drawn taller than a labelled neighbour isn't read as lower" 
     100m
     `
 
-  expect findings(drawing) == """
+  expect report_on(head + drawing) == """
+    View 1 (5.8 GHz, band 60% of the Fresnel zone)
+
+    {drawing}
+
     o---------xXXXXX----o  Ash - Elm
     (o mast, - clear, x in the band, X across the line of sight)
 
@@ -611,7 +652,7 @@ test "a tree that's drawn taller than a labelled neighbour isn't read as lower" 
     """
 }
 
-test "a label is a floor for its whole wood or building, and lifts no mast" {
+test "a label is a floor for its whole wood or building, and lifts no mast" with scenarios {
   drawing = `
     Ash 90m                  Elm
     |                 5m     |
@@ -621,7 +662,11 @@ test "a label is a floor for its whole wood or building, and lifts no mast" {
     100m
     `
 
-  expect findings(drawing, shows_ground: true) == """
+  expect report_on(head + drawing, "--ground") == """
+    View 1 (5.8 GHz, band 60% of the Fresnel zone)
+
+    {drawing}
+
     o-------------------XXXXXX      Ash - Elm
     (o mast, - clear, x in the band, X across the line of sight)
 
@@ -675,7 +720,7 @@ test "a label is a floor for its whole wood or building, and lifts no mast" {
     """
 }
 
-test "labels that contradict the scale get a warning, and are read all the same" {
+test "labels that contradict the scale get a warning, and are read all the same" with scenarios {
   drawing = `
                 Ash 20m    Elm 20m
        /\       |    /\    |
@@ -685,8 +730,12 @@ test "labels that contradict the scale get a warning, and are read all the same"
        103m
     `
 
-  misfit = "100 m in column 1 and 103 m in column 4"
-  expect findings(drawing, misfit: misfit) == """
+  expect report_on(head + drawing) == """
+    View 1 (5.8 GHz, band 60% of the Fresnel zone)
+    Warning: 100 m in column 1 and 103 m in column 4 don't fit rows of 10 m, so unlabelled ground may be higher than it was read.
+
+    {drawing}
+
                 o----------o  Ash - Elm
     (o mast, - clear, x in the band, X across the line of sight)
 
@@ -704,7 +753,7 @@ test "labels that contradict the scale get a warning, and are read all the same"
     """
 }
 
-test "labels may miss by exactly one row, and each view gets its own warning" {
+test "labels may miss by exactly one row, and each view gets its own warning" with scenarios {
   drawings = `
     view: Just fits
     Ash 30m       Elm 30m
@@ -719,7 +768,7 @@ test "labels may miss by exactly one row, and each view gets its own warning" {
     100m  120.01m 100m
     `
 
-  expect write(views_in(head + drawings), Request { from: "Ash", to: "Elm" }) == `
+  expect report_on(head + drawings, "--from Ash --to Elm") == `
     Just fits (5.8 GHz, band 60% of the Fresnel zone)
 
     Ash 30m       Elm 30m
@@ -760,7 +809,7 @@ test "labels may miss by exactly one row, and each view gets its own warning" {
     `
 }
 
-test "a clearance holds for the next view too" {
+test "a clearance holds for the next view too" with scenarios {
   drawings = `
     clearance: 100%
     view: West
@@ -775,7 +824,7 @@ test "a clearance holds for the next view too" {
     100m
     `
 
-  expect report_on(drawings) == `
+  expect report_on(head + drawings) == `
     West (5.8 GHz, band 100% of the Fresnel zone)
 
     Ash 6m    Elm 4m
