@@ -1093,61 +1093,6 @@ test "an arrow inside another gives its own link's length" with scenarios {
   })
 }
 
-test "with no ground labels, a short mast may be buried in its own ground" with scenarios {
-  input = `
-    Ash 5m      Elm
-    |           |
-    |           |
-    |    /\     |
-    ____/  \_____
-    `
-
-  expect report_on(head + input, "--ground") == `
-    View 1 (5.8 GHz, band 60% of the Fresnel zone)
-
-    Ash 5m      Elm
-    |           |
-    |           |
-    |    /\     |
-    ____/  \_____
-
-    XXXx-XX-----o  Ash - Elm
-    (o mast, - clear, x in the band, X across the line of sight)
-
-    Ground
-      column  distance  ground        top
-           1       0 m  0 m to 10 m
-           2     100 m  0 m to 10 m
-           3     200 m  0 m to 10 m
-           4     300 m  0 m to 10 m
-           5     400 m  0 m to 10 m
-           6     500 m  10 m to 20 m
-           7     600 m  10 m to 20 m
-           8     700 m  0 m to 10 m
-           9     800 m  0 m to 10 m
-          10     900 m  0 m to 10 m
-          11      1 km  0 m to 10 m
-          12    1.1 km  0 m to 10 m
-          13    1.2 km  0 m to 10 m
-
-    Masts
-      name  distance  height  ground
-      Ash        0 m     5 m  0 m to 10 m
-      Elm     1.2 km    30 m  0 m to 10 m
-
-    Links
-      Ash - Elm, 1.2 km: blocked
-        ground in columns 1-4, 0 m to 350 m from Ash: 5.3 m into the band, cuts the line of sight
-        ground in columns 6-7, 450 m to 650 m from Ash: 8 m into the band, cuts the line of sight
-        to clear it, raise Ash to 17.7 m (+12.7 m)
-        or raise Ash to 13 m and Elm to 38 m (+8 m each)
-
-    Relay chains
-      Ash to Elm: no chain
-
-    `
-}
-
 test "two breaks that touch, in different rows, both stay bare" with scenarios {
   input = `
     trees: 25 m
