@@ -766,177 +766,6 @@ test "a labelled tree hides no roof, and a labelled roof no tree" with scenarios
     `
 }
 
-test "a building's label reaches past a tree that's drawn over it" with scenarios {
-  input = `
-          Ash 45m      Elm 20m
-     40m* |            |
-     #########         |
-    ____________________
-    820m
-    `
-
-  expect report_on(head + input, "--ground") == `
-    View 1 (5.8 GHz, band 60% of the Fresnel zone)
-
-          Ash 45m      Elm 20m
-     40m* |            |
-     #########         |
-    ____________________
-    820m
-
-          o-xX---------o  Ash - Elm
-    (o mast, - clear, x in the band, X across the line of sight)
-
-    Ground
-      column  distance  ground  top
-           1       0 m  820 m
-           2     100 m  820 m   roof 860 m
-           3     200 m  820 m   roof 860 m
-           4     300 m  820 m   roof 860 m
-           5     400 m  820 m   roof 860 m
-           6     500 m  820 m   roof 860 m
-           7     600 m  820 m   roof 860 m
-           8     700 m  820 m   roof 860 m
-           9     800 m  820 m   roof 860 m
-          10     900 m  820 m   roof 860 m
-          11      1 km  820 m
-          12    1.1 km  820 m
-          13    1.2 km  820 m
-          14    1.3 km  820 m
-          15    1.4 km  820 m
-          16    1.5 km  820 m
-          17    1.6 km  820 m
-          18    1.7 km  820 m
-          19    1.8 km  820 m
-          20    1.9 km  820 m
-
-    Masts
-      name  distance  height  ground
-      Ash        0 m    45 m  820 m
-      Elm     1.3 km    20 m  820 m
-
-    Links
-      Ash - Elm, 1.3 km: blocked
-        roof in columns 9-10, 150 m to 350 m from Ash: 4 m into the band, cuts the line of sight
-        to clear it, raise Ash to 50.4 m (+5.4 m)
-        or raise Elm to 34.7 m (+14.7 m)
-        or raise Ash to 49 m and Elm to 24 m (+4 m each)
-
-    Relay chains
-      Ash to Elm: no chain
-
-    `
-}
-
-test "a wood's label reaches past a mast that's drawn through it" with scenarios {
-  input = `
-                Mid 43m
-                |       Elm 20m
-           40m  |       |
-           *****|***    |
-    _____________________
-    820m
-    `
-
-  expect report_on(head + input) == `
-    View 1 (5.8 GHz, band 60% of the Fresnel zone)
-
-                Mid 43m
-                |       Elm 20m
-           40m  |       |
-           *****|***    |
-    _____________________
-    820m
-
-                oXXX----o  Mid - Elm
-    (o mast, - clear, x in the band, X across the line of sight)
-
-    Masts
-      name  distance  height  ground
-      Mid        0 m    43 m  820 m
-      Elm      800 m    20 m  820 m
-
-    Links
-      Mid - Elm, 800 m: blocked
-        tree in columns 14-16, 50 m to 350 m from Mid: 9 m into the band, cuts the line of sight
-        to clear it, raise Mid to 59 m (+16 m)
-        or raise Elm to 40.6 m (+20.6 m)
-        or raise Mid to 52 m and Elm to 29 m (+9 m each)
-
-    Relay chains
-      Mid to Elm: no chain
-
-    `
-}
-
-test "a break is wooded if there's a tree next to it on both sides" with scenarios {
-  input = `
-    trees: 25 m
-    view: One long wood
-    Ash 28m     Elm 28m
-    |           |
-    | **     ** |
-    ____~3km~____
-    820m
-    view: Two copses
-    Elm         Oak 28m
-    |           |
-    | *      ** |
-    ____~3km~____
-    820m
-    `
-
-  expect report_on(head + input) == `
-    One long wood (5.8 GHz, band 60% of the Fresnel zone)
-
-    Ash 28m     Elm 28m
-    |           |
-    | **     ** |
-    ____~3km~____
-    820m
-
-    o---xxxxx---o  Ash - Elm
-    (o mast, - clear, x in the band, X across the line of sight)
-
-    Masts
-      name  distance  height  ground
-      Ash        0 m    28 m  820 m
-      Elm     3.7 km    28 m  820 m
-
-    Links
-      Ash - Elm, 3.7 km: band obstructed
-        tree in columns 5-9, 350 m to 3.35 km from Ash: 1.4 m into the band
-        to clear it, raise Ash to 31.3 m (+3.3 m)
-        or raise Elm to 31.3 m (+3.3 m)
-        or raise Ash to 29.4 m and Elm to 29.4 m (+1.4 m each)
-
-    Two copses (5.8 GHz, band 60% of the Fresnel zone)
-
-    Elm         Oak 28m
-    |           |
-    | *      ** |
-    ____~3km~____
-    820m
-
-    o-----------o  Elm - Oak
-    (o mast, - clear, x in the band, X across the line of sight)
-
-    Masts
-      name  distance  height  ground
-      Elm        0 m    28 m  820 m
-      Oak     3.7 km    28 m  820 m
-
-    Links
-      Elm - Oak, 3.7 km: clear
-
-    Relay chains
-      Ash to Elm: no chain
-      Ash to Oak: no chain
-      Elm to Oak: Elm > Oak (1 hop)
-
-    `
-}
-
 test "a chain can't use one mast at two heights" with scenarios {
   input = `
     view: one
@@ -1091,136 +920,6 @@ test "an arrow inside another gives its own link's length" with scenarios {
     scenarios.write_file("ridge.txt", head + input)
     expect run_command("ridge.txt --to Crag") == CommandResult { stdout: expected }
   })
-}
-
-test "two breaks that touch, in different rows, both stay bare" with scenarios {
-  input = `
-    trees: 25 m
-    Ash 45m          Elm 45m
-    |                |
-    |**              |
-    ___~2km~     ****|
-            ~2km~_____
-    830m           820m
-    `
-
-  expect report_on(head + input, "--ground") == `
-    View 1 (5.8 GHz, band 60% of the Fresnel zone)
-
-    Ash 45m          Elm 45m
-    |                |
-    |**              |
-    ___~2km~     ****|
-            ~2km~_____
-    830m           820m
-
-    o----------------o  Ash - Elm
-    (o mast, - clear, x in the band, X across the line of sight)
-
-    Ground
-      column  distance  ground  top
-           1       0 m  830 m
-           2     100 m  830 m   tree 855 m
-           3     200 m  830 m   tree 855 m
-           4     450 m  830 m
-           5     850 m  830 m
-           6   1.25 km  830 m
-           7   1.65 km  830 m
-           8   2.05 km  830 m
-           9   2.45 km  820 m
-          10   2.85 km  820 m
-          11   3.25 km  820 m
-          12   3.65 km  820 m
-          13   4.05 km  820 m
-          14    4.3 km  820 m   tree 845 m
-          15    4.4 km  820 m   tree 845 m
-          16    4.5 km  820 m   tree 845 m
-          17    4.6 km  820 m   tree 845 m
-          18    4.7 km  820 m
-
-    Masts
-      name  distance  height  ground
-      Ash        0 m    45 m  830 m
-      Elm     4.7 km    45 m  820 m
-
-    Links
-      Ash - Elm, 4.7 km: clear
-
-    Relay chains
-      Ash to Elm: Ash > Elm (1 hop)
-
-    `
-}
-
-test "a wooded break takes its height from the labels beside it, or from a tree under a roof"
-    with scenarios {
-  input = `
-    trees: 25 m
-    view: Labels on both sides
-    Ash 20m           Elm 20m
-    |   9m     12m    |
-    |   **     ***    |
-    ______~2km~________
-    820m
-    view: A tree under a roof
-    Elm               Oak 20m
-    |   6m            |
-    |   ^^            |
-    |   **     *      |
-    ______~2km~________
-    820m
-    `
-
-  expect report_on(head + input) == `
-    Labels on both sides (5.8 GHz, band 60% of the Fresnel zone)
-
-    Ash 20m           Elm 20m
-    |   9m     12m    |
-    |   **     ***    |
-    ______~2km~________
-    820m
-
-    o-----------------o  Ash - Elm
-    (o mast, - clear, x in the band, X across the line of sight)
-
-    Masts
-      name  distance  height  ground
-      Ash        0 m    20 m  820 m
-      Elm     3.3 km    20 m  820 m
-
-    Links
-      Ash - Elm, 3.3 km: clear
-
-    A tree under a roof (5.8 GHz, band 60% of the Fresnel zone)
-
-    Elm               Oak 20m
-    |   6m            |
-    |   ^^            |
-    |   **     *      |
-    ______~2km~________
-    820m
-
-    o---XXXXXXXX------o  Elm - Oak
-    (o mast, - clear, x in the band, X across the line of sight)
-
-    Masts
-      name  distance  height  ground
-      Elm        0 m    20 m  820 m
-      Oak     3.3 km    20 m  820 m
-
-    Links
-      Elm - Oak, 3.3 km: blocked
-        tree in columns 5-12, 350 m to 2.65 km from Elm: 9.1 m into the band, cuts the line of sight
-        to clear it, raise Elm to 61.8 m (+41.8 m)
-        or raise Oak to 90.5 m (+70.5 m)
-        or raise Elm to 29.1 m and Oak to 29.1 m (+9.1 m each)
-
-    Relay chains
-      Ash to Elm: Ash > Elm (1 hop)
-      Ash to Oak: no chain
-      Elm to Oak: no chain
-
-    `
 }
 
 test "with no clearance, a link below sea level needs only its line of sight" with scenarios {

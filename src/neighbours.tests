@@ -1,3 +1,4 @@
+import ./helpers { cover_tops }
 import ./labels
 import ./marks
 import ./mistakes
@@ -22,4 +23,8 @@ test "a label is the height of the rest of its wood, but not of a taller tree or
 
 test "between two labels, the greater holds" {
   expect cover_metres(["9m  4m", "*******_"]) == [9, 9, 9, 9, 4, 4, 4, 0]
+}
+
+test "a label isn't the exact height of what's beyond a mast" {
+  expect cover_tops("   A\n9m |\n***|*\n_____") == "tree 9, tree 9, tree 9, tree 20"
 }

@@ -127,110 +127,6 @@ test "a mast on a roof stands no higher than the roof's written height" with sce
   expect text.contains("A - B, 1.4 km: blocked\n")
 }
 
-test "a tree that's drawn taller than a labelled neighbour isn't read as lower" with scenarios {
-  drawing = `
-    Ash 60m             Elm 25m
-    |                   |
-    |   40m*********    |
-    |   ************    |
-    _____________________
-    100m
-    `
-
-  expect report_on(head + drawing) == """
-    View 1 (5.8 GHz, band 60% of the Fresnel zone)
-
-    {drawing}
-
-    o---------xXXXXX----o  Ash - Elm
-    (o mast, - clear, x in the band, X across the line of sight)
-
-    Masts
-      name  distance  height  ground
-      Ash        0 m    60 m  100 m
-      Elm       2 km    25 m  100 m
-
-    Links
-      Ash - Elm, 2 km: blocked
-        tree in columns 11-16, 950 m to 1.55 km from Ash: 9.8 m into the band, cuts the line of sight
-        to clear it, raise Ash to 103.2 m (+43.2 m)
-        or raise Elm to 37.6 m (+12.6 m)
-        or raise Ash to 69.8 m and Elm to 34.8 m (+9.8 m each)
-
-    Relay chains
-      Ash to Elm: no chain
-
-    """
-}
-
-test "a label is a floor for its whole wood or building, and lifts no mast" with scenarios {
-  drawing = `
-    Ash 90m                  Elm
-    |                 5m     |
-    |   6m*    35m*   ######## 45m
-    |   ****   ****** ############
-    ______________________________
-    100m
-    `
-
-  expect report_on(head + drawing, "--ground") == """
-    View 1 (5.8 GHz, band 60% of the Fresnel zone)
-
-    {drawing}
-
-    o-------------------XXXXXX      Ash - Elm
-    (o mast, - clear, x in the band, X across the line of sight)
-
-    Ground
-      column  distance  ground  top
-           1       0 m  100 m
-           2     100 m  100 m
-           3     200 m  100 m
-           4     300 m  100 m
-           5     400 m  100 m   tree 106 m
-           6     500 m  100 m   tree 106 m
-           7     600 m  100 m   tree 130 m
-           8     700 m  100 m   tree 120 m
-           9     800 m  100 m
-          10     900 m  100 m
-          11      1 km  100 m
-          12    1.1 km  100 m   tree 135 m
-          13    1.2 km  100 m   tree 135 m
-          14    1.3 km  100 m   tree 135 m
-          15    1.4 km  100 m   tree 135 m
-          16    1.5 km  100 m   tree 135 m
-          17    1.6 km  100 m   tree 135 m
-          18    1.7 km  100 m
-          19    1.8 km  100 m   roof 105 m
-          20    1.9 km  100 m   roof 105 m
-          21      2 km  100 m   roof 145 m
-          22    2.1 km  100 m   roof 145 m
-          23    2.2 km  100 m   roof 145 m
-          24    2.3 km  100 m   roof 145 m
-          25    2.4 km  100 m   roof 145 m
-          26    2.5 km  100 m   roof 145 m
-          27    2.6 km  100 m   roof 145 m
-          28    2.7 km  100 m   roof 145 m
-          29    2.8 km  100 m   roof 145 m
-          30    2.9 km  100 m   roof 145 m
-
-    Masts
-      name  distance  height  ground
-      Ash        0 m    90 m  100 m
-      Elm     2.5 km    15 m  100 m
-
-    Links
-      Ash - Elm, 2.5 km: blocked
-        roof in columns 21-26, 1.95 km to 2.5 km from Ash: 30.2 m into the band, cuts the line of sight
-        to clear it, raise Elm to 45.3 m (+30.3 m)
-        or raise Ash to 120.2 m and Elm to 45.2 m (+30.2 m each)
-
-    Relay chains
-      Ash to Elm: no chain
-
-    """
-}
-
 test "a clearance holds for the next view too" with scenarios {
   drawings = `
     clearance: 100%

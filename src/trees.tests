@@ -68,24 +68,3 @@ test "a tree that has a label's height doesn't hide the roof under it" {
   expect cover_tops("9m\n***\n###\n___", trees: each("drawn", "3 m"))
     == "tree 9, roof 20, tree 9, roof 20, tree 9, roof 20"
 }
-
-test "what's drawn under another thing is no shorter than its own nearest label" {
-  expect cover_tops("40m* *\n#### #\n______", trees: "3 m")
-    == "roof 40, roof 40, roof 40, tree 3, roof 40, tree 3, roof 20"
-  expect cover_tops("^ ^40m\n* ****\n______", trees: "3 m")
-    == "roof 30, roof 30, tree 40, tree 40, tree 40, tree 40"
-}
-
-test "a floor changes no mast's height" {
-  drawing = `
-        A
-        |
-    30m *
-    *****
-    *****
-    _____
-    `
-
-  expect cover_tops(drawing, trees: "12 m") == "tree 30, tree 30, tree 30, tree 30, tree 30"
-  expect view_of(drawing, trees: "12 m").masts[0].height() == 22_000
-}

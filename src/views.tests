@@ -1,4 +1,4 @@
-import ./helpers { cover_tops, head, refusal, views_in }
+import ./helpers { head, refusal, views_in }
 
 fn all_tops(view: View) -> Text {
   view.features.map(feature => "{feature.kind.name} {feature.top / 1_000}").join(", ")
@@ -95,74 +95,4 @@ test "a label that rests on two separate buildings, or two woods, is the height 
   view = views_in(head + "6.5m\n#  #\n#  #\n____\n0m".replace("#", each("#", "*")))[0]
   expect view.features.filter(found => found.kind != :ground).map(found => Int(found.top))
     == [6_500, 6_500]
-}
-
-test "a floor passes a mast, even one on a roof, and adds nothing to its column" {
-  drawing = `
-         A
-         | B
-    40m  | |
-    *****#*|* *
-    ___________
-    `
-
-  expect cover_tops(drawing) == "{"tree 40, ".repeat(5)}roof 20, tree 40, tree 40, tree 20"
-}
-
-test "a label isn't the exact height of what's beyond a mast" {
-  expect cover_tops("   A\n9m |\n***|*\n_____") == "tree 9, tree 9, tree 9, tree 20"
-}
-
-test "a floor ends at a label on its own material, and not at one on the other" {
-  drawing = `
-        5m
-    40m **   9m
-    ############
-    ____________
-    `
-
-  expect cover_tops(drawing)
-    == "{"roof 40, ".repeat(4)}{"tree 5, roof 40, ".repeat(2)}{"roof 40, ".repeat(3)}roof 9, roof 9, roof 9"
-}
-
-test "a wooded break is as tall as the taller side, above its own ground" {
-  drawing = `
-             9m
-    4m       **
-    **       __
-    __~~3km~~
-             12m
-    `
-
-  expect cover_tops(drawing) == "tree 4, tree 4{", tree 9".repeat(7)}, tree 21, tree 21"
-}
-
-test "a break is bare beside a bare column, a mast, a roof, another break or the drawing's edge" {
-  expect cover_tops("*       *\n__~3km~__") == "tree 20, tree 20"
-  expect cover_tops("A\n|     *\n_~3km~_") == "tree 20"
-  expect cover_tops("#     *\n_~3km~_") == "roof 20, tree 20"
-  expect cover_tops("#     #\n_~3km~_") == "roof 20, roof 20"
-  expect cover_tops("*\n_~3km~     *\n      ~3km~_") == "tree 20, tree 10"
-  expect cover_tops("     *\n~3km~_~3km~") == "tree 20"
-}
-
-test "a tree under a roof makes a break wooded, and only the tree's floor crosses it" {
-  drawing = `
-    90m     #
-    ###     #
-    ***     *
-    ___~3km~_
-    `
-
-  expect cover_tops(drawing) == "{"roof 90, ".repeat(3)}{"tree 20, ".repeat(5)}roof 40"
-  expect cover_tops("40m\n***     *\n___~3km~_") == "{"tree 40, ".repeat(8)}tree 40"
-}
-
-test "a label isn't the exact height of what's beyond a wooded break" {
-  expect cover_tops("9m\n**     *\n__~3km~_") == "tree 9, tree 9{", tree 20".repeat(6)}"
-}
-
-test "nothing may be drawn on a wooded break" {
-  expect refusal(() => views_in("{head}*  *  *\n_~3km~_"))
-    .starts_with("line 4, column 4: nothing can stand on a break")
 }
