@@ -46,3 +46,6 @@ pub fn report_on(input: Str, options: Str = "") -> Text {
   expect outcome.exit_code == 0 and outcome.stderr == ""
   outcome.stdout
 }
+
+// The height of each mast's antenna in metres, from west to east.
+pub fn antennas(view: View) -> List<Int> { view.masts.map(mast => mast.antenna / 1_000) }

@@ -1,4 +1,4 @@
-import ./helpers { refusal }
+import ./helpers { head, refusal, views_in }
 
 fn labelled(lines: [Str]) -> List<Column> {
   drawn = marks.read(1, lines)
@@ -118,4 +118,10 @@ test "masts of any heights are accepted only if their names differ" (masts: [(Na
   } else {
     expect verdict.contains("this view already has a mast called ")
   }
+}
+
+test "a label that rests on two separate buildings, or two woods, is the height of both" {
+  view = views_in(head + "6.5m\n#  #\n#  #\n____\n0m".replace("#", each("#", "*")))[0]
+  expect view.features.filter(found => found.kind != :ground).map(found => Int(found.top))
+    == [6_500, 6_500]
 }

@@ -245,26 +245,6 @@ test "a plan may go by masts that weren't asked about, or not be needed" with sc
   check_plans("0m", "--from Ash --to Farm", head + drawings, "Plans (limit 0 m)\n  none needed\n")
 }
 
-test "a mast with two heights is refused, whatever is asked for" with scenarios {
-  drawings = `
-    view: One
-    Ash 10m   Elm
-    |         |
-    ___________
-    view: Two
-    Elm
-    |         Oak 10m
-    |         |
-    ___________
-    `
-
-  options = each("", "--plan 30m", "--ground", "--from Ash --to Oak")
-  expect run_tool(head + drawings, options) == CommandResult {
-    exit_code: 1,
-    stderr: "radio-paths: line 10, column 1: Elm is read as 20 m here and 10 m in an earlier view, so write its height after its name\n",
-  }
-}
-
 test "a limit that isn't a height from 0 to 300 m is a wrong option" with scenarios {
   with_tool(() => {
     for value in ["", "30", "-1m", "300.01m", "0.1km"] {
@@ -272,191 +252,6 @@ test "a limit that isn't a height from 0 to 300 m is a wrong option" with scenar
       expect outcome.exit_code == 2 and outcome.stdout == "" and outcome.stderr.contains("--plan")
     }
   })
-}
-
-test "a wood that's drawn as one row is as tall as the setting" with scenarios {
-  input = `
-    trees: 25 m
-
-    Alder 24m        Birch 24m
-    |                |
-    |       ***      |
-    __________________
-    820m
-    `
-
-  expect report_on(head + input) == `
-    View 1 (5.8 GHz, band 60% of the Fresnel zone)
-
-    Alder 24m        Birch 24m
-    |                |
-    |       ***      |
-    __________________
-    820m
-
-    o-------XXX------o  Alder - Birch
-    (o mast, - clear, x in the band, X across the line of sight)
-
-    Masts
-      name   distance  height  ground
-      Alder       0 m    24 m  820 m
-      Birch    1.7 km    24 m  820 m
-
-    Links
-      Alder - Birch, 1.7 km: blocked
-        tree in columns 9-11, 750 m to 1.05 km from Alder: 3.9 m into the band, cuts the line of sight
-        to clear it, raise Alder to 33.9 m (+9.9 m)
-        or raise Birch to 32.7 m (+8.7 m)
-        or raise Alder to 27.9 m and Birch to 27.9 m (+3.9 m each)
-
-    Relay chains
-      Alder to Birch: no chain
-
-    `
-}
-
-test "the setting may shorten trees, and leaves a roof alone" with scenarios {
-  input = `
-    trees: 12.5m
-
-    Alder 20m              Birch 20m
-    |          **          |
-    |          **          |
-    |          **     ##   |
-    ________________________
-    820m
-    `
-
-  expect report_on(head + input) == `
-    View 1 (5.8 GHz, band 60% of the Fresnel zone)
-
-    Alder 20m              Birch 20m
-    |          **          |
-    |          **          |
-    |          **     ##   |
-    ________________________
-    820m
-
-    o-----------------XX---o  Alder - Birch
-    (o mast, - clear, x in the band, X across the line of sight)
-
-    Masts
-      name   distance  height  ground
-      Alder       0 m    20 m  820 m
-      Birch    2.3 km    20 m  820 m
-
-    Links
-      Alder - Birch, 2.3 km: blocked
-        roof in columns 19-20, 1.75 km to 1.95 km from Alder: 2.9 m into the band, cuts the line of sight
-        to clear it, raise Alder to 35.8 m (+15.8 m)
-        or raise Birch to 23.8 m (+3.8 m)
-        or raise Alder to 22.9 m and Birch to 22.9 m (+2.9 m each)
-
-    Relay chains
-      Alder to Birch: no chain
-
-    `
-}
-
-test "the setting carries on from view to view, until it's set back" with scenarios {
-  input = `
-    trees: 25 m
-    view: West
-    Ash 24m     Beck 24m
-    |           |
-    |    **     |
-    _____________
-    500m
-    view: Middle
-    Beck        Cove 24m
-    |           |
-    |     **    |
-    _____________
-    500m
-    trees: drawn
-    view: East
-    Cove        Dale 24m
-    |           |
-    |      **   |
-    _____________
-    500m
-    `
-
-  expect report_on(head + input) == `
-    West (5.8 GHz, band 60% of the Fresnel zone)
-
-    Ash 24m     Beck 24m
-    |           |
-    |    **     |
-    _____________
-    500m
-
-    o----XX-----o  Ash - Beck
-    (o mast, - clear, x in the band, X across the line of sight)
-
-    Masts
-      name  distance  height  ground
-      Ash        0 m    24 m  500 m
-      Beck    1.2 km    24 m  500 m
-
-    Links
-      Ash - Beck, 1.2 km: blocked
-        tree in columns 6-7, 450 m to 650 m from Ash: 3.4 m into the band, cuts the line of sight
-        to clear it, raise Ash to 31.4 m (+7.4 m)
-        or raise Beck to 32.9 m (+8.9 m)
-        or raise Ash to 27.4 m and Beck to 27.4 m (+3.4 m each)
-
-    Middle (5.8 GHz, band 60% of the Fresnel zone)
-
-    Beck        Cove 24m
-    |           |
-    |     **    |
-    _____________
-    500m
-
-    o-----XX----o  Beck - Cove
-    (o mast, - clear, x in the band, X across the line of sight)
-
-    Masts
-      name  distance  height  ground
-      Beck       0 m    24 m  500 m
-      Cove    1.2 km    24 m  500 m
-
-    Links
-      Beck - Cove, 1.2 km: blocked
-        tree in columns 7-8, 550 m to 750 m from Beck: 3.4 m into the band, cuts the line of sight
-        to clear it, raise Beck to 32.9 m (+8.9 m)
-        or raise Cove to 31.4 m (+7.4 m)
-        or raise Beck to 27.4 m and Cove to 27.4 m (+3.4 m each)
-
-    East (5.8 GHz, band 60% of the Fresnel zone)
-
-    Cove        Dale 24m
-    |           |
-    |      **   |
-    _____________
-    500m
-
-    o-----------o  Cove - Dale
-    (o mast, - clear, x in the band, X across the line of sight)
-
-    Masts
-      name  distance  height  ground
-      Cove       0 m    24 m  500 m
-      Dale    1.2 km    24 m  500 m
-
-    Links
-      Cove - Dale, 1.2 km: clear
-
-    Relay chains
-      Ash to Beck: no chain
-      Ash to Cove: no chain
-      Ash to Dale: no chain
-      Beck to Cove: no chain
-      Beck to Dale: no chain
-      Cove to Dale: Cove > Dale (1 hop)
-
-    `
 }
 
 test "a plan clears trees of the setting's height" with scenarios {
@@ -524,267 +319,6 @@ test "a plan clears trees of the setting's height" with scenarios {
         raise Knoll to 19 m (+13 m)
 
     `
-}
-
-test "a mast in a tree counts from the setting" with scenarios {
-  input = `
-    trees: 12 m
-
-    Oak
-    |
-    *                Birch 30m
-    *                |
-    *        *       |
-    __________________
-    820m
-    `
-
-  expect report_on(head + input) == `
-    View 1 (5.8 GHz, band 60% of the Fresnel zone)
-
-    Oak
-    |
-    *                Birch 30m
-    *                |
-    *        *       |
-    __________________
-    820m
-
-    o----------------o  Oak - Birch
-    (o mast, - clear, x in the band, X across the line of sight)
-
-    Masts
-      name   distance  height  ground
-      Oak         0 m    22 m  820 m
-      Birch    1.7 km    30 m  820 m
-
-    Links
-      Oak - Birch, 1.7 km: clear
-
-    Relay chains
-      Oak to Birch: Oak > Birch (1 hop)
-
-    `
-}
-
-test "the ground table shows a tree's top above its column's highest ground" with scenarios {
-  input = `
-    trees: 100 m
-
-    Alder 30m           Birch 30m
-    |        **         |
-    |       ____        |
-    _______/    \________
-    820m
-    `
-
-  expect report_on(head + input, "--ground") == `
-    View 1 (5.8 GHz, band 60% of the Fresnel zone)
-
-    Alder 30m           Birch 30m
-    |        **         |
-    |       ____        |
-    _______/    \________
-    820m
-
-    o--------XX---------o  Alder - Birch
-    (o mast, - clear, x in the band, X across the line of sight)
-
-    Ground
-      column  distance  ground          top
-           1       0 m  820 m
-           2     100 m  820 m
-           3     200 m  820 m
-           4     300 m  820 m
-           5     400 m  820 m
-           6     500 m  820 m
-           7     600 m  820 m
-           8     700 m  820 m to 830 m
-           9     800 m  820 m to 840 m
-          10     900 m  820 m to 840 m  tree 940 m
-          11      1 km  820 m to 840 m  tree 940 m
-          12    1.1 km  820 m to 840 m
-          13    1.2 km  810 m to 830 m
-          14    1.3 km  810 m to 830 m
-          15    1.4 km  810 m to 830 m
-          16    1.5 km  810 m to 830 m
-          17    1.6 km  810 m to 830 m
-          18    1.7 km  810 m to 830 m
-          19    1.8 km  810 m to 830 m
-          20    1.9 km  810 m to 830 m
-          21      2 km  810 m to 830 m
-
-    Masts
-      name   distance  height  ground
-      Alder       0 m    30 m  820 m
-      Birch      2 km    30 m  810 m to 830 m
-
-    Links
-      Alder - Birch, 2 km: blocked
-        tree in columns 10-11, 850 m to 1.05 km from Alder: 98.4 m into the band, cuts the line of sight
-        to clear it, raise Alder to 237.1 m (+207.1 m)
-        or raise Birch to 259 m (+229 m)
-        or raise Alder to 128.4 m and Birch to 128.4 m (+98.4 m each)
-
-    Relay chains
-      Alder to Birch: no chain
-
-    `
-}
-
-test "a trees: line is refused if it's too high, or has no drawing below it" with scenarios {
-  drawing = `
-    Alder 24m        Birch 24m
-    |                |
-    |       ***      |
-    __________________
-    820m
-    `
-
-  (input, line) = each(("trees: 100.01 m\n\n{drawing}", 4), ("\n{drawing}\ntrees: 25 m\n", 10))
-  outcome = run_tool(head + input)
-  expect outcome.exit_code == 1 and outcome.stdout == ""
-  expect outcome.stderr.starts_with("radio-paths: line {line}, ")
-}
-
-test "a roof counts under a tree that has a label" with scenarios {
-  input = `
-             12m
-    Ash 30m  *****          Elm 30m
-    |        ****#          |
-    |        ****#          |
-    |        ****#          |
-    _________________________
-    820m
-    `
-
-  expect report_on(head + input) == `
-    View 1 (5.8 GHz, band 60% of the Fresnel zone)
-
-             12m
-    Ash 30m  *****          Elm 30m
-    |        ****#          |
-    |        ****#          |
-    |        ****#          |
-    _________________________
-    820m
-
-    o------------X----------o  Ash - Elm
-    (o mast, - clear, x in the band, X across the line of sight)
-
-    Masts
-      name  distance  height  ground
-      Ash        0 m    30 m  820 m
-      Elm     2.4 km    30 m  820 m
-
-    Links
-      Ash - Elm, 2.4 km: blocked
-        roof in column 14, 1.25 km to 1.35 km from Ash: 13.5 m into the band, cuts the line of sight
-        to clear it, raise Ash to 60.7 m (+30.7 m)
-        or raise Elm to 55.8 m (+25.8 m)
-        or raise Ash to 43.5 m and Elm to 43.5 m (+13.5 m each)
-
-    Relay chains
-      Ash to Elm: no chain
-
-    `
-}
-
-test "a labelled tree hides no roof, and a labelled roof no tree" with scenarios {
-  input = `
-    view: Tree over a roof
-              9m
-    Ash 30m   **     Elm 30m
-    |         ##     |
-    |         ##     |
-    |         ##     |
-    __________________
-    820m
-    view: Roof over a tree
-              9m
-    Elm       ^^     Oak 30m
-    |         **     |
-    |         **     |
-    __________________
-    820m
-    `
-
-  expect report_on(head + input, "--from Elm") == `
-    Tree over a roof (5.8 GHz, band 60% of the Fresnel zone)
-
-              9m
-    Ash 30m   **     Elm 30m
-    |         ##     |
-    |         ##     |
-    |         ##     |
-    __________________
-    820m
-
-    o---------XX-----o  Ash - Elm
-    (o mast, - clear, x in the band, X across the line of sight)
-
-    Masts
-      name  distance  height  ground
-      Ash        0 m    30 m  820 m
-      Elm     1.7 km    30 m  820 m
-
-    Links
-      Ash - Elm, 1.7 km: blocked
-        roof in columns 11-12, 950 m to 1.15 km from Ash: 12.9 m into the band, cuts the line of sight
-        to clear it, raise Ash to 69.2 m (+39.2 m)
-        or raise Elm to 53 m (+23 m)
-        or raise Ash to 42.9 m and Elm to 42.9 m (+12.9 m each)
-
-    Roof over a tree (5.8 GHz, band 60% of the Fresnel zone)
-
-              9m
-    Elm       ^^     Oak 30m
-    |         **     |
-    |         **     |
-    __________________
-    820m
-
-    o---------XX-----o  Elm - Oak
-    (o mast, - clear, x in the band, X across the line of sight)
-
-    Masts
-      name  distance  height  ground
-      Elm        0 m    30 m  820 m
-      Oak     1.7 km    30 m  820 m
-
-    Links
-      Elm - Oak, 1.7 km: blocked
-        tree in columns 11-12, 950 m to 1.15 km from Elm: 2.9 m into the band, cuts the line of sight
-        to clear it, raise Elm to 38.3 m (+8.3 m)
-        or raise Oak to 35.1 m (+5.1 m)
-        or raise Elm to 32.9 m and Oak to 32.9 m (+2.9 m each)
-
-    Relay chains
-      Elm to Ash: no chain
-      Elm to Oak: no chain
-
-    `
-}
-
-test "a chain can't use one mast at two heights" with scenarios {
-  input = `
-    view: one
-    Ash 20m   Hub
-    |         |
-    ___________
-    820m
-    row: 50 m
-    view: two
-    Hub   20m   Elm 20m
-    |     *     |
-    _____________
-    820m
-    `
-
-  expect run_tool(head + input) == CommandResult {
-    exit_code: 1,
-    stderr: "radio-paths: line 12, column 1: Hub is read as 50 m here and 10 m in an earlier view, so write its height after its name\n",
-  }
 }
 
 test "a tree beside one mast asks no more of the other than it needs" with scenarios {

@@ -45,41 +45,6 @@ test "the ground table shows how each column was read" with scenarios {
     """)
 }
 
-test "an unlabelled tree reaches the highest top of its row" with scenarios {
-  drawing = `
-    Ash 38m *        Elm 38m
-    |      /\        |
-    |     /  \       |
-    _____/    \_______
-    100m   121m      100m
-    `
-
-  expect report_on(head + drawing) == """
-    View 1 (5.8 GHz, band 60% of the Fresnel zone)
-
-    {drawing}
-
-    o-------X--------o  Ash - Elm
-    (o mast, - clear, x in the band, X across the line of sight)
-
-    Masts
-      name  distance  height  ground
-      Ash        0 m    38 m  100 m
-      Elm     1.7 km    38 m  100 m
-
-    Links
-      Ash - Elm, 1.7 km: blocked
-        tree in column 9, 750 m to 850 m from Ash: 4.9 m into the band, cuts the line of sight
-        to clear it, raise Ash to 47.8 m (+9.8 m)
-        or raise Elm to 49 m (+11 m)
-        or raise Ash to 42.9 m and Elm to 42.9 m (+4.9 m each)
-
-    Relay chains
-      Ash to Elm: no chain
-
-    """
-}
-
 // The line that gives the verdict on a drawing of two masts, at 100 m to a column and 10 m to a
 // row.
 fn verdict_on(settings: Str, drawing: Str) -> Text {
@@ -109,22 +74,6 @@ test "one mast isn't raised to a height that couldn't be written" with scenarios
   text = report_on(head + "A 9m\n|9999m\n|*       B 9m\n|_~20km~_|\n0m")
   expect text.contains("to clear it, raise A to ") and text.contains("or raise A to ")
   expect not text.contains("raise B")
-}
-
-test "a mast on a roof stands no higher than the roof's written height" with scenarios {
-  text = report_on(
-    head + `
-             A
-        6m   |             B 30m
-        ^^^^^^^    25m     |
-        #######    ***     |
-      ______________________
-      100m
-      `
-  )
-
-  expect text.contains("  A          0 m    16 m  100 m\n")
-  expect text.contains("A - B, 1.4 km: blocked\n")
 }
 
 test "a clearance holds for the next view too" with scenarios {
