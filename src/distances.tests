@@ -1,4 +1,5 @@
-import ./helpers { refusal }
+import server/scenarios { CommandResult }
+import ./helpers { head, refusal, report_on, run_tool }
 
 fn extents_of(lines: [Str], column_width: Length = 100_000) -> List<Extent> {
   drawn = marks.read(1, lines)
@@ -69,4 +70,80 @@ test "refuses what has no known place" {
     .starts_with("line 1, column 3: nothing can stand on a break")
   expect refusal(() => extents_of(["____~_", "<1km>"])).contains("can't end at a break")
   expect refusal(() => extents_of(["____", "<1km>"])).contains("past the end of the ground")
+}
+
+test "a break with no distance is refused, and nothing is reported" with scenarios {
+  input = `
+    Ash 9m    Elm 9m
+    |         |
+    ____~~_____
+    820m
+    `
+
+  expect run_tool(head + input) == CommandResult {
+    exit_code: 1,
+    stderr: "radio-paths: line 6, column 5: this break needs a distance, as in ~2km~, or an arrow across it\n",
+  }
+}
+
+test "arrows that partly overlap are refused, and nothing is reported" with scenarios {
+  input = `
+    Ash 9m    Elm 9m    Oak 9m
+    |         |         |
+    _____________________
+    820m
+    <---2km--->
+         <-----3km------>
+    `
+
+  expect run_tool(head + input) == CommandResult {
+    exit_code: 1,
+    stderr: "radio-paths: line 8, column 1: this distance partly overlaps the one in line 9\n",
+  }
+}
+
+test "an arrow inside another gives its own link's length" with scenarios {
+  input = `
+    view: Arrows
+               Crag 9m
+               |
+    Ash 14m   ___            Elm 16m
+    |        /   \           |
+    ________/     \____~______
+    600m      625m           600m
+    <---1.5km-->
+    <----------6km----------->
+    `
+
+  expect report_on(head + input, "--to Crag") == `
+    Arrows (5.8 GHz, band 60% of the Fresnel zone)
+
+               Crag 9m
+               |
+    Ash 14m   ___            Elm 16m
+    |        /   \           |
+    ________/     \____~______
+    600m      625m           600m
+    <---1.5km-->
+    <----------6km----------->
+
+    o----------o                Ash - Crag
+               o-------------o  Crag - Elm
+    (o mast, - clear, x in the band, X across the line of sight)
+
+    Masts
+      name  distance  height  ground
+      Ash        0 m    14 m  600 m
+      Crag    1.5 km     9 m  625 m
+      Elm       6 km    16 m  600 m
+
+    Links
+      Ash - Crag, 1.5 km: clear
+      Crag - Elm, 4.5 km: clear
+
+    Relay chains
+      Ash to Crag: Ash > Crag (1 hop)
+      Elm to Crag: Elm > Crag (1 hop)
+
+    `
 }

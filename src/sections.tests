@@ -1,4 +1,5 @@
-import ./helpers { refusal }
+import server/scenarios
+import ./helpers { head, refusal, report_on }
 
 // The three lines that every drawing needs above it.
 const required = "column: 50 m\nrow: 5m\nfrequency: 2.4 GHz\n"
@@ -118,4 +119,68 @@ test "each drawing has the latest value of every setting above it" (changes: [Ch
   }
 
   expect split(text).sections[1..].map(section => section.settings) == expected
+}
+
+test "a clearance holds for the next view too" with scenarios {
+  drawings = `
+    clearance: 100%
+    view: West
+    Ash 6m    Elm 4m
+    |         |
+    ___________
+    100m
+    view: East
+    Elm                 Oak 4m
+    |                   |
+    _____________________
+    100m
+    `
+
+  expect report_on(head + drawings) == `
+    West (5.8 GHz, band 100% of the Fresnel zone)
+
+    Ash 6m    Elm 4m
+    |         |
+    ___________
+    100m
+
+    o---------o  Ash - Elm
+    (o mast, - clear, x in the band, X across the line of sight)
+
+    Masts
+      name  distance  height  ground
+      Ash        0 m     6 m  100 m
+      Elm       1 km     4 m  100 m
+
+    Links
+      Ash - Elm, 1 km: clear
+
+    East (5.8 GHz, band 100% of the Fresnel zone)
+
+    Elm                 Oak 4m
+    |                   |
+    _____________________
+    100m
+
+    o---xxxxxxxxxxxxx---o  Elm - Oak
+    (o mast, - clear, x in the band, X across the line of sight)
+
+    Masts
+      name  distance  height  ground
+      Elm        0 m     4 m  100 m
+      Oak       2 km     4 m  100 m
+
+    Links
+      Elm - Oak, 2 km: band obstructed
+        ground in columns 5-17, 350 m to 1.65 km from Elm: 1.2 m into the band
+        to clear it, raise Elm to 6.7 m (+2.7 m)
+        or raise Oak to 6.7 m (+2.7 m)
+        or raise Elm to 5.2 m and Oak to 5.2 m (+1.2 m each)
+
+    Relay chains
+      Ash to Elm: Ash > Elm (1 hop)
+      Ash to Oak: no chain
+      Elm to Oak: no chain
+
+    `
 }
