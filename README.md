@@ -252,7 +252,7 @@ Checked as the program runs: that no two labels above the line overlap on one ma
 proof that heights are kept relies on it. And that the rises which the search picks do give a chain.
 If they didn't, the program would stop, and print no plan.
 
-The rest is only tested. Most of it is compared with a plain model (src/physics.tests), on random
+The rest is only tested. Most of it is compared with a plain model (src/valley_model.tests), on random
 valleys that have labels, breaks and nested arrows, at any scale, frequency and clearance.
 - Reading the settings, splitting lines into marks, and reading their numbers. That a good drawing is
   accepted, and that a bad one is refused at the right place.
@@ -270,5 +270,5 @@ valleys that have labels, breaks and nested arrows, at any scale, frequency and 
   including that of the suggested heights and the chains.
 - How ties between plans are broken, that either end gets the same plan, that its chain is the one
   listed once its heights are written in, which pairs get one, and its wording. These are compared with
-  a model that tries every set of rises (src/villages.tests). Reading `--plan` and `limit:` is tested
+  a model that tries every set of rises (src/plan_model.tests). Reading `--plan` and `limit:` is tested
   on examples.

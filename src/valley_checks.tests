@@ -1,11 +1,12 @@
-// Checks the rules on what the program makes of random valleys, drawn as text.
+// Checks the rules on what the program makes of random valleys. valley_inputs.tests draws them, and
+// valley_model.tests says how they should be read.
 import ./helpers { views_in }
 import ./links { Link }
 import ./mistakes { Mistake }
-import ./physics { Beam, Site }
 import ./report
 import ./units
-import ./valleys { Cell, Metres, Plan, Rows, TreeCentimetres, Valley, step_count }
+import ./valley_inputs { Cell, Metres, Recipe, Rows, TreeCentimetres, Valley, step_count }
+import ./valley_model { Beam, Reading }
 import ./views
 
 // The links of the first view, by the names of their masts in alphabetical order.
@@ -23,59 +24,63 @@ fn links_in(text: Str) -> Map<(Text, Text), Link> {
 
 fn check_columns(valley: Valley) {
   view = views_in(valley.draw())[0]
-  for index, site in physics.sites(valley) {
+  for index, reading in valley_model.readings(valley) {
     (extent, ground) = (view.stations[index].extent, view.stations[index].ground)
-    expect extent.from == site.from and extent.middle == site.middle and extent.to == site.to
-    expect (ground.low, ground.high) == (site.low, site.high)
+    expect extent.from == reading.from
+      and extent.middle == reading.middle
+      and extent.to == reading.to
+    expect (ground.low, ground.high) == (reading.low, reading.high)
     expect view.features.filter(each => each.column == index).map(each => Int(each.top))
-      == [site.high] + [site.cover, site.lower].filter_map(top => top)
+      == [reading.high] + [reading.cover, reading.lower].filter_map(top => top)
 
     expect view.masts.first_where(mast => mast.column == index).map(mast => Int(mast.antenna))
-      == site.antenna
+      == reading.antenna
   }
 }
 
-test "each column is read as a plain model reads it" (plan: Plan) { check_columns(Valley(plan)) }
+test "each column is read as a plain model reads it" (recipe: Recipe) {
+  check_columns(Valley(recipe))
+}
 
 test "so is a long wood or building, with labels here and there" (
-  plan: Plan,
+  recipe: Recipe,
   rows: [Rows; step_count],
   is_wood: Bool,
 ) {
-  var steps = plan.steps
+  var steps = recipe.steps
   for index, edit step in steps {
     step.thing = if is_wood { :tree(rows[index]) } else { :roof(rows[index]) }
   }
 
-  check_columns(Valley(Plan { ..plan, steps }))
+  check_columns(Valley(Recipe { ..recipe, steps }))
 }
 
 test "so are woods and buildings that are drawn over each other" (
-  plan: Plan,
+  recipe: Recipe,
   things: [(Bool, Rows); step_count],
   trees: TreeCentimetres,
 ) {
-  var steps = plan.steps
+  var steps = recipe.steps
   for index, (is_tree, rows) in things {
     steps[index].thing = if is_tree { :tree(rows) } else { :roof(rows) }
   }
 
-  check_columns(Valley(Plan { ..plan, steps, trees }))
-  check_columns(Valley(Plan { ..plan, steps, trees: none }))
+  check_columns(Valley(Recipe { ..recipe, steps, trees }))
+  check_columns(Valley(Recipe { ..recipe, steps, trees: none }))
 }
 
 test "so are those that have masts drawn through them" (
-  plan: Plan,
+  recipe: Recipe,
   rows: [Rows; step_count],
   is_wood: Bool,
 ) {
-  var steps = plan.steps
+  var steps = recipe.steps
   for index, edit step in steps {
     step.thing = if is_wood { :tree(rows[index]) } else { :roof(rows[index]) }
     if index % 4 == 0 { step.thing = :mast(rows[index]) }
   }
 
-  check_columns(Valley(Plan { ..plan, steps }))
+  check_columns(Valley(Recipe { ..recipe, steps }))
 }
 
 fn highest_top(view: views.View, column: Size) -> Int {
@@ -83,8 +88,8 @@ fn highest_top(view: views.View, column: Size) -> Int {
     else panic("there's ground")
 }
 
-test "a trees: line lowers no ground and no roof" (plan: Plan, trees: TreeCentimetres) {
-  valley = Valley(Plan { ..plan, trees: none })
+test "a trees: line lowers no ground and no roof" (recipe: Recipe, trees: TreeCentimetres) {
+  valley = Valley(Recipe { ..recipe, trees: none })
   before = views_in(valley.draw())[0]
   after = views_in(Valley { ..valley, trees }.draw())[0]
   expect after.stations == before.stations
@@ -107,30 +112,30 @@ test "a trees: line lowers no ground and no roof" (plan: Plan, trees: TreeCentim
   }
 }
 
-test "trees: drawn gives the same report as no trees: line" (plan: Plan) {
-  text = Valley(Plan { ..plan, trees: none }).draw()
+test "trees: drawn gives the same report as no trees: line" (recipe: Recipe) {
+  text = Valley(Recipe { ..recipe, trees: none }).draw()
   request = report.Request { shows_ground: true }
   expect report.write(views_in("trees: drawn\n{text}"), request)
     == report.write(views_in(text), request)
 }
 
-test "the obstructed columns are those of a plain model" (plan: Plan) {
-  valley = Valley(plan)
-  sites = physics.sites(valley)
+test "the obstructed columns are those of a plain model" (recipe: Recipe) {
+  valley = Valley(recipe)
+  readings = valley_model.readings(valley)
   for _, link in links_in(valley.draw()) {
     (west, east) = (link.west.column, link.east.column)
-    beam = physics.beam(valley, sites[west], sites[east])
+    beam = valley_model.beam(valley, readings[west], readings[east])
     expect link.obstructions.all(found => west <= found.feature.column <= east)
     for column in west..=east {
-      (least, most) = beam.depth(sites[column])
+      (least, most) = beam.depth(readings[column])
       here = link.obstructions.filter(found => found.feature.column == column)
       expect least <= F64(here.map(found => found.depth).max() else 0) <= max(most, 0.0)
     }
   }
 }
 
-test "a mirrored drawing has the same obstructions and suggestions" (plan: Plan, spare: u8) {
-  valley = Valley(plan, spare)
+test "a mirrored drawing has the same obstructions and suggestions" (recipe: Recipe, spare: u8) {
+  valley = Valley(recipe, spare)
   width = valley.cells.size
   mirror = links_in(valley.mirrored().draw())
   for names, link in links_in(valley.draw()) {
@@ -147,11 +152,11 @@ test "a mirrored drawing has the same obstructions and suggestions" (plan: Plan,
   }
 }
 
-test "writing in the suggested heights clears the link" (plan: Plan) {
-  var heights = plan.heights
+test "writing in the suggested heights clears the link" (recipe: Recipe) {
+  var heights = recipe.heights
   heights[0] = none
   heights[step_count - 1] = none
-  text = Valley(Plan { ..plan, heights }).draw()
+  text = Valley(Recipe { ..recipe, heights }).draw()
   link = links_in(text)[("A", "Z")]
   printed = report.write(views_in(text), report.Request { from: "A", to: "Z" })
   fixes = printed.lines().filter_map(line => line.cut_text(" raise ").1)
@@ -166,9 +171,9 @@ test "writing in the suggested heights clears the link" (plan: Plan) {
 }
 
 // The verdicts that the model allows, which are several only if something all but touches the band.
-fn verdicts_of(beam: Beam, sites: [Site]) -> List<Str> {
-  band = sites.map(site => beam.depth(site))
-  line = sites.map(site => Beam { ..beam, wavelength: 0.0 }.depth(site))
+fn verdicts_of(beam: Beam, readings: [Reading]) -> List<Str> {
+  band = readings.map(reading => beam.depth(reading))
+  line = readings.map(reading => Beam { ..beam, wavelength: 0.0 }.depth(reading))
   var allowed = List<Str>()
   if band.all(((least, _)) => least <= 0.0) { allowed.push("clear") }
   if band.any(((_, most)) => most > 0.0) and line.all(((least, _)) => least <= 0.0) {
@@ -184,15 +189,15 @@ fn checked_links(printed: Str, drawn: [Valley]) -> Set<(Text, Text)> {
   var clear = Set<(Text, Text)>(), obstructed = Set<(Text, Text)>()
   sections = printed.split_text("\nLinks\n").list()[1..]
   for number, valley in drawn {
-    sites = physics.sites(valley)
+    readings = valley_model.readings(valley)
     masts = valley.masts()
     for index, (west_name, west) in masts {
       for (east_name, east) in masts[index + 1..] {
         line = sections[number].lines()
           .first_where(line => line.starts_with("  {west_name} - {east_name}, "))
         verdict = line?.cut_text(": ").1 else "missing"
-        beam = physics.beam(valley, sites[west], sites[east])
-        expect verdicts_of(beam, sites[west..=east]).has(verdict)
+        beam = valley_model.beam(valley, readings[west], readings[east])
+        expect verdicts_of(beam, readings[west..=east]).has(verdict)
         edit pairs = if verdict == "clear" { clear } else { obstructed }
         pairs.extend([(west_name, east_name), (east_name, west_name)])
       }
@@ -203,8 +208,8 @@ fn checked_links(printed: Str, drawn: [Valley]) -> Set<(Text, Text)> {
 }
 
 // A mast can't have two written heights, so these have none.
-fn valleys_of(plans: [Plan]) -> List<Valley> {
-  plans.map(plan => Valley(Plan { ..plan, heights: [none; step_count] }))
+fn valleys_of(recipes: [Recipe]) -> List<Valley> {
+  recipes.map(recipe => Valley(Recipe { ..recipe, heights: [none; step_count] }))
 }
 
 fn file_of(drawn: [Valley]) -> Text {
@@ -214,16 +219,16 @@ fn file_of(drawn: [Valley]) -> Text {
 }
 
 test "a file is refused only if the model reads a mast at two heights, and always then" (
-  plans: [Plan; 2],
+  recipes: [Recipe; 2],
 ) {
-  drawn = valleys_of(plans)
-  readings = Set.of(drawn.flat_map(valley => {
-    sites = physics.sites(valley)
+  drawn = valleys_of(recipes)
+  mast_heights = Set.of(drawn.flat_map(valley => {
+    readings = valley_model.readings(valley)
     valley.masts()
-      .map(((name, at)) => (copy name, sites[at].antenna.map(top => top - sites[at].low)))
+      .map(((name, at)) => (copy name, readings[at].antenna.map(top => top - readings[at].low)))
   }))
 
-  has_one_height = readings.size == Set.of(readings.map(reading => reading.0)).size
+  has_one_height = mast_heights.size == Set.of(mast_heights.map(mast => mast.0)).size
   all_views = views_in(file_of(drawn))
   _ = report.write(all_views) catch Mistake(mistake) {
     expect not has_one_height and mistake.describe().contains(" is read as ")
@@ -234,11 +239,11 @@ test "a file is refused only if the model reads a mast at two heights, and alway
 }
 
 test "the report's verdicts are the model's, and its chains are the shortest that they allow" (
-  plans: [Plan; 3],
+  recipes: [Recipe; 3],
   heights: [Metres; 26],
 ) {
   // Each mast has to have one height, which is written in a view of its own.
-  var drawn = valleys_of(plans), written = ""
+  var drawn = valleys_of(recipes), written = ""
   for edit valley in drawn {
     for (name, column) in valley.masts() {
       height = heights[name[0] - 'A']
@@ -302,12 +307,12 @@ fn true_heights(cells: [Cell], offsets: [Offset; step_count]) -> List<Int> {
 }
 
 test "drawn to scale, any true labels leave every true height in range" (
-  plan: Plan,
+  recipe: Recipe,
   offsets: [Offset; step_count],
   base: Metres,
   labelled: u8,
 ) {
-  var valley = Valley(Plan { ..plan, setup: none, heights: [none; step_count] })
+  var valley = Valley(Recipe { ..recipe, setup: none, heights: [none; step_count] })
   edit cells = valley.cells
   truth = true_heights(cells, offsets).map(height => base + height)
   for index in 0..cells.size {
@@ -337,7 +342,7 @@ test "drawn to scale, any true labels leave every true height in range" (
 fn check_warning(valley: Valley, request: report.Request) {
   lines = report.write(views_in(valley.draw()), request).lines().map(line => copy line)
   warnings = lines.filter(line => line.starts_with("Warning"))
-  (west, east) = physics.misfit(valley) else {
+  (west, east) = valley_model.misfit(valley) else {
     expect warnings.is_empty() and lines[1] == ""
     return
   }
@@ -350,11 +355,11 @@ fn check_warning(valley: Valley, request: report.Request) {
 }
 
 test "a view warns of the labels that a plain model finds worst, whatever is asked for" (
-  plan: Plan,
+  recipe: Recipe,
   shows_ground: Bool,
   is_one_link: Bool,
 ) {
-  check_warning(Valley(plan), report.Request {
+  check_warning(Valley(recipe), report.Request {
     from: if is_one_link { "Z" } else { none },
     to: if is_one_link { "A" } else { none },
     shows_ground,
@@ -370,10 +375,10 @@ table Place | metres: Int {
 }
 
 test "so it does when they only just fit, or only just miss" (
-  plan: Plan,
+  recipe: Recipe,
   places: [Place; step_count],
 ) {
-  var valley = Valley(Plan { ..plan, setup: none })
+  var valley = Valley(Recipe { ..recipe, setup: none })
   for index, edit cell in valley.cells {
     if cell.label is not none {
       cell.label = 10 * cell.row + places[index % step_count].metres

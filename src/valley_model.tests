@@ -1,11 +1,11 @@
-// A plain model of a valley's links, in floating point. It's written from the rules in NOTES.md,
-// and uses none of the program's code. Lengths are in millimetres.
-import ./valleys { Cell, Thing, Valley }
+// A plain model of a valley's links, in floating point. It's written from the rules in README.md
+// and NOTES.md, and uses none of the program's code. Lengths are in millimetres.
+import ./valley_inputs { Cell, Thing, Valley }
 
 // How a column is read. `low` and `high` bound its ground, and `cover` is the top of its tree or
 // roof. `lower` is the top of the one that's drawn under that, if it comes out higher. `tree` is
 // the top of its tree, whichever of those that is, and even if it's the lower.
-pub data Site {
+pub data Reading {
   from: Int,
   middle: Int,
   to: Int,
@@ -17,10 +17,10 @@ pub data Site {
   antenna: Int?,
 }
 
-fn Site.top(self) -> Int { max(@high, @lower else @cover else @high) }
+fn Reading.top(self) -> Int { max(@high, @lower else @cover else @high) }
 
-pub fn sites(valley: Valley) -> List<Site> {
-  var all = drawn_sites(valley)
+pub fn readings(valley: Valley) -> List<Reading> {
+  var all = drawn_readings(valley)
   for index in 0..all.size {
     (west, east) = sides_of_wood(valley.cells, index) else continue
     tallest = [west, east].filter_map(side => (try all[side].tree) - all[side].high).max()
@@ -38,7 +38,7 @@ fn sides_of_wood(cells: [Cell], index: Size) -> (Int, Int)? {
   if has(cells[west], :tree(1)) and has(cells[east], :tree(1)) { (west, east) } else { none }
 }
 
-fn drawn_sites(valley: Valley) -> List<Site> {
+fn drawn_readings(valley: Valley) -> List<Reading> {
   row_height = 10 * valley.setup.row
   halves = valley.halves.map(half => half else (5 * valley.setup.column))
   labelled = valley.cells.filter(cell => cell.label is not none)
@@ -52,7 +52,7 @@ fn drawn_sites(valley: Valley) -> List<Site> {
   List.filled_by(valley.cells.size, index => {
     cell = valley.cells[index]
     (low, high) = ground_range(valley.cells, index, row_height)
-    var site = Site {
+    var reading = Reading {
       from: halves[..2 * index].sum(),
       middle: halves[..2 * index + 1].sum(),
       to: halves[..2 * index + 2].sum(),
@@ -67,42 +67,42 @@ fn drawn_sites(valley: Valley) -> List<Site> {
     drawn = (cell.top_row() - cell.row) * row_height
     match cell.thing {
       :nothing => {}
-      :mast(_) => site.antenna = low + (cell.height.map(metres => 1_000 * metres) else drawn)
+      :mast(_) => reading.antenna = low + (cell.height.map(metres => 1_000 * metres) else drawn)
       :tree(_) | :roof(_) => if cover_metres(valley.cells, index) is some(metres) {
-        site.cover = high + 1_000 * metres
+        reading.cover = high + 1_000 * metres
       } else {
-        site.cover = drawn_top(labelled, site, cell, cell.top_row(), row_height)
+        reading.cover = drawn_top(labelled, reading, cell, cell.top_row(), row_height)
       }
     }
 
     if valley.trees is some(centimetres) and cell.thing is :tree(_) and cell.height is none {
-      site.cover = high + 10 * centimetres
+      reading.cover = high + 10 * centimetres
     }
 
     floor = high + 1_000 * nearest_label(planted, index, cell.thing)
-    if cell.height is none { site.cover = site.cover.map(top => max(top, floor)) }
-    if cell.thing is :tree(_) { site.tree = site.cover }
+    if cell.height is none { reading.cover = reading.cover.map(top => max(top, floor)) }
+    if cell.thing is :tree(_) { reading.tree = reading.cover }
 
     if cell.lower_rows > 0 {
       own = if cell.thing is :roof(_) and valley.trees is some(centimetres) {
         high + 10 * centimetres
       } else {
-        drawn_top(labelled, site, cell, cell.row + cell.lower_rows, row_height)
+        drawn_top(labelled, reading, cell, cell.row + cell.lower_rows, row_height)
       }
 
       lower: Thing = if cell.thing is :tree(_) { :roof(1) } else { :tree(1) }
       top = max(own, high + 1_000 * nearest_label(planted, index, lower))
-      if top > site.top() { site.lower = top }
-      if lower is :tree(_) { site.tree = top }
+      if top > reading.top() { reading.lower = top }
+      if lower is :tree(_) { reading.tree = top }
     }
 
-    site
+    reading
   })
 }
 
 // The top of a tree or a roof that has no height, and is drawn up to this row.
-fn drawn_top(labelled: [Cell], site: Site, cell: Cell, row: Int, row_height: Int) -> Int {
-  own = (row - cell.row) * row_height + max(site.high, site.low + row_height)
+fn drawn_top(labelled: [Cell], reading: Reading, cell: Cell, row: Int, row_height: Int) -> Int {
+  own = (row - cell.row) * row_height + max(reading.high, reading.low + row_height)
   max(own, row_top(labelled, row, row_height) else own)
 }
 
@@ -248,29 +248,29 @@ fn along(lower: (Int, Int), upper: (Int, Int), wanted: Int) -> Int {
 }
 
 // The path between two masts. Its band is like a Fresnel zone of the given wavelength.
-pub data Beam { west: Site, east: Site, wavelength: F64 }
+pub data Beam { west: Reading, east: Reading, wavelength: F64 }
 
-pub fn beam(valley: Valley, west: Site, east: Site) -> Beam {
+pub fn beam(valley: Valley, west: Reading, east: Reading) -> Beam {
   share = F64(valley.setup.share) / 100.0
   Beam { west, east, wavelength: share * share * 299_792_458.0 / F64(valley.setup.kilohertz) }
 }
 
-// Returns how far a site reaches into the band, and the most that the program may make of that.
-pub fn Beam.depth(self, site: Site) -> (F64, F64) {
+// Returns how far a reading reaches into the band, and the most that the program may make of that.
+pub fn Beam.depth(self, reading: Reading) -> (F64, F64) {
   // The program rounds the earth's curve, the band and the depth up to a millimetre each.
-  (@deepest(site, 0.0), @deepest(site, 1.0) + 4.0)
+  (@deepest(reading, 0.0), @deepest(reading, 1.0) + 4.0)
 }
 
-fn antenna(site: Site) -> Int { site.antenna else panic("a link is between masts") }
+fn antenna(reading: Reading) -> Int { reading.antenna else panic("a link is between masts") }
 
 // The depth is concave along the path, so a search that narrows in on its peak finds it.
-fn Beam.deepest(self, site: Site, rounding: F64) -> F64 {
-  var from = F64(max(site.from, @west.middle) - @west.middle)
-  var to = F64(min(site.to, @east.middle) - @west.middle)
-  at_edges = max(@depth_at(from, site.top(), rounding), @depth_at(to, site.top(), rounding))
+fn Beam.deepest(self, reading: Reading, rounding: F64) -> F64 {
+  var from = F64(max(reading.from, @west.middle) - @west.middle)
+  var to = F64(min(reading.to, @east.middle) - @west.middle)
+  at_edges = max(@depth_at(from, reading.top(), rounding), @depth_at(to, reading.top(), rounding))
   for _ in 0..30 {
     (left, right) = (from + (to - from) * 0.49, from + (to - from) * 0.51)
-    if @depth_at(left, site.top(), rounding) < @depth_at(right, site.top(), rounding) {
+    if @depth_at(left, reading.top(), rounding) < @depth_at(right, reading.top(), rounding) {
       from = left
     } else {
       to = right
@@ -280,7 +280,7 @@ fn Beam.deepest(self, site: Site, rounding: F64) -> F64 {
   // The rule is about whole millimetres, and the deepest of those is next to the peak.
   var deepest = at_edges
   for near in [from.floor(), from.ceil(), to.ceil()] {
-    deepest = max(deepest, @depth_at(near, site.top(), rounding))
+    deepest = max(deepest, @depth_at(near, reading.top(), rounding))
   }
 
   deepest

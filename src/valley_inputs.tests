@@ -1,4 +1,4 @@
-// Makes random valleys, and draws them as text.
+// Makes random valleys for valley_checks.tests, and draws them as text.
 import ./marks { Slope }
 import ./units { Kilohertz, Percent }
 
@@ -36,7 +36,7 @@ pub data Gap { before: StepIndex, column: BreakMetres }
 
 // An arrow, whose heads are some steps inside those of the one around it. `column` is the real
 // width of the columns that it has to itself. It may also be what gives a break its length.
-pub data Ruler { west: Indent, east: Indent, column: ColumnCentimetres, measures_break: Bool }
+pub data ArrowRecipe { west: Indent, east: Indent, column: ColumnCentimetres, measures_break: Bool }
 
 // Which of the steps' labels are written.
 pub table Labels | every_nth: Int? {
@@ -46,7 +46,7 @@ pub table Labels | every_nth: Int? {
 }
 
 // The random choices that a valley is made from. With no setup, it has the usual one.
-pub data Plan {
+pub data Recipe {
   setup: Setup?,
   steps: [Step; step_count],
   first_mast: Rows,
@@ -54,8 +54,8 @@ pub data Plan {
   labels: Labels,
   heights: [Metres?; step_count],  // those to write on the steps' things, where there's room
   gaps: [Gap?; 2],
-  outer: Ruler?,
-  inner: Ruler?,
+  outer: ArrowRecipe?,
+  inner: ArrowRecipe?,
   trees: TreeCentimetres?,
   lower_rows: [Rows?; step_count],  // those to draw as a roof under a tree, or a tree under a roof
 }
@@ -94,41 +94,46 @@ pub data Valley {
 
 // The first mast is called A, and the last Z. `spare` is a number of centimetres that's added to
 // what each distance says, so that it doesn't divide evenly among its columns.
-pub fn Valley.new(plan: Plan, spare: Size = 0) -> Valley {
-  var valley = Valley { setup: plan.setup else usual, trees: plan.trees }
+pub fn Valley.new(recipe: Recipe, spare: Size = 0) -> Valley {
+  var valley = Valley { setup: recipe.setup else usual, trees: recipe.trees }
   var level = 0, columns = List<Size>()
-  for index, step in plan.steps {
-    if plan.gaps.filter_map(gap => gap).first_where(gap => gap.before == index) is some(gap) {
+  for index, step in recipe.steps {
+    if recipe.gaps.filter_map(gap => gap).first_where(gap => gap.before == index) is some(gap) {
       valley.add_break(level, gap.column, spare)
     }
 
     if step.slope == :falling { level -= 1 }
     columns.push(valley.cells.size)
-    label = if plan.labels.every_nth is some(nth) and index % nth == 0 { step.label } else { none }
-    valley.add_step(level, Step { ..step, thing: thing_at(plan, index), label }, index)
+    label = if recipe.labels.every_nth is some(nth) and index % nth == 0 {
+      step.label
+    } else {
+      none
+    }
+
+    valley.add_step(level, Step { ..step, thing: thing_at(recipe, index), label }, index)
     if step.slope == :rising { level += 1 }
   }
 
-  for index, height in plan.heights {
+  for index, height in recipe.heights {
     if height is some(metres) { valley.add_height(columns[index], metres) }
   }
 
   for index, column in columns {
     edit cell = valley.cells[column]
     if cell.thing is :tree(rows) | :roof(rows) {
-      cell.lower_rows = min(plan.lower_rows[index] else 0, rows - 1)
+      cell.lower_rows = min(recipe.lower_rows[index] else 0, rows - 1)
     }
   }
 
-  var arrows = List<(Size, Size, Ruler)>(), west = 0, east = step_count - 1
-  for ruler in [plan.outer, plan.inner].filter_map(ruler => ruler) {
-    west += ruler.west
-    east -= ruler.east
-    arrows.push((columns[west], columns[east], ruler))
+  var arrows = List<(Size, Size, ArrowRecipe)>(), west = 0, east = step_count - 1
+  for arrow in [recipe.outer, recipe.inner].filter_map(arrow => arrow) {
+    west += arrow.west
+    east -= arrow.east
+    arrows.push((columns[west], columns[east], arrow))
   }
 
-  for depth, (first, last, ruler) in arrows.reversed() {
-    valley.add_arrow(depth, first, last, ruler, 3 * (depth + 1) * spare)
+  for depth, (first, last, arrow) in arrows.reversed() {
+    valley.add_arrow(depth, first, last, arrow, 3 * (depth + 1) * spare)
   }
 
   valley
@@ -199,13 +204,20 @@ fn Valley.add_height(edit self, column: Size, metres: Int) {
 
 // Adds an arrow between the middles of two columns, if there's room for its text, and if the arrow
 // inside it doesn't have the same heads.
-fn Valley.add_arrow(edit self, depth: Size, first: Size, last: Size, ruler: Ruler, spare: Size) {
+fn Valley.add_arrow(
+  edit self,
+  depth: Size,
+  first: Size,
+  last: Size,
+  arrow: ArrowRecipe,
+  spare: Size,
+) {
   (from, to) = (2 * first + 1, 2 * last + 1)
   if @halves[from..to].all(half => half is not none) { return }
 
   // A break that's inside the inner arrow has ground beside it that's measured already.
   var valley = copy self, unmarked: Size? = none
-  if ruler.measures_break
+  if arrow.measures_break
       and @writings.find_where(each => {
         each.text.starts_with("~")
           and first < each.first < last
@@ -215,12 +227,12 @@ fn Valley.add_arrow(edit self, depth: Size, first: Size, last: Size, ruler: Rule
   }
 
   // A stretch that's longer than it's drawn is to scale, apart from a break that has no length.
-  is_to_scale = unmarked is not none and ruler.column >= @setup.column
+  is_to_scale = unmarked is not none and arrow.column >= @setup.column
   for half in from..to {
     if unmarked is some(start) and start <= half / 2 < start + break_columns {
-      valley.halves[half] = 5 * ruler.column
+      valley.halves[half] = 5 * arrow.column
     } else if @halves[half] is none {
-      valley.halves[half] = 5 * if is_to_scale { @setup.column } else { ruler.column }
+      valley.halves[half] = 5 * if is_to_scale { @setup.column } else { arrow.column }
     }
   }
 
@@ -232,10 +244,10 @@ fn Valley.add_arrow(edit self, depth: Size, first: Size, last: Size, ruler: Rule
 }
 
 // Two names in neighbouring columns would run together, so only every other column has a mast.
-fn thing_at(plan: Plan, index: Size) -> Thing {
-  if index == 0 { return :mast(plan.first_mast) }
-  if index == step_count - 1 { return :mast(plan.last_mast) }
-  thing = plan.steps[index].thing
+fn thing_at(recipe: Recipe, index: Size) -> Thing {
+  if index == 0 { return :mast(recipe.first_mast) }
+  if index == step_count - 1 { return :mast(recipe.last_mast) }
+  thing = recipe.steps[index].thing
   if thing is :mast(_) and (index % 2 == 1 or index == step_count - 2) { :nothing } else { thing }
 }
 
