@@ -115,7 +115,7 @@ test "the rise is what testing every millimetre gives" (
 
 type ShortLength = Int where 1 <= it <= km
 
-test "so it is where the band's edge runs along the obstacle, and only rounding decides" (
+test "the rise is exact even where the band's edge runs along the obstacle" (
   length: ShortLength,
   band: BandFactor,
   start: Length,

@@ -65,7 +65,7 @@ test "refuses distances that are missing or contradict each other" {
   expect refusal(() => extents_of(["_~1000km~"])).contains("over 1000 km long")
 }
 
-test "refuses what has no known place" {
+test "refuses a tree on a break, and an arrow that ends at a break or past the ground" {
   expect refusal(() => extents_of(["  *", "_~1km~_"]))
     .starts_with("line 1, column 3: nothing can stand on a break")
   expect refusal(() => extents_of(["____~_", "<1km>"])).contains("can't end at a break")

@@ -21,7 +21,7 @@ test "a label is the height of the rest of its wood, but not of a taller tree or
   ]) == [0, 9, 9, 9, 9, 9, 9, 0, 0, 0, 0, 0]
 }
 
-test "between two labels, the greater holds" {
+test "a tree that two labels reach takes the greater" {
   expect cover_metres(["9m  4m", "*******_"]) == [9, 9, 9, 9, 4, 4, 4, 0]
 }
 

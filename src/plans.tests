@@ -192,7 +192,7 @@ test "a plan may go by masts that weren't asked about, or not be needed" with sc
   check_plans("0m", "--from Ash --to Farm", head + drawings, "Plans (limit 0 m)\n  none needed\n")
 }
 
-test "a plan clears trees of the setting's height" with scenarios {
+test "a plan clears trees of the height that trees: gives" with scenarios {
   input = `
     trees: 18 m
 

@@ -49,7 +49,7 @@ test "the trees' height is in metres, to the centimetre, above 0 and up to 100" 
   expect split("{required}trees: {value}\n__").sections[0].settings.tree_height == height
 }
 
-test "refuses any other height for the trees" {
+test "refuses a trees: line that's neither 'drawn' nor a height from 0.01 m to 100 m" {
   value = each("", "25", "0 m", "-5 m", "100.01 m", "2.500 m", "0.025 km", "Drawn", "drawn 25 m")
   expect refusal(() => split("{required}trees: {value}\n__"))
     == "line 4, column 1: expected 'drawn', or a height such as 25 m, from 0.01 m to 100 m"

@@ -2,7 +2,7 @@ import server/scenarios
 import ./helpers { cover_tops, head, report_on, run_tool, view_of }
 import ./report
 
-test "a tree is as tall as the setting, however it's drawn, and a roof isn't" {
+test "a tree is as tall as the trees: setting, however it's drawn, and a roof isn't" {
   drawing = `
       *
       |
@@ -28,7 +28,7 @@ test "a tree keeps its own label, and the rest of its wood takes the greater hei
     == "tree 0, tree 0, tree 3, tree 3, tree 3"
 }
 
-test "the setting may lower a mast that's in a tree, but never lifts it above its rows" {
+test "the trees: setting may lower a mast that's in a tree, but never lifts it above its rows" {
   drawing = `
     A  B 35m
     |  |      C
@@ -58,14 +58,14 @@ test "a roof that's drawn under a tree isn't lowered with the tree" {
   expect not printed.contains("tree")
 }
 
-test "a tree that's drawn under a roof is as tall as the setting" {
+test "a tree that's drawn under a roof is as tall as the trees: setting" {
   drawing = "8m\n^^\n#*\n__"
   expect cover_tops(drawing, trees: "drawn") == "roof 8, roof 8, tree 20"
   expect cover_tops(drawing, trees: "3 m") == "roof 8, roof 8"
   expect cover_tops(drawing, trees: "25 m") == "roof 8, roof 8, tree 25"
 }
 
-test "a wood that's drawn as one row is as tall as the setting" with scenarios {
+test "a wood that's drawn as one row is as tall as the trees: setting" with scenarios {
   input = `
     trees: 25 m
 
@@ -106,7 +106,7 @@ test "a wood that's drawn as one row is as tall as the setting" with scenarios {
     `
 }
 
-test "the setting may shorten trees, and leaves a roof alone" with scenarios {
+test "the trees: setting may shorten trees, and leaves a roof alone" with scenarios {
   input = `
     trees: 12.5m
 
@@ -149,7 +149,7 @@ test "the setting may shorten trees, and leaves a roof alone" with scenarios {
     `
 }
 
-test "the setting carries on from view to view, until it's set back" with scenarios {
+test "the trees: setting carries on from view to view, until it's set back" with scenarios {
   input = `
     trees: 25 m
     view: West
@@ -250,7 +250,7 @@ test "the setting carries on from view to view, until it's set back" with scenar
     `
 }
 
-test "a mast in a tree counts from the setting" with scenarios {
+test "a mast in a tree counts from the trees: setting" with scenarios {
   input = `
     trees: 12 m
 

@@ -42,7 +42,7 @@ test "each column is read as a plain model reads it" (recipe: Recipe) {
   check_columns(Valley(recipe))
 }
 
-test "so is a long wood or building, with labels here and there" (
+test "a long wood or building with labels here and there is read as the model reads it" (
   recipe: Recipe,
   rows: [Rows; step_count],
   is_wood: Bool,
@@ -55,7 +55,7 @@ test "so is a long wood or building, with labels here and there" (
   check_columns(Valley(Recipe { ..recipe, steps }))
 }
 
-test "so are woods and buildings that are drawn over each other" (
+test "woods and buildings that are drawn over each other are read as the model reads them" (
   recipe: Recipe,
   things: [(Bool, Rows); step_count],
   trees: TreeCentimetres,
@@ -69,7 +69,7 @@ test "so are woods and buildings that are drawn over each other" (
   check_columns(Valley(Recipe { ..recipe, steps, trees: none }))
 }
 
-test "so are those that have masts drawn through them" (
+test "a wood or a building with masts drawn through it is read as the model reads it" (
   recipe: Recipe,
   rows: [Rows; step_count],
   is_wood: Bool,
@@ -374,7 +374,7 @@ table Place | metres: Int {
   above     | 11
 }
 
-test "so it does when they only just fit, or only just miss" (
+test "a view's warning is the model's when its labels only just fit, or only just miss" (
   recipe: Recipe,
   places: [Place; step_count],
 ) {
