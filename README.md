@@ -1,61 +1,181 @@
 # radio-paths
 
-Reads side views of a valley, typed as text, and works out which radio links are clear. It marks the
-obstructions, says how much taller the masts must be, and lists the relay chains with the fewest hops.
-Where there's no chain, it can plan which masts to raise.
+radio-paths is a command for people who are planning a radio network in hilly country. You type a side
+view of a valley as text, with its trees, roofs and masts. It tells you which links between the masts
+are clear, what obstructs the others, how much taller the masts must be, and which relay chains have the
+fewest hops. Where there's no chain, it can plan which masts to raise.
 
-    stet release -o out/radio-paths
-    out/radio-paths examples/valley.txt
-    out/radio-paths examples/valley.txt --from Dale --to Alder   # one pair, or give just one mast
-    out/radio-paths --ground < examples/valley.txt               # also show how each column was read
-    out/radio-paths examples/mill.txt --plan 30m                 # also plan which masts to raise
-It exits with 0 after a report, whatever the verdicts, with 1 for a mistake in the drawing, with 2 for
-a wrong option or unreadable input, and with 3 if the report couldn't be written out.
+## A first example
 
-## An example
+The file examples/ridge.txt holds this drawing of three masts, a hill and a small wood.
 
     column: 100 m
     row: 10 m
     frequency: 5.8 GHz
 
-    view: Larch valley
-                       Crag 8m
-                          |
-    Alder 12m            _|_
-      |                 /   \                       Birch 15m
-      |        18m     /     \__            9m         |
-      |        ***   _/         \           ^^         |
-    _____      ***  /            \___~3km~__##__________
-         \_________/      868m
-      820m  810m                  820m
-      <------2.4km-------->
+               Crag 9m
+               |
+    Ash 14m   ___    12m     Elm 16m
+    |        /   \   ***     |
+    ________/     \___________
+    600m      625m           600m
 
-The report repeats the drawing with a line under it for each link, and goes on to the details. Here's
-part of it. `x` is in the clearance band, and `X` also cuts the line of sight.
+From this folder, build the program and run it on that file.
 
-      o-------------------o                               Alder - Crag
-      o--------xxx--xXXXXXXXXXXXXx---------------------o  Alder - Birch
-                          o----------------------------o  Crag - Birch
+    stet release -o out/radio-paths
+    out/radio-paths examples/ridge.txt
+
+It prints this report, which repeats the drawing with a line under it for each link.
+
+    View 1 (5.8 GHz, band 60% of the Fresnel zone)
+
+               Crag 9m
+               |
+    Ash 14m   ___    12m     Elm 16m
+    |        /   \   ***     |
+    ________/     \___________
+    600m      625m           600m
+
+    o----------o                Ash - Crag
+    o-------xXXXXXx----------o  Ash - Elm
+               o-------------o  Crag - Elm
+    (o mast, - clear, x in the band, X across the line of sight)
+
+    Masts
+      name  distance  height  ground
+      Ash        0 m    14 m  600 m
+      Crag    1.1 km     9 m  625 m
+      Elm     2.5 km    16 m  600 m
 
     Links
-      Alder - Crag, 2.4 km: clear
-      Alder - Birch, 7.8 km: blocked
-        tree in columns 12-14, 1.02 km to 1.38 km from Alder: 0.6 m into the band
-        ground in columns 17-30, 1.62 km to 3.15 km from Alder: 41.5 m into the band, cuts the line of sight
-        to clear it, raise Alder to 74.9 m (+62.9 m)
-        or raise Birch to 168.2 m (+153.2 m)
-        or raise Alder to 53.5 m and Birch to 56.5 m (+41.5 m each)
-      Crag - Birch, 5.4 km: clear
+      Ash - Crag, 1.1 km: clear
+      Ash - Elm, 2.5 km: blocked
+        ground in columns 9-15, 750 m to 1.45 km from Ash: 13.7 m into the band, cuts the line of sight
+        to clear it, raise Ash to 43.2 m (+29.2 m)
+        or raise Elm to 56.2 m (+40.2 m)
+        or raise Ash to 27.7 m and Elm to 29.7 m (+13.7 m each)
+      Crag - Elm, 1.4 km: clear
 
     Relay chains
-      Alder to Crag: Alder > Crag (1 hop)
-      Alder to Birch: Alder > Crag > Birch (2 hops)
+      Ash to Crag: Ash > Crag (1 hop)
+      Ash to Elm: Ash > Crag > Elm (2 hops)
+      Crag to Elm: Crag > Elm (1 hop)
 
-A link is `clear`, `band obstructed` (the masts see each other, but something is in the band) or
-`blocked`. Chains use only clear links. The band is a share of the first Fresnel zone, and the earth's
-curve counts too. Verdicts, depths, suggestions and plans are what testing every millimetre of the path
-would give, with the band and the curve rounded up to the millimetre. Depths and suggested rises are
-then rounded up to 0.1 m.
+A radio link needs a band of free space around its line of sight, which is widest at the middle. That
+band is a share of the first Fresnel zone, and the earth's curve counts too. A link is `clear` if nothing
+reaches into the band, `band obstructed` if something does but the masts see each other, and `blocked`
+if they don't. Chains use only clear links. Depths and suggested rises are rounded up to 0.1 m.
+
+Before you build anything, read [how a link can be wrongly called clear](#how-a-link-can-be-wrongly-called-clear).
+
+## Running it
+
+The program reads the file that you name, or else standard input. There's a larger drawing in
+examples/valley.txt, with two views, breaks and arrows.
+
+| Option | What it does |
+|-|-|
+| `--from Ash`, `--to Elm` | It lists only the links and chains that end at that mast. Give both for one pair. |
+| `--ground` | It also shows the distance and the heights that were read for each column. |
+| `--plan 30m` | It also plans which masts to raise, for each pair that has no chain. |
+
+It exits with 0 after a report, whatever the verdicts, with 1 for a mistake in the drawing, with 2 for
+a wrong option or unreadable input, and with 3 if the report couldn't be written out.
+
+## Drawing a view
+
+| Mark | Meaning |
+|-|-|
+| `_` `/` `\` | The ground: one character in each column, touching the next |
+| `*` | A tree, on the line or in it |
+| `#` `^` | A roof or a building |
+| `\|` | A mast, with its antenna at the top. It may stand on a roof |
+| `Alder` or `Alder 12m`, resting on a mast | Its one-word name, and after one space, its antenna's height above the ground |
+| `18m`, resting on trees or a roof | Their height above the ground. It can't rest on both a tree and a roof |
+| `820m`, under the line | The height of the ground over the label's **first character**. For `/` or `\`, that's the highest ground in that column |
+| `~3km~`, in the line | A break: a flat stretch that was drawn short |
+| `<--2.4km-->` | The distance between the columns of its two heads. Put each under a mast to give a link's length |
+| `~`, in the line | A break whose length comes from an arrow across it |
+| a word under the line | A place name, which is ignored |
+
+A line with a colon is a setting for the drawings below it. Three are required: `column:` and `row:`
+give the width and the height of one character, and `frequency:` is the radio's. `clearance:` is the
+band's share of the Fresnel zone, which starts at 60%, and `note:` is ignored.
+
+`view:` starts another drawing and gives its title. A mast's name means the same mast in every view, so
+chains can run from one to the next, and a height that's written for it once holds in all of them. The
+file is refused if it writes two heights for a mast, or if it writes none and two views read the mast
+differently.
+
+### The ground
+
+What you write takes priority over `column:` and `row:`. What you don't write is read cautiously: the
+ground (even `_`), trees and roofs count as reaching the top of their row over the whole column, while
+a mast stands on the lowest ground that its character could mean. A written height could be anywhere in
+its own row, so it places the other rows only to within a row. So **write the ground's height under
+each mast**, or the mast may lose up to two rows to that doubt.
+
+**A plateau's height goes under the plateau**, where it fixes the whole flat stretch, right up to a
+labelled slope. A label on a slope only says how low the flat stretch in the row above can be, whether
+that's underscores, a break or things drawn in the line. The stretch can still reach its row's top, and
+the label doesn't cap the ground beyond it either. The two halves of a peak, `/\`, share one summit, so
+a label on either caps the other.
+
+### Trees and roofs
+
+A tree's or a roof's label is its exact height, and that of the adjoining ones that are drawn no taller.
+It's also a floor for the rest of its wood or building, which means that none of that is read as
+shorter. The floor runs both ways, up to the next label on that material, so to show that one part is
+lower, give it a label of its own. It passes through every column that has its material at any height,
+and through any column that has a mast. It adds no tree or roof to a mast's column, and changes no
+mast's height.
+
+Where a column has both a tree and a roof, both count. A label that rests on the upper one isn't the
+height of the lower one, which the report names if it comes out higher.
+
+**Write a rooftop mast's height, counted from the ground.** A 5 m pole on a 40 m tower is `Alder 45m`.
+A roof's label never lifts the mast on it, so without its own height the mast may be read as buried.
+
+A break is wooded if the columns next to it on both sides have a tree, even one under a roof. Each of
+its columns then has a tree, as tall above its own highest ground as the taller of those two. It's
+reported like any other tree, and the wood's floor crosses it. Nothing may be drawn on the break itself.
+
+### One height for all the trees
+
+`trees: 25 m` makes the trees that tall, however many rows they're drawn with, counted from the highest
+ground that was read for each column. The height is in metres, to the centimetre, above 0 and up to 100.
+It carries on until the next `trees:` line, and `trees: drawn` goes back to reading the rows, which is
+how a file starts.
+- A tree that a label rests on keeps the label's height. The rest of its wood has the setting's or the
+  label's, whichever is more.
+- No ground or roof is lowered. A tree that's drawn under a roof has the setting's height too.
+- A mast with no written height, on such a tree, counts as the setting plus its own rows, if that's
+  less than its rows from the ground. It counts from a label instead if that rests on the tree, or is
+  more than the setting and is the tree's exact height. It never counts from a floor.
+
+## How a link can be wrongly called clear
+
+The program only knows what you draw. In these cases it may read the valley as easier than it is, and
+only the first gets a warning.
+
+- **The ground's labels contradict `row:`.** The drawing then can't settle how high the unlabelled ground
+  is. It's read by the same rules, but the real ground may be outside the range that's read. The view
+  gets a line like this one under its heading, and the exit code is still 0. Check those two labels,
+  and if they're right, label every hill between the masts.
+
+      Warning: 100 m in column 1 and 103 m in column 4 don't fit rows of 10 m, so unlabelled ground may be higher than it was read.
+
+- **A mast stands on a labelled `/` or `\`.** It counts as standing on the column's highest ground, and
+  may really be further down. Draw the ground under a mast as `_` if you can.
+- **A label reaches further than you meant.** One under a flat stretch is the height of all of it,
+  breaks included. One that rests on two separate buildings, or two woods, is the height of both, so
+  don't let it overhang a taller neighbour.
+- **A label or `trees:` is too low.** Either one replaces the rows that are drawn, and a tree's own label
+  holds even if `trees:` says more.
+- **A break in a wood or a village stays bare.** One bare column beside a break keeps it bare, so draw a
+  long wood right up to both ends of its break. A break between roofs is bare too.
+- **Two breaks touch, in different rows.** Each has the other next to it and not a tree, so both stay
+  bare, even in a wood. Put a column with a tree between them.
 
 ## Planning which masts to raise
 
@@ -92,82 +212,6 @@ still 0.
 - The best plan has the least total rise, then the fewest raised masts, then the fewest hops. After
   that it raises the file's first mast least, then its second, and so on, view by view from the left.
   Its chain is the one that the report would list once it was built.
-
-## Drawing a view
-
-A line with a colon is a setting for the drawings below it. `column:`, `row:` and `frequency:` are
-required. `clearance: 60%` is the band's share of the Fresnel zone, and `note:` is ignored. `view:`
-starts another drawing and gives its title. A mast's name means the same mast in every view, so chains
-can run from one to the next. So it needs one height: if it has none written, and two views read it
-differently, the file is refused.
-
-`trees: 25 m` makes the trees that tall, however many rows they're drawn with, counted from the highest
-ground that was read for each column. The height is in metres, to the centimetre, above 0 and up to 100.
-It carries on until the next `trees:` line, and `trees: drawn` goes back to reading the rows, which is
-how a file starts.
-- **A label still holds.** A tree that one rests on has the label's height. The rest of its wood has
-  the setting's or the label's, whichever is more.
-- No ground or roof is lowered. A tree that's drawn under a roof has the setting's height too.
-- A mast with no written height, on such a tree, counts as the setting plus its own rows, if that's
-  less than its rows from the ground. It counts from a label instead if that rests on the tree, or is
-  more than the setting and is the tree's exact height. It never counts from a floor.
-
-| Mark | Meaning |
-|-|-|
-| `_` `/` `\` | The ground: one character in each column, touching the next |
-| `*` | A tree, on the line or in it |
-| `#` `^` | A roof or a building |
-| `\|` | A mast, with its antenna at the top. It may stand on a roof |
-| `Alder` or `Alder 12m`, resting on a mast | Its one-word name, and after one space, its antenna's height above the ground |
-| `18m`, resting on trees or a roof | Their height above the ground. It can't rest on both a tree and a roof |
-| `820m`, under the line | The height of the ground over the label's **first character**. For `/` or `\`, that's the highest ground in that column |
-| `~3km~`, in the line | A break: a flat stretch that was drawn short |
-| `<--2.4km-->` | The distance between the columns of its two heads. Put each under a mast to give a link's length |
-| `~`, in the line | A break whose length comes from an arrow across it |
-| a word under the line | A place name, which is ignored |
-
-What you write takes priority over `column:` and `row:`. What you don't write is read cautiously: the
-ground (even `_`), trees and roofs count as reaching the top of their row over the whole column, while
-a mast stands on the lowest ground that its character could mean. A written height could be anywhere in
-its own row, so it places the other rows only to within a row. So **write the ground's height under
-each mast**, or the mast may lose up to two rows to that doubt. Draw that ground as `_` if you can. On a
-labelled `/` or `\`, the mast counts as standing on the column's highest ground, so if it's really
-further down, a link may be wrongly called clear.
-
-**Write a rooftop mast's height, counted from the ground.** A 5 m pole on a 40 m tower is `Alder 45m`.
-A roof's label never lifts the mast on it, so without its own height the mast may be read as buried.
-
-**Where a column has both a tree and a roof, both count.** A label that rests on the upper one isn't
-the height of the lower one, which the report names if it comes out higher.
-
-A tree's or a roof's label is the exact height of the adjoining ones that are drawn no taller. It's also
-a floor for the rest of its wood or building, both ways, up to the next label on that material. So to
-show that one part is lower, give it a label of its own. A floor runs on through every column that has
-its material at any height, and through any column that has a mast. It adds no tree or roof to a mast's
-column, and changes no mast's height. A label that rests on two separate buildings, or two woods, is the
-height of both. So don't let it overhang a taller neighbour.
-
-**A break is wooded if the columns next to it on both sides have a tree,** even one under a roof. Each of
-its columns then has a tree, as tall above its own highest ground as the taller of those two. It's
-reported like any other tree, and the wood's floor crosses it. Any other break stays bare, even between
-roofs. **A bare column beside the break keeps it bare,** so draw a long wood right up to both ends of
-its break. Nothing may be drawn on the break itself. **Two breaks that touch, in different rows, both
-stay bare,** since each has the other next to it and not a tree. A wood that's drawn that way may be
-wrongly called clear, so put a column with a tree between them.
-
-**A plateau's height goes under the plateau**, where it fixes the whole flat stretch, right up to a
-labelled slope. A label on a slope only says how low the flat stretch in the row above can be, whether
-that's underscores, a break or things drawn in the line. The stretch can still reach its row's top, and
-the label doesn't cap the ground beyond it either. The two halves of a peak, `/\`, share one summit, so
-a label on either caps the other.
-
-Where labels contradict `row:`, the drawing can't settle how high the unlabelled ground is. It's read
-by the same rules, but the real ground may be outside the range that's read, and a link over it may be
-wrongly called clear. Such a view gets one line under its heading, and the exit code is still 0:
-
-    Warning: 100 m in column 1 and 103 m in column 4 don't fit rows of 10 m, so unlabelled ground may be higher than it was read.
-
-Check those two labels. If they're right, label every hill between the masts.
 
 ## What's proved, and what's tested
 

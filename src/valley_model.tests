@@ -255,7 +255,7 @@ pub fn beam(valley: Valley, west: Reading, east: Reading) -> Beam {
   Beam { west, east, wavelength: share * share * 299_792_458.0 / F64(valley.setup.kilohertz) }
 }
 
-// Returns how far a reading reaches into the band, and the most that the program may make of that.
+// Returns how far a column reaches into the band, and the most that the program may make of that.
 pub fn Beam.depth(self, reading: Reading) -> (F64, F64) {
   // The program rounds the earth's curve, the band and the depth up to a millimetre each.
   (@deepest(reading, 0.0), @deepest(reading, 1.0) + 4.0)

@@ -19,6 +19,8 @@ expect_text() {
 }
 
 examples=$(dirname "$0")/../examples
+expect_exit 0 "$PROGRAM" "$examples/ridge.txt"
+diff "$examples/ridge.out" out
 expect_exit 0 "$PROGRAM" "$examples/valley.txt"
 diff "$examples/valley.out" out
 expect_exit 0 "$PROGRAM" < "$examples/valley.txt"
