@@ -213,106 +213,52 @@ still 0.
   that it raises the file's first mast least, then its second, and so on, view by view from the left.
   Its chain is the one that the report would list once it was built.
 
-## What's proved, and what's tested
+## What's proved
 
-The proofs start from a view's settings, and from the marks that its lines were split into. They're
-about runs that finish, and say nothing of a drawing that's refused.
+The proofs start from a view's settings and from the marks that its lines were split into. They're about
+runs that finish, and say nothing of a drawing that's refused.
 
-**A clear link is clear** (src/safety.stet). Here the band is the textbook one for the view's
-`frequency:` and `clearance:`, with the earth's curve.
-- In any drawing, a clear link's band stays above the highest ground, tree and roof that were read for
-  every column, breaks included, over every millimetre between the masts. That includes a tree or a
-  roof that's under the other, and the trees of a wooded break. Each mast stands on the lowest ground
-  that was read for its column.
-- If the ground is drawn to scale and has one or more labels, all true, the same holds in the real
-  valley, at the distances and mast heights that were read. Each mast stands on its column's true
-  ground, which on a slope means the highest. A tree or a roof has its height from a label or from
-  `trees:`, or else reaches the very top of its highest row. This leaves out a wooded break's trees.
-- An obstructed link gets a suggestion, and both of those hold once any suggestion is carried out.
-- On any link, the path keeps its headroom over all that isn't listed as an obstruction.
+- **A clear link is clear.** At every millimetre, the textbook band stays above the highest ground, tree
+  and roof that were read, from masts on the lowest ground that was read. If the ground is drawn to scale
+  and has labels, all true, that also holds for its true heights, apart from a wooded break's trees
+  (src/safety.stet).
+- **An obstructed link is obstructed,** by the depth that's found, with the band and the earth's curve
+  rounded up to the millimetre. It gets a suggestion, and each one clears it, which 0.1 m less wouldn't
+  (src/links.stet). The verdict that's printed is the one that was found.
+- **What you write is used.** Each height goes to its ground, trees, roofs or mast, and each arrow and
+  break has its written length. No report is written if a mast is read at two heights.
+- **No tree or roof is lost.** Each counts up to its highest character unless a label or `trees:` gives
+  its height. One with no label is never below its floor, nor a tree below `trees:`. Just the breaks with
+  a tree on both sides are wooded.
+- **The ground's ranges hold its true height,** if it's drawn to scale and has labels, all true. A
+  warning is made if the labels can't fit the scale, and only then.
+- **Either end gives the same link.** Mirrored columns give mirrored ranges, and mirrored distances and
+  tops give the same verdict, obstructions and suggestions.
+- **A chain uses only links that are clear in every view that has them.** None has fewer hops, and a pair
+  gets no chain only if there's none (src/chains.stet).
+- **A plan clears its chain within the limits.** None in whole metres has less total rise, and a pair gets
+  no plan only if there's none. Combining plans blocks no link (src/promises.stet).
 
-**An obstructed link is obstructed** (src/links.stet). Here the band and the curve are the program's
-own, rounded up to the millimetre, and the ground, trees and roofs are as they were read.
-- Each obstruction reaches into the band at some millimetre. Its depth is the least rise of both masts
-  that clears it, and it's said to cut the line of sight if it does, and only then.
-- No suggestion would still clear the link at 0.1 m less.
+Two things that those proofs rely on are checked on every run, which stops if either fails: that no two
+labels overlap on one mast, tree or roof, and that the rises which are picked for a plan give a chain.
 
-**What you draw and write is kept.**
-- Every ground character is its column's ground. A column's tree or roof reaches its highest `*`, `#` or
-  `^`, unless a label or `trees:` gives its height, which may be lower.
-- Every written height is used. One under the line is the ground's over its first character. Any other
-  goes to all the trees that it rests on, or all the roofs, and never rests on both. Or it rests on
-  neither, and goes to the mast whose name it follows. Every word above the line is a mast's name,
-  and no two masts in a view have the same one.
-- A tree or a roof that has a label of its own is exactly that tall. Any other is never shorter than
-  its floor: the nearest label on either side of it in the same wood or building. That holds whatever's
-  drawn over it or through it (src/floors.stet).
-- Only a break that has a tree next to it on both sides is wooded, and every such break is
-  (src/woods.stet). Each of its columns has a tree that's no shorter than the label, floor, setting or
-  rows of either of those two, and a floor crosses it. That it's exactly as tall as the taller one was
-  read, and so no shorter than the nearest label, is only tested.
-- Under `trees:`, every tree that's drawn with no label of its own is as tall as the setting, or as its
-  floor if that's more, even under a roof (src/trees.stet).
-- `trees:` lowers no ground and no roof, even a roof under a tree. That's proved of the step that
-  applies the setting. That the report's ground and roofs come out no lower is only tested.
-- A mast's written height holds in every view. Any other mast is as tall as its rows from the ground.
-  If a label or `trees:` gives a height to what it stands on, it counts as that height plus its own
-  rows, if that's less. A floor doesn't lift it, so it may be read as buried in its own tree.
-- Every arrow's heads are exactly as far apart as it says, every break that has a length is that long,
-  and the columns leave no gap between them.
+## What's only tested
 
-**The ground's ranges hold its height.**
-- If the ground is drawn to scale and has one or more labels, all true, the range that's read for each
-  column holds its true height, whichever columns are labelled. To scale means that each height is in
-  its character's row, and that the ground climbs, falls and stays level as the line does. A slope's
-  height is that of its highest ground, and the two halves of a peak share one. A flat stretch may be
-  higher than the slope that climbs to it.
-- With no labels, each range is its character's whole row.
-- A warning is written for a view if its ground labels can't all lie in their rows at the drawing's
-  scale, and only then. Which pair it names, and that it's printed under the heading, are only tested.
+These are tested on examples, and many are also compared with plain models on random valleys and
+networks (src/valley_checks.tests and src/plan_checks.tests).
 
-**Either end gives the same answer.**
-- A link is the same whichever of its two masts is given first.
-- Mirrored columns give mirrored ranges, whatever their labels (src/symmetry.stet).
-- Mirrored distances and tops give the same verdict, obstructions, depths and suggestions
-  (src/mirrors.stet).
-
-**The report follows the links.**
-- A link's line says `clear` if it has no obstruction, and only then. It says `blocked` if one was
-  found to cut the line of sight, and otherwise `band obstructed`.
-- No report is written if two views read a mast at different heights, whatever the options, and that
-  check refuses no other file.
-- A chain uses only links that are clear in every view that has both masts. No such chain has fewer
-  hops, and a pair gets none only if there's none (src/chains.stet).
-
-**A plan works, and none is cheaper** (src/promises.stet).
-- With its masts at the plan's heights, every link of its chain is clear in every view that has it. No
-  mast is listed twice, or raised past the limit that was read for it.
-- With rises in whole metres, no plan within the limits has less total rise, and a pair gets no plan
-  only if there's none.
-- Raising masts never blocks a link, so combining plans keeps each of their chains clear.
-
-Checked as the program runs: that no two labels above the line overlap on one mast, tree or roof. The
-proof that heights are kept relies on it. And that the rises which the search picks do give a chain.
-If they didn't, the program would stop, and print no plan.
-
-The rest is only tested. Most of it is compared with a plain model (src/valley_model.tests), on random
-valleys that have labels, breaks and nested arrows, at any scale, frequency and clearance.
-- Reading the settings, splitting lines into marks, and reading their numbers. That a good drawing is
-  accepted, and that a bad one is refused at the right place.
-- That a name goes to the mast under it, that a mast is counted no taller than it's drawn, which
-  neighbours take a tree's or a roof's label as their height, and that nothing else gets a height or a
-  floor that wasn't written for it.
-- That `trees: drawn` gives the same report as no `trees:` line.
-- That a column with no written distance is as wide as `column:`, and how a distance is shared among
-  its columns. So that a mirrored drawing has mirrored distances and tops is only tested too.
-- That the ground's ranges, and the tops of trees and roofs with no written height, are no more
-  cautious than the rules say. What the ranges are where labels contradict the scale.
-- That rounding makes the band only a few millimetres wider than the textbook's, and that raising one
-  mast alone is suggested whenever a height that could be written would do.
-- That the report lists every link and pair that was asked for, and all of its other wording,
-  including that of the suggested heights and the chains.
-- How ties between plans are broken, that either end gets the same plan, that its chain is the one
-  listed once its heights are written in, which pairs get one, and its wording. These are compared with
-  a model that tries every set of rises (src/plan_model.tests). Reading `--plan` and `limit:` is tested
-  on examples.
+- Settings, options, limits, marks and numbers are read rightly. A good drawing is accepted, and a bad
+  one is refused at the right place.
+- A name goes to the mast under it, and no mast counts as taller than it's drawn. The right neighbours
+  take a label as their height, and nothing else gets a height or a floor.
+- A wooded break's trees are exactly as tall as the taller side, and so no shorter than the nearest label.
+- `trees:` lowers no ground or roof in the report, and `trees: drawn` is the same as no such line.
+- Columns are as wide as `column:` says, or share a written distance evenly, so that a mirrored drawing
+  has mirrored distances and tops.
+- The ranges, the tops and the band are no more cautious than the rules say. The ranges follow those
+  rules even where labels contradict the scale.
+- Raising one mast alone is suggested whenever a height that could be written would do.
+- Ties between plans are broken as described, from either end, and a plan's chain is the one that's
+  listed once it's built.
+- The report has every link, chain and plan that was asked for, names the right labels in a warning, and
+  prints its heights and its other wording rightly.
