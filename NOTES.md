@@ -26,60 +26,63 @@
     I'm told that there's none only if there's none.
 
 ## Other rules
-- Lengths and heights are written to the centimetre at most, and heights only in metres. None may pass
-  1,000 km, nor may a view's length. Frequencies run from 1 MHz to 1000 GHz.
-- Metres have at most two places after the point, even zeros, so `2.500m` is refused.
+These are the ones that neither SPEC.md nor README.md gives.
+
+### Reading a file
+- Lengths and heights are written to the centimetre at most, and heights, including limits, only in
+  metres, with their `m`. Metres have at most two places after the point, even zeros, so `2.500m` is
+  refused.
+- No length or height may pass 1,000 km, nor may a view's length. Frequencies run from 1 MHz to 1000 GHz.
 - A name that holds a length, such as `Crag868m` or `Dale--2km--Crag`, is refused. So is a dash right
   after a height, as in `820m-830m`.
-- The earth's curve counts with the usual 4/3 radius, for refraction.
-- With no height labels, the bottom of the lowest row of ground is 0 m.
+- Any line with a colon ends the drawing above it, even a `note:` or a `limit:`.
+- Tabs, and characters that aren't one column wide, are refused in a drawing.
+- Mistakes in the drawings and their settings are reported first, then those in `limit:` lines, and
+  then a mast that's read at two heights. That mast is refused at its top, with or without `--plan`,
+  even if `--from` and `--to` leave it out.
+
+### Distances
+- A length between two `~` in a line, with only spaces around it, is one break. So a height label that
+  stands alone between two breaks gets the drawing refused.
+- Arrows may nest or share an end, but not partly overlap, and none may end at a break.
+- An arrow may cross one break that has no length. That break takes what the other columns leave at
+  scale, or if that's less than its own drawn width, they all shrink evenly. With no such break, the
+  columns stretch evenly.
+
+### The ground
+- Ground heights belong to their own view. With no height labels, the bottom of the lowest row of ground
+  is 0 m.
 - Rows between two labelled levels are stretched evenly. Beyond the labels, a row could be as tall as
-  `row:` says, or as tall as the labels made the others.
-- Where labels disagree about a row, its unlabelled ground could be as high or as low as any of them.
+  `row:` says, or as tall as the labels made the others. Where labels disagree about a row, its
+  unlabelled ground could be as high or as low as any of them.
+- Counting rows by `row:`, each ground label gives every row a highest possible top and a lowest
+  possible bottom. The range from the rule above is widened to reach the least of those tops and the
+  greatest of those bottoms, and is never narrowed to them.
+- After that, a flat stretch with two labels lies between them. Ground that only falls from a label is no
+  higher than it, and ground that only climbs from one is no lower. Going from a slope's upper end to a
+  flat stretch in the row above is a climb.
 - Two ground labels don't fit if the upper one's height, less the lower one's, is more than one `row:`
   from what the rows between their ground characters come to. Labels on the same row are compared too.
   A view's one warning names the pair that misses by the most, left one first, with the leftmost
   columns on a tie. Its heights aren't rounded, and no option hides it.
-- Counting rows by `row:`, each ground label gives every row a highest possible top and a lowest
-  possible bottom. The range that unlabelled ground gets from the two rules above is widened to reach
-  the least of those tops and the greatest of those bottoms, and is never narrowed to them.
-- After that, a label fixes its whole flat stretch, breaks included, and a stretch with two labels lies
-  between them. Ground that only falls from a label is no higher than it, and ground that only climbs
-  from one is no lower. Going from a slope's upper end to a flat stretch in the row above is a climb.
-- Trees, roofs and masts with no height from a label or from `trees:` go by `row:`, even where labels
-  stretch the ground. A mast counts one row for each row that it reaches above its ground's. A tree or
-  a roof reaches at least the top that the ground labels give its highest row.
-- A mast with no written height, on a roof or a tree that has one, counts as that height plus its own
-  rows, if that's less than its rows from the ground. So a roof's label never lifts the mast on it.
-- A tree or a roof fills its column down to the ground, and a `|` under one is its trunk or wall.
-- A tree's or roof's label also covers the adjoining ones that have none and are drawn no taller, going
-  by each column's highest `*`, `#` or `^`. If two labels reach one, the greater holds.
-- A label's floor counts from each column's own ground, and lowers nothing. It passes any column that
-  has a mast, even one that stands on the other material.
-- `trees:` is like one more label that reaches every tree with none of its own, so the greater holds.
-  For a mast on such a tree, it counts as a written height.
-- Where a column has both a tree and a roof, the one that's drawn lower takes no label as its height,
-  and has the floor of its own material.
+
+### Trees, roofs and masts
+- Those with no height from a label or from `trees:` go by `row:`, even where labels stretch the ground.
+  A mast counts one row for each row that it reaches above its ground's. A tree or a roof reaches at
+  least the top that the ground labels give its highest row.
+- A mast with no written height, on a roof or a tree that has a label's height, counts as that height
+  plus its own rows, if that's less than its rows from the ground.
+- A tree or a roof fills its column down to the ground, and a `|` under one is its trunk or wall. Masts
+  obstruct nothing.
+- Whether a neighbour takes a label as its height goes by each column's highest `*`, `#` or `^`, so one
+  that's drawn under the other material never does. If two labels reach it, the greater holds.
+- A label's floor counts from each column's own ground, and lowers nothing.
 - The two trees beside a wooded break are compared by how far each was read to reach above its own
   highest ground, floors included. The break's trees have just that height, even if `trees:` says more.
-- Masts obstruct nothing. Nothing may be drawn on a break, and no arrow may end at one.
-- A length between two `~` in a line, with only spaces around it, is one break. So a height label that
-  stands alone between two breaks gets the drawing refused.
-- Arrows may nest or share an end, but not partly overlap. An arrow may cross one break that has no
-  length. That break takes what the other columns leave at scale, or if that's less than its own drawn
-  width, they all shrink evenly. With no such break, the columns stretch evenly.
-- A mast's written height holds in every view, and two different ones are refused. Ground heights
-  belong to their own view.
-- Only masts that share a view have a link. A pair that shares several must be clear in all of them to
-  be used in a chain.
-- An obstacle may touch the band.
+
+### Links, chains and plans
+- The earth's curve counts with the usual 4/3 radius, for refraction. An obstacle may touch the band.
+- Only masts that share a view have a link, and it's always reported from its left mast.
 - Raising one mast alone isn't suggested if the other is buried, or if it would pass 1,000 km.
-- A link is always reported from its left mast. Each pair gets one chain, and from the other end it's
-  the same chain reversed.
-- Any line with a colon ends the drawing above it, even a `note:` or a `limit:`.
-- Tabs, and characters that aren't one column wide, are refused in a drawing.
-- A limit is written like any other height: with its `m`, and to the centimetre at most.
+- Each pair gets one chain, and from the other end it's the same chain reversed.
 - A plan takes no antenna above 1,000 km in any view, since that height couldn't be written in.
-- Mistakes in the drawings and their settings are reported first, then those in `limit:` lines, and
-  then a mast that's read at two heights. That mast is refused at its top, with or without `--plan`,
-  even if `--from` and `--to` leave it out.
