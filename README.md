@@ -220,27 +220,28 @@ runs that finish, and say nothing of a drawing that's refused.
 
 - **A clear link is clear.** At every millimetre, the textbook band stays above the highest ground, tree
   and roof that were read, from masts on the lowest ground that was read. If the ground is drawn to scale
-  and has labels, all true, that also holds for its true heights, apart from a wooded break's trees
-  (src/safety.stet).
+  and has labels, all true, that also holds over its true heights, at the distances and mast heights that
+  were read. There a mast stands on its column's highest true ground, and a wooded break's trees are left
+  out (src/safety.stet).
 - **An obstructed link is obstructed,** by the depth that's found, with the band and the earth's curve
   rounded up to the millimetre. It gets a suggestion, and each one clears it, which 0.1 m less wouldn't
   (src/links.stet). The verdict that's printed is the one that was found.
 - **What you write is used.** Each height goes to its ground, trees, roofs or mast, and each arrow and
   break has its written length. No report is written if a mast is read at two heights.
-- **No tree or roof is lost.** Each counts up to its highest character unless a label or `trees:` gives
-  its height. One with no label is never below its floor, nor a tree below `trees:`. Just the breaks with
-  a tree on both sides are wooded.
+- **No tree or roof that's drawn is lost.** Each counts up to its highest character, unless a label or
+  `trees:` gives its height. With no label of its own it's never below its floor, nor is such a tree below
+  `trees:`. A break is wooded if it has a tree next to it on both sides, and only then.
 - **The ground's ranges hold its true height,** if it's drawn to scale and has labels, all true. A
   warning is made if the labels can't fit the scale, and only then.
 - **Either end gives the same link.** Mirrored columns give mirrored ranges, and mirrored distances and
   tops give the same verdict, obstructions and suggestions.
-- **A chain uses only links that are clear in every view that has them.** None has fewer hops, and a pair
-  gets no chain only if there's none (src/chains.stet).
+- **A chain uses only links that are clear in every view that has them.** No such chain has fewer hops,
+  and a pair gets no chain only if there's none (src/chains.stet).
 - **A plan clears its chain within the limits.** None in whole metres has less total rise, and a pair gets
   no plan only if there's none. Combining plans blocks no link (src/promises.stet).
 
-Two things that those proofs rely on are checked on every run, which stops if either fails: that no two
-labels overlap on one mast, tree or roof, and that the rises which are picked for a plan give a chain.
+Two things that those proofs rely on are checked as the program runs, and it stops if either fails: that
+no two labels overlap on one mast, tree or roof, and that the rises picked for a plan give a chain.
 
 ## What's only tested
 
